@@ -1,0 +1,14 @@
+// Who may do what. Anyone who is signed in may read the records, and each role includes those of
+// lower rank.
+import server/http
+
+// A member's account stores the rank, so a role's rank can never change.
+pub table Role  | rank: Int {
+  inspector     | 0
+  worker        | 1
+  administrator | 2
+}
+
+// The callers that a route can ask for.
+pub type Reader = http.SignedIn<Text>
+pub type Administrator = http.Staff<Text>
