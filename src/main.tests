@@ -1,4 +1,6 @@
 // These tests run the real server on a simulated network, disk and clock.
+import json
+import tasks
 import server/scenarios { TestClient, anonymous, as_user, kill, start }
 
 fn with_server(scene: fn()) {
@@ -8,6 +10,52 @@ fn with_server(scene: fn()) {
 fn log_in(name: Str) -> TestClient {
   as_user(name)
     .with_login(anonymous().post("/login", "name={name}&password={name}+password", :form))
+}
+
+// Has the administrator add a person, and returns their id.
+fn add_person(ada: TestClient, name: Str, role: Str) -> Text {
+  person = json.object().put("name", name).put("password", "{name} password").put("role", role)
+  ada.post("/people", person.finish()).text_at("id")
+}
+
+fn hire(ada: TestClient, name: Str, role: Str) -> TestClient {
+  _ = add_person(ada, name, role)
+  log_in(name)
+}
+
+test "an administrator adds and removes people, who can change their passwords" with scenarios {
+  with_server(() => {
+    ada = log_in("ada")
+    id = add_person(ada, "walt", "worker")
+    expect ada.get("/people").contains(`"name":"walt","role":"worker"`)
+
+    before = log_in("walt")
+    expect before.get("/people").status() == 403
+    change = `{"old_password":"walt password","new_password":"only walt knows"}`
+    walt = as_user("walt").with_login(before.post("/password", change))
+    expect before.get("/equipment").status() == 401
+    expect walt.get("/equipment").status() == 200
+
+    expect ada.delete("/people/{id}").status() == 204
+    expect walt.get("/equipment").status() == 401
+    expect ada.delete("/people/{id}").status() == 404
+  })
+}
+
+test "one administrator is always left, even if two remove each other at once" with scenarios {
+  with_server(() => {
+    ada = log_in("ada")
+    ada_id = ada.get("/people").text_at("people.0.id")
+    expect ada.delete("/people/{ada_id}").status() == 409
+
+    bea_id = add_person(ada, "bea", "administrator")
+    bea = log_in("bea")
+    _ = simulate(only: [], () => {
+      tasks.all(() => ada.delete("/people/{bea_id}"), () => bea.delete("/people/{ada_id}"))
+    })
+
+    expect [ada, bea].count(client => client.get("/people").status() == 200) == 1
+  })
 }
 
 test "equipment is checked, saved once for each idempotency key, and survives a crash"
