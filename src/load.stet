@@ -1,7 +1,155 @@
-// Electrical loads.
+// Whether a run's readings show that it held a load for enough unbroken minutes.
+import ./calendar { Day }
 
 pub type Hundredths = Decimal(2)
 pub type Kilowatts = Hundredths where 0 <= it <= 100_000
 
 // The output on a generator's nameplate. Required loads are percentages of it.
 pub type Rating = Kilowatts where it > 0
+
+pub type Percent = Int where 0 <= it <= 200
+pub type Minutes = Int where 1 <= it <= 43_200
+
+// `day` is the hospital's date at the time of the reading.
+pub data Reading { at: Moment, day: Day, kw: Kilowatts }
+
+// A run lasts from its first reading to its last.
+pub data Readings { items: List<Reading> }
+  where items.size >= 2 and every i in 1..items.size { items[i - 1].at < items[i].at }
+
+pub fn Readings.first(self) -> Reading { @items[0] }
+
+pub fn Readings.last(self) -> Reading { @items[@items.size - 1] }
+
+// What a run has to show. Without `max_gap_minutes`, readings may be any distance apart.
+pub data Demand { rated_kw: Rating, percent: Percent, minutes: Minutes, max_gap_minutes: Minutes? }
+
+// Part of a run, as the positions of its first and last readings.
+pub data Stretch { first: Size, last: Size }
+
+// Whether the readings from `first` through `last` meet the demand, all on or after `from_day`.
+pub spec fn holds(items: [Reading], demand: Demand, from_day: Day, first: Int, last: Int) -> Bool {
+  is_unbroken(items, demand, from_day, first, last)
+    and items[last].at.micros() - items[first].at.micros() >= demand.minutes * 60_000_000
+}
+
+spec fn is_unbroken(
+  items: [Reading],
+  demand: Demand,
+  from_day: Day,
+  first: Int,
+  last: Int,
+) -> Bool {
+  0 <= first <= last < items.size
+    and (every i in first..=last {
+      items[i].day >= from_day and items[i].kw.units * 100 >= demand.rated_kw.units * demand.percent
+    })
+    and every i in first..last {
+      if demand.max_gap_minutes is some(gap) {
+        items[i + 1].at.micros() - items[i].at.micros() <= gap * 60_000_000
+      }
+    }
+}
+
+// Whether no unbroken stretch can have both the reading at `at` and the one before it.
+spec fn breaks_before(items: [Reading], demand: Demand, from_day: Day, at: Int) -> Bool {
+  not is_unbroken(items, demand, from_day, at - 1, at)
+}
+
+// Whether any part of the run meets the demand, on or after `from_day`.
+pub spec fn is_held(readings: Readings, demand: Demand, from_day: Day) -> Bool {
+  any first in 0..readings.items.size {
+    any last in 0..readings.items.size { holds(readings.items, demand, from_day, first, last) }
+  }
+}
+
+// Returns the earliest stretch that meets the demand, for as long as it stayed unbroken. Readings
+// from before `from_day` are left out, so a long outage can count once a window opens during it.
+pub fn Readings.find_stretch(self, demand: Demand, from_day: Day) -> Stretch? {
+  claim (result is not none) == is_held(self, demand, from_day)
+  claim if result is some(found) { holds(@items, demand, from_day, found.first, found.last) }
+  claim if result is some(found) {
+    every first in 0..found.first {
+      every last in 0..@items.size { not holds(@items, demand, from_day, first, last) }
+    }
+  }
+
+  var first = 0
+  for last, reading in @items {
+    invariant 0 <= first <= last
+    invariant if first < last { is_unbroken(@items, demand, from_day, first, last - 1) }
+    invariant every i in first..last { @items[first].at <= @items[i].at <= @items[last - 1].at }
+    invariant first == 0 or breaks_before(@items, demand, from_day, first)
+    invariant every a in 0..@items.size {
+      every b in 0..last { not holds(@items, demand, from_day, a, b) }
+    }
+
+    if reading.day < from_day or not demand.is_carried_by(reading) {
+      first = last + 1
+      continue
+    }
+
+    if first < last and not demand.allows_gap(@items[last - 1], reading) { first = last }
+    if minutes_between(@items[first], reading) >= demand.minutes {
+      return Stretch { first, last: @end_of_stretch(demand, from_day, last) }
+    }
+  }
+
+  none
+}
+
+fn Readings.end_of_stretch(self, demand: Demand, from_day: Day, start: Size) -> Size {
+  proved require is_unbroken(@items, demand, from_day, start, start)
+  claim is_unbroken(@items, demand, from_day, start, result)
+  claim @items[start].at <= @items[result].at
+  claim breaks_before(@items, demand, from_day, result + 1)
+
+  var last = start
+  while @items.get(last + 1) is some(next) {
+    invariant is_unbroken(@items, demand, from_day, start, last)
+    invariant @items[start].at <= @items[last].at
+
+    if next.day < from_day or not demand.is_carried_by(next) { break }
+    if not demand.allows_gap(@items[last], next) { break }
+    last += 1
+  }
+
+  last
+}
+
+// The most whole minutes for which the demand's load was held without a break, as evidence.
+pub fn Readings.longest_hold(self, demand: Demand) -> Int {
+  var first = 0, longest = 0
+  for last, reading in @items {
+    if not demand.is_carried_by(reading) {
+      first = last + 1
+      continue
+    }
+
+    if first < last and not demand.allows_gap(@items[last - 1], reading) { first = last }
+    longest = max(longest, minutes_between(@items[first], reading))
+  }
+
+  longest
+}
+
+// The lowest reading that carries this share of the rating.
+pub fn required_kw(rated_kw: Rating, percent: Percent) -> Hundredths {
+  claim 0 <= result.units * 100 - rated_kw.units * percent < 100
+
+  Hundredths.units((rated_kw.units * percent).ceil_div(100))
+}
+
+fn Demand.is_carried_by(self, reading: Reading) -> Bool {
+  reading.kw >= required_kw(@rated_kw, @percent)
+}
+
+fn Demand.allows_gap(self, earlier: Reading, later: Reading) -> Bool {
+  limit = @max_gap_minutes else return true
+  later.at.micros() - earlier.at.micros() <= limit * 60_000_000
+}
+
+// Rounds down, so 29 minutes and 59 seconds isn't 30 minutes.
+pub fn minutes_between(earlier: Reading, later: Reading) -> Int {
+  (later.at.micros() - earlier.at.micros()) / 60_000_000
+}

@@ -1,0 +1,10 @@
+fn local_date(timestamp: Str) -> Text {
+  "{date_of(day_of(time.parse(timestamp) else panic("that's a timestamp")))}"
+}
+
+test "a day ends at midnight in Montana, in winter and in summer" {
+  expect local_date("2027-01-08T06:59:59Z") == "2027-01-07"
+  expect local_date("2027-01-08T07:00:00Z") == "2027-01-08"
+  expect local_date("2027-07-08T05:59:59Z") == "2027-07-07"
+  expect local_date("2027-07-08T06:00:00Z") == "2027-07-08"
+}

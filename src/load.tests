@@ -1,0 +1,74 @@
+// 30% of 500 kW, which is 150 kW, for 30 minutes.
+const monthly = Demand { rated_kw: 500, percent: 30, minutes: 30, max_gap_minutes: none }
+
+// Makes readings from pairs of a minute and a load. Day 0 starts at minute 0.
+fn run(points: [(Int, Kilowatts)]) -> Readings {
+  Readings {
+    items: points.map(((minute, kw)) => {
+      Reading { at: Moment.epoch() + 1m * minute, day: minute / 1440, kw }
+    }),
+  }
+}
+
+fn stretch(first: Size, last: Size) -> Stretch? { Stretch { first, last } }
+
+test "exactly the load for exactly the minutes is enough, and any less isn't" {
+  expect run([(0, 150), (30, 150)]).find_stretch(monthly, 0) == stretch(0, 1)
+  expect run([(0, 150), (29, 150)]).find_stretch(monthly, 0) is none
+  expect run([(0, 150), (30, 149.99)]).find_stretch(monthly, 0) is none
+
+  var short = run([(0, 150), (30, 150)]).items
+  short[1].at -= 1ms
+  expect Readings { items: short }.find_stretch(monthly, 0) is none
+}
+
+test "a dip breaks the minutes, which don't add up across it" {
+  dipped = run([(0, 200), (20, 200), (21, 100), (22, 200), (47, 200)])
+  expect dipped.find_stretch(monthly, 0) is none
+  expect dipped.longest_hold(monthly) == 25
+}
+
+test "warming up and cooling down are left out" {
+  warmed = run([(0, 0), (5, 200), (35, 200), (45, 200), (50, 0)])
+  expect warmed.find_stretch(monthly, 0) == stretch(1, 3)
+}
+
+test "readings that are too far apart break the minutes" {
+  strict = Demand { ..monthly, max_gap_minutes: 15 }
+  expect run([(0, 200), (15, 200), (30, 200)]).find_stretch(strict, 0) == stretch(0, 2)
+  expect run([(0, 200), (16, 200), (30, 200)]).find_stretch(strict, 0) is none
+}
+
+test "minutes before the first day don't count" {
+  overnight = run([(1400, 200), (1440, 200), (1470, 200)])
+  expect overnight.find_stretch(monthly, 1) == stretch(1, 2)
+  expect run([(1400, 200), (1440, 200), (1469, 200)]).find_stretch(monthly, 1) is none
+}
+
+expect required_kw(333.33, 30) == 100.00
+expect required_kw(500, 0) == 0
+
+type Step = Int where 1 <= it <= 20
+
+test "the longest hold agrees with trying every pair of readings" (steps: List<(Step, Bool)>) {
+  var points: List<(Int, Kilowatts)> = [(0, 150), (5, 150)], minute = 5
+  for (step, is_loaded) in steps {
+    minute += step
+    points.push((minute, if is_loaded { 150 } else { 149 }))
+  }
+
+  var longest = 0
+  for first in 0..points.size {
+    for last in first..points.size {
+      part = points[first..last + 1]
+      is_close = every i in 1..part.size { part[i].0 - part[i - 1].0 <= 15 }
+      if is_close and part.all(point => point.1 == 150) {
+        longest = max(longest, points[last].0 - points[first].0)
+      }
+    }
+  }
+
+  strict = Demand { ..monthly, max_gap_minutes: 15 }
+  expect run(points).longest_hold(strict) == longest
+  expect (run(points).find_stretch(strict, 0) is not none) == (longest >= 30)
+}
