@@ -4,7 +4,7 @@ import time
 import tzdata
 
 // A local date, as a count of days from 1970-01-01.
-pub type Day = Int
+pub type Day = time.DayNumber
 
 const mountain_time = tzdata.load("America/Denver") else panic("Montana's time zone is built in")
 
