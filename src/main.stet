@@ -11,12 +11,16 @@ import server/members
 import server/saved_state
 import ./accounts
 import ./equipment
+import ./requirements
 import ./roles { Role }
 import ./state { database }
+import ./windows
 
 fn add_routes(edit router: http.Router<Text>) {
   accounts.add_routes(edit router)
   equipment.add_routes(edit router)
+  requirements.add_routes(edit router)
+  windows.add_routes(edit router)
   router.health("/healthz", () => true)
 }
 

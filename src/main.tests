@@ -1,27 +1,7 @@
-// These tests run the real server on a simulated network, disk and clock.
-import json
+// Tests of the whole server.
 import tasks
-import server/scenarios { TestClient, anonymous, as_user, kill, start }
-
-fn with_server(scene: fn()) {
-  scenarios.run(main, settings: ["ADMIN_NAME=ada", "ADMIN_PASSWORD=ada password"], scene)
-}
-
-fn log_in(name: Str) -> TestClient {
-  as_user(name)
-    .with_login(anonymous().post("/login", "name={name}&password={name}+password", :form))
-}
-
-// Has the administrator add a person, and returns their id.
-fn add_person(ada: TestClient, name: Str, role: Str) -> Text {
-  person = json.object().put("name", name).put("password", "{name} password").put("role", role)
-  ada.post("/people", person.finish()).text_at("id")
-}
-
-fn hire(ada: TestClient, name: Str, role: Str) -> TestClient {
-  _ = add_person(ada, name, role)
-  log_in(name)
-}
+import server/scenarios { anonymous, as_user, kill, start }
+import ./hospital { add_person, log_in, with_server }
 
 test "an administrator adds and removes people, who can change their passwords" with scenarios {
   with_server(() => {

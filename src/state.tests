@@ -2,10 +2,22 @@
 // would notice if a rule were weakened or removed.
 
 const generator = Equipment { name: "North", rated_kw: 500 }
+const signature = Signature { member: "1", name: "ann", at: Moment.epoch() }
+const terms = Terms { min_days: 20, max_days: 40, minutes: 30, load_percent: 30 }
+
+const monthly = Requirement {
+  equipment: "north",
+  name: "Monthly",
+  terms,
+  last_done: 0,
+  added: signature,
+  standing: judging.first_standing(terms, 0, 0),
+}
 
 fn sample_state() -> State {
   var state = State {}
   state.equipment.insert("north", generator)
+  state.requirements.insert("monthly", monthly)
   state
 }
 
@@ -37,4 +49,25 @@ test "there are at most 200 pieces of equipment" {
   })
 
   expect is_saved == (total == 200)
+}
+
+test "only an administrator adds a requirement" {
+  role = each(Role.all)
+  expect is_allowed(role, state => state.requirements.insert("other", monthly))
+    == (role is :administrator)
+}
+
+test "a requirement's terms are never changed or removed" {
+  easier = Requirement { ..monthly, terms: Terms { ..terms, max_days: 400 } }
+  expect not is_allowed(:administrator, state => state.requirements.put("monthly", easier))
+  expect not is_allowed(:administrator, state => state.requirements.remove("monthly"))
+}
+
+test "a piece of equipment has at most 100 requirements" {
+  total = each(100, 101)
+  is_saved = is_allowed(:administrator, state => {
+    for i in 1..total { state.requirements.insert("{i}", monthly) }
+  })
+
+  expect is_saved == (total == 100)
 }

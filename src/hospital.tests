@@ -1,0 +1,66 @@
+// Helpers for the tests that run the real server on a simulated network, disk and clock. Each such
+// test starts at 2 a.m. in Montana on 2027-03-01.
+import json
+import time
+import server/scenarios { TestClient, anonymous, as_user, checkpoint, move_clock }
+import ./main
+
+pub fn with_server(scene: fn()) {
+  scenarios.run(main.main, settings: ["ADMIN_NAME=ada", "ADMIN_PASSWORD=ada password"], scene)
+}
+
+pub fn log_in(name: Str) -> TestClient {
+  as_user(name)
+    .with_login(anonymous().post("/login", "name={name}&password={name}+password", :form))
+}
+
+// Has the administrator add a person, and returns their id.
+pub fn add_person(ada: TestClient, name: Str, role: Str) -> Text {
+  person = json.object().put("name", name).put("password", "{name} password").put("role", role)
+  ada.post("/people", person.finish()).text_at("id")
+}
+
+pub fn hire(ada: TestClient, name: Str, role: Str) -> TestClient {
+  _ = add_person(ada, name, role)
+  log_in(name)
+}
+
+pub const weekly = `{"min_days":5,"max_days":7,"minutes":10,"load_percent":0}`
+pub const monthly = `{"min_days":20,"max_days":40,"minutes":30,"load_percent":30}`
+
+pub fn requirement_json(name: Str, terms: Str, last_done_on: Str) -> Text {
+  "\{\"name\":\"{name}\",\"terms\":{terms},\"last_done_on\":\"{last_done_on}\"}"
+}
+
+// An administrator, a worker, and the path of a 500 kW generator.
+pub data Hospital { ada: TestClient, walt: TestClient, generator: Text }
+
+pub fn Hospital.new() -> Hospital {
+  ada = log_in("ada")
+  id = ada.post("/equipment", `{"name":"North","rated_kw":500}`).text_at("id")
+  Hospital { ada, walt: hire(ada, "walt", "worker"), generator: "/equipment/{id}" }
+}
+
+// Returns the new requirement's path.
+pub fn Hospital.add_requirement(self, name: Str, terms: Str, last_done_on: Str) -> Text {
+  added = @ada.post("{@generator}/requirements", requirement_json(name, terms, last_done_on))
+  "/requirements/{added.text_at("id")}"
+}
+
+// Moves the clock to the evening of this date, and renews the sessions.
+pub fn Hospital.go_to(edit self, date: Str) {
+  evening = time.parse("{date}T22:00:00-07:00") else panic("that's a date")
+  move_clock(evening - Moment.from_ms(checkpoint().at))
+  @ada = log_in("ada")
+  @walt = log_in("walt")
+}
+
+// The worker's list, with a line for each window.
+pub fn Hospital.windows(self) -> List<Text> {
+  reply = @walt.get("/windows")
+  List.filled_by(reply.int_at("windows.size"), i => {
+    ["requirement", "status", "opens", "due"]
+      .map(field => reply.text_at("windows.{i}.{field}"))
+      .join(" ")
+  })
+}

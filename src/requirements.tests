@@ -1,0 +1,32 @@
+import server/scenarios
+import ./hospital { Hospital, monthly, requirement_json, with_server }
+
+test "a requirement with no earlier test may be met from today" with scenarios {
+  with_server(() => {
+    site = Hospital()
+    path = "{site.generator}/requirements"
+    expect site.ada.post(path, "\{\"name\":\"Monthly\",\"terms\":{monthly}}").status() == 201
+    expect site.walt.get(path).text_at("requirements.0.added.by") == "ada"
+    expect site.windows() == ["Monthly open 2027-03-01 2027-04-10"]
+  })
+}
+
+test "a requirement that makes no sense is refused" with scenarios {
+  with_server(() => {
+    site = Hospital()
+    path = "{site.generator}/requirements"
+    for body in [
+      requirement_json("Backward", monthly.replace("20", "41"), "2027-03-01"),
+      requirement_json("Instant", monthly.replace(`"minutes":30`, `"minutes":0`), "2027-03-01"),
+      requirement_json("Tomorrow", monthly, "2027-03-02"),
+      requirement_json("Mistyped", monthly, "1027-03-01"),
+    ] {
+      expect site.ada.post(path, body).status() == 400
+    }
+
+    good = requirement_json("Monthly", monthly, "2027-03-01")
+    expect site.ada.post("/equipment/none/requirements", good).status() == 404
+    expect site.walt.post(path, good).status() == 403
+    expect site.windows().is_empty()
+  })
+}
