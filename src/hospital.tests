@@ -2,7 +2,7 @@
 // test starts at 2 a.m. in Montana on 2027-03-01.
 import json
 import time
-import server/scenarios { TestClient, anonymous, as_user, checkpoint, move_clock }
+import server/scenarios { Reply, TestClient, anonymous, as_user, checkpoint, move_clock }
 import ./main
 
 pub fn with_server(scene: fn()) {
@@ -53,6 +53,27 @@ pub fn Hospital.go_to(edit self, date: Str) {
   move_clock(evening - Moment.from_ms(checkpoint().at))
   @ada = log_in("ada")
   @walt = log_in("walt")
+}
+
+data Sample is json.Json { at: Text, kw: Int }
+
+pub fn run_json(kind: Str, readings: [(Text, Int)]) -> Text {
+  samples = readings.map(((at, kw)) => Sample { at, kw })
+  json.object().put("kind", kind).put("readings", samples).finish()
+}
+
+// Has the worker log a run at a steady load, which began at 10 a.m. Mountain Standard Time.
+pub fn Hospital.log(self, kind: Str, date: Str, minutes: Int, kw: Int) -> Reply {
+  began = time.parse("{date}T10:00:00-07:00") else panic("that's a date")
+  readings = [(time.format(began), kw), (time.format(began + 1m * minutes), kw)]
+  @walt.post("{@generator}/runs", run_json(kind, readings))
+}
+
+// A run's results, with a line for each.
+pub fn verdicts(run: Reply) -> List<Text> {
+  List.filled_by(run.int_at("results.size"), i => {
+    "{run.text_at("results.{i}.requirement")} {run.text_at("results.{i}.verdict")}"
+  })
 }
 
 // The worker's list, with a line for each window.

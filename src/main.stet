@@ -13,6 +13,7 @@ import ./accounts
 import ./equipment
 import ./requirements
 import ./roles { Role }
+import ./runs
 import ./state { database }
 import ./windows
 
@@ -20,6 +21,7 @@ fn add_routes(edit router: http.Router<Text>) {
   accounts.add_routes(edit router)
   equipment.add_routes(edit router)
   requirements.add_routes(edit router)
+  runs.add_routes(edit router)
   windows.add_routes(edit router)
   router.health("/healthz", () => true)
 }

@@ -2,14 +2,16 @@
 import server/saved_state { Tx }
 import server/store
 import ./calendar { Day }
-import ./judging { Standing, Terms }
-import ./load { Rating }
+import ./judging { Finding, Kind, Standing, Terms }
+import ./load { Rating, Readings }
 import ./roles { Role }
 
 pub const max_equipment = 200
 pub const max_requirements_each = 100
+pub const max_runs_each = 20_000
 
 pub type Name = Text where not it.is_blank() and it.size <= 200, "must have 1 to 200 bytes"
+pub type Note = Text where it.size <= 2_000
 
 pub data Equipment { name: Name, rated_kw: Rating }
 
@@ -38,10 +40,32 @@ pub RequirementIndexes is store.Indexes<Text, Requirement> {
   }
 }
 
+pub data Run {
+  equipment: Text,
+  kind: Kind,
+  note: Note,
+  started: Moment,
+  ended: Moment,
+  logged: Signature,
+}
+
+pub data RunIndexes { equipment: store.Index<Text>, start: store.Index<(Text, Moment)> }
+
+pub RunIndexes is store.Indexes<Text, Run> {
+  fn add_keys(edit self, _id: Text, run: Run) {
+    @equipment.add(run.equipment)
+    @start.add((run.equipment, run.started))
+  }
+}
+
+// Ids are in the order that their rows were added.
 pub type State {
   pub equipment: store.Table<Text, Equipment> = store.Table(),
   pub requirements: store.Table<Text, Requirement, store.InMemory, RequirementIndexes> =
     store.Table(),
+  pub runs: store.Table<Text, Run, store.InMemory, RunIndexes> = store.Table(),
+  pub readings: store.Table<Text, Readings> = store.Table(),         // by run
+  pub findings: store.Table<(Text, Text), Finding> = store.Table(),  // by requirement and run
 }
 
 pub State is store.Tables
@@ -49,6 +73,13 @@ pub State is store.Tables
 pub fn State.equipment_of(self, requirement: Requirement) -> Equipment {
   @equipment.get(requirement.equipment) else panic("equipment is never removed")
 }
+
+pub fn State.requirements_of(self, equipment: Str) -> List<(Text, Requirement)> {
+  @requirements.all_with_key(it => it.equipment, equipment).to_list()
+}
+
+// Looks up a run whose id came from the record, and not from a request.
+pub fn State.run(self, id: Str) -> Run { @runs.get(id) else panic("a run is never removed") }
 
 pub const database = saved_state.Database<State>.new()
 
@@ -58,7 +89,7 @@ pub State is saved_state.Stored {
   // This runs after every change, whichever route made it. If a rule is broken, nothing is saved.
   fn rules(before: State, after: State, edit tx: Tx) {
     // A new table won't compile until it's listed here.
-    State { equipment, requirements } = after
+    State { equipment, requirements, runs, readings, findings } = after
     is_administrator = tx.role >= Role.administrator.rank
 
     equipment_is_fixed = equipment.all_old_rows(before.equipment, _ => false)
@@ -71,6 +102,20 @@ pub State is saved_state.Stored {
     })
 
     tx.guard_rule("a requirement's terms are never changed or removed", terms_are_fixed)
+
+    evidence_is_fixed = runs.all_old_rows(before.runs, _ => false)
+      and readings.all_old_rows(before.readings, _ => false)
+      and findings.all_old_rows(before.findings, _ => false)
+
+    tx.guard_rule("what was logged and decided is never rewritten", evidence_is_fixed)
+
+    inspector_only_reads = tx.role >= Role.worker.rank
+      or (requirements.all_changes(before.requirements, (_, _, _) => false)
+        and runs.all_changes(before.runs, (_, _, _) => false)
+        and readings.all_changes(before.readings, (_, _, _) => false)
+        and findings.all_changes(before.findings, (_, _, _) => false))
+
+    tx.guard_rule("an inspector changes no records", inspector_only_reads)
 
     set_up_by_administrator = is_administrator
       or (equipment.all_changes(before.equipment, (_, _, _) => false)
@@ -94,6 +139,16 @@ pub State is saved_state.Stored {
         },
       ),
       message: "This equipment has too many requirements.",
+    )
+
+    tx.guard_rule(
+      "the runs are within their quota",
+      runs.all_new_values(
+        before.runs,
+        row => row.equipment,
+        id => { runs.count_by(it => it.equipment, id) <= max_runs_each },
+      ),
+      message: "This equipment has too many runs.",
     )
   }
 }

@@ -1,5 +1,7 @@
 // These tests break each rule in `State.rules` on purpose. The routes never do, so nothing else
 // would notice if a rule were weakened or removed.
+import ./judging { Trial }
+import ./load { Reading }
 
 const generator = Equipment { name: "North", rated_kw: 500 }
 const signature = Signature { member: "1", name: "ann", at: Moment.epoch() }
@@ -14,10 +16,29 @@ const monthly = Requirement {
   standing: judging.first_standing(terms, 0, 0),
 }
 
+const readings = Readings {
+  items: [0m, 30m].map(after => Reading { at: Moment.epoch() + after, day: 0, kw: 200 }),
+}
+
+const run = Run {
+  equipment: "north",
+  kind: :test,
+  note: "",
+  started: readings.first().at,
+  ended: readings.last().at,
+  logged: signature,
+}
+
+const finding =
+  judging.judge(Trial { kind: :test, rated_kw: 500, readings }, terms, monthly.standing).finding
+
 fn sample_state() -> State {
   var state = State {}
   state.equipment.insert("north", generator)
   state.requirements.insert("monthly", monthly)
+  state.runs.insert("first", run)
+  state.readings.insert("first", readings)
+  state.findings.insert(("monthly", "first"), finding)
   state
 }
 
@@ -70,4 +91,30 @@ test "a piece of equipment has at most 100 requirements" {
   })
 
   expect is_saved == (total == 100)
+}
+
+test "what was logged and decided is never rewritten" {
+  expect not is_allowed(:administrator, state => state.runs.put("first", Run { ..run, note: "a" }))
+  expect not is_allowed(:administrator, state => state.runs.remove("first"))
+  expect not is_allowed(:administrator, state => state.readings.remove("first"))
+  expect not is_allowed(:administrator, state => state.findings.remove(("monthly", "first")))
+}
+
+test "an inspector changes no records" {
+  role = each(Role.inspector, Role.worker)
+  moved = Requirement { ..monthly, standing: judging.first_standing(terms, 5, 5) }
+  outcomes = [
+    is_allowed(role, state => state.requirements.put("monthly", moved)),
+    is_allowed(role, state => state.runs.insert("second", run)),
+    is_allowed(role, state => state.readings.insert("second", readings)),
+    is_allowed(role, state => state.findings.insert(("monthly", "second"), finding)),
+  ]
+
+  expect outcomes.all(is_saved => is_saved == (role is :worker))
+}
+
+test "a piece of equipment has at most 20,000 runs" {
+  total = each(20_000, 20_001)
+  is_saved = is_allowed(:worker, state => for i in 1..total { state.runs.insert("{i}", run) })
+  expect is_saved == (total == 20_000)
 }

@@ -1,0 +1,45 @@
+// Enters a run in the stored record. The routes that call this are in runs.stet.
+import error
+import ./judging { Kind, Trial }
+import ./load { Readings }
+import ./state { Note, Requirement, Run, Signature, State }
+
+// Saves a run, and what it did for each of its equipment's requirements. That's decided once, here.
+pub fn enter(
+  edit state: State,
+  id: Str,
+  equipment: Str,
+  kind: Kind,
+  note: Note,
+  readings: Readings,
+  logged: Signature,
+) {
+  rated_kw = error.found(state.equipment.get(equipment)).rated_kw
+  (started, ended) = (readings.first().at, readings.last().at)
+  error.check(ended <= logged.at, "readings can't be in the future", code: "future_reading")
+  if overlaps_a_run(state, equipment, started, ended) {
+    fail error.conflict("Another run of this equipment covers that time.", code: "overlap")
+  }
+
+  trial = Trial { kind, rated_kw, readings }
+  for (requirement_id, requirement) in state.requirements_of(equipment) {
+    ruling = judging.judge(trial, requirement.terms, requirement.standing)
+    state.findings.insert((requirement_id, id), ruling.finding)
+    if ruling.standing != requirement.standing {
+      state.requirements.put(requirement_id, Requirement {
+        ..requirement,
+        standing: ruling.standing,
+      })
+    }
+  }
+
+  state.runs.insert(id, Run { equipment, kind, note, started, ended, logged })
+  state.readings.insert(id, readings)
+}
+
+// This keeps one run from being logged twice. Saved runs don't overlap each other, so only the last
+// one to start before `ended` can reach into this one.
+fn overlaps_a_run(state: State, equipment: Str, started: Moment, ended: Moment) -> Bool {
+  earlier = state.runs.all_by(it => it.start).under(equipment).before((equipment, ended))
+  earlier.reversed().limit(1).values().any(run => run.ended > started)
+}

@@ -1,0 +1,92 @@
+import server/scenarios
+import ./hospital { Hospital, monthly, run_json, verdicts, weekly, with_server }
+
+test "one run is judged for each requirement, and moves only the windows that it met"
+    with scenarios {
+  with_server(() => {
+    var site = Hospital()
+    _ = site.add_requirement("Weekly", weekly, "2027-02-24")
+    _ = site.add_requirement("Monthly", monthly, "2027-02-14")
+    site.go_to("2027-03-01")
+    expect verdicts(site.log("test", "2027-03-01", 30, 200)) == ["Weekly met", "Monthly too_soon"]
+    expect site.windows()
+      == ["Weekly not_yet_open 2027-03-06 2027-03-08", "Monthly not_yet_open 2027-03-06 2027-03-26"]
+
+    site.go_to("2027-03-07")
+    outage = site.log("outage", "2027-03-07", 45, 150)
+    expect verdicts(outage) == ["Weekly met", "Monthly met"]
+    expect outage.int_at("results.1.minutes_held") == 45
+    expect site.windows()[1] == "Monthly not_yet_open 2027-03-27 2027-04-16"
+
+    shown = site.ada.get("/runs/{outage.text_at("id")}")
+    expect shown.text_at("logged.by") == "walt"
+    expect shown.json_at("readings.1") == `{"at":"2027-03-07T17:45:00.000Z","kw":150.00}`
+
+    newest = site.ada.get("{site.generator}/runs?limit=1")
+    older = site.ada.get("{site.generator}/runs?limit=1&from={newest.text_at("next")}")
+    expect newest.text_at("runs.0.kind") == "outage" and older.text_at("runs.0.kind") == "test"
+  })
+}
+
+test "a run isn't judged for other equipment, or for a requirement that's added later"
+    with scenarios {
+  with_server(() => {
+    (north, ada) = (Hospital(), hospital.log_in("ada"))
+    south = ada.post("/equipment", `{"name":"South","rated_kw":100}`).text_at("id")
+    other = Hospital { ..north, generator: "/equipment/{south}" }
+    _ = other.add_requirement("Monthly", monthly, "2027-02-01")
+    run = north.log("test", "2027-02-28", 30, 200)
+    _ = north.add_requirement("Weekly", weekly, "2027-02-22")
+    expect verdicts(ada.get("/runs/{run.text_at("id")}")).is_empty()
+    expect verdicts(other.log("test", "2027-02-28", 30, 30)) == ["Monthly met"]
+  })
+}
+
+fn between(from: Str, to: Str) -> Text {
+  run_json("test", [("2027-02-27T{from}:00Z", 200), ("2027-02-27T{to}:00Z", 200)])
+}
+
+test "a run that overlaps another is refused, but one that only touches it isn't" with scenarios {
+  with_server(() => {
+    site = Hospital()
+    path = "{site.generator}/runs"
+    expect site.walt.post(path, between("10:00", "11:00")).status() == 201
+    for (from, to) in [
+      ("10:00", "11:00"),
+      ("09:00", "10:01"),
+      ("10:59", "12:00"),
+      ("09:00", "12:00"),
+      ("10:10", "10:20"),
+    ] {
+      expect site.walt.post(path, between(from, to)).text_at("error") == "overlap"
+    }
+
+    expect site.walt.post(path, between("09:00", "10:00")).status() == 201
+    expect site.walt.post(path, between("11:00", "12:00")).status() == 201
+  })
+}
+
+test "readings that can't be right are refused" with scenarios {
+  with_server(() => {
+    site = Hospital()
+    path = "{site.generator}/runs"
+    expect site.walt.post(path, between("11:00", "10:00")).text_at("error") == "out_of_order"
+    expect site.walt.post(path, between("10:00", "10:00")).text_at("error") == "out_of_order"
+    expect site.log("test", "2027-03-01", 30, 200).text_at("error") == "future_reading"
+    expect site.log("test", "9999-12-31", 30, 200).text_at("error") == "future_reading"
+    expect site.log("test", "2027-02-27", 30, -1).status() == 400
+    expect site.walt.post(path, run_json("test", [])).status() == 400
+    expect site.walt.post(path, run_json("test", [("2027-02-27T10:00:00Z", 1)])).status() == 400
+    expect site.walt.post("/equipment/none/runs", between("10:00", "11:00")).status() == 404
+    expect site.walt.get(path).int_at("runs.size") == 0
+  })
+}
+
+test "a run from the first minutes of year 0 is harmless" with scenarios {
+  with_server(() => {
+    site = Hospital()
+    _ = site.add_requirement("Monthly", monthly, "2027-02-01")
+    ancient = run_json("test", [("0000-01-01T00:00:00Z", 200), ("0000-01-01T00:30:00Z", 200)])
+    expect verdicts(site.walt.post("{site.generator}/runs", ancient)) == ["Monthly before_period"]
+  })
+}
