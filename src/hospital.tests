@@ -28,6 +28,11 @@ pub fn hire(ada: TestClient, name: Str, role: Str) -> TestClient {
 pub const weekly = `{"min_days":5,"max_days":7,"minutes":10,"load_percent":0}`
 pub const monthly = `{"min_days":20,"max_days":40,"minutes":30,"load_percent":30}`
 
+pub const monthly_with_load_bank = """
+  \{"min_days":20,"max_days":40,"minutes":30,"load_percent":30,
+  "heavier_test":\{"after_weak_tests":2,"within_days":10,"minutes":90,"load_percent":50}}
+  """
+
 pub fn requirement_json(name: Str, terms: Str, last_done_on: Str) -> Text {
   "\{\"name\":\"{name}\",\"terms\":{terms},\"last_done_on\":\"{last_done_on}\"}"
 }

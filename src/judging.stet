@@ -4,6 +4,19 @@ import ./calendar { Day }
 import ./cycle { Cycle, Interval, Wait }
 import ./load { Demand, Minutes, Percent, Rating, Readings }
 
+pub type WeakCount = Int where 1 <= it <= 100
+
+// The test that's added after `after_weak_tests` weak ones in a row. A weak test holds
+// `weak_from_percent` for the regular minutes, but not the regular load. That floor keeps a weekly
+// run with no load from being taken for a weak monthly test.
+pub data HeavierTest is Json {
+  after_weak_tests: WeakCount,
+  weak_from_percent: Percent = 1,
+  within_days: Interval,
+  minutes: Minutes,
+  load_percent: Percent,
+}
+
 // What the administrator requires of a test.
 pub data Terms is Json {
   min_days: Wait,
@@ -12,7 +25,19 @@ pub data Terms is Json {
   load_percent: Percent,
   max_reading_gap_minutes: Minutes? = none,
   counts_outages: Bool = true,
-} where min_days <= max_days, "min_days can't be more than max_days"
+  heavier_test: HeavierTest? = none,
+}
+  where min_days <= max_days, "min_days can't be more than max_days",
+    (if heavier_test is some(heavier) { heavier.asks_more_than(minutes, load_percent) }),
+    "heavier_test needs more load or more minutes, and no less of either",
+    (if heavier_test is some(heavier) { heavier.weak_from_percent < load_percent }),
+    "weak_from_percent must be less than load_percent"
+
+fn HeavierTest.asks_more_than(self, minutes: Minutes, load_percent: Percent) -> Bool {
+  @minutes >= minutes
+    and @load_percent >= load_percent
+    and (@minutes > minutes or @load_percent > load_percent)
+}
 
 pub fn Terms.demand(self, rated_kw: Rating) -> Demand {
   Demand {
@@ -23,13 +48,23 @@ pub fn Terms.demand(self, rated_kw: Rating) -> Demand {
   }
 }
 
+pub fn Terms.heavier_demand(self, rated_kw: Rating) -> Demand {
+  heavier = @heavier_test else panic("a heavier test is only owed under terms that have one")
+  Demand { ..@demand(rated_kw), percent: heavier.load_percent, minutes: heavier.minutes }
+}
+
 pub type Kind = test | outage
 pub Kind is Json
+
+// One of the two tests that a requirement can be waiting for.
+pub type Test = regular | heavier
+pub Test is Json
 
 pub data Trial { kind: Kind, rated_kw: Rating, readings: Readings }
 
 pub type Verdict =
   | met
+  | weak
   | outage_not_accepted
   | before_period
   | too_soon
@@ -52,6 +87,8 @@ pub fn check_run(trial: Trial, demand: Demand, counts_outages: Bool, cycle: Cycl
   claim (result.verdict is :met)
     == ((trial.kind is :test or counts_outages)
       and load.is_held(trial.readings, demand, cycle.first_valid_day()))
+
+  claim result.verdict is not :weak
 
   // It never counts for a day before the window, and makes up for no period that ended before it.
   claim if result.hold is some(hold) {
@@ -82,7 +119,7 @@ pub fn check_run(trial: Trial, demand: Demand, counts_outages: Bool, cycle: Cycl
 
 // Says why a run didn't count.
 fn shortfall(readings: Readings, demand: Demand, cycle: Cycle) -> Verdict {
-  claim result is not :met
+  claim result is not :met and result is not :weak
 
   (first, last) = (readings.first(), readings.last())
   valid_from = cycle.first_valid_day()
@@ -99,8 +136,16 @@ fn shortfall(readings: Readings, demand: Demand, cycle: Cycle) -> Verdict {
   }
 }
 
-// What a requirement is waiting for.
-pub data Standing { regular: Cycle }
+// What a requirement is waiting for. `weak_days` has the day of each weak test since the last good
+// one, and `heavier` is the wait for a heavier test, while one is owed.
+pub data Standing { regular: Cycle, weak_days: List<Day> = [], heavier: Cycle? = none }
+
+pub fn Standing.cycle_of(self, which: Test) -> Cycle? {
+  match which {
+    :regular => @regular
+    :heavier => @heavier
+  }
+}
 
 // The test after one on `last_done` is spaced from it. With no earlier test, the first one may be
 // done from today.
@@ -113,17 +158,60 @@ pub fn first_standing(terms: Terms, last_done: Day?, today: Day) -> Standing {
   Standing { regular }
 }
 
-// What was decided about one run for one requirement.
-pub data Finding { regular: Check }
+// What was decided about one run for one requirement. It has a `heavier` check if that test was
+// already owed.
+pub data Finding { regular: Check, heavier: Check?, adds_heavier_test: Bool }
+
+pub fn Finding.check_of(self, which: Test) -> Check? {
+  match which {
+    :regular => @regular
+    :heavier => @heavier
+  }
+}
 
 pub data Ruling { finding: Finding, standing: Standing }
 
 pub fn judge(trial: Trial, terms: Terms, standing: Standing) -> Ruling {
-  regular = check_run(trial, terms.demand(trial.rated_kw), terms.counts_outages, standing.regular)
+  var regular =
+    check_run(trial, terms.demand(trial.rated_kw), terms.counts_outages, standing.regular)
   var next = copy standing
   if regular.hold is some(hold) {
     next.regular = cycle.after_test(hold.last_day, terms.min_days, terms.max_days)
+
+    // A good test that's logged late doesn't excuse the weak ones that were done after it.
+    next.weak_days.retain(day => day > hold.last_day and day >= hold.last_day + terms.min_days)
+  } else if weak_day(trial, terms, standing.regular) is some(day) {
+    regular.verdict = :weak
+    if standing.heavier is none { next.add_weak_test(terms, day) }
   }
 
-  Ruling { finding: Finding { regular }, standing: next }
+  var heavier: Check? = none
+  if standing.heavier is some(owed) {
+    checked = check_run(trial, terms.heavier_demand(trial.rated_kw), terms.counts_outages, owed)
+    if checked.verdict is :met { next.heavier = none }
+    heavier = checked
+  }
+
+  adds_heavier_test = standing.heavier is none and next.heavier is not none
+  Ruling { finding: Finding { regular, heavier, adds_heavier_test }, standing: next }
+}
+
+// For a run that didn't count, returns its day if it was a weak test. An outage's load isn't the
+// worker's choice, so it's never one.
+fn weak_day(trial: Trial, terms: Terms, cycle: Cycle) -> Day? {
+  heavier = try terms.heavier_test
+  if trial.kind is :outage { return none }
+  light = Demand { ..terms.demand(trial.rated_kw), percent: heavier.weak_from_percent }
+  stretch = try trial.readings.find_stretch(light, cycle.first_valid_day())
+  trial.readings.items[stretch.first].day
+}
+
+fn Standing.add_weak_test(edit self, terms: Terms, day: Day) {
+  heavier = terms.heavier_test else panic("a test is only weak under terms with a heavier test")
+  @weak_days.push(day)
+  if @weak_days.size < heavier.after_weak_tests { return }
+
+  latest = @weak_days.max() else panic("a day was just added")
+  @heavier = cycle.after_test(latest, 0, heavier.within_days)
+  @weak_days.clear()
 }

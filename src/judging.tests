@@ -70,3 +70,62 @@ test "a test that begins before midnight on its last day is in time" {
 }
 
 expect first_standing(monthly, none, 7).regular.window(0) == Window { opens: 7, due: 47 }
+
+const load_bank = HeavierTest {
+  after_weak_tests: 3,
+  within_days: 30,
+  minutes: 90,
+  load_percent: 50,
+}
+
+const with_load_bank = Terms { ..monthly, heavier_test: load_bank }
+
+fn after(trials: [Trial]) -> Standing {
+  var standing = copy waiting
+  for trial in trials { standing = judge(trial, with_load_bank, standing).standing }
+  standing
+}
+
+fn weak_on(days: [Day]) -> List<Trial> { days.map(day => steady(day, 100)) }
+
+test "a weak test ran its minutes under some load, in or after its window" {
+  expect verdict(steady(20, 149.99), with_load_bank) is :weak
+  expect verdict(steady(50, 5), with_load_bank) is :weak
+  expect verdict(steady(20, 0), with_load_bank) is :load_not_held
+  expect verdict(steady(19, 100), with_load_bank) is :too_soon
+  expect verdict(steady(20, 100, 29), with_load_bank) is :too_short
+  expect verdict(steady(20, 100, 30, :outage), with_load_bank) is :load_not_held
+}
+
+test "the third weak test in a row adds a heavier one, and none moves the regular window" {
+  expect after(weak_on([20, 21])).heavier is none
+
+  standing = after(weak_on([20, 25, 21]))
+  expect standing.heavier?.window(0) == Window { opens: 25, due: 55 }
+  expect standing.regular == waiting.regular
+}
+
+test "a good test starts the count again, but only for the weak tests before it" {
+  expect after(weak_on([20, 21]) + [steady(22, 150)] + weak_on([42, 43])).heavier is none
+  expect after(weak_on([20, 45]) + [steady(22, 150)]).weak_days == [45]
+}
+
+test "a heavier test stays owed through good tests, more weak ones and its own deadline" {
+  owed = after(weak_on([20, 21, 22]))
+  later = after(weak_on([20, 21, 22]) + [steady(23, 249, 90)] + weak_on([60, 61, 62]))
+  expect later.heavier == owed.heavier
+
+  ruling = judge(steady(63, 250, 90), with_load_bank, later)
+  expect ruling.standing.heavier is none and ruling.standing.weak_days.is_empty()
+  expect ruling.finding.heavier?.cycle.settled == 1
+}
+
+test "a heavier test that's too soon for the regular one doesn't move its window" {
+  before = after(weak_on([20, 21, 22]) + [steady(23, 150)])
+  ruling = judge(steady(24, 250, 90), with_load_bank, before)
+  expect ruling.standing == Standing { regular: before.regular }
+}
+
+test "a run from before the weak tests isn't the heavier test" {
+  expect after(weak_on([21, 22, 23]) + [steady(20, 250, 90)]).heavier is not none
+}

@@ -1,5 +1,5 @@
 import server/scenarios
-import ./hospital { Hospital, monthly, requirement_json, with_server }
+import ./hospital { Hospital, monthly, monthly_with_load_bank, requirement_json, with_server }
 
 test "a requirement with no earlier test may be met from today" with scenarios {
   with_server(() => {
@@ -18,6 +18,13 @@ test "a requirement that makes no sense is refused" with scenarios {
     for body in [
       requirement_json("Backward", monthly.replace("20", "41"), "2027-03-01"),
       requirement_json("Instant", monthly.replace(`"minutes":30`, `"minutes":0`), "2027-03-01"),
+      requirement_json("Lighter", monthly_with_load_bank.replace("50", "29"), "2027-03-01"),
+      requirement_json("Shorter", monthly_with_load_bank.replace("90", "29"), "2027-03-01"),
+      requirement_json(
+        "Never weak",
+        monthly_with_load_bank.replace(`percent":30`, `percent":0`),
+        "2027-03-01",
+      ),
       requirement_json("Tomorrow", monthly, "2027-03-02"),
       requirement_json("Mistyped", monthly, "1027-03-01"),
     ] {

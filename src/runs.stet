@@ -4,7 +4,7 @@ import json { Json }
 import server/http { Created, Reply, Request, Response }
 import server/verbs { Verbs }
 import ./calendar
-import ./judging { Kind, Verdict }
+import ./judging { Kind, Test, Verdict }
 import ./load { Kilowatts, Reading, Readings }
 import ./logbook
 import ./requirements { SignatureView }
@@ -28,8 +28,10 @@ type Samples = List<Sample> where 2 <= it.size <= max_readings, "must have 2 to 
 data ResultView is Json {
   requirement_id: Text,
   requirement: Text,
+  test: Test,
   verdict: Verdict,
   minutes_held: Int,
+  adds_heavier_test: Bool,
 }
 
 data RunView is Json {
@@ -49,12 +51,17 @@ fn view(state: State, id: Str, run: Run) -> RunView {
   for (requirement_id, requirement) in state.requirements_of(run.equipment) {
     // A requirement has no finding for the runs that were logged before it was added.
     finding = state.findings.get((requirement_id, id)) else continue
-    results.push(ResultView {
-      requirement_id,
-      requirement: requirement.name,
-      verdict: finding.regular.verdict,
-      minutes_held: finding.regular.longest_minutes,
-    })
+    for which in Test.all {
+      checked = finding.check_of(which) else continue
+      results.push(ResultView {
+        requirement_id,
+        requirement: requirement.name,
+        test: which,
+        verdict: checked.verdict,
+        minutes_held: checked.longest_minutes,
+        adds_heavier_test: finding.adds_heavier_test,
+      })
+    }
   }
 
   RunView {

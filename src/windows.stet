@@ -4,8 +4,8 @@ import time
 import server/http { Request }
 import server/verbs { Verbs }
 import ./calendar { Day }
-import ./cycle { Cycle }
-import ./load { Demand, Hundredths }
+import ./judging { Test }
+import ./load { Hundredths }
 import ./roles { Reader }
 import ./state { database, Equipment, Requirement }
 
@@ -19,6 +19,7 @@ data NextWindow is Json {
   equipment: Text,
   requirement_id: Text,
   requirement: Text,
+  test: Test,
   status: Status,
   opens: time.Date,
   due: time.Date,
@@ -37,9 +38,8 @@ fn list(_: Reader, request: Request) -> Windows {
     for row in state.requirements.all() {
       requirement = row.value()
       equipment = state.equipment_of(requirement)
-      demand = requirement.terms.demand(equipment.rated_kw)
-      windows.push(
-        next_window(row.key(), requirement, equipment, demand, requirement.standing.regular, today)
+      windows.extend(
+        Test.all.filter_map(which => next_window(row.key(), requirement, equipment, which, today))
       )
     }
 
@@ -48,14 +48,20 @@ fn list(_: Reader, request: Request) -> Windows {
   })
 }
 
+// Returns none if that test isn't owed.
 fn next_window(
   requirement_id: Str,
   requirement: Requirement,
   equipment: Equipment,
-  demand: Demand,
-  cycle: Cycle,
+  which: Test,
   today: Day,
-) -> NextWindow {
+) -> NextWindow? {
+  cycle = try requirement.standing.cycle_of(which)
+  demand = match which {
+    :regular => requirement.terms.demand(equipment.rated_kw)
+    :heavier => requirement.terms.heavier_demand(equipment.rated_kw)
+  }
+
   window = cycle.next_window(today)
   is_overdue = cycle.missed_by(today) > 0
   NextWindow {
@@ -63,6 +69,7 @@ fn next_window(
     equipment: equipment.name,
     requirement_id,
     requirement: requirement.name,
+    test: which,
     status: if is_overdue {
       :overdue
     } else if today < window.opens {

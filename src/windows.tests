@@ -1,5 +1,5 @@
 import server/scenarios
-import ./hospital { Hospital, monthly, weekly, with_server }
+import ./hospital { Hospital, monthly, monthly_with_load_bank, verdicts, weekly, with_server }
 
 test "windows open and close with Montana's days, and the most urgent is first" with scenarios {
   with_server(() => {
@@ -17,5 +17,26 @@ test "windows open and close with Montana's days, and the most urgent is first" 
     site.go_to("2027-03-08")
     expect site.windows()[0] == "Weekly overdue 2027-03-08 2027-03-14"
     expect site.walt.get("/windows").text_at("windows.0.was_due") == "2027-03-07"
+  })
+}
+
+test "weak tests put a heavier one on the list, until a run meets it" with scenarios {
+  with_server(() => {
+    var site = Hospital()
+    _ = site.add_requirement("Monthly", monthly_with_load_bank, "2027-02-09")
+    site.go_to("2027-03-04")
+    expect site.log("test", "2027-03-01", 30, 100).json_at("results.0.adds_heavier_test") == "false"
+    expect site.log("test", "2027-03-02", 30, 100).json_at("results.0.adds_heavier_test") == "true"
+    expect site.windows()
+      == ["Monthly open 2027-03-02 2027-03-12", "Monthly open 2027-03-01 2027-03-21"]
+
+    first = site.walt.get("/windows")
+    expect first.text_at("windows.0.test") == "heavier" and first.int_at("windows.0.minutes") == 90
+    expect first.json_at("windows.0.load_kw") == "250.00"
+
+    expect verdicts(site.log("test", "2027-03-03", 30, 150)) == ["Monthly met", "Monthly too_short"]
+    expect verdicts(site.log("outage", "2027-03-04", 90, 250))
+      == ["Monthly too_soon", "Monthly met"]
+    expect site.windows() == ["Monthly not_yet_open 2027-03-23 2027-04-12"]
   })
 }
