@@ -171,7 +171,79 @@ pub fn Finding.check_of(self, which: Test) -> Check? {
 
 pub data Ruling { finding: Finding, standing: Standing }
 
+// Whether the run is of a kind that may count, and held this load for these minutes once the
+// cycle's window had opened.
+spec fn shows(
+  trial: Trial,
+  terms: Terms,
+  percent: Percent,
+  minutes: Minutes,
+  cycle: Cycle,
+) -> Bool {
+  demand = Demand {
+    rated_kw: trial.rated_kw,
+    percent,
+    minutes,
+    max_gap_minutes: terms.max_reading_gap_minutes,
+  }
+
+  (trial.kind is :test or terms.counts_outages)
+    and load.is_held(trial.readings, demand, cycle.first_valid_day())
+}
+
 pub fn judge(trial: Trial, terms: Terms, standing: Standing) -> Ruling {
+  claim (result.finding.regular.verdict is :met)
+    == shows(trial, terms, terms.load_percent, terms.minutes, standing.regular)
+
+  // Only a run that counts moves the window. It settles the periods that ended before it.
+  claim if result.finding.regular.hold is some(hold) {
+    result.standing.regular.opens == hold.last_day + terms.min_days
+      and result.standing.regular.due == hold.last_day + terms.max_days
+      and result.finding.regular.cycle
+        == Cycle { ..standing.regular, settled: standing.regular.missed_by(hold.first_day) }
+  } else {
+    result.standing.regular == standing.regular
+  }
+
+  // Testing early never buys time.
+  claim if (every reading in trial.readings.items { reading.day < standing.regular.opens }) {
+    result.standing.regular == standing.regular
+  }
+
+  // Testing late never hides a miss.
+  claim if (every reading in trial.readings.items { reading.day > standing.regular.due }) {
+    result.standing.regular == standing.regular or result.finding.regular.cycle.settled >= 1
+  }
+
+  claim (result.finding.regular.verdict is :weak)
+    == (trial.kind is :test
+      and terms.heavier_test is some(rule)
+      and shows(trial, terms, rule.weak_from_percent, terms.minutes, standing.regular)
+      and not shows(trial, terms, terms.load_percent, terms.minutes, standing.regular))
+
+  // Weak tests are counted until there are too many, and only a good test lowers the count.
+  claim if standing.heavier is none and terms.heavier_test is some(rule) {
+    if result.finding.regular.verdict is not :weak {
+      result.standing.heavier is none
+        and (result.finding.regular.verdict is :met
+          or result.standing.weak_days == standing.weak_days)
+    } else if standing.weak_days.size + 1 < rule.after_weak_tests {
+      result.standing.heavier is none
+        and result.standing.weak_days.size == standing.weak_days.size + 1
+    } else {
+      result.standing.heavier is some(added) and added.due == added.opens + rule.within_days
+    }
+  }
+
+  // A heavier test stays owed, with the same deadline, until a run meets it.
+  claim if standing.heavier is some(owed) and terms.heavier_test is some(rule) {
+    if shows(trial, terms, rule.load_percent, rule.minutes, owed) {
+      result.standing.heavier is none
+    } else {
+      result.standing.heavier == standing.heavier
+    }
+  }
+
   var regular =
     check_run(trial, terms.demand(trial.rated_kw), terms.counts_outages, standing.regular)
   var next = copy standing
