@@ -74,19 +74,19 @@ pub fn Hospital.log(self, kind: Str, date: Str, minutes: Int, kw: Int) -> Reply 
   @walt.post("{@generator}/runs", run_json(kind, readings))
 }
 
-// A run's results, with a line for each.
-pub fn verdicts(run: Reply) -> List<Text> {
-  List.filled_by(run.int_at("results.size"), i => {
-    "{run.text_at("results.{i}.requirement")} {run.text_at("results.{i}.verdict")}"
+// Sums up a list in a reply, with a line of these fields for each item.
+fn lines(reply: Reply, list: Str, fields: [Str]) -> List<Text> {
+  List.filled_by(reply.int_at("{list}.size"), i => {
+    fields.map(field => reply.text_at("{list}.{i}.{field}")).join(" ")
   })
 }
 
-// The worker's list, with a line for each window.
+pub fn verdicts(run: Reply) -> List<Text> { lines(run, "results", ["requirement", "verdict"]) }
+
 pub fn Hospital.windows(self) -> List<Text> {
-  reply = @walt.get("/windows")
-  List.filled_by(reply.int_at("windows.size"), i => {
-    ["requirement", "status", "opens", "due"]
-      .map(field => reply.text_at("windows.{i}.{field}"))
-      .join(" ")
-  })
+  lines(@walt.get("/windows"), "windows", ["requirement", "status", "opens", "due"])
+}
+
+pub fn Hospital.periods(self, requirement: Str, list: Str = "periods") -> List<Text> {
+  lines(@walt.get("{requirement}/history"), list, ["opens", "due", "outcome"])
 }

@@ -11,6 +11,7 @@ import server/members
 import server/saved_state
 import ./accounts
 import ./equipment
+import ./history
 import ./requirements
 import ./roles { Role }
 import ./runs
@@ -23,6 +24,7 @@ fn add_routes(edit router: http.Router<Text>) {
   requirements.add_routes(edit router)
   runs.add_routes(edit router)
   windows.add_routes(edit router)
+  history.add_routes(edit router)
   router.health("/healthz", () => true)
 }
 

@@ -1,0 +1,61 @@
+import server/scenarios { kill, start }
+import ./hospital { Hospital, monthly, monthly_with_load_bank, verdicts, with_server }
+
+test "a missed period stays on record however many tests follow it" with scenarios {
+  with_server(() => {
+    var site = Hospital()
+    id = site.add_requirement("Monthly", monthly, "2027-02-01")
+    site.go_to("2027-03-14")
+    missed = "2027-02-21 2027-03-13 missed"
+    expect site.periods(id) == [missed, "2027-03-14 2027-04-22 pending"]
+
+    run = site.log("test", "2027-03-14", 30, 150).text_at("id")
+    site.go_to("2027-04-03")
+    _ = site.log("outage", "2027-04-03", 30, 150)
+
+    // Once a later run has counted, not even one that's dated inside the period takes it away.
+    expect verdicts(site.log("test", "2027-03-10", 30, 150)) == ["Monthly before_period"]
+    kill()
+    start([])
+    expect site.periods(id) == [
+      missed,
+      "2027-03-14 2027-04-22 met",
+      "2027-04-03 2027-04-23 met",
+      "2027-04-23 2027-05-13 pending",
+    ]
+
+    history = hospital.hire(site.ada, "ines", "inspector").get("{id}/history")
+    expect history.int_at("missed") == 1
+    expect history.text_at("periods.1.evidence.run_id") == run
+    expect history.text_at("periods.1.evidence.held_to") == "2027-03-14T17:30:00.000Z"
+    expect history.text_at("periods.2.evidence.kind") == "outage"
+  })
+}
+
+test "a run that's logged after its window closed is marked for good" with scenarios {
+  with_server(() => {
+    var site = Hospital()
+    id = site.add_requirement("Monthly", monthly, "2027-02-01")
+    site.go_to("2027-03-15")
+    _ = site.log("outage", "2027-03-13", 30, 150)
+    expect site.periods(id)
+      == ["2027-02-21 2027-03-13 logged_late", "2027-04-02 2027-04-22 pending"]
+  })
+}
+
+test "the history shows the weak tests, and a heavier test that was missed" with scenarios {
+  with_server(() => {
+    var site = Hospital()
+    id = site.add_requirement("Monthly", monthly_with_load_bank, "2027-02-01")
+    _ = site.log("test", "2027-02-27", 30, 100)
+    _ = site.log("test", "2027-02-28", 30, 100)
+    site.go_to("2027-03-12")
+    _ = site.log("test", "2027-03-12", 90, 250)
+    expect site.periods(id, "heavier_periods")
+      == ["2027-02-28 2027-03-10 missed", "2027-03-11 2027-03-20 met"]
+
+    history = site.ada.get("{id}/history")
+    expect history.int_at("missed") == 1 and history.int_at("weak_tests.size") == 2
+    expect history.json_at("weak_tests.1.adds_heavier_test") == "true"
+  })
+}
