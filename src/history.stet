@@ -10,14 +10,15 @@ import ./judging { Check, Kind }
 import ./load { Rating }
 import ./requirements { RequirementView, SignatureView }
 import ./roles { Reader }
-import ./state { database, Run, State }
+import ./state { database, Requirement, Run, State }
 
 pub fn add_routes(edit router: http.Router<Text>) {
   router.read("GET /requirements/:id/history", show)
 }
 
 // `logged_late` is a period that was shown as missed, until a run from within it was logged.
-pub type Outcome = met | logged_late | missed | pending
+// `retired` is the one that was pending when the requirement was retired.
+pub type Outcome = met | logged_late | missed | pending | retired
 
 pub data Evidence is Json {
   run_id: Text,
@@ -64,8 +65,10 @@ pub fn of_requirement(state: State, id: Str, today: Day) -> History {
     }
   }
 
-  add_current(edit regular, requirement.standing.regular, today)
-  if requirement.standing.heavier is some(owed) { add_current(edit heavier, owed, today) }
+  add_current(edit regular, requirement, requirement.standing.regular, today)
+  if requirement.standing.heavier is some(owed) {
+    add_current(edit heavier, requirement, owed, today)
+  }
 
   equipment = state.equipment_of(requirement)
   History {
@@ -99,10 +102,11 @@ fn add_ended(edit periods: List<Period>, checked: Check, run_id: Str, run: Run) 
   periods.push(period(cycle, cycle.settled, if is_late { :logged_late } else { :met }, evidence))
 }
 
-fn add_current(edit periods: List<Period>, cycle: Cycle, today: Day) {
-  missed = cycle.missed_by(today)
+fn add_current(edit periods: List<Period>, requirement: Requirement, cycle: Cycle, today: Day) {
+  missed = cycle.missed_by(requirement.as_of(today))
+  outcome: Outcome = if requirement.retired is none { :pending } else { :retired }
   add_missed(edit periods, cycle, missed)
-  periods.push(period(cycle, missed, :pending, none))
+  periods.push(period(cycle, missed, outcome, none))
 }
 
 fn add_missed(edit periods: List<Period>, cycle: Cycle, count: Size) {

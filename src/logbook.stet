@@ -23,6 +23,7 @@ pub fn enter(
 
   trial = Trial { kind, rated_kw, readings }
   for (requirement_id, requirement) in state.requirements_of(equipment) {
+    if requirement.retired is not none { continue }
     ruling = judging.judge(trial, requirement.terms, requirement.standing)
     state.findings.insert((requirement_id, id), ruling.finding)
     if ruling.standing != requirement.standing {

@@ -8,17 +8,25 @@ import ./calendar { Day }
 import ./cycle
 import ./judging { Terms }
 import ./roles { Administrator, Reader }
-import ./state { database, Name, Requirement, Signature }
+import ./state { database, Name, Reason, Requirement, Signature, Withdrawal }
 
 pub fn add_routes(edit router: http.Router<Text>) {
   router.read("GET /equipment/:id/requirements", list)
   router.write("POST /equipment/:id/requirements", add)
+  router.write("POST /requirements/:id/retire", retire)
 }
 
 pub data SignatureView is Json { by: Text, at: Moment }
 
 pub fn signature_view(signature: Signature) -> SignatureView {
   SignatureView { by: signature.name, at: signature.at }
+}
+
+pub data WithdrawalView is Json { reason: Text, by: Text, at: Moment }
+
+pub fn withdrawal_view(withdrawal: Withdrawal) -> WithdrawalView {
+  Withdrawal { reason, signature } = withdrawal
+  WithdrawalView { reason, by: signature.name, at: signature.at }
 }
 
 pub data RequirementView is Json {
@@ -28,6 +36,7 @@ pub data RequirementView is Json {
   terms: Terms,
   last_done_on: time.Date?,
   added: SignatureView,
+  retired: WithdrawalView?,
 }
 
 pub fn view(id: Str, requirement: Requirement) -> RequirementView {
@@ -38,6 +47,7 @@ pub fn view(id: Str, requirement: Requirement) -> RequirementView {
     terms: requirement.terms,
     last_done_on: requirement.last_done.map(day => calendar.date_of(day)),
     added: signature_view(requirement.added),
+    retired: requirement.retired.map(withdrawal_view),
   }
 }
 
@@ -75,5 +85,18 @@ fn add(caller: Administrator, request: Request, id: Str, new: NewRequirement) ->
     requirement_id = tx.new_id()
     state.requirements.insert(requirement_id, requirement)
     Created(view(requirement_id, requirement)).respond()
+  })
+}
+
+pub data Why is Json { reason: Reason }
+
+// Terms can't be edited. To change them, retire the requirement and add another.
+fn retire(caller: Administrator, request: Request, id: Str, why: Why) -> Response {
+  database.write(request, caller, (state, tx) => {
+    var requirement = error.found(state.requirements.get(id))
+    if requirement.retired is not none { fail error.conflict(code: "already_retired") }
+    requirement.retired = Withdrawal { reason: why.reason, signature: Signature.of(tx) }
+    state.requirements.put(id, requirement)
+    http.json_of(200, view(id, requirement))
   })
 }

@@ -1,5 +1,7 @@
 import server/scenarios
-import ./hospital { Hospital, monthly, monthly_with_load_bank, requirement_json, with_server }
+import ./hospital {
+  Hospital, monthly, monthly_with_load_bank, requirement_json, verdicts, with_server,
+}
 
 test "a requirement with no earlier test may be met from today" with scenarios {
   with_server(() => {
@@ -35,5 +37,22 @@ test "a requirement that makes no sense is refused" with scenarios {
     expect site.ada.post("/equipment/none/requirements", good).status() == 404
     expect site.walt.post(path, good).status() == 403
     expect site.windows().is_empty()
+  })
+}
+
+test "a retired requirement keeps its misses, and gains no more" with scenarios {
+  with_server(() => {
+    var site = Hospital()
+    id = site.add_requirement("Monthly", monthly, "2027-01-01")
+    why = `{"reason":"The code has changed."}`
+    expect site.walt.post("{id}/retire", why).status() == 403
+    expect site.ada.post("{id}/retire", `{"reason":" "}`).status() == 400
+    expect site.ada.post("{id}/retire", why).text_at("retired.by") == "ada"
+    expect site.ada.post("{id}/retire", why).status() == 409
+
+    site.go_to("2028-01-01")
+    expect verdicts(site.log("test", "2027-02-01", 30, 150)).is_empty()
+    expect site.windows().is_empty()
+    expect site.periods(id) == ["2027-01-21 2027-02-10 missed", "2027-02-11 2027-03-22 retired"]
   })
 }

@@ -49,7 +49,8 @@ data RunView is Json {
 fn view(state: State, id: Str, run: Run) -> RunView {
   var results = List<ResultView>()
   for (requirement_id, requirement) in state.requirements_of(run.equipment) {
-    // A requirement has no finding for the runs that were logged before it was added.
+    // A requirement has no finding for the runs that were logged before it was added, or
+    // after it was retired.
     finding = state.findings.get((requirement_id, id)) else continue
     for which in Test.all {
       checked = finding.check_of(which) else continue

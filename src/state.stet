@@ -12,6 +12,7 @@ pub const max_runs_each = 20_000
 
 pub type Name = Text where not it.is_blank() and it.size <= 200, "must have 1 to 200 bytes"
 pub type Note = Text where it.size <= 2_000
+pub type Reason = Note where not it.is_blank(), "can't be blank"
 
 pub data Equipment { name: Name, rated_kw: Rating }
 
@@ -23,6 +24,9 @@ pub fn Signature.of(tx: Tx) -> Signature {
   Signature { member: member.id, name: member.name, at: tx.now }
 }
 
+// Nothing is deleted from the record. It's withdrawn, and says by whom and why.
+pub data Withdrawal { reason: Reason, signature: Signature }
+
 pub data Requirement {
   equipment: Text,
   name: Name,
@@ -30,6 +34,12 @@ pub data Requirement {
   last_done: Day?,
   added: Signature,
   standing: Standing,
+  retired: Withdrawal? = none,
+}
+
+// The day up to which its periods are counted, which stops when it's retired.
+pub fn Requirement.as_of(self, today: Day) -> Day {
+  if @retired is some(retired) { calendar.day_of(retired.signature.at) } else { today }
 }
 
 pub data RequirementIndexes { equipment: store.Index<Text> }
@@ -98,7 +108,9 @@ pub State is saved_state.Stored {
     // Easier terms would otherwise change what the past periods had to show.
     terms_are_fixed = requirements.all_changes(before.requirements, (_, earlier, later) => {
       was = earlier else return true
-      later is some(now) and now == Requirement { ..was, standing: now.standing }
+      later is some(now)
+        and now
+          == Requirement { ..was, standing: now.standing, retired: was.retired else now.retired }
     })
 
     tx.guard_rule("a requirement's terms are never changed or removed", terms_are_fixed)
@@ -119,7 +131,9 @@ pub State is saved_state.Stored {
 
     set_up_by_administrator = is_administrator
       or (equipment.all_changes(before.equipment, (_, _, _) => false)
-        and requirements.all_changes(before.requirements, (_, earlier, _) => earlier is not none))
+        and requirements.all_changes(before.requirements, (_, earlier, later) => {
+          earlier is not none and earlier?.retired == later?.retired
+        }))
 
     tx.guard_rule("only an administrator sets up tests", set_up_by_administrator)
 

@@ -5,6 +5,7 @@ import ./load { Reading }
 
 const generator = Equipment { name: "North", rated_kw: 500 }
 const signature = Signature { member: "1", name: "ann", at: Moment.epoch() }
+const withdrawal = Withdrawal { reason: "a mistake", signature }
 const terms = Terms { min_days: 20, max_days: 40, minutes: 30, load_percent: 30 }
 
 const monthly = Requirement {
@@ -36,6 +37,7 @@ fn sample_state() -> State {
   var state = State {}
   state.equipment.insert("north", generator)
   state.requirements.insert("monthly", monthly)
+  state.requirements.insert("retired", Requirement { ..monthly, retired: withdrawal })
   state.runs.insert("first", run)
   state.readings.insert("first", readings)
   state.findings.insert(("monthly", "first"), finding)
@@ -87,7 +89,7 @@ test "a requirement's terms are never changed or removed" {
 test "a piece of equipment has at most 100 requirements" {
   total = each(100, 101)
   is_saved = is_allowed(:administrator, state => {
-    for i in 1..total { state.requirements.insert("{i}", monthly) }
+    for i in 2..total { state.requirements.insert("{i}", monthly) }
   })
 
   expect is_saved == (total == 100)
@@ -117,4 +119,13 @@ test "a piece of equipment has at most 20,000 runs" {
   total = each(20_000, 20_001)
   is_saved = is_allowed(:worker, state => for i in 1..total { state.runs.insert("{i}", run) })
   expect is_saved == (total == 20_000)
+}
+
+test "only an administrator retires a requirement, and nobody brings one back" {
+  role = each(Role.all)
+  retired = Requirement { ..monthly, retired: withdrawal }
+  expect is_allowed(role, state => state.requirements.put("monthly", retired))
+    == (role is :administrator)
+
+  expect not is_allowed(role, state => state.requirements.put("retired", monthly))
 }

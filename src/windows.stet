@@ -37,6 +37,7 @@ fn list(_: Reader, request: Request) -> Windows {
     var windows = List<NextWindow>()
     for row in state.requirements.all() {
       requirement = row.value()
+      if requirement.retired is not none { continue }
       equipment = state.equipment_of(requirement)
       windows.extend(
         Test.all.filter_map(which => next_window(row.key(), requirement, equipment, which, today))
