@@ -41,6 +41,7 @@ pub data History is Json {
   periods: List<Period>,
   weak_tests: List<WeakTest>,
   heavier_periods: List<Period>,
+  voided_run_ids: List<Text>,
 }
 
 fn show(_: Reader, request: Request, id: Str) -> History {
@@ -51,9 +52,15 @@ fn show(_: Reader, request: Request, id: Str) -> History {
 pub fn of_requirement(state: State, id: Str, today: Day) -> History {
   requirement = error.found(state.requirements.get(id))
   var regular = List<Period>(), heavier = List<Period>(), weak_tests = List<WeakTest>()
+  var voided_run_ids = List<Text>()
   for row in state.findings.all().under(id) {
     (run_id, finding) = (row.key().1, row.value())
     run = state.run(run_id)
+    if run.voided is not none {
+      voided_run_ids.push(run_id)
+      continue
+    }
+
     add_ended(edit regular, finding.regular, run_id, run)
     if finding.heavier is some(checked) { add_ended(edit heavier, checked, run_id, run) }
     if finding.regular.verdict is :weak {
@@ -80,6 +87,7 @@ pub fn of_requirement(state: State, id: Str, today: Day) -> History {
     periods: regular,
     weak_tests,
     heavier_periods: heavier,
+    voided_run_ids,
   }
 }
 

@@ -159,8 +159,13 @@ pub fn first_standing(terms: Terms, last_done: Day?, today: Day) -> Standing {
 }
 
 // What was decided about one run for one requirement. It has a `heavier` check if that test was
-// already owed.
-pub data Finding { regular: Check, heavier: Check?, adds_heavier_test: Bool }
+// already owed. It keeps all that's needed to undo it.
+pub data Finding {
+  regular: Check,
+  heavier: Check?,
+  adds_heavier_test: Bool,
+  weak_days_before: List<Day>,
+}
 
 pub fn Finding.check_of(self, which: Test) -> Check? {
   match which {
@@ -265,7 +270,8 @@ pub fn judge(trial: Trial, terms: Terms, standing: Standing) -> Ruling {
   }
 
   adds_heavier_test = standing.heavier is none and next.heavier is not none
-  Ruling { finding: Finding { regular, heavier, adds_heavier_test }, standing: next }
+  finding = Finding { regular, heavier, adds_heavier_test, weak_days_before: standing.weak_days }
+  Ruling { finding, standing: next }
 }
 
 // For a run that didn't count, returns its day if it was a weak test. An outage's load isn't the
@@ -286,4 +292,43 @@ fn Standing.add_weak_test(edit self, terms: Terms, day: Day) {
   latest = @weak_days.max() else panic("a day was just added")
   @heavier = cycle.after_test(latest, 0, heavier.within_days)
   @weak_days.clear()
+}
+
+// Returns the standing without the latest run, whose finding this is. The misses that it settled
+// stay settled. Returns none if a period that the run began has been missed, since that miss would
+// go with it.
+pub fn undo(finding: Finding, standing: Standing, today: Day) -> Standing? {
+  claim if result is some(restored) {
+    missed_in(restored, today) >= missed_in(standing, today) + settled_by(finding)
+  }
+
+  claim if missed_in(standing, today) == 0 { result is not none }
+
+  var restored = Standing { ..standing, weak_days: finding.weak_days_before }
+  if finding.regular.verdict is :met {
+    if standing.regular.missed_by(today) > 0 { return none }
+    restored.regular = finding.regular.cycle
+  }
+
+  if finding.adds_heavier_test or finding.heavier?.verdict is some(:met) {
+    if standing.heavier is some(owed) and owed.missed_by(today) > 0 { return none }
+    restored.heavier = finding.heavier?.cycle
+  }
+
+  restored
+}
+
+spec fn missed_in(standing: Standing, today: Day) -> Int {
+  standing.regular.missed_by(today)
+    + if standing.heavier is some(owed) { owed.missed_by(today) } else { 0 }
+}
+
+// The misses in the cycles that a run ended.
+spec fn settled_by(finding: Finding) -> Int {
+  (if finding.regular.verdict is :met { finding.regular.cycle.settled } else { 0 })
+    + if finding.heavier is some(checked) and checked.verdict is :met {
+      checked.cycle.settled
+    } else {
+      0
+    }
 }

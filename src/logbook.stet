@@ -1,8 +1,9 @@
-// Enters a run in the stored record. The routes that call this are in runs.stet.
+// Enters runs in the stored record, and voids them. The routes that call this are in runs.stet.
 import error
+import ./calendar
 import ./judging { Kind, Trial }
 import ./load { Readings }
-import ./state { Note, Requirement, Run, Signature, State }
+import ./state { Note, Requirement, Run, Signature, State, Withdrawal }
 
 // Saves a run, and what it did for each of its equipment's requirements. That's decided once, here.
 pub fn enter(
@@ -43,4 +44,27 @@ pub fn enter(
 fn overlaps_a_run(state: State, equipment: Str, started: Moment, ended: Moment) -> Bool {
   earlier = state.runs.all_by(it => it.start).under(equipment).before((equipment, ended))
   earlier.reversed().limit(1).values().any(run => run.ended > started)
+}
+
+// Marks a run as a mistake, and takes back what it did for each requirement. Only the latest one
+// can be voided, since each later run was judged by the windows that it left.
+pub fn void(edit state: State, id: Str, withdrawal: Withdrawal) {
+  run = error.found(state.runs.get(id))
+  if run.voided is not none { fail error.conflict(code: "already_voided") }
+  for later in state.runs.all_with_key(it => it.equipment, run.equipment).after(id) {
+    if later.value().voided is none {
+      fail error.conflict("Void the runs that were logged after it first.", code: "not_latest")
+    }
+  }
+
+  today = calendar.day_of(withdrawal.signature.at)
+  for (requirement_id, requirement) in state.requirements_of(run.equipment) {
+    finding = state.findings.get((requirement_id, id)) else continue
+    standing = judging.undo(finding, requirement.standing, requirement.as_of(today))
+      else fail error.conflict("A period that this run began has been missed.", code: "erases_miss")
+
+    state.requirements.put(requirement_id, Requirement { ..requirement, standing })
+  }
+
+  state.runs.put(id, Run { ..run, voided: withdrawal })
 }

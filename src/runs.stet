@@ -7,9 +7,9 @@ import ./calendar
 import ./judging { Kind, Test, Verdict }
 import ./load { Kilowatts, Reading, Readings }
 import ./logbook
-import ./requirements { SignatureView }
-import ./roles { Reader, Worker }
-import ./state { database, Note, Run, Signature, State }
+import ./requirements { SignatureView, WithdrawalView, Why }
+import ./roles { Administrator, Reader, Worker }
+import ./state { database, Note, Run, Signature, State, Withdrawal }
 
 // A reading each minute for two weeks.
 const max_readings = 20_161
@@ -17,6 +17,7 @@ const max_readings = 20_161
 pub fn add_routes(edit router: http.Router<Text>) {
   router.read("GET /equipment/:id/runs", list)
   router.read("GET /runs/:id", show)
+  router.write("POST /runs/:id/void", void)
   router.with(http.Options { max_body: 4 << 20, cpu: 1s }, group => {
     group.write("POST /equipment/:id/runs", log_run)
   })
@@ -42,6 +43,7 @@ data RunView is Json {
   started: Moment,
   ended: Moment,
   logged: SignatureView,
+  voided: WithdrawalView?,
   results: List<ResultView>,
   readings: List<Sample>? = none,
 }
@@ -73,6 +75,7 @@ fn view(state: State, id: Str, run: Run) -> RunView {
     started: run.started,
     ended: run.ended,
     logged: requirements.signature_view(run.logged),
+    voided: run.voided.map(requirements.withdrawal_view),
     results,
   }
 }
@@ -99,6 +102,13 @@ fn in_order(samples: Samples) -> Readings {
   )
 
   Readings { items }
+}
+
+fn void(caller: Administrator, request: Request, id: Str, why: Why) -> Response {
+  database.write(request, caller, (state, tx) => {
+    logbook.void(edit state, id, Withdrawal { reason: why.reason, signature: Signature.of(tx) })
+    http.json_of(200, view(state, id, state.run(id)))
+  })
 }
 
 type PageSize = Int where 1 <= it <= 200

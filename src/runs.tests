@@ -1,5 +1,7 @@
 import server/scenarios
-import ./hospital { Hospital, monthly, run_json, verdicts, weekly, with_server }
+import ./hospital {
+  Hospital, monthly, monthly_with_load_bank, run_json, verdicts, weekly, with_server,
+}
 
 test "one run is judged for each requirement, and moves only the windows that it met"
     with scenarios {
@@ -88,5 +90,47 @@ test "a run from the first minutes of year 0 is harmless" with scenarios {
     _ = site.add_requirement("Monthly", monthly, "2027-02-01")
     ancient = run_json("test", [("0000-01-01T00:00:00Z", 200), ("0000-01-01T00:30:00Z", 200)])
     expect verdicts(site.walt.post("{site.generator}/runs", ancient)) == ["Monthly before_period"]
+  })
+}
+
+fn void_run(site: Hospital, run: scenarios.Reply) -> scenarios.Reply {
+  site.ada.post("/runs/{run.text_at("id")}/void", `{"reason":"A reading was mistyped."}`)
+}
+
+test "voiding takes back the latest run, which stays on record" with scenarios {
+  with_server(() => {
+    site = Hospital()
+    id = site.add_requirement("Monthly", monthly_with_load_bank, "2027-02-01")
+    weak = site.log("test", "2027-02-27", 30, 100)
+    before = site.windows()
+    mistyped = site.log("test", "2027-02-28", 30, 1000)
+    expect void_run(site, weak).text_at("error") == "not_latest"
+    expect void_run(site, mistyped).text_at("voided.by") == "ada"
+    expect void_run(site, mistyped).text_at("error") == "already_voided"
+    expect site.windows() == before
+    expect site.periods(id) == ["2027-02-21 2027-03-13 pending"]
+    expect site.ada.get("{id}/history").text_at("voided_run_ids.0") == mistyped.text_at("id")
+
+    // The first weak test is counted again, so the correction is one too many.
+    corrected = site.log("test", "2027-02-28", 30, 100)
+    expect site.windows().size == 2
+    expect void_run(site, corrected).status() == 200 and void_run(site, weak).status() == 200
+    expect site.windows() == before
+    expect site.walt.get("{site.generator}/runs").int_at("runs.size") == 3
+  })
+}
+
+test "voiding never takes a miss off the record" with scenarios {
+  with_server(() => {
+    var site = Hospital()
+    id = site.add_requirement("Monthly", monthly, "2027-01-01")
+    expect void_run(site, site.log("test", "2027-02-28", 30, 150)).status() == 200
+    expect verdicts(site.log("test", "2027-02-01", 30, 150)) == ["Monthly before_period"]
+    expect site.periods(id) == ["2027-01-21 2027-02-10 missed", "2027-02-11 2027-03-22 pending"]
+
+    run = site.log("test", "2027-02-28", 30, 150)
+    site.go_to("2027-04-10")
+    expect void_run(site, run).text_at("error") == "erases_miss"
+    expect site.ada.get("{id}/history").int_at("missed") == 2
   })
 }

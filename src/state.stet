@@ -57,14 +57,16 @@ pub data Run {
   started: Moment,
   ended: Moment,
   logged: Signature,
+  voided: Withdrawal? = none,
 }
 
+// `start` leaves out voided runs, so that a correction can cover the same time.
 pub data RunIndexes { equipment: store.Index<Text>, start: store.Index<(Text, Moment)> }
 
 pub RunIndexes is store.Indexes<Text, Run> {
   fn add_keys(edit self, _id: Text, run: Run) {
     @equipment.add(run.equipment)
-    @start.add((run.equipment, run.started))
+    if run.voided is none { @start.add((run.equipment, run.started)) }
   }
 }
 
@@ -115,11 +117,21 @@ pub State is saved_state.Stored {
 
     tx.guard_rule("a requirement's terms are never changed or removed", terms_are_fixed)
 
-    evidence_is_fixed = runs.all_old_rows(before.runs, _ => false)
+    runs_are_only_voided = runs.all_changes(before.runs, (_, earlier, later) => {
+      was = earlier else return true
+      later is some(now) and now == Run { ..was, voided: was.voided else now.voided }
+    })
+
+    evidence_is_fixed = runs_are_only_voided
       and readings.all_old_rows(before.readings, _ => false)
       and findings.all_old_rows(before.findings, _ => false)
 
     tx.guard_rule("what was logged and decided is never rewritten", evidence_is_fixed)
+
+    voided_by_administrator = is_administrator
+      or runs.all_changes(before.runs, (_, earlier, later) => earlier?.voided == later?.voided)
+
+    tx.guard_rule("only an administrator voids a run", voided_by_administrator)
 
     inspector_only_reads = tx.role >= Role.worker.rank
       or (requirements.all_changes(before.requirements, (_, _, _) => false)

@@ -39,6 +39,7 @@ fn sample_state() -> State {
   state.requirements.insert("monthly", monthly)
   state.requirements.insert("retired", Requirement { ..monthly, retired: withdrawal })
   state.runs.insert("first", run)
+  state.runs.insert("voided", Run { ..run, voided: withdrawal })
   state.readings.insert("first", readings)
   state.findings.insert(("monthly", "first"), finding)
   state
@@ -117,7 +118,7 @@ test "an inspector changes no records" {
 
 test "a piece of equipment has at most 20,000 runs" {
   total = each(20_000, 20_001)
-  is_saved = is_allowed(:worker, state => for i in 1..total { state.runs.insert("{i}", run) })
+  is_saved = is_allowed(:worker, state => for i in 2..total { state.runs.insert("{i}", run) })
   expect is_saved == (total == 20_000)
 }
 
@@ -128,4 +129,12 @@ test "only an administrator retires a requirement, and nobody brings one back" {
     == (role is :administrator)
 
   expect not is_allowed(role, state => state.requirements.put("retired", monthly))
+}
+
+test "only an administrator voids a run, and nobody brings one back" {
+  role = each(Role.all)
+  expect is_allowed(role, state => state.runs.put("first", Run { ..run, voided: withdrawal }))
+    == (role is :administrator)
+
+  expect not is_allowed(role, state => state.runs.put("voided", run))
 }
