@@ -1,0 +1,181 @@
+// Generated sequences of runs, entered in a State and read back as an inspector would.
+import ./calendar { Day }
+import ./history { History, Outcome, Period }
+import ./judging { HeavierTest, Terms }
+import ./load { Reading }
+import ./state { Equipment }
+
+// The intervals are short, so that a few steps reach every case.
+const terms = Terms {
+  min_days: 2,
+  max_days: 4,
+  minutes: 30,
+  load_percent: 30,
+  heavier_test: HeavierTest { after_weak_tests: 2, within_days: 3, minutes: 60, load_percent: 50 },
+}
+
+const first_day = 20_000
+
+// The generator is rated at 100 kW.
+table Effort | kw: Int | minutes: Int {
+  idle       | 0       | 30
+  light      | 29      | 60
+  brief      | 50      | 29
+  enough     | 30      | 30
+  heavy      | 50      | 60
+}
+
+type FewDays = Int where 0 <= it <= 6
+
+type Book { state: State, today: Day = first_day, run_ids: List<Text> = [] }
+
+// This is 9 or 10 p.m. in Montana, depending on the season.
+fn evening_of(day: Day) -> Signature {
+  Signature { member: "1", name: "walt", at: Moment.epoch() + 24h * day + 28h }
+}
+
+fn Book.new() -> Book {
+  var state = State {}
+  state.equipment.insert("north", Equipment { name: "North", rated_kw: 100 })
+  state.requirements.insert("often", Requirement {
+    equipment: "north",
+    name: "Often",
+    terms,
+    last_done: first_day,
+    added: evening_of(first_day),
+    standing: judging.first_standing(terms, first_day, first_day),
+  })
+
+  Book { state }
+}
+
+// Logs a run in the first free hour of that day, if there is one.
+fn Book.log(edit self, day: Day, kind: Kind, effort: Effort) -> Bool {
+  id = @run_ids.size.zero_pad(6)
+  for hour in 8..28 {
+    began = Moment.epoch() + 24h * day + 1h * hour
+    if overlaps_a_run(@state, "north", began, began + 1h) { continue }
+    kw = load.Hundredths.units(effort.kw * 100)
+    items = [began, began + 1m * effort.minutes].map(at => Reading { at, day, kw })
+    enter(edit @state, id, "north", kind, "", Readings { items }, evening_of(@today))
+    @run_ids.push(id)
+    return true
+  }
+
+  false
+}
+
+fn Book.history(self) -> History { history.of_requirement(@state, "often", @today) }
+
+// A worker with a wall calendar, who looks at it each morning. It calls none of the real code.
+type Wall {
+  today: Int = first_day,
+  window: (Int, Int) = (first_day + 2, first_day + 4),
+  past: List<(Int, Int, Outcome)> = [],
+  weak_count: Int = 0,
+  heavier_window: (Int, Int)? = none,
+  heavier_past: List<(Int, Int, Outcome)> = [],
+}
+
+fn Wall.next_morning(edit self) {
+  @today += 1
+  if @today > @window.1 {
+    @past.push((@window.0, @window.1, :missed))
+    @window = (@today, @today + 3)
+  }
+
+  if @heavier_window is some((opens, due)) and @today > due {
+    @heavier_past.push((opens, due, :missed))
+    @heavier_window = (@today, @today + 2)
+  }
+}
+
+fn Wall.run(edit self, kind: Kind, effort: Effort) {
+  was_owed = @heavier_window is not none
+  if @heavier_window is some((opens, due)) and effort is :heavy {
+    @heavier_past.push((opens, due, :met))
+    @heavier_window = none
+  }
+
+  if @today < @window.0 { return }
+  if effort is :enough | :heavy {
+    @past.push((@window.0, @window.1, :met))
+    @window = (@today + 2, @today + 4)
+    @weak_count = 0
+  } else if effort is :light and kind is :test and not was_owed {
+    @weak_count += 1
+    if @weak_count == 2 {
+      @heavier_window = (@today, @today + 3)
+      @weak_count = 0
+    }
+  }
+}
+
+fn as_days(periods: [Period]) -> List<(Int, Int, Outcome)> {
+  periods.map(
+    period => (Int(period.opens.day_number()), Int(period.due.day_number()), period.outcome)
+  )
+}
+
+fn with_pending(past: [(Int, Int, Outcome)], window: (Int, Int)?) -> List<(Int, Int, Outcome)> {
+  var periods = copy past
+  if window is some((opens, due)) { periods.push((opens, due, :pending)) }
+  periods
+}
+
+test "the history agrees with a wall calendar" (steps: List<(FewDays, Kind, Effort)>) {
+  var book = Book(), wall = Wall {}
+  for (days, kind, effort) in steps {
+    book.today += days
+    for _ in 0..days { wall.next_morning() }
+    if book.log(book.today, kind, effort) { wall.run(kind, effort) }
+
+    shown = book.history()
+    expect as_days(shown.periods) == with_pending(wall.past, wall.window)
+    expect as_days(shown.heavier_periods) == with_pending(wall.heavier_past, wall.heavier_window)
+  }
+}
+
+type Step = wait(FewDays) | log(days_ago: FewDays, effort: Effort) | void_latest
+
+fn Book.void_latest(edit self) {
+  id = @run_ids.last_where(run_id => @state.run(run_id).voided is none) else return
+  var draft = copy @state
+  void(edit draft, id, Withdrawal {
+    reason: "a mistake",
+    signature: evening_of(@today),
+  }) catch error.Error { status: 409, .. } {
+    return
+  }
+
+  @state = draft
+}
+
+test "a miss stays unless a run from no later than its period turns up" (steps: List<Step>) {
+  var book = Book()
+  for step in steps {
+    before = book.history()
+    var run_day: Day? = none
+    match step {
+      :wait(days) => book.today += days
+      :log(days_ago, effort) => {
+        run_day = book.today - days_ago
+        _ = book.log(book.today - days_ago, :test, effort)
+      }
+      :void_latest => book.void_latest()
+    }
+
+    after = book.history()
+    for (was, now) in [
+      (before.periods, after.periods),
+      (before.heavier_periods, after.heavier_periods),
+    ] {
+      for period in was {
+        if period.outcome is not :missed or now.has(period) { continue }
+        expect run_day is some(day) and day <= period.due.day_number()
+        expect now.count(each => each.outcome is :logged_late)
+          > was.count(each => each.outcome is :logged_late)
+      }
+    }
+  }
+}
