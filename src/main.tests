@@ -1,7 +1,10 @@
 // Tests of the whole server.
+import json
 import tasks
-import server/scenarios { anonymous, as_user, kill, start }
-import ./hospital { add_person, log_in, with_server }
+import server/access_test { Customer }
+import server/request_search
+import server/scenarios { Reply, anonymous, as_user, kill, start }
+import ./hospital { Hospital, add_person, hire, log_in, monthly_with_load_bank, with_server }
 
 test "an administrator adds and removes people, who can change their passwords" with scenarios {
   with_server(() => {
@@ -55,4 +58,95 @@ test "equipment is checked, saved once for each idempotency key, and survives a 
     expect ada.get("/equipment").int_at("equipment.size") == 1
     expect ada.get("/equipment").text_at("equipment.0.name") == "North"
   })
+}
+
+test "when the same run is sent twice at once, it's saved and counted once" with scenarios {
+  with_server(() => {
+    site = Hospital()
+    id = site.add_requirement("Monthly", monthly_with_load_bank, "2027-02-01")
+    statuses = simulate(only: [], () => {
+      tasks.map_index(2, _ => site.log("test", "2027-02-28", 30, 100).status())
+    })
+
+    expect statuses.has(201) and statuses.has(409)
+    expect site.ada.get("{id}/history").int_at("weak_tests.size") == 1
+  })
+}
+
+test "a void and a new run at the same time leave the windows and the history in step"
+    with scenarios {
+  with_server(() => {
+    site = Hospital()
+    id = site.add_requirement("Monthly", monthly_with_load_bank, "2027-02-01")
+    first = site.log("test", "2027-02-27", 30, 150).text_at("id")
+    (voided, _) = simulate(only: [], () => {
+      tasks.all(
+        () => site.ada.post("/runs/{first}/void", `{"reason":"It was the other generator."}`),
+        () => site.log("test", "2027-02-28", 30, 150),
+      )
+    })
+
+    next = if voided.status() == 200 { "2027-03-20 2027-04-09" } else { "2027-03-19 2027-04-08" }
+    expect site.windows() == ["Monthly not_yet_open {next}"]
+    expect site.periods(id).size == 2
+  })
+}
+
+fn log_weak_test(site: Hospital, i: Int) -> Reply {
+  keyed = Hospital { ..site, walt: site.walt.with_header("idempotency-key", "key-{i}") }
+  keyed.log("test", "2027-02-{27 + i}", 30, 100)
+}
+
+// This runs many times, each with a different crash, power loss or disk fault inside `simulate`.
+test "whatever fails, an acknowledged run is kept and a retry doesn't count it twice"
+    with scenarios {
+  with_server(() => {
+    site = Hospital()
+    id = site.add_requirement("Monthly", monthly_with_load_bank, "2027-02-01")
+    replies = simulate(() => tasks.map_index(2, i => log_weak_test(site, i)))
+
+    saved = site.ada.get("{id}/history")
+    for reply in replies {
+      if reply.end is :status(201) { expect saved.contains(reply.text_at("id")) }
+    }
+
+    expect tasks.map_index(2, i => log_weak_test(site, i)).all(reply => reply.status() == 201)
+    expect site.ada.get("{site.generator}/runs").int_at("runs.size") == 2
+    expect site.periods(id, "heavier_periods") == ["2027-02-28 2027-03-10 pending"]
+  })
+}
+
+// The next two tests find each route by themselves. This sends the requests that they can't make
+// up.
+fn set_up_staff(name: Str) -> Customer {
+  ada = log_in("ada")
+  (worker, inspector) = (hire(ada, "{name}_w", "worker"), hire(ada, "{name}_i", "inspector"))
+  id = ada.post("/equipment", "\{\"name\":\"{name}\",\"rated_kw\":500}").text_at("id")
+  site = Hospital { ada, walt: worker, generator: "/equipment/{id}" }
+  _ = site.add_requirement(name, monthly_with_load_bank, "2027-02-01")
+  _ = site.log("test", "2027-02-27", 30, 100)
+  _ = site.log("test", "2027-02-28", 30, 100)
+  change =
+    json.object().put("old_password", "{name}_s password").put("new_password", "{name} knows")
+  expect hire(ada, "{name}_s", "inspector").post("/password", change.finish()).status() == 200
+  Customer {
+    people: [ada, worker, inspector],
+    refused: [
+      (worker, "POST DELETE /* except /equipment/:id/runs /login /logout /password"),
+      (inspector, "POST DELETE /* except /login /logout /password"),
+      (worker, "/people"),
+      (inspector, "/people"),
+    ],
+  }
+}
+
+// There is one hospital, whose people all read the same records.
+test "each route refuses strangers, and the roles that it isn't for" with scenarios {
+  set_time_limit(5m)
+  access_test.run(with_server, set_up_staff, [:shared("/*")])
+}
+
+test "no sequence of requests breaks a rule or gets a 500" (seed: request_search.Seed)
+    with scenarios {
+  request_search.run(with_server, seed, set_up_staff)
 }
