@@ -2,13 +2,25 @@
 import exec
 import json { Json }
 import settings
+import time
 import unix
 import web
 
 data Login is Json { name: Text, password: Text }
 data LoggedIn is Json { token: Text }
 data Added is Json { id: Text }
-data EquipmentList is Json { equipment: List<Added> }
+type Kilowatts = Decimal(2)
+
+data Sample is Json { at: Moment, kw: Kilowatts }
+data NewRun is Json { kind: Text, readings: List<Sample> }
+data Result is Json { verdict: Text }
+data Run is Json { id: Text, results: List<Result>, readings: List<Sample> = [] }
+data Window is Json { status: Text }
+data Windows is Json { windows: List<Window> }
+data History is Json { missed: Int }
+
+const most_requirements = 100
+const most_readings = 20_161
 
 const administrator = Login { name: "ada", password: "a long password" }
 
@@ -30,16 +42,51 @@ fn start() -> exec.Child {
   server
 }
 
+// A daily test that was last done nearly ten years ago, which gives the longest history.
+fn neglected_requirement() -> Text {
+  last_done = time.date(Clock.now() - 24h * 3_650)
+  """
+    \{"name":"Daily","last_done_on":"{last_done}",
+    "terms":\{"min_days":1,"max_days":1,"minutes":30,"load_percent":30}}
+    """
+}
+
+// Two weeks at full load that end now, with a reading each minute.
+fn longest_outage() -> NewRun {
+  ended = Clock.now().round_down(1s)
+  readings =
+    List.filled_by(most_readings, i => Sample { at: ended - 1m * (most_readings - 1 - i), kw: 500 })
+  NewRun { kind: "outage", readings }
+}
+
 fn main() {
   url = settings.url("URL") else panic("URL isn't set")
   var api = web.Client { site: web.site(url) }, server = start()
   token = api.post_json<LoggedIn>("/login", json.encode(administrator)).token
   api.auth = web.bearer_from_secret(copy token, url)
   north = api.post_json<Added>("/equipment", `{"name":"North","rated_kw":500}`)
+  requirements = List.filled_by(most_requirements, _ => {
+    api.post_json<Added>("/equipment/{north.id}/requirements", neglected_requirement())
+  })
 
+  outage = longest_outage()
+  run = api.post_json<Run>("/equipment/{north.id}/runs", json.encode(outage))
+  if run.results.count(result => result.verdict == "met") != most_requirements {
+    panic("the outage didn't meet every requirement")
+  }
+
+  // It's all really on the disk.
   _ = exec.stop(server, :kill, 0s)
   server = start()
-  if api.get_json<EquipmentList>("/equipment").equipment != [north] { panic("the data is lost") }
+  if api.get_json<Run>("/runs/{run.id}").readings != outage.readings { panic("the run is lost") }
+  windows = api.get_json<Windows>("/windows").windows
+  if windows.count(window => window.status != "overdue") != most_requirements {
+    panic("the windows didn't move")
+  }
+
+  // All but the outage's two weeks were missed. The time of day decides the exact count.
+  missed = api.get_json<History>("/requirements/{requirements[0].id}/history").missed
+  if not (3_633 <= missed <= 3_636) { panic("{missed} periods were missed") }
 
   // On Windows, :term is a kill.
   stopped = exec.stop(server, :term, 10s)
