@@ -98,6 +98,19 @@ pub fn check_run(trial: Trial, demand: Demand, counts_outages: Bool, cycle: Cycl
     result.cycle == cycle
   }
 
+  // The times and days in its evidence are those of readings that held the load.
+  claim if result.hold is some(hold) {
+    any first in 0..trial.readings.items.size {
+      any last in 0..trial.readings.items.size {
+        load.holds(trial.readings.items, demand, cycle.first_valid_day(), first, last)
+          and hold.from == trial.readings.items[first].at
+          and hold.first_day == trial.readings.items[first].day
+          and hold.to == trial.readings.items[last].at
+          and hold.last_day == trial.readings.items[last].day
+      }
+    }
+  }
+
   longest_minutes = trial.readings.longest_hold(demand)
   if trial.kind is :outage and not counts_outages {
     return Check { verdict: :outage_not_accepted, hold: none, longest_minutes, cycle }
