@@ -21,3 +21,30 @@
 5. Too many weak tests add a heavier one, which stays owed until it's done.
 6. What was logged and decided is never lost or rewritten.
 7. Only an administrator sets requirements, and an inspector changes no records.
+
+## Other rules
+- Spacing is in whole days of Montana's calendar, and both ends of a window are in it. "Every three
+  years" is entered as 1,095 days.
+- A run is dated by the first reading of the stretch that held the load, and the next window is
+  spaced from that stretch's last reading. An outage that lasts into a window counts by its minutes
+  inside it.
+- One reading under the required load breaks the minutes. They don't add up across it.
+- After a miss, a test may be done on any day. Each further `max_days` without one is another miss,
+  as is each further `within_days` for a heavier test.
+- A run that's logged late replaces the missed periods after its own, with those spaced from it.
+- A run is judged once, as it's logged, for the requirements then in force. So log older runs first.
+- A requirement with no `last_done_on` may be met from the day that it's added.
+- Only one heavier test is owed at a time for a requirement. Its window opens on the day of the last
+  weak test.
+- Terms and ratings can't be edited. Retire the requirement and add another, with `last_done_on`.
+  A retired one keeps its history, and owes nothing more.
+- A run is refused if its readings are in the future or out of order, or if it overlaps another run
+  of the same equipment that isn't voided.
+- A voided run stays on record, and so do the misses that it made final. A run can't be voided once
+  a period that it began has been missed.
+- A miss that no later run has made final follows from the server's clock.
+- An administrator can't remove themselves. For a forgotten password, remove the person and add them
+  again. What they logged keeps their name.
+- The limits are 200 pieces of equipment, each with 100 requirements and 20,000 runs, and 20,161
+  readings in a run. Spacing, and the age of `last_done_on`, may be up to 3,660 days. A requirement
+  may ask for up to 200% and 30 days of running. Loads have two decimal places, up to 100,000 kW.

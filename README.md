@@ -1,4 +1,86 @@
 # Generator Test Windows
 
 An HTTP service that keeps a small hospital's generator tests within their minimum and maximum
-spacing. SPEC.md is the brief, and NOTES.md has the rules.
+spacing. An administrator enters the requirements, and the worker logs each run's load readings,
+including real outages. The service decides which requirements each run met, and adds a heavier test
+after too many weak ones. The worker gets the next windows, and inspectors get the history. NOTES.md
+has the rules, and some questions for the owner.
+
+## Running it
+
+    stet build
+    ADMIN_NAME=ada ADMIN_PASSWORD='a long password' tmp/main
+
+That adds the first administrator, listens on 127.0.0.1:8080 (`HOST`, `PORT`) and saves to data/
+(`DATA`). This session, in bash with GNU date, sets up a monthly test and logs an outage that meets it:
+
+    field() { python3 -c "import json, sys; print(json.load(sys.stdin)['$1'])"; }
+    token=$(curl -s 127.0.0.1:8080/login --json '{"name": "ada", "password": "a long password"}' | field token)
+    api() { curl -s -H "Authorization: Bearer $token" "127.0.0.1:8080$1" ${2:+--json "$2"}; echo; }
+
+    api /people '{"name": "walt", "password": "change this soon", "role": "worker"}'
+    north=$(api /equipment '{"name": "North generator", "rated_kw": 500}' | field id)
+    monthly=$(api /equipment/$north/requirements '{
+      "name": "Monthly", "last_done_on": "'$(date -I -d '25 days ago')'",
+      "terms": {"min_days": 20, "max_days": 40, "minutes": 30, "load_percent": 30,
+        "heavier_test": {"after_weak_tests": 3, "within_days": 30, "minutes": 90, "load_percent": 50}}
+    }' | field id)
+
+    api /equipment/$north/runs '{"kind": "outage", "note": "Ice storm", "readings": [
+      {"at": "'$(date -Iseconds -d '60 minutes ago')'", "kw": 210},
+      {"at": "'$(date -Iseconds -d '40 minutes ago')'", "kw": 185.5},
+      {"at": "'$(date -Iseconds -d '20 minutes ago')'", "kw": 190}]}'
+    api /windows
+    api /requirements/$monthly/history
+
+## Routes
+
+The roles are `inspector`, `worker` and `administrator`, and each may do all that the one before it
+may. A write that repeats an `Idempotency-Key` header isn't done twice.
+
+| Route | Role | What it does |
+|-|-|-|
+| `POST /login` | anyone | Takes `name` and `password`, and returns a `token` |
+| `POST /logout`, `POST /password` | inspector | The second takes `old_password` and `new_password` |
+| `GET /windows` | inspector | Each test's next window, minutes and load, most urgent first |
+| `GET /requirements/:id/history` | inspector | Every period, whether it was met or missed, and its evidence |
+| `GET /equipment`, `GET /equipment/:id/requirements` | inspector | What has been set up |
+| `GET /equipment/:id/runs` | inspector | Runs and their verdicts, last logged first. Pass `next` as `?from=` for more |
+| `GET /runs/:id` | inspector | One run, with its readings |
+| `POST /equipment/:id/runs` | worker | Logs a `test` or an `outage`, and returns a verdict for each requirement |
+| `POST /runs/:id/void` | administrator | Takes back the equipment's latest run, for a `reason` |
+| `POST /equipment`, `POST /equipment/:id/requirements` | administrator | Sets up equipment and its tests |
+| `POST /requirements/:id/retire` | administrator | Ends a requirement, for a `reason` |
+| `GET /people`, `POST /people`, `DELETE /people/:id` | administrator | Manages accounts |
+
+| A requirement's `terms` | Meaning |
+|-|-|
+| `min_days`, `max_days` | The window opens and is due this many days after the last test that counted |
+| `minutes`, `load_percent` | The unbroken running time, and the load as a share of `rated_kw`. It may be 0 |
+| `max_reading_gap_minutes` | Optional. Readings that are further apart break the running time |
+| `counts_outages` | Whether a real outage may count. It's true unless you set it |
+| `heavier_test` | Optional. After `after_weak_tests` weak tests in a row, a run of its `minutes` and `load_percent` is due in `within_days`. A weak test holds `weak_from_percent` (1 unless you set it) for the regular minutes, but not the regular load |
+
+A verdict is `met`, or else `weak`, `too_soon`, `too_short`, `load_not_held`,
+`readings_too_far_apart`, `outage_not_accepted`, or `before_period` for a run that's dated before
+the period now being waited on. A period is `met`, `logged_late`, `missed`, `pending` or `retired`.
+
+## What's proved, and what isn't
+
+These are proved of the code that judges one run for one requirement, whenever it gives an answer:
+- A run counts exactly when its readings held the required load for enough unbroken minutes, in or
+  after the window, and it isn't an outage that the requirement rules out.
+- A run that doesn't count, such as one that's too soon, leaves the window as it was. One that
+  counts sets the next window by the required spacing.
+- Time passing never lowers the count of missed periods, and nor does voiding a run. A regular test
+  that counts late makes the misses before it final.
+- Each weak test is counted unless a heavier test is owed already, and the one that's too many adds
+  the heavier test. No later run clears that, or moves its deadline, without meeting it.
+
+These are checked on every write, which is refused if it breaks one: runs, readings, verdicts and
+terms are never edited or deleted, only an administrator sets up, retires or voids, and an inspector
+changes no records.
+
+The rest is only tested. That includes turning times into Montana's dates, saving each judgment,
+building the history and the list of windows, the reason that's given when a run doesn't count,
+refusing overlaps, signing in, and surviving crashes, disk faults and requests at the same time.
