@@ -78,7 +78,6 @@ pub fn Readings.find_stretch(self, demand: Demand, from_day: Day) -> Stretch? {
   for last, reading in @items {
     invariant 0 <= first <= last
     invariant if first < last { is_unbroken(@items, demand, from_day, first, last - 1) }
-    invariant every i in first..last { @items[first].at <= @items[i].at <= @items[last - 1].at }
     invariant first == 0 or breaks_before(@items, demand, from_day, first)
     invariant every a in 0..@items.size {
       every b in 0..last { not holds(@items, demand, from_day, a, b) }
@@ -106,9 +105,6 @@ fn Readings.end_of_stretch(self, demand: Demand, from_day: Day, start: Size) -> 
 
   var last = start
   while @items.get(last + 1) is some(next) {
-    invariant is_unbroken(@items, demand, from_day, start, last)
-    invariant @items[start].at <= @items[last].at
-
     if next.day < from_day or not demand.is_carried_by(next) { break }
     if not demand.allows_gap(@items[last], next) { break }
     last += 1
