@@ -148,5 +148,6 @@ test "each route refuses strangers, and the roles that it isn't for" with scenar
 
 test "no sequence of requests breaks a rule or gets a 500" (seed: request_search.Seed)
     with scenarios {
+  set_time_limit(120s)
   request_search.run(with_server, seed, set_up_staff)
 }
