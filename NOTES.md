@@ -26,8 +26,9 @@
 - Spacing is in whole days of Montana's calendar, and both ends of a window are in it. "Every three
   years" is entered as 1,095 days.
 - A run is dated by the first reading of the stretch that held the load, and the next window is
-  spaced from that stretch's last reading. An outage that lasts into a window counts by its minutes
-  inside it.
+  spaced from that stretch's last reading.
+- An outage or a test that lasts into a window counts by its minutes inside it, which begin at
+  midnight if the readings on both sides of it held the load. It's dated by the later of the two.
 - One reading under the required load breaks the minutes. They don't add up across it.
 - After a miss, a test may be done on any day. Each further `max_days` without one is another miss,
   as is each further `within_days` for a heavier test.

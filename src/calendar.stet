@@ -10,4 +10,7 @@ const mountain_time = tzdata.load("America/Denver") else panic("Montana's time z
 
 pub fn day_of(moment: Moment) -> Day { mountain_time.to_local(moment).date.day_number() }
 
+// The midnight at which this day begins.
+pub fn start_of(day: Day) -> Moment { mountain_time.start_of_day(date_of(day)) }
+
 pub fn date_of(day: Day) -> time.Date { time.Date.from_day_number(day) }

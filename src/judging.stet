@@ -103,7 +103,8 @@ pub fn check_run(trial: Trial, demand: Demand, counts_outages: Bool, cycle: Cycl
     any first in 0..trial.readings.items.size {
       any last in 0..trial.readings.items.size {
         load.holds(trial.readings.items, demand, cycle.first_valid_day(), first, last)
-          and hold.from == trial.readings.items[first].at
+          and hold.from.micros()
+            == load.counted_from(trial.readings.items, demand, cycle.first_valid_day(), first)
           and hold.first_day == trial.readings.items[first].day
           and hold.to == trial.readings.items[last].at
           and hold.last_day == trial.readings.items[last].day
@@ -124,7 +125,7 @@ pub fn check_run(trial: Trial, demand: Demand, counts_outages: Bool, cycle: Cycl
   (first, last) = (trial.readings.items[stretch.first], trial.readings.items[stretch.last])
   Check {
     verdict: :met,
-    hold: Hold { from: first.at, to: last.at, first_day: first.day, last_day: last.day },
+    hold: Hold { from: stretch.from, to: last.at, first_day: first.day, last_day: last.day },
     longest_minutes,
     cycle: Cycle { ..cycle, settled: cycle.missed_by(first.day) },
   }

@@ -9,7 +9,7 @@ const waiting = first_standing(monthly, 0, 0)
 // Makes a run of a 500 kW generator, from pairs of a load and a minute since `day` began.
 fn trial_of(kind: Kind, day: Day, points: [(Int, Kilowatts)]) -> Trial {
   items = points.map(((minute, kw)) => {
-    Reading { at: Moment.epoch() + 24h * day + 1m * minute, day: day + minute / 1440, kw }
+    Reading { at: calendar.start_of(day) + 1m * minute, day: day + minute / 1440, kw }
   })
 
   Trial { kind, rated_kw: 500, readings: Readings { items } }
@@ -62,6 +62,11 @@ test "an outage that lasts into the window counts, and the next test is spaced f
   long = trial_of(:outage, 19, [(600, 200), (1500, 200), (3000, 200)])
   expect judge(long, monthly, waiting).standing.regular.began == 21
   expect verdict(trial_of(:outage, 19, [(600, 200), (1440, 200), (1469, 200)])) is :too_soon
+}
+
+test "a run with no reading in a period doesn't meet it, though it ran right through" {
+  checked = judge(trial_of(:test, 10, [(600, 200), (35 * 1440 + 630, 200)]), monthly, waiting)
+  expect checked.finding.regular.verdict is :met and checked.finding.regular.cycle.settled == 1
 }
 
 test "a test that begins before midnight on its last day is in time" {

@@ -24,13 +24,29 @@ pub fn Readings.last(self) -> Reading { @items[@items.size - 1] }
 // What a run has to show. Without `max_gap_minutes`, readings may be any distance apart.
 pub data Demand { rated_kw: Rating, percent: Percent, minutes: Minutes, max_gap_minutes: Minutes? }
 
-// Part of a run, as the positions of its first and last readings.
-pub data Stretch { first: Size, last: Size }
+// Part of a run, as the positions of its first and last readings. Its minutes are counted `from`
+// the first one, or from the midnight before it if the load was already being held as a window
+// opened.
+pub data Stretch { first: Size, last: Size, from: Moment }
 
-// Whether the readings from `first` through `last` meet the demand, all on or after `from_day`.
+// Whether the readings from `first` through `last` meet the demand, by their minutes on or after
+// `from_day`.
 pub spec fn holds(items: [Reading], demand: Demand, from_day: Day, first: Int, last: Int) -> Bool {
   is_unbroken(items, demand, from_day, first, last)
-    and items[last].at.micros() - items[first].at.micros() >= demand.minutes * 60_000_000
+    and items[last].at.micros() - counted_from(items, demand, from_day, first)
+      >= demand.minutes * 60_000_000
+}
+
+// When the minutes begin, in microseconds, of a stretch whose first reading is at `first`. If the
+// load was held from a reading before `from_day` up to that one, they begin at midnight.
+pub spec fn counted_from(items: [Reading], demand: Demand, from_day: Day, first: Int) -> Int {
+  reading = items.get(first) else return 0
+  earlier = items.get(first - 1) else return reading.at.micros()
+  if earlier.day >= from_day or not is_unbroken(items, demand, earlier.day, first - 1, first) {
+    return reading.at.micros()
+  }
+
+  max(earlier.at.micros(), min(calendar.start_of(from_day).micros(), reading.at.micros()))
 }
 
 spec fn is_unbroken(
@@ -63,20 +79,28 @@ pub spec fn is_held(readings: Readings, demand: Demand, from_day: Day) -> Bool {
   }
 }
 
-// Returns the earliest stretch that meets the demand, for as long as it stayed unbroken. Readings
+// Returns the earliest stretch that meets the demand, for as long as it stayed unbroken. Minutes
 // from before `from_day` are left out, so a long outage can count once a window opens during it.
 pub fn Readings.find_stretch(self, demand: Demand, from_day: Day) -> Stretch? {
   claim (result is not none) == is_held(self, demand, from_day)
-  claim if result is some(found) { holds(@items, demand, from_day, found.first, found.last) }
+  claim if result is some(found) {
+    holds(@items, demand, from_day, found.first, found.last)
+      and found.from.micros() == counted_from(@items, demand, from_day, found.first)
+  }
+
   claim if result is some(found) {
     every first in 0..found.first {
       every last in 0..@items.size { not holds(@items, demand, from_day, first, last) }
     }
   }
 
-  var first = 0
+  var first = 0, from = @first().at
   for last, reading in @items {
     invariant 0 <= first <= last
+    invariant if first < last {
+      from.micros() == counted_from(@items, demand, from_day, first)
+    }
+
     invariant if first < last { is_unbroken(@items, demand, from_day, first, last - 1) }
     invariant first == 0 or breaks_before(@items, demand, from_day, first)
     invariant every a in 0..@items.size {
@@ -89,12 +113,28 @@ pub fn Readings.find_stretch(self, demand: Demand, from_day: Day) -> Stretch? {
     }
 
     if first < last and not demand.allows_gap(@items[last - 1], reading) { first = last }
-    if minutes_between(@items[first], reading) >= demand.minutes {
-      return Stretch { first, last: @end_of_stretch(demand, from_day, last) }
+    if first == last { from = @start_of_stretch(demand, from_day, first) }
+    if reading.at.micros() - from.micros() >= demand.minutes * 60_000_000 {
+      return Stretch { first, last: @end_of_stretch(demand, from_day, last), from }
     }
   }
 
   none
+}
+
+fn Readings.start_of_stretch(self, demand: Demand, from_day: Day, first: Size) -> Moment {
+  proved require is_unbroken(@items, demand, from_day, first, first)
+  claim result.micros() == counted_from(@items, demand, from_day, first)
+
+  reading = @items[first]
+  earlier = @items.get(first - 1) else return reading.at
+  was_running =
+    earlier.day < from_day and demand.is_carried_by(earlier) and demand.allows_gap(earlier, reading)
+
+  if not was_running { return reading.at }
+
+  // Midnight is between the two. Saying so keeps the proofs from resting on the time zone's rules.
+  max(earlier.at, min(calendar.start_of(from_day), reading.at))
 }
 
 fn Readings.end_of_stretch(self, demand: Demand, from_day: Day, start: Size) -> Size {

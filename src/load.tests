@@ -1,16 +1,21 @@
 // 30% of 500 kW, which is 150 kW, for 30 minutes.
 const monthly = Demand { rated_kw: 500, percent: 30, minutes: 30, max_gap_minutes: none }
 
-// Makes readings from pairs of a minute and a load. Day 0 starts at minute 0.
+// Day 0 starts at minute 0.
+fn time_of(minute: Int) -> Moment { calendar.start_of(0) + 1m * minute }
+
+// Makes readings from pairs of a minute and a load.
 fn run(points: [(Int, Kilowatts)]) -> Readings {
   Readings {
     items: points.map(((minute, kw)) => {
-      Reading { at: Moment.epoch() + 1m * minute, day: minute / 1440, kw }
+      Reading { at: time_of(minute), day: minute / 1440, kw }
     }),
   }
 }
 
-fn stretch(first: Size, last: Size) -> Stretch? { Stretch { first, last } }
+fn stretch(first: Size, last: Size, from_minute: Int = 0) -> Stretch? {
+  Stretch { first, last, from: time_of(from_minute) }
+}
 
 test "exactly the load for exactly the minutes is enough, and any less isn't" {
   expect run([(0, 150), (30, 150)]).find_stretch(monthly, 0) == stretch(0, 1)
@@ -30,7 +35,7 @@ test "a dip breaks the minutes, which don't add up across it" {
 
 test "warming up and cooling down are left out" {
   warmed = run([(0, 0), (5, 200), (35, 200), (45, 200), (50, 0)])
-  expect warmed.find_stretch(monthly, 0) == stretch(1, 3)
+  expect warmed.find_stretch(monthly, 0) == stretch(1, 3, from_minute: 5)
 }
 
 test "readings that are too far apart break the minutes" {
@@ -41,8 +46,23 @@ test "readings that are too far apart break the minutes" {
 
 test "minutes before the first day don't count" {
   overnight = run([(1400, 200), (1440, 200), (1470, 200)])
-  expect overnight.find_stretch(monthly, 1) == stretch(1, 2)
+  expect overnight.find_stretch(monthly, 1) == stretch(1, 2, from_minute: 1440)
   expect run([(1400, 200), (1440, 200), (1469, 200)]).find_stretch(monthly, 1) is none
+}
+
+test "a load that's held across the first day's midnight counts from then, without a reading there" {
+  expect run([(1320, 200), (1470, 200)]).find_stretch(monthly, 1)
+    == stretch(1, 1, from_minute: 1440)
+
+  expect run([(1320, 200), (1469, 200)]).find_stretch(monthly, 1) is none
+  expect run([(1320, 149), (1680, 200)]).find_stretch(monthly, 1) is none
+  expect run([(1320, 200), (1680, 149)]).find_stretch(monthly, 1) is none
+}
+
+test "the gap across midnight is measured between its readings" {
+  strict = Demand { ..monthly, max_gap_minutes: 20 }
+  expect run([(1430, 200), (1450, 200), (1470, 200)]).find_stretch(strict, 1) is not none
+  expect run([(1429, 200), (1450, 200), (1470, 200)]).find_stretch(strict, 1) is none
 }
 
 expect required_kw(333.33, 30) == 100.00

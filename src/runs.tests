@@ -44,6 +44,21 @@ test "a run isn't judged for other equipment, or for a requirement that's added 
   })
 }
 
+test "an outage that lasts into a window counts from midnight, with a reading only at each end"
+    with scenarios {
+  with_server(() => {
+    site = Hospital()
+    id = site.add_requirement("Monthly", monthly, "2027-02-01")
+    body =
+      run_json("outage", [("2027-02-20T22:00:00-07:00", 500), ("2027-02-21T04:00:00-07:00", 500)])
+    outage = site.walt.post("{site.generator}/runs", body)
+    expect verdicts(outage) == ["Monthly met"]
+    expect site.periods(id) == ["2027-02-21 2027-03-13 met", "2027-03-13 2027-04-02 pending"]
+    expect site.ada.get("{id}/history").text_at("periods.0.evidence.held_from")
+      == "2027-02-21T07:00:00.000Z"
+  })
+}
+
 fn between(from: Str, to: Str) -> Text {
   run_json("test", [("2027-02-27T{from}:00Z", 200), ("2027-02-27T{to}:00Z", 200)])
 }
