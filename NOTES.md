@@ -5,7 +5,11 @@
   and the history marks that period `logged_late` for good. Once a later run has counted, the period
   is missed whatever is logged afterward.
 - **How far apart may two readings be, and still show an unbroken load?** SPEC.md doesn't say, so
-  it's any distance, unless the administrator gives the requirement a limit.
+  it's any distance, unless the administrator gives the requirement a limit. Without one, a mistyped
+  date reads as a long run, which may count and may mark one period `logged_late`. It can't take a
+  second miss off the record, so a real outage needs a reading each day to cover several periods.
+- **Should the later misses of a heavier test stay, if it turns out to have been done in time?** For
+  now they go, since it wasn't owed in those periods. Its own period is marked `logged_late`.
 - **What is a weak test?** For now, a test in or after its window that carried some load for the
   required minutes, but not the required load. A weekly run with no load isn't a weak monthly test,
   and an outage is never weak. Weak tests are counted in a row, so a good one starts the count again.
@@ -26,7 +30,9 @@
 - Spacing is in whole days of Montana's calendar, and both ends of a window are in it. "Every three
   years" is entered as 1,095 days.
 - A run is dated by the first reading of the stretch that held the load, and the next window is
-  spaced from that stretch's last reading.
+  spaced from that stretch's last reading. But if a later period has been missed too, and the stretch
+  skips a whole day, it's dated by its first reading that's in the latest missed period or later, or
+  that has no skipped day after it. The periods before that stay missed.
 - An outage or a test that lasts into a window counts by its minutes inside it, which begin at
   midnight if the readings on both sides of it held the load. It's dated by the later of the two.
 - One reading under the required load breaks the minutes. They don't add up across it.

@@ -1,5 +1,5 @@
 import server/scenarios { kill, start }
-import ./hospital { Hospital, monthly, monthly_with_load_bank, verdicts, with_server }
+import ./hospital { Hospital, monthly, monthly_with_load_bank, run_json, verdicts, with_server }
 
 test "a missed period stays on record however many tests follow it" with scenarios {
   with_server(() => {
@@ -40,6 +40,35 @@ test "a run that's logged after its window closed is marked for good" with scena
     _ = site.log("outage", "2027-03-13", 30, 150)
     expect site.periods(id)
       == ["2027-02-21 2027-03-13 logged_late", "2027-04-02 2027-04-22 pending"]
+  })
+}
+
+test "a mistyped month doesn't make one test cover the periods that were missed" with scenarios {
+  with_server(() => {
+    site = Hospital()
+    id = site.add_requirement("Monthly", monthly, "2026-10-22")  // 130 days ago
+    missed = site.periods(id)[..3]
+    expect site.ada.get("{id}/history").int_at("missed") == 3
+
+    body =
+      run_json("test", [("2026-11-28T10:00:00-07:00", 150), ("2027-02-28T10:30:00-07:00", 150)])
+    expect verdicts(site.walt.post("{site.generator}/runs", body)) == ["Monthly met"]
+    expect site.ada.get("{id}/history").int_at("missed") == 3
+    expect site.periods(id)[..3] == missed
+    expect site.periods(id)[3..] == ["2027-02-20 2027-03-31 met", "2027-03-20 2027-04-09 pending"]
+  })
+}
+
+test "tests that were all done in time can be logged long afterward, oldest first" with scenarios {
+  with_server(() => {
+    site = Hospital()
+    id = site.add_requirement("Monthly", monthly, "2026-10-22")
+    for done, date in ["2026-11-28", "2026-12-31", "2027-02-05"] {
+      expect verdicts(site.log("test", date, 30, 150)) == ["Monthly met"]
+      expect site.ada.get("{id}/history").int_at("missed") == 2 - done
+    }
+
+    expect site.periods(id).count(period => period.ends_with("logged_late")) == 3
   })
 }
 

@@ -2,7 +2,7 @@
 import json { Json }
 import ./calendar { Day }
 import ./cycle { Cycle, Interval, Wait }
-import ./load { Demand, Minutes, Percent, Rating, Readings }
+import ./load { Demand, Minutes, Percent, Rating, Readings, Stretch }
 
 pub type WeakCount = Int where 1 <= it <= 100
 
@@ -60,7 +60,7 @@ pub Kind is Json
 pub type Test = regular | heavier
 pub Test is Json
 
-pub data Trial { kind: Kind, rated_kw: Rating, readings: Readings }
+pub data Trial { kind: Kind, rated_kw: Rating, readings: Readings, logged_on: Day }
 
 pub type Verdict =
   | met
@@ -74,7 +74,8 @@ pub type Verdict =
 
 pub Verdict is Json
 
-// When the load that made a run count began and ended.
+// When the load that made a run count began and ended. `first_day` dates the run, and the next
+// window is spaced from `last_day`.
 pub data Hold { from: Moment, to: Moment, first_day: Day, last_day: Day }
 
 // How a run did against one test. `cycle` is the wait that it was judged in. If the run ended that
@@ -105,11 +106,17 @@ pub fn check_run(trial: Trial, demand: Demand, counts_outages: Bool, cycle: Cycl
         load.holds(trial.readings.items, demand, cycle.first_valid_day(), first, last)
           and hold.from.micros()
             == load.counted_from(trial.readings.items, demand, cycle.first_valid_day(), first)
-          and hold.first_day == trial.readings.items[first].day
+          and (any dated in first..=last { hold.first_day == trial.readings.items[dated].day })
           and hold.to == trial.readings.items[last].at
           and hold.last_day == trial.readings.items[last].day
       }
     }
+  }
+
+  // Days with no readings never carry a run over a second miss.
+  claim if result.hold is some(hold) {
+    cycle.missed_by(trial.logged_on) <= result.cycle.settled + 1
+      or load.is_read_daily(trial.readings.items, hold.first_day, hold.last_day)
   }
 
   longest_minutes = trial.readings.longest_hold(demand)
@@ -122,13 +129,28 @@ pub fn check_run(trial: Trial, demand: Demand, counts_outages: Bool, cycle: Cycl
     return Check { verdict, hold: none, longest_minutes, cycle }
   }
 
-  (first, last) = (trial.readings.items[stretch.first], trial.readings.items[stretch.last])
+  first = trial.readings.items[dating_reading(trial, stretch, cycle)]
+  last = trial.readings.items[stretch.last]
   Check {
     verdict: :met,
     hold: Hold { from: stretch.from, to: last.at, first_day: first.day, last_day: last.day },
     longest_minutes,
     cycle: Cycle { ..cycle, settled: cycle.missed_by(first.day) },
   }
+}
+
+// Returns the position of the reading that dates a run. That's the first of its stretch, unless
+// days with no readings would then take a second miss off the record, as a mistyped month would.
+fn dating_reading(trial: Trial, stretch: Stretch, cycle: Cycle) -> Size {
+  proved require stretch.first <= stretch.last < trial.readings.items.size
+
+  daily_since = trial.readings.daily_since(stretch)
+  missed = cycle.missed_by(trial.logged_on)
+  for at in stretch.first..daily_since {
+    if missed <= cycle.missed_by(trial.readings.items[at].day) + 1 { return at }
+  }
+
+  daily_since
 }
 
 // Says why a run didn't count.
@@ -232,6 +254,19 @@ pub fn judge(trial: Trial, terms: Terms, standing: Standing) -> Ruling {
   // Testing late never hides a miss.
   claim if (every reading in trial.readings.items { reading.day > standing.regular.due }) {
     result.standing.regular == standing.regular or result.finding.regular.cycle.settled >= 1
+  }
+
+  // Nor does logging late. A run takes no miss off the count but its own, unless it ran on over
+  // deadlines with a reading on each day, and then only one more for each of those.
+  claim if result.finding.regular.hold is some(hold)
+      and standing.regular.interval == terms.max_days {
+    missed = standing.regular.missed_by(trial.logged_on)
+    kept = result.finding.regular.cycle.settled + result.standing.regular.missed_by(trial.logged_on)
+    run_over =
+      standing.regular.missed_by(hold.last_day) - standing.regular.missed_by(hold.first_day)
+    kept >= missed - 1
+      or (kept >= missed - 1 - run_over
+        and load.is_read_daily(trial.readings.items, hold.first_day, hold.last_day))
   }
 
   claim (result.finding.regular.verdict is :weak)

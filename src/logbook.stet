@@ -22,7 +22,7 @@ pub fn enter(
     fail error.conflict("Another run of this equipment covers that time.", code: "overlap")
   }
 
-  trial = Trial { kind, rated_kw, readings }
+  trial = Trial { kind, rated_kw, readings, logged_on: calendar.day_of(logged.at) }
   for (requirement_id, requirement) in state.requirements_of(equipment) {
     if requirement.retired is not none { continue }
     ruling = judging.judge(trial, requirement.terms, requirement.standing)

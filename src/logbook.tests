@@ -49,14 +49,19 @@ fn Book.new() -> Book {
   Book { state }
 }
 
-// Logs a run in the first free hour of that day, if there is one.
-fn Book.log(edit self, day: Day, kind: Kind, effort: Effort) -> Bool {
+// Logs a run at the first free hour, if there is one. It has a reading at that hour on each of the
+// days, and one more after the effort's minutes.
+fn Book.log(edit self, days: [Day], kind: Kind, effort: Effort) -> Bool {
   id = @run_ids.size.zero_pad(6)
   for hour in 8..28 {
-    began = Moment.epoch() + 24h * day + 1h * hour
-    if overlaps_a_run(@state, "north", began, began + 1h) { continue }
+    times = days.map(day => Moment.epoch() + 24h * day + 1h * hour)
+    last = times[times.size - 1]
+    if overlaps_a_run(@state, "north", times[0], last + 1h) { continue }
     kw = load.Hundredths.units(effort.kw * 100)
-    items = [began, began + 1m * effort.minutes].map(at => Reading { at, day, kw })
+    items = (times + [last + 1m * effort.minutes]).map(at => {
+      Reading { at, day: calendar.day_of(at), kw }
+    })
+
     enter(edit @state, id, "north", kind, "", Readings { items }, evening_of(@today))
     @run_ids.push(id)
     return true
@@ -128,7 +133,7 @@ test "the history agrees with a wall calendar" (steps: List<(FewDays, Kind, Effo
   for (days, kind, effort) in steps {
     book.today += days
     for _ in 0..days { wall.next_morning() }
-    if book.log(book.today, kind, effort) { wall.run(kind, effort) }
+    if book.log([book.today], kind, effort) { wall.run(kind, effort) }
 
     shown = book.history()
     expect as_days(shown.periods) == with_pending(wall.past, wall.window)
@@ -136,7 +141,22 @@ test "the history agrees with a wall calendar" (steps: List<(FewDays, Kind, Effo
   }
 }
 
-type Step = wait(FewDays) | log(days_ago: FewDays, effort: Effort) | void_latest
+// This is long enough to cover several periods.
+type Span = Int where 0 <= it <= 14
+
+// A run that's read only at its `ends` is what a mistyped date looks like.
+type Length = one_day | ends(Span) | daily(Span)
+
+// The days on which a run has readings.
+fn Length.days_up_to(self, last: Day) -> List<Day> {
+  match self {
+    :one_day => [last]
+    :ends(span) => [last - span - 1, last]
+    :daily(span) => List.filled_by(span + 1, i => last - span + i)
+  }
+}
+
+type Step = wait(Span) | log(days_ago: Span, effort: Effort, length: Length) | void_latest
 
 fn Book.void_latest(edit self) {
   id = @run_ids.last_where(run_id => @state.run(run_id).voided is none) else return
@@ -151,31 +171,61 @@ fn Book.void_latest(edit self) {
   @state = draft
 }
 
-test "a miss stays unless a run from no later than its period turns up" (steps: List<Step>) {
+fn misses(periods: [Period]) -> List<Period> { periods.filter(period => period.outcome is :missed) }
+
+fn count_late(periods: [Period]) -> Int { periods.count(period => period.outcome is :logged_late) }
+
+// Checks one list of periods before and after a run, whose readings were on these days.
+fn expect_misses_kept(was: [Period], now: [Period], days: [Day]) {
+  gone = misses(was).filter(period => not now.has(period))
+  if gone.is_empty() { return }
+
+  // The first to go had a reading in it, and says that it was logged late.
+  (opens, due) = (gone[0].opens.day_number(), gone[0].due.day_number())
+  expect days.any(day => opens <= day <= due)
+  expect now.any(period => period.due == gone[0].due and period.outcome is :logged_late)
+  expect count_late(now) == count_late(was) + 1
+
+  // No miss goes once a later period has been met.
+  expect was.all(period => period.evidence is none or not gone[0].due.is_before(period.due))
+
+  // Days with no readings don't carry a run over a second miss.
+  if skips_a_day(days) {
+    expect gone.count(period => period.due.day_number() < days[days.size - 1]) <= 1
+  }
+}
+
+fn skips_a_day(days: [Day]) -> Bool { days[days.size - 1] - days[0] >= days.size }
+
+test "a run takes only its own miss off the record, and nothing else takes any" (
+  steps: List<Step>,
+) {
   var book = Book()
   for step in steps {
     before = book.history()
-    var run_day: Day? = none
+    var days = List<Day>()
     match step {
-      :wait(days) => book.today += days
-      :log(days_ago, effort) => {
-        run_day = book.today - days_ago
-        _ = book.log(book.today - days_ago, :test, effort)
+      :wait(span) => book.today += span
+      :log(days_ago, effort, length) => {
+        days = length.days_up_to(book.today - days_ago)
+        _ = book.log(days, :test, effort)
       }
       :void_latest => book.void_latest()
     }
 
     after = book.history()
-    for (was, now) in [
-      (before.periods, after.periods),
-      (before.heavier_periods, after.heavier_periods),
-    ] {
-      for period in was {
-        if period.outcome is not :missed or now.has(period) { continue }
-        expect run_day is some(day) and day <= period.due.day_number()
-        expect now.count(each => each.outcome is :logged_late)
-          > was.count(each => each.outcome is :logged_late)
-      }
+    expect_misses_kept(before.periods, after.periods, days)
+    expect_misses_kept(before.heavier_periods, after.heavier_periods, days)
+
+    // The regular misses after a run's own are replaced, and not dropped. It only meets more than
+    // one period by running over their deadlines, with a reading on each day.
+    lost = misses(before.periods).size - misses(after.periods).size
+    run_over = if days.is_empty() or skips_a_day(days) {
+      0
+    } else {
+      before.periods.count(period => days[..days.size - 1].has(period.due.day_number()))
     }
+
+    expect lost <= count_late(after.periods) - count_late(before.periods) + run_over or lost <= 0
   }
 }

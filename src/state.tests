@@ -30,8 +30,8 @@ const run = Run {
   logged: signature,
 }
 
-const finding =
-  judging.judge(Trial { kind: :test, rated_kw: 500, readings }, terms, monthly.standing).finding
+const trial = Trial { kind: :test, rated_kw: 500, readings, logged_on: 0 }
+const finding = judging.judge(trial, terms, monthly.standing).finding
 
 fn sample_state() -> State {
   var state = State {}
