@@ -83,6 +83,36 @@ pub data Hold { from: Moment, to: Moment, first_day: Day, last_day: Day }
 pub data Check { verdict: Verdict, hold: Hold?, longest_minutes: Int, cycle: Cycle }
   where (verdict is :met) == (hold is not none)
 
+// Whether a hold's times and days are those of the run's earliest stretch that counts, to its end.
+spec fn is_evidence(hold: Hold, trial: Trial, demand: Demand, cycle: Cycle) -> Bool {
+  items = trial.readings.items
+  any first in 0..items.size {
+    any last in first..items.size {
+      load.is_first_in_full(items, demand, cycle.first_valid_day(), first, last)
+        and hold.from.micros() == load.counted_from(items, demand, cycle.first_valid_day(), first)
+        and hold.to == items[last].at
+        and hold.last_day == items[last].day
+        and any dated in first..=last {
+          hold.first_day == items[dated].day and is_first_to_date(trial, cycle, first, dated, last)
+        }
+    }
+  }
+}
+
+// Whether `dated` is the first of the readings from `first` through `last` that may date the run.
+spec fn is_first_to_date(trial: Trial, cycle: Cycle, first: Int, dated: Int, last: Int) -> Bool {
+  may_date(trial, cycle, dated, last)
+    and every earlier in first..dated { not may_date(trial, cycle, earlier, last) }
+}
+
+// A reading may date a run if no period after its own has been missed, or no day after it is
+// skipped.
+spec fn may_date(trial: Trial, cycle: Cycle, at: Int, last: Int) -> Bool {
+  reading = trial.readings.items.get(at) else return false
+  cycle.missed_by(trial.logged_on) <= cycle.missed_by(reading.day) + 1
+    or load.skips_no_day(trial.readings.items, at, last)
+}
+
 pub fn check_run(trial: Trial, demand: Demand, counts_outages: Bool, cycle: Cycle) -> Check {
   // A run counts exactly when it held the load in or after the window.
   claim (result.verdict is :met)
@@ -99,18 +129,20 @@ pub fn check_run(trial: Trial, demand: Demand, counts_outages: Bool, cycle: Cycl
     result.cycle == cycle
   }
 
-  // The times and days in its evidence are those of readings that held the load.
+  claim if result.hold is some(hold) { is_evidence(hold, trial, demand, cycle) }
+
+  // An inspector is never shown minutes that the readings don't cover, or in which the load dipped.
   claim if result.hold is some(hold) {
-    any first in 0..trial.readings.items.size {
-      any last in 0..trial.readings.items.size {
-        load.holds(trial.readings.items, demand, cycle.first_valid_day(), first, last)
-          and hold.from.micros()
-            == load.counted_from(trial.readings.items, demand, cycle.first_valid_day(), first)
-          and (any dated in first..=last { hold.first_day == trial.readings.items[dated].day })
-          and hold.to == trial.readings.items[last].at
-          and hold.last_day == trial.readings.items[last].day
+    hold.to.micros() - hold.from.micros() >= demand.minutes * 60_000_000
+      and any first in 0..trial.readings.items.size {
+        any last in first..trial.readings.items.size {
+          trial.readings.items[first].at <= hold.from
+            and trial.readings.items[last].at == hold.to
+            and every i in first..=last {
+              trial.readings.items[i].kw.units * 100 >= demand.rated_kw.units * demand.percent
+            }
+        }
       }
-    }
   }
 
   // Days with no readings never carry a run over a second miss.
@@ -143,6 +175,12 @@ pub fn check_run(trial: Trial, demand: Demand, counts_outages: Bool, cycle: Cycl
 // days with no readings would then take a second miss off the record, as a mistyped month would.
 fn dating_reading(trial: Trial, stretch: Stretch, cycle: Cycle) -> Size {
   proved require stretch.first <= stretch.last < trial.readings.items.size
+  claim stretch.first <= result <= stretch.last
+  claim is_first_to_date(trial, cycle, stretch.first, result, stretch.last)
+
+  spec items = trial.readings.items
+  claim cycle.missed_by(trial.logged_on) <= cycle.missed_by(items[result].day) + 1
+    or load.is_read_daily(items, items[result].day, items[stretch.last].day)
 
   daily_since = trial.readings.daily_since(stretch)
   missed = cycle.missed_by(trial.logged_on)

@@ -79,19 +79,29 @@ pub spec fn is_held(readings: Readings, demand: Demand, from_day: Day) -> Bool {
   }
 }
 
+// Whether these readings are the earliest that meet the demand, and go on until the load breaks or
+// the run ends. At most one pair of positions does.
+pub spec fn is_first_in_full(
+  items: [Reading],
+  demand: Demand,
+  from_day: Day,
+  first: Int,
+  last: Int,
+) -> Bool {
+  holds(items, demand, from_day, first, last)
+    and breaks_before(items, demand, from_day, last + 1)
+    and every earlier in 0..first {
+      every end in 0..items.size { not holds(items, demand, from_day, earlier, end) }
+    }
+}
+
 // Returns the earliest stretch that meets the demand, for as long as it stayed unbroken. Minutes
 // from before `from_day` are left out, so a long outage can count once a window opens during it.
 pub fn Readings.find_stretch(self, demand: Demand, from_day: Day) -> Stretch? {
   claim (result is not none) == is_held(self, demand, from_day)
   claim if result is some(found) {
-    holds(@items, demand, from_day, found.first, found.last)
+    is_first_in_full(@items, demand, from_day, found.first, found.last)
       and found.from.micros() == counted_from(@items, demand, from_day, found.first)
-  }
-
-  claim if result is some(found) {
-    every first in 0..found.first {
-      every last in 0..@items.size { not holds(@items, demand, from_day, first, last) }
-    }
   }
 
   var first = 0, from = @first().at
