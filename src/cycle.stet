@@ -19,14 +19,33 @@ pub data Window { opens: Day, due: Day }
 pub data Cycle { began: Day, opens: Day, due: Day, interval: Interval, settled: Size = 0 }
   where began <= opens <= due
 
+// Whether this is a new wait, whose first window and later periods are spaced from `day` as given.
+pub spec fn Cycle.is_spaced_from(self, day: Int, min_days: Int, interval: Int) -> Bool {
+  @began == day
+    and @opens == day + min_days
+    and @due == day + interval
+    and @interval == interval
+    and @settled == 0
+}
+
 pub fn after_test(day: Day, min_days: Wait, interval: Interval) -> Cycle {
   require min_days <= interval
+  claim result.is_spaced_from(day, min_days, interval)
 
   Cycle { began: day, opens: day + min_days, due: day + interval, interval }
 }
 
 // The window of the period that follows this many missed ones.
 pub fn Cycle.window(self, missed: Size) -> Window {
+  claim if missed == 0 { result.opens == @opens and result.due == @due }
+
+  // After a miss, each period starts the day after the last one was due, and is `interval` days
+  // long.
+  claim if missed > 0 {
+    result.opens == @due + (missed - 1) * @interval + 1
+      and result.due - result.opens + 1 == @interval
+  }
+
   due = @due + missed * @interval
   Window { opens: if missed == 0 { @opens } else { due - @interval + 1 }, due }
 }

@@ -224,6 +224,13 @@ pub fn Standing.cycle_of(self, which: Test) -> Cycle? {
 // The test after one on `last_done` is spaced from it. With no earlier test, the first one may be
 // done from today.
 pub fn first_standing(terms: Terms, last_done: Day?, today: Day) -> Standing {
+  claim result.weak_days.size == 0 and result.heavier is none
+  claim if last_done is some(day) {
+    result.regular.is_spaced_from(day, terms.min_days, terms.max_days)
+  } else {
+    result.regular.is_spaced_from(today, 0, terms.max_days)
+  }
+
   regular = match last_done {
     some(day) => cycle.after_test(day, terms.min_days, terms.max_days)
     none => cycle.after_test(today, 0, terms.max_days)
@@ -250,6 +257,16 @@ pub fn Finding.check_of(self, which: Test) -> Check? {
 
 pub data Ruling { finding: Finding, standing: Standing }
 
+// What these terms ask of this run's equipment, for a test of this load and these minutes.
+spec fn asked(trial: Trial, terms: Terms, percent: Percent, minutes: Minutes) -> Demand {
+  Demand {
+    rated_kw: trial.rated_kw,
+    percent,
+    minutes,
+    max_gap_minutes: terms.max_reading_gap_minutes,
+  }
+}
+
 // Whether the run is of a kind that may count, and held this load for these minutes once the
 // cycle's window had opened.
 spec fn shows(
@@ -259,27 +276,55 @@ spec fn shows(
   minutes: Minutes,
   cycle: Cycle,
 ) -> Bool {
-  demand = Demand {
-    rated_kw: trial.rated_kw,
-    percent,
-    minutes,
-    max_gap_minutes: terms.max_reading_gap_minutes,
+  (trial.kind is :test or terms.counts_outages)
+    and load.is_held(trial.readings, asked(trial, terms, percent, minutes), cycle.first_valid_day())
+}
+
+// Whether a check has the run's evidence and makes the misses before it final, or else has neither.
+spec fn settles(checked: Check, trial: Trial, demand: Demand, cycle: Cycle) -> Bool {
+  hold = checked.hold else return checked.cycle == cycle
+  is_evidence(hold, trial, demand, cycle)
+    and checked.cycle == Cycle { ..cycle, settled: cycle.missed_by(hold.first_day) }
+}
+
+// Whether the run's first stretch at a weak test's load began on `day`.
+spec fn is_weak_on(day: Day, trial: Trial, terms: Terms, cycle: Cycle) -> Bool {
+  rule = terms.heavier_test else return false
+  light = asked(trial, terms, rule.weak_from_percent, terms.minutes)
+  items = trial.readings.items
+  any first in 0..items.size {
+    any last in first..items.size {
+      load.is_first_in_full(items, light, cycle.first_valid_day(), first, last)
+        and items[first].day == day
+    }
+  }
+}
+
+// Whether `after` has counted a weak test on `day`. If that's one too many, the count starts again,
+// and a heavier test opens on the day of the latest weak one.
+spec fn counts_weak_test(before: Standing, after: Standing, rule: HeavierTest, day: Day) -> Bool {
+  if before.weak_days.size + 1 < rule.after_weak_tests {
+    return after.heavier is none and after.weak_days == before.weak_days + [day]
   }
 
-  (trial.kind is :test or terms.counts_outages)
-    and load.is_held(trial.readings, demand, cycle.first_valid_day())
+  added = after.heavier else return false
+  after.weak_days.size == 0
+    and added.is_spaced_from(added.opens, 0, rule.within_days)
+    and (added.opens == day or before.weak_days.has(added.opens))
+    and added.opens >= day
+    and every earlier in before.weak_days { added.opens >= earlier }
 }
 
 pub fn judge(trial: Trial, terms: Terms, standing: Standing) -> Ruling {
   claim (result.finding.regular.verdict is :met)
     == shows(trial, terms, terms.load_percent, terms.minutes, standing.regular)
 
-  // Only a run that counts moves the window. It settles the periods that ended before it.
+  spec regular_demand = asked(trial, terms, terms.load_percent, terms.minutes)
+  claim settles(result.finding.regular, trial, regular_demand, standing.regular)
+
+  // Only a run that counts moves the window.
   claim if result.finding.regular.hold is some(hold) {
-    result.standing.regular.opens == hold.last_day + terms.min_days
-      and result.standing.regular.due == hold.last_day + terms.max_days
-      and result.finding.regular.cycle
-        == Cycle { ..standing.regular, settled: standing.regular.missed_by(hold.first_day) }
+    result.standing.regular.is_spaced_from(hold.last_day, terms.min_days, terms.max_days)
   } else {
     result.standing.regular == standing.regular
   }
@@ -313,28 +358,46 @@ pub fn judge(trial: Trial, terms: Terms, standing: Standing) -> Ruling {
       and shows(trial, terms, rule.weak_from_percent, terms.minutes, standing.regular)
       and not shows(trial, terms, terms.load_percent, terms.minutes, standing.regular))
 
-  // Weak tests are counted until there are too many, and only a good test lowers the count.
-  claim if standing.heavier is none and terms.heavier_test is some(rule) {
-    if result.finding.regular.verdict is not :weak {
-      result.standing.heavier is none
-        and (result.finding.regular.verdict is :met
-          or result.standing.weak_days == standing.weak_days)
-    } else if standing.weak_days.size + 1 < rule.after_weak_tests {
-      result.standing.heavier is none
-        and result.standing.weak_days.size == standing.weak_days.size + 1
-    } else {
-      result.standing.heavier is some(added) and added.due == added.opens + rule.within_days
+  // A weak test is counted unless a heavier one is owed already, and nothing else adds a heavier
+  // one.
+  claim if result.finding.regular.verdict is :weak and standing.heavier is none {
+    terms.heavier_test is some(rule) and any day: Day {
+      is_weak_on(day, trial, terms, standing.regular)
+        and counts_weak_test(standing, result.standing, rule, day)
     }
+  } else {
+    (standing.heavier is not none or result.standing.heavier is none)
+      and (result.finding.regular.verdict is :met
+        or result.standing.weak_days == standing.weak_days)
   }
 
-  // A heavier test stays owed, with the same deadline, until a run meets it.
-  claim if standing.heavier is some(owed) and terms.heavier_test is some(rule) {
-    if shows(trial, terms, rule.load_percent, rule.minutes, owed) {
-      result.standing.heavier is none
-    } else {
-      result.standing.heavier == standing.heavier
-    }
+  // A good test starts the count again. Only weak tests that were done after it, in or after the
+  // window that it sets, are left.
+  claim if result.finding.regular.hold is some(hold) {
+    result.standing.weak_days == standing.weak_days.filter(
+      day => day > hold.last_day and day >= result.standing.regular.opens
+    )
   }
+
+  // A heavier test stays owed, with the same deadline, until a run meets it. If that run is late,
+  // the misses before it are made final.
+  claim if standing.heavier is some(owed) and terms.heavier_test is some(rule) {
+    result.finding.heavier is some(checked)
+      and (checked.verdict is :met) == shows(trial, terms, rule.load_percent, rule.minutes, owed)
+      and settles(checked, trial, asked(trial, terms, rule.load_percent, rule.minutes), owed)
+      and result.standing.heavier == if checked.verdict is :met { none } else { standing.heavier }
+  }
+
+  // Doing the heavier test late never hides its miss.
+  claim if standing.heavier is some(owed)
+      and (every reading in trial.readings.items { reading.day > owed.due }) {
+    result.standing.heavier == standing.heavier
+      or (result.finding.heavier is some(checked) and checked.cycle.settled >= 1)
+  }
+
+  claim (result.finding.heavier is none) == (standing.heavier is none)
+  claim result.finding.adds_heavier_test
+    == (standing.heavier is none and result.standing.heavier is not none)
 
   var regular =
     check_run(trial, terms.demand(trial.rated_kw), terms.counts_outages, standing.regular)
