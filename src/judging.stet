@@ -452,7 +452,23 @@ pub fn undo(finding: Finding, standing: Standing, today: Day) -> Standing? {
     missed_in(restored, today) >= missed_in(standing, today) + settled_by(finding)
   }
 
+  // It's only refused if a wait that the run began has a miss.
+  claim (result is none)
+    == ((finding.regular.verdict is :met and standing.regular.missed_by(today) > 0)
+      or ((finding.adds_heavier_test or finding.heavier?.verdict is some(:met))
+        and standing.heavier is some(owed)
+        and owed.missed_by(today) > 0))
+
   claim if missed_in(standing, today) == 0 { result is not none }
+
+  // The misses that the run made final stay final.
+  claim if result is some(restored) {
+    every which: Test {
+      if finding.check_of(which) is some(checked) and checked.verdict is :met {
+        restored.cycle_of(which) == checked.cycle
+      }
+    }
+  }
 
   var restored = Standing { ..standing, weak_days: finding.weak_days_before }
   if finding.regular.verdict is :met {
@@ -466,6 +482,38 @@ pub fn undo(finding: Finding, standing: Standing, today: Day) -> Standing? {
   }
 
   restored
+}
+
+// Undoing a run puts the window, the weak tests and the heavier test back as they were before it.
+// `current` may itself have been put back, so this covers voiding several runs, last first.
+pub proof fn undo_restores(
+  trial: Trial,
+  terms: Terms,
+  before: Standing,
+  current: Standing,
+  today: Day,
+) {
+  claim if judge(trial, terms, before) returns ruling {
+    if is_back_to(current, ruling.standing)
+        and undo(ruling.finding, current, today) is some(restored) {
+      is_back_to(restored, before)
+    }
+  }
+}
+
+// Whether two standings are the same, except that more misses may be final in the first.
+spec fn is_back_to(now: Standing, was: Standing) -> Bool {
+  now.weak_days == was.weak_days
+    and is_same_wait(now.regular, was.regular)
+    and if was.heavier is some(owed) {
+      now.heavier is some(still_owed) and is_same_wait(still_owed, owed)
+    } else {
+      now.heavier is none
+    }
+}
+
+spec fn is_same_wait(now: Cycle, was: Cycle) -> Bool {
+  now == Cycle { ..was, settled: now.settled } and now.settled >= was.settled
 }
 
 spec fn missed_in(standing: Standing, today: Day) -> Int {

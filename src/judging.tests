@@ -155,3 +155,17 @@ test "a heavier test that's too soon for the regular one doesn't move its window
 test "a run from before the weak tests isn't the heavier test" {
   expect after(weak_on([21, 22, 23]) + [steady(20, 250, 90)]).heavier is not none
 }
+
+test "undoing a run puts back what it changed, but for the misses that it made final" {
+  owed = after(weak_on([20, 21, 22]))
+  late = judge(steady(60, 250, 90), with_load_bank, owed)
+  expect undo(late.finding, late.standing, 60) == Standing {
+    regular: Cycle { ..owed.regular, settled: 1 },
+    heavier: Cycle { began: 22, opens: 22, due: 52, interval: 30, settled: 1 },
+  }
+
+  counting = after(weak_on([20, 21]))
+  third = judge(steady(22, 100), with_load_bank, counting)
+  expect undo(third.finding, third.standing, 52) == counting
+  expect undo(third.finding, third.standing, 53) is none
+}
