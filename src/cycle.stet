@@ -35,16 +35,16 @@ pub fn after_test(day: Day, min_days: Wait, interval: Interval) -> Cycle {
   Cycle { began: day, opens: day + min_days, due: day + interval, interval }
 }
 
+// After a miss, each period opens the day after the last one was due, and is `interval` days long.
+pub spec fn Cycle.opens_after(self, missed: Int) -> Int {
+  if missed == 0 { @opens } else { @due_after(missed - 1) + 1 }
+}
+
+pub spec fn Cycle.due_after(self, missed: Int) -> Int { @due + missed * @interval }
+
 // The window of the period that follows this many missed ones.
 pub fn Cycle.window(self, missed: Size) -> Window {
-  claim if missed == 0 { result.opens == @opens and result.due == @due }
-
-  // After a miss, each period starts the day after the last one was due, and is `interval` days
-  // long.
-  claim if missed > 0 {
-    result.opens == @due + (missed - 1) * @interval + 1
-      and result.due - result.opens + 1 == @interval
-  }
+  claim result.opens == @opens_after(missed) and result.due == @due_after(missed)
 
   due = @due + missed * @interval
   Window { opens: if missed == 0 { @opens } else { due - @interval + 1 }, due }

@@ -40,3 +40,34 @@ test "weak tests put a heavier one on the list, until a run meets it" with scena
     expect site.windows() == ["Monthly not_yet_open 2027-03-23 2027-04-12"]
   })
 }
+
+// 30% and 50% of this rating fall between two hundredths of a kilowatt.
+test "a test at just the listed load and minutes counts, on the last listed day" with scenarios {
+  with_server(() => {
+    var site = Hospital()
+    odd = site.ada.post("/equipment", `{"name":"Odd","rated_kw":333.35}`).text_at("id")
+    site.generator = "/equipment/{odd}"
+    id = site.add_requirement("Monthly", monthly_with_load_bank, "2027-01-01")
+    for date in ["2027-02-27", "2027-02-28"] { _ = site.log("test", date, 30, 100) }
+
+    for (which, result) in [("regular", 0), ("heavier", 1)] {
+      listed = site.walt.get("/windows")
+      expect listed.text_at("windows.0.test") == which
+      site.go_to(listed.text_at("windows.0.due"))
+      missed = site.walt.get("{id}/history").int_at("missed")
+      run = site.walt.post("{site.generator}/runs", following(listed))
+      expect run.text_at("results.{result}.verdict") == "met"
+      expect site.walt.get("{id}/history").int_at("missed") == missed
+    }
+  })
+}
+
+// A test that does just what the first entry of a list asks.
+fn following(listed: scenarios.Reply) -> Text {
+  began = time.parse("{listed.text_at("windows.0.due")}T10:00:00-07:00") else panic("that's a date")
+  ended = began + 1m * listed.int_at("windows.0.minutes")
+  kw = listed.json_at("windows.0.load_kw")
+  """
+    \{"kind":"test","readings":[\{"at":"{began}","kw":{kw}},\{"at":"{ended}","kw":{kw}}]}
+    """
+}
