@@ -105,7 +105,9 @@ pub State is saved_state.Stored {
     is_administrator = tx.role >= Role.administrator.rank
 
     equipment_is_fixed = equipment.all_old_rows(before.equipment, _ => false)
-    tx.guard_rule("equipment is never changed or removed", equipment_is_fixed)
+    kept_equipment_is_fixed =
+      tx.keeps_rule("equipment is never changed or removed", equipment_is_fixed)
+    proved require kept_equipment_is_fixed
 
     // Easier terms would otherwise change what the past periods had to show.
     terms_are_fixed = requirements.all_changes(before.requirements, (_, earlier, later) => {
@@ -115,7 +117,9 @@ pub State is saved_state.Stored {
           == Requirement { ..was, standing: now.standing, retired: was.retired else now.retired }
     })
 
-    tx.guard_rule("a requirement's terms are never changed or removed", terms_are_fixed)
+    kept_terms_are_fixed =
+      tx.keeps_rule("a requirement's terms are never changed or removed", terms_are_fixed)
+    proved require kept_terms_are_fixed
 
     runs_are_only_voided = runs.all_changes(before.runs, (_, earlier, later) => {
       was = earlier else return true
@@ -126,7 +130,9 @@ pub State is saved_state.Stored {
       and readings.all_old_rows(before.readings, _ => false)
       and findings.all_old_rows(before.findings, _ => false)
 
-    tx.guard_rule("what was logged and decided is never rewritten", evidence_is_fixed)
+    kept_evidence_is_fixed =
+      tx.keeps_rule("what was logged and decided is never rewritten", evidence_is_fixed)
+    proved require kept_evidence_is_fixed
 
     voided_by_administrator = is_administrator
       or runs.all_changes(before.runs, (_, earlier, later) => earlier?.voided == later?.voided)
