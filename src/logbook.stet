@@ -15,6 +15,12 @@ pub fn enter(
   readings: Readings,
   logged: Signature,
 ) {
+  claim if succeeds {
+    state.readings.row(id) == readings
+      and state.runs.row(id) is some(run)
+      and (run.equipment == equipment and run.kind == kind and run.note == note)
+  }
+
   rated_kw = error.found(state.equipment.get(equipment)).rated_kw
   (started, ended) = (readings.first().at, readings.last().at)
   error.check(ended <= logged.at, "readings can't be in the future", code: "future_reading")
@@ -23,20 +29,62 @@ pub fn enter(
   }
 
   trial = Trial { kind, rated_kw, readings, logged_on: calendar.day_of(logged.at) }
-  for (requirement_id, requirement) in state.requirements_of(equipment) {
-    if requirement.retired is not none { continue }
-    ruling = judging.judge(trial, requirement.terms, requirement.standing)
-    state.findings.insert((requirement_id, id), ruling.finding)
-    if ruling.standing != requirement.standing {
-      state.requirements.put(requirement_id, Requirement {
-        ..requirement,
-        standing: ruling.standing,
-      })
+  judge_for_each(edit state, id, equipment, trial)
+  state.runs.insert(id, Run { equipment, kind, note, started, ended, logged })
+  state.readings.insert(id, readings)
+}
+
+// Saves the run's finding, and the standing that it leaves, for each requirement in force.
+fn judge_for_each(edit state: State, run_id: Str, equipment: Str, trial: Trial) {
+  claim changes_only_judgments(old state, state, run_id)
+  claim every id: Text {
+    if (old state).requirements.row(id) is some(was) and was.equipment == equipment {
+      is_judged(old state, state, id, run_id, trial)
+    } else {
+      is_untouched(old state, state, id, run_id)
     }
   }
 
-  state.runs.insert(id, Run { equipment, kind, note, started, ended, logged })
-  state.readings.insert(id, readings)
+  rows = state.requirements_of(equipment)
+  for done, (id, requirement) in rows {
+    invariant changes_only_judgments(old state, state, run_id)
+    invariant every i in 0..done { is_judged(old state, state, rows[i].0, run_id, trial) }
+    invariant every other: Text {
+      (any i in 0..done { rows[i].0 == other }) or is_untouched(old state, state, other, run_id)
+    }
+
+    if requirement.retired is not none { continue }
+    ruling = judging.judge(trial, requirement.terms, requirement.standing)
+    state.findings.insert((id, run_id), ruling.finding)
+    if ruling.standing != requirement.standing {
+      state.requirements.put(id, Requirement { ..requirement, standing: ruling.standing })
+    }
+  }
+}
+
+spec fn changes_only_judgments(before: State, after: State, run_id: Str) -> Bool {
+  identical(after.equipment, before.equipment)
+    and identical(after.runs, before.runs)
+    and identical(after.readings, before.readings)
+    and every key: (Text, Text) {
+      key.1 == run_id or after.findings.row(key) == before.findings.row(key)
+    }
+}
+
+spec fn is_untouched(before: State, after: State, id: Str, run_id: Str) -> Bool {
+  after.requirements.row(id) == before.requirements.row(id)
+    and after.findings.row((id, run_id)) == before.findings.row((id, run_id))
+}
+
+spec fn is_judged(before: State, after: State, id: Str, run_id: Str, trial: Trial) -> Bool {
+  was = before.requirements.row(id) else return false
+  if was.retired is not none { return is_untouched(before, after, id, run_id) }
+  judging.judge(trial, was.terms, was.standing) returns _
+    and before.findings.row((id, run_id)) is none
+    and if judging.judge(trial, was.terms, was.standing) returns ruling {
+      after.findings.row((id, run_id)) == ruling.finding
+        and after.requirements.row(id) == Requirement { ..was, standing: ruling.standing }
+    }
 }
 
 // This keeps one run from being logged twice. Saved runs don't overlap each other, so only the last

@@ -83,8 +83,8 @@ fn view(state: State, id: Str, run: Run) -> RunView {
 data NewRun is Json { kind: Kind, readings: Samples, note: Note = "" }
 
 fn log_run(worker: Worker, request: Request, id: Str, new: NewRun) -> Response {
-  readings = in_order(new.readings)
   database.write(request, worker.caller, (state, tx) => {
+    readings = in_order(new.readings)
     run_id = tx.new_id()
     logbook.enter(edit state, run_id, id, new.kind, new.note, readings, Signature.of(tx))
     Created(view(state, run_id, state.run(run_id))).respond()
@@ -93,6 +93,17 @@ fn log_run(worker: Worker, request: Request, id: Str, new: NewRun) -> Response {
 
 // Readings out of order are refused and not sorted, since they usually mean a mistyped time.
 fn in_order(samples: Samples) -> Readings {
+  // The readings are the ones that were sent, and each has the date of its own time.
+  claim if succeeds {
+    result.items.size == samples.size and every i, reading in result.items {
+      reading.at == samples[i].at
+        and reading.kw == samples[i].kw
+        and reading.day == calendar.day_of(reading.at)
+    }
+  }
+
+  claim succeeds == every i in 1..samples.size { samples[i - 1].at < samples[i].at }
+
   items =
     samples.map(sample => Reading { at: sample.at, day: calendar.day_of(sample.at), kw: sample.kw })
   error.check(

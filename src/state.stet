@@ -1,6 +1,7 @@
 // The stored data, and the rules that every change to it follows.
 import server/saved_state { Tx }
 import server/store
+import ./audit
 import ./calendar { Day }
 import ./judging { Finding, Kind, Standing, Terms }
 import ./load { Rating, Readings }
@@ -87,6 +88,20 @@ pub fn State.equipment_of(self, requirement: Requirement) -> Equipment {
 }
 
 pub fn State.requirements_of(self, equipment: Str) -> List<(Text, Requirement)> {
+  claim every (id, requirement) in result {
+    @requirements.row(id) == requirement and requirement.equipment == equipment
+  }
+
+  claim every id: Text {
+    if @requirements.row(id)?.equipment == equipment {
+      any row in result { row.0 == id }
+    }
+  }
+
+  claim every j in 0..result.size {
+    every i in 0..j { result[i].0 != result[j].0 }
+  }
+
   @requirements.all_with_key(it => it.equipment, equipment).to_list()
 }
 
@@ -154,6 +169,28 @@ pub State is saved_state.Stored {
         }))
 
     tx.guard_rule("only an administrator sets up tests", set_up_by_administrator)
+
+    truly_dated = readings.all_changes(before.readings, (_, _, later) => {
+      later is some(saved) and saved.items.all(it => it.day == calendar.day_of(it.at))
+    })
+
+    kept_truly_dated = tx.keeps_rule("a reading has the date of its own time", truly_dated)
+    proved require kept_truly_dated
+
+    logged_in_full = runs.all_changes(before.runs, (id, earlier, later) => {
+      earlier is not none
+        or (later is some(run) and audit.is_logged_in_full(before, after, id, run, tx.now))
+    })
+
+    kept_logged_in_full = tx.keeps_rule("a run is saved in full", logged_in_full)
+    proved require kept_logged_in_full
+
+    as_judged = findings.all_changes(before.findings, ((requirement_id, run_id), _, later) => {
+      later is some(finding) and audit.is_as_judged(before, after, requirement_id, run_id, finding)
+    })
+
+    kept_as_judged = tx.keeps_rule("what's saved for a run is what was judged", as_judged)
+    proved require kept_as_judged
 
     tx.guard_rule(
       "the equipment is within its quota",

@@ -1,7 +1,8 @@
 // These tests break each rule in `State.rules` on purpose. The routes never do, so nothing else
 // would notice if a rule were weakened or removed.
 import ./judging { Trial }
-import ./load { Reading }
+import ./load { Kilowatts, Reading }
+import ./logbook
 
 const generator = Equipment { name: "North", rated_kw: 500 }
 const signature = Signature { member: "1", name: "ann", at: Moment.epoch() }
@@ -45,13 +46,33 @@ fn sample_state() -> State {
   state
 }
 
-// Returns whether the rules let someone in this role make this edit to the sample state.
-fn is_allowed(role: Role, make_edit: fn(edit State)) -> Bool {
-  before = sample_state()
-  var after = copy before, tx = saved_state.fake_tx("ann", Moment.epoch(), role.rank)
+// Returns the first rule that's broken if someone in this role makes this edit, at this time.
+fn broken_rule(before: State, role: Role, now: Moment, make_edit: fn(edit State)) -> Text? {
+  var after = copy before, tx = saved_state.fake_tx("ann", now, role.rank)
   make_edit(edit after)
   saved_state.run_rules(before, after, edit tx)
-  tx.broken_rule is none
+  tx.broken_rule.map(rule => "{rule.text()}")
+}
+
+// Returns whether the rules let someone in this role make this edit to the sample state.
+fn is_allowed(role: Role, make_edit: fn(edit State)) -> Bool {
+  broken_rule(sample_state(), role, signature.at, make_edit) is none
+}
+
+// This is in the monthly test's window.
+const logged = Signature { ..signature, at: calendar.start_of(26) }
+
+fn readings_at(kw: Kilowatts) -> Readings {
+  Readings {
+    items: [0m, 30m].map(after => Reading { at: calendar.start_of(25) + after, day: 25, kw }),
+  }
+}
+
+// Logs a run that meets the monthly test, as the route would.
+fn log_second(edit state: State) {
+  logbook.enter(edit state, "second", "north", :test, "", readings_at(200), logged) catch e {
+    panic("the run is a fair one: {e}")
+  }
 }
 
 test "only an administrator adds equipment" {
@@ -106,20 +127,63 @@ test "what was logged and decided is never rewritten" {
 test "an inspector changes no records" {
   role = each(Role.inspector, Role.worker)
   moved = Requirement { ..monthly, standing: judging.first_standing(terms, 5, 5) }
-  outcomes = [
-    is_allowed(role, state => state.requirements.put("monthly", moved)),
-    is_allowed(role, state => state.runs.insert("second", run)),
-    is_allowed(role, state => state.readings.insert("second", readings)),
-    is_allowed(role, state => state.findings.insert(("monthly", "second"), finding)),
+  (before, now) = (sample_state(), logged.at)
+  broken = [
+    broken_rule(before, role, now, state => state.requirements.put("monthly", moved)),
+    broken_rule(before, role, now, state => state.runs.insert("second", run)),
+    broken_rule(before, role, now, state => state.readings.insert("second", readings)),
+    broken_rule(before, role, now, state => state.findings.insert(("monthly", "second"), finding)),
   ]
 
-  expect outcomes.all(is_saved => is_saved == (role is :worker))
+  expect broken.all(rule => (rule == "an inspector changes no records") == (role is :inspector))
+  expect (broken_rule(before, role, now, log_second) is none) == (role is :worker)
 }
 
 test "a piece of equipment has at most 20,000 runs" {
   total = each(20_000, 20_001)
-  is_saved = is_allowed(:worker, state => for i in 2..total { state.runs.insert("{i}", run) })
-  expect is_saved == (total == 20_000)
+  var before = sample_state()
+  for i in 3..total { before.runs.insert("{i}", run) }
+  expect (broken_rule(before, :worker, logged.at, log_second) is none) == (total == 20_000)
+}
+
+// Returns the first rule that's broken if a fair run is logged, and then tampered with.
+fn broken_by(tamper: fn(edit State)) -> Text? {
+  broken_rule(sample_state(), :administrator, logged.at, state => {
+    log_second(edit state)
+    tamper(edit state)
+  })
+}
+
+test "a reading has the date of its own time" {
+  var items = readings_at(200).items
+  items[1].day = each(24, 26)
+  expect broken_by(state => state.readings.put("second", Readings { items }))
+    == "a reading has the date of its own time"
+}
+
+test "a run is saved in full" {
+  broken = [
+    broken_by(state => state.readings.remove("second")),
+    broken_by(state => state.findings.remove(("monthly", "second"))),
+    broken_by(state => _ = state.runs.update("second", row => { row.logged.at = row.ended })),
+    broken_by(state => _ = state.runs.update("second", row => { row.started -= 1m })),
+    broken_by(state => _ = state.runs.update("second", row => { row.ended += 1m })),
+    broken_by(state => _ = state.runs.update("second", row => { row.voided = withdrawal })),
+  ]
+
+  expect broken.all(rule => rule == "a run is saved in full")
+}
+
+test "what's saved for a run is what was judged" {
+  broken = [
+    broken_by(state => state.readings.put("second", readings_at(149))),
+    broken_by(state => state.findings.put(("monthly", "second"), finding)),
+    broken_by(state => state.requirements.put("monthly", monthly)),
+    broken_by(state => state.findings.insert(("retired", "second"), finding)),
+    broken_by(state => state.findings.insert(("monthly", "voided"), finding)),
+  ]
+
+  expect broken.all(rule => rule == "what's saved for a run is what was judged")
 }
 
 test "only an administrator retires a requirement, and nobody brings one back" {

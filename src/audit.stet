@@ -1,0 +1,53 @@
+// Checks that what a change saves is what was decided. `State.rules` calls these, and they repeat
+// src/logbook.stet's work on purpose, so that a slip in one isn't in the other.
+import ./calendar
+import ./judging { Finding, Trial }
+import ./state { Run, State }
+
+// Whether a new run is saved with its readings and the true time, and has a finding for every
+// requirement in force.
+pub fn is_logged_in_full(before: State, after: State, id: Str, run: Run, now: Moment) -> Bool {
+  readings = after.readings.get(id) else return false
+  run.logged.at == now
+    and run.voided is none
+    and run.started == readings.first().at
+    and run.ended == readings.last().at
+    and run.ended <= now
+    and has_every_finding(before, after, id, run.equipment)
+}
+
+fn has_every_finding(before: State, after: State, run_id: Str, equipment: Str) -> Bool {
+  claim result == every id: Text {
+    if before.requirements.row(id) is some(was) and was.equipment == equipment {
+      was.retired is not none or after.findings.row((id, run_id)) is not none
+    }
+  }
+
+  for (id, requirement) in before.requirements_of(equipment) {
+    if requirement.retired is none and not after.findings.has((id, run_id)) { return false }
+  }
+
+  true
+}
+
+// Whether a new finding, and its requirement's standing, are what `judge` gives for a new run, by
+// its equipment's rating and that requirement's terms.
+pub fn is_as_judged(
+  before: State,
+  after: State,
+  requirement_id: Str,
+  run_id: Str,
+  finding: Finding,
+) -> Bool {
+  requirement = before.requirements.get(requirement_id) else return false
+  equipment = before.equipment.get(requirement.equipment) else return false
+  run = after.runs.get(run_id) else return false
+  readings = after.readings.get(run_id) else return false
+  if before.runs.has(run_id) { return false }
+  if run.equipment != requirement.equipment or requirement.retired is not none { return false }
+
+  logged_on = calendar.day_of(run.logged.at)
+  trial = Trial { kind: run.kind, rated_kw: equipment.rated_kw, readings, logged_on }
+  ruling = judging.judge(trial, requirement.terms, requirement.standing)
+  finding == ruling.finding and after.requirements.get(requirement_id)?.standing == ruling.standing
+}
