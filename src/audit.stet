@@ -1,8 +1,8 @@
 // Checks that what a change saves is what was decided. `State.rules` calls these, and they repeat
 // src/logbook.stet's work on purpose, so that a slip in one isn't in the other.
-import ./calendar
+import ./calendar { Day }
 import ./judging { Finding, Trial }
-import ./state { Run, State }
+import ./state { Requirement, Run, State }
 
 // Whether a new run is saved with its readings and the true time, and has a finding for every
 // requirement in force.
@@ -50,4 +50,34 @@ pub fn is_as_judged(
   trial = Trial { kind: run.kind, rated_kw: equipment.rated_kw, readings, logged_on }
   ruling = judging.judge(trial, requirement.terms, requirement.standing)
   finding == ruling.finding and after.requirements.get(requirement_id)?.standing == ruling.standing
+}
+
+// Whether each run that was logged after this one, on its equipment, is voided.
+pub fn is_latest(state: State, id: Str, run: Run) -> Bool {
+  later_runs = state.runs.all_with_key(it => it.equipment, run.equipment).after(id).values()
+  later_runs.all(later => later.voided is not none)
+}
+
+// Whether each standing that a voided run had a finding for is what `undo` gives.
+pub fn is_undone(before: State, after: State, run_id: Str, run: Run, today: Day) -> Bool {
+  for (id, was) in before.requirements_of(run.equipment) {
+    finding = before.findings.get((id, run_id)) else continue
+    restored = judging.undo(finding, was.standing, was.as_of(today)) else return false
+    if after.requirements.get(id)?.standing != restored { return false }
+  }
+
+  true
+}
+
+// Whether a new requirement begins by waiting for its first test.
+pub fn starts_afresh(requirement: Requirement, now: Moment) -> Bool {
+  requirement.standing
+    == judging.first_standing(requirement.terms, requirement.last_done, calendar.day_of(now))
+}
+
+// Whether this change logs or voids a run that has a finding for the requirement.
+pub fn has_run_for(before: State, after: State, requirement_id: Str) -> Bool {
+  not after.runs.all_changes(before.runs, (run_id, _, _) => {
+    not after.findings.has((requirement_id, run_id))
+  })
 }

@@ -1,6 +1,6 @@
 // Enters runs in the stored record, and voids them. The routes that call this are in runs.stet.
 import error
-import ./calendar
+import ./calendar { Day }
 import ./judging { Kind, Trial }
 import ./load { Readings }
 import ./state { Note, Requirement, Run, Signature, State, Withdrawal }
@@ -105,14 +105,45 @@ pub fn void(edit state: State, id: Str, withdrawal: Withdrawal) {
     }
   }
 
-  today = calendar.day_of(withdrawal.signature.at)
-  for (requirement_id, requirement) in state.requirements_of(run.equipment) {
-    finding = state.findings.get((requirement_id, id)) else continue
+  undo_for_each(edit state, id, run.equipment, calendar.day_of(withdrawal.signature.at))
+  state.runs.put(id, Run { ..run, voided: withdrawal })
+}
+
+fn undo_for_each(edit state: State, run_id: Str, equipment: Str, today: Day) {
+  claim changes_only_requirements(old state, state)
+  claim if succeeds {
+    every id: Text {
+      if (old state).requirements.row(id) is some(was) and was.equipment == equipment {
+        is_undone(old state, state, id, run_id, today)
+      } else {
+        is_untouched(old state, state, id, run_id)
+      }
+    }
+  }
+
+  rows = state.requirements_of(equipment)
+  for done, (id, requirement) in rows {
+    invariant changes_only_requirements(old state, state)
+    invariant every i in 0..done { is_undone(old state, state, rows[i].0, run_id, today) }
+    invariant every other: Text {
+      (any i in 0..done { rows[i].0 == other }) or is_untouched(old state, state, other, run_id)
+    }
+
+    finding = state.findings.get((id, run_id)) else continue
     standing = judging.undo(finding, requirement.standing, requirement.as_of(today))
       else fail error.conflict("A period that this run began has been missed.", code: "erases_miss")
 
-    state.requirements.put(requirement_id, Requirement { ..requirement, standing })
+    state.requirements.put(id, Requirement { ..requirement, standing })
   }
+}
 
-  state.runs.put(id, Run { ..run, voided: withdrawal })
+spec fn changes_only_requirements(before: State, after: State) -> Bool {
+  identical(after, State { ..before, requirements: after.requirements })
+}
+
+spec fn is_undone(before: State, after: State, id: Str, run_id: Str, today: Day) -> Bool {
+  was = before.requirements.row(id) else return false
+  finding = before.findings.row((id, run_id)) else return is_untouched(before, after, id, run_id)
+  judging.undo(finding, was.standing, was.as_of(today)) is some(standing)
+    and after.requirements.row(id) == Requirement { ..was, standing }
 }

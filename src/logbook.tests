@@ -1,5 +1,4 @@
 // Generated sequences of runs, entered in a State and read back as an inspector would.
-import ./calendar { Day }
 import ./history { History, Outcome, Period }
 import ./judging { HeavierTest, Terms }
 import ./load { Reading }

@@ -192,6 +192,31 @@ pub State is saved_state.Stored {
     kept_as_judged = tx.keeps_rule("what's saved for a run is what was judged", as_judged)
     proved require kept_as_judged
 
+    is_latest = runs.all_changes(before.runs, (id, earlier, _) => {
+      run = earlier else return true
+      audit.is_latest(before, id, run)
+    })
+
+    tx.guard_rule("only the latest run is voided", is_latest)
+
+    as_undone = runs.all_changes(before.runs, (id, earlier, _) => {
+      run = earlier else return true
+      audit.is_undone(before, after, id, run, calendar.day_of(tx.now))
+    })
+
+    kept_as_undone = tx.keeps_rule("voiding a run undoes it", as_undone)
+    proved require kept_as_undone
+
+    // With the rules above, this leaves no other way to move a window or drop a heavier test.
+    moved_by_runs = requirements.all_changes(before.requirements, (id, earlier, later) => {
+      now = later else return false
+      was = earlier else return audit.starts_afresh(now, tx.now)
+      now.standing == was.standing or audit.has_run_for(before, after, id)
+    })
+
+    kept_moved_by_runs = tx.keeps_rule("only a run changes what's owed", moved_by_runs)
+    proved require kept_moved_by_runs
+
     tx.guard_rule(
       "the equipment is within its quota",
       equipment.size() <= max_equipment,

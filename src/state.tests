@@ -1,5 +1,6 @@
 // These tests break each rule in `State.rules` on purpose. The routes never do, so nothing else
 // would notice if a rule were weakened or removed.
+import ./cycle { Cycle }
 import ./judging { Trial }
 import ./load { Kilowatts, Reading }
 import ./logbook
@@ -201,4 +202,53 @@ test "only an administrator voids a run, and nobody brings one back" {
     == (role is :administrator)
 
   expect not is_allowed(role, state => state.runs.put("voided", run))
+}
+
+test "nobody moves a window, drops a heavier test or forgives a miss without a run" {
+  behind = Standing {
+    regular: Cycle { ..monthly.standing.regular, settled: 1 },
+    weak_days: [45],
+    heavier: cycle.after_test(45, 0, 30),
+  }
+
+  var before = sample_state()
+  before.requirements.put("monthly", Requirement { ..monthly, standing: behind })
+  standing = each(
+    Standing { ..behind, regular: cycle.after_test(5, 20, 40) },
+    Standing { ..behind, regular: monthly.standing.regular },
+    Standing { ..behind, weak_days: [] },
+    Standing { ..behind, heavier: none },
+  )
+
+  broken = broken_rule(before, each(Role.worker, Role.administrator), logged.at, state => {
+    state.requirements.put("monthly", Requirement { ..monthly, standing })
+  })
+
+  expect broken == "only a run changes what's owed"
+}
+
+test "a run for one requirement doesn't let another's window move, and a new one starts afresh" {
+  standing = judging.first_standing(terms, 5, 5)
+  id = each("retired", "new")
+  moved = Requirement { ..monthly, standing, retired: sample_state().requirements.get(id)?.retired }
+  expect broken_by(state => state.requirements.put(id, moved)) == "only a run changes what's owed"
+}
+
+test "voiding undoes the latest run" {
+  var before = sample_state()
+  log_second(edit before)
+  void = each("first", "second")
+  marked = broken_rule(before, :administrator, logged.at, state => {
+    _ = state.runs.update(void, row => { row.voided = withdrawal })
+  })
+
+  expect marked
+    == if void == "first" { "only the latest run is voided" } else { "voiding a run undoes it" }
+
+  undone = broken_rule(before, :administrator, logged.at, state => {
+    _ = state.runs.update("second", row => { row.voided = withdrawal })
+    state.requirements.put("monthly", monthly)
+  })
+
+  expect undone is none
 }
