@@ -8,7 +8,12 @@ pub type Day = time.DayNumber
 
 const mountain_time = tzdata.load("America/Denver") else panic("Montana's time zone is built in")
 
-pub fn day_of(moment: Moment) -> Day { mountain_time.to_local(moment).date.day_number() }
+pub fn day_of(moment: Moment) -> Day {
+  claim never panics
+  claim terminates
+
+  mountain_time.to_local(moment).date.day_number()
+}
 
 // The midnight at which this day begins.
 pub fn start_of(day: Day) -> Moment { mountain_time.start_of_day(date_of(day)) }

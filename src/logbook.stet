@@ -3,6 +3,7 @@ import error
 import ./calendar { Day }
 import ./judging { Kind, Trial }
 import ./load { Readings }
+import ./misses { Miss }
 import ./state { Note, Requirement, Run, Signature, State, Withdrawal }
 
 // Saves a run, and what it did for each of its equipment's requirements. That's decided once, here.
@@ -21,6 +22,10 @@ pub fn enter(
       and (run.equipment == equipment and run.kind == kind and run.note == note)
   }
 
+  claim if succeeds {
+    every miss: Miss { miss.is_kept(old state, state, calendar.day_of(logged.at)) }
+  }
+
   rated_kw = error.found(state.equipment.get(equipment)).rated_kw
   (started, ended) = (readings.first().at, readings.last().at)
   error.check(ended <= logged.at, "readings can't be in the future", code: "future_reading")
@@ -32,6 +37,12 @@ pub fn enter(
   judge_for_each(edit state, id, equipment, trial)
   state.runs.insert(id, Run { equipment, kind, note, started, ended, logged })
   state.readings.insert(id, readings)
+
+  prove every miss: Miss { miss.is_kept(old state, state, trial.logged_on) } by {
+    if (old state).requirements.row(miss.requirement) is some(was) {
+      misses.judging_keeps_a_miss(miss, trial, was.terms, was.standing, trial.logged_on)
+    }
+  }
 }
 
 // Saves the run's finding, and the standing that it leaves, for each requirement in force.

@@ -5,6 +5,7 @@ import ./audit
 import ./calendar { Day }
 import ./judging { Finding, Kind, Standing, Terms }
 import ./load { Rating, Readings }
+import ./misses { Miss }
 import ./roles { Role }
 
 pub const max_equipment = 200
@@ -107,6 +108,25 @@ pub fn State.requirements_of(self, equipment: Str) -> List<(Text, Requirement)> 
 
 // Looks up a run whose id came from the record, and not from a request.
 pub fn State.run(self, id: Str) -> Run { @runs.get(id) else panic("a run is never removed") }
+
+// What the proofs about misses rely on. A finding is for a run of its requirement's own equipment,
+// and a regular test's periods are as long as its terms say.
+spec fn State.is_valid(self) -> Bool {
+  (every key: (Text, Text) {
+    if @findings.row(key) is some(finding) {
+      @requirements.row(key.0) is some(requirement)
+        and @runs.row(key.1)?.equipment == requirement.equipment
+        and finding.regular.cycle.interval == requirement.terms.max_days
+    }
+  })
+    and every id: Text {
+      if @requirements.row(id) is some(requirement) {
+        requirement.standing.regular.interval == requirement.terms.max_days
+      }
+    }
+}
+
+pub proof fn new_state_is_valid() { claim State {}.is_valid() }
 
 pub const database = saved_state.Database<State>.new()
 
@@ -244,5 +264,14 @@ pub State is saved_state.Stored {
       ),
       message: "This equipment has too many runs.",
     )
+
+    if not tx.skips_proof {
+      proved require if before.is_valid() { after.is_valid() }
+
+      // A missed period stays on record however many tests follow it.
+      proved require every miss: Miss {
+        if before.is_valid() { miss.is_kept(before, after, calendar.day_of(tx.now)) }
+      }
+    }
   }
 }

@@ -1,0 +1,105 @@
+// What it means for a miss to be on record. `State.rules` proves that every change keeps these, and
+// src/history.stet that they're just what an inspector is shown. Nothing here runs.
+import ./calendar { Day }
+import ./cycle { Cycle }
+import ./judging { Standing, Terms, Test, Trial }
+import ./state { State }
+
+// One period of one of a requirement's tests.
+pub data Miss { requirement: Text, test: Test, opens: Day, due: Day }
+
+// Whether it's one of the cycle's first `count` periods.
+pub spec fn Miss.is_among(self, cycle: Cycle, count: Int) -> Bool {
+  any index in 0..count {
+    @opens == cycle.opens_after(index) and @due == cycle.due_after(index)
+  }
+}
+
+// Whether a run that isn't voided ended a wait in which this period had been missed.
+pub spec fn Miss.is_settled_by(self, state: State, run_id: Text) -> Bool {
+  state.runs.row(run_id) is some(run)
+    and run.voided is none
+    and state.findings.row((@requirement, run_id)) is some(finding)
+    and finding.check_of(@test) is some(checked)
+    and checked.verdict is :met
+    and @is_among(checked.cycle, checked.cycle.settled)
+}
+
+// Whether it has been missed by `today`, in the wait that's going on now.
+pub spec fn Miss.is_overdue(self, state: State, today: Day) -> Bool {
+  state.requirements.row(@requirement) is some(requirement)
+    and requirement.standing.cycle_of(@test) is some(cycle)
+    and @is_among(cycle, cycle.missed_by(requirement.as_of(today)))
+}
+
+pub spec fn Miss.is_on_record(self, state: State, today: Day) -> Bool {
+  @is_overdue(state, today) or any run_id: Text { @is_settled_by(state, run_id) }
+}
+
+// Whether a later run has counted, even if that one has since been voided.
+pub spec fn Miss.is_final(self, state: State) -> Bool {
+  (any run_id: Text { @is_settled_by(state, run_id) })
+    or (state.requirements.row(@requirement) is some(requirement)
+      and requirement.standing.cycle_of(@test) is some(cycle)
+      and @is_among(cycle, cycle.settled))
+}
+
+// Whether a change logs a run that counts for this test, and that doesn't follow the period, since
+// it has a reading from no later than the period's last day.
+pub spec fn Miss.is_preceded_by_new_run(self, before: State, after: State) -> Bool {
+  any run_id: Text {
+    before.runs.row(run_id) is none
+      and after.findings.row((@requirement, run_id)) is some(finding)
+      and finding.check_of(@test)?.verdict is some(:met)
+      and after.readings.row(run_id) is some(readings)
+      and any reading in readings.items { reading.day <= @due }
+  }
+}
+
+// Whether a change keeps it. Once it's final, nothing takes it off the record. Until then, only a
+// run that doesn't follow it can.
+pub spec fn Miss.is_kept(self, before: State, after: State, today: Day) -> Bool {
+  if @is_final(before) { return @is_final(after) }
+  if not @is_on_record(before, today) { return true }
+  @is_on_record(after, today) or @is_preceded_by_new_run(before, after)
+}
+
+// A run that ends a wait makes each of its misses final, unless it has a reading from by then.
+pub proof fn judging_keeps_a_miss(
+  miss: Miss,
+  trial: Trial,
+  terms: Terms,
+  standing: Standing,
+  today: Day,
+) {
+  claim if judging.judge(trial, terms, standing) returns ruling {
+    if standing.cycle_of(miss.test) is some(cycle)
+        and miss.is_among(cycle, cycle.missed_by(today)) {
+      ruling.standing.cycle_of(miss.test) == cycle
+        or (ruling.finding.check_of(miss.test) is some(checked)
+          and checked.verdict is :met
+          and (miss.is_among(checked.cycle, checked.cycle.settled)
+            or any reading in trial.readings.items { reading.day <= miss.due }))
+    }
+  }
+
+  // A miss that was final already stays so, whatever the run's date.
+  claim if judging.judge(trial, terms, standing) returns ruling {
+    if standing.cycle_of(miss.test) is some(cycle) and miss.is_among(cycle, cycle.settled) {
+      ruling.standing.cycle_of(miss.test) == cycle
+        or (ruling.finding.check_of(miss.test) is some(checked)
+          and checked.verdict is :met
+          and miss.is_among(checked.cycle, checked.cycle.settled))
+    }
+  }
+}
+
+pub proof fn waiting_keeps_a_miss(miss: Miss, state: State, today: Day, later: Day) {
+  require today <= later
+  claim if miss.is_on_record(state, today) { miss.is_on_record(state, later) }
+}
+
+// This holds even if the clock is set back.
+pub proof fn a_final_miss_is_on_record(miss: Miss, state: State, today: Day) {
+  claim if miss.is_final(state) { miss.is_on_record(state, today) }
+}
