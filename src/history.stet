@@ -6,8 +6,9 @@ import server/http { Request }
 import server/verbs { Verbs }
 import ./calendar { Day }
 import ./cycle { Cycle }
-import ./judging { Check, Kind }
+import ./judging { Check, Kind, Test }
 import ./load { Rating }
+import ./misses { Miss }
 import ./requirements { RequirementView, SignatureView }
 import ./roles { Reader }
 import ./state { database, Requirement, Run, State }
@@ -50,10 +51,45 @@ fn show(_: Reader, request: Request, id: Str) -> History {
 }
 
 pub fn of_requirement(state: State, id: Str, today: Day) -> History {
+  claim succeeds == (state.requirements.row(id) is not none)
+
+  // The periods that are shown as missed are just the ones on record.
+  claim if succeeds {
+    every miss: Miss {
+      if miss.requirement == id {
+        periods = if miss.test is :regular { result.periods } else { result.heavier_periods }
+        shows(periods, miss) == miss.is_on_record(state, today)
+      }
+    }
+  }
+
+  claim if succeeds {
+    result.missed
+      == result.periods.count(period => period.outcome is :missed)
+        + result.heavier_periods.count(period => period.outcome is :missed)
+  }
+
+  // A period is only shown as met, in time or late, by a run that counted for it and isn't voided.
+  claim if succeeds {
+    (every period in result.periods { is_backed(period, state, id, :regular) })
+      and every period in result.heavier_periods { is_backed(period, state, id, :heavier) }
+  }
+
   requirement = error.found(state.requirements.get(id))
   var regular = List<Period>(), heavier = List<Period>(), weak_tests = List<WeakTest>()
   var voided_run_ids = List<Text>()
   for row in state.findings.all().under(id) {
+    invariant every miss: Miss {
+      if miss.requirement == id {
+        shows(if miss.test is :regular { regular } else { heavier }, miss) == any run_id: Text {
+          not _rest.rows_left().has((id, run_id)) and miss.is_settled_by(state, run_id)
+        }
+      }
+    }
+
+    invariant every period in regular { is_backed(period, state, id, :regular) }
+    invariant every period in heavier { is_backed(period, state, id, :heavier) }
+
     (run_id, finding) = (row.key().1, row.value())
     run = state.run(run_id)
     if run.voided is not none {
@@ -91,10 +127,51 @@ pub fn of_requirement(state: State, id: Str, today: Day) -> History {
   }
 }
 
+spec fn shows(periods: [Period], miss: Miss) -> Bool {
+  any period in periods {
+    period.outcome is :missed
+      and period.opens.day_number() == miss.opens
+      and period.due.day_number() == miss.due
+  }
+}
+
+spec fn is_backed(period: Period, state: State, id: Str, which: Test) -> Bool {
+  if period.outcome is not :met and period.outcome is not :logged_late { return true }
+  period.evidence is some(evidence)
+    and state.runs.row(evidence.run_id) is some(run)
+    and run.voided is none
+    and state.findings.row((id, evidence.run_id))?.check_of(which) is some(checked)
+    and is_met_by(period, checked, evidence.run_id, run)
+}
+
+// Whether it's the period that this run met, with its evidence, and marked if it was logged late.
+spec fn is_met_by(period: Period, checked: Check, run_id: Str, run: Run) -> Bool {
+  checked.hold is some(hold)
+    and period.evidence is some(evidence)
+    and (evidence.run_id == run_id and evidence.kind == run.kind)
+    and (evidence.held_from == hold.from and evidence.held_to == hold.to)
+    and period.opens.day_number() == checked.cycle.opens_after(checked.cycle.settled)
+    and period.due.day_number() == checked.cycle.due_after(checked.cycle.settled)
+    and (period.outcome is :logged_late)
+      == (calendar.day_of(run.logged.at) > period.due.day_number())
+}
+
 fn count_missed(periods: [Period]) -> Int { periods.count(period => period.outcome is :missed) }
 
 // If the run ended a cycle, adds that cycle's periods.
 fn add_ended(edit periods: List<Period>, checked: Check, run_id: Str, run: Run) {
+  claim every miss: Miss {
+    shows(periods, miss)
+      == (shows(old periods, miss)
+        or (checked.verdict is :met and miss.is_among(checked.cycle, checked.cycle.settled)))
+  }
+
+  claim every period in periods {
+    (old periods).has(period)
+      or period.outcome is :missed
+      or is_met_by(period, checked, run_id, run)
+  }
+
   hold = checked.hold else return
   cycle = checked.cycle
   is_late = calendar.day_of(run.logged.at) > cycle.window(cycle.settled).due
@@ -107,21 +184,48 @@ fn add_ended(edit periods: List<Period>, checked: Check, run_id: Str, run: Run) 
   }
 
   add_missed(edit periods, cycle, cycle.settled)
-  periods.push(period(cycle, cycle.settled, if is_late { :logged_late } else { :met }, evidence))
+  periods.push(period_of(cycle, cycle.settled, if is_late { :logged_late } else { :met }, evidence))
 }
 
 fn add_current(edit periods: List<Period>, requirement: Requirement, cycle: Cycle, today: Day) {
+  claim every miss: Miss {
+    shows(periods, miss)
+      == (shows(old periods, miss)
+        or miss.is_among(cycle, cycle.missed_by(requirement.as_of(today))))
+  }
+
+  claim every period in periods {
+    (old periods).has(period) or period.outcome is :missed | :pending | :retired
+  }
+
   missed = cycle.missed_by(requirement.as_of(today))
   outcome: Outcome = if requirement.retired is none { :pending } else { :retired }
   add_missed(edit periods, cycle, missed)
-  periods.push(period(cycle, missed, outcome, none))
+  periods.push(period_of(cycle, missed, outcome, none))
 }
 
 fn add_missed(edit periods: List<Period>, cycle: Cycle, count: Size) {
-  for index in 0..count { periods.push(period(cycle, index, :missed, none)) }
+  claim every miss: Miss {
+    shows(periods, miss) == (shows(old periods, miss) or miss.is_among(cycle, count))
+  }
+
+  claim every period in periods { (old periods).has(period) or period.outcome is :missed }
+
+  for index in 0..count {
+    invariant every miss: Miss {
+      shows(periods, miss) == (shows(old periods, miss) or miss.is_among(cycle, index))
+    }
+
+    invariant every period in periods { (old periods).has(period) or period.outcome is :missed }
+
+    periods.push(period_of(cycle, index, :missed, none))
+  }
 }
 
-fn period(cycle: Cycle, index: Size, outcome: Outcome, take evidence: Evidence?) -> Period {
+fn period_of(cycle: Cycle, index: Size, outcome: Outcome, take evidence: Evidence?) -> Period {
+  claim result.opens.day_number() == cycle.opens_after(index)
+  claim result.due.day_number() == cycle.due_after(index)
+
   window = cycle.window(index)
   Period {
     opens: calendar.date_of(window.opens),
