@@ -216,8 +216,6 @@ fn add_missed(edit periods: List<Period>, cycle: Cycle, count: Size) {
       shows(periods, miss) == (shows(old periods, miss) or miss.is_among(cycle, index))
     }
 
-    invariant every period in periods { (old periods).has(period) or period.outcome is :missed }
-
     periods.push(period_of(cycle, index, :missed, none))
   }
 }

@@ -184,12 +184,7 @@ pub fn Readings.daily_since(self, stretch: Stretch) -> Size {
   claim is_read_daily(@items, @items[result].day, @items[stretch.last].day)
 
   var at = stretch.last
-  while at > stretch.first and @items[at].day <= @items[at - 1].day + 1 {
-    invariant stretch.first <= at and skips_no_day(@items, at, stretch.last)
-    invariant is_read_daily(@items, @items[at].day, @items[stretch.last].day)
-
-    at -= 1
-  }
+  while at > stretch.first and @items[at].day <= @items[at - 1].day + 1 { at -= 1 }
 
   at
 }

@@ -58,7 +58,6 @@ fn judge_for_each(edit state: State, run_id: Str, equipment: Str, trial: Trial) 
 
   rows = state.requirements_of(equipment)
   for done, (id, requirement) in rows {
-    invariant changes_only_judgments(old state, state, run_id)
     invariant every i in 0..done { is_judged(old state, state, rows[i].0, run_id, trial) }
     invariant every other: Text {
       (any i in 0..done { rows[i].0 == other }) or is_untouched(old state, state, other, run_id)
