@@ -30,9 +30,9 @@
 - Spacing is in whole days of Montana's calendar, and both ends of a window are in it. "Every three
   years" is entered as 1,095 days.
 - A run is dated by the first reading of the stretch that held the load, and the next window is
-  spaced from that stretch's last reading. But if a later period has been missed too, and the stretch
-  skips a whole day, it's dated by its first reading that's in the latest missed period or later, or
-  that has no skipped day after it. The periods before that stay missed.
+  spaced from that stretch's last reading.
+- A reading doesn't date a run if a period after the reading's own has been missed, and the stretch
+  goes on to skip a whole day. The first other reading does, and the periods before it stay missed.
 - An outage or a test that lasts into a window counts by its minutes inside it, which begin at
   midnight if the readings on both sides of it held the load. It's dated by the later of the two.
 - One reading under the required load breaks the minutes. They don't add up across it.

@@ -69,18 +69,44 @@ the period now being waited on. A period is `met`, `logged_late`, `missed`, `pen
 
 These are proved of the code that judges one run for one requirement, whenever it gives an answer:
 - A run counts exactly when its readings held the required load for enough unbroken minutes, in or
-  after the window, and it isn't an outage that the requirement rules out.
+  after the window, and it isn't an outage that the requirement rules out. Its evidence is the
+  earliest such stretch, to its end, and it's dated as NOTES.md says.
 - A run that doesn't count, such as one that's too soon, leaves the window as it was. One that
-  counts sets the next window by the required spacing.
-- Time passing never lowers the count of missed periods, and nor does voiding a run. A regular test
-  that counts late makes the misses before it final.
-- Each weak test is counted unless a heavier test is owed already, and the one that's too many adds
-  the heavier test. No later run clears that, or moves its deadline, without meeting it.
+  counts sets the next window by the required spacing, and makes the misses before it final.
+- A run that's logged late takes at most one miss off the regular test's count. It only takes more
+  if it ran on over deadlines with a reading on each day, and then one for each deadline.
+- Each weak test is counted unless a heavier test is owed already, and a good test starts the count
+  again. The one that's too many adds the heavier test, which opens on the day of the latest weak
+  one. No later run clears that, or moves its deadline, without meeting it.
+- Undoing a run puts the window, the weak tests and the heavier test back as they were, except that
+  the misses that it made final stay so.
 
-These are checked on every write, which is refused if it breaks one: runs, readings, verdicts and
-terms are never edited or deleted, only an administrator sets up, retires or voids, and an inspector
-changes no records.
+These are proved of the saved data, for every route, including any that's added later:
+- A new run is judged for each requirement in force on its equipment, by that equipment's rating and
+  that requirement's terms, and what's saved is that judgment. Each reading has the day that the
+  calendar gives for its time.
+- What a requirement is waiting for changes only by such a judgment, or by undoing a voided run.
+- Equipment, terms, runs, readings and verdicts are never edited or deleted. A run can only be
+  marked as voided, and a requirement as retired.
+- **A missed period stays on record.** Once a later run has counted, nothing removes it. Until then,
+  neither time passing, nor voiding, nor retiring, nor any run that follows it does. Only logging a
+  run that counts, and that has a reading from no later than the period's last day, can. Setting the
+  server's clock back can hide a miss that isn't final.
 
-The rest is only tested. That includes turning times into Montana's dates, saving each judgment,
-building the history and the list of windows, the reason that's given when a run doesn't count,
+The first three are also checked on every write. The last assumes that this service saved all of
+the data, and all four take the store's word for how its tables work.
+
+These are proved of what people are shown, up to where it's turned into JSON:
+- The history shows as missed just the periods that are on record, and `missed` counts those that it
+  shows. A period is only shown as met by a run that counted for it and isn't voided, with that
+  run's evidence, and it's `logged_late` exactly when the run was logged after it was due.
+- The list of windows has every test that's owed. If a test follows an entry's days, minutes, load
+  and gap between readings, and is the next run to be logged, it counts, and adds no miss.
+
+These are only checked on every write, which is refused if it breaks one: only an administrator sets
+up, retires or voids, an inspector changes no records, only the latest run is voided, and the quotas.
+
+The rest is only tested. That includes Montana's dates and midnights, which the proofs above rely on,
+that the history lists each period once and in order, its weak tests, the order and status of the
+windows, `minutes_held`, the reason that's given when a run doesn't count, accepting a fair run and
 refusing overlaps, signing in, and surviving crashes, disk faults and requests at the same time.
