@@ -6,8 +6,8 @@
   is missed whatever is logged afterward.
 - **How far apart may two readings be, and still show an unbroken load?** SPEC.md doesn't say, so
   it's any distance, unless the administrator gives the requirement a limit. Without one, a mistyped
-  date reads as a long run, which may count and may mark one period `logged_late`. It can't take a
-  second miss off the record, so a real outage needs a reading each day to cover several periods.
+  date reads as a long run, which may count and may mark one period `logged_late`. Days with no
+  readings never cover a second missed period, so a real outage needs a reading each day to do that.
 - **Should the later misses of a heavier test stay, if it turns out to have been done in time?** For
   now they go, since it wasn't owed in those periods. Its own period is marked `logged_late`.
 - **What is a weak test?** For now, a test in or after its window that carried some load for the
