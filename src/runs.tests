@@ -1,3 +1,4 @@
+import time
 import server/scenarios
 import ./hospital {
   Hospital, monthly, monthly_with_load_bank, run_json, verdicts, weekly, with_server,
@@ -56,6 +57,35 @@ test "an outage that lasts into a window counts from midnight, with a reading on
     expect site.periods(id) == ["2027-02-21 2027-03-13 met", "2027-03-13 2027-04-02 pending"]
     expect site.ada.get("{id}/history").text_at("periods.0.evidence.held_from")
       == "2027-02-21T07:00:00.000Z"
+  })
+}
+
+// Ten days from 10 a.m. on February 17, with a reading each hour. The load is 200 kW, but for one
+// hour of the first night.
+fn outage_with_a_dip() -> Text {
+  began = time.parse("2027-02-17T10:00:00-07:00") else panic("that's a date")
+  run_json("outage", List.filled_by(241, hour => {
+    (time.format(began + 1h * hour), if hour == 16 { 100 } else { 200 })
+  }))
+}
+
+test "a long outage meets the next window too, if its load dips and comes back" with scenarios {
+  with_server(() => {
+    site = Hospital()
+    loaded = `{"min_days":5,"max_days":7,"minutes":30,"load_percent":30}`
+    id = site.add_requirement("Weekly", loaded, "2027-02-12")
+    outage = site.walt.post("{site.generator}/runs", outage_with_a_dip())
+    expect verdicts(outage) == ["Weekly met"]
+    expect site.periods(id) == [
+      "2027-02-17 2027-02-19 logged_late",
+      "2027-02-23 2027-02-25 logged_late",
+      "2027-03-04 2027-03-06 pending",
+    ]
+
+    history = site.ada.get("{id}/history")
+    expect history.text_at("periods.1.evidence.run_id") == outage.text_at("id")
+    expect history.text_at("periods.1.evidence.held_from") == "2027-02-23T07:00:00.000Z"
+    expect history.text_at("periods.1.evidence.held_to") == "2027-02-27T17:00:00.000Z"
   })
 }
 
