@@ -329,6 +329,12 @@ pub fn judge(trial: Trial, terms: Terms, standing: Standing) -> Ruling {
     result.standing.regular == standing.regular
   }
 
+  // Nobody is left owing a test that the run's later days show to have been done.
+  claim if result.finding.regular.verdict is :met {
+    left = result.standing.regular
+    not load.is_held(trial.readings, regular_demand, max(left.opens, left.began + 1))
+  }
+
   // Testing early never buys time.
   claim if (every reading in trial.readings.items { reading.day < standing.regular.opens }) {
     result.standing.regular == standing.regular

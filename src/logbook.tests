@@ -140,6 +140,34 @@ test "the history agrees with a wall calendar" (steps: List<(FewDays, Kind, Effo
   }
 }
 
+// One effort at noon or 1 p.m., with no load just after it.
+fn burst(day: Day, effort: Effort) -> List<Reading> {
+  began = Moment.epoch() + 24h * day + 19h
+  [(0, effort.kw), (effort.minutes, effort.kw), (effort.minutes + 1, 0)].map(((minute, kw)) => {
+    Reading { at: began + 1m * minute, day, kw: load.Hundredths.units(kw * 100) }
+  })
+}
+
+test "an outage whose load comes and goes meets the periods that its parts would have" (
+  first: Effort,
+  steps: List<(FewDays, Effort)>,
+) {
+  var book = Book(), wall = Wall {}, items = List<Reading>()
+  for (days, effort) in [(0, first)] + steps {
+    book.today += days + 1
+    for _ in 0..=days { wall.next_morning() }
+    items.append(burst(book.today, effort))
+    wall.run(:outage, effort)
+  }
+
+  enter(edit book.state, "storm", "north", :outage, "", Readings { items }, evening_of(book.today))
+  expected = with_pending(wall.past, wall.window).map(((opens, due, outcome)) => {
+    (opens, due, if outcome is :met and due < wall.today { Outcome.logged_late } else { outcome })
+  })
+
+  expect as_days(book.history().periods) == expected
+}
+
 // This is long enough to cover several periods.
 type Span = Int where 0 <= it <= 14
 
