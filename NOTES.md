@@ -31,6 +31,9 @@
   years" is entered as 1,095 days.
 - A run is dated by the first reading of the stretch that held the load, and the next window is
   spaced from that stretch's last reading.
+- If a long run's load breaks off and comes back, each later stretch is judged against the window
+  that the last one left. So one run may meet several periods, though only one a day, and a period
+  that passes between its stretches is missed. It's still one run, with one verdict for each test.
 - A reading doesn't date a run if a period after the reading's own has been missed, and the stretch
   goes on to skip a whole day. The first other reading does, and the periods before it stay missed.
 - An outage or a test that lasts into a window counts by its minutes inside it, which begin at

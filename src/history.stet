@@ -6,7 +6,7 @@ import server/http { Request }
 import server/verbs { Verbs }
 import ./calendar { Day }
 import ./cycle { Cycle }
-import ./judging { Check, Kind, Test }
+import ./judging { Kind, Pass, Test }
 import ./load { Rating }
 import ./misses { Miss }
 import ./requirements { RequirementView, SignatureView }
@@ -97,8 +97,8 @@ pub fn of_requirement(state: State, id: Str, today: Day) -> History {
       continue
     }
 
-    add_ended(edit regular, finding.regular, run_id, run)
-    if finding.heavier is some(checked) { add_ended(edit heavier, checked, run_id, run) }
+    add_passes(edit regular, finding.passes(:regular), run_id, run)
+    add_passes(edit heavier, finding.passes(:heavier), run_id, run)
     if finding.regular.verdict is :weak {
       weak_tests.push(WeakTest {
         run_id,
@@ -140,40 +140,51 @@ spec fn is_backed(period: Period, state: State, id: Str, which: Test) -> Bool {
   period.evidence is some(evidence)
     and state.runs.row(evidence.run_id) is some(run)
     and run.voided is none
-    and state.findings.row((id, evidence.run_id))?.check_of(which) is some(checked)
-    and is_met_by(period, checked, evidence.run_id, run)
+    and state.findings.row((id, evidence.run_id)) is some(finding)
+    and any pass: Pass {
+      finding.has_pass(which, pass) and is_met_by(period, pass, evidence.run_id, run)
+    }
 }
 
 // Whether it's the period that this run met, with its evidence, and marked if it was logged late.
-spec fn is_met_by(period: Period, checked: Check, run_id: Str, run: Run) -> Bool {
-  checked.hold is some(hold)
-    and period.evidence is some(evidence)
+spec fn is_met_by(period: Period, pass: Pass, run_id: Str, run: Run) -> Bool {
+  period.evidence is some(evidence)
     and (evidence.run_id == run_id and evidence.kind == run.kind)
-    and (evidence.held_from == hold.from and evidence.held_to == hold.to)
-    and period.opens.day_number() == checked.cycle.opens_after(checked.cycle.settled)
-    and period.due.day_number() == checked.cycle.due_after(checked.cycle.settled)
+    and (evidence.held_from == pass.hold.from and evidence.held_to == pass.hold.to)
+    and period.opens.day_number() == pass.cycle.opens_after(pass.cycle.settled)
+    and period.due.day_number() == pass.cycle.due_after(pass.cycle.settled)
     and (period.outcome is :logged_late)
       == (calendar.day_of(run.logged.at) > period.due.day_number())
 }
 
 fn count_missed(periods: [Period]) -> Int { periods.count(period => period.outcome is :missed) }
 
-// If the run ended a cycle, adds that cycle's periods.
-fn add_ended(edit periods: List<Period>, checked: Check, run_id: Str, run: Run) {
+// Adds the periods of each wait that the run ended.
+fn add_passes(edit periods: List<Period>, passes: [Pass], run_id: Str, run: Run) {
   claim every miss: Miss {
-    shows(periods, miss)
-      == (shows(old periods, miss)
-        or (checked.verdict is :met and miss.is_among(checked.cycle, checked.cycle.settled)))
+    shows(periods, miss) == (shows(old periods, miss) or miss.is_settled_in(passes))
   }
 
   claim every period in periods {
     (old periods).has(period)
       or period.outcome is :missed
-      or is_met_by(period, checked, run_id, run)
+      or any pass in passes { is_met_by(period, pass, run_id, run) }
   }
 
-  hold = checked.hold else return
-  cycle = checked.cycle
+  for pass in passes { add_ended(edit periods, pass, run_id, run) }
+}
+
+fn add_ended(edit periods: List<Period>, pass: Pass, run_id: Str, run: Run) {
+  claim every miss: Miss {
+    shows(periods, miss)
+      == (shows(old periods, miss) or miss.is_among(pass.cycle, pass.cycle.settled))
+  }
+
+  claim every period in periods {
+    (old periods).has(period) or period.outcome is :missed or is_met_by(period, pass, run_id, run)
+  }
+
+  Pass { hold, cycle } = pass
   is_late = calendar.day_of(run.logged.at) > cycle.window(cycle.settled).due
   evidence = Evidence {
     run_id,

@@ -83,6 +83,11 @@ pub data Hold { from: Moment, to: Moment, first_day: Day, last_day: Day }
 pub data Check { verdict: Verdict, hold: Hold?, longest_minutes: Int, cycle: Cycle }
   where (verdict is :met) == (hold is not none)
 
+// A period that a run met. `cycle` is the wait that this ended, with the misses before it settled.
+pub data Pass { hold: Hold, cycle: Cycle }
+
+pub fn Check.pass(self) -> Pass? { Pass { hold: try @hold, cycle: @cycle } }
+
 // Whether a hold's times and days are those of the run's earliest stretch that counts, to its end.
 spec fn is_evidence(hold: Hold, trial: Trial, demand: Demand, cycle: Cycle) -> Bool {
   items = trial.readings.items
@@ -156,19 +161,47 @@ pub fn check_run(trial: Trial, demand: Demand, counts_outages: Bool, cycle: Cycl
     return Check { verdict: :outage_not_accepted, hold: none, longest_minutes, cycle }
   }
 
-  stretch = trial.readings.find_stretch(demand, cycle.first_valid_day()) else {
+  pass = find_pass(trial, demand, cycle) else {
     verdict = shortfall(trial.readings, demand, cycle)
     return Check { verdict, hold: none, longest_minutes, cycle }
   }
 
+  Check { verdict: :met, hold: pass.hold, longest_minutes, cycle: pass.cycle }
+}
+
+// Returns the first period of this wait in which the run held the load.
+fn find_pass(trial: Trial, demand: Demand, cycle: Cycle) -> Pass? {
+  claim (result is not none) == load.is_held(trial.readings, demand, cycle.first_valid_day())
+  claim if result is some(pass) { is_pass(pass, trial, demand, cycle) }
+  claim if result is some(pass) { takes_only_its_own_miss(pass, trial, cycle) }
+
+  stretch = try trial.readings.find_stretch(demand, cycle.first_valid_day())
   first = trial.readings.items[dating_reading(trial, stretch, cycle)]
   last = trial.readings.items[stretch.last]
-  Check {
-    verdict: :met,
+  Pass {
     hold: Hold { from: stretch.from, to: last.at, first_day: first.day, last_day: last.day },
-    longest_minutes,
     cycle: Cycle { ..cycle, settled: cycle.missed_by(first.day) },
   }
+}
+
+// Whether it has the run's evidence for this wait, and makes the misses before that final.
+spec fn is_pass(pass: Pass, trial: Trial, demand: Demand, cycle: Cycle) -> Bool {
+  is_evidence(pass.hold, trial, demand, cycle)
+    and pass.cycle == Cycle { ..cycle, settled: cycle.missed_by(pass.hold.first_day) }
+}
+
+// Whether ending this wait, and spacing the next from the hold, takes at most one miss off the
+// count. If the load was held over deadlines, with a reading on each day, it may take one more for
+// each of those.
+spec fn takes_only_its_own_miss(pass: Pass, trial: Trial, cycle: Cycle) -> Bool {
+  hold = pass.hold
+  missed = cycle.missed_by(trial.logged_on)
+  missed_since = max(0, (trial.logged_on - hold.last_day).ceil_div(cycle.interval) - 1)
+  kept = pass.cycle.settled + missed_since
+  run_over = cycle.missed_by(hold.last_day) - cycle.missed_by(hold.first_day)
+  kept >= missed - 1
+    or (kept >= missed - 1 - run_over
+      and load.is_read_daily(trial.readings.items, hold.first_day, hold.last_day))
 }
 
 // Returns the position of the reading that dates a run. That's the first of its stretch, unless
@@ -241,8 +274,12 @@ pub fn first_standing(terms: Terms, last_done: Day?, today: Day) -> Standing {
 
 // What was decided about one run for one requirement. It has a `heavier` check if that test was
 // already owed. It keeps all that's needed to undo it.
+//
+// A long run's load may break off and come back in a later window. `repeats` has the regular
+// periods that it met in that way, in order.
 pub data Finding {
   regular: Check,
+  repeats: List<Pass> = [],
   heavier: Check?,
   adds_heavier_test: Bool,
   weak_days_before: List<Day>,
@@ -253,6 +290,19 @@ pub fn Finding.check_of(self, which: Test) -> Check? {
     :regular => @regular
     :heavier => @heavier
   }
+}
+
+// The periods of that test which the run met, in order.
+pub fn Finding.passes(self, which: Test) -> List<Pass> {
+  claim every pass: Pass { result.has(pass) == @has_pass(which, pass) }
+
+  first = @check_of(which)?.pass() else return []
+  if which is :regular { [first] + @repeats } else { [first] }
+}
+
+pub spec fn Finding.has_pass(self, which: Test, pass: Pass) -> Bool {
+  @check_of(which)?.pass() is some(first)
+    and (pass == first or (which is :regular and @repeats.has(pass)))
 }
 
 pub data Ruling { finding: Finding, standing: Standing }
@@ -282,9 +332,25 @@ spec fn shows(
 
 // Whether a check has the run's evidence and makes the misses before it final, or else has neither.
 spec fn settles(checked: Check, trial: Trial, demand: Demand, cycle: Cycle) -> Bool {
-  hold = checked.hold else return checked.cycle == cycle
-  is_evidence(hold, trial, demand, cycle)
-    and checked.cycle == Cycle { ..cycle, settled: cycle.missed_by(hold.first_day) }
+  pass = checked.pass() else return checked.cycle == cycle
+  is_pass(pass, trial, demand, cycle)
+}
+
+// The day on which a run's load was last held, by its first hold and `count` of its repeats.
+spec fn held_until(first: Hold, repeats: [Pass], count: Int) -> Int {
+  if repeats.get(count - 1) is some(pass) { pass.hold.last_day } else { first.last_day }
+}
+
+// Whether the run met this period on a later day, in the wait that's spaced from `day`.
+spec fn is_repeat(pass: Pass, trial: Trial, terms: Terms, day: Int) -> Bool {
+  wait = Cycle { ..pass.cycle, settled: 0 }
+  wait.is_spaced_from(day, max(terms.min_days, 1), terms.max_days)
+    and is_pass(pass, trial, asked(trial, terms, terms.load_percent, terms.minutes), wait)
+    and takes_only_its_own_miss(pass, trial, wait)
+}
+
+spec fn are_repeats(repeats: [Pass], trial: Trial, terms: Terms, first: Hold) -> Bool {
+  every i, pass in repeats { is_repeat(pass, trial, terms, held_until(first, repeats, i)) }
 }
 
 // Whether the run's first stretch at a weak test's load began on `day`.
@@ -324,9 +390,12 @@ pub fn judge(trial: Trial, terms: Terms, standing: Standing) -> Ruling {
 
   // Only a run that counts moves the window.
   claim if result.finding.regular.hold is some(hold) {
-    result.standing.regular.is_spaced_from(hold.last_day, terms.min_days, terms.max_days)
+    repeats = result.finding.repeats
+    last_day = held_until(hold, repeats, repeats.size)
+    are_repeats(repeats, trial, terms, hold)
+      and result.standing.regular.is_spaced_from(last_day, terms.min_days, terms.max_days)
   } else {
-    result.standing.regular == standing.regular
+    result.standing.regular == standing.regular and result.finding.repeats.size == 0
   }
 
   // Nobody is left owing a test that the run's later days show to have been done.
@@ -345,17 +414,9 @@ pub fn judge(trial: Trial, terms: Terms, standing: Standing) -> Ruling {
     result.standing.regular == standing.regular or result.finding.regular.cycle.settled >= 1
   }
 
-  // Nor does logging late. A run takes no miss off the count but its own, unless it ran on over
-  // deadlines with a reading on each day, and then only one more for each of those.
-  claim if result.finding.regular.hold is some(hold)
-      and standing.regular.interval == terms.max_days {
-    missed = standing.regular.missed_by(trial.logged_on)
-    kept = result.finding.regular.cycle.settled + result.standing.regular.missed_by(trial.logged_on)
-    run_over =
-      standing.regular.missed_by(hold.last_day) - standing.regular.missed_by(hold.first_day)
-    kept >= missed - 1
-      or (kept >= missed - 1 - run_over
-        and load.is_read_daily(trial.readings.items, hold.first_day, hold.last_day))
+  // Nor does logging late.
+  claim if result.finding.regular.pass() is some(pass) {
+    takes_only_its_own_miss(pass, trial, standing.regular)
   }
 
   claim (result.finding.regular.verdict is :weak)
@@ -379,9 +440,9 @@ pub fn judge(trial: Trial, terms: Terms, standing: Standing) -> Ruling {
 
   // A good test starts the count again. Only weak tests that were done after it, in or after the
   // window that it sets, are left.
-  claim if result.finding.regular.hold is some(hold) {
+  claim if result.finding.regular.verdict is :met {
     result.standing.weak_days == standing.weak_days.filter(
-      day => day > hold.last_day and day >= result.standing.regular.opens
+      day => day > result.standing.regular.began and day >= result.standing.regular.opens
     )
   }
 
@@ -407,12 +468,14 @@ pub fn judge(trial: Trial, terms: Terms, standing: Standing) -> Ruling {
 
   var regular =
     check_run(trial, terms.demand(trial.rated_kw), terms.counts_outages, standing.regular)
-  var next = copy standing
+  var next = copy standing, repeats = List<Pass>()
   if regular.hold is some(hold) {
-    next.regular = cycle.after_test(hold.last_day, terms.min_days, terms.max_days)
+    repeats = find_repeats(trial, terms, hold)
+    last_day = repeats.last()?.hold.last_day else hold.last_day
+    next.regular = cycle.after_test(last_day, terms.min_days, terms.max_days)
 
     // A good test that's logged late doesn't excuse the weak ones that were done after it.
-    next.weak_days.retain(day => day > hold.last_day and day >= hold.last_day + terms.min_days)
+    next.weak_days.retain(day => day > last_day and day >= last_day + terms.min_days)
   } else if weak_day(trial, terms, standing.regular) is some(day) {
     regular.verdict = :weak
     if standing.heavier is none { next.add_weak_test(terms, day) }
@@ -426,8 +489,37 @@ pub fn judge(trial: Trial, terms: Terms, standing: Standing) -> Ruling {
   }
 
   adds_heavier_test = standing.heavier is none and next.heavier is not none
-  finding = Finding { regular, heavier, adds_heavier_test, weak_days_before: standing.weak_days }
+  finding = Finding {
+    regular,
+    repeats,
+    heavier,
+    adds_heavier_test,
+    weak_days_before: standing.weak_days,
+  }
+
   Ruling { finding, standing: next }
+}
+
+// Returns the later periods that a run met, after its `first` hold. Each opens on a later day than
+// the last hold ended, even with no minimum spacing, so no minutes count twice.
+fn find_repeats(trial: Trial, terms: Terms, first: Hold) -> List<Pass> {
+  claim are_repeats(result, trial, terms, first)
+  claim every day: Day {
+    if day == held_until(first, result, result.size) + max(terms.min_days, 1) {
+      not load.is_held(trial.readings, asked(trial, terms, terms.load_percent, terms.minutes), day)
+    }
+  }
+
+  var repeats = List<Pass>(), last_day = first.last_day
+  loop {
+    invariant are_repeats(repeats, trial, terms, first)
+    invariant last_day == held_until(first, repeats, repeats.size)
+
+    wait = cycle.after_test(last_day, max(terms.min_days, 1), terms.max_days)
+    pass = find_pass(trial, terms.demand(trial.rated_kw), wait) else return repeats
+    last_day = pass.hold.last_day
+    repeats.push(pass)
+  }
 }
 
 // For a run that didn't count, returns its day if it was a weak test. An outage's load isn't the
@@ -461,11 +553,12 @@ pub fn undo(finding: Finding, standing: Standing, today: Day) -> Standing? {
   // It's only refused if a wait that the run began has a miss.
   claim (result is none)
     == ((finding.regular.verdict is :met and standing.regular.missed_by(today) > 0)
+      or has_miss_within(finding)
       or ((finding.adds_heavier_test or finding.heavier?.verdict is some(:met))
         and standing.heavier is some(owed)
         and owed.missed_by(today) > 0))
 
-  claim if missed_in(standing, today) == 0 { result is not none }
+  claim if missed_in(standing, today) == 0 and not has_miss_within(finding) { result is not none }
 
   // The misses that the run made final stay final.
   claim if result is some(restored) {
@@ -475,6 +568,8 @@ pub fn undo(finding: Finding, standing: Standing, today: Day) -> Standing? {
       }
     }
   }
+
+  if finding.repeats.any(pass => pass.cycle.settled > 0) { return none }
 
   var restored = Standing { ..standing, weak_days: finding.weak_days_before }
   if finding.regular.verdict is :met {
@@ -527,7 +622,12 @@ spec fn missed_in(standing: Standing, today: Day) -> Int {
     + if standing.heavier is some(owed) { owed.missed_by(today) } else { 0 }
 }
 
-// The misses in the cycles that a run ended.
+// Whether a period was missed between two that the run met.
+spec fn has_miss_within(finding: Finding) -> Bool {
+  any pass in finding.repeats { pass.cycle.settled > 0 }
+}
+
+// The misses in the cycles that a run found going on, and ended.
 spec fn settled_by(finding: Finding) -> Int {
   (if finding.regular.verdict is :met { finding.regular.cycle.settled } else { 0 })
     + if finding.heavier is some(checked) and checked.verdict is :met {

@@ -75,6 +75,38 @@ test "a test that begins before midnight on its last day is in time" {
   expect finding.regular.verdict is :met and finding.regular.cycle.settled == 0
 }
 
+// An outage that holds the load for 30 minutes on each of these days, and has none in between.
+fn on_and_off(days: [Day]) -> Trial {
+  var points = List<(Int, Kilowatts)>()
+  for i, day in days {
+    began = day * 1440 + 600 + i * 60
+    points.append([(began, 200), (began + 30, 200), (began + 31, 0)])
+  }
+
+  trial_of(:outage, 0, points)
+}
+
+test "a load that comes back too soon doesn't move the window again" {
+  ruling = judge(on_and_off([20, 39]), monthly, waiting)
+  expect ruling.finding.repeats.is_empty() and ruling.standing.regular.began == 20
+}
+
+test "a period that passes before the load comes back is missed, and undoing can't erase it" {
+  in_time = judge(on_and_off([20, 60]), monthly, waiting)
+  expect undo(in_time.finding, in_time.standing, 60) == waiting
+
+  late = judge(on_and_off([20, 61]), monthly, waiting)
+  expect late.finding.repeats.map(pass => pass.cycle.settled) == [1]
+  expect late.standing.regular.began == 61
+  expect undo(late.finding, late.standing, 61) is none
+}
+
+test "with no minimum spacing, a run meets at most one period a day" {
+  ruling = judge(on_and_off([20, 20, 21, 21]), Terms { ..monthly, min_days: 0 }, waiting)
+  expect ruling.finding.passes(:regular).map(pass => pass.hold.first_day) == [20, 21]
+  expect ruling.standing.regular.window(0) == Window { opens: 21, due: 61 }
+}
+
 // Returns how many misses a run makes final, if it has readings on just these days.
 fn settled_after(days: [Day], logged_on: Day) -> Size {
   trial = Trial { ..trial_of(:outage, 0, days.map(day => (day * 1440 + 600, 200))), logged_on }

@@ -2,7 +2,7 @@
 // src/history.stet that they're just what an inspector is shown. Nothing here runs.
 import ./calendar { Day }
 import ./cycle { Cycle }
-import ./judging { Standing, Terms, Test, Trial }
+import ./judging { Pass, Standing, Terms, Test, Trial }
 import ./state { State }
 
 // One period of one of a requirement's tests.
@@ -22,7 +22,13 @@ pub spec fn Miss.is_settled_by(self, state: State, run_id: Text) -> Bool {
     and state.findings.row((@requirement, run_id)) is some(finding)
     and finding.check_of(@test) is some(checked)
     and checked.verdict is :met
-    and @is_among(checked.cycle, checked.cycle.settled)
+    and (@is_among(checked.cycle, checked.cycle.settled)
+      or (@test is :regular and @is_settled_in(finding.repeats)))
+}
+
+// Whether it was missed in a wait that one of these passes ended.
+pub spec fn Miss.is_settled_in(self, passes: [Pass]) -> Bool {
+  any pass in passes { @is_among(pass.cycle, pass.cycle.settled) }
 }
 
 // Whether it has been missed by `today`, in the wait that's going on now.

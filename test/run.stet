@@ -51,11 +51,14 @@ fn neglected_requirement() -> Text {
     """
 }
 
-// Two weeks at full load that end now, with a reading each minute.
+// Two weeks that end now, with a reading each minute. The load is full but for a dip twice a day,
+// so the run meets each daily period separately, which is the most work.
 fn longest_outage() -> NewRun {
   ended = Clock.now().round_down(1s)
-  readings =
-    List.filled_by(most_readings, i => Sample { at: ended - 1m * (most_readings - 1 - i), kw: 500 })
+  readings = List.filled_by(most_readings, i => {
+    Sample { at: ended - 1m * (most_readings - 1 - i), kw: if i % 720 == 360 { 0 } else { 500 } }
+  })
+
   NewRun { kind: "outage", readings }
 }
 
