@@ -179,3 +179,15 @@ test "voiding never takes a miss off the record" with scenarios {
     expect site.ada.get("{id}/history").int_at("missed") == 2
   })
 }
+
+test "nobody is told to void later runs first, for a run that still couldn't be voided"
+    with scenarios {
+  with_server(() => {
+    site = Hospital()
+    _ = site.add_requirement("Weekly", weekly, "2027-02-12")
+    mistyped = site.log("test", "2027-02-18", 30, 2000)
+    _ = site.log("test", "2027-02-25", 30, 200)
+    expect void_run(site, mistyped).text_at("error") == "erases_miss"
+    expect site.windows() == ["Weekly not_yet_open 2027-03-02 2027-03-04"]
+  })
+}
