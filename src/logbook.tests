@@ -185,17 +185,18 @@ fn Length.days_up_to(self, last: Day) -> List<Day> {
 
 type Step = wait(Span) | log(days_ago: Span, effort: Effort, length: Length) | void_latest
 
+// Tries to void a run today, and returns the code that it's refused with.
+fn Book.refusal_to_void(edit self, id: Str) -> Text? {
+  var draft = copy @state
+  withdrawal = Withdrawal { reason: "a mistake", signature: evening_of(@today) }
+  void(edit draft, id, withdrawal) catch error.Error { status: 409, code, .. } { return code }
+  @state = draft
+  none
+}
+
 fn Book.void_latest(edit self) {
   id = @run_ids.last_where(run_id => @state.run(run_id).voided is none) else return
-  var draft = copy @state
-  void(edit draft, id, Withdrawal {
-    reason: "a mistake",
-    signature: evening_of(@today),
-  }) catch error.Error { status: 409, .. } {
-    return
-  }
-
-  @state = draft
+  _ = @refusal_to_void(id)
 }
 
 fn misses(periods: [Period]) -> List<Period> { periods.filter(period => period.outcome is :missed) }
@@ -254,5 +255,26 @@ test "a run takes only its own miss off the record, and nothing else takes any" 
     }
 
     expect lost <= count_late(after.periods) - count_late(before.periods) + run_over or lost <= 0
+  }
+}
+
+test "voiding later runs first is advised just when that would work" (
+  steps: List<(FewDays, Effort, Bool)>,
+) {
+  var book = Book()
+  for (days, effort, is_voided) in steps {
+    _ = book.log([book.today], :test, effort)
+    if is_voided { book.void_latest() }
+    book.today += days
+  }
+
+  // `follower` takes the advice, by voiding each run in turn until one is refused.
+  var follower = copy book, is_stuck = false
+  standing_ids = book.run_ids.filter(id => book.state.run(id).voided is none)
+  for later_count, id in standing_ids.reversed() {
+    is_stuck = is_stuck or follower.refusal_to_void(id) is not none
+    var asker = copy book
+    expect asker.refusal_to_void(id)
+      == if is_stuck { "erases_miss" } else if later_count > 0 { "not_latest" } else { none }
   }
 }
