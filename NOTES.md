@@ -51,7 +51,8 @@
 - A run is refused if its readings are in the future or out of order, or if it overlaps another run
   of the same equipment that isn't voided.
 - A voided run stays on record, and so do the misses that it made final. A run can't be voided once
-  a period that it began has been missed.
+  a period that it began has been missed, or would be without the later runs. An administrator is
+  only told to void those first if this one could then be voided that day.
 - A miss that no later run has made final follows from the server's clock.
 - An administrator can't remove themselves. For a forgotten password, remove the person and add them
   again. What they logged keeps their name.

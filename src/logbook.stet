@@ -109,14 +109,37 @@ fn overlaps_a_run(state: State, equipment: Str, started: Moment, ended: Moment) 
 pub fn void(edit state: State, id: Str, withdrawal: Withdrawal) {
   run = error.found(state.runs.get(id))
   if run.voided is not none { fail error.conflict(code: "already_voided") }
+  today = calendar.day_of(withdrawal.signature.at)
   for later in state.runs.all_with_key(it => it.equipment, run.equipment).after(id) {
-    if later.value().voided is none {
+    if later.value().voided is not none { continue }
+    if can_void_back_to(state, id, run.equipment, today) {
       fail error.conflict("Void the runs that were logged after it first.", code: "not_latest")
+    }
+
+    fail error.conflict(
+      "It's too late to void this run, even if the later ones are voided first.",
+      code: "erases_miss",
+    )
+  }
+
+  undo_for_each(edit state, id, run.equipment, today)
+  state.runs.put(id, Run { ..run, voided: withdrawal })
+}
+
+// Whether this run could be voided today, once those after it were. Voiding can't be taken back, so
+// this tries it on a copy before anyone is told to start.
+fn can_void_back_to(state: State, id: Str, equipment: Str, today: Day) -> Bool {
+  var draft = copy state
+  for row in state.runs.all_with_key(it => it.equipment, equipment).from(id).reversed() {
+    if row.value().voided is not none { continue }
+
+    // allow(lost-edit): this is a dry run
+    undo_for_each(edit draft, row.key(), equipment, today) catch error.Error { status: 409, .. } {
+      return false
     }
   }
 
-  undo_for_each(edit state, id, run.equipment, calendar.day_of(withdrawal.signature.at))
-  state.runs.put(id, Run { ..run, voided: withdrawal })
+  true
 }
 
 fn undo_for_each(edit state: State, run_id: Str, equipment: Str, today: Day) {
