@@ -6,8 +6,19 @@
   is missed whatever is logged afterward.
 - **How far apart may two readings be, and still show an unbroken load?** SPEC.md doesn't say, so
   it's any distance, unless the administrator gives the requirement a limit. Without one, a mistyped
-  date reads as a long run, which may count and may mark one period `logged_late`. Days with no
-  readings never cover a second missed period, so a real outage needs a reading each day to do that.
+  date reads as a long run, so a five-minute test may count and turn a miss into `logged_late`, and
+  a weak one may add a heavier test that's already been missed. Days with no readings never cover a
+  second missed period, or a window with no reading in it, so a real outage needs a reading each
+  day. The alternative is a default limit, which would turn away outages with sparse readings.
+- **May an administrator void an old mistake?** For now, not once a period that the run began has
+  been missed, or would be without the later runs. With a weekly test that's about a week, and a run
+  whose mistyped date is older than that can't be voided at all. So a wrong reading can stand as the
+  evidence for a three-year test, and the only way out is to retire the requirement and add it
+  again. The alternative is to void any run and judge the later ones again, which could change
+  misses that are on record.
+- **May runs be logged out of order?** For now, logging the newest of a backlog first makes the
+  earlier periods missed for good, even if that run is voided. The alternative is to let an
+  administrator accept the older runs, marked `logged_late`.
 - **Should the later misses of a heavier test stay, if it turns out to have been done in time?** For
   now they go, since it wasn't owed in those periods. Its own period is marked `logged_late`.
 - **What is a weak test?** For now, a test in or after its window that carried some load for the
@@ -59,3 +70,5 @@
 - The limits are 200 pieces of equipment, each with 100 requirements and 20,000 runs, and 20,161
   readings in a run. Spacing, and the age of `last_done_on`, may be up to 3,660 days. A requirement
   may ask for up to 200% and 30 days of running. Loads have two decimal places, up to 100,000 kW.
+  A run that takes over a second to judge, such as years of daily tests sent as one run for a hundred
+  requirements, is refused, and can be logged in parts.

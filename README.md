@@ -104,7 +104,8 @@ These are proved of what people are shown, up to where it's turned into JSON:
   shows. A period is only shown as met by a run that counted for it and isn't voided, with that
   run's evidence, and it's `logged_late` exactly when the run was logged after it was due.
 - The list of windows has every test that's owed. If a test follows an entry's days, minutes, load
-  and gap between readings, and is the next run to be logged, it counts, and adds no miss.
+  and gap between readings, and is the next run to be logged, it counts, and no miss is added
+  before it.
 
 These are only checked on every write, which is refused if it breaks one: only an administrator sets
 up, retires or voids, an inspector changes no records, only the latest run is voided, and the quotas.
@@ -112,4 +113,5 @@ up, retires or voids, an inspector changes no records, only the latest run is vo
 The rest is only tested. That includes Montana's dates and midnights, which the proofs above rely on,
 that the history lists each period once and in order, its weak tests, the order and status of the
 windows, `minutes_held`, the reason that's given when a run doesn't count, accepting a fair run and
-refusing overlaps, signing in, and surviving crashes, disk faults and requests at the same time.
+refusing overlaps, the advice that's given when a run can't be voided, signing in, and surviving
+crashes, disk faults and requests at the same time.
