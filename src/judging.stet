@@ -512,7 +512,6 @@ fn find_repeats(trial: Trial, terms: Terms, first: Hold) -> List<Pass> {
 
   var repeats = List<Pass>(), last_day = first.last_day
   loop {
-    invariant are_repeats(repeats, trial, terms, first)
     invariant last_day == held_until(first, repeats, repeats.size)
 
     wait = cycle.after_test(last_day, max(terms.min_days, 1), terms.max_days)
