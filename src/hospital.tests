@@ -90,3 +90,22 @@ pub fn Hospital.windows(self) -> List<Text> {
 pub fn Hospital.periods(self, requirement: Str, list: Str = "periods") -> List<Text> {
   lines(@walt.get("{requirement}/history"), list, ["opens", "due", "outcome"])
 }
+
+// The date `n` days after 2027-11-08. Montana's clocks then stay on standard time for four months.
+pub fn day(n: Int) -> Text {
+  zero = time.parse("2027-11-08T12:00:00Z") else panic("that's a time")
+  "{time.date(zero + 24h * n)}"
+}
+
+// A time of day, such as "10:00:00", on `day(n)`.
+pub fn at(n: Int, clock: Str) -> Text { "{day(n)}T{clock}-07:00" }
+
+pub const monthly_with_three_tries = """
+  \{"min_days":20,"max_days":40,"minutes":30,"load_percent":30,
+  "heavier_test":\{"after_weak_tests":3,"within_days":30,"minutes":90,"load_percent":50}}
+  """
+
+// Has the worker log a run at a steady load, with a reading at each of these times.
+pub fn Hospital.log_at(self, kind: Str, times: [Text], kw: Int) -> Reply {
+  @walt.post("{@generator}/runs", run_json(kind, times.map(moment => (moment, kw))))
+}

@@ -1,7 +1,8 @@
 import time
 import server/scenarios
 import ./hospital {
-  Hospital, monthly, monthly_with_load_bank, run_json, verdicts, weekly, with_server,
+  Hospital, at, day, monthly, monthly_with_load_bank, monthly_with_three_tries, run_json, verdicts,
+  weekly, with_server,
 }
 
 test "one run is judged for each requirement, and moves only the windows that it met"
@@ -126,6 +127,36 @@ test "readings that can't be right are refused" with scenarios {
     expect site.walt.post(path, run_json("test", [("2027-02-27T10:00:00Z", 1)])).status() == 400
     expect site.walt.post("/equipment/none/runs", between("10:00", "11:00")).status() == 404
     expect site.walt.get(path).int_at("runs.size") == 0
+  })
+}
+
+test "a five-minute test with a mistyped date is refused, whatever the terms say" with scenarios {
+  limit = each("", `"max_reading_gap_minutes":20000,`)
+  with_server(() => {
+    var site = Hospital()
+    site.go_to(day(45))
+    terms = monthly_with_three_tries.replace(`"min_days"`, "{limit}\"min_days\"")
+    id = site.add_requirement("Monthly", terms, day(0))
+    refused = site.log_at("test", [at(35, "10:00:00"), at(44, "10:05:00")], 200)
+    expect refused.status() == 400 and refused.text_at("error") == "reading_gap"
+    expect refused.text_at("message").contains("{day(35)}T17:00:00")
+    expect refused.text_at("message").contains("{day(44)}T17:05:00")
+    expect site.walt.get("{site.generator}/runs").int_at("runs.size") == 0
+    expect site.walt.get("{id}/history").int_at("missed") == 1
+  })
+}
+
+test "an outage's readings may be 24 hours apart, and not a second more" with scenarios {
+  with_server(() => {
+    var site = Hospital()
+    site.go_to(day(26))
+    _ = site.add_requirement("Monthly", monthly_with_three_tries, day(0))
+    refused = site.log_at("outage", [at(24, "10:00:00"), at(25, "10:00:01")], 200)
+    expect refused.status() == 400 and refused.text_at("error") == "reading_gap"
+
+    outage = site.log_at("outage", [at(24, "10:00:00"), at(25, "10:00:00")], 200)
+    expect verdicts(outage) == ["Monthly met"] and outage.int_at("results.0.minutes_held") == 1440
+    expect site.windows() == ["Monthly not_yet_open {day(45)} {day(65)}"]
   })
 }
 
