@@ -168,6 +168,40 @@ test "an outage whose load comes and goes meets the periods that its parts would
   expect as_days(book.history().periods) == expected
 }
 
+// The time from one reading to the next.
+table Gap   | time: Duration {
+  short     | 5m
+  full_day  | 24h
+  just_over | 24h + 1ms
+  week      | 24h * 7
+}
+
+test "a run is refused just when two neighboring readings are over 24 hours apart" (
+  kind: Kind,
+  first: (Gap, Effort),
+  steps: List<(Gap, Effort)>,
+) {
+  var at = evening_of(first_day).at
+  var items: List<Reading> = [Reading { at, day: first_day, kw: 50 }]
+  for (gap, effort) in [first] + steps {
+    at += gap.time
+    kw = load.Hundredths.units(effort.kw * 100)
+    items.push(Reading { at, day: calendar.day_of(at), kw })
+  }
+
+  var book = Book()
+  (readings, logged) = (Readings { items }, evening_of(calendar.day_of(at) + 1))
+  if ([first] + steps).any(step => step.0 is :just_over | :week) {
+    expect enter(edit book.state, "run", "north", kind, "", readings, logged) fails error.Error {
+      status: 400,
+      code: "reading_gap",
+      ..,
+    }
+  } else {
+    enter(edit book.state, "run", "north", kind, "", readings, logged)
+  }
+}
+
 // This is long enough to cover several periods.
 type Span = Int where 0 <= it <= 14
 

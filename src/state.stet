@@ -197,6 +197,16 @@ pub State is saved_state.Stored {
     kept_truly_dated = tx.keeps_rule("a reading has the date of its own time", truly_dated)
     proved require kept_truly_dated
 
+    // A run is judged by the readings that are saved with it, so none counts across a longer gap.
+    // Runs from before this rule may have one, which is why the type of the readings allows it.
+    closely_read = readings.all_changes(before.readings, (_, _, later) => {
+      later is some(saved)
+        and every i in 1..saved.items.size { saved.items[i].at - saved.items[i - 1].at <= 24h }
+    })
+
+    kept_closely_read = tx.keeps_rule("a new run has a reading every 24 hours", closely_read)
+    proved require kept_closely_read
+
     logged_in_full = runs.all_changes(before.runs, (id, earlier, later) => {
       earlier is not none
         or (later is some(run) and audit.is_logged_in_full(before, after, id, run, tx.now))

@@ -162,6 +162,13 @@ test "a reading has the date of its own time" {
     == "a reading has the date of its own time"
 }
 
+test "a new run has a reading every 24 hours" {
+  earlier = Reading { at: calendar.start_of(24) - 1ms, day: 23, kw: 200 }
+  items = [earlier] + readings_at(200).items
+  expect broken_by(state => state.readings.put("second", Readings { items }))
+    == "a new run has a reading every 24 hours"
+}
+
 test "a run is saved in full" {
   broken = [
     broken_by(state => state.readings.remove("second")),
