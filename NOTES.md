@@ -4,12 +4,6 @@
 - **Does a run count if it was done in time, but logged after its window closed?** For now it does,
   and the history marks that period `logged_late` for good. Once a later run has counted, the period
   is missed whatever is logged afterward.
-- **How far apart may two readings be, and still show an unbroken load?** SPEC.md doesn't say, so
-  it's any distance, unless the administrator gives the requirement a limit. Without one, a mistyped
-  date reads as a long run, so a five-minute test may count and turn a miss into `logged_late`, and
-  a weak one may add a heavier test that's already been missed. Days with no readings never cover a
-  second missed period, or a window with no reading in it, so a real outage needs a reading each
-  day. The alternative is a default limit, which would turn away outages with sparse readings.
 - **May an administrator void an old mistake?** For now, not once a period that the run began has
   been missed, or would be without the later runs. With a weekly test that's about a week, and a run
   whose mistyped date is older than that can't be voided at all. So a wrong reading can stand as the
@@ -30,12 +24,13 @@
 ## Rules that must always hold
 1. A run counts only if it held the required load for enough unbroken minutes.
 2. A run that did so, in or after its window, does count, even if it was a real outage, unless the
-   requirement rules outages out.
+   requirement rules outages out, or the run is refused under rule 8.
 3. A test done too soon never moves the next window.
 4. A missed period stays on record however many tests follow it.
 5. Too many weak tests add a heavier one, which stays owed until it's done.
 6. What was logged and decided is never lost or rewritten.
 7. Only an administrator sets requirements, and an inspector changes no records.
+8. No newly logged run counts across more than 24 hours without a reading.
 
 ## Other rules
 - Spacing is in whole days of Montana's calendar, and both ends of a window are in it. "Every three
@@ -59,8 +54,10 @@
   weak test.
 - Terms and ratings can't be edited. Retire the requirement and add another, with `last_done_on`.
   A retired one keeps its history, and owes nothing more.
-- A run is refused if its readings are in the future or out of order, or if it overlaps another run
-  of the same equipment that isn't voided.
+- A run is refused if its readings are out of order, in the future or more than 24 hours apart, or
+  if it overlaps another run of the same equipment that isn't voided. The first of those is the
+  reason that's given. The 24 hours are real ones, even when the clocks change.
+- A run that was saved with a longer gap keeps its verdicts.
 - A voided run stays on record, and so do the misses that it made final. A run can't be voided once
   a period that it began has been missed, or would be without the later runs. An administrator is
   only told to void those first if this one could then be voided that day.

@@ -57,13 +57,20 @@ may. A write that repeats an `Idempotency-Key` header isn't done twice.
 |-|-|
 | `min_days`, `max_days` | The window opens and is due this many days after the last test that counted |
 | `minutes`, `load_percent` | The unbroken running time, and the load as a share of `rated_kw`. It may be 0 |
-| `max_reading_gap_minutes` | Optional. Readings that are further apart break the running time |
+| `max_reading_gap_minutes` | Optional. Readings that are further apart break the running time. It can't lift the limit of 24 hours, below |
 | `counts_outages` | Whether a real outage may count. It's true unless you set it |
 | `heavier_test` | Optional. After `after_weak_tests` weak tests in a row, a run of its `minutes` and `load_percent` is due in `within_days`. A weak test holds `weak_from_percent` (1 unless you set it) for the regular minutes, but not the regular load |
 
 A verdict is `met`, or else `weak`, `too_soon`, `too_short`, `load_not_held`,
 `readings_too_far_apart`, `outage_not_accepted`, or `before_period` for a run that's dated before
 the period now being waited on. A period is `met`, `logged_late`, `missed`, `pending` or `retired`.
+
+## Mistakes
+
+A test or an outage is refused with 400 `reading_gap` if two neighboring readings are more than 24
+hours apart, whatever the terms say. The message has both times, in UTC, and nothing is saved. That
+catches most mistyped dates, but a wrong hour, or the same wrong date on every reading, can't be
+noticed. Log an outage with a longer gap in parts, oldest first.
 
 ## What's proved, and what isn't
 
@@ -87,7 +94,8 @@ These are proved of the code that judges one run for one requirement, whenever i
 These are proved of the saved data, for every route, including any that's added later:
 - A new run is judged for each requirement in force on its equipment, by that equipment's rating and
   that requirement's terms, and what's saved is that judgment. Each reading has the day that the
-  calendar gives for its time.
+  calendar gives for its time, and is at most 24 hours after the one before, so no new run counts
+  across a longer gap.
 - What a requirement is waiting for changes only by such a judgment, or by undoing a voided run.
 - Equipment, terms, runs, readings and verdicts are never edited or deleted. A run can only be
   marked as voided, and a requirement as retired.
@@ -104,7 +112,7 @@ These are proved of what people are shown, up to where it's turned into JSON:
   shows. A period is only shown as met by a run that counted for it and isn't voided, with that
   run's evidence, and it's `logged_late` exactly when the run was logged after it was due.
 - The list of windows has every test that's owed. If a test follows an entry's days, minutes, load
-  and gap between readings, and is the next run to be logged, it counts, and no miss is added
+  and gap between readings, and is the next run to be accepted, it counts, and no miss is added
   before it.
 
 These are only checked on every write, which is refused if it breaks one: only an administrator sets

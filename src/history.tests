@@ -52,10 +52,9 @@ test "a mistyped month doesn't make one test cover the periods that were missed"
 
     body =
       run_json("test", [("2026-11-28T10:00:00-07:00", 150), ("2027-02-28T10:30:00-07:00", 150)])
-    expect verdicts(site.walt.post("{site.generator}/runs", body)) == ["Monthly met"]
+    expect site.walt.post("{site.generator}/runs", body).text_at("error") == "reading_gap"
     expect site.ada.get("{id}/history").int_at("missed") == 3
-    expect site.periods(id)[..3] == missed
-    expect site.periods(id)[3..] == ["2027-02-20 2027-03-31 met", "2027-03-20 2027-04-09 pending"]
+    expect site.periods(id) == missed + ["2027-02-20 2027-03-31 pending"]
   })
 }
 

@@ -21,7 +21,22 @@ pub fn Readings.first(self) -> Reading { @items[0] }
 
 pub fn Readings.last(self) -> Reading { @items[@items.size - 1] }
 
-// What a run has to show. Without `max_gap_minutes`, readings may be any distance apart.
+// Returns the first two neighboring readings that are more than 24 hours apart.
+pub fn Readings.find_long_gap(self) -> (Reading, Reading)? {
+  claim (result is none) == @has_no_long_gap()
+
+  for i in 1..@items.size {
+    if @items[i].at - @items[i - 1].at > 24h { return (@items[i - 1], @items[i]) }
+  }
+
+  none
+}
+
+pub spec fn Readings.has_no_long_gap(self) -> Bool {
+  every i in 1..@items.size { @items[i].at - @items[i - 1].at <= 24h }
+}
+
+// What a run has to show. Readings that are more than `max_gap_minutes` apart break its minutes.
 pub data Demand { rated_kw: Rating, percent: Percent, minutes: Minutes, max_gap_minutes: Minutes? }
 
 // Part of a run, as the positions of its first and last readings. Its minutes are counted `from`

@@ -18,6 +18,7 @@ pub fn enter(
 ) {
   claim if succeeds {
     state.readings.row(id) == readings
+      and readings.has_no_long_gap()
       and state.runs.row(id) is some(run)
       and (run.equipment == equipment and run.kind == kind and run.note == note)
   }
@@ -29,6 +30,15 @@ pub fn enter(
   rated_kw = error.found(state.equipment.get(equipment)).rated_kw
   (started, ended) = (readings.first().at, readings.last().at)
   error.check(ended <= logged.at, "readings can't be in the future", code: "future_reading")
+
+  // A mistyped date would otherwise read as days of running.
+  if readings.find_long_gap() is some((earlier, later)) {
+    fail error.bad_request(
+      "the readings at {earlier.at} and {later.at} are more than 24 hours apart",
+      code: "reading_gap",
+    )
+  }
+
   if overlaps_a_run(state, equipment, started, ended) {
     fail error.conflict("Another run of this equipment covers that time.", code: "overlap")
   }

@@ -49,7 +49,7 @@ fn Book.new() -> Book {
 }
 
 // Logs a run at the first free hour, if there is one. It has a reading at that hour on each of the
-// days, and one more after the effort's minutes.
+// days, and one more after the effort's minutes. If the days skip one, it has to be refused.
 fn Book.log(edit self, days: [Day], kind: Kind, effort: Effort) -> Bool {
   id = @run_ids.size.zero_pad(6)
   for hour in 8..28 {
@@ -61,13 +61,25 @@ fn Book.log(edit self, days: [Day], kind: Kind, effort: Effort) -> Bool {
       Reading { at, day: calendar.day_of(at), kw }
     })
 
-    enter(edit @state, id, "north", kind, "", Readings { items }, evening_of(@today))
+    (readings, logged) = (Readings { items }, evening_of(@today))
+    if skips_a_day(days) {
+      expect enter(edit @state, id, "north", kind, "", readings, logged) fails error.Error {
+        code: "reading_gap",
+        ..,
+      }
+
+      return false
+    }
+
+    enter(edit @state, id, "north", kind, "", readings, logged)
     @run_ids.push(id)
     return true
   }
 
   false
 }
+
+fn skips_a_day(days: [Day]) -> Bool { days[days.size - 1] - days[0] >= days.size }
 
 fn Book.history(self) -> History { history.of_requirement(@state, "often", @today) }
 
@@ -154,6 +166,7 @@ test "an outage whose load comes and goes meets the periods that its parts would
 ) {
   var book = Book(), wall = Wall {}, items = List<Reading>()
   for (days, effort) in [(0, first)] + steps {
+    for idle_day in 1..=days { items.append(burst(book.today + idle_day, :idle)) }
     book.today += days + 1
     for _ in 0..=days { wall.next_morning() }
     items.append(burst(book.today, effort))
@@ -250,14 +263,7 @@ fn expect_misses_kept(was: [Period], now: [Period], days: [Day]) {
 
   // No miss goes once a later period has been met.
   expect was.all(period => period.evidence is none or not gone[0].due.is_before(period.due))
-
-  // Days with no readings don't carry a run over a second miss.
-  if skips_a_day(days) {
-    expect gone.count(period => period.due.day_number() < days[days.size - 1]) <= 1
-  }
 }
-
-fn skips_a_day(days: [Day]) -> Bool { days[days.size - 1] - days[0] >= days.size }
 
 test "a run takes only its own miss off the record, and nothing else takes any" (
   steps: List<Step>,
@@ -276,13 +282,14 @@ test "a run takes only its own miss off the record, and nothing else takes any" 
     }
 
     after = book.history()
+    if not days.is_empty() and skips_a_day(days) { expect after == before }
     expect_misses_kept(before.periods, after.periods, days)
     expect_misses_kept(before.heavier_periods, after.heavier_periods, days)
 
     // The regular misses after a run's own are replaced, and not dropped. It only meets more than
     // one period by running over their deadlines, with a reading on each day.
     lost = misses(before.periods).size - misses(after.periods).size
-    run_over = if days.is_empty() or skips_a_day(days) {
+    run_over = if days.is_empty() {
       0
     } else {
       before.periods.count(period => days[..days.size - 1].has(period.due.day_number()))

@@ -109,6 +109,10 @@ test "a run that overlaps another is refused, but one that only touches it isn't
       expect site.walt.post(path, between(from, to)).text_at("error") == "overlap"
     }
 
+    // A mistyped date is named as such, though it makes the run cover another.
+    mistyped = site.log_at("test", ["2027-02-18T12:00:00Z", "2027-02-27T12:30:00Z"], 200)
+    expect mistyped.text_at("error") == "reading_gap"
+
     expect site.walt.post(path, between("09:00", "10:00")).status() == 201
     expect site.walt.post(path, between("11:00", "12:00")).status() == 201
   })
@@ -125,6 +129,10 @@ test "readings that can't be right are refused" with scenarios {
     expect site.log("test", "2027-02-27", 30, -1).status() == 400
     expect site.walt.post(path, run_json("test", [])).status() == 400
     expect site.walt.post(path, run_json("test", [("2027-02-27T10:00:00Z", 1)])).status() == 400
+    expect site.log_at("test", ["0000-01-01T00:00:00Z", "2027-02-27T10:00:00Z"], 200)
+        .text_at("error")
+      == "reading_gap"
+
     expect site.walt.post("/equipment/none/runs", between("10:00", "11:00")).status() == 404
     expect site.walt.get(path).int_at("runs.size") == 0
   })
