@@ -40,8 +40,6 @@
 - If a long run's load breaks off and comes back, each later stretch is judged against the window
   that the last one left. So one run may meet several periods, though only one a day, and a period
   that passes between its stretches is missed. It's still one run, with one verdict for each test.
-- A reading doesn't date a run if a period after the reading's own has been missed, and the stretch
-  goes on to skip a whole day. The first other reading does, and the periods before it stay missed.
 - An outage or a test that lasts into a window counts by its minutes inside it, which begin at
   midnight if the readings on both sides of it held the load. It's dated by the later of the two.
 - One reading under the required load breaks the minutes. They don't add up across it.

@@ -83,8 +83,7 @@ These are proved of the code that judges one run for one requirement, whenever i
 - If a run's load comes back on a later day, in or after that next window, it counts again by the
   same rules. A run never leaves a test owing that its later days show to have been done.
 - A run that's logged late takes at most one miss off the regular test's count each time that it
-  counts. It only takes more if it ran on over deadlines with a reading on each day, and then one
-  for each deadline.
+  counts. It only takes more if it held the load on over deadlines, and then one for each deadline.
 - Each weak test is counted unless a heavier test is owed already, and a good test starts the count
   again. The one that's too many adds the heavier test, which opens on the day of the latest weak
   one. No later run clears that, or moves its deadline, without meeting it.

@@ -46,8 +46,7 @@ pub fn is_as_judged(
   if before.runs.has(run_id) { return false }
   if run.equipment != requirement.equipment or requirement.retired is not none { return false }
 
-  logged_on = calendar.day_of(run.logged.at)
-  trial = Trial { kind: run.kind, rated_kw: equipment.rated_kw, readings, logged_on }
+  trial = Trial { kind: run.kind, rated_kw: equipment.rated_kw, readings }
   ruling = judging.judge(trial, requirement.terms, requirement.standing)
   finding == ruling.finding and after.requirements.get(requirement_id)?.standing == ruling.standing
 }

@@ -58,6 +58,21 @@ test "a mistyped month doesn't make one test cover the periods that were missed"
   })
 }
 
+// March 14 has only 23 hours, so it fits between two readings.
+test "an outage that runs right through the day the clocks go forward is dated by its start"
+    with scenarios {
+  with_server(() => {
+    var site = Hospital()
+    site.go_to("2027-03-16")
+    daily = `{"min_days":1,"max_days":1,"minutes":30,"load_percent":30}`
+    id = site.add_requirement("Daily", daily, "2027-03-12")
+    outage = site.log_at("outage", ["2027-03-13T23:15:00-07:00", "2027-03-15T00:15:00-06:00"], 200)
+    expect verdicts(outage) == ["Daily met"]
+    expect site.periods(id)
+      == ["2027-03-13 2027-03-13 logged_late", "2027-03-16 2027-03-16 pending"]
+  })
+}
+
 test "tests that were all done in time can be logged long afterward, oldest first" with scenarios {
   with_server(() => {
     site = Hospital()

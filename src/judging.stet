@@ -2,7 +2,7 @@
 import json { Json }
 import ./calendar { Day }
 import ./cycle { Cycle, Interval, Wait }
-import ./load { Demand, Minutes, Percent, Rating, Readings, Stretch }
+import ./load { Demand, Minutes, Percent, Rating, Readings }
 
 pub type WeakCount = Int where 1 <= it <= 100
 
@@ -60,7 +60,7 @@ pub Kind is Json
 pub type Test = regular | heavier
 pub Test is Json
 
-pub data Trial { kind: Kind, rated_kw: Rating, readings: Readings, logged_on: Day }
+pub data Trial { kind: Kind, rated_kw: Rating, readings: Readings }
 
 pub type Verdict =
   | met
@@ -96,26 +96,10 @@ spec fn is_evidence(hold: Hold, trial: Trial, demand: Demand, cycle: Cycle) -> B
       load.is_first_in_full(items, demand, cycle.first_valid_day(), first, last)
         and hold.from.micros() == load.counted_from(items, demand, cycle.first_valid_day(), first)
         and hold.to == items[last].at
+        and hold.first_day == items[first].day
         and hold.last_day == items[last].day
-        and any dated in first..=last {
-          hold.first_day == items[dated].day and is_first_to_date(trial, cycle, first, dated, last)
-        }
     }
   }
-}
-
-// Whether `dated` is the first of the readings from `first` through `last` that may date the run.
-spec fn is_first_to_date(trial: Trial, cycle: Cycle, first: Int, dated: Int, last: Int) -> Bool {
-  may_date(trial, cycle, dated, last)
-    and every earlier in first..dated { not may_date(trial, cycle, earlier, last) }
-}
-
-// A reading may date a run if no period after its own has been missed, or no day after it is
-// skipped.
-spec fn may_date(trial: Trial, cycle: Cycle, at: Int, last: Int) -> Bool {
-  reading = trial.readings.items.get(at) else return false
-  cycle.missed_by(trial.logged_on) <= cycle.missed_by(reading.day) + 1
-    or load.skips_no_day(trial.readings.items, at, last)
 }
 
 pub fn check_run(trial: Trial, demand: Demand, counts_outages: Bool, cycle: Cycle) -> Check {
@@ -150,12 +134,6 @@ pub fn check_run(trial: Trial, demand: Demand, counts_outages: Bool, cycle: Cycl
       }
   }
 
-  // Days with no readings never carry a run over a second miss.
-  claim if result.hold is some(hold) {
-    cycle.missed_by(trial.logged_on) <= result.cycle.settled + 1
-      or load.is_read_daily(trial.readings.items, hold.first_day, hold.last_day)
-  }
-
   longest_minutes = trial.readings.longest_hold(demand)
   if trial.kind is :outage and not counts_outages {
     return Check { verdict: :outage_not_accepted, hold: none, longest_minutes, cycle }
@@ -173,10 +151,10 @@ pub fn check_run(trial: Trial, demand: Demand, counts_outages: Bool, cycle: Cycl
 fn find_pass(trial: Trial, demand: Demand, cycle: Cycle) -> Pass? {
   claim (result is not none) == load.is_held(trial.readings, demand, cycle.first_valid_day())
   claim if result is some(pass) { is_pass(pass, trial, demand, cycle) }
-  claim if result is some(pass) { takes_only_its_own_miss(pass, trial, cycle) }
+  claim if result is some(pass) { takes_only_its_own_miss(pass, cycle) }
 
   stretch = try trial.readings.find_stretch(demand, cycle.first_valid_day())
-  first = trial.readings.items[dating_reading(trial, stretch, cycle)]
+  first = trial.readings.items[stretch.first]
   last = trial.readings.items[stretch.last]
   Pass {
     hold: Hold { from: stretch.from, to: last.at, first_day: first.day, last_day: last.day },
@@ -191,37 +169,15 @@ spec fn is_pass(pass: Pass, trial: Trial, demand: Demand, cycle: Cycle) -> Bool 
 }
 
 // Whether ending this wait, and spacing the next from the hold, takes at most one miss off the
-// count. If the load was held over deadlines, with a reading on each day, it may take one more for
+// count, whatever day it's logged on. If the load was held over deadlines, it may take one more for
 // each of those.
-spec fn takes_only_its_own_miss(pass: Pass, trial: Trial, cycle: Cycle) -> Bool {
+spec fn takes_only_its_own_miss(pass: Pass, cycle: Cycle) -> Bool {
   hold = pass.hold
-  missed = cycle.missed_by(trial.logged_on)
-  missed_since = max(0, (trial.logged_on - hold.last_day).ceil_div(cycle.interval) - 1)
-  kept = pass.cycle.settled + missed_since
   run_over = cycle.missed_by(hold.last_day) - cycle.missed_by(hold.first_day)
-  kept >= missed - 1
-    or (kept >= missed - 1 - run_over
-      and load.is_read_daily(trial.readings.items, hold.first_day, hold.last_day))
-}
-
-// Returns the position of the reading that dates a run. That's the first of its stretch, unless
-// days with no readings would then take a second miss off the record, as a mistyped month would.
-fn dating_reading(trial: Trial, stretch: Stretch, cycle: Cycle) -> Size {
-  proved require stretch.first <= stretch.last < trial.readings.items.size
-  claim stretch.first <= result <= stretch.last
-  claim is_first_to_date(trial, cycle, stretch.first, result, stretch.last)
-
-  spec items = trial.readings.items
-  claim cycle.missed_by(trial.logged_on) <= cycle.missed_by(items[result].day) + 1
-    or load.is_read_daily(items, items[result].day, items[stretch.last].day)
-
-  daily_since = trial.readings.daily_since(stretch)
-  missed = cycle.missed_by(trial.logged_on)
-  for at in stretch.first..daily_since {
-    if missed <= cycle.missed_by(trial.readings.items[at].day) + 1 { return at }
+  every logged_on: Day {
+    missed_since = max(0, (logged_on - hold.last_day).ceil_div(cycle.interval) - 1)
+    pass.cycle.settled + missed_since >= cycle.missed_by(logged_on) - 1 - run_over
   }
-
-  daily_since
 }
 
 // Says why a run didn't count.
@@ -346,7 +302,7 @@ spec fn is_repeat(pass: Pass, trial: Trial, terms: Terms, day: Int) -> Bool {
   wait = Cycle { ..pass.cycle, settled: 0 }
   wait.is_spaced_from(day, max(terms.min_days, 1), terms.max_days)
     and is_pass(pass, trial, asked(trial, terms, terms.load_percent, terms.minutes), wait)
-    and takes_only_its_own_miss(pass, trial, wait)
+    and takes_only_its_own_miss(pass, wait)
 }
 
 spec fn are_repeats(repeats: [Pass], trial: Trial, terms: Terms, first: Hold) -> Bool {
@@ -416,7 +372,7 @@ pub fn judge(trial: Trial, terms: Terms, standing: Standing) -> Ruling {
 
   // Nor does logging late.
   claim if result.finding.regular.pass() is some(pass) {
-    takes_only_its_own_miss(pass, trial, standing.regular)
+    takes_only_its_own_miss(pass, standing.regular)
   }
 
   claim (result.finding.regular.verdict is :weak)

@@ -6,14 +6,13 @@ const monthly = Terms { min_days: 20, max_days: 40, minutes: 30, load_percent: 3
 // The last test was on day 0, so the window is days 20 to 40.
 const waiting = first_standing(monthly, 0, 0)
 
-// Makes a run of a 500 kW generator, from pairs of a minute since `day` began and a load. It's
-// logged on the day that it ends.
+// Makes a run of a 500 kW generator, from pairs of a minute since `day` began and a load.
 fn trial_of(kind: Kind, day: Day, points: [(Int, Kilowatts)]) -> Trial {
   items = points.map(((minute, kw)) => {
     Reading { at: calendar.start_of(day) + 1m * minute, day: day + minute / 1440, kw }
   })
 
-  Trial { kind, rated_kw: 500, readings: Readings { items }, logged_on: items[items.size - 1].day }
+  Trial { kind, rated_kw: 500, readings: Readings { items } }
 }
 
 fn steady(day: Day, kw: Kilowatts, minutes: Int = 30, kind: Kind = :test) -> Trial {
@@ -107,24 +106,11 @@ test "with no minimum spacing, a run meets at most one period a day" {
   expect ruling.standing.regular.window(0) == Window { opens: 21, due: 61 }
 }
 
-// Returns how many misses a run makes final, if it has readings on just these days.
-fn settled_after(days: [Day], logged_on: Day) -> Size {
-  trial = Trial { ..trial_of(:outage, 0, days.map(day => (day * 1440 + 600, 200))), logged_on }
-  checked = judge(trial, monthly, waiting).finding.regular
-  expect checked.verdict is :met
-  checked.cycle.settled
-}
-
-test "days with no readings may carry a run over one miss, and not over two" {
-  expect settled_after([39, 42], logged_on: 80) == 0
-  expect settled_after([39, 42], logged_on: 81) == 1
-  expect settled_after([37, 129], logged_on: 130) == 3
-  expect settled_after([37, 100, 129], logged_on: 130) == 2
-  expect settled_after([25, 39], logged_on: 130) == 0
-}
-
-test "an outage with a reading on each day is dated by its first, however long it was" {
-  expect settled_after(List.filled_by(93, i => 37 + i), logged_on: 130) == 0
+test "a long outage is dated by its first reading, and the next window is spaced from its last" {
+  long = trial_of(:outage, 37, List.filled_by(93, i => (i * 1440 + 600, 200)))
+  ruling = judge(long, monthly, waiting)
+  expect ruling.finding.regular.verdict is :met and ruling.finding.regular.cycle.settled == 0
+  expect ruling.standing.regular.began == 129
 }
 
 expect first_standing(monthly, none, 7).regular.window(0) == Window { opens: 7, due: 47 }

@@ -178,32 +178,6 @@ fn Readings.end_of_stretch(self, demand: Demand, from_day: Day, start: Size) -> 
   last
 }
 
-// Whether each day from `first_day` through `last_day` has a reading.
-pub spec fn is_read_daily(items: [Reading], first_day: Int, last_day: Int) -> Bool {
-  every day in first_day..=last_day {
-    any reading in items { reading.day == day }
-  }
-}
-
-// Whether no whole day passed between two of the readings from `first` through `last`.
-pub spec fn skips_no_day(items: [Reading], first: Int, last: Int) -> Bool {
-  0 <= first <= last < items.size
-    and every i in first..last { items[i + 1].day <= items[i].day + 1 }
-}
-
-// The position of the reading that follows the stretch's last day with none, or else of its first.
-pub fn Readings.daily_since(self, stretch: Stretch) -> Size {
-  proved require stretch.first <= stretch.last < @items.size
-  claim stretch.first <= result and skips_no_day(@items, result, stretch.last)
-  claim result == stretch.first or @items[result].day > @items[result - 1].day + 1
-  claim is_read_daily(@items, @items[result].day, @items[stretch.last].day)
-
-  var at = stretch.last
-  while at > stretch.first and @items[at].day <= @items[at - 1].day + 1 { at -= 1 }
-
-  at
-}
-
 // The most whole minutes for which the demand's load was held without a break, as evidence.
 pub fn Readings.longest_hold(self, demand: Demand) -> Int {
   var first = 0, longest = 0

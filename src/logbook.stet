@@ -43,14 +43,15 @@ pub fn enter(
     fail error.conflict("Another run of this equipment covers that time.", code: "overlap")
   }
 
-  trial = Trial { kind, rated_kw, readings, logged_on: calendar.day_of(logged.at) }
+  trial = Trial { kind, rated_kw, readings }
   judge_for_each(edit state, id, equipment, trial)
   state.runs.insert(id, Run { equipment, kind, note, started, ended, logged })
   state.readings.insert(id, readings)
 
-  prove every miss: Miss { miss.is_kept(old state, state, trial.logged_on) } by {
+  spec today = calendar.day_of(logged.at)
+  prove every miss: Miss { miss.is_kept(old state, state, today) } by {
     if (old state).requirements.row(miss.requirement) is some(was) {
-      misses.judging_keeps_a_miss(miss, trial, was.terms, was.standing, trial.logged_on)
+      misses.judging_keeps_a_miss(miss, trial, was.terms, was.standing, today)
     }
   }
 }

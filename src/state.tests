@@ -32,7 +32,7 @@ const run = Run {
   logged: signature,
 }
 
-const trial = Trial { kind: :test, rated_kw: 500, readings, logged_on: 0 }
+const trial = Trial { kind: :test, rated_kw: 500, readings }
 const finding = judging.judge(trial, terms, monthly.standing).finding
 
 fn sample_state() -> State {
