@@ -1,36 +1,19 @@
 # Notes
 
-## Open questions for the owner
-- **Does a run count if it was done in time, but logged after its window closed?** For now it does,
-  and the history marks that period `logged_late` for good. Once a later run has counted, the period
-  is missed whatever is logged afterward.
-- **May an administrator void an old mistake?** For now, not once a period that the run began has
-  been missed, or would be without the later runs. With a weekly test that's about a week, and a run
-  whose mistyped date is older than that can't be voided at all. So a wrong reading can stand as the
-  evidence for a three-year test, and the only way out is to retire the requirement and add it
-  again. The alternative is to void any run and judge the later ones again, which could change
-  misses that are on record.
-- **May runs be logged out of order?** For now, logging the newest of a backlog first makes the
-  earlier periods missed for good, even if that run is voided. The alternative is to let an
-  administrator accept the older runs, marked `logged_late`.
-- **Should the later misses of a heavier test stay, if it turns out to have been done in time?** For
-  now they go, since it wasn't owed in those periods. Its own period is marked `logged_late`.
-- **What is a weak test?** For now, a test in or after its window that carried some load for the
-  required minutes, but not the required load. A weekly run with no load isn't a weak monthly test,
-  and an outage is never weak. Weak tests are counted in a row, so a good one starts the count again.
-- **Does a weak test keep the period from being missed?** Some codes say so, if the heavier test
-  follows. SPEC.md says that a run counts only if it held the load, so here it doesn't.
-
 ## Rules that must always hold
 1. A run counts only if it held the required load for enough unbroken minutes.
 2. A run that did so, in or after its window, does count, even if it was a real outage, unless the
    requirement rules outages out, or the run is refused under rule 8.
 3. A test done too soon never moves the next window.
 4. A missed period stays on record however many tests follow it.
-5. Too many weak tests add a heavier one, which stays owed until it's done.
+5. Enough properly spaced weak tests in a row always add the heavier test, and closer ones never do.
+   It stays owed until it's done.
 6. What was logged and decided is never lost or rewritten.
-7. Only an administrator sets requirements, and an inspector changes no records.
+7. Only an administrator sets requirements, or voids or disputes a run, and an inspector changes no
+   records.
 8. No newly logged run counts across more than 24 hours without a reading.
+9. A disputed run is never shown as good evidence, its mark is never lost, and disputing moves no
+   window and takes no miss off the record.
 
 ## Other rules
 - Spacing is in whole days of Montana's calendar, and both ends of a window are in it. "Every three
@@ -45,11 +28,20 @@
 - One reading under the required load breaks the minutes. They don't add up across it.
 - After a miss, a test may be done on any day. Each further `max_days` without one is another miss,
   as is each further `within_days` for a heavier test.
-- A run that's logged late replaces the missed periods after its own, with those spaced from it.
-- A run is judged once, as it's logged, for the requirements then in force. So log older runs first.
+- A run that was done in time but logged late counts, as `logged_late`, until a later run has
+  counted. It replaces the missed periods after its own, with those spaced from it.
+- A heavier test that was done in time but logged late drops that test's later misses.
+- A run is judged once, as it's logged, for the requirements then in force. Older runs are logged
+  first, and nobody can accept one afterward, even if the newer run is voided.
 - A requirement with no `last_done_on` may be met from the day that it's added.
-- Only one heavier test is owed at a time for a requirement. Its window opens on the day of the last
-  weak test.
+- A weak test is one in or after its window that carried some load for the required minutes, but not
+  the required load. An outage is never weak. A weak test doesn't keep its period from being missed.
+- A weak test adds to the count only if its day is at least `min_days`, and at least one day, from
+  that of each weak test in the count, earlier or later. A closer one is still `weak`, and is listed
+  in the history, but is never counted afterward. A good test starts the count again.
+- A count that was saved with closer tests in it stays.
+- Only one heavier test is owed at a time for a requirement. Its window opens on the day of the
+  latest weak test in the count.
 - Terms and ratings can't be edited. Retire the requirement and add another, with `last_done_on`.
   A retired one keeps its history, and owes nothing more.
 - A run is refused if its readings are out of order, in the future or more than 24 hours apart, or
@@ -59,6 +51,11 @@
 - A voided run stays on record, and so do the misses that it made final. A run can't be voided once
   a period that it began has been missed, or would be without the later runs. An administrator is
   only told to void those first if this one could then be voided that day.
+- A run of any age can be disputed, once, unless it's voided. That changes no verdict, window, miss
+  or count of weak tests. It may still be voided, and until then no other run may overlap it.
+- A period that a disputed run met is `disputed`, even if the run was logged late.
+- A regular test's window is spaced from the last run that met it and isn't voided. If that run is
+  disputed, so is the window, however many periods have been missed since.
 - A miss that no later run has made final follows from the server's clock.
 - An administrator can't remove themselves. For a forgotten password, remove the person and add them
   again. What they logged keeps their name.

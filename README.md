@@ -4,7 +4,7 @@ An HTTP service that keeps a small hospital's generator tests within their minim
 spacing. An administrator enters the requirements, and the worker logs each run's load readings,
 including real outages. The service decides which requirements each run met, and adds a heavier test
 after too many weak ones. The worker gets the next windows, and inspectors get the history. NOTES.md
-has the rules, and some questions for the owner.
+has the rules.
 
 ## Running it
 
