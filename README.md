@@ -49,6 +49,7 @@ may. A write that repeats an `Idempotency-Key` header isn't done twice.
 | `GET /runs/:id` | inspector | One run, with its readings |
 | `POST /equipment/:id/runs` | worker | Logs a `test` or an `outage`, and returns a verdict for each requirement |
 | `POST /runs/:id/void` | administrator | Takes back the equipment's latest run, for a `reason` |
+| `POST /runs/:id/dispute` | administrator | Marks a run of any age as `disputed`, for a `reason` |
 | `POST /equipment`, `POST /equipment/:id/requirements` | administrator | Sets up equipment and its tests |
 | `POST /requirements/:id/retire` | administrator | Ends a requirement, for a `reason` |
 | `GET /people`, `POST /people`, `DELETE /people/:id` | administrator | Manages accounts |
@@ -71,6 +72,11 @@ A test or an outage is refused with 400 `reading_gap` if two neighboring reading
 hours apart, whatever the terms say. The message has both times, in UTC, and nothing is saved. That
 catches most mistyped dates, but a wrong hour, or the same wrong date on every reading, can't be
 noticed. Log an outage with a longer gap in parts, oldest first.
+
+Only an equipment's latest run can be voided, and not if that would take a miss off the record
+(409 `erases_miss`). Dispute such a run instead. That changes no verdict, window, miss or count of
+weak tests. To get the true window back, retire the requirement and add it again, with the date of
+its last real test as `last_done_on`.
 
 ## What's proved, and what isn't
 

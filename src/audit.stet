@@ -10,6 +10,7 @@ pub fn is_logged_in_full(before: State, after: State, id: Str, run: Run, now: Mo
   readings = after.readings.get(id) else return false
   run.logged.at == now
     and run.voided is none
+    and run.disputed is none
     and run.started == readings.first().at
     and run.ended == readings.last().at
     and run.ended <= now
@@ -76,7 +77,8 @@ pub fn starts_afresh(requirement: Requirement, now: Moment) -> Bool {
 
 // Whether this change logs or voids a run that has a finding for the requirement.
 pub fn has_run_for(before: State, after: State, requirement_id: Str) -> Bool {
-  not after.runs.all_changes(before.runs, (run_id, _, _) => {
-    not after.findings.has((requirement_id, run_id))
+  not after.runs.all_changes(before.runs, (run_id, earlier, later) => {
+    is_logged_or_voided = earlier is none or earlier?.voided != later?.voided
+    not (is_logged_or_voided and after.findings.has((requirement_id, run_id)))
   })
 }

@@ -109,3 +109,8 @@ pub const monthly_with_three_tries = """
 pub fn Hospital.log_at(self, kind: Str, times: [Text], kw: Int) -> Reply {
   @walt.post("{@generator}/runs", run_json(kind, times.map(moment => (moment, kw))))
 }
+
+// Has the administrator dispute a run, given the reply to logging it.
+pub fn Hospital.dispute(self, run: Reply) -> Reply {
+  @ada.post("/runs/{run.text_at("id")}/dispute", `{"reason":"It was the other generator."}`)
+}

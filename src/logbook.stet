@@ -1,4 +1,4 @@
-// Enters runs in the stored record, and voids them. The routes that call this are in runs.stet.
+// Enters runs in the stored record, and voids or disputes them. The routes are in runs.stet.
 import error
 import ./calendar { Day }
 import ./judging { Kind, Trial }
@@ -128,7 +128,7 @@ pub fn void(edit state: State, id: Str, withdrawal: Withdrawal) {
     }
 
     fail error.conflict(
-      "It's too late to void this run, even if the later ones are voided first.",
+      "It's too late to void this run, even if the later ones are voided first. Dispute it instead.",
       code: "erases_miss",
     )
   }
@@ -175,7 +175,10 @@ fn undo_for_each(edit state: State, run_id: Str, equipment: Str, today: Day) {
 
     finding = state.findings.get((id, run_id)) else continue
     standing = judging.undo(finding, requirement.standing, requirement.as_of(today))
-      else fail error.conflict("A period that this run began has been missed.", code: "erases_miss")
+      else fail error.conflict(
+        "A period that this run began has been missed. Dispute the run instead.",
+        code: "erases_miss",
+      )
 
     state.requirements.put(id, Requirement { ..requirement, standing })
   }
@@ -190,4 +193,30 @@ spec fn is_undone(before: State, after: State, id: Str, run_id: Str, today: Day)
   finding = before.findings.row((id, run_id)) else return is_untouched(before, after, id, run_id)
   judging.undo(finding, was.standing, was.as_of(today)) is some(standing)
     and after.requirements.row(id) == Requirement { ..was, standing }
+}
+
+// Marks a run of any age as doubtful, and leaves all that it did in place.
+pub fn dispute(edit state: State, id: Str, withdrawal: Withdrawal) {
+  claim succeeds
+    == ((old state).runs.row(id) is some(run) and run.voided is none and run.disputed is none)
+
+  claim if succeeds and (old state).runs.row(id) is some(run) {
+    state.runs.row(id) == Run { ..run, disputed: withdrawal }
+  }
+
+  // No verdict, window or count of weak tests changes, and nor does any other run.
+  claim identical(state, State { ..old state, runs: state.runs })
+  claim state.runs.differs_only_at((old state).runs, id)
+
+  // It neither adds a miss nor takes one off the record.
+  claim every miss: Miss {
+    miss.is_final(state) == miss.is_final(old state) and every day: Day {
+      miss.is_on_record(state, day) == miss.is_on_record(old state, day)
+    }
+  }
+
+  run = error.found(state.runs.get(id))
+  if run.voided is not none { fail error.conflict(code: "already_voided") }
+  if run.disputed is not none { fail error.conflict(code: "already_disputed") }
+  state.runs.put(id, Run { ..run, disputed: withdrawal })
 }

@@ -92,6 +92,30 @@ test "a void and a new run at the same time leave the windows and the history in
   })
 }
 
+test "when a run is voided and disputed twice at once, just the marks that got 200 are kept"
+    with scenarios {
+  with_server(() => {
+    site = Hospital()
+    _ = site.add_requirement("Monthly", monthly_with_load_bank, "2027-02-01")
+    path = "/runs/{site.log("test", "2027-02-27", 30, 150).text_at("id")}"
+    actions = ["dispute", "dispute", "void"]
+    statuses = simulate(only: [], () => {
+      tasks.map_index(
+        3,
+        i => site.ada.post("{path}/{actions[i]}", "\{\"reason\":\"why-{i}\"}").status(),
+      )
+    })
+
+    expect statuses[2] == 200 and statuses[..2].has(409)
+    shown = site.ada.get(path)
+    for i, status in statuses {
+      expect status == if shown.contains("why-{i}") { 200 } else { 409 }
+    }
+
+    expect site.windows() == ["Monthly open 2027-02-21 2027-03-13"]
+  })
+}
+
 fn log_weak_test(site: Hospital, i: Int) -> Reply {
   keyed = Hospital { ..site, walt: site.walt.with_header("idempotency-key", "key-{i}") }
   keyed.log("test", "2027-02-{27 + i}", 30, 100)

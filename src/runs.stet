@@ -18,6 +18,7 @@ pub fn add_routes(edit router: http.Router<Text>) {
   router.read("GET /equipment/:id/runs", list)
   router.read("GET /runs/:id", show)
   router.write("POST /runs/:id/void", void)
+  router.write("POST /runs/:id/dispute", dispute)
   router.with(http.Options { max_body: 4 << 20, cpu: 1s }, group => {
     group.write("POST /equipment/:id/runs", log_run)
   })
@@ -44,6 +45,7 @@ data RunView is Json {
   ended: Moment,
   logged: SignatureView,
   voided: WithdrawalView?,
+  disputed: WithdrawalView?,
   results: List<ResultView>,
   readings: List<Sample>? = none,
 }
@@ -76,6 +78,7 @@ fn view(state: State, id: Str, run: Run) -> RunView {
     ended: run.ended,
     logged: requirements.signature_view(run.logged),
     voided: run.voided.map(requirements.withdrawal_view),
+    disputed: run.disputed.map(requirements.withdrawal_view),
     results,
   }
 }
@@ -118,6 +121,13 @@ fn in_order(samples: Samples) -> Readings {
 fn void(caller: Administrator, request: Request, id: Str, why: Why) -> Response {
   database.write(request, caller, (state, tx) => {
     logbook.void(edit state, id, Withdrawal { reason: why.reason, signature: Signature.of(tx) })
+    http.json_of(200, view(state, id, state.run(id)))
+  })
+}
+
+fn dispute(caller: Administrator, request: Request, id: Str, why: Why) -> Response {
+  database.write(request, caller, (state, tx) => {
+    logbook.dispute(edit state, id, Withdrawal { reason: why.reason, signature: Signature.of(tx) })
     http.json_of(200, view(state, id, state.run(id)))
   })
 }

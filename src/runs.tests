@@ -215,6 +215,7 @@ test "voiding never takes a miss off the record" with scenarios {
     run = site.log("test", "2027-02-28", 30, 150)
     site.go_to("2027-04-10")
     expect void_run(site, run).text_at("error") == "erases_miss"
+    expect void_run(site, run).text_at("message").contains("Dispute")
     expect site.ada.get("{id}/history").int_at("missed") == 2
   })
 }
@@ -227,6 +228,44 @@ test "nobody is told to void later runs first, for a run that still couldn't be 
     mistyped = site.log("test", "2027-02-18", 30, 2000)
     _ = site.log("test", "2027-02-25", 30, 200)
     expect void_run(site, mistyped).text_at("error") == "erases_miss"
+    expect void_run(site, mistyped).text_at("message").contains("Dispute")
+    expect site.dispute(mistyped).status() == 200
     expect site.windows() == ["Weekly not_yet_open 2027-03-02 2027-03-04"]
+  })
+}
+
+test "an administrator disputes a run once, and may still void it" with scenarios {
+  with_server(() => {
+    var site = Hospital()
+    site.go_to(day(25))
+    id = site.add_requirement("Monthly", monthly_with_three_tries, day(0))
+    run = site.log("test", day(25), 30, 200)
+    expect verdicts(run) == ["Monthly met"] and not run.contains("disputed")
+
+    path = "/runs/{run.text_at("id")}"
+    expect site.walt.post("{path}/dispute", `{"reason":"It wasn't me."}`).status() == 403
+    expect site.ada.post("{path}/dispute", `{"reason":" "}`).status() == 400
+    expect site.ada.post("/runs/none/dispute", `{"reason":"It's lost."}`).status() == 404
+
+    disputed = site.dispute(run)
+    expect disputed.status() == 200 and verdicts(disputed) == ["Monthly met"]
+    expect disputed.text_at("disputed.reason") == "It was the other generator."
+    expect disputed.text_at("disputed.by") == "ada"
+    expect site.windows() == ["Monthly not_yet_open {day(45)} {day(65)}"]
+
+    again = site.dispute(run)
+    expect again.status() == 409 and again.text_at("error") == "already_disputed"
+
+    site.go_to(day(26))
+    expect void_run(site, run).status() == 200
+    expect site.periods(id) == ["{day(20)} {day(40)} pending"]
+
+    mark = disputed.json_at("disputed")
+    shown = site.walt.get(path)
+    expect shown.json_at("disputed") == mark and shown.text_at("voided.by") == "ada"
+    expect site.walt.get("{site.generator}/runs").json_at("runs.0.disputed") == mark
+
+    too_late = site.dispute(run)
+    expect too_late.status() == 409 and too_late.text_at("error") == "already_voided"
   })
 }

@@ -52,6 +52,7 @@ pub RequirementIndexes is store.Indexes<Text, Requirement> {
   }
 }
 
+// Voiding takes back what a run did. Disputing leaves that as it is, and warns whoever reads it.
 pub data Run {
   equipment: Text,
   kind: Kind,
@@ -60,6 +61,7 @@ pub data Run {
   ended: Moment,
   logged: Signature,
   voided: Withdrawal? = none,
+  disputed: Withdrawal? = none,
 }
 
 // `start` leaves out voided runs, so that a correction can cover the same time.
@@ -156,12 +158,14 @@ pub State is saved_state.Stored {
       tx.keeps_rule("a requirement's terms are never changed or removed", terms_are_fixed)
     proved require kept_terms_are_fixed
 
-    runs_are_only_voided = runs.all_changes(before.runs, (_, earlier, later) => {
+    runs_are_only_marked = runs.all_changes(before.runs, (_, earlier, later) => {
       was = earlier else return true
-      later is some(now) and now == Run { ..was, voided: was.voided else now.voided }
+      later is some(now)
+        and was.voided is none
+        and now == Run { ..was, voided: now.voided, disputed: was.disputed else now.disputed }
     })
 
-    evidence_is_fixed = runs_are_only_voided
+    evidence_is_fixed = runs_are_only_marked
       and readings.all_old_rows(before.readings, _ => false)
       and findings.all_old_rows(before.findings, _ => false)
 
@@ -173,6 +177,11 @@ pub State is saved_state.Stored {
       or runs.all_changes(before.runs, (_, earlier, later) => earlier?.voided == later?.voided)
 
     tx.guard_rule("only an administrator voids a run", voided_by_administrator)
+
+    disputed_by_administrator = is_administrator
+      or runs.all_changes(before.runs, (_, earlier, later) => earlier?.disputed == later?.disputed)
+
+    tx.guard_rule("only an administrator disputes a run", disputed_by_administrator)
 
     inspector_only_reads = tx.role >= Role.worker.rank
       or (requirements.all_changes(before.requirements, (_, _, _) => false)
@@ -222,16 +231,17 @@ pub State is saved_state.Stored {
     kept_as_judged = tx.keeps_rule("what's saved for a run is what was judged", as_judged)
     proved require kept_as_judged
 
-    is_latest = runs.all_changes(before.runs, (id, earlier, _) => {
+    is_latest = runs.all_changes(before.runs, (id, earlier, later) => {
       run = earlier else return true
-      audit.is_latest(before, id, run)
+      run.voided == later?.voided or audit.is_latest(before, id, run)
     })
 
     tx.guard_rule("only the latest run is voided", is_latest)
 
-    as_undone = runs.all_changes(before.runs, (id, earlier, _) => {
+    as_undone = runs.all_changes(before.runs, (id, earlier, later) => {
       run = earlier else return true
-      audit.is_undone(before, after, id, run, calendar.day_of(tx.now))
+      run.voided == later?.voided
+        or audit.is_undone(before, after, id, run, calendar.day_of(tx.now))
     })
 
     kept_as_undone = tx.keeps_rule("voiding a run undoes it", as_undone)

@@ -177,6 +177,7 @@ test "a run is saved in full" {
     broken_by(state => _ = state.runs.update("second", row => { row.started -= 1m })),
     broken_by(state => _ = state.runs.update("second", row => { row.ended += 1m })),
     broken_by(state => _ = state.runs.update("second", row => { row.voided = withdrawal })),
+    broken_by(state => _ = state.runs.update("second", row => { row.disputed = withdrawal })),
   ]
 
   expect broken.all(rule => rule == "a run is saved in full")
@@ -209,6 +210,39 @@ test "only an administrator voids a run, and nobody brings one back" {
     == (role is :administrator)
 
   expect not is_allowed(role, state => state.runs.put("voided", run))
+}
+
+test "only an administrator disputes a run, and not one that's voided" {
+  role = each(Role.all)
+  disputed = Run { ..run, disputed: withdrawal }
+  expect is_allowed(role, state => state.runs.put("first", disputed)) == (role is :administrator)
+  expect not is_allowed(role, state => state.runs.put("voided", Run {
+    ..disputed,
+    voided: withdrawal,
+  }))
+}
+
+test "a dispute is never removed or reworded, even as its run is voided" {
+  var before = sample_state()
+  before.runs.put("first", Run { ..run, disputed: withdrawal })
+  disputed: Withdrawal? = each(none, some(Withdrawal { ..withdrawal, reason: "no mistake" }))
+  voided: Withdrawal? = each(none, some(withdrawal))
+  broken = broken_rule(before, :administrator, signature.at, state => {
+    state.runs.put("first", Run { ..run, voided, disputed })
+  })
+
+  expect broken == "what was logged and decided is never rewritten"
+}
+
+test "disputing a run doesn't let its window move" {
+  var before = sample_state()
+  log_second(edit before)
+  broken = broken_rule(before, :administrator, logged.at, state => {
+    _ = state.runs.update("second", row => { row.disputed = withdrawal })
+    state.requirements.put("monthly", monthly)
+  })
+
+  expect broken == "only a run changes what's owed"
 }
 
 test "nobody moves a window, drops a heavier test or forgives a miss without a run" {
