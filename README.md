@@ -64,7 +64,8 @@ may. A write that repeats an `Idempotency-Key` header isn't done twice.
 
 A verdict is `met`, or else `weak`, `too_soon`, `too_short`, `load_not_held`,
 `readings_too_far_apart`, `outage_not_accepted`, or `before_period` for a run that's dated before
-the period now being waited on. A period is `met`, `logged_late`, `missed`, `pending` or `retired`.
+the period now being waited on. A period is `met`, `logged_late`, `disputed`, `missed`, `pending` or
+`retired`.
 
 ## Mistakes
 
@@ -75,8 +76,12 @@ noticed. Log an outage with a longer gap in parts, oldest first.
 
 Only an equipment's latest run can be voided, and not if that would take a miss off the record
 (409 `erases_miss`). Dispute such a run instead. That changes no verdict, window, miss or count of
-weak tests. To get the true window back, retire the requirement and add it again, with the date of
-its last real test as `last_done_on`.
+weak tests. In a history, each period that the run met keeps its evidence and is `disputed`. The
+field `disputed` counts those, and `disputed_run_ids` lists the disputed runs that were judged for
+the requirement and aren't voided.
+
+To get the true window back, retire the requirement and add it again, with the date of its last real
+test as `last_done_on`.
 
 ## What's proved, and what isn't
 

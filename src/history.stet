@@ -18,8 +18,9 @@ pub fn add_routes(edit router: http.Router<Text>) {
 }
 
 // `logged_late` is a period that was shown as missed, until a run from within it was logged.
-// `retired` is the one that was pending when the requirement was retired.
-pub type Outcome = met | logged_late | missed | pending | retired
+// `disputed` is one that was met, in time or late, by a run that has since been disputed. `retired`
+// is the one that was pending when the requirement was retired.
+pub type Outcome = met | logged_late | disputed | missed | pending | retired
 
 pub data Evidence is Json {
   run_id: Text,
@@ -39,10 +40,12 @@ pub data History is Json {
   rated_kw: Rating,
   requirement: RequirementView,
   missed: Int,
+  disputed: Int,
   periods: List<Period>,
   weak_tests: List<WeakTest>,
   heavier_periods: List<Period>,
   voided_run_ids: List<Text>,
+  disputed_run_ids: List<Text>,
 }
 
 fn show(_: Reader, request: Request, id: Str) -> History {
@@ -69,15 +72,33 @@ pub fn of_requirement(state: State, id: Str, today: Day) -> History {
         + result.heavier_periods.count(period => period.outcome is :missed)
   }
 
-  // A period is only shown as met, in time or late, by a run that counted for it and isn't voided.
+  claim if succeeds {
+    result.disputed
+      == result.periods.count(period => period.outcome is :disputed)
+        + result.heavier_periods.count(period => period.outcome is :disputed)
+  }
+
+  claim if succeeds {
+    every run_id: Text {
+      result.disputed_run_ids.has(run_id) == is_in_dispute(state, id, run_id)
+    }
+  }
+
+  // A period only has evidence from a run that counted for it and isn't voided.
   claim if succeeds {
     (every period in result.periods { is_backed(period, state, id, :regular) })
       and every period in result.heavier_periods { is_backed(period, state, id, :heavier) }
   }
 
+  // A disputed run is never shown as good evidence.
+  claim if succeeds {
+    (every period in result.periods { warns_of_dispute(period, state) })
+      and every period in result.heavier_periods { warns_of_dispute(period, state) }
+  }
+
   requirement = error.found(state.requirements.get(id))
   var regular = List<Period>(), heavier = List<Period>(), weak_tests = List<WeakTest>()
-  var voided_run_ids = List<Text>()
+  var voided_run_ids = List<Text>(), disputed_run_ids = List<Text>()
   for row in state.findings.all().under(id) {
     invariant every miss: Miss {
       if miss.requirement == id {
@@ -85,6 +106,11 @@ pub fn of_requirement(state: State, id: Str, today: Day) -> History {
           not _rest.rows_left().has((id, run_id)) and miss.is_settled_by(state, run_id)
         }
       }
+    }
+
+    invariant every run_id: Text {
+      disputed_run_ids.has(run_id)
+        == (not _rest.rows_left().has((id, run_id)) and is_in_dispute(state, id, run_id))
     }
 
     invariant every period in regular { is_backed(period, state, id, :regular) }
@@ -97,6 +123,7 @@ pub fn of_requirement(state: State, id: Str, today: Day) -> History {
       continue
     }
 
+    if run.disputed is not none { disputed_run_ids.push(run_id) }
     add_passes(edit regular, finding.passes(:regular), run_id, run)
     add_passes(edit heavier, finding.passes(:heavier), run_id, run)
     if finding.regular.verdict is :weak {
@@ -120,10 +147,12 @@ pub fn of_requirement(state: State, id: Str, today: Day) -> History {
     rated_kw: equipment.rated_kw,
     requirement: requirements.view(id, requirement),
     missed: count_missed(regular) + count_missed(heavier),
+    disputed: count_disputed(regular) + count_disputed(heavier),
     periods: regular,
     weak_tests,
     heavier_periods: heavier,
     voided_run_ids,
+    disputed_run_ids,
   }
 }
 
@@ -135,8 +164,25 @@ spec fn shows(periods: [Period], miss: Miss) -> Bool {
   }
 }
 
+// Whether the run was judged for this requirement, and is disputed but not voided.
+spec fn is_in_dispute(state: State, id: Str, run_id: Text) -> Bool {
+  state.findings.row((id, run_id)) is not none
+    and state.runs.row(run_id) is some(run)
+    and run.disputed is not none
+    and run.voided is none
+}
+
+spec fn warns_of_dispute(period: Period, state: State) -> Bool {
+  evidence = period.evidence else return true
+  state.runs.row(evidence.run_id)?.disputed is none or period.outcome is :disputed
+}
+
+spec fn is_unmet(period: Period) -> Bool {
+  period.outcome is :missed | :pending | :retired and period.evidence is none
+}
+
 spec fn is_backed(period: Period, state: State, id: Str, which: Test) -> Bool {
-  if period.outcome is not :met and period.outcome is not :logged_late { return true }
+  if is_unmet(period) { return true }
   period.evidence is some(evidence)
     and state.runs.row(evidence.run_id) is some(run)
     and run.voided is none
@@ -146,18 +192,23 @@ spec fn is_backed(period: Period, state: State, id: Str, which: Test) -> Bool {
     }
 }
 
-// Whether it's the period that this run met, with its evidence, and marked if it was logged late.
+// Whether it's the period that this run met, with its evidence, and marked if the run is disputed
+// or else was logged late.
 spec fn is_met_by(period: Period, pass: Pass, run_id: Str, run: Run) -> Bool {
   period.evidence is some(evidence)
     and (evidence.run_id == run_id and evidence.kind == run.kind)
     and (evidence.held_from == pass.hold.from and evidence.held_to == pass.hold.to)
     and period.opens.day_number() == pass.cycle.opens_after(pass.cycle.settled)
     and period.due.day_number() == pass.cycle.due_after(pass.cycle.settled)
+    and period.outcome is :met | :logged_late | :disputed
+    and (period.outcome is :disputed) == (run.disputed is not none)
     and (period.outcome is :logged_late)
-      == (calendar.day_of(run.logged.at) > period.due.day_number())
+      == (run.disputed is none and calendar.day_of(run.logged.at) > period.due.day_number())
 }
 
 fn count_missed(periods: [Period]) -> Int { periods.count(period => period.outcome is :missed) }
+
+fn count_disputed(periods: [Period]) -> Int { periods.count(period => period.outcome is :disputed) }
 
 // Adds the periods of each wait that the run ended.
 fn add_passes(edit periods: List<Period>, passes: [Pass], run_id: Str, run: Run) {
@@ -167,7 +218,7 @@ fn add_passes(edit periods: List<Period>, passes: [Pass], run_id: Str, run: Run)
 
   claim every period in periods {
     (old periods).has(period)
-      or period.outcome is :missed
+      or is_unmet(period)
       or any pass in passes { is_met_by(period, pass, run_id, run) }
   }
 
@@ -181,11 +232,19 @@ fn add_ended(edit periods: List<Period>, pass: Pass, run_id: Str, run: Run) {
   }
 
   claim every period in periods {
-    (old periods).has(period) or period.outcome is :missed or is_met_by(period, pass, run_id, run)
+    (old periods).has(period) or is_unmet(period) or is_met_by(period, pass, run_id, run)
   }
 
   Pass { hold, cycle } = pass
   is_late = calendar.day_of(run.logged.at) > cycle.window(cycle.settled).due
+  outcome: Outcome = if run.disputed is not none {
+    :disputed
+  } else if is_late {
+    :logged_late
+  } else {
+    :met
+  }
+
   evidence = Evidence {
     run_id,
     kind: run.kind,
@@ -195,7 +254,7 @@ fn add_ended(edit periods: List<Period>, pass: Pass, run_id: Str, run: Run) {
   }
 
   add_missed(edit periods, cycle, cycle.settled)
-  periods.push(period_of(cycle, cycle.settled, if is_late { :logged_late } else { :met }, evidence))
+  periods.push(period_of(cycle, cycle.settled, outcome, evidence))
 }
 
 fn add_current(edit periods: List<Period>, requirement: Requirement, cycle: Cycle, today: Day) {
@@ -205,9 +264,7 @@ fn add_current(edit periods: List<Period>, requirement: Requirement, cycle: Cycl
         or miss.is_among(cycle, cycle.missed_by(requirement.as_of(today))))
   }
 
-  claim every period in periods {
-    (old periods).has(period) or period.outcome is :missed | :pending | :retired
-  }
+  claim every period in periods { (old periods).has(period) or is_unmet(period) }
 
   missed = cycle.missed_by(requirement.as_of(today))
   outcome: Outcome = if requirement.retired is none { :pending } else { :retired }
@@ -220,7 +277,7 @@ fn add_missed(edit periods: List<Period>, cycle: Cycle, count: Size) {
     shows(periods, miss) == (shows(old periods, miss) or miss.is_among(cycle, count))
   }
 
-  claim every period in periods { (old periods).has(period) or period.outcome is :missed }
+  claim every period in periods { (old periods).has(period) or is_unmet(period) }
 
   for index in 0..count {
     invariant every miss: Miss {

@@ -1,3 +1,4 @@
+import json
 import server/scenarios { kill, start }
 import ./hospital { Hospital, monthly, monthly_with_load_bank, run_json, verdicts, with_server }
 
@@ -100,5 +101,39 @@ test "the history shows the weak tests, and a heavier test that was missed" with
     history = site.ada.get("{id}/history")
     expect history.int_at("missed") == 1 and history.int_at("weak_tests.size") == 2
     expect history.json_at("weak_tests.1.adds_heavier_test") == "true"
+  })
+}
+
+test "a disputed run keeps its evidence in each period that it met, and none is shown as good"
+    with scenarios {
+  with_server(() => {
+    site = Hospital()
+    id = site.add_requirement("Monthly", monthly_with_load_bank, "2026-11-01")
+    weak = site.log("test", "2026-11-21", 30, 100)
+    _ = site.log("test", "2026-12-11", 30, 100)
+    heavy = site.log("test", "2026-12-12", 90, 250)
+    later = site.add_requirement("Later", monthly, "2027-02-01")
+    before = site.walt.get("{id}/history")
+    expect before.int_at("disputed") == 0 and before.json_at("disputed_run_ids") == "[]"
+
+    expect site.dispute(heavy).status() == 200 and site.dispute(weak).status() == 200
+    expect site.periods(id) == [
+      "2026-11-21 2026-12-11 missed",
+      "2026-12-12 2027-01-20 disputed",
+      "2027-01-01 2027-01-21 missed",
+      "2027-01-22 2027-03-02 pending",
+    ]
+
+    expect site.periods(id, "heavier_periods") == ["2026-12-11 2026-12-21 disputed"]
+
+    history = site.walt.get("{id}/history")
+    expect history.int_at("disputed") == 2
+    expect history.json_at("disputed_run_ids")
+      == json.encode([weak.text_at("id"), heavy.text_at("id")])
+    for field in ["missed", "weak_tests", "periods.1.evidence", "heavier_periods.0.evidence"] {
+      expect history.json_at(field) == before.json_at(field)
+    }
+
+    expect site.walt.get("{later}/history").json_at("disputed_run_ids") == "[]"
   })
 }

@@ -87,6 +87,11 @@ test "a long outage meets the next window too, if its load dips and comes back" 
     expect history.text_at("periods.1.evidence.run_id") == outage.text_at("id")
     expect history.text_at("periods.1.evidence.held_from") == "2027-02-23T07:00:00.000Z"
     expect history.text_at("periods.1.evidence.held_to") == "2027-02-27T17:00:00.000Z"
+
+    expect site.dispute(outage).status() == 200
+    expect site.periods(id)[..2]
+      == ["2027-02-17 2027-02-19 disputed", "2027-02-23 2027-02-25 disputed"]
+    expect site.ada.get("{id}/history").int_at("disputed") == 2
   })
 }
 
@@ -259,6 +264,8 @@ test "an administrator disputes a run once, and may still void it" with scenario
     site.go_to(day(26))
     expect void_run(site, run).status() == 200
     expect site.periods(id) == ["{day(20)} {day(40)} pending"]
+    history = site.walt.get("{id}/history")
+    expect history.int_at("disputed") == 0 and history.json_at("disputed_run_ids") == "[]"
 
     mark = disputed.json_at("disputed")
     shown = site.walt.get(path)
