@@ -78,7 +78,8 @@ Only an equipment's latest run can be voided, and not if that would take a miss 
 (409 `erases_miss`). Dispute such a run instead. That changes no verdict, window, miss or count of
 weak tests. In a history, each period that the run met keeps its evidence and is `disputed`. The
 field `disputed` counts those, and `disputed_run_ids` lists the disputed runs that were judged for
-the requirement and aren't voided.
+the requirement and aren't voided. An entry of `GET /windows` has `disputed` true if it's a regular
+test whose window is spaced from a disputed run.
 
 To get the true window back, retire the requirement and add it again, with the date of its last real
 test as `last_done_on`.

@@ -87,6 +87,10 @@ pub fn Hospital.windows(self) -> List<Text> {
   lines(@walt.get("/windows"), "windows", ["requirement", "status", "opens", "due"])
 }
 
+pub fn Hospital.disputed_windows(self) -> List<Text> {
+  lines(@walt.get("/windows"), "windows", ["requirement", "test", "disputed"])
+}
+
 pub fn Hospital.periods(self, requirement: Str, list: Str = "periods") -> List<Text> {
   lines(@walt.get("{requirement}/history"), list, ["opens", "due", "outcome"])
 }

@@ -3,6 +3,7 @@ import ./history { History, Outcome, Period }
 import ./judging { HeavierTest, Terms }
 import ./load { Reading }
 import ./state { Equipment }
+import ./windows
 
 // The intervals are short, so that a few steps reach every case.
 const terms = Terms {
@@ -317,5 +318,61 @@ test "voiding later runs first is advised just when that would work" (
     var asker = copy book
     expect asker.refusal_to_void(id)
       == if is_stuck { "erases_miss" } else if later_count > 0 { "not_latest" } else { none }
+  }
+}
+
+// `dispute` counts back from the latest run.
+type Deed = wait(FewDays) | log(days_ago: FewDays, effort: Effort) | void_latest | dispute(FewDays)
+
+fn Book.dispute(edit self, runs_back: Int) {
+  id = @run_ids.get(@run_ids.size - 1 - runs_back) else return
+  withdrawal = Withdrawal { reason: "a mistake", signature: evening_of(@today) }
+  dispute(edit @state, id, withdrawal) catch error.Error { status: 409, .. } {}
+}
+
+// The periods as they should be shown once these runs are disputed.
+fn marked(periods: [Period], run_ids: [Text]) -> List<Period> {
+  periods.map(period => {
+    is_disputed = period.evidence is some(evidence) and run_ids.has(evidence.run_id)
+    Period { ..period, outcome: if is_disputed { :disputed } else { period.outcome } }
+  })
+}
+
+test "disputes add their marks, and change nothing else then or later" (deeds: List<Deed>) {
+  // `plain` has the same runs, and nobody disputes them.
+  var book = Book(), plain = Book()
+  for deed in deeds {
+    match deed {
+      :wait(days) => {
+        book.today += days
+        plain.today += days
+      }
+      :log(days_ago, effort) => {
+        _ = book.log([book.today - days_ago], :test, effort)
+        _ = plain.log([plain.today - days_ago], :test, effort)
+      }
+      :void_latest => {
+        book.void_latest()
+        plain.void_latest()
+      }
+      :dispute(runs_back) => book.dispute(runs_back)
+    }
+
+    (shown, unmarked) = (book.history(), plain.history())
+    expect shown == History {
+      ..unmarked,
+      periods: marked(unmarked.periods, shown.disputed_run_ids),
+      heavier_periods: marked(unmarked.heavier_periods, shown.disputed_run_ids),
+      disputed: shown.disputed,
+      disputed_run_ids: shown.disputed_run_ids,
+    }
+
+    // The regular window is the one that follows the last period with evidence.
+    last_met = shown.periods.last_where(period => period.evidence is not none)
+    follows_dispute = last_met?.outcome is some(:disputed)
+    expect windows.owed_tests(book.state, book.today)
+      == windows.owed_tests(plain.state, plain.today).map(entry => {
+        windows.NextWindow { ..entry, disputed: entry.test is :regular and follows_dispute }
+      })
   }
 }

@@ -266,6 +266,7 @@ test "an administrator disputes a run once, and may still void it" with scenario
     expect site.periods(id) == ["{day(20)} {day(40)} pending"]
     history = site.walt.get("{id}/history")
     expect history.int_at("disputed") == 0 and history.json_at("disputed_run_ids") == "[]"
+    expect site.disputed_windows() == ["Monthly regular false"]
 
     mark = disputed.json_at("disputed")
     shown = site.walt.get(path)

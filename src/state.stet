@@ -74,14 +74,25 @@ pub RunIndexes is store.Indexes<Text, Run> {
   }
 }
 
+// `met` has the findings of the runs that met a requirement's regular test, by that requirement.
+pub data FindingIndexes { met: store.Index<Text> }
+
+pub FindingIndexes is store.Indexes<(Text, Text), Finding> {
+  fn add_keys(edit self, key: (Text, Text), finding: Finding) {
+    if finding.regular.verdict is :met { @met.add(key.0) }
+  }
+}
+
 // Ids are in the order that their rows were added.
 pub type State {
   pub equipment: store.Table<Text, Equipment> = store.Table(),
   pub requirements: store.Table<Text, Requirement, store.InMemory, RequirementIndexes> =
     store.Table(),
   pub runs: store.Table<Text, Run, store.InMemory, RunIndexes> = store.Table(),
-  pub readings: store.Table<Text, Readings> = store.Table(),         // by run
-  pub findings: store.Table<(Text, Text), Finding> = store.Table(),  // by requirement and run
+  pub readings: store.Table<Text, Readings> = store.Table(),  // by run
+
+  // By requirement and run.
+  pub findings: store.Table<(Text, Text), Finding, store.InMemory, FindingIndexes> = store.Table(),
 }
 
 pub State is store.Tables

@@ -27,6 +27,7 @@ pub data NextWindow is Json {
   minutes: Int,
   load_kw: Hundredths,
   max_reading_gap_minutes: Int?,
+  disputed: Bool = false,
 }
 
 data Windows is Json { today: time.Date, windows: List<NextWindow> }
@@ -39,7 +40,7 @@ fn list(_: Reader, request: Request) -> Windows {
 }
 
 // The most urgent is first.
-fn owed_tests(state: State, today: Day) -> List<NextWindow> {
+pub fn owed_tests(state: State, today: Day) -> List<NextWindow> {
   // Each entry is for a requirement that's in force, and a test that follows it will count.
   claim every entry in result { is_offered(state, entry, today) }
 
@@ -55,7 +56,7 @@ fn owed_tests(state: State, today: Day) -> List<NextWindow> {
     if requirement.retired is not none { continue }
     equipment = state.equipment_of(requirement)
     if next_window(row.key(), requirement, equipment, :regular, today) is some(entry) {
-      windows.push(entry)
+      windows.push(NextWindow { ..entry, disputed: is_spaced_from_dispute(state, row.key()) })
     }
 
     if next_window(row.key(), requirement, equipment, :heavier, today) is some(entry) {
@@ -65,6 +66,17 @@ fn owed_tests(state: State, today: Day) -> List<NextWindow> {
 
   windows.sort_by(window => (Int(window.status), window.was_due else window.due))
   windows
+}
+
+// Whether the regular window is spaced from a disputed run. It's spaced from the last run that met
+// the test and isn't voided. The day can't say which that is, since two may have counted on it.
+fn is_spaced_from_dispute(state: State, requirement_id: Str) -> Bool {
+  for row in state.findings.all_with_key(it => it.met, requirement_id).reversed() {
+    run = state.run(row.key().1)
+    if run.voided is none { return run.disputed is not none }
+  }
+
+  false
 }
 
 spec fn is_listed(state: State, id: Text, windows: [NextWindow]) -> Bool {

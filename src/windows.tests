@@ -1,5 +1,7 @@
-import server/scenarios
-import ./hospital { Hospital, monthly, monthly_with_load_bank, verdicts, weekly, with_server }
+import server/scenarios { kill, start }
+import ./hospital {
+  Hospital, at, day, monthly, monthly_with_load_bank, verdicts, weekly, with_server,
+}
 
 test "windows open and close with Montana's days, and the most urgent is first" with scenarios {
   with_server(() => {
@@ -70,4 +72,81 @@ fn following(listed: scenarios.Reply) -> Text {
   """
     \{"kind":"test","readings":[\{"at":"{began}","kw":{kw}},\{"at":"{ended}","kw":{kw}}]}
     """
+}
+
+test "a run that's too old to void is disputed, and marks just the window that's spaced from it"
+    with scenarios {
+  with_server(() => {
+    var site = Hospital()
+    site.go_to(day(6))
+    long = `{"min_days":1000,"max_days":1095,"minutes":240,"load_percent":30}`
+    ids = [
+      site.add_requirement("Weekly", weekly, day(0)),
+      site.add_requirement("Three-year", long, day(-1050)),
+    ]
+
+    mistake = site.log("test", day(6), 240, 200)
+    expect verdicts(mistake) == ["Weekly met", "Three-year met"]
+    for n in [12, 18, 24] {
+      site.go_to(day(n))
+      _ = site.log("test", day(n), 10, 0)
+    }
+
+    run_id = mistake.text_at("id")
+    refused = site.ada.post("/runs/{run_id}/void", `{"reason":"It was the other generator."}`)
+    expect refused.status() == 409 and refused.text_at("error") == "erases_miss"
+    expect site.dispute(mistake).status() == 200
+
+    if each(false, true) {
+      kill()
+      start([])
+    }
+
+    for id in ids {
+      history = site.walt.get("{id}/history")
+      expect history.text_at("periods.0.outcome") == "disputed"
+      expect history.text_at("periods.0.evidence.run_id") == run_id
+      expect history.int_at("disputed") == 1 and history.int_at("missed") == 0
+      expect history.json_at("disputed_run_ids") == "[\"{run_id}\"]"
+    }
+
+    expect site.windows() == [
+      "Weekly not_yet_open {day(29)} {day(31)}",
+      "Three-year not_yet_open {day(1006)} {day(1101)}",
+    ]
+
+    expect site.disputed_windows() == ["Weekly regular false", "Three-year regular true"]
+  })
+}
+
+test "of two runs that counted on one day, the window follows the last that isn't voided"
+    with scenarios {
+  with_server(() => {
+    var site = Hospital()
+    site.go_to(day(3))
+    _ = site.add_requirement("Any day", weekly.replace("5", "0"), day(0))
+    first = site.log("test", day(3), 10, 0)
+    second = site.log_at("test", [at(3, "14:00:00"), at(3, "14:10:00")], 0)
+    expect verdicts(second) == ["Any day met"] and site.dispute(first).status() == 200
+    expect site.disputed_windows() == ["Any day regular false"]
+
+    expect site.ada.post("/runs/{second.text_at("id")}/void", `{"reason":"A slip."}`).status()
+      == 200
+    expect site.disputed_windows() == ["Any day regular true"]
+  })
+}
+
+test "a window stays disputed through misses and weak tests, and a heavier test's never is"
+    with scenarios {
+  with_server(() => {
+    site = Hospital()
+    _ = site.add_requirement("Monthly", monthly_with_load_bank, "2026-11-01")
+    for (date, kw) in [("2026-11-21", 200), ("2027-02-01", 100), ("2027-02-21", 100)] {
+      expect site.dispute(site.log("test", date, 30, kw)).status() == 200
+    }
+
+    expect site.disputed_windows() == ["Monthly regular true", "Monthly heavier false"]
+    _ = site.log("test", "2027-02-22", 30, 200)
+    expect site.disputed_windows() == ["Monthly heavier false", "Monthly regular false"]
+  })
 }
