@@ -60,7 +60,7 @@ may. A write that repeats an `Idempotency-Key` header isn't done twice.
 | `minutes`, `load_percent` | The unbroken running time, and the load as a share of `rated_kw`. It may be 0 |
 | `max_reading_gap_minutes` | Optional. Readings that are further apart break the running time. It can't lift the limit of 24 hours, below |
 | `counts_outages` | Whether a real outage may count. It's true unless you set it |
-| `heavier_test` | Optional. After `after_weak_tests` weak tests in a row, a run of its `minutes` and `load_percent` is due in `within_days`. A weak test holds `weak_from_percent` (1 unless you set it) for the regular minutes, but not the regular load |
+| `heavier_test` | Optional. After `after_weak_tests` weak tests in a row, a run of its `minutes` and `load_percent` is due in `within_days`. A weak test holds `weak_from_percent` (1 unless you set it) for the regular minutes, but not the regular load. It adds to the count only if its day is at least `min_days`, and at least one day, from that of each weak test in the count |
 
 A verdict is `met`, or else `weak`, `too_soon`, `too_short`, `load_not_held`,
 `readings_too_far_apart`, `outage_not_accepted`, or `before_period` for a run that's dated before

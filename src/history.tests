@@ -1,6 +1,9 @@
 import json
 import server/scenarios { kill, start }
-import ./hospital { Hospital, monthly, monthly_with_load_bank, run_json, verdicts, with_server }
+import ./hospital {
+  Hospital, at, day, monthly, monthly_with_load_bank, monthly_with_three_tries, run_json, verdicts,
+  with_server,
+}
 
 test "a missed period stays on record however many tests follow it" with scenarios {
   with_server(() => {
@@ -90,9 +93,10 @@ test "tests that were all done in time can be logged long afterward, oldest firs
 test "the history shows the weak tests, and a heavier test that was missed" with scenarios {
   with_server(() => {
     var site = Hospital()
-    id = site.add_requirement("Monthly", monthly_with_load_bank, "2027-02-01")
-    _ = site.log("test", "2027-02-27", 30, 100)
+    id = site.add_requirement("Monthly", monthly_with_load_bank, "2027-01-19")
+    _ = site.log("test", "2027-02-08", 30, 100)
     _ = site.log("test", "2027-02-28", 30, 100)
+    _ = site.log("outage", "2027-02-27", 30, 150)
     site.go_to("2027-03-12")
     _ = site.log("test", "2027-03-12", 90, 250)
     expect site.periods(id, "heavier_periods")
@@ -135,5 +139,66 @@ test "a disputed run keeps its evidence in each period that it met, and none is 
     }
 
     expect site.walt.get("{later}/history").json_at("disputed_run_ids") == "[]"
+  })
+}
+
+test "weak tests that are too close together are listed, and don't add a heavier one"
+    with scenarios {
+  with_server(() => {
+    var site = Hospital()
+    site.go_to(day(20))
+    id = site.add_requirement("Monthly", monthly_with_three_tries, day(0))
+    for hour in ["08", "09", "10"] {
+      run = site.log_at("test", [at(20, "{hour}:00:00"), at(20, "{hour}:30:00")], 100)
+      expect verdicts(run) == ["Monthly weak"]
+    }
+
+    for n in [27, 39, 40, 59] {
+      site.go_to(day(n))
+      expect verdicts(site.log("test", day(n), 30, 100)) == ["Monthly weak"]
+    }
+
+    expect site.walt.get("{id}/history").int_at("weak_tests.size") == 7
+    expect site.periods(id, "heavier_periods").is_empty()
+
+    site.go_to(day(60))
+    _ = site.log("test", day(60), 30, 100)
+    expect site.periods(id, "heavier_periods") == ["{day(60)} {day(90)} pending"]
+  })
+}
+
+const two_tries = monthly_with_three_tries.replace(`weak_tests":3`, `weak_tests":2`)
+
+test "a weak test that's logged late is spaced from the later ones too" with scenarios {
+  with_server(() => {
+    var site = Hospital()
+    site.go_to(day(50))
+    id = site.add_requirement("Monthly", two_tries, day(0))
+    for n in [45, 30] {
+      expect verdicts(site.log("test", day(n), 30, 100)) == ["Monthly weak"]
+    }
+
+    expect site.periods(id, "heavier_periods").is_empty()
+
+    _ = site.log("test", day(25), 30, 100)
+    expect site.periods(id, "heavier_periods") == ["{day(45)} {day(75)} pending"]
+  })
+}
+
+test "with no minimum spacing, one weak test a day is counted" with scenarios {
+  with_server(() => {
+    var site = Hospital()
+    site.go_to(day(3))
+    id = site.add_requirement("Monthly", two_tries.replace(`min_days":20`, `min_days":0`), day(0))
+    for hour in ["08", "09"] {
+      run = site.log_at("test", [at(3, "{hour}:00:00"), at(3, "{hour}:30:00")], 100)
+      expect verdicts(run) == ["Monthly weak"]
+    }
+
+    expect site.periods(id, "heavier_periods").is_empty()
+
+    site.go_to(day(4))
+    _ = site.log("test", day(4), 30, 100)
+    expect site.periods(id, "heavier_periods") == ["{day(4)} {day(34)} pending"]
   })
 }

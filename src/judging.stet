@@ -6,9 +6,9 @@ import ./load { Demand, Minutes, Percent, Rating, Readings }
 
 pub type WeakCount = Int where 1 <= it <= 100
 
-// The test that's added after `after_weak_tests` weak ones in a row. A weak test holds
-// `weak_from_percent` for the regular minutes, but not the regular load. That floor keeps a weekly
-// run with no load from being taken for a weak monthly test.
+// The test that's added after `after_weak_tests` properly spaced weak ones in a row. A weak test
+// holds `weak_from_percent` for the regular minutes, but not the regular load. That floor keeps a
+// weekly run with no load from being taken for a weak monthly test.
 pub data HeavierTest is Json {
   after_weak_tests: WeakCount,
   weak_from_percent: Percent = 1,
@@ -199,8 +199,8 @@ fn shortfall(readings: Readings, demand: Demand, cycle: Cycle) -> Verdict {
   }
 }
 
-// What a requirement is waiting for. `weak_days` has the day of each weak test since the last good
-// one, and `heavier` is the wait for a heavier test, while one is owed.
+// What a requirement is waiting for. `weak_days` has the day of each weak test that was counted
+// since the last good one, and `heavier` is the wait for a heavier test, while one is owed.
 pub data Standing { regular: Cycle, weak_days: List<Day> = [], heavier: Cycle? = none }
 
 pub fn Standing.cycle_of(self, which: Test) -> Cycle? {
@@ -322,9 +322,19 @@ spec fn is_weak_on(day: Day, trial: Trial, terms: Terms, cycle: Cycle) -> Bool {
   }
 }
 
-// Whether `after` has counted a weak test on `day`. If that's one too many, the count starts again,
-// and a heavier test opens on the day of the latest weak one.
-spec fn counts_weak_test(before: Standing, after: Standing, rule: HeavierTest, day: Day) -> Bool {
+// Whether weak tests on these two days, in either order, are far enough apart for both to count.
+spec fn are_apart(one: Int, other: Int, terms: Terms) -> Bool {
+  one != other and (one >= other + terms.min_days or other >= one + terms.min_days)
+}
+
+// Whether `after` has counted a weak test on `day`, unless it's too close to one in the count. If
+// it's one too many, the count starts again, and a heavier test opens on the day of the latest.
+spec fn counts_weak_test(before: Standing, after: Standing, terms: Terms, day: Day) -> Bool {
+  rule = terms.heavier_test else return false
+  if (any counted in before.weak_days { not are_apart(counted, day, terms) }) {
+    return after == before
+  }
+
   if before.weak_days.size + 1 < rule.after_weak_tests {
     return after.heavier is none and after.weak_days == before.weak_days + [day]
   }
@@ -381,12 +391,12 @@ pub fn judge(trial: Trial, terms: Terms, standing: Standing) -> Ruling {
       and shows(trial, terms, rule.weak_from_percent, terms.minutes, standing.regular)
       and not shows(trial, terms, terms.load_percent, terms.minutes, standing.regular))
 
-  // A weak test is counted unless a heavier one is owed already, and nothing else adds a heavier
-  // one.
+  // A properly spaced weak test is counted unless a heavier one is owed already, and nothing else
+  // adds a heavier one.
   claim if result.finding.regular.verdict is :weak and standing.heavier is none {
-    terms.heavier_test is some(rule) and any day: Day {
+    any day: Day {
       is_weak_on(day, trial, terms, standing.regular)
-        and counts_weak_test(standing, result.standing, rule, day)
+        and counts_weak_test(standing, result.standing, terms, day)
     }
   } else {
     (standing.heavier is not none or result.standing.heavier is none)
@@ -489,6 +499,9 @@ fn weak_day(trial: Trial, terms: Terms, cycle: Cycle) -> Day? {
 
 fn Standing.add_weak_test(edit self, terms: Terms, day: Day) {
   heavier = terms.heavier_test else panic("a test is only weak under terms with a heavier test")
+  spacing = max(terms.min_days, 1)
+  if @weak_days.any(counted => (day - counted).abs() < spacing) { return }
+
   @weak_days.push(day)
   if @weak_days.size < heavier.after_weak_tests { return }
 

@@ -142,48 +142,83 @@ test "a weak test ran its minutes under some load, in or after its window" {
 }
 
 test "the third weak test in a row adds a heavier one, and none moves the regular window" {
-  expect after(weak_on([20, 21])).heavier is none
+  expect after(weak_on([20, 40])).heavier is none
 
-  standing = after(weak_on([20, 25, 21]))
-  expect standing.heavier?.window(0) == Window { opens: 25, due: 55 }
+  standing = after(weak_on([20, 65, 41]))
+  expect standing.heavier?.window(0) == Window { opens: 65, due: 95 }
   expect standing.regular == waiting.regular
 }
 
+test "a weak test that's too close to any in the count, on either side, changes nothing" {
+  counting = after(weak_on([40, 80]))
+  ruling = judge(steady(each(21, 40, 59, 61, 80, 99), 100), with_load_bank, counting)
+  expect ruling.finding.regular.verdict is :weak and ruling.standing == counting
+}
+
+test "a count that was saved with closer tests in it stays" {
+  saved = Standing { ..waiting, weak_days: [20, 20] }
+  expect judge(steady(39, 100), with_load_bank, saved).standing == saved
+  expect judge(steady(40, 100), with_load_bank, saved).standing.heavier?.opens == 40
+}
+
 test "a good test starts the count again, but only for the weak tests before it" {
-  expect after(weak_on([20, 21]) + [steady(22, 150)] + weak_on([42, 43])).heavier is none
+  expect after(weak_on([20, 40]) + [steady(41, 150)] + weak_on([61, 81])).heavier is none
   expect after(weak_on([20, 45]) + [steady(22, 150)]).weak_days == [45]
 }
 
 test "a heavier test stays owed through good tests, more weak ones and its own deadline" {
-  owed = after(weak_on([20, 21, 22]))
-  later = after(weak_on([20, 21, 22]) + [steady(23, 249, 90)] + weak_on([60, 61, 62]))
-  expect later.heavier == owed.heavier
+  owed = after(weak_on([20, 40, 60]))
+  later = after(weak_on([20, 40, 60]) + [steady(61, 249, 90)] + weak_on([81, 101, 121]))
+  expect owed.heavier is not none and later.heavier == owed.heavier
 
-  ruling = judge(steady(63, 250, 90), with_load_bank, later)
+  ruling = judge(steady(122, 250, 90), with_load_bank, later)
   expect ruling.standing.heavier is none and ruling.standing.weak_days.is_empty()
-  expect ruling.finding.heavier?.cycle.settled == 1
+  expect ruling.finding.heavier?.cycle.settled == 2
 }
 
 test "a heavier test that's too soon for the regular one doesn't move its window" {
-  before = after(weak_on([20, 21, 22]) + [steady(23, 150)])
-  ruling = judge(steady(24, 250, 90), with_load_bank, before)
-  expect ruling.standing == Standing { regular: before.regular }
+  before = after(weak_on([20, 40, 60]) + [steady(61, 150)])
+  ruling = judge(steady(62, 250, 90), with_load_bank, before)
+  expect before.heavier is not none and ruling.standing == Standing { regular: before.regular }
 }
 
 test "a run from before the weak tests isn't the heavier test" {
-  expect after(weak_on([21, 22, 23]) + [steady(20, 250, 90)]).heavier is not none
+  expect after(weak_on([21, 41, 61]) + [steady(20, 250, 90)]).heavier is not none
 }
 
 test "undoing a run puts back what it changed, but for the misses that it made final" {
-  owed = after(weak_on([20, 21, 22]))
-  late = judge(steady(60, 250, 90), with_load_bank, owed)
-  expect undo(late.finding, late.standing, 60) == Standing {
-    regular: Cycle { ..owed.regular, settled: 1 },
-    heavier: Cycle { began: 22, opens: 22, due: 52, interval: 30, settled: 1 },
+  owed = after(weak_on([20, 40, 60]))
+  late = judge(steady(100, 250, 90), with_load_bank, owed)
+  expect undo(late.finding, late.standing, 100) == Standing {
+    regular: Cycle { ..owed.regular, settled: 2 },
+    heavier: Cycle { began: 60, opens: 60, due: 90, interval: 30, settled: 1 },
   }
 
-  counting = after(weak_on([20, 21]))
-  third = judge(steady(22, 100), with_load_bank, counting)
-  expect undo(third.finding, third.standing, 52) == counting
-  expect undo(third.finding, third.standing, 53) is none
+  counting = after(weak_on([20, 40]))
+  third = judge(steady(60, 100), with_load_bank, counting)
+  expect undo(third.finding, third.standing, 90) == counting
+  expect undo(third.finding, third.standing, 91) is none
+}
+
+type Few = Int where 0 <= it <= 4
+
+// Whether some three of these days, which are in order, are each at least `spacing` from the next.
+fn has_three_apart(days: [Day], spacing: Int) -> Bool {
+  days.any(middle => {
+    days.any(first => middle - first >= spacing) and days.any(last => last - middle >= spacing)
+  })
+}
+
+test "weak tests add a heavier one as soon as any three are properly spaced, and no sooner" (
+  min_days: Few,
+  waits: List<Few>,
+) {
+  terms = Terms { ..with_load_bank, min_days }
+  var standing = copy waiting, days = List<Day>()
+  for wait in waits {
+    day: Day = (days.last() else 20) + wait
+    days.push(day)
+    standing = judge(steady(day, 100), terms, standing).standing
+    expect (standing.heavier is not none) == has_three_apart(days, max(min_days, 1))
+  }
 }

@@ -89,7 +89,7 @@ type Wall {
   today: Int = first_day,
   window: (Int, Int) = (first_day + 2, first_day + 4),
   past: List<(Int, Int, Outcome)> = [],
-  weak_count: Int = 0,
+  weak_days: List<Int> = [],
   heavier_window: (Int, Int)? = none,
   heavier_past: List<(Int, Int, Outcome)> = [],
 }
@@ -118,12 +118,13 @@ fn Wall.run(edit self, kind: Kind, effort: Effort) {
   if effort is :enough | :heavy {
     @past.push((@window.0, @window.1, :met))
     @window = (@today + 2, @today + 4)
-    @weak_count = 0
+    @weak_days = []
   } else if effort is :light and kind is :test and not was_owed {
-    @weak_count += 1
-    if @weak_count == 2 {
+    if @weak_days.has(@today) or @weak_days.has(@today - 1) { return }
+    @weak_days.push(@today)
+    if @weak_days.size == 2 {
       @heavier_window = (@today, @today + 3)
-      @weak_count = 0
+      @weak_days = []
     }
   }
 }

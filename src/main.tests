@@ -118,7 +118,7 @@ test "when a run is voided and disputed twice at once, just the marks that got 2
 
 fn log_weak_test(site: Hospital, i: Int) -> Reply {
   keyed = Hospital { ..site, walt: site.walt.with_header("idempotency-key", "key-{i}") }
-  keyed.log("test", "2027-02-{27 + i}", 30, 100)
+  keyed.log("test", "2027-02-{(8 + 20 * i).zero_pad(2)}", 30, 100)
 }
 
 // This runs many times, each with a different crash, power loss or disk fault inside `simulate`.
@@ -126,7 +126,7 @@ test "whatever fails, an acknowledged run is kept and a retry doesn't count it t
     with scenarios {
   with_server(() => {
     site = Hospital()
-    id = site.add_requirement("Monthly", monthly_with_load_bank, "2027-02-01")
+    id = site.add_requirement("Monthly", monthly_with_load_bank, "2027-01-19")
     replies = simulate(() => tasks.map_index(2, i => log_weak_test(site, i)))
 
     saved = site.ada.get("{id}/history")
@@ -147,8 +147,8 @@ fn set_up_staff(name: Str) -> Customer {
   (worker, inspector) = (hire(ada, "{name}_w", "worker"), hire(ada, "{name}_i", "inspector"))
   id = ada.post("/equipment", "\{\"name\":\"{name}\",\"rated_kw\":500}").text_at("id")
   site = Hospital { ada, walt: worker, generator: "/equipment/{id}" }
-  _ = site.add_requirement(name, monthly_with_load_bank, "2027-02-01")
-  _ = site.log("test", "2027-02-27", 30, 100)
+  _ = site.add_requirement(name, monthly_with_load_bank, "2027-01-19")
+  _ = site.log("test", "2027-02-08", 30, 100)
   _ = site.log("test", "2027-02-28", 30, 100)
   change =
     json.object().put("old_password", "{name}_s password").put("new_password", "{name} knows")

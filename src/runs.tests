@@ -189,15 +189,15 @@ fn void_run(site: Hospital, run: scenarios.Reply) -> scenarios.Reply {
 test "voiding takes back the latest run, which stays on record" with scenarios {
   with_server(() => {
     site = Hospital()
-    id = site.add_requirement("Monthly", monthly_with_load_bank, "2027-02-01")
-    weak = site.log("test", "2027-02-27", 30, 100)
+    id = site.add_requirement("Monthly", monthly_with_load_bank, "2027-01-19")
+    weak = site.log("test", "2027-02-08", 30, 100)
     before = site.windows()
     mistyped = site.log("test", "2027-02-28", 30, 1000)
     expect void_run(site, weak).text_at("error") == "not_latest"
     expect void_run(site, mistyped).text_at("voided.by") == "ada"
     expect void_run(site, mistyped).text_at("error") == "already_voided"
     expect site.windows() == before
-    expect site.periods(id) == ["2027-02-21 2027-03-13 pending"]
+    expect site.periods(id) == ["2027-02-08 2027-02-28 missed", "2027-03-01 2027-04-09 pending"]
     expect site.ada.get("{id}/history").text_at("voided_run_ids.0") == mistyped.text_at("id")
 
     // The first weak test is counted again, so the correction is one too many.

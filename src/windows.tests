@@ -25,17 +25,18 @@ test "windows open and close with Montana's days, and the most urgent is first" 
 test "weak tests put a heavier one on the list, until a run meets it" with scenarios {
   with_server(() => {
     var site = Hospital()
-    _ = site.add_requirement("Monthly", monthly_with_load_bank, "2027-02-09")
-    site.go_to("2027-03-04")
-    expect site.log("test", "2027-03-01", 30, 100).json_at("results.0.adds_heavier_test") == "false"
+    _ = site.add_requirement("Monthly", monthly_with_load_bank, "2027-01-21")
+    site.go_to("2027-03-02")
+    expect site.log("test", "2027-02-10", 30, 100).json_at("results.0.adds_heavier_test") == "false"
     expect site.log("test", "2027-03-02", 30, 100).json_at("results.0.adds_heavier_test") == "true"
     expect site.windows()
-      == ["Monthly open 2027-03-02 2027-03-12", "Monthly open 2027-03-01 2027-03-21"]
+      == ["Monthly open 2027-02-10 2027-03-02", "Monthly open 2027-03-02 2027-03-12"]
 
     first = site.walt.get("/windows")
-    expect first.text_at("windows.0.test") == "heavier" and first.int_at("windows.0.minutes") == 90
-    expect first.json_at("windows.0.load_kw") == "250.00"
+    expect first.text_at("windows.1.test") == "heavier" and first.int_at("windows.1.minutes") == 90
+    expect first.json_at("windows.1.load_kw") == "250.00"
 
+    site.go_to("2027-03-04")
     expect verdicts(site.log("test", "2027-03-03", 30, 150)) == ["Monthly met", "Monthly too_short"]
     expect verdicts(site.log("outage", "2027-03-04", 90, 250))
       == ["Monthly too_soon", "Monthly met"]
@@ -50,7 +51,7 @@ test "a test at just the listed load and minutes counts, on the last listed day"
     odd = site.ada.post("/equipment", `{"name":"Odd","rated_kw":333.35}`).text_at("id")
     site.generator = "/equipment/{odd}"
     id = site.add_requirement("Monthly", monthly_with_load_bank, "2027-01-01")
-    for date in ["2027-02-27", "2027-02-28"] { _ = site.log("test", date, 30, 100) }
+    for date in ["2027-02-08", "2027-02-28"] { _ = site.log("test", date, 30, 100) }
 
     for (which, result) in [("regular", 0), ("heavier", 1)] {
       listed = site.walt.get("/windows")
