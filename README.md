@@ -96,9 +96,10 @@ These are proved of the code that judges one run for one requirement, whenever i
   same rules. A run never leaves a test owing that its later days show to have been done.
 - A run that's logged late takes at most one miss off the regular test's count each time that it
   counts. It only takes more if it held the load on over deadlines, and then one for each deadline.
-- Each weak test is counted unless a heavier test is owed already, and a good test starts the count
-  again. The one that's too many adds the heavier test, which opens on the day of the latest weak
-  one. No later run clears that, or moves its deadline, without meeting it.
+- A weak test is counted exactly when it's properly spaced from each one in the count, and no
+  heavier test is owed already. A closer one changes nothing, and a good test starts the count again.
+  The one that's too many adds the heavier test, which opens on the day of the latest in the count.
+  No later run clears that, or moves its deadline, without meeting it.
 - Undoing a run puts the window, the weak tests and the heavier test back as they were, except that
   the misses that it made final stay so.
 
@@ -108,12 +109,13 @@ These are proved of the saved data, for every route, including any that's added 
   calendar gives for its time, and is at most 24 hours after the one before, so no new run counts
   across a longer gap.
 - What a requirement is waiting for changes only by such a judgment, or by undoing a voided run.
+  So disputing moves no window, and changes no count of weak tests.
 - Equipment, terms, runs, readings and verdicts are never edited or deleted. A run can only be
-  marked as voided, and a requirement as retired.
+  marked as disputed or voided, and a requirement as retired. No mark is removed or reworded.
 - **A missed period stays on record.** Once a later run has counted, nothing removes it. Until then,
-  neither time passing, nor voiding, nor retiring, nor any run that follows it does. Only logging a
-  run that counts, and that has a reading from no later than the period's last day, can. Setting the
-  server's clock back can hide a miss that isn't final.
+  neither time passing, nor voiding, nor disputing, nor retiring, nor any run that follows it does.
+  Only logging a run that counts, and that has a reading from no later than the period's last day,
+  can. Setting the server's clock back can hide a miss that isn't final.
 
 The first three are also checked on every write. The last assumes that this service saved all of
 the data, and all four take the store's word for how its tables work.
@@ -121,16 +123,22 @@ the data, and all four take the store's word for how its tables work.
 These are proved of what people are shown, up to where it's turned into JSON:
 - The history shows as missed just the periods that are on record, and `missed` counts those that it
   shows. A period is only shown as met by a run that counted for it and isn't voided, with that
-  run's evidence, and it's `logged_late` exactly when the run was logged after it was due.
+  run's evidence. It's `disputed` exactly when that run is, and otherwise `logged_late` exactly when
+  the run was logged after it was due. So a disputed run is never shown as good evidence.
+- `disputed` counts the periods that are shown as disputed, and `disputed_run_ids` has just the
+  disputed runs that were judged for the requirement and aren't voided.
 - The list of windows has every test that's owed. If a test follows an entry's days, minutes, load
   and gap between readings, and is the next run to be accepted, it counts, and no miss is added
   before it.
+- An entry is `disputed` exactly when it's for a regular test, and the last run that met that test
+  and isn't voided is disputed. That the window is spaced from that same run is only tested.
 
 These are only checked on every write, which is refused if it breaks one: only an administrator sets
-up, retires or voids, an inspector changes no records, only the latest run is voided, and the quotas.
+up, retires, voids or disputes, an inspector changes no records, only the latest run is voided, and
+the quotas.
 
 The rest is only tested. That includes Montana's dates and midnights, which the proofs above rely on,
 that the history lists each period once and in order, its weak tests, the order and status of the
 windows, `minutes_held`, the reason that's given when a run doesn't count, accepting a fair run and
-refusing overlaps, the advice that's given when a run can't be voided, signing in, and surviving
+refusing overlaps, what a refusal says, the marks that are shown on a run, signing in, and surviving
 crashes, disk faults and requests at the same time.

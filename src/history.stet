@@ -124,8 +124,16 @@ pub fn of_requirement(state: State, id: Str, today: Day) -> History {
     }
 
     if run.disputed is not none { disputed_run_ids.push(run_id) }
-    add_passes(edit regular, finding.passes(:regular), run_id, run)
-    add_passes(edit heavier, finding.passes(:heavier), run_id, run)
+    (regular_passes, heavier_passes) = (finding.passes(:regular), finding.passes(:heavier))
+    prove every miss: Miss {
+      if miss.requirement == id {
+        miss.is_settled_in(if miss.test is :regular { regular_passes } else { heavier_passes })
+          == miss.is_settled_by(state, run_id)
+      }
+    }
+
+    add_passes(edit regular, regular_passes, run_id, run)
+    add_passes(edit heavier, heavier_passes, run_id, run)
     if finding.regular.verdict is :weak {
       weak_tests.push(WeakTest {
         run_id,

@@ -404,6 +404,13 @@ pub fn judge(trial: Trial, terms: Terms, standing: Standing) -> Ruling {
         or result.standing.weak_days == standing.weak_days)
   }
 
+  // Nobody hires a load bank for trying again too soon.
+  claim every counted in standing.weak_days {
+    if (every reading in trial.readings.items { not are_apart(counted, reading.day, terms) }) {
+      not result.finding.adds_heavier_test
+    }
+  }
+
   // A good test starts the count again. Only weak tests that were done after it, in or after the
   // window that it sets, are left.
   claim if result.finding.regular.verdict is :met {

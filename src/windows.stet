@@ -71,12 +71,36 @@ pub fn owed_tests(state: State, today: Day) -> List<NextWindow> {
 // Whether the regular window is spaced from a disputed run. It's spaced from the last run that met
 // the test and isn't voided. The day can't say which that is, since two may have counted on it.
 fn is_spaced_from_dispute(state: State, requirement_id: Str) -> Bool {
+  claim result == last_to_count_is_disputed(state, requirement_id)
+
   for row in state.findings.all_with_key(it => it.met, requirement_id).reversed() {
+    invariant every run_id: Text {
+      if counts(state, requirement_id, run_id) { _rest.rows_left().has((requirement_id, run_id)) }
+    }
+
     run = state.run(row.key().1)
     if run.voided is none { return run.disputed is not none }
   }
 
   false
+}
+
+// Whether the run met the requirement's regular test, and isn't voided.
+spec fn counts(state: State, requirement_id: Str, run_id: Text) -> Bool {
+  state.findings.row((requirement_id, run_id)) is some(finding)
+    and finding.regular.verdict is :met
+    and state.runs.row(run_id) is some(run)
+    and run.voided is none
+}
+
+spec fn last_to_count_is_disputed(state: State, requirement_id: Str) -> Bool {
+  any run_id: Text {
+    counts(state, requirement_id, run_id)
+      and state.runs.row(run_id)?.disputed is not none
+      and every other: Text {
+        if counts(state, requirement_id, other) { other <= run_id }
+      }
+  }
 }
 
 spec fn is_listed(state: State, id: Text, windows: [NextWindow]) -> Bool {
@@ -92,6 +116,8 @@ spec fn is_offered(state: State, entry: NextWindow, today: Day) -> Bool {
     and requirement.retired is none
     and state.equipment.row(requirement.equipment) is some(equipment)
     and describes(entry, requirement, equipment, today)
+    and entry.disputed
+      == (entry.test is :regular and last_to_count_is_disputed(state, entry.requirement_id))
 }
 
 // Whether the entry has the load and minutes of its test, and the days of the period that's
@@ -184,6 +210,7 @@ fn next_window(
   claim if result is some(entry) {
     entry.requirement_id == requirement_id
       and entry.test == which
+      and not entry.disputed
       and describes(entry, requirement, equipment, today)
   }
 
