@@ -15,9 +15,9 @@ data Sample is Json { at: Moment, kw: Kilowatts }
 data NewRun is Json { kind: Text, readings: List<Sample> }
 data Result is Json { verdict: Text }
 data Run is Json { id: Text, results: List<Result>, readings: List<Sample> = [] }
-data Window is Json { status: Text }
+data Window is Json { status: Text, disputed: Bool }
 data Windows is Json { windows: List<Window> }
-data History is Json { missed: Int }
+data History is Json { missed: Int, disputed_run_ids: List<Text> }
 
 const most_requirements = 100
 const most_readings = 20_161
@@ -78,6 +78,8 @@ fn main() {
     panic("the outage didn't meet every requirement")
   }
 
+  _ = api.post_json<Run>("/runs/{run.id}/dispute", `{"reason":"It was the other generator."}`)
+
   // It's all really on the disk.
   _ = exec.stop(server, :kill, 0s)
   server = start()
@@ -87,9 +89,13 @@ fn main() {
     panic("the windows didn't move")
   }
 
+  if not windows.all(window => window.disputed) { panic("a window isn't disputed") }
+
+  history = api.get_json<History>("/requirements/{requirements[0].id}/history")
+  if history.disputed_run_ids != [run.id] { panic("the dispute is lost") }
+
   // All but the outage's two weeks were missed. The time of day decides the exact count.
-  missed = api.get_json<History>("/requirements/{requirements[0].id}/history").missed
-  if not (3_633 <= missed <= 3_636) { panic("{missed} periods were missed") }
+  if not (3_633 <= history.missed <= 3_636) { panic("{history.missed} periods were missed") }
 
   // On Windows, :term is a kill.
   stopped = exec.stop(server, :term, 10s)
