@@ -97,9 +97,10 @@ These are proved of the code that judges one run for one requirement, whenever i
 - A run that's logged late takes at most one miss off the regular test's count each time that it
   counts. It only takes more if it held the load on over deadlines, and then one for each deadline.
 - A weak test is counted exactly when it's properly spaced from each one in the count, and no
-  heavier test is owed already. A closer one changes nothing, and a good test starts the count again.
-  The one that's too many adds the heavier test, which opens on the day of the latest in the count.
-  No later run clears that, or moves its deadline, without meeting it.
+  heavier test is owed already. A closer one changes nothing, and a good test starts the count
+  again. The one that's too many adds the heavier test, which opens on the day of the latest in the
+  count. No later run clears that, or moves its deadline, without meeting it. That any three
+  properly spaced ones are enough, under a limit of three and logged in order, is only tested.
 - Undoing a run puts the window, the weak tests and the heavier test back as they were, except that
   the misses that it made final stay so.
 
