@@ -1,30 +1,37 @@
 # Notes
 
 ## Rules that must always hold
-1. A run counts only if it held the required load for enough unbroken minutes.
+1. A run counts only if it held the required load for enough unbroken minutes. For a test with
+   steps, that's every step, in order and without a break.
 2. A run that did so, in or after its window, does count, even if it was a real outage, unless the
    requirement rules outages out, or the run is refused under rule 8.
 3. A test done too soon never moves the next window.
 4. A missed period stays on record however many tests follow it.
-5. Enough properly spaced weak tests in a row always add the heavier test, and closer ones never do.
-   It stays owed until it's done.
+5. Enough properly spaced weak tests in a row, logged in order, always add the heavier test, and
+   closer ones never do. It stays owed until it's done.
 6. What was logged and decided is never lost or rewritten.
 7. Only an administrator sets requirements, or voids or disputes a run, and an inspector changes no
    records.
 8. No newly logged run counts across more than 24 hours without a reading.
 9. A disputed run is never shown as good evidence, its mark is never lost, and disputing moves no
    window and takes no miss off the record.
+10. A run that follows the steps of an entry in the list of windows, inside its window, counts.
+11. Steps change no answer for a test that has none, or for data that was saved before them.
 
 ## Other rules
 - Spacing is in whole days of Montana's calendar, and both ends of a window are in it. "Every three
   years" is entered as 1,095 days.
-- A run is dated by the first reading of the stretch that held the load, and the next window is
-  spaced from that stretch's last reading.
+- For a test without steps, a run is dated by the first reading of the stretch that held the load,
+  and the next window is spaced from that stretch's last reading.
+- For a test with steps, it's dated by the earliest moment, in or after the window, from which it did
+  them all, even if that day has no reading. The next window is spaced from the last reading of the
+  stretch that held the last step.
 - If a long run's load breaks off and comes back, each later stretch is judged against the window
   that the last one left. So one run may meet several periods, though only one a day, and a period
   that passes between its stretches is missed. It's still one run, with one verdict for each test.
 - An outage or a test that lasts into a window counts by its minutes inside it, which begin at
-  midnight if the readings on both sides of it held the load. It's dated by the later of the two.
+  midnight if the readings on both sides of it held the load. Without steps, it's dated by the later
+  of the two.
 - One reading under the required load breaks the minutes. They don't add up across it.
 - After a miss, a test may be done on any day. Each further `max_days` without one is another miss,
   as is each further `within_days` for a heavier test.
@@ -35,11 +42,14 @@
   first, and nobody can accept one afterward, even if the newer run is voided.
 - A requirement with no `last_done_on` may be met from the day that it's added.
 - A weak test is one in or after its window that carried some load for the required minutes, but not
-  the required load. An outage is never weak. A weak test doesn't keep its period from being missed.
+  the required load. With steps, those minutes are their total. An outage is never weak. A weak test
+  doesn't keep its period from being missed.
 - A weak test adds to the count only if its day is at least `min_days`, and at least one day, from
   that of each weak test in the count, earlier or later. A closer one is still `weak`, and is listed
   in the history, but is never counted afterward. A good test starts the count again.
 - A count that was saved with closer tests in it stays.
+- Whether a heavier test asks for more goes by its percentages, and not by the rounded kilowatts.
+- In terms, a null `minutes`, `load_percent` or `steps` is the same as leaving it out.
 - Only one heavier test is owed at a time for a requirement. Its window opens on the day of the
   latest weak test in the count.
 - Terms and ratings can't be edited. Retire the requirement and add another, with `last_done_on`.
