@@ -2,7 +2,7 @@
 import json { Json }
 import ./calendar { Day }
 import ./cycle { Cycle, Interval, Wait }
-import ./load { Demand, Minutes, Percent, Rating, Readings }
+import ./load { Demand, Minutes, Percent, Rating, Reading, Readings, Steps, Stretch }
 
 pub type WeakCount = Int where 1 <= it <= 100
 
@@ -42,15 +42,14 @@ fn HeavierTest.asks_more_than(self, minutes: Minutes, load_percent: Percent) -> 
 pub fn Terms.demand(self, rated_kw: Rating) -> Demand {
   Demand {
     rated_kw,
-    percent: @load_percent,
-    minutes: @minutes,
+    steps: load.steady(@minutes, @load_percent),
     max_gap_minutes: @max_reading_gap_minutes,
   }
 }
 
 pub fn Terms.heavier_demand(self, rated_kw: Rating) -> Demand {
   heavier = @heavier_test else panic("a heavier test is only owed under terms that have one")
-  Demand { ..@demand(rated_kw), percent: heavier.load_percent, minutes: heavier.minutes }
+  Demand { ..@demand(rated_kw), steps: load.steady(heavier.minutes, heavier.load_percent) }
 }
 
 pub type Kind = test | outage
@@ -91,13 +90,22 @@ pub fn Check.pass(self) -> Pass? { Pass { hold: try @hold, cycle: @cycle } }
 // Whether a hold's times and days are those of the run's earliest stretch that counts, to its end.
 spec fn is_evidence(hold: Hold, trial: Trial, demand: Demand, cycle: Cycle) -> Bool {
   items = trial.readings.items
+  any stretch: Stretch {
+    load.is_first_in_full(items, demand, cycle.first_valid_day(), stretch)
+      and hold.from == stretch.from
+      and hold.to == items[stretch.last].at
+      and hold.first_day == items[stretch.first].day
+      and hold.last_day == items[stretch.last].day
+  }
+}
+
+// Whether the readings from one at or before `from` to one at or after `to` all carry this load.
+spec fn is_covered(items: [Reading], rated_kw: Rating, percent: Int, from: Int, to: Int) -> Bool {
   any first in 0..items.size {
     any last in first..items.size {
-      load.is_first_in_full(items, demand, cycle.first_valid_day(), first, last)
-        and hold.from.micros() == load.counted_from(items, demand, cycle.first_valid_day(), first)
-        and hold.to == items[last].at
-        and hold.first_day == items[first].day
-        and hold.last_day == items[last].day
+      items[first].at.micros() <= from
+        and items[last].at.micros() >= to
+        and every i in first..=last { items[i].kw.units * 100 >= rated_kw.units * percent }
     }
   }
 }
@@ -122,15 +130,17 @@ pub fn check_run(trial: Trial, demand: Demand, counts_outages: Bool, cycle: Cycl
 
   // An inspector is never shown minutes that the readings don't cover, or in which the load dipped.
   claim if result.hold is some(hold) {
-    hold.to.micros() - hold.from.micros() >= demand.minutes * 60_000_000
-      and any first in 0..trial.readings.items.size {
-        any last in first..trial.readings.items.size {
-          trial.readings.items[first].at <= hold.from
-            and trial.readings.items[last].at == hold.to
-            and every i in first..=last {
-              trial.readings.items[i].kw.units * 100 >= demand.rated_kw.units * demand.percent
-            }
+    hold.to.micros() - hold.from.micros() >= demand.minutes() * 60_000_000
+      and (any reading in trial.readings.items { reading.at == hold.to })
+      and every i, step in demand.steps {
+        from = hold.from.micros() + demand.offset(i)
+        to = if i == demand.steps.size - 1 {
+          hold.to.micros()
+        } else {
+          from + step.minutes * 60_000_000
         }
+
+        is_covered(trial.readings.items, demand.rated_kw, step.load_percent, from, to)
       }
   }
 
@@ -188,11 +198,11 @@ fn shortfall(readings: Readings, demand: Demand, cycle: Cycle) -> Verdict {
   valid_from = cycle.first_valid_day()
   if last.day < cycle.began or (cycle.settled > 0 and last.day < valid_from) {
     :before_period
-  } else if last.day < valid_from or readings.longest_hold(demand) >= demand.minutes {
+  } else if last.day < valid_from or readings.steps_held(demand) == demand.steps.size {
     :too_soon
-  } else if load.minutes_between(first, last) < demand.minutes {
+  } else if load.minutes_between(first, last) < demand.minutes() {
     :too_short
-  } else if readings.longest_hold(Demand { ..demand, max_gap_minutes: none }) >= demand.minutes {
+  } else if readings.steps_held(Demand { ..demand, max_gap_minutes: none }) == demand.steps.size {
     :readings_too_far_apart
   } else {
     :load_not_held
@@ -263,27 +273,16 @@ pub spec fn Finding.has_pass(self, which: Test, pass: Pass) -> Bool {
 
 pub data Ruling { finding: Finding, standing: Standing }
 
-// What these terms ask of this run's equipment, for a test of this load and these minutes.
-spec fn asked(trial: Trial, terms: Terms, percent: Percent, minutes: Minutes) -> Demand {
-  Demand {
-    rated_kw: trial.rated_kw,
-    percent,
-    minutes,
-    max_gap_minutes: terms.max_reading_gap_minutes,
-  }
+// What these terms ask of this run's equipment, for a test with these steps.
+spec fn asked(trial: Trial, terms: Terms, steps: Steps) -> Demand {
+  Demand { rated_kw: trial.rated_kw, steps, max_gap_minutes: terms.max_reading_gap_minutes }
 }
 
-// Whether the run is of a kind that may count, and held this load for these minutes once the
-// cycle's window had opened.
-spec fn shows(
-  trial: Trial,
-  terms: Terms,
-  percent: Percent,
-  minutes: Minutes,
-  cycle: Cycle,
-) -> Bool {
+// Whether the run is of a kind that may count, and did these steps once the cycle's window had
+// opened.
+spec fn shows(trial: Trial, terms: Terms, steps: Steps, cycle: Cycle) -> Bool {
   (trial.kind is :test or terms.counts_outages)
-    and load.is_held(trial.readings, asked(trial, terms, percent, minutes), cycle.first_valid_day())
+    and load.is_held(trial.readings, asked(trial, terms, steps), cycle.first_valid_day())
 }
 
 // Whether a check has the run's evidence and makes the misses before it final, or else has neither.
@@ -301,7 +300,12 @@ spec fn held_until(first: Hold, repeats: [Pass], count: Int) -> Int {
 spec fn is_repeat(pass: Pass, trial: Trial, terms: Terms, day: Int) -> Bool {
   wait = Cycle { ..pass.cycle, settled: 0 }
   wait.is_spaced_from(day, max(terms.min_days, 1), terms.max_days)
-    and is_pass(pass, trial, asked(trial, terms, terms.load_percent, terms.minutes), wait)
+    and is_pass(
+      pass,
+      trial,
+      asked(trial, terms, load.steady(terms.minutes, terms.load_percent)),
+      wait,
+    )
     and takes_only_its_own_miss(pass, wait)
 }
 
@@ -312,13 +316,11 @@ spec fn are_repeats(repeats: [Pass], trial: Trial, terms: Terms, first: Hold) ->
 // Whether the run's first stretch at a weak test's load began on `day`.
 spec fn is_weak_on(day: Day, trial: Trial, terms: Terms, cycle: Cycle) -> Bool {
   rule = terms.heavier_test else return false
-  light = asked(trial, terms, rule.weak_from_percent, terms.minutes)
+  light = asked(trial, terms, load.steady(terms.minutes, rule.weak_from_percent))
   items = trial.readings.items
-  any first in 0..items.size {
-    any last in first..items.size {
-      load.is_first_in_full(items, light, cycle.first_valid_day(), first, last)
-        and items[first].day == day
-    }
+  any stretch: Stretch {
+    load.is_first_in_full(items, light, cycle.first_valid_day(), stretch)
+      and items[stretch.first].day == day
   }
 }
 
@@ -349,9 +351,9 @@ spec fn counts_weak_test(before: Standing, after: Standing, terms: Terms, day: D
 
 pub fn judge(trial: Trial, terms: Terms, standing: Standing) -> Ruling {
   claim (result.finding.regular.verdict is :met)
-    == shows(trial, terms, terms.load_percent, terms.minutes, standing.regular)
+    == shows(trial, terms, load.steady(terms.minutes, terms.load_percent), standing.regular)
 
-  spec regular_demand = asked(trial, terms, terms.load_percent, terms.minutes)
+  spec regular_demand = asked(trial, terms, load.steady(terms.minutes, terms.load_percent))
   claim settles(result.finding.regular, trial, regular_demand, standing.regular)
 
   // Only a run that counts moves the window.
@@ -388,8 +390,8 @@ pub fn judge(trial: Trial, terms: Terms, standing: Standing) -> Ruling {
   claim (result.finding.regular.verdict is :weak)
     == (trial.kind is :test
       and terms.heavier_test is some(rule)
-      and shows(trial, terms, rule.weak_from_percent, terms.minutes, standing.regular)
-      and not shows(trial, terms, terms.load_percent, terms.minutes, standing.regular))
+      and shows(trial, terms, load.steady(terms.minutes, rule.weak_from_percent), standing.regular)
+      and not shows(trial, terms, load.steady(terms.minutes, terms.load_percent), standing.regular))
 
   // A properly spaced weak test is counted unless a heavier one is owed already, and nothing else
   // adds a heavier one.
@@ -423,8 +425,14 @@ pub fn judge(trial: Trial, terms: Terms, standing: Standing) -> Ruling {
   // the misses before it are made final.
   claim if standing.heavier is some(owed) and terms.heavier_test is some(rule) {
     result.finding.heavier is some(checked)
-      and (checked.verdict is :met) == shows(trial, terms, rule.load_percent, rule.minutes, owed)
-      and settles(checked, trial, asked(trial, terms, rule.load_percent, rule.minutes), owed)
+      and (checked.verdict is :met)
+        == shows(trial, terms, load.steady(rule.minutes, rule.load_percent), owed)
+      and settles(
+        checked,
+        trial,
+        asked(trial, terms, load.steady(rule.minutes, rule.load_percent)),
+        owed,
+      )
       and result.standing.heavier == if checked.verdict is :met { none } else { standing.heavier }
   }
 
@@ -479,7 +487,11 @@ fn find_repeats(trial: Trial, terms: Terms, first: Hold) -> List<Pass> {
   claim are_repeats(result, trial, terms, first)
   claim every day: Day {
     if day == held_until(first, result, result.size) + max(terms.min_days, 1) {
-      not load.is_held(trial.readings, asked(trial, terms, terms.load_percent, terms.minutes), day)
+      not load.is_held(
+        trial.readings,
+        asked(trial, terms, load.steady(terms.minutes, terms.load_percent)),
+        day,
+      )
     }
   }
 
@@ -499,7 +511,11 @@ fn find_repeats(trial: Trial, terms: Terms, first: Hold) -> List<Pass> {
 fn weak_day(trial: Trial, terms: Terms, cycle: Cycle) -> Day? {
   heavier = try terms.heavier_test
   if trial.kind is :outage { return none }
-  light = Demand { ..terms.demand(trial.rated_kw), percent: heavier.weak_from_percent }
+  light = Demand {
+    ..terms.demand(trial.rated_kw),
+    steps: load.steady(terms.minutes, heavier.weak_from_percent),
+  }
+
   stretch = try trial.readings.find_stretch(light, cycle.first_valid_day())
   trial.readings.items[stretch.first].day
 }

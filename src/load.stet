@@ -1,4 +1,4 @@
-// Whether a run's readings show that it held a load for enough unbroken minutes.
+// Whether a run's readings show that it held each of a test's loads for enough unbroken minutes.
 import ./calendar { Day }
 
 pub type Hundredths = Decimal(2)
@@ -8,7 +8,9 @@ pub type Kilowatts = Hundredths where 0 <= it <= 100_000
 pub type Rating = Kilowatts where it > 0
 
 pub type Percent = Int where 0 <= it <= 200
-pub type Minutes = Int where 1 <= it <= 43_200
+
+const max_minutes = 43_200
+pub type Minutes = Int where 1 <= it <= max_minutes
 
 // `day` is the hospital's date at the time of the reading.
 pub data Reading { at: Moment, day: Day, kw: Kilowatts }
@@ -36,77 +38,118 @@ pub spec fn Readings.has_no_long_gap(self) -> Bool {
   every i in 1..@items.size { @items[i].at - @items[i - 1].at <= 24h }
 }
 
-// What a run has to show. Readings that are more than `max_gap_minutes` apart break its minutes.
-pub data Demand { rated_kw: Rating, percent: Percent, minutes: Minutes, max_gap_minutes: Minutes? }
+pub data Step { minutes: Minutes, load_percent: Percent }
 
-// Part of a run, as the positions of its first and last readings. Its minutes are counted `from`
-// the first one, or from the midnight before it if the load was already being held as a window
-// opened.
+pub type Steps = List<Step> where 1 <= it.size <= 6 and it.sum(step => step.minutes) <= max_minutes
+
+// A test with a steady load is judged as a single step.
+pub fn steady(minutes: Minutes, load_percent: Percent) -> Steps { [Step { minutes, load_percent }] }
+
+// What a run has to show: each step in turn, back to back. Readings that are more than
+// `max_gap_minutes` apart break the whole sequence.
+pub data Demand { rated_kw: Rating, steps: Steps, max_gap_minutes: Minutes? }
+
+pub fn Demand.minutes(self) -> Minutes { @steps.sum(step => step.minutes) }
+
+pub fn Demand.last_step(self) -> Step { @steps[@steps.size - 1] }
+
+// How long after the first step begins the one at `index` does, in microseconds.
+pub fn Demand.offset(self, index: Size) -> Int {
+  @steps[..index].sum(step => step.minutes) * 60_000_000
+}
+
+// The part of a run that met a demand. Its minutes are counted `from` a moment that may be between
+// readings, and `first` and `last` are the positions of the first and last readings in it.
 pub data Stretch { first: Size, last: Size, from: Moment }
 
-// Whether the readings from `first` through `last` meet the demand, by their minutes on or after
-// `from_day`.
-pub spec fn holds(items: [Reading], demand: Demand, from_day: Day, first: Int, last: Int) -> Bool {
-  is_unbroken(items, demand, from_day, first, last)
-    and items[last].at.micros() - counted_from(items, demand, from_day, first)
-      >= demand.minutes * 60_000_000
-}
-
-// When the minutes begin, in microseconds, of a stretch whose first reading is at `first`. If the
-// load was held from a reading before `from_day` up to that one, they begin at midnight.
-pub spec fn counted_from(items: [Reading], demand: Demand, from_day: Day, first: Int) -> Int {
-  reading = items.get(first) else return 0
-  earlier = items.get(first - 1) else return reading.at.micros()
-  if earlier.day >= from_day or not is_unbroken(items, demand, earlier.day, first - 1, first) {
-    return reading.at.micros()
-  }
-
-  max(earlier.at.micros(), min(calendar.start_of(from_day).micros(), reading.at.micros()))
-}
-
-spec fn is_unbroken(
+// Whether the load was at least `percent` all the time between `from` and `to`, which are in
+// microseconds, and that was on or after `from_day`. The load between neighboring readings is the
+// lower of the two.
+pub spec fn holds(
   items: [Reading],
   demand: Demand,
   from_day: Day,
-  first: Int,
-  last: Int,
+  percent: Int,
+  from: Int,
+  to: Int,
 ) -> Bool {
-  0 <= first <= last < items.size
-    and (every i in first..=last {
-      items[i].day >= from_day and items[i].kw.units * 100 >= demand.rated_kw.units * demand.percent
-    })
-    and every i in first..last {
-      if demand.max_gap_minutes is some(gap) {
-        items[i + 1].at.micros() - items[i].at.micros() <= gap * 60_000_000
+  items.size > 0
+    and items[0].at.micros() <= from
+    and to <= items[items.size - 1].at.micros()
+    and every i in 1..items.size {
+      if items[i - 1].at.micros() < to and from < items[i].at.micros() {
+        is_unbroken(items[i - 1], items[i], demand, percent)
+          and is_open(items[i - 1], items[i], from_day, from)
       }
     }
 }
 
-// Whether no unbroken stretch can have both the reading at `at` and the one before it.
-spec fn breaks_before(items: [Reading], demand: Demand, from_day: Day, at: Int) -> Bool {
-  not is_unbroken(items, demand, from_day, at - 1, at)
+spec fn is_unbroken(earlier: Reading, later: Reading, demand: Demand, percent: Int) -> Bool {
+  min(earlier.kw.units, later.kw.units) * 100 >= demand.rated_kw.units * percent
+    and if demand.max_gap_minutes is some(gap) {
+      later.at.micros() - earlier.at.micros() <= gap * 60_000_000
+    }
+}
+
+// Whether the time between two readings, as far as it's after `from`, is on or after `from_day`.
+spec fn is_open(earlier: Reading, later: Reading, from_day: Day, from: Int) -> Bool {
+  later.day >= from_day
+    and (earlier.day >= from_day or from >= calendar.start_of(from_day).micros())
+}
+
+// Whether the run did the step at `index` in its turn, if the first one began at `from`.
+pub spec fn does_step(
+  items: [Reading],
+  demand: Demand,
+  from_day: Day,
+  from: Int,
+  index: Int,
+) -> Bool {
+  step = demand.steps.get(index) else return false
+  began = from + demand.offset(index)
+  holds(items, demand, from_day, step.load_percent, began, began + step.minutes * 60_000_000)
+}
+
+// Whether the run did the first `count` steps, in order and back to back, beginning at `from`.
+pub spec fn does_steps(
+  items: [Reading],
+  demand: Demand,
+  from_day: Day,
+  from: Int,
+  count: Int,
+) -> Bool {
+  every index in 0..count { does_step(items, demand, from_day, from, index) }
 }
 
 // Whether any part of the run meets the demand, on or after `from_day`.
 pub spec fn is_held(readings: Readings, demand: Demand, from_day: Day) -> Bool {
-  any first in 0..readings.items.size {
-    any last in 0..readings.items.size { holds(readings.items, demand, from_day, first, last) }
+  any from: Int {
+    does_steps(readings.items, demand, from_day, from, demand.steps.size)
   }
 }
 
-// Whether these readings are the earliest that meet the demand, and go on until the load breaks or
-// the run ends. At most one pair of positions does.
+// Whether this stretch is the earliest that meets the demand, and goes on until the last step's
+// load breaks or the run ends. At most one does.
 pub spec fn is_first_in_full(
   items: [Reading],
   demand: Demand,
   from_day: Day,
-  first: Int,
-  last: Int,
+  stretch: Stretch,
 ) -> Bool {
-  holds(items, demand, from_day, first, last)
-    and breaks_before(items, demand, from_day, last + 1)
-    and every earlier in 0..first {
-      every end in 0..items.size { not holds(items, demand, from_day, earlier, end) }
+  (from, count) = (stretch.from.micros(), demand.steps.size)
+  (percent, last_began) = (demand.steps[count - 1].load_percent, from + demand.offset(count - 1))
+  does_steps(items, demand, from_day, from, count)
+    and (every earlier: Int {
+      if earlier < from { not does_steps(items, demand, from_day, earlier, count) }
+    })
+    and stretch.first <= stretch.last < items.size
+    and (every i in 0..=stretch.first {
+      (items[i].at >= stretch.from and items[i].day >= from_day) == (i == stretch.first)
+    })
+    and items[stretch.last].at.micros() - from >= demand.minutes() * 60_000_000
+    and holds(items, demand, from_day, percent, last_began, items[stretch.last].at.micros())
+    and if items.get(stretch.last + 1) is some(next) {
+      not holds(items, demand, from_day, percent, last_began, next.at.micros())
     }
 }
 
@@ -114,75 +157,94 @@ pub spec fn is_first_in_full(
 // from before `from_day` are left out, so a long outage can count once a window opens during it.
 pub fn Readings.find_stretch(self, demand: Demand, from_day: Day) -> Stretch? {
   claim (result is not none) == is_held(self, demand, from_day)
-  claim if result is some(found) {
-    is_first_in_full(@items, demand, from_day, found.first, found.last)
-      and found.from.micros() == counted_from(@items, demand, from_day, found.first)
-  }
+  claim if result is some(found) { is_first_in_full(@items, demand, from_day, found) }
 
-  var first = 0, from = @first().at
-  for last, reading in @items {
-    invariant 0 <= first <= last
-    invariant if first < last {
-      from.micros() == counted_from(@items, demand, from_day, first)
-    }
+  :all(began, reached) = @search(demand, from_day) else return none
+  from = Moment.checked_from_micros(began) else panic("the steps began during the run")
+  first = @items.find_where(reading => reading.at >= from and reading.day >= from_day)
+    else panic("a stretch has a reading")
 
-    invariant if first < last { is_unbroken(@items, demand, from_day, first, last - 1) }
-    invariant first == 0 or breaks_before(@items, demand, from_day, first)
-    invariant every a in 0..@items.size {
-      every b in 0..last { not holds(@items, demand, from_day, a, b) }
-    }
-
-    if reading.day < from_day or not demand.is_carried_by(reading) {
-      first = last + 1
-      continue
-    }
-
-    if first < last and not demand.allows_gap(@items[last - 1], reading) { first = last }
-    if first == last { from = @start_of_stretch(demand, from_day, first) }
-    if reading.at.micros() - from.micros() >= demand.minutes * 60_000_000 {
-      return Stretch { first, last: @end_of_stretch(demand, from_day, last), from }
-    }
-  }
-
-  none
+  Stretch { first, last: @end_of_stretch(demand, from_day, reached), from }
 }
 
-fn Readings.start_of_stretch(self, demand: Demand, from_day: Day, first: Size) -> Moment {
-  proved require is_unbroken(@items, demand, from_day, first, first)
-  claim result.micros() == counted_from(@items, demand, from_day, first)
+const any_day: Day = -719_528  // The calendar's first.
 
-  reading = @items[first]
-  earlier = @items.get(first - 1) else return reading.at
-  was_running =
-    earlier.day < from_day and demand.is_carried_by(earlier) and demand.allows_gap(earlier, reading)
+// The most steps, counting from the first, that the run did in order and back to back on any day.
+pub fn Readings.steps_held(self, demand: Demand) -> Size {
+  match @search(demand, any_day) {
+    :all(_, _) => demand.steps.size
+    :only(count) => count
+  }
+}
 
-  if not was_running { return reading.at }
+// How many steps a run did. If it's all of them, `began` is the earliest microsecond that it did
+// them from, and `reached` is the position of the reading that completed the last one.
+type Progress = all(began: Int, reached: Size) | only(Size)
 
-  // Midnight is between the two. Saying so keeps the proofs from resting on the time zone's rules.
-  max(earlier.at, min(calendar.start_of(from_day), reading.at))
+// Tries the steps in turn from the earliest moment that's still possible. If one can only be held
+// later than its turn, they all have to begin that much later. Each step keeps its place in the
+// readings, so it goes through them just once.
+fn Readings.search(self, demand: Demand, from_day: Day) -> Progress {
+  opened = @items[1..].find_where(reading => reading.day >= from_day) else return :only(0)
+  var places = List<Size>.filled(demand.steps.size, opened)
+  var began = @items[opened].at.micros(), done = 0, most = 0
+  while done < demand.steps.size {
+    turn = began + demand.offset(done)
+    held = @find_hold(demand, demand.steps[done], from_day, turn, edit places[done])
+      else return :only(most)
+
+    began += held - turn
+    done = if held == turn { done + 1 } else { 0 }
+    most = max(most, done)
+  }
+
+  :all(began, places[done - 1])
+}
+
+// Returns the earliest microsecond, from `turn` on, from which the step's load was held for its
+// minutes. It resumes at the reading at `place`, and moves that to the one that completes the step.
+fn Readings.find_hold(
+  self,
+  demand: Demand,
+  step: Step,
+  from_day: Day,
+  turn: Int,
+  edit place: Size,
+) -> Int? {
+  var from = turn
+  while @items[place].at.micros() - from < step.minutes * 60_000_000 {
+    (earlier, later) = (@items[place], try @items.get(place + 1))
+    if later.day < from_day or not demand.is_held_between(step, earlier, later) {
+      from = max(from, later.at.micros())
+    } else if earlier.day < from_day {
+      // Midnight is between the two. Saying so keeps the proofs from resting on the time zone's
+      // rules.
+      from = max(from, min(calendar.start_of(from_day), later.at).micros())
+    }
+
+    place += 1
+  }
+
+  from
 }
 
 fn Readings.end_of_stretch(self, demand: Demand, from_day: Day, start: Size) -> Size {
-  proved require is_unbroken(@items, demand, from_day, start, start)
-  claim is_unbroken(@items, demand, from_day, start, result)
-  claim @items[start].at <= @items[result].at
-  claim breaks_before(@items, demand, from_day, result + 1)
-
+  step = demand.last_step()
   var last = start
   while @items.get(last + 1) is some(next) {
-    if next.day < from_day or not demand.is_carried_by(next) { break }
-    if not demand.allows_gap(@items[last], next) { break }
+    if next.day < from_day or not demand.is_held_between(step, @items[last], next) { break }
     last += 1
   }
 
   last
 }
 
-// The most whole minutes for which the demand's load was held without a break, as evidence.
+// The most whole minutes for which the first step's load was held without a break, as evidence.
 pub fn Readings.longest_hold(self, demand: Demand) -> Int {
+  step = demand.steps[0]
   var first = 0, longest = 0
   for last, reading in @items {
-    if not demand.is_carried_by(reading) {
+    if not demand.is_carried_by(step, reading) {
       first = last + 1
       continue
     }
@@ -201,8 +263,12 @@ pub fn required_kw(rated_kw: Rating, percent: Percent) -> Hundredths {
   Hundredths.units((rated_kw.units * percent).ceil_div(100))
 }
 
-fn Demand.is_carried_by(self, reading: Reading) -> Bool {
-  reading.kw >= required_kw(@rated_kw, @percent)
+fn Demand.is_held_between(self, step: Step, earlier: Reading, later: Reading) -> Bool {
+  @is_carried_by(step, earlier) and @is_carried_by(step, later) and @allows_gap(earlier, later)
+}
+
+fn Demand.is_carried_by(self, step: Step, reading: Reading) -> Bool {
+  reading.kw >= required_kw(@rated_kw, step.load_percent)
 }
 
 fn Demand.allows_gap(self, earlier: Reading, later: Reading) -> Bool {

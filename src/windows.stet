@@ -188,7 +188,13 @@ pub proof fn following_an_entry_counts(
 
     if cycle.first_valid_day() returns from_day {
       prove entry.opens.day_number() >= from_day
-      prove load.holds(trial.readings.items, demand, from_day, first, last)
+      prove load.does_steps(
+        trial.readings.items,
+        demand,
+        from_day,
+        trial.readings.items[first].at.micros(),
+        1,
+      )
       prove load.is_held(trial.readings, demand, from_day)
     }
 
@@ -238,8 +244,8 @@ fn next_window(
     opens: calendar.date_of(window.opens),
     due: calendar.date_of(window.due),
     was_due: if is_overdue { calendar.date_of(cycle.due) } else { none },
-    minutes: demand.minutes,
-    load_kw: load.required_kw(demand.rated_kw, demand.percent),
+    minutes: demand.minutes(),
+    load_kw: load.required_kw(demand.rated_kw, demand.last_step().load_percent),
     max_reading_gap_minutes: demand.max_gap_minutes,
   }
 }
