@@ -118,3 +118,22 @@ pub fn Hospital.log_at(self, kind: Str, times: [Text], kw: Int) -> Reply {
 pub fn Hospital.dispute(self, run: Reply) -> Reply {
   @ada.post("/runs/{run.text_at("id")}/dispute", `{"reason":"It was the other generator."}`)
 }
+
+// The `steps` field of some terms, from pairs of minutes and a percentage.
+pub fn steps_json(steps: [(Int, Int)]) -> Text {
+  items = steps.map(((minutes, percent)) => {
+    json.object().put("minutes", minutes).put("load_percent", percent).finish()
+  })
+
+  "\"steps\":[{items.join(",")}]"
+}
+
+pub const load_bank_steps = steps_json([(30, 50), (60, 75)])
+
+// Terms for a yearly test, with these fields.
+pub fn yearly(fields: Str) -> Text { "\{\"min_days\":300,\"max_days\":365,{fields}}" }
+
+// The `heavier_test` field of some terms, for a test that one weak test adds.
+pub fn heavier_json(fields: Str) -> Text {
+  "\"heavier_test\":\{\"after_weak_tests\":1,\"within_days\":30,{fields}}"
+}

@@ -2,54 +2,80 @@
 import json { Json }
 import ./calendar { Day }
 import ./cycle { Cycle, Interval, Wait }
-import ./load { Demand, Minutes, Percent, Rating, Reading, Readings, Steps, Stretch }
+import ./load { Demand, Minutes, Percent, Rating, Reading, Readings, Step, Steps, Stretch }
 
 pub type WeakCount = Int where 1 <= it <= 100
 
+pub type RisingSteps = List<Step>
+  where 2 <= it.size <= load.max_steps, "must have 2 to 6 steps",
+    (every i in 1..it.size { it[i - 1].load_percent < it[i].load_percent }),
+    "must have loads that rise",
+    it.sum(step => step.minutes) <= load.max_minutes, "can't total more than 43,200 minutes"
+
+// A test is given as `steps`, or as `minutes` and `load_percent`. Returns none for any other mix.
+fn steps_in(minutes: Minutes?, load_percent: Percent?, steps: RisingSteps?) -> Steps? {
+  match (minutes, load_percent, steps) {
+    (some(length), some(percent), none) => load.steady(length, percent)
+    (none, none, some(rising)) => rising
+    else => none
+  }
+}
+
 // The test that's added after `after_weak_tests` properly spaced weak ones in a row. A weak test
-// holds `weak_from_percent` for the regular minutes, but not the regular load. That floor keeps a
+// holds `weak_from_percent` for all of the regular minutes, but doesn't count. That floor keeps a
 // weekly run with no load from being taken for a weak monthly test.
 pub data HeavierTest is Json {
   after_weak_tests: WeakCount,
   weak_from_percent: Percent = 1,
   within_days: Interval,
-  minutes: Minutes,
-  load_percent: Percent,
+  minutes: Minutes? = none,
+  load_percent: Percent? = none,
+  steps: RisingSteps? = none,
 }
+  where steps_in(minutes, load_percent, steps) is not none,
+    "needs either minutes and load_percent, or steps"
 
 // What the administrator requires of a test.
 pub data Terms is Json {
   min_days: Wait,
   max_days: Interval,
-  minutes: Minutes,
-  load_percent: Percent,
+  minutes: Minutes? = none,
+  load_percent: Percent? = none,
+  steps: RisingSteps? = none,
   max_reading_gap_minutes: Minutes? = none,
   counts_outages: Bool = true,
   heavier_test: HeavierTest? = none,
 }
   where min_days <= max_days, "min_days can't be more than max_days",
-    (if heavier_test is some(heavier) { heavier.asks_more_than(minutes, load_percent) }),
-    "heavier_test needs more load or more minutes, and no less of either",
-    (if heavier_test is some(heavier) { heavier.weak_from_percent < load_percent }),
-    "weak_from_percent must be less than load_percent"
+    steps_in(minutes, load_percent, steps) is not none,
+    "needs either minutes and load_percent, or steps",
+    (if heavier_test is some(heavier) and steps_in(minutes, load_percent, steps) is some(regular) {
+      heavier.asks_more_than(regular)
+    }), "heavier_test needs more load or more minutes, and no less of either",
+    (if heavier_test is some(heavier) and steps_in(minutes, load_percent, steps) is some(regular) {
+      heavier.weak_from_percent < regular[regular.size - 1].load_percent
+    }), "weak_from_percent must be less than load_percent"
 
-fn HeavierTest.asks_more_than(self, minutes: Minutes, load_percent: Percent) -> Bool {
-  @minutes >= minutes
-    and @load_percent >= load_percent
-    and (@minutes > minutes or @load_percent > load_percent)
+fn HeavierTest.asks_more_than(self, regular: Steps) -> Bool {
+  heavier = @all_steps()
+  load.would_meet(heavier, regular) and not load.would_meet(regular, heavier)
+}
+
+pub fn HeavierTest.all_steps(self) -> Steps {
+  steps_in(@minutes, @load_percent, @steps) else panic("a test is given in just one form")
+}
+
+pub fn Terms.all_steps(self) -> Steps {
+  steps_in(@minutes, @load_percent, @steps) else panic("a test is given in just one form")
 }
 
 pub fn Terms.demand(self, rated_kw: Rating) -> Demand {
-  Demand {
-    rated_kw,
-    steps: load.steady(@minutes, @load_percent),
-    max_gap_minutes: @max_reading_gap_minutes,
-  }
+  Demand { rated_kw, steps: @all_steps(), max_gap_minutes: @max_reading_gap_minutes }
 }
 
 pub fn Terms.heavier_demand(self, rated_kw: Rating) -> Demand {
   heavier = @heavier_test else panic("a heavier test is only owed under terms that have one")
-  Demand { ..@demand(rated_kw), steps: load.steady(heavier.minutes, heavier.load_percent) }
+  Demand { ..@demand(rated_kw), steps: heavier.all_steps() }
 }
 
 pub type Kind = test | outage
@@ -94,7 +120,12 @@ spec fn is_evidence(hold: Hold, trial: Trial, demand: Demand, cycle: Cycle) -> B
     load.is_first_in_full(items, demand, cycle.first_valid_day(), stretch)
       and hold.from == stretch.from
       and hold.to == items[stretch.last].at
-      and hold.first_day == items[stretch.first].day
+      and hold.first_day
+        == (if demand.steps.size > 1 {
+          calendar.day_of(hold.from)
+        } else {
+          items[stretch.first].day
+        })
       and hold.last_day == items[stretch.last].day
   }
 }
@@ -166,9 +197,10 @@ fn find_pass(trial: Trial, demand: Demand, cycle: Cycle) -> Pass? {
   stretch = try trial.readings.find_stretch(demand, cycle.first_valid_day())
   first = trial.readings.items[stretch.first]
   last = trial.readings.items[stretch.last]
+  first_day = if demand.has_steps() { calendar.day_of(stretch.from) } else { first.day }
   Pass {
-    hold: Hold { from: stretch.from, to: last.at, first_day: first.day, last_day: last.day },
-    cycle: Cycle { ..cycle, settled: cycle.missed_by(first.day) },
+    hold: Hold { from: stretch.from, to: last.at, first_day, last_day: last.day },
+    cycle: Cycle { ..cycle, settled: cycle.missed_by(first_day) },
   }
 }
 
@@ -300,12 +332,7 @@ spec fn held_until(first: Hold, repeats: [Pass], count: Int) -> Int {
 spec fn is_repeat(pass: Pass, trial: Trial, terms: Terms, day: Int) -> Bool {
   wait = Cycle { ..pass.cycle, settled: 0 }
   wait.is_spaced_from(day, max(terms.min_days, 1), terms.max_days)
-    and is_pass(
-      pass,
-      trial,
-      asked(trial, terms, load.steady(terms.minutes, terms.load_percent)),
-      wait,
-    )
+    and is_pass(pass, trial, asked(trial, terms, terms.all_steps()), wait)
     and takes_only_its_own_miss(pass, wait)
 }
 
@@ -313,10 +340,14 @@ spec fn are_repeats(repeats: [Pass], trial: Trial, terms: Terms, first: Hold) ->
   every i, pass in repeats { is_repeat(pass, trial, terms, held_until(first, repeats, i)) }
 }
 
+spec fn weak_steps(terms: Terms, rule: HeavierTest) -> Steps {
+  load.steady(terms.all_steps().sum(step => step.minutes), rule.weak_from_percent)
+}
+
 // Whether the run's first stretch at a weak test's load began on `day`.
 spec fn is_weak_on(day: Day, trial: Trial, terms: Terms, cycle: Cycle) -> Bool {
   rule = terms.heavier_test else return false
-  light = asked(trial, terms, load.steady(terms.minutes, rule.weak_from_percent))
+  light = asked(trial, terms, weak_steps(terms, rule))
   items = trial.readings.items
   any stretch: Stretch {
     load.is_first_in_full(items, light, cycle.first_valid_day(), stretch)
@@ -351,9 +382,9 @@ spec fn counts_weak_test(before: Standing, after: Standing, terms: Terms, day: D
 
 pub fn judge(trial: Trial, terms: Terms, standing: Standing) -> Ruling {
   claim (result.finding.regular.verdict is :met)
-    == shows(trial, terms, load.steady(terms.minutes, terms.load_percent), standing.regular)
+    == shows(trial, terms, terms.all_steps(), standing.regular)
 
-  spec regular_demand = asked(trial, terms, load.steady(terms.minutes, terms.load_percent))
+  spec regular_demand = asked(trial, terms, terms.all_steps())
   claim settles(result.finding.regular, trial, regular_demand, standing.regular)
 
   // Only a run that counts moves the window.
@@ -390,8 +421,8 @@ pub fn judge(trial: Trial, terms: Terms, standing: Standing) -> Ruling {
   claim (result.finding.regular.verdict is :weak)
     == (trial.kind is :test
       and terms.heavier_test is some(rule)
-      and shows(trial, terms, load.steady(terms.minutes, rule.weak_from_percent), standing.regular)
-      and not shows(trial, terms, load.steady(terms.minutes, terms.load_percent), standing.regular))
+      and shows(trial, terms, weak_steps(terms, rule), standing.regular)
+      and not shows(trial, terms, terms.all_steps(), standing.regular))
 
   // A properly spaced weak test is counted unless a heavier one is owed already, and nothing else
   // adds a heavier one.
@@ -425,14 +456,8 @@ pub fn judge(trial: Trial, terms: Terms, standing: Standing) -> Ruling {
   // the misses before it are made final.
   claim if standing.heavier is some(owed) and terms.heavier_test is some(rule) {
     result.finding.heavier is some(checked)
-      and (checked.verdict is :met)
-        == shows(trial, terms, load.steady(rule.minutes, rule.load_percent), owed)
-      and settles(
-        checked,
-        trial,
-        asked(trial, terms, load.steady(rule.minutes, rule.load_percent)),
-        owed,
-      )
+      and (checked.verdict is :met) == shows(trial, terms, rule.all_steps(), owed)
+      and settles(checked, trial, asked(trial, terms, rule.all_steps()), owed)
       and result.standing.heavier == if checked.verdict is :met { none } else { standing.heavier }
   }
 
@@ -487,11 +512,7 @@ fn find_repeats(trial: Trial, terms: Terms, first: Hold) -> List<Pass> {
   claim are_repeats(result, trial, terms, first)
   claim every day: Day {
     if day == held_until(first, result, result.size) + max(terms.min_days, 1) {
-      not load.is_held(
-        trial.readings,
-        asked(trial, terms, load.steady(terms.minutes, terms.load_percent)),
-        day,
-      )
+      not load.is_held(trial.readings, asked(trial, terms, terms.all_steps()), day)
     }
   }
 
@@ -511,11 +532,8 @@ fn find_repeats(trial: Trial, terms: Terms, first: Hold) -> List<Pass> {
 fn weak_day(trial: Trial, terms: Terms, cycle: Cycle) -> Day? {
   heavier = try terms.heavier_test
   if trial.kind is :outage { return none }
-  light = Demand {
-    ..terms.demand(trial.rated_kw),
-    steps: load.steady(terms.minutes, heavier.weak_from_percent),
-  }
-
+  regular = terms.demand(trial.rated_kw)
+  light = Demand { ..regular, steps: load.steady(regular.minutes(), heavier.weak_from_percent) }
   stretch = try trial.readings.find_stretch(light, cycle.first_valid_day())
   trial.readings.items[stretch.first].day
 }

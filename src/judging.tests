@@ -222,3 +222,77 @@ test "weak tests add a heavier one as soon as any three are properly spaced, and
     expect (standing.heavier is not none) == has_three_apart(days, max(min_days, 1))
   }
 }
+
+const stepped = Terms {
+  min_days: 20,
+  max_days: 40,
+  steps: [Step { minutes: 30, load_percent: 50 }, Step { minutes: 60, load_percent: 75 }],
+}
+
+test "a run that doesn't count for a stepped test is told why" {
+  expect verdict(steady(25, 375, 90), stepped) is :met
+  expect verdict(steady(-1, 375, 90), stepped) is :before_period
+  expect verdict(steady(19, 375, 90), stepped) is :too_soon
+  expect verdict(steady(25, 375, 89), stepped) is :too_short
+  expect verdict(steady(25, 374.99, 90), stepped) is :load_not_held
+  expect verdict(steady(25, 375, 90, :outage), Terms { ..stepped, counts_outages: false })
+    is :outage_not_accepted
+}
+
+test "steps that begin before midnight on the last day are in time, with no reading until after it" {
+  (risen_at, missed) = each((1469, 0), (1470, 1))
+  trial = trial_of(:test, 40, [(1200, 250), (risen_at, 375), (1600, 375)])
+  ruling = judge(trial, stepped, waiting)
+  expect ruling.finding.regular.cycle.settled == missed and ruling.standing.regular.began == 41
+}
+
+test "a run counts again when its last step comes back, though its first never broke off" {
+  var points = List<(Int, Kilowatts)>()
+  for day in 0..=20 {
+    noon = day * 1440 + 720
+    points.append([(noon - 30, 250), (noon, 375), (noon + 60, 375), (noon + 61, 250)])
+  }
+
+  ruling = judge(trial_of(:outage, 20, points), stepped, waiting)
+  expect ruling.finding.passes(:regular).map(pass => pass.hold.last_day) == [20, 40]
+}
+
+// Every test of one to three steps, of one or two minutes each, at loads from 10%, 20% and 30%.
+fn small_tests() -> List<Steps> {
+  List.filled_by(26, i => {
+    lengths = [(i + 1) % 3, (i + 1) / 3 % 3, (i + 1) / 9]
+    var steps = List<Step>()
+    for level, minutes in lengths {
+      if minutes > 0 { steps.push(Step { minutes, load_percent: 10 * (level + 1) }) }
+    }
+
+    steps
+  })
+}
+
+// Whether a run that does just these steps is judged to meet the `others`.
+fn just_doing_meets(steps: Steps, others: Steps) -> Bool {
+  var points = List<(Int, Kilowatts)>(), minute = 0
+  for step in steps {
+    points.push((minute, load.required_kw(500, step.load_percent)))
+    minute += step.minutes
+  }
+
+  points.push((minute, points[points.size - 1].1))
+  demand = Demand { rated_kw: 500, steps: others, max_gap_minutes: none }
+  check_run(trial_of(:test, 25, points), demand, true, waiting.regular).verdict is :met
+}
+
+test "a heavier test asks for more just when doing it meets the regular one, and not the reverse" {
+  for steps in small_tests() {
+    heavier = match steps {
+      [only] => HeavierTest { ..load_bank, minutes: only.minutes, load_percent: only.load_percent }
+      else => HeavierTest { after_weak_tests: 1, within_days: 30, steps }
+    }
+
+    for regular in small_tests() {
+      expect heavier.asks_more_than(regular)
+        == (just_doing_meets(steps, regular) and not just_doing_meets(regular, steps))
+    }
+  }
+}

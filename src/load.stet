@@ -1,4 +1,5 @@
 // Whether a run's readings show that it held each of a test's loads for enough unbroken minutes.
+import json { Json }
 import ./calendar { Day }
 
 pub type Hundredths = Decimal(2)
@@ -9,7 +10,7 @@ pub type Rating = Kilowatts where it > 0
 
 pub type Percent = Int where 0 <= it <= 200
 
-const max_minutes = 43_200
+pub const max_minutes = 43_200
 pub type Minutes = Int where 1 <= it <= max_minutes
 
 // `day` is the hospital's date at the time of the reading.
@@ -38,16 +39,33 @@ pub spec fn Readings.has_no_long_gap(self) -> Bool {
   every i in 1..@items.size { @items[i].at - @items[i - 1].at <= 24h }
 }
 
-pub data Step { minutes: Minutes, load_percent: Percent }
+pub data Step is Json { minutes: Minutes, load_percent: Percent }
 
-pub type Steps = List<Step> where 1 <= it.size <= 6 and it.sum(step => step.minutes) <= max_minutes
+pub const max_steps = 6
+
+pub type Steps = List<Step>
+  where 1 <= it.size <= max_steps and it.sum(step => step.minutes) <= max_minutes
 
 // A test with a steady load is judged as a single step.
 pub fn steady(minutes: Minutes, load_percent: Percent) -> Steps { [Step { minutes, load_percent }] }
 
+// Whether a run that does just `steps` would meet a test of `others`. Loads only rise, so it would
+// if it spends as long as that test does at or above each of that test's loads.
+pub fn would_meet(steps: Steps, others: Steps) -> Bool {
+  others.all(
+    other => minutes_from(steps, other.load_percent) >= minutes_from(others, other.load_percent)
+  )
+}
+
+fn minutes_from(steps: Steps, percent: Percent) -> Int {
+  steps.sum(step => if step.load_percent >= percent { step.minutes } else { 0 })
+}
+
 // What a run has to show: each step in turn, back to back. Readings that are more than
 // `max_gap_minutes` apart break the whole sequence.
 pub data Demand { rated_kw: Rating, steps: Steps, max_gap_minutes: Minutes? }
+
+pub fn Demand.has_steps(self) -> Bool { @steps.size > 1 }
 
 pub fn Demand.minutes(self) -> Minutes { @steps.sum(step => step.minutes) }
 

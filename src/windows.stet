@@ -130,14 +130,16 @@ spec fn describes(
 ) -> Bool {
   cycle = requirement.standing.cycle_of(entry.test) else return false
   terms = requirement.terms
-  (percent, minutes) = match (entry.test, terms.heavier_test) {
-    (:regular, _) => (terms.load_percent, terms.minutes)
-    (:heavier, some(rule)) => (rule.load_percent, rule.minutes)
+  steps = match (entry.test, terms.heavier_test) {
+    (:regular, _) => terms.all_steps()
+    (:heavier, some(rule)) => rule.all_steps()
     (:heavier, none) => return false
   }
 
-  0 <= entry.load_kw.units * 100 - equipment.rated_kw.units * percent < 100
-    and entry.minutes == minutes
+  0
+      <= entry.load_kw.units * 100 - equipment.rated_kw.units * steps[steps.size - 1].load_percent
+      < 100
+    and entry.minutes == steps.sum(step => step.minutes)
     and entry.max_reading_gap_minutes == terms.max_reading_gap_minutes
     and entry.opens.day_number() == cycle.opens_after(cycle.missed_by(today))
     and entry.due.day_number() == cycle.due_after(cycle.missed_by(today))
