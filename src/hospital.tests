@@ -3,6 +3,7 @@
 import json
 import time
 import server/scenarios { Reply, TestClient, anonymous, as_user, checkpoint, move_clock }
+import ./load { Kilowatts }
 import ./main
 
 pub fn with_server(scene: fn()) {
@@ -129,6 +130,8 @@ pub fn steps_json(steps: [(Int, Int)]) -> Text {
 }
 
 pub const load_bank_steps = steps_json([(30, 50), (60, 75)])
+pub const three_year_steps = steps_json([(180, 30), (60, 75)])
+pub const four_hours = `"minutes":240,"load_percent":75`
 
 // Terms for a yearly test, with these fields.
 pub fn yearly(fields: Str) -> Text { "\{\"min_days\":300,\"max_days\":365,{fields}}" }
@@ -136,4 +139,20 @@ pub fn yearly(fields: Str) -> Text { "\{\"min_days\":300,\"max_days\":365,{field
 // The `heavier_test` field of some terms, for a test that one weak test adds.
 pub fn heavier_json(fields: Str) -> Text {
   "\"heavier_test\":\{\"after_weak_tests\":1,\"within_days\":30,{fields}}"
+}
+
+// Moves to `day(today)`, and adds a yearly load bank test whose window is `day(0)` to `day(65)`.
+pub fn Hospital.add_load_bank(edit self, today: Int, fields: Str = load_bank_steps) -> Text {
+  @go_to(day(today))
+  @add_requirement("Load bank", yearly(fields), day(-300))
+}
+
+// Has the worker log a test on `day(n)`, from pairs of a time, such as "10:00", and a load.
+pub fn Hospital.log_loads(self, n: Int, loads: [(Str, Kilowatts)]) -> Reply {
+  samples = loads.map(((clock, kw)) => "\{\"at\":\"{at(n, "{clock}:00")}\",\"kw\":{kw}}")
+  @walt.post("{@generator}/runs", "\{\"kind\":\"test\",\"readings\":[{samples.join(",")}]}")
+}
+
+pub fn stepped_results(run: Reply) -> List<Text> {
+  lines(run, "results", ["verdict", "steps_held", "minutes_held"])
 }

@@ -104,9 +104,14 @@ pub Verdict is Json
 pub data Hold { from: Moment, to: Moment, first_day: Day, last_day: Day }
 
 // How a run did against one test. `cycle` is the wait that it was judged in. If the run ended that
-// wait, the misses before the run are settled in it.
-pub data Check { verdict: Verdict, hold: Hold?, longest_minutes: Int, cycle: Cycle }
-  where (verdict is :met) == (hold is not none)
+// wait, the misses before the run are settled in it. Only a test with steps has `steps_held`.
+pub data Check {
+  verdict: Verdict,
+  hold: Hold?,
+  longest_minutes: Int,
+  steps_held: Size? = none,
+  cycle: Cycle,
+} where (verdict is :met) == (hold is not none)
 
 // A period that a run met. `cycle` is the wait that this ended, with the misses before it settled.
 pub data Pass { hold: Hold, cycle: Cycle }
@@ -176,16 +181,17 @@ pub fn check_run(trial: Trial, demand: Demand, counts_outages: Bool, cycle: Cycl
   }
 
   longest_minutes = trial.readings.longest_hold(demand)
+  steps_held: Size? = if demand.has_steps() { trial.readings.steps_held(demand) } else { none }
   if trial.kind is :outage and not counts_outages {
-    return Check { verdict: :outage_not_accepted, hold: none, longest_minutes, cycle }
+    return Check { verdict: :outage_not_accepted, hold: none, longest_minutes, steps_held, cycle }
   }
 
   pass = find_pass(trial, demand, cycle) else {
     verdict = shortfall(trial.readings, demand, cycle)
-    return Check { verdict, hold: none, longest_minutes, cycle }
+    return Check { verdict, hold: none, longest_minutes, steps_held, cycle }
   }
 
-  Check { verdict: :met, hold: pass.hold, longest_minutes, cycle: pass.cycle }
+  Check { verdict: :met, hold: pass.hold, longest_minutes, steps_held, cycle: pass.cycle }
 }
 
 // Returns the first period of this wait in which the run held the load.

@@ -1,7 +1,7 @@
 import server/scenarios
 import ./hospital {
-  Hospital, heavier_json, load_bank_steps, steps_json, yearly, monthly, monthly_with_load_bank,
-  requirement_json, verdicts, with_server,
+  Hospital, four_hours, heavier_json, load_bank_steps, monthly, monthly_with_load_bank,
+  requirement_json, steps_json, three_year_steps, verdicts, with_server, yearly,
 }
 
 test "a requirement with no earlier test may be met from today" with scenarios {
@@ -57,9 +57,6 @@ test "a retired requirement keeps its misses, and gains no more" with scenarios 
     expect site.periods(id) == ["2027-01-21 2027-02-10 missed", "2027-02-11 2027-03-22 retired"]
   })
 }
-
-const three_year_steps = steps_json([(180, 30), (60, 75)])
-const four_hours = `"minutes":240,"load_percent":75`
 
 test "steps that make no sense are refused, and nothing is saved" with scenarios {
   with_server(() => {

@@ -33,6 +33,7 @@ data ResultView is Json {
   test: Test,
   verdict: Verdict,
   minutes_held: Int,
+  steps_held: Size?,
   adds_heavier_test: Bool,
 }
 
@@ -64,6 +65,7 @@ fn view(state: State, id: Str, run: Run) -> RunView {
         test: which,
         verdict: checked.verdict,
         minutes_held: checked.longest_minutes,
+        steps_held: checked.steps_held,
         adds_heavier_test: finding.adds_heavier_test,
       })
     }

@@ -1,8 +1,9 @@
 import time
 import server/scenarios
 import ./hospital {
-  Hospital, at, day, monthly, monthly_with_load_bank, monthly_with_three_tries, run_json, verdicts,
-  weekly, with_server,
+  Hospital, at, day, four_hours, heavier_json, load_bank_steps, monthly, monthly_with_load_bank,
+  monthly_with_three_tries, run_json, stepped_results, three_year_steps, verdicts, weekly,
+  with_server,
 }
 
 test "one run is judged for each requirement, and moves only the windows that it met"
@@ -275,5 +276,71 @@ test "an administrator disputes a run once, and may still void it" with scenario
 
     too_late = site.dispute(run)
     expect too_late.status() == 409 and too_late.text_at("error") == "already_voided"
+  })
+}
+
+test "a run that doesn't do every step in order is told how many it did, and moves no window"
+    with scenarios {
+  cases: List<(List<(Str, Kilowatts)>, Text)> = [
+    ([("10:00", 250), ("11:30", 250)], "load_not_held 1 90"),
+    ([("10:00", 375), ("11:00", 375)], "too_short 1 60"),
+    ([("10:00", 375), ("11:00", 375), ("11:01", 250), ("11:31", 250)], "load_not_held 1 91"),
+    (
+      [("10:00", 250), ("10:30", 250), ("10:31", 249.99), ("10:32", 375), ("11:32", 375)],
+      "load_not_held 1 60",
+    ),
+    ([("10:00", 250), ("10:30", 250), ("10:31", 375), ("11:30", 375)], "load_not_held 1 90"),
+    ([("10:00", 249.99), ("11:30", 375)], "load_not_held 0 0"),
+  ]
+
+  (loads, expected) = cases[each(0..cases.size)]
+  with_server(() => {
+    var site = Hospital()
+    _ = site.add_load_bank(10)
+    expect stepped_results(site.log_loads(10, loads)) == [expected]
+    expect site.windows() == ["Load bank open {day(0)} {day(65)}"]
+  })
+}
+
+test "a gap between two steps breaks the whole sequence" with scenarios {
+  with_server(() => {
+    var site = Hospital()
+    id = site.add_load_bank(10, load_bank_steps + `,"max_reading_gap_minutes":30`)
+    is_late = each(true, false)
+    times = if is_late { ["11:01", "11:31", "12:01"] } else { ["11:00", "11:30", "12:00"] }
+    run = site.log_loads(10, [
+      ("10:00", 250),
+      ("10:30", 250),
+      (times[0], 375),
+      (times[1], 375),
+      (times[2], 375),
+    ])
+    if is_late {
+      expect stepped_results(run) == ["readings_too_far_apart 1 60"]
+    } else {
+      expect stepped_results(run) == ["met 2 120"]
+      history = site.walt.get("{id}/history")
+      expect history.text_at("periods.0.evidence.held_from") == "{day(10)}T17:30:00.000Z"
+      expect history.text_at("periods.0.evidence.held_to") == "{day(10)}T19:00:00.000Z"
+    }
+  })
+}
+
+test "a stepped test is weak if it held the floor for the steps' total" with scenarios {
+  with_server(() => {
+    var site = Hospital()
+    site.go_to(day(0))
+    terms = "\{\"min_days\":1000,\"max_days\":1095,{three_year_steps},{heavier_json(four_hours)}}"
+    id = site.add_requirement("Three-year", terms, day(-1000))
+    if each(true, false) {
+      expect stepped_results(site.log("test", day(0), 240, 200)) == ["weak 1 240"]
+      expect site.periods(id, "heavier_periods") == ["{day(0)} {day(30)} pending"]
+      listed = site.walt.get("/windows")
+      expect listed.text_at("windows.0.test") == "heavier"
+      expect not listed.json_at("windows.0").contains("steps")
+    } else {
+      expect stepped_results(site.log("test", day(0), 239, 200)) == ["too_short 1 239"]
+      expect site.periods(id, "heavier_periods").is_empty()
+    }
   })
 }
