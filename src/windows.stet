@@ -5,7 +5,7 @@ import server/http { Request }
 import server/verbs { Verbs }
 import ./calendar { Day }
 import ./judging { Test, Trial }
-import ./load { Hundredths, Reading }
+import ./load { Demand, Hundredths, Reading }
 import ./roles { Reader }
 import ./state { database, Equipment, Requirement, State }
 
@@ -14,6 +14,9 @@ pub fn add_routes(edit router: http.Router<Text>) { router.read("GET /windows", 
 // In order of urgency.
 pub type Status = overdue | open | not_yet_open
 
+pub data StepView is Json { minutes: Int, load_kw: Hundredths }
+
+// If it has `steps`, `minutes` is their total and `load_kw` is the last one's.
 pub data NextWindow is Json {
   equipment_id: Text,
   equipment: Text,
@@ -26,6 +29,7 @@ pub data NextWindow is Json {
   was_due: time.Date?,
   minutes: Int,
   load_kw: Hundredths,
+  steps: List<StepView>?,
   max_reading_gap_minutes: Int?,
   disputed: Bool = false,
 }
@@ -248,6 +252,17 @@ fn next_window(
     was_due: if is_overdue { calendar.date_of(cycle.due) } else { none },
     minutes: demand.minutes(),
     load_kw: load.required_kw(demand.rated_kw, demand.last_step().load_percent),
+    steps: steps_of(demand),
     max_reading_gap_minutes: demand.max_gap_minutes,
   }
+}
+
+fn steps_of(demand: Demand) -> List<StepView>? {
+  if not demand.has_steps() { return none }
+  demand.steps.map(step => {
+    StepView {
+      minutes: step.minutes,
+      load_kw: load.required_kw(demand.rated_kw, step.load_percent),
+    }
+  })
 }

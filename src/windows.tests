@@ -1,6 +1,7 @@
 import server/scenarios { kill, start }
 import ./hospital {
-  Hospital, at, day, monthly, monthly_with_load_bank, verdicts, weekly, with_server,
+  Hospital, at, day, heavier_json, load_bank_steps, monthly, monthly_with_load_bank, verdicts,
+  weekly, with_server,
 }
 
 test "windows open and close with Montana's days, and the most urgent is first" with scenarios {
@@ -149,5 +150,49 @@ test "a window stays disputed through misses and weak tests, and a heavier test'
     expect site.disputed_windows() == ["Monthly regular true", "Monthly heavier false"]
     _ = site.log("test", "2027-02-22", 30, 200)
     expect site.disputed_windows() == ["Monthly heavier false", "Monthly regular false"]
+  })
+}
+
+test "a stepped test's entry has its steps, their total and the last one's load" with scenarios {
+  (rated_kw, half, three_quarters) =
+    each(("500", "250.00", "375.00"), ("333.35", "166.68", "250.02"))
+  with_server(() => {
+    var site = Hospital()
+    added = site.ada.post("/equipment", "\{\"name\":\"South\",\"rated_kw\":{rated_kw}}")
+    site.generator = "/equipment/{added.text_at("id")}"
+    _ = site.add_load_bank(10)
+    listed = site.walt.get("/windows")
+    expect listed.int_at("windows.0.minutes") == 90
+    expect listed.json_at("windows.0.load_kw") == three_quarters
+    expect listed.json_at("windows.0.steps")
+      == "[\{\"minutes\":30,\"load_kw\":{half}},\{\"minutes\":60,\"load_kw\":{three_quarters}}]"
+  })
+}
+
+test "a stepped heavier test is owed until a run does its steps, and again if that's voided"
+    with scenarios {
+  with_server(() => {
+    var site = Hospital()
+    site.go_to(day(25))
+    terms = monthly.replace("}", ",{heavier_json(load_bank_steps)}}")
+    id = site.add_requirement("Monthly", terms, day(0))
+    expect verdicts(site.log("test", day(25), 30, 100)) == ["Monthly weak"]
+    expect site.periods(id, "heavier_periods") == ["{day(25)} {day(55)} pending"]
+
+    site.go_to(day(26))
+    light = site.log("test", day(26), 90, 250)
+    expect verdicts(light) == ["Monthly met", "Monthly load_not_held"]
+    expect not light.json_at("results.0").contains("steps_held")
+    expect light.int_at("results.1.steps_held") == 1
+    owed = ["Monthly open {day(25)} {day(55)}", "Monthly not_yet_open {day(46)} {day(66)}"]
+    expect site.windows() == owed and site.walt.get("/windows").int_at("windows.0.steps.size") == 2
+
+    site.go_to(day(27))
+    heavy = site.log("test", day(27), 90, 375)
+    expect verdicts(heavy) == ["Monthly too_soon", "Monthly met"]
+    expect site.windows() == owed[1..]
+
+    expect site.ada.post("/runs/{heavy.text_at("id")}/void", `{"reason":"A slip."}`).status() == 200
+    expect site.windows() == owed
   })
 }
