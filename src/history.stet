@@ -6,8 +6,8 @@ import server/http { Request }
 import server/verbs { Verbs }
 import ./calendar { Day }
 import ./cycle { Cycle }
-import ./judging { Kind, Pass, Test }
-import ./load { Rating }
+import ./judging { Hold, Kind, Pass, Test }
+import ./load { Demand, Hundredths, Rating }
 import ./misses { Miss }
 import ./requirements { RequirementView, SignatureView }
 import ./roles { Reader }
@@ -22,11 +22,15 @@ pub fn add_routes(edit router: http.Router<Text>) {
 // is the one that was pending when the requirement was retired.
 pub type Outcome = met | logged_late | disputed | missed | pending | retired
 
+// `load_kw` is what the step required.
+pub data HeldStep is Json { load_kw: Hundredths, held_from: Moment, held_to: Moment }
+
 pub data Evidence is Json {
   run_id: Text,
   kind: Kind,
   held_from: Moment,
   held_to: Moment,
+  steps: List<HeldStep>?,
   logged: SignatureView,
 }
 
@@ -97,6 +101,8 @@ pub fn of_requirement(state: State, id: Str, today: Day) -> History {
   }
 
   requirement = error.found(state.requirements.get(id))
+  equipment = state.equipment_of(requirement)
+  demand = requirement.terms.demand(equipment.rated_kw)
   var regular = List<Period>(), heavier = List<Period>(), weak_tests = List<WeakTest>()
   var voided_run_ids = List<Text>(), disputed_run_ids = List<Text>()
   for row in state.findings.all().under(id) {
@@ -132,8 +138,12 @@ pub fn of_requirement(state: State, id: Str, today: Day) -> History {
       }
     }
 
-    add_passes(edit regular, regular_passes, run_id, run)
-    add_passes(edit heavier, heavier_passes, run_id, run)
+    add_passes(edit regular, regular_passes, demand, run_id, run)
+    if not heavier_passes.is_empty() {
+      heavier_demand = requirement.terms.heavier_demand(equipment.rated_kw)
+      add_passes(edit heavier, heavier_passes, heavier_demand, run_id, run)
+    }
+
     if finding.regular.verdict is :weak {
       weak_tests.push(WeakTest {
         run_id,
@@ -148,7 +158,6 @@ pub fn of_requirement(state: State, id: Str, today: Day) -> History {
     add_current(edit heavier, requirement, owed, today)
   }
 
-  equipment = state.equipment_of(requirement)
   History {
     as_of: calendar.date_of(today),
     equipment: equipment.name,
@@ -219,7 +228,7 @@ fn count_missed(periods: [Period]) -> Int { periods.count(period => period.outco
 fn count_disputed(periods: [Period]) -> Int { periods.count(period => period.outcome is :disputed) }
 
 // Adds the periods of each wait that the run ended.
-fn add_passes(edit periods: List<Period>, passes: [Pass], run_id: Str, run: Run) {
+fn add_passes(edit periods: List<Period>, passes: [Pass], demand: Demand, run_id: Str, run: Run) {
   claim every miss: Miss {
     shows(periods, miss) == (shows(old periods, miss) or miss.is_settled_in(passes))
   }
@@ -230,10 +239,10 @@ fn add_passes(edit periods: List<Period>, passes: [Pass], run_id: Str, run: Run)
       or any pass in passes { is_met_by(period, pass, run_id, run) }
   }
 
-  for pass in passes { add_ended(edit periods, pass, run_id, run) }
+  for pass in passes { add_ended(edit periods, pass, demand, run_id, run) }
 }
 
-fn add_ended(edit periods: List<Period>, pass: Pass, run_id: Str, run: Run) {
+fn add_ended(edit periods: List<Period>, pass: Pass, demand: Demand, run_id: Str, run: Run) {
   claim every miss: Miss {
     shows(periods, miss)
       == (shows(old periods, miss) or miss.is_among(pass.cycle, pass.cycle.settled))
@@ -258,11 +267,24 @@ fn add_ended(edit periods: List<Period>, pass: Pass, run_id: Str, run: Run) {
     kind: run.kind,
     held_from: hold.from,
     held_to: hold.to,
+    steps: held_steps(hold, demand),
     logged: requirements.signature_view(run.logged),
   }
 
   add_missed(edit periods, cycle, cycle.settled)
   periods.push(period_of(cycle, cycle.settled, outcome, evidence))
+}
+
+fn held_steps(hold: Hold, demand: Demand) -> List<HeldStep>? {
+  if not demand.has_steps() { return none }
+  List.filled_by(demand.steps.size, i => {
+    is_last = i == demand.steps.size - 1
+    HeldStep {
+      load_kw: load.required_kw(demand.rated_kw, demand.steps[i].load_percent),
+      held_from: hold.from + 1us * demand.offset(i),
+      held_to: if is_last { hold.to } else { hold.from + 1us * demand.offset(i + 1) },
+    }
+  })
 }
 
 fn add_current(edit periods: List<Period>, requirement: Requirement, cycle: Cycle, today: Day) {

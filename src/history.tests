@@ -1,8 +1,9 @@
 import json
+import time
 import server/scenarios { kill, start }
 import ./hospital {
-  Hospital, at, day, monthly, monthly_with_load_bank, monthly_with_three_tries, run_json, verdicts,
-  with_server,
+  Hospital, at, day, heavier_json, load_bank_steps, monthly, monthly_with_load_bank,
+  monthly_with_three_tries, run_json, stepped_results, verdicts, with_server,
 }
 
 test "a missed period stays on record however many tests follow it" with scenarios {
@@ -200,5 +201,107 @@ test "with no minimum spacing, one weak test a day is counted" with scenarios {
     site.go_to(day(4))
     _ = site.log("test", day(4), 30, 100)
     expect site.periods(id, "heavier_periods") == ["{day(4)} {day(34)} pending"]
+  })
+}
+
+fn moment(n: Int, clock: Str) -> Moment {
+  time.parse(at(n, "{clock}:00")) else panic("that's a time")
+}
+
+// Expects this period's evidence to have the load bank's two steps, between three times on
+// `day(n)`.
+fn expect_load_bank(history: scenarios.Reply, period: Str, n: Int, clocks: [Str; 3]) {
+  times = clocks.map(clock => moment(n, clock))
+  expect history.json_at("{period}.evidence.held_from") == json.encode(times[0])
+  expect history.json_at("{period}.evidence.held_to") == json.encode(times[2])
+  expect history.json_at("{period}.evidence.steps")
+    == "[\{\"load_kw\":250.00,\"held_from\":\"{times[0]}\",\"held_to\":\"{times[1]}\"},"
+      + "\{\"load_kw\":375.00,\"held_from\":\"{times[1]}\",\"held_to\":\"{times[2]}\"}]"
+}
+
+test "a load bank test's evidence has its steps back to back, and outlasts a restart"
+    with scenarios {
+  with_server(() => {
+    var site = Hospital()
+    id = site.add_load_bank(10)
+    run = site.log_loads(10, [
+      ("10:00", 250),
+      ("10:40", 250),
+      ("10:45", 375),
+      ("11:50", 375),
+      ("11:55", 100),
+    ])
+    expect stepped_results(run) == ["met 2 110"]
+
+    if each(false, true) {
+      kill()
+      start([])
+    }
+
+    expect stepped_results(site.walt.get("/runs/{run.text_at("id")}")) == ["met 2 110"]
+    expect_load_bank(site.walt.get("{id}/history"), "periods.0", 10, ["10:15", "10:45", "11:50"])
+    expect site.windows() == ["Load bank not_yet_open {day(310)} {day(375)}"]
+  })
+}
+
+test "an outage has to do all of the steps after its window opens at midnight" with scenarios {
+  (ended, expected) = each(("01:20:00", "too_soon 2 140"), ("01:30:00", "met 2 150"))
+  with_server(() => {
+    var site = Hospital()
+    id = site.add_load_bank(0)
+    body =
+      run_json("outage", [(at(-1, "23:00:00"), 250), (at(0, "00:20:00"), 375), (at(0, ended), 375)])
+    expect stepped_results(site.walt.post("{site.generator}/runs", body)) == [expected]
+    if expected.starts_with("met") {
+      expect_load_bank(site.walt.get("{id}/history"), "periods.0", 0, ["00:00", "00:30", "01:30"])
+    }
+  })
+}
+
+test "an outage is dated by when its steps began, and not by its first load" with scenarios {
+  with_server(() => {
+    var site = Hospital()
+    id = site.add_load_bank(66)
+    body = run_json("outage", [
+      (at(65, "20:00:00"), 250),
+      (at(66, "08:00:00"), 250),
+      (at(66, "09:00:00"), 375),
+      (at(66, "10:00:00"), 375),
+    ])
+    expect stepped_results(site.walt.post("{site.generator}/runs", body)) == ["met 2 840"]
+    expect_load_bank(site.walt.get("{id}/history"), "periods.1", 66, ["08:30", "09:00", "10:00"])
+    expect site.periods(id)
+      == ["{day(0)} {day(65)} missed", "{day(66)} {day(430)} met", "{day(366)} {day(431)} pending"]
+  })
+}
+
+test "steps are dated by the day that they began, even if it has no reading" with scenarios {
+  with_server(() => {
+    var site = Hospital()
+    site.go_to("2027-03-15")
+    id = site.add_requirement(
+      "Daily",
+      "\{\"min_days\":1,\"max_days\":1,{load_bank_steps}}",
+      "2027-03-13",
+    )
+    _ = site.log_at("outage", ["2027-03-13T23:15:00-07:00", "2027-03-15T00:15:00-06:00"], 375)
+    expect site.periods(id)
+      == ["2027-03-14 2027-03-14 logged_late", "2027-03-16 2027-03-16 pending"]
+  })
+}
+
+test "a heavier test's evidence has its own steps, and a steady test's has none" with scenarios {
+  with_server(() => {
+    var site = Hospital()
+    site.go_to(day(27))
+    terms = monthly.replace("}", ",{heavier_json(load_bank_steps)}}")
+    id = site.add_requirement("Monthly", terms, day(0))
+    for (n, minutes, kw) in [(25, 30, 100), (26, 90, 250), (27, 90, 375)] {
+      _ = site.log("test", day(n), minutes, kw)
+    }
+
+    history = site.walt.get("{id}/history")
+    expect_load_bank(history, "heavier_periods.0", 27, ["10:00", "10:30", "11:30"])
+    expect not history.json_at("periods.0.evidence").contains("steps")
   })
 }
