@@ -8,8 +8,7 @@ pub type WeakCount = Int where 1 <= it <= 100
 
 pub type RisingSteps = List<Step>
   where 2 <= it.size <= load.max_steps, "must have 2 to 6 steps",
-    (every i in 1..it.size { it[i - 1].load_percent < it[i].load_percent }),
-    "must have loads that rise",
+    load.rises(it), "must have loads that rise",
     it.sum(step => step.minutes) <= load.max_minutes, "can't total more than 43,200 minutes"
 
 // A test is given as `steps`, or as `minutes` and `load_percent`. Returns none for any other mix.
@@ -180,18 +179,23 @@ pub fn check_run(trial: Trial, demand: Demand, counts_outages: Bool, cycle: Cycl
       }
   }
 
-  longest_minutes = trial.readings.longest_hold(demand)
-  steps_held: Size? = if demand.has_steps() { trial.readings.steps_held(demand) } else { none }
-  if trial.kind is :outage and not counts_outages {
-    return Check { verdict: :outage_not_accepted, hold: none, longest_minutes, steps_held, cycle }
+  steps_held = trial.readings.steps_held(demand)
+  unmet = Check {
+    verdict: :outage_not_accepted,
+    hold: none,
+    longest_minutes: trial.readings.longest_hold(demand),
+    steps_held: if demand.has_steps() { steps_held } else { none },
+    cycle,
   }
 
-  pass = find_pass(trial, demand, cycle) else {
-    verdict = shortfall(trial.readings, demand, cycle)
-    return Check { verdict, hold: none, longest_minutes, steps_held, cycle }
-  }
+  if trial.kind is :outage and not counts_outages { return unmet }
 
-  Check { verdict: :met, hold: pass.hold, longest_minutes, steps_held, cycle: pass.cycle }
+  did_every_step = steps_held == demand.steps.size
+  if did_every_step and find_pass(trial, demand, cycle) is some(pass) {
+    Check { ..unmet, verdict: :met, hold: pass.hold, cycle: pass.cycle }
+  } else {
+    Check { ..unmet, verdict: shortfall(trial.readings, demand, did_every_step, cycle) }
+  }
 }
 
 // Returns the first period of this wait in which the run held the load.
@@ -228,15 +232,15 @@ spec fn takes_only_its_own_miss(pass: Pass, cycle: Cycle) -> Bool {
   }
 }
 
-// Says why a run didn't count.
-fn shortfall(readings: Readings, demand: Demand, cycle: Cycle) -> Verdict {
+// Says why a run didn't count, given whether it did every step on any day.
+fn shortfall(readings: Readings, demand: Demand, did_every_step: Bool, cycle: Cycle) -> Verdict {
   claim result is not :met and result is not :weak
 
   (first, last) = (readings.first(), readings.last())
   valid_from = cycle.first_valid_day()
   if last.day < cycle.began or (cycle.settled > 0 and last.day < valid_from) {
     :before_period
-  } else if last.day < valid_from or readings.steps_held(demand) == demand.steps.size {
+  } else if last.day < valid_from or did_every_step {
     :too_soon
   } else if load.minutes_between(first, last) < demand.minutes() {
     :too_short

@@ -44,7 +44,11 @@ pub data Step is Json { minutes: Minutes, load_percent: Percent }
 pub const max_steps = 6
 
 pub type Steps = List<Step>
-  where 1 <= it.size <= max_steps and it.sum(step => step.minutes) <= max_minutes
+  where 1 <= it.size <= max_steps and rises(it) and it.sum(step => step.minutes) <= max_minutes
+
+pub fn rises(steps: [Step]) -> Bool {
+  every i in 1..steps.size { steps[i - 1].load_percent < steps[i].load_percent }
+}
 
 // A test with a steady load is judged as a single step.
 pub fn steady(minutes: Minutes, load_percent: Percent) -> Steps { [Step { minutes, load_percent }] }
@@ -177,12 +181,8 @@ pub fn Readings.find_stretch(self, demand: Demand, from_day: Day) -> Stretch? {
   claim (result is not none) == is_held(self, demand, from_day)
   claim if result is some(found) { is_first_in_full(@items, demand, from_day, found) }
 
-  :all(began, reached) = @search(demand, from_day) else return none
-  from = Moment.checked_from_micros(began) else panic("the steps began during the run")
-  first = @items.find_where(reading => reading.at >= from and reading.day >= from_day)
-    else panic("a stretch has a reading")
-
-  Stretch { first, last: @end_of_stretch(demand, from_day, reached), from }
+  :all(found) = @search(demand, from_day) else return none
+  Stretch { ..found, last: @end_of_stretch(demand, from_day, found.last) }
 }
 
 const any_day: Day = -719_528  // The calendar's first.
@@ -190,67 +190,74 @@ const any_day: Day = -719_528  // The calendar's first.
 // The most steps, counting from the first, that the run did in order and back to back on any day.
 pub fn Readings.steps_held(self, demand: Demand) -> Size {
   match @search(demand, any_day) {
-    :all(_, _) => demand.steps.size
+    :all(_) => demand.steps.size
     :only(count) => count
   }
 }
 
-// How many steps a run did. If it's all of them, `began` is the earliest microsecond that it did
-// them from, and `reached` is the position of the reading that completed the last one.
-type Progress = all(began: Int, reached: Size) | only(Size)
+// How many steps a run did. If it's all of them, the stretch is the earliest that does, up to the
+// reading that completes them.
+type Progress = all(Stretch) | only(Size)
 
-// Tries the steps in turn from the earliest moment that's still possible. If one can only be held
-// later than its turn, they all have to begin that much later. Each step keeps its place in the
-// readings, so it goes through them just once.
+// Finds when the first step could begin, then the first two, and so on. More steps never begin
+// earlier than fewer, so this goes through the readings just once.
 fn Readings.search(self, demand: Demand, from_day: Day) -> Progress {
   opened = @items[1..].find_where(reading => reading.day >= from_day) else return :only(0)
-  var places = List<Size>.filled(demand.steps.size, opened)
-  var began = @items[opened].at.micros(), done = 0, most = 0
-  while done < demand.steps.size {
-    turn = began + demand.offset(done)
-    held = @find_hold(demand, demand.steps[done], from_day, turn, edit places[done])
-      else return :only(most)
-
-    began += held - turn
-    done = if held == turn { done + 1 } else { 0 }
-    most = max(most, done)
+  var began = @items[opened].at.micros(), last: Size = opened + 1
+  for done in 0..demand.steps.size {
+    began = @find_start(demand, from_day, done + 1, began, edit last) else return :only(done)
   }
 
-  :all(began, places[done - 1])
+  from = Moment.checked_from_micros(began) else panic("the steps began during the run")
+  skipped = @items[opened..].find_where(reading => reading.at >= from and reading.day >= from_day)
+    else panic("a stretch has a reading")
+
+  :all(Stretch { first: opened + skipped, last, from })
 }
 
-// Returns the earliest microsecond, from `turn` on, from which the step's load was held for its
-// minutes. It resumes at the reading at `place`, and moves that to the one that completes the step.
-fn Readings.find_hold(
+// Returns the first microsecond, from `earliest` on, from which the run did `count` steps. It
+// resumes at the reading at `last`, and moves that on to the one that completes them.
+fn Readings.find_start(
   self,
   demand: Demand,
-  step: Step,
   from_day: Day,
-  turn: Int,
-  edit place: Size,
+  count: Size,
+  earliest: Int,
+  edit last: Size,
 ) -> Int? {
-  var from = turn
-  while @items[place].at.micros() - from < step.minutes * 60_000_000 {
-    (earlier, later) = (@items[place], try @items.get(place + 1))
-    if later.day < from_day or not demand.is_held_between(step, earlier, later) {
-      from = max(from, later.at.micros())
-    } else if earlier.day < from_day {
+  (lowest, highest, length) = (demand.steps[0], demand.steps[count - 1], demand.offset(count))
+  var from = earliest
+  while last < @items.size {
+    (earlier, later) = (@items[last - 1], @items[last])
+    if earlier.day < from_day {
       // Midnight is between the two. Saying so keeps the proofs from resting on the time zone's
       // rules.
       from = max(from, min(calendar.start_of(from_day), later.at).micros())
     }
 
-    place += 1
+    kw = min(earlier.kw, later.kw)
+    is_running = demand.is_carried_by(lowest, kw) and demand.allows_gap(earlier, later)
+    if later.day < from_day or not is_running {
+      from = later.at.micros()
+    } else if not demand.is_carried_by(highest, kw) {
+      // Loads only rise, so this one has to be over before the first step that it's too low for.
+      served = demand.steps.count(step => demand.is_carried_by(step, kw))
+      from = max(from, later.at.micros() - demand.offset(served))
+    }
+
+    if later.at.micros() - from >= length { return from }
+    last += 1
   }
 
-  from
+  none
 }
 
 fn Readings.end_of_stretch(self, demand: Demand, from_day: Day, start: Size) -> Size {
   step = demand.last_step()
   var last = start
   while @items.get(last + 1) is some(next) {
-    if next.day < from_day or not demand.is_held_between(step, @items[last], next) { break }
+    if next.day < from_day or not demand.is_carried_by(step, next.kw) { break }
+    if not demand.allows_gap(@items[last], next) { break }
     last += 1
   }
 
@@ -262,7 +269,7 @@ pub fn Readings.longest_hold(self, demand: Demand) -> Int {
   step = demand.steps[0]
   var first = 0, longest = 0
   for last, reading in @items {
-    if not demand.is_carried_by(step, reading) {
+    if not demand.is_carried_by(step, reading.kw) {
       first = last + 1
       continue
     }
@@ -281,12 +288,8 @@ pub fn required_kw(rated_kw: Rating, percent: Percent) -> Hundredths {
   Hundredths.units((rated_kw.units * percent).ceil_div(100))
 }
 
-fn Demand.is_held_between(self, step: Step, earlier: Reading, later: Reading) -> Bool {
-  @is_carried_by(step, earlier) and @is_carried_by(step, later) and @allows_gap(earlier, later)
-}
-
-fn Demand.is_carried_by(self, step: Step, reading: Reading) -> Bool {
-  reading.kw >= required_kw(@rated_kw, step.load_percent)
+fn Demand.is_carried_by(self, step: Step, kw: Kilowatts) -> Bool {
+  kw.units * 100 >= @rated_kw.units * step.load_percent
 }
 
 fn Demand.allows_gap(self, earlier: Reading, later: Reading) -> Bool {

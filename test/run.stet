@@ -13,6 +13,7 @@ type Kilowatts = Decimal(2)
 
 data Sample is Json { at: Moment, kw: Kilowatts }
 data NewRun is Json { kind: Text, readings: List<Sample> }
+data Step is Json { minutes: Int, load_percent: Int }
 data Result is Json { verdict: Text }
 data Run is Json { id: Text, results: List<Result>, readings: List<Sample> = [] }
 data Window is Json { status: Text, disputed: Bool }
@@ -51,15 +52,49 @@ fn neglected_requirement() -> Text {
     """
 }
 
-// Two weeks that end now, with a reading each minute. The load is full but for a dip twice a day,
-// so the run meets each daily period separately, which is the most work.
-fn longest_outage() -> NewRun {
+// Two weeks that end now, with a reading each minute. The load is full, but for the minutes at
+// which it dips.
+fn longest_outage(dips_at: fn(Int) -> Bool) -> NewRun {
   ended = Clock.now().round_down(1s)
   readings = List.filled_by(most_readings, i => {
-    Sample { at: ended - 1m * (most_readings - 1 - i), kw: if i % 720 == 360 { 0 } else { 500 } }
+    Sample { at: ended - 1m * (most_readings - 1 - i), kw: if dips_at(i) { 0 } else { 500 } }
   })
 
   NewRun { kind: "outage", readings }
+}
+
+fn six_steps(minutes: Int) -> Text {
+  json.encode(List.filled_by(6, i => Step { minutes, load_percent: 20 + 10 * i }))
+}
+
+// A daily test of six minutes, whose heavier test takes twelve.
+fn stepped_requirement() -> Text {
+  last_done = time.date(Clock.now() - 24h * 30)
+  """
+    \{"name":"Stepped","last_done_on":"{last_done}",
+    "terms":\{"min_days":1,"max_days":1,"steps":{six_steps(1)},"max_reading_gap_minutes":10,
+    "heavier_test":\{"after_weak_tests":1,"within_days":1,"steps":{six_steps(2)}}}}
+    """
+}
+
+// Logs the outage for a new generator that owes both tests of the most stepped requirements.
+fn check_steps(api: web.Client, outage: NewRun, verdict: Str) {
+  south = api.post_json<Added>("/equipment", `{"name":"South","rated_kw":500}`)
+  for _ in 0..most_requirements {
+    _ = api.post_json<Added>("/equipment/{south.id}/requirements", stepped_requirement())
+  }
+
+  began = Clock.now().round_down(1s) - 24h * 20
+  weak = NewRun {
+    kind: "test",
+    readings: [Sample { at: began, kw: 50 }, Sample { at: began + 6m, kw: 50 }],
+  }
+
+  _ = api.post_json<Run>("/equipment/{south.id}/runs", json.encode(weak))
+  run = api.post_json<Run>("/equipment/{south.id}/runs", json.encode(outage))
+  if run.results.count(result => result.verdict == verdict) != 2 * most_requirements {
+    panic("a stepped test has the wrong verdict")
+  }
 }
 
 fn main() {
@@ -72,7 +107,8 @@ fn main() {
     api.post_json<Added>("/equipment/{north.id}/requirements", neglected_requirement())
   })
 
-  outage = longest_outage()
+  // With a dip twice a day, the run meets each daily period separately, which is the most work.
+  outage = longest_outage(minute => minute % 720 == 360)
   run = api.post_json<Run>("/equipment/{north.id}/runs", json.encode(outage))
   if run.results.count(result => result.verdict == "met") != most_requirements {
     panic("the outage didn't meet every requirement")
@@ -96,6 +132,11 @@ fn main() {
 
   // All but the outage's two weeks were missed. The time of day decides the exact count.
   if not (3_633 <= history.missed <= 3_636) { panic("{history.missed} periods were missed") }
+
+  check_steps(api, outage, "met")
+
+  // These dips come just too often for the last steps, so each search goes to the run's end.
+  check_steps(api, longest_outage(minute => minute % 6 == 0), "load_not_held")
 
   // On Windows, :term is a kill.
   stopped = exec.stop(server, :term, 10s)
