@@ -51,9 +51,12 @@ pub data Terms is Json {
     (if heavier_test is some(heavier) and steps_in(minutes, load_percent, steps) is some(regular) {
       heavier.asks_more_than(regular)
     }), "heavier_test needs more load or more minutes, and no less of either",
-    (if heavier_test is some(heavier) and steps_in(minutes, load_percent, steps) is some(regular) {
-      heavier.weak_from_percent < regular[regular.size - 1].load_percent
-    }), "weak_from_percent must be less than load_percent"
+    (if heavier_test is some(heavier) and load_percent is some(percent) {
+      heavier.weak_from_percent < percent
+    }), "weak_from_percent must be less than load_percent",
+    (if heavier_test is some(heavier) and steps is some(rising) {
+      heavier.weak_from_percent < rising[rising.size - 1].load_percent
+    }), "weak_from_percent must be less than the last step's load_percent"
 
 fn HeavierTest.asks_more_than(self, regular: Steps) -> Bool {
   heavier = @all_steps()

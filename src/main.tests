@@ -148,6 +148,8 @@ fn set_up_staff(name: Str) -> Customer {
   id = ada.post("/equipment", "\{\"name\":\"{name}\",\"rated_kw\":500}").text_at("id")
   site = Hospital { ada, walt: worker, generator: "/equipment/{id}" }
   _ = site.add_requirement(name, monthly_with_load_bank, "2027-01-19")
+  stepped = hospital.load_bank_steps + `,"max_reading_gap_minutes":30,"counts_outages":false`
+  _ = site.add_requirement(name, hospital.yearly(stepped), "2026-04-01")
   _ = site.log("test", "2027-02-08", 30, 100)
   _ = site.log("test", "2027-02-28", 30, 100)
   change =
