@@ -204,17 +204,41 @@ spec fn is_backed(period: Period, state: State, id: Str, which: Test) -> Bool {
     and state.runs.row(evidence.run_id) is some(run)
     and run.voided is none
     and state.findings.row((id, evidence.run_id)) is some(finding)
+    and demand_of(state, id, which) is some(demand)
     and any pass: Pass {
-      finding.has_pass(which, pass) and is_met_by(period, pass, evidence.run_id, run)
+      finding.has_pass(which, pass) and is_met_by(period, pass, demand, evidence.run_id, run)
     }
+}
+
+spec fn demand_of(state: State, id: Str, which: Test) -> Demand? {
+  requirement = try state.requirements.row(id)
+  terms = requirement.terms
+  Demand {
+    rated_kw: (try state.equipment.row(requirement.equipment)).rated_kw,
+    steps: if which is :regular { terms.all_steps() } else { (try terms.heavier_test).all_steps() },
+    max_gap_minutes: terms.max_reading_gap_minutes,
+  }
+}
+
+// Whether a stepped test's steps are shown back to back, each with its load and for just its
+// minutes, except that the last ends with the hold.
+spec fn shows_steps(shown: List<HeldStep>?, hold: Hold, demand: Demand) -> Bool {
+  held = shown else return demand.steps.size == 1
+  held.size > 1 and held.size == demand.steps.size and every i, step in demand.steps {
+    load.is_rounded_up(held[i].load_kw, demand.rated_kw, step.load_percent)
+      and held[i].held_from == (if i == 0 { hold.from } else { held[i - 1].held_to })
+      and held[i].held_to
+        == (if i == held.size - 1 { hold.to } else { held[i].held_from + 1m * step.minutes })
+  }
 }
 
 // Whether it's the period that this run met, with its evidence, and marked if the run is disputed
 // or else was logged late.
-spec fn is_met_by(period: Period, pass: Pass, run_id: Str, run: Run) -> Bool {
+spec fn is_met_by(period: Period, pass: Pass, demand: Demand, run_id: Str, run: Run) -> Bool {
   period.evidence is some(evidence)
     and (evidence.run_id == run_id and evidence.kind == run.kind)
     and (evidence.held_from == pass.hold.from and evidence.held_to == pass.hold.to)
+    and shows_steps(evidence.steps, pass.hold, demand)
     and period.opens.day_number() == pass.cycle.opens_after(pass.cycle.settled)
     and period.due.day_number() == pass.cycle.due_after(pass.cycle.settled)
     and period.outcome is :met | :logged_late | :disputed
@@ -236,7 +260,7 @@ fn add_passes(edit periods: List<Period>, passes: [Pass], demand: Demand, run_id
   claim every period in periods {
     (old periods).has(period)
       or is_unmet(period)
-      or any pass in passes { is_met_by(period, pass, run_id, run) }
+      or any pass in passes { is_met_by(period, pass, demand, run_id, run) }
   }
 
   for pass in passes { add_ended(edit periods, pass, demand, run_id, run) }
@@ -249,7 +273,7 @@ fn add_ended(edit periods: List<Period>, pass: Pass, demand: Demand, run_id: Str
   }
 
   claim every period in periods {
-    (old periods).has(period) or is_unmet(period) or is_met_by(period, pass, run_id, run)
+    (old periods).has(period) or is_unmet(period) or is_met_by(period, pass, demand, run_id, run)
   }
 
   Pass { hold, cycle } = pass
@@ -276,6 +300,9 @@ fn add_ended(edit periods: List<Period>, pass: Pass, demand: Demand, run_id: Str
 }
 
 fn held_steps(hold: Hold, demand: Demand) -> List<HeldStep>? {
+  claim shows_steps(result, hold, demand)
+
+  proof load.steps_are_in_order(demand)
   if not demand.has_steps() { return none }
   List.filled_by(demand.steps.size, i => {
     is_last = i == demand.steps.size - 1

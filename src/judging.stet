@@ -2,7 +2,7 @@
 import json { Json }
 import ./calendar { Day }
 import ./cycle { Cycle, Interval, Wait }
-import ./load { Demand, Minutes, Percent, Rating, Reading, Readings, Step, Steps, Stretch }
+import ./load { Demand, Minutes, Percent, Rating, Readings, Step, Steps, Stretch }
 
 pub type WeakCount = Int where 1 <= it <= 100
 
@@ -63,11 +63,26 @@ fn HeavierTest.asks_more_than(self, regular: Steps) -> Bool {
   load.would_meet(heavier, regular) and not load.would_meet(regular, heavier)
 }
 
+// Whether these are the steps that were given, or else one of the given minutes and load.
+spec fn are_as_given(
+  found: [Step],
+  minutes: Minutes?,
+  percent: Percent?,
+  steps: RisingSteps?,
+) -> Bool {
+  if steps is some(given) { return found == given }
+  found.size == 1 and found[0].minutes == minutes and found[0].load_percent == percent
+}
+
 pub fn HeavierTest.all_steps(self) -> Steps {
+  claim are_as_given(result, @minutes, @load_percent, @steps)
+
   steps_in(@minutes, @load_percent, @steps) else panic("a test is given in just one form")
 }
 
 pub fn Terms.all_steps(self) -> Steps {
+  claim are_as_given(result, @minutes, @load_percent, @steps)
+
   steps_in(@minutes, @load_percent, @steps) else panic("a test is given in just one form")
 }
 
@@ -137,15 +152,11 @@ spec fn is_evidence(hold: Hold, trial: Trial, demand: Demand, cycle: Cycle) -> B
   }
 }
 
-// Whether the readings from one at or before `from` to one at or after `to` all carry this load.
-spec fn is_covered(items: [Reading], rated_kw: Rating, percent: Int, from: Int, to: Int) -> Bool {
-  any first in 0..items.size {
-    any last in first..items.size {
-      items[first].at.micros() <= from
-        and items[last].at.micros() >= to
-        and every i in first..=last { items[i].kw.units * 100 >= rated_kw.units * percent }
-    }
-  }
+// Whether a check has `steps_held` just if its test has steps, and that's the most that the run
+// did.
+spec fn counts_steps(checked: Check, trial: Trial, demand: Demand) -> Bool {
+  count = checked.steps_held else return demand.steps.size == 1
+  demand.steps.size > 1 and load.is_most_steps(trial.readings.items, demand, load.any_day, count)
 }
 
 pub fn check_run(trial: Trial, demand: Demand, counts_outages: Bool, cycle: Cycle) -> Check {
@@ -155,6 +166,7 @@ pub fn check_run(trial: Trial, demand: Demand, counts_outages: Bool, cycle: Cycl
       and load.is_held(trial.readings, demand, cycle.first_valid_day()))
 
   claim result.verdict is not :weak
+  claim counts_steps(result, trial, demand)
 
   // It never counts for a day before the window, and makes up for no period that ended before it.
   claim if result.hold is some(hold) {
@@ -171,15 +183,17 @@ pub fn check_run(trial: Trial, demand: Demand, counts_outages: Bool, cycle: Cycl
     hold.to.micros() - hold.from.micros() >= demand.minutes() * 60_000_000
       and (any reading in trial.readings.items { reading.at == hold.to })
       and every i, step in demand.steps {
-        from = hold.from.micros() + demand.offset(i)
+        from = hold.from.micros() + demand.turn(i)
         to = if i == demand.steps.size - 1 {
           hold.to.micros()
         } else {
           from + step.minutes * 60_000_000
         }
 
-        is_covered(trial.readings.items, demand.rated_kw, step.load_percent, from, to)
+        load.is_covered(trial.readings.items, demand.rated_kw, step.load_percent, from, to)
       }
+  } by {
+    load.a_held_load_is_covered(trial.readings, demand, cycle.first_valid_day())
   }
 
   steps_held = trial.readings.steps_held(demand)
@@ -193,6 +207,7 @@ pub fn check_run(trial: Trial, demand: Demand, counts_outages: Bool, cycle: Cycl
 
   if trial.kind is :outage and not counts_outages { return unmet }
 
+  proof load.any_day_will_do(trial.readings, demand, cycle.first_valid_day())
   did_every_step = steps_held == demand.steps.size
   if did_every_step and find_pass(trial, demand, cycle) is some(pass) {
     Check { ..unmet, verdict: :met, hold: pass.hold, cycle: pass.cycle }
@@ -210,7 +225,15 @@ fn find_pass(trial: Trial, demand: Demand, cycle: Cycle) -> Pass? {
   stretch = try trial.readings.find_stretch(demand, cycle.first_valid_day())
   first = trial.readings.items[stretch.first]
   last = trial.readings.items[stretch.last]
-  first_day = if demand.has_steps() { calendar.day_of(stretch.from) } else { first.day }
+  var first_day = first.day
+  if demand.has_steps() {
+    first_day = calendar.day_of(stretch.from)
+
+    // The proofs about misses need this, and the time zone's rules don't promise it.
+    earliest = max(cycle.first_valid_day(), trial.readings.first().day)
+    if not (earliest <= first_day <= first.day) { panic("Montana's date never goes back") }
+  }
+
   Pass {
     hold: Hold { from: stretch.from, to: last.at, first_day, last_day: last.day },
     cycle: Cycle { ..cycle, settled: cycle.missed_by(first_day) },
@@ -399,6 +422,7 @@ pub fn judge(trial: Trial, terms: Terms, standing: Standing) -> Ruling {
 
   spec regular_demand = asked(trial, terms, terms.all_steps())
   claim settles(result.finding.regular, trial, regular_demand, standing.regular)
+  claim counts_steps(result.finding.regular, trial, regular_demand)
 
   // Only a run that counts moves the window.
   claim if result.finding.regular.hold is some(hold) {
@@ -471,6 +495,7 @@ pub fn judge(trial: Trial, terms: Terms, standing: Standing) -> Ruling {
     result.finding.heavier is some(checked)
       and (checked.verdict is :met) == shows(trial, terms, rule.all_steps(), owed)
       and settles(checked, trial, asked(trial, terms, rule.all_steps()), owed)
+      and counts_steps(checked, trial, asked(trial, terms, rule.all_steps()))
       and result.standing.heavier == if checked.verdict is :met { none } else { standing.heavier }
   }
 
@@ -497,7 +522,10 @@ pub fn judge(trial: Trial, terms: Terms, standing: Standing) -> Ruling {
     next.weak_days.retain(day => day > last_day and day >= last_day + terms.min_days)
   } else if weak_day(trial, terms, standing.regular) is some(day) {
     regular.verdict = :weak
-    if standing.heavier is none { next.add_weak_test(terms, day) }
+    if standing.heavier is none {
+      next.add_weak_test(terms, day)
+      prove counts_weak_test(standing, next, terms, day)  // This saves a long search.
+    }
   }
 
   var heavier: Check? = none
@@ -543,6 +571,12 @@ fn find_repeats(trial: Trial, terms: Terms, first: Hold) -> List<Pass> {
 // For a run that didn't count, returns its day if it was a weak test. An outage's load isn't the
 // worker's choice, so it's never one.
 fn weak_day(trial: Trial, terms: Terms, cycle: Cycle) -> Day? {
+  claim (result is not none)
+    == (trial.kind is :test
+      and terms.heavier_test is some(rule)
+      and shows(trial, terms, weak_steps(terms, rule), cycle))
+  claim if result is some(day) { is_weak_on(day, trial, terms, cycle) }
+
   heavier = try terms.heavier_test
   if trial.kind is :outage { return none }
   regular = terms.demand(trial.rated_kw)

@@ -1,4 +1,6 @@
 // Whether a run's readings show that it held each of a test's loads for enough unbroken minutes.
+part proofs/load
+
 import json { Json }
 import ./calendar { Day }
 
@@ -77,7 +79,15 @@ pub fn Demand.last_step(self) -> Step { @steps[@steps.size - 1] }
 
 // How long after the first step begins the one at `index` does, in microseconds.
 pub fn Demand.offset(self, index: Size) -> Int {
+  claim result == @turn(index)
+
   @steps[..index].sum(step => step.minutes) * 60_000_000
+}
+
+// The same, for claims.
+pub spec fn Demand.turn(self, index: Int) -> Int {
+  opaque
+  if 0 <= index <= @steps.size { @steps[..index].sum(step => step.minutes) * 60_000_000 } else { 0 }
 }
 
 // The part of a run that met a demand. Its minutes are counted `from` a moment that may be between
@@ -119,6 +129,23 @@ spec fn is_open(earlier: Reading, later: Reading, from_day: Day, from: Int) -> B
     and (earlier.day >= from_day or from >= calendar.start_of(from_day).micros())
 }
 
+// Whether the readings from one at or before `from` to one at or after `to` all carry this load.
+pub spec fn is_covered(
+  items: [Reading],
+  rated_kw: Rating,
+  percent: Int,
+  from: Int,
+  to: Int,
+) -> Bool {
+  any first in 0..items.size {
+    any last in first..items.size {
+      items[first].at.micros() <= from
+        and items[last].at.micros() >= to
+        and every i in first..=last { items[i].kw.units * 100 >= rated_kw.units * percent }
+    }
+  }
+}
+
 // Whether the run did the step at `index` in its turn, if the first one began at `from`.
 pub spec fn does_step(
   items: [Reading],
@@ -128,7 +155,7 @@ pub spec fn does_step(
   index: Int,
 ) -> Bool {
   step = demand.steps.get(index) else return false
-  began = from + demand.offset(index)
+  began = from + demand.turn(index)
   holds(items, demand, from_day, step.load_percent, began, began + step.minutes * 60_000_000)
 }
 
@@ -145,8 +172,29 @@ pub spec fn does_steps(
 
 // Whether any part of the run meets the demand, on or after `from_day`.
 pub spec fn is_held(readings: Readings, demand: Demand, from_day: Day) -> Bool {
-  any from: Int {
-    does_steps(readings.items, demand, from_day, from, demand.steps.size)
+  ever_does_steps(readings.items, demand, from_day, demand.steps.size)
+}
+
+pub spec fn ever_does_steps(items: [Reading], demand: Demand, from_day: Day, count: Int) -> Bool {
+  any from: Int { does_steps(items, demand, from_day, from, count) }
+}
+
+// Whether the run did the first `count` steps from no moment before `from`.
+spec fn is_earliest(
+  items: [Reading],
+  demand: Demand,
+  from_day: Day,
+  from: Int,
+  count: Int,
+) -> Bool {
+  every earlier: Int {
+    if earlier < from { not does_steps(items, demand, from_day, earlier, count) }
+  }
+}
+
+spec fn is_first_reading(items: [Reading], from_day: Day, stretch: Stretch) -> Bool {
+  stretch.first < items.size and every i in 0..=stretch.first {
+    (items[i].at >= stretch.from and items[i].day >= from_day) == (i == stretch.first)
   }
 }
 
@@ -159,16 +207,12 @@ pub spec fn is_first_in_full(
   stretch: Stretch,
 ) -> Bool {
   (from, count) = (stretch.from.micros(), demand.steps.size)
-  (percent, last_began) = (demand.steps[count - 1].load_percent, from + demand.offset(count - 1))
+  (percent, last_began) = (demand.steps[count - 1].load_percent, from + demand.turn(count - 1))
   does_steps(items, demand, from_day, from, count)
-    and (every earlier: Int {
-      if earlier < from { not does_steps(items, demand, from_day, earlier, count) }
-    })
+    and is_earliest(items, demand, from_day, from, count)
     and stretch.first <= stretch.last < items.size
-    and (every i in 0..=stretch.first {
-      (items[i].at >= stretch.from and items[i].day >= from_day) == (i == stretch.first)
-    })
-    and items[stretch.last].at.micros() - from >= demand.minutes() * 60_000_000
+    and is_first_reading(items, from_day, stretch)
+    and items[stretch.last].at.micros() - from >= demand.turn(count)
     and holds(items, demand, from_day, percent, last_began, items[stretch.last].at.micros())
     and if items.get(stretch.last + 1) is some(next) {
       not holds(items, demand, from_day, percent, last_began, next.at.micros())
@@ -182,13 +226,27 @@ pub fn Readings.find_stretch(self, demand: Demand, from_day: Day) -> Stretch? {
   claim if result is some(found) { is_first_in_full(@items, demand, from_day, found) }
 
   :all(found) = @search(demand, from_day) else return none
+  proof readings_are_in_order(self)
+  proof steps_are_in_order(demand)
+  prove does_step(@items, demand, from_day, found.from.micros(), demand.steps.size - 1)
   Stretch { ..found, last: @end_of_stretch(demand, from_day, found.last) }
 }
 
-const any_day: Day = -719_528  // The calendar's first.
+pub const any_day: Day = -719_528  // The calendar's first.
+
+// Whether the run did the first `count` steps, and never went on to do the next.
+pub spec fn is_most_steps(items: [Reading], demand: Demand, from_day: Day, count: Int) -> Bool {
+  0 <= count <= demand.steps.size
+    and (count == 0 or ever_does_steps(items, demand, from_day, count))
+    and every more in count + 1..=demand.steps.size {
+      not ever_does_steps(items, demand, from_day, more)
+    }
+}
 
 // The most steps, counting from the first, that the run did in order and back to back on any day.
 pub fn Readings.steps_held(self, demand: Demand) -> Size {
+  claim is_most_steps(@items, demand, any_day, result)
+
   match @search(demand, any_day) {
     :all(_) => demand.steps.size
     :only(count) => count
@@ -202,9 +260,35 @@ type Progress = all(Stretch) | only(Size)
 // Finds when the first step could begin, then the first two, and so on. More steps never begin
 // earlier than fewer, so this goes through the readings just once.
 fn Readings.search(self, demand: Demand, from_day: Day) -> Progress {
-  opened = @items[1..].find_where(reading => reading.day >= from_day) else return :only(0)
+  claim if result is :only(count) {
+    count < demand.steps.size and is_most_steps(@items, demand, from_day, count)
+  }
+
+  claim if result is :all(found) {
+    (start, count) = (found.from.micros(), demand.steps.size)
+    does_steps(@items, demand, from_day, start, count)
+      and is_earliest(@items, demand, from_day, start, count)
+      and is_first_reading(@items, from_day, found)
+      and 1 <= found.last < @items.size
+      and @items[found.last - 1].at.micros()
+        < start + demand.turn(count)
+        <= @items[found.last].at.micros()
+  }
+
+  proof readings_are_in_order(self)
+  proof steps_are_in_order(demand)
+  opened = @last_before(from_day)
+  proof no_step_begins_early(self, demand, from_day, opened)
   var began = @items[opened].at.micros(), last: Size = opened + 1
   for done in 0..demand.steps.size {
+    invariant 1 <= last < @items.size
+    invariant @items[opened].at.micros() <= began
+    invariant began + demand.turn(done) <= @items[last].at.micros()
+    invariant does_steps(@items, demand, from_day, began, done)
+    invariant if done == 0 { last == opened + 1 }
+    invariant is_searched_to(@items, demand, from_day, began, max(done, 1), last)
+
+    proof one_more_step(self, demand, from_day, began, max(done, 1), done + 1, last)
     began = @find_start(demand, from_day, done + 1, began, edit last) else return :only(done)
   }
 
@@ -213,6 +297,15 @@ fn Readings.search(self, demand: Demand, from_day: Day) -> Progress {
     else panic("a stretch has a reading")
 
   :all(Stretch { first: opened + skipped, last, from })
+}
+
+// The position of the last reading before `day`, or else of the first. It always has one after it.
+fn Readings.last_before(self, day: Day) -> Size {
+  claim result + 1 < @items.size and every i in 1..=result { @items[i].day < day }
+
+  var at = 0
+  while at + 2 < @items.size and @items[at + 1].day < day { at += 1 }
+  at
 }
 
 // Returns the first microsecond, from `earliest` on, from which the run did `count` steps. It
@@ -225,34 +318,72 @@ fn Readings.find_start(
   earliest: Int,
   edit last: Size,
 ) -> Int? {
+  proved require 1 <= count <= demand.steps.size
+  proved require is_searched_to(@items, demand, from_day, earliest, count, last)
+  claim if result is some(start) {
+    start >= earliest
+      and last < @items.size
+      and is_searched_to(@items, demand, from_day, start, count, last)
+      and start + demand.turn(count) <= @items[last].at.micros()
+      and does_steps(@items, demand, from_day, start, count)
+  } else {
+    not ever_does_steps(@items, demand, from_day, count)
+  }
+
+  proof readings_are_in_order(self)
+  proof steps_are_in_order(demand)
   (lowest, highest, length) = (demand.steps[0], demand.steps[count - 1], demand.offset(count))
   var from = earliest
   while last < @items.size {
+    invariant from >= earliest and is_searched_to(@items, demand, from_day, from, count, last)
+
+    spec was = from
     (earlier, later) = (@items[last - 1], @items[last])
     if earlier.day < from_day {
       // Midnight is between the two. Saying so keeps the proofs from resting on the time zone's
       // rules.
       from = max(from, min(calendar.start_of(from_day), later.at).micros())
+      proof midnight_delays(self, demand, from_day, was, count, last, from)
     }
 
     kw = min(earlier.kw, later.kw)
     is_running = demand.is_carried_by(lowest, kw) and demand.allows_gap(earlier, later)
     if later.day < from_day or not is_running {
+      proof a_dip_delays(@items, demand, from_day, from, count, 0, last)
       from = later.at.micros()
     } else if not demand.is_carried_by(highest, kw) {
       // Loads only rise, so this one has to be over before the first step that it's too low for.
-      served = demand.steps.count(step => demand.is_carried_by(step, kw))
+      served = demand.steps.find_where(step => not demand.is_carried_by(step, kw))
+        else panic("it's too low for the highest")
+      proof a_dip_delays(@items, demand, from_day, from, count, served, last)
       from = max(from, later.at.micros() - demand.offset(served))
     }
 
+    prove is_earliest(@items, demand, from_day, from, count)
+    prove serves(@items, demand, from_day, from, count, last)
+    proof a_later_start_is_served(self, demand, from_day, was, count, last, from)
     if later.at.micros() - from >= length { return from }
     last += 1
   }
 
+  proof the_run_ends_too_soon(@items, demand, from_day, from, count)
   none
 }
 
 fn Readings.end_of_stretch(self, demand: Demand, from_day: Day, start: Size) -> Size {
+  proved require start < @items.size
+  claim start <= result < @items.size
+  spec percent = demand.steps[demand.steps.size - 1].load_percent
+  claim every i in start + 1..=result {
+    @items[i].day >= from_day and is_unbroken(@items[i - 1], @items[i], demand, percent)
+  }
+
+  claim if @items.get(result + 1) is some(next) {
+    next.day < from_day or not is_unbroken(@items[result], next, demand, percent)
+  }
+
+  proved require @items[start].kw.units * 100 >= demand.rated_kw.units * percent
+
   step = demand.last_step()
   var last = start
   while @items.get(last + 1) is some(next) {
@@ -283,9 +414,13 @@ pub fn Readings.longest_hold(self, demand: Demand) -> Int {
 
 // The lowest reading that carries this share of the rating.
 pub fn required_kw(rated_kw: Rating, percent: Percent) -> Hundredths {
-  claim 0 <= result.units * 100 - rated_kw.units * percent < 100
+  claim is_rounded_up(result, rated_kw, percent)
 
   Hundredths.units((rated_kw.units * percent).ceil_div(100))
+}
+
+pub spec fn is_rounded_up(kw: Hundredths, rated_kw: Rating, percent: Percent) -> Bool {
+  0 <= kw.units * 100 - rated_kw.units * percent < 100
 }
 
 fn Demand.is_carried_by(self, step: Step, kw: Kilowatts) -> Bool {

@@ -99,11 +99,11 @@ pub proof fn judging_keeps_a_miss(
     }
   }
 
-  // A run is dated by one of its readings, and settles each period that was due before that day.
+  // A run isn't dated before its readings, and settles each period that was due before its day.
   if judging.judge(trial, terms, standing) returns ruling {
     if standing.cycle_of(miss.test) is some(cycle)
         and ruling.finding.check_of(miss.test)?.hold is some(hold) {
-      prove any reading in trial.readings.items { reading.day == hold.first_day }
+      prove any reading in trial.readings.items { reading.day <= hold.first_day }
       prove if miss.is_among(cycle, cycle.missed_by(today)) and miss.due < hold.first_day {
         miss.is_among(cycle, cycle.missed_by(hold.first_day))
       }

@@ -5,7 +5,7 @@ import server/http { Request }
 import server/verbs { Verbs }
 import ./calendar { Day }
 import ./judging { Test, Trial }
-import ./load { Demand, Hundredths, Reading }
+import ./load { Demand, Hundredths, Rating, Reading, Step }
 import ./roles { Reader }
 import ./state { database, Equipment, Requirement, State }
 
@@ -140,25 +140,56 @@ spec fn describes(
     (:heavier, none) => return false
   }
 
-  0
-      <= entry.load_kw.units * 100 - equipment.rated_kw.units * steps[steps.size - 1].load_percent
-      < 100
+  load.is_rounded_up(entry.load_kw, equipment.rated_kw, steps[steps.size - 1].load_percent)
     and entry.minutes == steps.sum(step => step.minutes)
+    and lists_steps(entry.steps, steps, equipment.rated_kw)
     and entry.max_reading_gap_minutes == terms.max_reading_gap_minutes
     and entry.opens.day_number() == cycle.opens_after(cycle.missed_by(today))
     and entry.due.day_number() == cycle.due_after(cycle.missed_by(today))
 }
 
-// Whether these readings do what the entry asks, as the worker would read it.
-spec fn follows(entry: NextWindow, items: [Reading], first: Int, last: Int) -> Bool {
-  0 <= first <= last < items.size
-    and items[last].at.micros() - items[first].at.micros() >= entry.minutes * 60_000_000
-    and (every i in first..=last {
-      items[i].day >= entry.opens.day_number() and items[i].kw.units >= entry.load_kw.units
-    })
-    and every i in first..last {
-      if entry.max_reading_gap_minutes is some(gap) {
-        items[i + 1].at.micros() - items[i].at.micros() <= gap * 60_000_000
+spec fn lists_steps(listed: List<StepView>?, steps: [Step], rated_kw: Rating) -> Bool {
+  views = listed else return steps.size == 1
+  steps.size > 1 and views.size == steps.size and every i, step in steps {
+    views[i].minutes == step.minutes
+      and load.is_rounded_up(views[i].load_kw, rated_kw, step.load_percent)
+  }
+}
+
+// Whether these readings do what the entry asks, as the worker would read it, from this
+// microsecond.
+spec fn follows(entry: NextWindow, items: [Reading], from: Int) -> Bool {
+  steps = entry.steps else return keeps_to(entry, items, entry.load_kw, from, entry.minutes)
+  every i, step in steps {
+    began = from + steps[..i].sum(earlier => earlier.minutes) * 60_000_000
+    keeps_to(entry, items, step.load_kw, began, step.minutes)
+  }
+}
+
+// Whether they show this load for these minutes, after the midnight at which the window opens.
+spec fn keeps_to(
+  entry: NextWindow,
+  items: [Reading],
+  kw: Hundredths,
+  from: Int,
+  minutes: Int,
+) -> Bool {
+  (to, opens) = (from + minutes * 60_000_000, entry.opens.day_number())
+  items.size > 0
+    and items[0].at.micros() <= from
+    and to <= items[items.size - 1].at.micros()
+    and every i in 1..items.size {
+      (earlier, later) = (items[i - 1], items[i])
+      if earlier.at.micros() < to and from < later.at.micros() {
+        earlier.kw.units >= kw.units
+          and later.kw.units >= kw.units
+          and later.day >= opens
+          and (every day: Day {
+            if earlier.day < day <= opens { calendar.start_of(day).micros() <= from }
+          })
+          and if entry.max_reading_gap_minutes is some(gap) {
+            later.at.micros() - earlier.at.micros() <= gap * 60_000_000
+          }
       }
     }
 }
@@ -171,12 +202,11 @@ pub proof fn following_an_entry_counts(
   equipment: Equipment,
   today: Day,
   trial: Trial,
-  first: Int,
-  last: Int,
+  from: Int,
 ) {
   require describes(entry, requirement, equipment, today)
   require trial.kind is :test and trial.rated_kw == equipment.rated_kw
-  require follows(entry, trial.readings.items, first, last)
+  require follows(entry, trial.readings.items, from)
   claim if judging.judge(trial, requirement.terms, requirement.standing) returns ruling {
     ruling.finding.check_of(entry.test) is some(checked)
       and checked.verdict is :met
@@ -194,13 +224,14 @@ pub proof fn following_an_entry_counts(
 
     if cycle.first_valid_day() returns from_day {
       prove entry.opens.day_number() >= from_day
-      prove load.does_steps(
-        trial.readings.items,
-        demand,
-        from_day,
-        trial.readings.items[first].at.micros(),
-        1,
-      )
+      load.steps_are_in_order(demand)
+      if entry.steps is some(views) {
+        prove every i in 0..=views.size {
+          views[..i].sum(earlier => earlier.minutes) * 60_000_000 == demand.turn(i)
+        }
+      }
+
+      prove load.does_steps(trial.readings.items, demand, from_day, from, demand.steps.size)
       prove load.is_held(trial.readings, demand, from_day)
     }
 
@@ -258,6 +289,8 @@ fn next_window(
 }
 
 fn steps_of(demand: Demand) -> List<StepView>? {
+  claim lists_steps(result, demand.steps, demand.rated_kw)
+
   if not demand.has_steps() { return none }
   demand.steps.map(step => {
     StepView {
