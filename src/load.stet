@@ -1,5 +1,5 @@
 // Whether a run's readings show that it held each of a test's loads for enough unbroken minutes.
-part proofs/load
+part proofs/load, proofs/steady
 
 import json { Json }
 import ./calendar { Day }
