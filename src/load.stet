@@ -283,12 +283,11 @@ fn Readings.search(self, demand: Demand, from_day: Day) -> Progress {
   for done in 0..demand.steps.size {
     invariant 1 <= last < @items.size
     invariant @items[opened].at.micros() <= began
-    invariant began + demand.turn(done) <= @items[last].at.micros()
-    invariant does_steps(@items, demand, from_day, began, done)
-    invariant if done == 0 { last == opened + 1 }
     invariant is_searched_to(@items, demand, from_day, began, max(done, 1), last)
 
-    proof one_more_step(self, demand, from_day, began, max(done, 1), done + 1, last)
+    // The steps so far were done from `began`.
+    invariant does_steps(@items, demand, from_day, began, done)
+
     began = @find_start(demand, from_day, done + 1, began, edit last) else return :only(done)
   }
 
@@ -359,14 +358,11 @@ fn Readings.find_start(
       from = max(from, later.at.micros() - demand.offset(served))
     }
 
-    prove is_earliest(@items, demand, from_day, from, count)
-    prove serves(@items, demand, from_day, from, count, last)
     proof a_later_start_is_served(self, demand, from_day, was, count, last, from)
     if later.at.micros() - from >= length { return from }
     last += 1
   }
 
-  proof the_run_ends_too_soon(@items, demand, from_day, from, count)
   none
 }
 

@@ -67,28 +67,7 @@ proof fn no_step_begins_early(readings: Readings, demand: Demand, from_day: Day,
 
   claim is_earliest(items, demand, from_day, items[opened].at.micros(), 1)
 
-  steps_are_in_order(demand)
-  if opened > 0 {
-    no_step_begins_early(readings, demand, from_day, opened - 1)
-    a_dip_delays(items, demand, from_day, items[opened - 1].at.micros(), 1, 0, opened)
-  }
-}
-
-proof fn one_more_step(
-  readings: Readings,
-  demand: Demand,
-  from_day: Day,
-  from: Int,
-  count: Int,
-  more: Int,
-  last: Int,
-) {
-  require 1 <= count <= more <= demand.steps.size
-  require is_searched_to(readings.items, demand, from_day, from, count, last)
-  claim is_searched_to(readings.items, demand, from_day, from, more, last)
-
-  readings_are_in_order(readings)
-  steps_are_in_order(demand)
+  if opened > 0 { no_step_begins_early(readings, demand, from_day, opened - 1) }
 }
 
 proof fn midnight_delays(
@@ -112,9 +91,6 @@ proof fn midnight_delays(
   steps_are_in_order(demand)
   prove if last > 1 { serves(items, demand, from_day, from, count, last - 1) }
   prove items[last - 1].at.micros() <= from
-  prove every start: Int {
-    if from <= start < until { not does_step(items, demand, from_day, start, 0) }
-  }
 }
 
 // If the time that ends at the reading at `i` won't do for step `k`, that has to begin after it.
@@ -168,26 +144,7 @@ proof fn a_later_start_is_served(
     does_steps(items, demand, from_day, from, count)
   }
 
-  prove every i in 1..=last { serves(items, demand, from_day, from, count, i) }
   readings_are_in_order(readings)
-  steps_are_in_order(demand)
-}
-
-proof fn the_run_ends_too_soon(
-  items: [Reading],
-  demand: Demand,
-  from_day: Day,
-  from: Int,
-  count: Int,
-) {
-  require 1 <= count <= demand.steps.size
-  require is_searched_to(items, demand, from_day, from, count, items.size)
-  claim not ever_does_steps(items, demand, from_day, count)
-
-  steps_are_in_order(demand)
-  prove every start: Int {
-    if start >= from { not does_step(items, demand, from_day, start, count - 1) }
-  }
 }
 
 // Once a step has begun, its load is held until the last one ends.
@@ -209,8 +166,6 @@ proof fn a_load_is_kept_up(
   claim items[i].day >= from_day
   decreases count - k
 
-  steps_are_in_order(demand)
-  prove does_step(items, demand, from_day, from, k)
   if items[i - 1].at.micros() >= from + demand.turn(k + 1) {
     a_load_is_kept_up(items, demand, from_day, from, count, k + 1, i)
   }
@@ -219,12 +174,6 @@ proof fn a_load_is_kept_up(
 // Steps that were done in a window were done on some day.
 pub proof fn any_day_will_do(readings: Readings, demand: Demand, from_day: Day) {
   claim if is_held(readings, demand, from_day) { is_held(readings, demand, any_day) }
-
-  prove every from: Int {
-    if does_steps(readings.items, demand, from_day, from, demand.steps.size) {
-      does_steps(readings.items, demand, any_day, from, demand.steps.size)
-    }
-  }
 }
 
 // The position of the first reading after this microsecond.

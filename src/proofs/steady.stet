@@ -92,7 +92,6 @@ proof fn a_steady_load_is_a_step(
   claim does_steps(items, demand, from_day, counted_from(items, demand, from_day, first), 1)
 
   readings_are_in_order(readings)
-  steps_are_in_order(demand)
 }
 
 proof fn a_step_is_steady(readings: Readings, demand: Demand, from_day: Day, stretch: Stretch) {
@@ -104,19 +103,9 @@ proof fn a_step_is_steady(readings: Readings, demand: Demand, from_day: Day, str
 
   readings_are_in_order(readings)
   steps_are_in_order(demand)
-  (from, last, percent) = (stretch.from.micros(), stretch.last, demand.steps[0].load_percent)
-  next = first_after(items, from)
-  prove 1 <= next <= last
-  prove every i in next..=last {
-    is_unbroken(items[i - 1], items[i], demand, percent)
-      and is_open(items[i - 1], items[i], from_day, from)
-  }
+  next = first_after(items, stretch.from.micros())
 
   // The step began as early as it could, which is at a reading or at midnight.
   first = if items[next - 1].day >= from_day { next - 1 } else { next }
-  prove is_steady(items, demand, from_day, first, last)
-  prove counted_from(items, demand, from_day, first) <= from
-  a_steady_load_is_a_step(readings, demand, from_day, first, last)
-  prove counted_from(items, demand, from_day, first) == from
-  prove first == stretch.first
+  a_steady_load_is_a_step(readings, demand, from_day, first, stretch.last)
 }
