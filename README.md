@@ -33,6 +33,22 @@ That adds the first administrator, listens on 127.0.0.1:8080 (`HOST`, `PORT`) an
     api /windows
     api /requirements/$monthly/history
 
+A load bank test has `steps`. This one is 50% for 30 minutes and then 75% for 60, without a break:
+
+    load_bank=$(api /equipment/$north/requirements '{
+      "name": "Load bank", "last_done_on": "'$(date -I -d '310 days ago')'",
+      "terms": {"min_days": 300, "max_days": 365,
+        "steps": [{"minutes": 30, "load_percent": 50}, {"minutes": 60, "load_percent": 75}]}
+    }' | field id)
+
+    api /windows
+    api /equipment/$north/runs '{"kind": "test", "readings": [
+      {"at": "'$(date -Iseconds -d '200 minutes ago')'", "kw": 250},
+      {"at": "'$(date -Iseconds -d '160 minutes ago')'", "kw": 250},
+      {"at": "'$(date -Iseconds -d '155 minutes ago')'", "kw": 375},
+      {"at": "'$(date -Iseconds -d '90 minutes ago')'", "kw": 375}]}'
+    api /requirements/$load_bank/history
+
 ## Routes
 
 The roles are `inspector`, `worker` and `administrator`, and each may do all that the one before it
@@ -58,14 +74,28 @@ may. A write that repeats an `Idempotency-Key` header isn't done twice.
 |-|-|
 | `min_days`, `max_days` | The window opens and is due this many days after the last test that counted |
 | `minutes`, `load_percent` | The unbroken running time, and the load as a share of `rated_kw`. It may be 0 |
+| `steps` | In place of `minutes` and `load_percent`, a list of 2 to 6 steps that each have both. Each load is higher than the one before, and the minutes total at most 43,200 |
 | `max_reading_gap_minutes` | Optional. Readings that are further apart break the running time. It can't lift the limit of 24 hours, below |
 | `counts_outages` | Whether a real outage may count. It's true unless you set it |
-| `heavier_test` | Optional. After `after_weak_tests` weak tests in a row, a run of its `minutes` and `load_percent` is due in `within_days`. A weak test holds `weak_from_percent` (1 unless you set it) for the regular minutes, but not the regular load. It adds to the count only if its day is at least `min_days`, and at least one day, from that of each weak test in the count |
+| `heavier_test` | Optional. After `after_weak_tests` weak tests in a row, a run of its `minutes` and `load_percent`, or of its `steps`, is due in `within_days`. It has to ask for more: doing just that would meet the regular test, and not the other way round. A weak test doesn't count, but holds `weak_from_percent` (1 unless you set it, and under the highest regular load) for all of the regular minutes. It adds to the count only if its day is at least `min_days`, and at least one day, from that of each weak test in the count |
 
 A verdict is `met`, or else `weak`, `too_soon`, `too_short`, `load_not_held`,
 `readings_too_far_apart`, `outage_not_accepted`, or `before_period` for a run that's dated before
 the period now being waited on. A period is `met`, `logged_late`, `disputed`, `missed`, `pending` or
 `retired`.
+
+## Tests with steps
+
+A run does the steps if, from some moment, it holds at least each step's load for that step's
+minutes, in order and back to back. A higher load serves for a lower step. The load between two
+readings is the lower of them, so **take a reading as soon as you've raised the load**. A gap over
+`max_reading_gap_minutes` breaks the whole sequence.
+
+| Where | What a test with steps has |
+|-|-|
+| A run's result | `steps_held` is the most steps, counting from the first, that the run did on any day. `minutes_held` is at the first step's load |
+| `GET /windows` | `steps` has each one's `minutes` and `load_kw`. The entry's own `minutes` is their total, and its `load_kw` is the last one's |
+| A history's evidence | `held_from` is the earliest moment, in or after the window, from which the run did them, and its day dates the run. `held_to` is the last reading of the stretch that held the last step. `steps` has each one's required `load_kw`, `held_from` and `held_to` |
 
 ## Mistakes
 
@@ -87,9 +117,14 @@ test as `last_done_on`.
 ## What's proved, and what isn't
 
 These are proved of the code that judges one run for one requirement, whenever it gives an answer:
-- A run counts exactly when its readings held the required load for enough unbroken minutes, in or
-  after the window, and it isn't an outage that the requirement rules out. Its evidence is the
-  earliest such stretch, to its end, and it's dated as NOTES.md says.
+- A run counts exactly when its readings held the required load for enough unbroken minutes, or did
+  every step in order and back to back, in or after the window, and it isn't an outage that the
+  requirement rules out. Its evidence is the earliest such stretch, to its end, and it's dated as
+  NOTES.md says. That steps aren't dated before their window, or outside the run, is checked on
+  every call, and the proofs about misses rely on that check.
+- `steps_held` is the most steps that the run did on any day, and a test without steps has none.
+- For a test without steps, the stretch that's found is just the one that the rule from before steps
+  gives. That the rest of its answers are unchanged is only tested.
 - A run that doesn't count, such as one that's too soon, leaves the window as it was. One that
   counts sets the next window by the required spacing, and makes the misses before it final.
 - If a run's load comes back on a later day, in or after that next window, it counts again by the
@@ -126,11 +161,13 @@ These are proved of what people are shown, up to where it's turned into JSON:
   shows. A period is only shown as met by a run that counted for it and isn't voided, with that
   run's evidence. It's `disputed` exactly when that run is, and otherwise `logged_late` exactly when
   the run was logged after it was due. So a disputed run is never shown as good evidence.
+- Evidence and entries of the list of windows have `steps` just if their test does, with each one's
+  load and minutes. In evidence they go back to back, and the last ends with the evidence.
 - `disputed` counts the periods that are shown as disputed, and `disputed_run_ids` has just the
   disputed runs that were judged for the requirement and aren't voided.
-- The list of windows has every test that's owed. If a test follows an entry's days, minutes, load
-  and gap between readings, and is the next run to be accepted, it counts, and no miss is added
-  before it.
+- The list of windows has every test that's owed. If a test follows an entry's days, its steps or
+  else its minutes and load, and its gap between readings, and is the next run to be accepted, it
+  counts. If it's over by the day that's due, no miss is added before it.
 - An entry is `disputed` exactly when it's for a regular test, and the last run that met that test
   and isn't voided is disputed. That the window is spaced from that same run is only tested.
 
@@ -141,5 +178,5 @@ the quotas.
 The rest is only tested. That includes Montana's dates and midnights, which the proofs above rely on,
 that the history lists each period once and in order, its weak tests, the order and status of the
 windows, `minutes_held`, the reason that's given when a run doesn't count, accepting a fair run and
-refusing overlaps, what a refusal says, the marks that are shown on a run, signing in, and surviving
-crashes, disk faults and requests at the same time.
+refusing overlaps, which terms are accepted, what a refusal says, the results and marks that are
+shown on a run, signing in, and surviving crashes, disk faults and requests at the same time.
