@@ -1,22 +1,33 @@
 # Notes
 
+## Open question
+- What should changing the spacing do to a test that's overdue? The ticket doesn't say, and just
+  moving the due day would take the miss off the record, against rule 4. So the change is accepted,
+  and the misses stay and become final, as they did when the requirement was retired and added again.
+  On day 45, a change from 20 to 40 days to 20 to 60 leaves days 20 to 40 `missed`, and days 20 to 60
+  `pending` and `open`. A test from day 38 that's only logged afterward meets the new window and
+  leaves the miss, so log such runs first. The other choice is to refuse until a test has counted.
+
 ## Rules that must always hold
 1. A run counts only if it held the required load for enough unbroken minutes. For a test with
    steps, that's every step, in order and without a break.
 2. A run that did so, in or after its window, does count, even if it was a real outage, unless the
    requirement rules outages out, or the run is refused under rule 8.
 3. A test done too soon never moves the next window.
-4. A missed period stays on record however many tests follow it.
+4. A missed period stays on record however many tests, or changes of spacing, follow it.
 5. Enough properly spaced weak tests in a row, logged in order, always add the heavier test, and
    closer ones never do. It stays owed until it's done.
 6. What was logged and decided is never lost or rewritten.
-7. Only an administrator sets requirements, or voids or disputes a run, and an inspector changes no
-   records.
+7. Only an administrator sets requirements, changes their spacing, or voids or disputes a run, and an
+   inspector changes no records.
 8. No newly logged run counts across more than 24 hours without a reading.
 9. A disputed run is never shown as good evidence, its mark is never lost, and disputing moves no
    window and takes no miss off the record.
-10. A run that follows the steps of an entry in the list of windows, inside its window, counts.
+10. A run that follows the steps of an entry in the list of windows, inside its window, counts. That
+    includes a window whose spacing was changed.
 11. Steps change no answer for a test that has none, or for data that was saved before them.
+12. Every change of spacing stays listed. It alters no earlier verdict, no period that was met, no
+    count of weak tests and no heavier test that's owed.
 
 ## Other rules
 - Spacing is in whole days of Montana's calendar, and both ends of a window are in it. "Every three
@@ -36,7 +47,8 @@
 - After a miss, a test may be done on any day. Each further `max_days` without one is another miss,
   as is each further `within_days` for a heavier test.
 - A run that was done in time but logged late counts, as `logged_late`, until a later run has
-  counted. It replaces the missed periods after its own, with those spaced from it.
+  counted or the spacing has changed. It replaces the missed periods after its own, with those spaced
+  from it.
 - A heavier test that was done in time but logged late drops that test's later misses.
 - A run is judged once, as it's logged, for the requirements then in force. Older runs are logged
   first, and nobody can accept one afterward, even if the newer run is voided.
@@ -52,8 +64,11 @@
 - In terms, a null `minutes`, `load_percent` or `steps` is the same as leaving it out.
 - Only one heavier test is owed at a time for a requirement. Its window opens on the day of the
   latest weak test in the count.
-- Terms and ratings can't be edited. Retire the requirement and add another, with `last_done_on`.
-  A retired one keeps its history, and owes nothing more.
+- Ratings, and terms other than the spacing, can't be edited. Retire the requirement and add another,
+  with `last_done_on`. A retired one keeps its history, and owes nothing more.
+- A run goes by the spacing in force when it's logged, even if it was done before a change.
+- A change of spacing is refused if the requirement is retired, if it has those numbers already, or
+  if the new due day is before today. The first of those is the reason that's given.
 - A run is refused if its readings are out of order, in the future or more than 24 hours apart, or
   if it overlaps another run of the same equipment that isn't voided. The first of those is the
   reason that's given. The 24 hours are real ones, even when the clocks change.
@@ -61,12 +76,14 @@
 - A voided run stays on record, and so do the misses that it made final. A run can't be voided once
   a period that it began has been missed, or would be without the later runs. An administrator is
   only told to void those first if this one could then be voided that day.
+- A run that met a regular test before its spacing changed can never be voided, so nor can the runs
+  that were logged before it. They all get `spacing_changed`, ahead of `not_latest` or `erases_miss`.
 - A run of any age can be disputed, once, unless it's voided. That changes no verdict, window, miss
   or count of weak tests. It may still be voided, and until then no other run may overlap it.
 - A period that a disputed run met is `disputed`, even if the run was logged late.
 - A regular test's window is spaced from the last run that met it and isn't voided. If that run is
   disputed, so is the window, however many periods have been missed since.
-- A miss that no later run has made final follows from the server's clock.
+- A miss that no later run or change of spacing has made final follows from the server's clock.
 - An administrator can't remove themselves. For a forgotten password, remove the person and add them
   again. What they logged keeps their name.
 - The limits are 200 pieces of equipment, each with 100 requirements and 20,000 runs, and 20,161
