@@ -122,6 +122,33 @@ pub fn State.requirements_of(self, equipment: Str) -> List<(Text, Requirement)> 
 // Looks up a run whose id came from the record, and not from a request.
 pub fn State.run(self, id: Str) -> Run { @runs.get(id) else panic("a run is never removed") }
 
+// Returns the run that the regular window is spaced from, which is the last that met the test and
+// isn't voided. The day can't say which that is, since two may have counted on it.
+pub fn State.last_to_count(self, requirement_id: Str) -> Text? {
+  claim if result is some(last) { @counts(requirement_id, last) }
+  claim every run_id: Text {
+    if @counts(requirement_id, run_id) { result is some(last) and run_id <= last }
+  }
+
+  for row in @findings.all_with_key(it => it.met, requirement_id).reversed() {
+    invariant every run_id: Text {
+      if @counts(requirement_id, run_id) { _rest.rows_left().has((requirement_id, run_id)) }
+    }
+
+    if @run(row.key().1).voided is none { return row.key().1 }
+  }
+
+  none
+}
+
+// Whether the run met the requirement's regular test, and isn't voided.
+pub spec fn State.counts(self, requirement_id: Str, run_id: Text) -> Bool {
+  @findings.row((requirement_id, run_id)) is some(finding)
+    and finding.regular.verdict is :met
+    and @runs.row(run_id) is some(run)
+    and run.voided is none
+}
+
 // What the proofs about misses rely on. A finding is for a run of its requirement's own equipment,
 // and a regular test's periods are as long as its terms say.
 spec fn State.is_valid(self) -> Bool {

@@ -72,37 +72,19 @@ pub fn owed_tests(state: State, today: Day) -> List<NextWindow> {
   windows
 }
 
-// Whether the regular window is spaced from a disputed run. It's spaced from the last run that met
-// the test and isn't voided. The day can't say which that is, since two may have counted on it.
+// Whether the regular window is spaced from a disputed run.
 fn is_spaced_from_dispute(state: State, requirement_id: Str) -> Bool {
   claim result == last_to_count_is_disputed(state, requirement_id)
 
-  for row in state.findings.all_with_key(it => it.met, requirement_id).reversed() {
-    invariant every run_id: Text {
-      if counts(state, requirement_id, run_id) { _rest.rows_left().has((requirement_id, run_id)) }
-    }
-
-    run = state.run(row.key().1)
-    if run.voided is none { return run.disputed is not none }
-  }
-
-  false
-}
-
-// Whether the run met the requirement's regular test, and isn't voided.
-spec fn counts(state: State, requirement_id: Str, run_id: Text) -> Bool {
-  state.findings.row((requirement_id, run_id)) is some(finding)
-    and finding.regular.verdict is :met
-    and state.runs.row(run_id) is some(run)
-    and run.voided is none
+  state.last_to_count(requirement_id) is some(run_id) and state.run(run_id).disputed is not none
 }
 
 spec fn last_to_count_is_disputed(state: State, requirement_id: Str) -> Bool {
   any run_id: Text {
-    counts(state, requirement_id, run_id)
+    state.counts(requirement_id, run_id)
       and state.runs.row(run_id)?.disputed is not none
       and every other: Text {
-        if counts(state, requirement_id, other) { other <= run_id }
+        if state.counts(requirement_id, other) { other <= run_id }
       }
   }
 }
