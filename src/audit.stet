@@ -1,6 +1,7 @@
 // Checks that what a change saves is what was decided. `State.rules` calls these, and they repeat
 // src/logbook.stet's work on purpose, so that a slip in one isn't in the other.
 import ./calendar { Day }
+import ./cycle { Cycle }
 import ./judging { Finding, Trial }
 import ./state { Requirement, Run, State }
 
@@ -73,6 +74,25 @@ pub fn is_undone(before: State, after: State, run_id: Str, run: Run, today: Day)
 pub fn starts_afresh(requirement: Requirement, now: Moment) -> Bool {
   requirement.standing
     == judging.first_standing(requirement.terms, requirement.last_done, calendar.day_of(now))
+}
+
+// Whether the requirement's list of changes has gained one that says truly what was there before,
+// and its spacing and standing are what that one gives.
+pub fn is_respaced(before: State, after: State, id: Str, now: Moment) -> Bool {
+  was = before.requirements.get(id) else return false
+  requirement = after.requirements.get(id) else return false
+  changes = after.changes_of(id)
+  change = changes.last() else return false
+  wait = was.standing.regular
+  is_first_test = was.last_done is none and change.last_counted is none
+  was.retired is none
+    and changes[..changes.size - 1] == before.changes_of(id)
+    and change.signature.at == now
+    and change.from == was.terms.spacing()
+    and change.to == requirement.terms.spacing()
+    and change.ended == Cycle { ..wait, settled: wait.missed_by(calendar.day_of(now)) }
+    and change.last_counted == before.last_to_count(id)
+    and requirement.standing == judging.respace(was.standing, change.to, is_first_test)
 }
 
 // Whether this change logs or voids a run that has a finding for the requirement.

@@ -95,6 +95,15 @@ pub fn Terms.heavier_demand(self, rated_kw: Rating) -> Demand {
   Demand { ..@demand(rated_kw), steps: heavier.all_steps() }
 }
 
+// The only terms that can be changed.
+pub data Spacing { min_days: Wait, max_days: Interval } where min_days <= max_days
+
+pub fn Terms.spacing(self) -> Spacing { Spacing { min_days: @min_days, max_days: @max_days } }
+
+pub fn Terms.with_spacing(self, spacing: Spacing) -> Terms {
+  Terms { ..self, min_days: spacing.min_days, max_days: spacing.max_days }
+}
+
 pub type Kind = test | outage
 pub Kind is Json
 
@@ -304,6 +313,15 @@ pub fn first_standing(terms: Terms, last_done: Day?, today: Day) -> Standing {
   }
 
   Standing { regular }
+}
+
+// Spaces the regular window anew, from the same day. A first test may still be done from that day.
+pub fn respace(standing: Standing, spacing: Spacing, is_first_test: Bool) -> Standing {
+  min_days = if is_first_test { 0 } else { spacing.min_days }
+  Standing {
+    ..standing,
+    regular: cycle.after_test(standing.regular.began, min_days, spacing.max_days),
+  }
 }
 
 // What was decided about one run for one requirement. It has a `heavier` check if that test was

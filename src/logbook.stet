@@ -1,10 +1,12 @@
-// Enters runs in the stored record, and voids or disputes them. The routes are in runs.stet.
+// Enters runs in the stored record, voids or disputes them, and changes a requirement's spacing.
+// The routes are in runs.stet and requirements.stet.
 import error
 import ./calendar { Day }
-import ./judging { Kind, Trial }
+import ./cycle { Cycle }
+import ./judging { Kind, Spacing, Trial }
 import ./load { Readings }
 import ./misses { Miss }
-import ./state { Note, Requirement, Run, Signature, State, Withdrawal }
+import ./state { Note, Reason, Requirement, Run, Signature, SpacingChange, State, Withdrawal }
 
 // Saves a run, and what it did for each of its equipment's requirements. That's decided once, here.
 pub fn enter(
@@ -87,6 +89,7 @@ spec fn changes_only_judgments(before: State, after: State, run_id: Str) -> Bool
   identical(after.equipment, before.equipment)
     and identical(after.runs, before.runs)
     and identical(after.readings, before.readings)
+    and identical(after.spacing_changes, before.spacing_changes)
     and every key: (Text, Text) {
       key.1 == run_id or after.findings.row(key) == before.findings.row(key)
     }
@@ -219,4 +222,43 @@ pub fn dispute(edit state: State, id: Str, withdrawal: Withdrawal) {
   if run.voided is not none { fail error.conflict(code: "already_voided") }
   if run.disputed is not none { fail error.conflict(code: "already_disputed") }
   state.runs.put(id, Run { ..run, disputed: withdrawal })
+}
+
+// Gives a requirement new spacing, which its regular window follows at once.
+pub fn change_spacing(
+  edit state: State,
+  id: Str,
+  spacing: Spacing,
+  reason: Reason,
+  signature: Signature,
+) {
+  was = error.found(state.requirements.get(id))
+  if was.retired is not none { fail error.conflict(code: "already_retired") }
+  error.check(spacing != was.terms.spacing(), "the requirement already has that spacing")
+
+  today = calendar.day_of(signature.at)
+  last_counted = state.last_to_count(id)
+  is_first_test = was.last_done is none and last_counted is none
+  standing = judging.respace(was.standing, spacing, is_first_test)
+  if standing.regular.due < today {
+    fail error.conflict("The test would have been due before today.", code: "due_in_past")
+  }
+
+  // The new wait has no misses, so the change keeps those of the old one.
+  ended = Cycle { ..was.standing.regular, settled: was.standing.regular.missed_by(today) }
+  change = SpacingChange {
+    from: was.terms.spacing(),
+    to: spacing,
+    reason,
+    signature,
+    ended,
+    last_counted,
+  }
+
+  state.spacing_changes.put(id, state.changes_of(id) + [change])
+  state.requirements.put(id, Requirement {
+    ..was,
+    terms: was.terms.with_spacing(spacing),
+    standing,
+  })
 }

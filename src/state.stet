@@ -3,7 +3,8 @@ import server/saved_state { Tx }
 import server/store
 import ./audit
 import ./calendar { Day }
-import ./judging { Finding, Kind, Standing, Terms }
+import ./cycle { Cycle }
+import ./judging { Finding, Kind, Spacing, Standing, Terms }
 import ./load { Rating, Readings }
 import ./misses { Miss }
 import ./roles { Role }
@@ -52,6 +53,17 @@ pub RequirementIndexes is store.Indexes<Text, Requirement> {
   }
 }
 
+// `ended` is the regular test's wait as it stood, with its misses settled. `last_counted` is the
+// run that began that wait, if a run did.
+pub data SpacingChange {
+  from: Spacing,
+  to: Spacing,
+  reason: Reason,
+  signature: Signature,
+  ended: Cycle,
+  last_counted: Text?,
+}
+
 // Voiding takes back what a run did. Disputing leaves that as it is, and warns whoever reads it.
 pub data Run {
   equipment: Text,
@@ -93,6 +105,9 @@ pub type State {
 
   // By requirement and run.
   pub findings: store.Table<(Text, Text), Finding, store.InMemory, FindingIndexes> = store.Table(),
+
+  // By requirement, oldest first. They're kept apart from its row, which runs keep rewriting.
+  pub spacing_changes: store.Table<Text, List<SpacingChange>> = store.Table(),
 }
 
 pub State is store.Tables
@@ -117,6 +132,10 @@ pub fn State.requirements_of(self, equipment: Str) -> List<(Text, Requirement)> 
   }
 
   @requirements.all_with_key(it => it.equipment, equipment).to_list()
+}
+
+pub fn State.changes_of(self, requirement_id: Str) -> List<SpacingChange> {
+  @spacing_changes.get(requirement_id) else []
 }
 
 // Looks up a run whose id came from the record, and not from a request.
@@ -176,7 +195,7 @@ pub State is saved_state.Stored {
   // This runs after every change, whichever route made it. If a rule is broken, nothing is saved.
   fn rules(before: State, after: State, edit tx: Tx) {
     // A new table won't compile until it's listed here.
-    State { equipment, requirements, runs, readings, findings } = after
+    State { equipment, requirements, runs, readings, findings, spacing_changes } = after
     is_administrator = tx.role >= Role.administrator.rank
 
     equipment_is_fixed = equipment.all_old_rows(before.equipment, _ => false)
@@ -188,13 +207,33 @@ pub State is saved_state.Stored {
     terms_are_fixed = requirements.all_changes(before.requirements, (_, earlier, later) => {
       was = earlier else return true
       later is some(now)
-        and now
-          == Requirement { ..was, standing: now.standing, retired: was.retired else now.retired }
+        and now == Requirement {
+          ..was,
+          terms: was.terms.with_spacing(now.terms.spacing()),
+          standing: now.standing,
+          retired: was.retired else now.retired,
+        }
     })
 
     kept_terms_are_fixed =
-      tx.keeps_rule("a requirement's terms are never changed or removed", terms_are_fixed)
+      tx.keeps_rule("a requirement's other terms are never changed or removed", terms_are_fixed)
     proved require kept_terms_are_fixed
+
+    as_listed = spacing_changes.all_changes(before.spacing_changes, (id, _, _) => {
+      audit.is_respaced(before, after, id, tx.now)
+    })
+      and requirements.all_changes(before.requirements, (id, earlier, later) => {
+        was = earlier else return true
+        later?.terms == was.terms or audit.is_respaced(before, after, id, tx.now)
+      })
+
+    kept_as_listed = tx.keeps_rule("a change of spacing is just what's listed", as_listed)
+    proved require kept_as_listed
+
+    respaced_by_administrator =
+      is_administrator or spacing_changes.all_changes(before.spacing_changes, (_, _, _) => false)
+
+    tx.guard_rule("only an administrator changes the spacing", respaced_by_administrator)
 
     runs_are_only_marked = runs.all_changes(before.runs, (_, earlier, later) => {
       was = earlier else return true
@@ -289,10 +328,11 @@ pub State is saved_state.Stored {
     moved_by_runs = requirements.all_changes(before.requirements, (id, earlier, later) => {
       now = later else return false
       was = earlier else return audit.starts_afresh(now, tx.now)
-      now.standing == was.standing or audit.has_run_for(before, after, id)
+      now.standing == was.standing or now.terms != was.terms or audit.has_run_for(before, after, id)
     })
 
-    kept_moved_by_runs = tx.keeps_rule("only a run changes what's owed", moved_by_runs)
+    kept_moved_by_runs =
+      tx.keeps_rule("only a run or a new spacing changes what's owed", moved_by_runs)
     proved require kept_moved_by_runs
 
     tx.guard_rule(

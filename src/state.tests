@@ -103,10 +103,18 @@ test "only an administrator adds a requirement" {
     == (role is :administrator)
 }
 
-test "a requirement's terms are never changed or removed" {
+test "a requirement is never removed, and its terms only change by a listed spacing" {
   easier = Requirement { ..monthly, terms: Terms { ..terms, max_days: 400 } }
   expect not is_allowed(:administrator, state => state.requirements.put("monthly", easier))
   expect not is_allowed(:administrator, state => state.requirements.remove("monthly"))
+
+  broken = broken_by_respacing(state => {
+    _ = state.requirements.update("monthly", row => {
+      row.terms = Terms { ..row.terms, minutes: 1 }
+    })
+  })
+
+  expect broken == "a requirement's other terms are never changed or removed"
 }
 
 test "a piece of equipment has at most 100 requirements" {
@@ -242,7 +250,7 @@ test "disputing a run doesn't let its window move" {
     state.requirements.put("monthly", monthly)
   })
 
-  expect broken == "only a run changes what's owed"
+  expect broken == "only a run or a new spacing changes what's owed"
 }
 
 test "nobody moves a window, drops a heavier test or forgives a miss without a run" {
@@ -265,14 +273,15 @@ test "nobody moves a window, drops a heavier test or forgives a miss without a r
     state.requirements.put("monthly", Requirement { ..monthly, standing })
   })
 
-  expect broken == "only a run changes what's owed"
+  expect broken == "only a run or a new spacing changes what's owed"
 }
 
 test "a run for one requirement doesn't let another's window move, and a new one starts afresh" {
   standing = judging.first_standing(terms, 5, 5)
   id = each("retired", "new")
   moved = Requirement { ..monthly, standing, retired: sample_state().requirements.get(id)?.retired }
-  expect broken_by(state => state.requirements.put(id, moved)) == "only a run changes what's owed"
+  expect broken_by(state => state.requirements.put(id, moved))
+    == "only a run or a new spacing changes what's owed"
 }
 
 test "voiding undoes the latest run" {
@@ -292,4 +301,63 @@ test "voiding undoes the latest run" {
   })
 
   expect undone is none
+}
+
+// Changes the monthly test's spacing, as the route would.
+fn respace(edit state: State, min_days: cycle.Wait, max_days: cycle.Interval, by: Signature) {
+  spacing = Spacing { min_days, max_days }
+  logbook.change_spacing(edit state, "monthly", spacing, "New policy", by) catch e {
+    panic("the change is a fair one: {e}")
+  }
+}
+
+// Returns the first rule that's broken if an overdue test's spacing is changed for the second time,
+// and that's then tampered with.
+fn broken_by_respacing(tamper: fn(edit State)) -> Text? {
+  var before = sample_state()
+  log_second(edit before)
+  respace(edit before, 20, 30, logged)
+  overdue = Signature { ..signature, at: calendar.start_of(60) }
+  broken_rule(before, :administrator, overdue.at, state => {
+    respace(edit state, 25, 50, overdue)
+    tamper(edit state)
+  })
+}
+
+test "only an administrator changes the spacing" {
+  role = each(Role.all)
+  expect is_allowed(role, state => respace(edit state, 25, 35, signature))
+    == (role is :administrator)
+}
+
+fn broken_by_list(tamper: fn(edit List<SpacingChange>)) -> Text? {
+  broken_by_respacing(state => _ = state.spacing_changes.update("monthly", tamper))
+}
+
+fn broken_by_standing(tamper: fn(edit Standing)) -> Text? {
+  broken_by_respacing(state => {
+    _ = state.requirements.update("monthly", row => tamper(edit row.standing))
+  })
+}
+
+test "a change of spacing is just what's listed, and stays listed" {
+  expect broken_by_respacing(_ => {}) is none
+
+  broken = [
+    broken_by_respacing(state => state.spacing_changes.remove("monthly")),
+    broken_by_respacing(state => state.spacing_changes.put("retired", [])),
+    broken_by_list(changes => _ = changes.pop()),
+    broken_by_list(changes => _ = changes.remove(0)),
+    broken_by_list(changes => changes[0].reason = "Old policy"),
+    broken_by_list(changes => changes[1].from = changes[0].from),
+    broken_by_list(changes => changes[1].to = changes[0].from),
+    broken_by_list(changes => changes[1].signature = logged),
+    broken_by_list(changes => changes[1].ended.settled = 0),
+    broken_by_list(changes => changes[1].last_counted = none),
+    broken_by_standing(standing => standing.regular = cycle.after_test(26, 25, 50)),
+    broken_by_standing(standing => standing.weak_days = [45]),
+    broken_by_standing(standing => standing.heavier = cycle.after_test(45, 0, 30)),
+  ]
+
+  expect broken.all(rule => rule == "a change of spacing is just what's listed")
 }
