@@ -105,6 +105,8 @@ pub fn of_requirement(state: State, id: Str, today: Day) -> History {
   demand = requirement.terms.demand(equipment.rated_kw)
   var regular = List<Period>(), heavier = List<Period>(), weak_tests = List<WeakTest>()
   var voided_run_ids = List<Text>(), disputed_run_ids = List<Text>()
+  changes = state.changes_of(id)
+  var changes_done = 0
   for row in state.findings.all().under(id) {
     invariant every miss: Miss {
       if miss.requirement == id {
@@ -129,6 +131,11 @@ pub fn of_requirement(state: State, id: Str, today: Day) -> History {
       continue
     }
 
+    while changes.get(changes_done) is some(change) and not change.follows(run_id) {
+      add_missed(edit regular, change.ended, change.ended.settled)
+      changes_done += 1
+    }
+
     if run.disputed is not none { disputed_run_ids.push(run_id) }
     (regular_passes, heavier_passes) = (finding.passes(:regular), finding.passes(:heavier))
     prove every miss: Miss {
@@ -151,6 +158,10 @@ pub fn of_requirement(state: State, id: Str, today: Day) -> History {
         adds_heavier_test: finding.adds_heavier_test,
       })
     }
+  }
+
+  for change in changes[changes_done..] {
+    add_missed(edit regular, change.ended, change.ended.settled)
   }
 
   add_current(edit regular, requirement, requirement.standing.regular, today)

@@ -87,6 +87,8 @@ fn Book.history(self) -> History { history.of_requirement(@state, "often", @toda
 // A worker with a wall calendar, who looks at it each morning. It calls none of the real code.
 type Wall {
   today: Int = first_day,
+  spacing: (Int, Int) = (2, 4),
+  last_good_day: Int = first_day,
   window: (Int, Int) = (first_day + 2, first_day + 4),
   past: List<(Int, Int, Outcome)> = [],
   weak_days: List<Int> = [],
@@ -98,7 +100,7 @@ fn Wall.next_morning(edit self) {
   @today += 1
   if @today > @window.1 {
     @past.push((@window.0, @window.1, :missed))
-    @window = (@today, @today + 3)
+    @window = (@today, @today + @spacing.1 - 1)
   }
 
   if @heavier_window is some((opens, due)) and @today > due {
@@ -117,16 +119,25 @@ fn Wall.run(edit self, kind: Kind, effort: Effort) {
   if @today < @window.0 { return }
   if effort is :enough | :heavy {
     @past.push((@window.0, @window.1, :met))
-    @window = (@today + 2, @today + 4)
+    @window = (@today + @spacing.0, @today + @spacing.1)
+    @last_good_day = @today
     @weak_days = []
   } else if effort is :light and kind is :test and not was_owed {
-    if @weak_days.has(@today) or @weak_days.has(@today - 1) { return }
+    if @weak_days.any(day => day == @today or day + @spacing.0 > @today) { return }
     @weak_days.push(@today)
     if @weak_days.size == 2 {
       @heavier_window = (@today, @today + 3)
       @weak_days = []
     }
   }
+}
+
+// Returns whether the change is accepted.
+fn Wall.respace(edit self, min_days: Int, max_days: Int) -> Bool {
+  if (min_days, max_days) == @spacing or @last_good_day + max_days < @today { return false }
+  @spacing = (min_days, max_days)
+  @window = (@last_good_day + min_days, @last_good_day + max_days)
+  true
 }
 
 fn as_days(periods: [Period]) -> List<(Int, Int, Outcome)> {
@@ -147,6 +158,43 @@ test "the history agrees with a wall calendar" (steps: List<(FewDays, Kind, Effo
     book.today += days
     for _ in 0..days { wall.next_morning() }
     if book.log([book.today], kind, effort) { wall.run(kind, effort) }
+
+    shown = book.history()
+    expect as_days(shown.periods) == with_pending(wall.past, wall.window)
+    expect as_days(shown.heavier_periods) == with_pending(wall.heavier_past, wall.heavier_window)
+  }
+}
+
+// Returns whether the change is accepted.
+fn Book.respace(edit self, spacing: Spacing) -> Bool {
+  by = evening_of(@today)
+  change_spacing(edit @state, "often", spacing, "New policy", by) catch error.Error { .. } {
+    return false
+  }
+
+  true
+}
+
+fn spacing_of(min_days: FewDays, more_days: FewDays) -> Spacing {
+  Spacing { min_days, max_days: max(min_days + more_days, 1) }
+}
+
+type Event = wait(FewDays) | run(Kind, Effort) | respace(min_days: FewDays, more_days: FewDays)
+
+test "the history agrees with a wall calendar, however the spacing changes" (events: List<Event>) {
+  var book = Book(), wall = Wall {}
+  for event in events {
+    match event {
+      :wait(days) => {
+        book.today += days
+        for _ in 0..days { wall.next_morning() }
+      }
+      :run(kind, effort) => if book.log([book.today], kind, effort) { wall.run(kind, effort) }
+      :respace(min_days, more_days) => {
+        spacing = spacing_of(min_days, more_days)
+        expect book.respace(spacing) == wall.respace(spacing.min_days, spacing.max_days)
+      }
+    }
 
     shown = book.history()
     expect as_days(shown.periods) == with_pending(wall.past, wall.window)

@@ -3,7 +3,7 @@
 import ./calendar { Day }
 import ./cycle { Cycle }
 import ./judging { Pass, Standing, Terms, Test, Trial }
-import ./state { State }
+import ./state { SpacingChange, State }
 
 // One period of one of a requirement's tests.
 pub data Miss { requirement: Text, test: Test, opens: Day, due: Day }
@@ -31,6 +31,11 @@ pub spec fn Miss.is_settled_in(self, passes: [Pass]) -> Bool {
   any pass in passes { @is_among(pass.cycle, pass.cycle.settled) }
 }
 
+// Whether it was missed in a wait that one of these changes of spacing ended.
+pub spec fn Miss.is_kept_by(self, changes: [SpacingChange]) -> Bool {
+  @test is :regular and any change in changes { @is_among(change.ended, change.ended.settled) }
+}
+
 // Whether it has been missed by `today`, in the wait that's going on now.
 pub spec fn Miss.is_overdue(self, state: State, today: Day) -> Bool {
   state.requirements.row(@requirement) is some(requirement)
@@ -39,12 +44,16 @@ pub spec fn Miss.is_overdue(self, state: State, today: Day) -> Bool {
 }
 
 pub spec fn Miss.is_on_record(self, state: State, today: Day) -> Bool {
-  @is_overdue(state, today) or any run_id: Text { @is_settled_by(state, run_id) }
+  @is_overdue(state, today)
+    or @is_kept_by(state.changes_of(@requirement))
+    or any run_id: Text { @is_settled_by(state, run_id) }
 }
 
-// Whether a later run has counted, even if that one has since been voided.
+// Whether the spacing has changed since, or a later run has counted, even if that one has since
+// been voided.
 pub spec fn Miss.is_final(self, state: State) -> Bool {
   (any run_id: Text { @is_settled_by(state, run_id) })
+    or @is_kept_by(state.changes_of(@requirement))
     or (state.requirements.row(@requirement) is some(requirement)
       and requirement.standing.cycle_of(@test) is some(cycle)
       and @is_among(cycle, cycle.settled))

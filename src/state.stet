@@ -64,6 +64,11 @@ pub data SpacingChange {
   last_counted: Text?,
 }
 
+// Whether the run is the last that had counted before this change, or was logged before that one.
+pub fn SpacingChange.follows(self, run_id: Str) -> Bool {
+  @last_counted is some(last) and run_id <= last
+}
+
 // Voiding takes back what a run did. Disputing leaves that as it is, and warns whoever reads it.
 pub data Run {
   equipment: Text,
