@@ -59,6 +59,14 @@ pub fn is_latest(state: State, id: Str, run: Run) -> Bool {
   later_runs.all(later => later.voided is not none)
 }
 
+// Whether the run met a regular test whose spacing has changed since.
+pub fn precedes_respacing(state: State, run_id: Str, run: Run) -> Bool {
+  state.requirements_of(run.equipment).any(((id, _)) => {
+    state.findings.get((id, run_id))?.regular.verdict is some(:met)
+      and state.changes_of(id).any(change => change.follows(run_id))
+  })
+}
+
 // Whether each standing that a voided run had a finding for is what `undo` gives.
 pub fn is_undone(before: State, after: State, run_id: Str, run: Run, today: Day) -> Bool {
   for (id, was) in before.requirements_of(run.equipment) {

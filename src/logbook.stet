@@ -123,6 +123,13 @@ fn overlaps_a_run(state: State, equipment: Str, started: Moment, ended: Moment) 
 pub fn void(edit state: State, id: Str, withdrawal: Withdrawal) {
   run = error.found(state.runs.get(id))
   if run.voided is not none { fail error.conflict(code: "already_voided") }
+  if state.requirements_of(run.equipment).any(row => state.is_respaced_after(row.0, id)) {
+    fail error.conflict(
+      "The spacing has changed since this run, or a later one, counted. Dispute it instead.",
+      code: "spacing_changed",
+    )
+  }
+
   today = calendar.day_of(withdrawal.signature.at)
   for later in state.runs.all_with_key(it => it.equipment, run.equipment).after(id) {
     if later.value().voided is not none { continue }

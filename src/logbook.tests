@@ -280,7 +280,11 @@ fn Length.days_up_to(self, last: Day) -> List<Day> {
   }
 }
 
-type Step = wait(Span) | log(days_ago: Span, effort: Effort, length: Length) | void_latest
+type Step =
+  | wait(Span)
+  | log(days_ago: Span, effort: Effort, length: Length)
+  | void_latest
+  | respace(min_days: FewDays, more_days: FewDays)
 
 // Tries to void a run today, and returns the code that it's refused with.
 fn Book.refusal_to_void(edit self, id: Str) -> Text? {
@@ -315,9 +319,7 @@ fn expect_misses_kept(was: [Period], now: [Period], days: [Day]) {
   expect was.all(period => period.evidence is none or not gone[0].due.is_before(period.due))
 }
 
-test "a run takes only its own miss off the record, and nothing else takes any" (
-  steps: List<Step>,
-) {
+fn expect_steps_keep_misses(steps: [Step]) {
   var book = Book()
   for step in steps {
     before = book.history()
@@ -329,6 +331,7 @@ test "a run takes only its own miss off the record, and nothing else takes any" 
         _ = book.log(days, :test, effort)
       }
       :void_latest => book.void_latest()
+      :respace(min_days, more_days) => _ = book.respace(spacing_of(min_days, more_days))
     }
 
     after = book.history()
@@ -347,6 +350,42 @@ test "a run takes only its own miss off the record, and nothing else takes any" 
 
     expect lost <= count_late(after.periods) - count_late(before.periods) + run_over or lost <= 0
   }
+}
+
+test "a run takes only its own miss off the record, and nothing else takes any" (
+  steps: List<Step>,
+) {
+  expect_steps_keep_misses(steps)
+}
+
+test "voiding doesn't bring back periods of the old length, for a late run to replace" {
+  expect_steps_keep_misses([
+    :wait(12),
+    :log(0, :enough, :one_day),
+    :respace(0, 5),
+    :void_latest,
+    :wait(13),
+    :log(5, :brief, :daily(1)),
+  ])
+}
+
+test "a change of spacing stops the voiding of just the runs up to the last that had counted" {
+  var book = Book()
+  for (days, effort) in [(2, Effort.light), (0, :enough), (2, :light), (0, :enough)] {
+    book.today += days
+    expect book.log([book.today], :test, effort)
+  }
+
+  [early, good, late, mistaken] = copy book.run_ids else panic("four runs were logged")
+  expect book.refusal_to_void(mistaken) is none
+
+  // Changing it back, at the same moment, doesn't help.
+  expect book.respace(spacing_of(1, 5)) and book.respace(terms.spacing())
+  expect book.refusal_to_void(mistaken) == "already_voided"
+  expect book.refusal_to_void(early) == "spacing_changed"
+  expect book.refusal_to_void(good) == "spacing_changed"
+  expect book.refusal_to_void(late) is none
+  expect book.refusal_to_void(good) == "spacing_changed"
 }
 
 test "voiding later runs first is advised just when that would work" (

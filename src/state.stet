@@ -143,6 +143,13 @@ pub fn State.changes_of(self, requirement_id: Str) -> List<SpacingChange> {
   @spacing_changes.get(requirement_id) else []
 }
 
+// Whether voiding this run would mean undoing one that counted under the requirement's earlier
+// spacing.
+pub fn State.is_respaced_after(self, requirement_id: Str, run_id: Str) -> Bool {
+  changes = @spacing_changes.get(requirement_id) else return false
+  changes.last() is some(change) and change.follows(run_id)
+}
+
 // Looks up a run whose id came from the record, and not from a request.
 pub fn State.run(self, id: Str) -> Run { @runs.get(id) else panic("a run is never removed") }
 
@@ -319,6 +326,14 @@ pub State is saved_state.Stored {
     })
 
     tx.guard_rule("only the latest run is voided", is_latest)
+
+    // Undoing it would bring back a window with the old spacing.
+    voided_in_time = runs.all_changes(before.runs, (id, earlier, later) => {
+      run = earlier else return true
+      run.voided == later?.voided or not audit.precedes_respacing(before, id, run)
+    })
+
+    tx.guard_rule("no run is voided across a change of spacing", voided_in_time)
 
     as_undone = runs.all_changes(before.runs, (id, earlier, later) => {
       run = earlier else return true

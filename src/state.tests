@@ -361,3 +361,15 @@ test "a change of spacing is just what's listed, and stays listed" {
 
   expect broken.all(rule => rule == "a change of spacing is just what's listed")
 }
+
+test "no run is voided across a change of spacing" {
+  var before = sample_state()
+  log_second(edit before)
+  respace(edit before, 20, 30, logged)
+  broken = broken_rule(before, :administrator, logged.at, state => {
+    _ = state.runs.update("second", row => { row.voided = withdrawal })
+    _ = state.requirements.update("monthly", row => { row.standing = monthly.standing })
+  })
+
+  expect broken == "no run is voided across a change of spacing"
+}
