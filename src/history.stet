@@ -173,7 +173,7 @@ pub fn of_requirement(state: State, id: Str, today: Day) -> History {
     as_of: calendar.date_of(today),
     equipment: equipment.name,
     rated_kw: equipment.rated_kw,
-    requirement: requirements.view(id, requirement),
+    requirement: requirements.view(state, id, requirement),
     missed: count_missed(regular) + count_missed(heavier),
     disputed: count_disputed(regular) + count_disputed(heavier),
     periods: regular,

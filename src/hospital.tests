@@ -76,7 +76,7 @@ pub fn Hospital.log(self, kind: Str, date: Str, minutes: Int, kw: Int) -> Reply 
 }
 
 // Sums up a list in a reply, with a line of these fields for each item.
-fn lines(reply: Reply, list: Str, fields: [Str]) -> List<Text> {
+pub fn lines(reply: Reply, list: Str, fields: [Str]) -> List<Text> {
   List.filled_by(reply.int_at("{list}.size"), i => {
     fields.map(field => reply.text_at("{list}.{i}.{field}")).join(" ")
   })
@@ -118,6 +118,20 @@ pub fn Hospital.log_at(self, kind: Str, times: [Text], kw: Int) -> Reply {
 // Has the administrator dispute a run, given the reply to logging it.
 pub fn Hospital.dispute(self, run: Reply) -> Reply {
   @ada.post("/runs/{run.text_at("id")}/dispute", `{"reason":"It was the other generator."}`)
+}
+
+// Has the administrator void a run, given the reply to logging it.
+pub fn Hospital.void(self, run: Reply) -> Reply {
+  @ada.post("/runs/{run.text_at("id")}/void", `{"reason":"A reading was mistyped."}`)
+}
+
+pub fn spacing_json(min_days: Int, max_days: Int, reason: Str = "New policy") -> Text {
+  json.object().put("min_days", min_days).put("max_days", max_days).put("reason", reason).finish()
+}
+
+// Has the administrator change a requirement's spacing, given its path.
+pub fn Hospital.respace(self, requirement: Str, min_days: Int, max_days: Int) -> Reply {
+  @ada.post("{requirement}/spacing", spacing_json(min_days, max_days))
 }
 
 // The `steps` field of some terms, from pairs of minutes and a percentage.

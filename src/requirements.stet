@@ -5,14 +5,16 @@ import time
 import server/http { Created, Reply, Request, Response }
 import server/verbs { Verbs }
 import ./calendar { Day }
-import ./cycle
-import ./judging { Terms }
+import ./cycle { Interval, Wait }
+import ./judging { Spacing, Terms }
+import ./logbook
 import ./roles { Administrator, Reader }
-import ./state { database, Name, Reason, Requirement, Signature, Withdrawal }
+import ./state { database, Name, Reason, Requirement, Signature, SpacingChange, State, Withdrawal }
 
 pub fn add_routes(edit router: http.Router<Text>) {
   router.read("GET /equipment/:id/requirements", list)
   router.write("POST /equipment/:id/requirements", add)
+  router.write("POST /requirements/:id/spacing", change_spacing)
   router.write("POST /requirements/:id/retire", retire)
 }
 
@@ -29,6 +31,28 @@ pub fn withdrawal_view(withdrawal: Withdrawal) -> WithdrawalView {
   WithdrawalView { reason, by: signature.name, at: signature.at }
 }
 
+pub data SpacingChangeView is Json {
+  old_min_days: Wait,
+  old_max_days: Interval,
+  min_days: Wait,
+  max_days: Interval,
+  reason: Text,
+  by: Text,
+  at: Moment,
+}
+
+fn change_view(change: SpacingChange) -> SpacingChangeView {
+  SpacingChangeView {
+    old_min_days: change.from.min_days,
+    old_max_days: change.from.max_days,
+    min_days: change.to.min_days,
+    max_days: change.to.max_days,
+    reason: change.reason,
+    by: change.signature.name,
+    at: change.signature.at,
+  }
+}
+
 pub data RequirementView is Json {
   id: Text,
   equipment_id: Text,
@@ -36,10 +60,11 @@ pub data RequirementView is Json {
   terms: Terms,
   last_done_on: time.Date?,
   added: SignatureView,
+  spacing_changes: List<SpacingChangeView>,
   retired: WithdrawalView?,
 }
 
-pub fn view(id: Str, requirement: Requirement) -> RequirementView {
+pub fn view(state: State, id: Str, requirement: Requirement) -> RequirementView {
   RequirementView {
     id,
     equipment_id: requirement.equipment,
@@ -47,6 +72,7 @@ pub fn view(id: Str, requirement: Requirement) -> RequirementView {
     terms: requirement.terms,
     last_done_on: requirement.last_done.map(day => calendar.date_of(day)),
     added: signature_view(requirement.added),
+    spacing_changes: state.changes_of(id).map(change_view),
     retired: requirement.retired.map(withdrawal_view),
   }
 }
@@ -57,7 +83,7 @@ fn list(_: Reader, request: Request, id: Str) -> RequirementList {
   database.read(request, state => {
     _ = error.found(state.equipment.get(id))
     rows = state.requirements.all_with_key(it => it.equipment, id)
-    RequirementList { requirements: rows.map(row => view(row.key(), row.value())) }
+    RequirementList { requirements: rows.map(row => view(state, row.key(), row.value())) }
   })
 }
 
@@ -84,19 +110,31 @@ fn add(caller: Administrator, request: Request, id: Str, new: NewRequirement) ->
 
     requirement_id = tx.new_id()
     state.requirements.insert(requirement_id, requirement)
-    Created(view(requirement_id, requirement)).respond()
+    Created(view(state, requirement_id, requirement)).respond()
+  })
+}
+
+data NewSpacing is Json { min_days: Wait, max_days: Interval, reason: Reason }
+  where min_days <= max_days, "min_days can't be more than max_days"
+
+fn change_spacing(caller: Administrator, request: Request, id: Str, new: NewSpacing) -> Response {
+  database.write(request, caller, (state, tx) => {
+    spacing = Spacing { min_days: new.min_days, max_days: new.max_days }
+    logbook.change_spacing(edit state, id, spacing, new.reason, Signature.of(tx))
+    requirement = state.requirements.get(id) else panic("a requirement is never removed")
+    http.json_of(200, view(state, id, requirement))
   })
 }
 
 pub data Why is Json { reason: Reason }
 
-// Terms can't be edited. To change them, retire the requirement and add another.
+// The other terms can't be edited. To change them, retire the requirement and add another.
 fn retire(caller: Administrator, request: Request, id: Str, why: Why) -> Response {
   database.write(request, caller, (state, tx) => {
     var requirement = error.found(state.requirements.get(id))
     if requirement.retired is not none { fail error.conflict(code: "already_retired") }
     requirement.retired = Withdrawal { reason: why.reason, signature: Signature.of(tx) }
     state.requirements.put(id, requirement)
-    http.json_of(200, view(id, requirement))
+    http.json_of(200, view(state, id, requirement))
   })
 }

@@ -1,7 +1,8 @@
-import server/scenarios
+import server/scenarios { kill, start }
 import ./hospital {
-  Hospital, four_hours, heavier_json, load_bank_steps, monthly, monthly_with_load_bank,
-  requirement_json, steps_json, three_year_steps, verdicts, with_server, yearly,
+  Hospital, day, hire, lines, monthly_with_three_tries, spacing_json, four_hours, heavier_json,
+  load_bank_steps, monthly, monthly_with_load_bank, requirement_json, steps_json, three_year_steps,
+  verdicts, with_server, yearly,
 }
 
 test "a requirement with no earlier test may be met from today" with scenarios {
@@ -111,5 +112,250 @@ test "steps are accepted for either test or both, and shown back as they were gi
       id = site.add_requirement("Good", terms, "2027-03-01")
       expect site.walt.get("{id}/history").json_at("requirement.terms") == terms
     }
+  })
+}
+
+// Moves to `day(0)`, and adds a requirement that was last done that day.
+fn add_monthly(edit site: Hospital, terms: Str = monthly) -> Text {
+  site.go_to(day(0))
+  site.add_requirement("Monthly", terms, day(0))
+}
+
+// Moves to `day(n)`, and logs a test of 30 minutes on it.
+fn test_on(edit site: Hospital, n: Int, kw: Int = 200) -> scenarios.Reply {
+  site.go_to(day(n))
+  site.log("test", day(n), 30, kw)
+}
+
+fn window(status: Str, opens: Int, due: Int) -> Text { "Monthly {status} {day(opens)} {day(due)}" }
+
+fn period(opens: Int, due: Int, outcome: Str) -> Text { "{day(opens)} {day(due)} {outcome}" }
+
+fn refusal(reply: scenarios.Reply) -> Text { "{reply.status()} {reply.text_at("error")}" }
+
+fn changes(reply: scenarios.Reply, requirement: Str) -> List<Text> {
+  fields = ["old_min_days", "old_max_days", "min_days", "max_days", "reason", "by", "at"]
+  lines(reply, "{requirement}.spacing_changes", fields)
+}
+
+test "a new spacing moves the window at once, and every change stays listed" with scenarios {
+  with_server(() => {
+    var site = Hospital()
+    id = add_monthly(edit site)
+    list = "{site.generator}/requirements"
+    expect site.walt.get(list).json_at("requirements.0.spacing_changes") == "[]"
+    terms = site.walt.get(list).json_at("requirements.0.terms")
+
+    site.go_to(day(10))
+    first = site.respace(id, 25, 35)
+    expect first.status() == 200
+    expect first.json_at("terms") == terms.replace(":20,", ":25,").replace(":40,", ":35,")
+    expect site.windows() == [window("not_yet_open", 25, 35)]
+
+    site.go_to(day(12))
+    second = site.respace(id, 10, 45)
+    (first_at, second_at) =
+      (first.text_at("spacing_changes.0.at"), second.text_at("spacing_changes.1.at"))
+    expect first_at.starts_with("{day(11)}T05:00") and second_at.starts_with("{day(13)}T05:00")
+
+    listed = ["20 40 25 35 New policy ada {first_at}", "25 35 10 45 New policy ada {second_at}"]
+    for _ in 0..2 {
+      expect site.windows() == [window("open", 10, 45)]
+      expect changes(site.walt.get(list), "requirements.0") == listed
+      expect changes(site.walt.get("{id}/history"), "requirement") == listed
+      kill()
+      start([])
+    }
+
+    retired = site.ada.post("{id}/retire", `{"reason":"The code has changed."}`)
+    expect retired.json_at("spacing_changes") == second.json_at("spacing_changes")
+  })
+}
+
+test "a new spacing is from the last test that counted, whose period stays as it was"
+    with scenarios {
+  with_server(() => {
+    var site = Hospital()
+    id = add_monthly(edit site)
+    expect verdicts(test_on(edit site, 22)) == ["Monthly met"]
+    met = site.walt.get("{id}/history").json_at("periods.0")
+
+    site.go_to(day(30))
+    expect site.respace(id, 28, 31).status() == 200
+    expect site.periods(id) == [period(20, 40, "met"), period(50, 53, "pending")]
+    expect site.walt.get("{id}/history").json_at("periods.0") == met
+
+    expect verdicts(test_on(edit site, 49)) == ["Monthly too_soon"]
+    expect verdicts(test_on(edit site, 50)) == ["Monthly met"]
+    expect site.windows() == [window("not_yet_open", 78, 81)]
+  })
+}
+
+test "a run that was too soon stays so, though the new window has its day" with scenarios {
+  with_server(() => {
+    var site = Hospital()
+    id = add_monthly(edit site)
+    early = test_on(edit site, 15)
+    expect verdicts(early) == ["Monthly too_soon"]
+
+    site.go_to(day(16))
+    expect site.respace(id, 10, 40).status() == 200
+    expect site.windows() == [window("open", 10, 40)]
+    expect verdicts(site.walt.get("/runs/{early.text_at("id")}")) == ["Monthly too_soon"]
+    expect verdicts(site.log("test", day(16), 30, 200)) == ["Monthly met"]
+    expect site.windows() == [window("not_yet_open", 26, 56)]
+  })
+}
+
+test "a new spacing may make a test due today, but no earlier" with scenarios {
+  with_server(() => {
+    var site = Hospital()
+    id = add_monthly(edit site)
+    site.go_to(day(35))
+    expect refusal(site.respace(id, 20, 34)) == "409 due_in_past"
+    expect site.windows() == [window("open", 20, 40)]
+    expect changes(site.walt.get("{id}/history"), "requirement").is_empty()
+    expect site.respace(id, 20, 35).status() == 200
+    expect site.windows() == [window("open", 20, 35)]
+  })
+}
+
+// Moves to `day(0)`, and adds a requirement with no `last_done_on`.
+fn add_untested(edit site: Hospital, terms: Str) -> Text {
+  site.go_to(day(0))
+  added =
+    site.ada.post("{site.generator}/requirements", "\{\"name\":\"Monthly\",\"terms\":{terms}}")
+  expect added.json_at("spacing_changes") == "[]"
+  "/requirements/{added.text_at("id")}"
+}
+
+test "a first test may still be done from the day that its requirement was added" with scenarios {
+  with_server(() => {
+    var site = Hospital()
+    id = add_untested(edit site, monthly)
+    site.go_to(day(5))
+    expect site.respace(id, 25, 30).status() == 200
+    expect site.windows() == [window("open", 0, 30)]
+    expect verdicts(test_on(edit site, 6)) == ["Monthly met"]
+    expect site.windows() == [window("not_yet_open", 31, 36)]
+  })
+}
+
+// With no minimum spacing, such a test leaves the very window that it found.
+test "a test on the day of adding is spaced from, unless it was voided" with scenarios {
+  is_voided = each(false, true)
+  with_server(() => {
+    var site = Hospital()
+    id = add_untested(edit site, monthly.replace("20", "0"))
+    run = site.log("test", day(0), 30, 200)
+    if is_voided { expect site.void(run).status() == 200 }
+    expect site.respace(id, 25, 30).status() == 200
+    expect site.windows()
+      == [if is_voided { window("open", 0, 30) } else { window("not_yet_open", 25, 30) }]
+  })
+}
+
+test "later weak tests go by the new spacing, and a heavier test keeps its window" with scenarios {
+  with_server(() => {
+    var site = Hospital()
+    id = add_monthly(edit site, monthly_with_three_tries.replace(`tests":3`, `tests":2`))
+    expect verdicts(test_on(edit site, 20, kw: 100)) == ["Monthly weak"]
+    site.go_to(day(21))
+    expect site.respace(id, 10, 60).status() == 200
+
+    second = test_on(edit site, 30, kw: 100)
+    expect verdicts(second) == ["Monthly weak"]
+    expect second.json_at("results.0.adds_heavier_test") == "true"
+    expect site.periods(id, "heavier_periods") == [period(30, 60, "pending")]
+
+    site.go_to(day(31))
+    expect site.respace(id, 15, 50).status() == 200
+    expect site.windows() == [window("open", 15, 50), window("open", 30, 60)]
+  })
+}
+
+test "a run that counted before a change can be disputed, but not voided" with scenarios {
+  with_server(() => {
+    var site = Hospital()
+    id = add_monthly(edit site)
+    before = test_on(edit site, 22)
+    expect verdicts(before) == ["Monthly met"]
+    site.go_to(day(23))
+    expect site.respace(id, 20, 30).status() == 200
+    expect refusal(site.void(before)) == "409 spacing_changed"
+    expect site.dispute(before).status() == 200
+    expect site.windows() == [window("not_yet_open", 42, 52)]
+    expect site.disputed_windows() == ["Monthly regular true"]
+
+    after = test_on(edit site, 42)
+    expect verdicts(after) == ["Monthly met"]
+    expect site.windows() == [window("not_yet_open", 62, 72)]
+    expect site.void(after).status() == 200
+    expect site.windows() == [window("open", 42, 52)]
+  })
+}
+
+test "a run may still be voided if it only met a test whose spacing hasn't changed" with scenarios {
+  with_server(() => {
+    var site = Hospital()
+    id = add_monthly(edit site)
+    _ = site.add_requirement("Weekly", hospital.weekly, day(0))
+    run = test_on(edit site, 6)
+    expect verdicts(run) == ["Monthly too_soon", "Weekly met"]
+    expect site.respace(id, 25, 35).status() == 200
+    expect site.void(run).status() == 200
+    expect site.windows() == ["Weekly open {day(5)} {day(7)}", window("not_yet_open", 25, 35)]
+  })
+}
+
+test "a longer spacing leaves the periods that were missed on record" with scenarios {
+  with_server(() => {
+    var site = Hospital()
+    id = add_monthly(edit site)
+    site.go_to(day(45))
+    expect site.respace(id, 20, 60).status() == 200
+    expect site.windows() == [window("open", 20, 60)]
+    missed = period(20, 40, "missed")
+    expect site.periods(id) == [missed, period(20, 60, "pending")]
+
+    // The miss is final, so a run from within it doesn't take it off, and nor does voiding that.
+    late = site.log("test", day(38), 30, 200)
+    expect site.periods(id) == [missed, period(20, 60, "met"), period(58, 98, "pending")]
+    expect site.void(late).status() == 200
+    kill()
+    start([])
+    expect site.periods(id) == [missed, period(20, 60, "pending")]
+    expect site.walt.get("{id}/history").int_at("missed") == 1
+  })
+}
+
+test "a change of spacing that's refused saves nothing" with scenarios {
+  with_server(() => {
+    var site = Hospital()
+    id = add_monthly(edit site)
+    site.go_to(day(10))
+    before = site.ada.get("{id}/history").body
+    for client in [site.walt, hire(site.ada, "ines", "inspector")] {
+      expect client.post("{id}/spacing", spacing_json(25, 35)).status() == 403
+    }
+
+    expect site.respace("/requirements/none", 25, 35).status() == 404
+    for body in [
+      spacing_json(41, 40),
+      spacing_json(0, 0),
+      spacing_json(20, 3_661),
+      spacing_json(20, 40),
+      `{"max_days":35,"reason":"New policy"}`,
+      spacing_json(25, 35, reason: " "),
+      `{"min_days":25,"max_days":35,"reason":"New policy","minutes":20}`,
+    ] {
+      expect site.ada.post("{id}/spacing", body).status() == 400
+    }
+
+    expect site.ada.get("{id}/history").body == before
+    expect site.ada.post("{id}/retire", `{"reason":"The code has changed."}`).status() == 200
+    retired = site.ada.get("{id}/history").body
+    expect refusal(site.respace(id, 25, 35)) == "409 already_retired"
+    expect site.ada.get("{id}/history").body == retired
   })
 }

@@ -183,10 +183,6 @@ test "a run from the first minutes of year 0 is harmless" with scenarios {
   })
 }
 
-fn void_run(site: Hospital, run: scenarios.Reply) -> scenarios.Reply {
-  site.ada.post("/runs/{run.text_at("id")}/void", `{"reason":"A reading was mistyped."}`)
-}
-
 test "voiding takes back the latest run, which stays on record" with scenarios {
   with_server(() => {
     site = Hospital()
@@ -194,9 +190,9 @@ test "voiding takes back the latest run, which stays on record" with scenarios {
     weak = site.log("test", "2027-02-08", 30, 100)
     before = site.windows()
     mistyped = site.log("test", "2027-02-28", 30, 1000)
-    expect void_run(site, weak).text_at("error") == "not_latest"
-    expect void_run(site, mistyped).text_at("voided.by") == "ada"
-    expect void_run(site, mistyped).text_at("error") == "already_voided"
+    expect site.void(weak).text_at("error") == "not_latest"
+    expect site.void(mistyped).text_at("voided.by") == "ada"
+    expect site.void(mistyped).text_at("error") == "already_voided"
     expect site.windows() == before
     expect site.periods(id) == ["2027-02-08 2027-02-28 missed", "2027-03-01 2027-04-09 pending"]
     expect site.ada.get("{id}/history").text_at("voided_run_ids.0") == mistyped.text_at("id")
@@ -204,7 +200,7 @@ test "voiding takes back the latest run, which stays on record" with scenarios {
     // The first weak test is counted again, so the correction is one too many.
     corrected = site.log("test", "2027-02-28", 30, 100)
     expect site.windows().size == 2
-    expect void_run(site, corrected).status() == 200 and void_run(site, weak).status() == 200
+    expect site.void(corrected).status() == 200 and site.void(weak).status() == 200
     expect site.windows() == before
     expect site.walt.get("{site.generator}/runs").int_at("runs.size") == 3
   })
@@ -214,14 +210,14 @@ test "voiding never takes a miss off the record" with scenarios {
   with_server(() => {
     var site = Hospital()
     id = site.add_requirement("Monthly", monthly, "2027-01-01")
-    expect void_run(site, site.log("test", "2027-02-28", 30, 150)).status() == 200
+    expect site.void(site.log("test", "2027-02-28", 30, 150)).status() == 200
     expect verdicts(site.log("test", "2027-02-01", 30, 150)) == ["Monthly before_period"]
     expect site.periods(id) == ["2027-01-21 2027-02-10 missed", "2027-02-11 2027-03-22 pending"]
 
     run = site.log("test", "2027-02-28", 30, 150)
     site.go_to("2027-04-10")
-    expect void_run(site, run).text_at("error") == "erases_miss"
-    expect void_run(site, run).text_at("message").contains("Dispute")
+    expect site.void(run).text_at("error") == "erases_miss"
+    expect site.void(run).text_at("message").contains("Dispute")
     expect site.ada.get("{id}/history").int_at("missed") == 2
   })
 }
@@ -233,8 +229,8 @@ test "nobody is told to void later runs first, for a run that still couldn't be 
     _ = site.add_requirement("Weekly", weekly, "2027-02-12")
     mistyped = site.log("test", "2027-02-18", 30, 2000)
     _ = site.log("test", "2027-02-25", 30, 200)
-    expect void_run(site, mistyped).text_at("error") == "erases_miss"
-    expect void_run(site, mistyped).text_at("message").contains("Dispute")
+    expect site.void(mistyped).text_at("error") == "erases_miss"
+    expect site.void(mistyped).text_at("message").contains("Dispute")
     expect site.dispute(mistyped).status() == 200
     expect site.windows() == ["Weekly not_yet_open 2027-03-02 2027-03-04"]
   })
@@ -263,7 +259,7 @@ test "an administrator disputes a run once, and may still void it" with scenario
     expect again.status() == 409 and again.text_at("error") == "already_disputed"
 
     site.go_to(day(26))
-    expect void_run(site, run).status() == 200
+    expect site.void(run).status() == 200
     expect site.periods(id) == ["{day(20)} {day(40)} pending"]
     history = site.walt.get("{id}/history")
     expect history.int_at("disputed") == 0 and history.json_at("disputed_run_ids") == "[]"
