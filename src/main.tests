@@ -116,6 +116,46 @@ test "when a run is voided and disputed twice at once, just the marks that got 2
   })
 }
 
+test "changes of spacing and a void at the same time take effect one after another" with scenarios {
+  with_server(() => {
+    site = Hospital()
+    id = site.add_requirement("Monthly", monthly_with_load_bank, "2027-02-01")
+    run = site.log("test", "2027-02-27", 30, 150)
+    statuses = simulate(only: [], () => {
+      tasks.map_index(
+        3,
+        i => (if i == 2 { site.void(run) } else { site.respace(id, 25, 35) }).status(),
+      )
+    })
+
+    expect statuses[..2].sorted() == [200, 400]
+    expect site.ada.get("{id}/history").int_at("requirement.spacing_changes.size") == 1
+    if statuses[2] == 200 {
+      expect site.windows() == ["Monthly open 2027-02-26 2027-03-08"]
+    } else {
+      expect statuses[2] == 409
+      expect site.windows() == ["Monthly not_yet_open 2027-03-24 2027-04-03"]
+    }
+  })
+}
+
+test "whatever fails, a change of spacing is saved whole or not at all, and only once"
+    with scenarios {
+  with_server(() => {
+    site = Hospital()
+    id = site.add_requirement("Monthly", monthly_with_load_bank, "2027-01-19")
+    keyed = Hospital { ..site, ada: site.ada.with_header("idempotency-key", "key") }
+    reply = simulate(() => keyed.respace(id, 20, 60))
+
+    is_saved = site.ada.get("{id}/history").int_at("requirement.spacing_changes.size") == 1
+    expect is_saved or reply.end is not :status(200)
+    pending = if is_saved { "2027-02-08 2027-03-20" } else { "2027-03-01 2027-04-09" }
+    expect site.periods(id) == ["2027-02-08 2027-02-28 missed", "{pending} pending"]
+
+    expect keyed.respace(id, 20, 60).int_at("spacing_changes.size") == 1
+  })
+}
+
 fn log_weak_test(site: Hospital, i: Int) -> Reply {
   keyed = Hospital { ..site, walt: site.walt.with_header("idempotency-key", "key-{i}") }
   keyed.log("test", "2027-02-{(8 + 20 * i).zero_pad(2)}", 30, 100)
@@ -147,11 +187,12 @@ fn set_up_staff(name: Str) -> Customer {
   (worker, inspector) = (hire(ada, "{name}_w", "worker"), hire(ada, "{name}_i", "inspector"))
   id = ada.post("/equipment", "\{\"name\":\"{name}\",\"rated_kw\":500}").text_at("id")
   site = Hospital { ada, walt: worker, generator: "/equipment/{id}" }
-  _ = site.add_requirement(name, monthly_with_load_bank, "2027-01-19")
+  monthly = site.add_requirement(name, monthly_with_load_bank, "2027-01-19")
   stepped = hospital.load_bank_steps + `,"max_reading_gap_minutes":30,"counts_outages":false`
   _ = site.add_requirement(name, hospital.yearly(stepped), "2026-04-01")
   _ = site.log("test", "2027-02-08", 30, 100)
   _ = site.log("test", "2027-02-28", 30, 100)
+  expect site.respace(monthly, 20, 45).status() == 200
   change =
     json.object().put("old_password", "{name}_s password").put("new_password", "{name} knows")
   expect hire(ada, "{name}_s", "inspector").post("/password", change.finish()).status() == 200

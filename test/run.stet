@@ -19,6 +19,8 @@ data Run is Json { id: Text, results: List<Result>, readings: List<Sample> = [] 
 data Window is Json { status: Text, disputed: Bool }
 data Windows is Json { windows: List<Window> }
 data History is Json { missed: Int, disputed_run_ids: List<Text> }
+data NewSpacing is Json { min_days: Int, max_days: Int, reason: Text }
+data Requirement is Json { spacing_changes: List<NewSpacing> }
 
 const most_requirements = 100
 const most_readings = 20_161
@@ -97,6 +99,19 @@ fn check_steps(api: web.Client, outage: NewRun, verdict: Str) {
   }
 }
 
+// Gives the longest spacing, for the longest reason, to the requirement with the most misses.
+fn check_spacing(api: web.Client) {
+  east = api.post_json<Added>("/equipment", `{"name":"East","rated_kw":500}`)
+  added = api.post_json<Added>("/equipment/{east.id}/requirements", neglected_requirement())
+  spacing = NewSpacing { min_days: 3_660, max_days: 3_660, reason: "x".repeat(2_000) }
+  changed = api.post_json<Requirement>("/requirements/{added.id}/spacing", json.encode(spacing))
+  if changed.spacing_changes != [spacing] { panic("the change isn't listed") }
+
+  // Montana's date may be a day behind the one that `last_done_on` was counted back from.
+  missed = api.get_json<History>("/requirements/{added.id}/history").missed
+  if not (3_648 <= missed <= 3_649) { panic("{missed} misses were kept") }
+}
+
 fn main() {
   url = settings.url("URL") else panic("URL isn't set")
   var api = web.Client { site: web.site(url) }, server = start()
@@ -133,6 +148,7 @@ fn main() {
   // All but the outage's two weeks were missed. The time of day decides the exact count.
   if not (3_633 <= history.missed <= 3_636) { panic("{history.missed} periods were missed") }
 
+  check_spacing(api)
   check_steps(api, outage, "met")
 
   // These dips come just too often for the last steps, so each search goes to the run's end.
