@@ -11,7 +11,7 @@ import ./load { Demand, Hundredths, Rating }
 import ./misses { Miss }
 import ./requirements { RequirementView, SignatureView }
 import ./roles { Reader }
-import ./state { database, Requirement, Run, State }
+import ./state { database, Requirement, Run, SpacingChange, State }
 
 pub fn add_routes(edit router: http.Router<Text>) {
   router.read("GET /requirements/:id/history", show)
@@ -110,9 +110,10 @@ pub fn of_requirement(state: State, id: Str, today: Day) -> History {
   for row in state.findings.all().under(id) {
     invariant every miss: Miss {
       if miss.requirement == id {
-        shows(if miss.test is :regular { regular } else { heavier }, miss) == any run_id: Text {
-          not _rest.rows_left().has((id, run_id)) and miss.is_settled_by(state, run_id)
-        }
+        shows(if miss.test is :regular { regular } else { heavier }, miss)
+          == (miss.is_kept_by(changes[..changes_done]) or any run_id: Text {
+            not _rest.rows_left().has((id, run_id)) and miss.is_settled_by(state, run_id)
+          })
       }
     }
 
@@ -131,11 +132,6 @@ pub fn of_requirement(state: State, id: Str, today: Day) -> History {
       continue
     }
 
-    while changes.get(changes_done) is some(change) and not change.follows(run_id) {
-      add_missed(edit regular, change.ended, change.ended.settled)
-      changes_done += 1
-    }
-
     if run.disputed is not none { disputed_run_ids.push(run_id) }
     (regular_passes, heavier_passes) = (finding.passes(:regular), finding.passes(:heavier))
     prove every miss: Miss {
@@ -145,6 +141,13 @@ pub fn of_requirement(state: State, id: Str, today: Day) -> History {
       }
     }
 
+    // A change's misses go after the last run that had counted before it.
+    from = changes_done
+    while changes.get(changes_done) is some(change) and not change.follows(run_id) {
+      changes_done += 1
+    }
+
+    add_kept(edit regular, changes[from..changes_done])
     add_passes(edit regular, regular_passes, demand, run_id, run)
     if not heavier_passes.is_empty() {
       heavier_demand = requirement.terms.heavier_demand(equipment.rated_kw)
@@ -160,10 +163,7 @@ pub fn of_requirement(state: State, id: Str, today: Day) -> History {
     }
   }
 
-  for change in changes[changes_done..] {
-    add_missed(edit regular, change.ended, change.ended.settled)
-  }
-
+  add_kept(edit regular, changes[changes_done..])
   add_current(edit regular, requirement, requirement.standing.regular, today)
   if requirement.standing.heavier is some(owed) {
     add_current(edit heavier, requirement, owed, today)
@@ -323,6 +323,19 @@ fn held_steps(hold: Hold, demand: Demand) -> List<HeldStep>? {
       held_to: if is_last { hold.to } else { hold.from + 1us * demand.offset(i + 1) },
     }
   })
+}
+
+// Adds the misses of each wait that these changes of spacing ended.
+fn add_kept(edit periods: List<Period>, changes: [SpacingChange]) {
+  claim every miss: Miss {
+    if miss.test is :regular {
+      shows(periods, miss) == (shows(old periods, miss) or miss.is_kept_by(changes))
+    }
+  }
+
+  claim every period in periods { (old periods).has(period) or is_unmet(period) }
+
+  for change in changes { add_missed(edit periods, change.ended, change.ended.settled) }
 }
 
 fn add_current(edit periods: List<Period>, requirement: Requirement, cycle: Cycle, today: Day) {

@@ -3,7 +3,7 @@
 import error
 import ./calendar { Day }
 import ./cycle { Cycle }
-import ./judging { Kind, Spacing, Trial }
+import ./judging { Kind, Spacing, Standing, Terms, Trial }
 import ./load { Readings }
 import ./misses { Miss }
 import ./state { Note, Reason, Requirement, Run, Signature, SpacingChange, State, Withdrawal }
@@ -121,6 +121,14 @@ fn overlaps_a_run(state: State, equipment: Str, started: Moment, ended: Moment) 
 // Marks a run as a mistake, and takes back what it did for each requirement. Only the latest one
 // can be voided, since each later run was judged by the windows that it left.
 pub fn void(edit state: State, id: Str, withdrawal: Withdrawal) {
+  claim if succeeds and (old state).runs.row(id) is some(run) {
+    every requirement_id: Text {
+      if (old state).requirements.row(requirement_id)?.equipment == run.equipment {
+        not (old state).is_respaced_after(requirement_id, id)
+      }
+    }
+  }
+
   run = error.found(state.runs.get(id))
   if run.voided is not none { fail error.conflict(code: "already_voided") }
   if state.requirements_of(run.equipment).any(row => state.is_respaced_after(row.0, id)) {
@@ -239,6 +247,33 @@ pub fn change_spacing(
   reason: Reason,
   signature: Signature,
 ) {
+  spec day = calendar.day_of(signature.at)
+  claim succeeds
+    == ((old state).requirements.row(id) is some(was)
+      and was.retired is none
+      and (spacing.min_days != was.terms.min_days or spacing.max_days != was.terms.max_days)
+      and was.standing.regular.began + spacing.max_days >= day)
+
+  claim if succeeds { is_respaced(old state, state, id, spacing) }
+  claim if succeeds {
+    lists_change(old state, state, id, spacing, reason, signature)
+  }
+
+  // No run or verdict changes, and nor does any other requirement.
+  claim identical(state, State {
+    ..old state,
+    requirements: state.requirements,
+    spacing_changes: state.spacing_changes,
+  })
+
+  claim state.requirements.differs_only_at((old state).requirements, id)
+  claim state.spacing_changes.differs_only_at((old state).spacing_changes, id)
+
+  // Nobody is let off a miss by it, and nobody is given one.
+  claim every miss: Miss {
+    miss.is_on_record(state, day) == miss.is_on_record(old state, day)
+  }
+
   was = error.found(state.requirements.get(id))
   if was.retired is not none { fail error.conflict(code: "already_retired") }
   error.check(spacing != was.terms.spacing(), "the requirement already has that spacing")
@@ -268,4 +303,37 @@ pub fn change_spacing(
     terms: was.terms.with_spacing(spacing),
     standing,
   })
+}
+
+// Whether just the spacing and the regular window have changed, and that's spaced from the same
+// day. With no earlier test, it opens on that day.
+spec fn is_respaced(before: State, after: State, id: Str, spacing: Spacing) -> Bool {
+  was = before.requirements.row(id) else return false
+  now = after.requirements.row(id) else return false
+  follows_a_test = was.last_done is not none or any run_id: Text { before.counts(id, run_id) }
+  min_days = if follows_a_test { spacing.min_days } else { 0 }
+  now.standing.regular.is_spaced_from(was.standing.regular.began, min_days, spacing.max_days)
+    and now == Requirement {
+      ..was,
+      terms: Terms { ..was.terms, min_days: spacing.min_days, max_days: spacing.max_days },
+      standing: Standing { ..was.standing, regular: now.standing.regular },
+    }
+}
+
+spec fn lists_change(
+  before: State,
+  after: State,
+  id: Str,
+  spacing: Spacing,
+  reason: Reason,
+  signature: Signature,
+) -> Bool {
+  was = before.requirements.row(id) else return false
+  change = after.changes_of(id).last() else return false
+  after.changes_of(id) == before.changes_of(id) + [change]
+    and (change.from.min_days == was.terms.min_days and change.from.max_days == was.terms.max_days)
+    and (change.to == spacing and change.reason == reason and change.signature == signature)
+    and every run_id: Text {
+      if before.counts(id, run_id) { after.is_respaced_after(id, run_id) }
+    }
 }

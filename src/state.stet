@@ -181,13 +181,15 @@ pub spec fn State.counts(self, requirement_id: Str, run_id: Text) -> Bool {
 }
 
 // What the proofs about misses rely on. A finding is for a run of its requirement's own equipment,
-// and a regular test's periods are as long as its terms say.
+// and a regular test's periods are as long as its terms say, as are those that voiding can restore.
 spec fn State.is_valid(self) -> Bool {
   (every key: (Text, Text) {
     if @findings.row(key) is some(finding) {
       @requirements.row(key.0) is some(requirement)
         and @runs.row(key.1)?.equipment == requirement.equipment
-        and finding.regular.cycle.interval == requirement.terms.max_days
+        and if @counts(key.0, key.1) and not @is_respaced_after(key.0, key.1) {
+          finding.regular.cycle.interval == requirement.terms.max_days
+        }
     }
   })
     and every id: Text {
