@@ -274,6 +274,15 @@ pub fn change_spacing(
     miss.is_on_record(state, day) == miss.is_on_record(old state, day)
   }
 
+  // The regular test's misses are final from then on.
+  claim if succeeds {
+    every miss: Miss {
+      if miss.requirement == id and miss.test is :regular and miss.is_on_record(old state, day) {
+        miss.is_final(state)
+      }
+    }
+  }
+
   was = error.found(state.requirements.get(id))
   if was.retired is not none { fail error.conflict(code: "already_retired") }
   error.check(spacing != was.terms.spacing(), "the requirement already has that spacing")
