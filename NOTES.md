@@ -47,8 +47,8 @@
 - After a miss, a test may be done on any day. Each further `max_days` without one is another miss,
   as is each further `within_days` for a heavier test.
 - A run that was done in time but logged late counts, as `logged_late`, until a later run has
-  counted or the spacing has changed. It replaces the missed periods after its own, with those spaced
-  from it.
+  counted. It replaces the missed periods after its own, with those spaced from it. If the spacing has
+  changed meanwhile, it's judged by the new window, and the misses from before the change stay.
 - A heavier test that was done in time but logged late drops that test's later misses.
 - A run is judged once, as it's logged, for the requirements then in force. Older runs are logged
   first, and nobody can accept one afterward, even if the newer run is voided.
@@ -76,8 +76,8 @@
 - A voided run stays on record, and so do the misses that it made final. A run can't be voided once
   a period that it began has been missed, or would be without the later runs. An administrator is
   only told to void those first if this one could then be voided that day.
-- A run that met a regular test before its spacing changed can never be voided, so nor can the runs
-  that were logged before it. They all get `spacing_changed`, ahead of `not_latest` or `erases_miss`.
+- A run that met a regular test before its spacing changed can never be voided, so nor can the
+  equipment's earlier runs. They all get `spacing_changed`, ahead of `not_latest` or `erases_miss`.
 - A run of any age can be disputed, once, unless it's voided. That changes no verdict, window, miss
   or count of weak tests. It may still be voided, and until then no other run may overlap it.
 - A period that a disputed run met is `disputed`, even if the run was logged late.

@@ -49,6 +49,10 @@ A load bank test has `steps`. This one is 50% for 30 minutes and then 75% for 60
       {"at": "'$(date -Iseconds -d '90 minutes ago')'", "kw": 375}]}'
     api /requirements/$load_bank/history
 
+When the policy changes, give a requirement its new spacing:
+
+    api /requirements/$monthly/spacing '{"min_days": 25, "max_days": 35, "reason": "New policy"}'
+
 ## Routes
 
 The roles are `inspector`, `worker` and `administrator`, and each may do all that the one before it
@@ -67,6 +71,7 @@ may. A write that repeats an `Idempotency-Key` header isn't done twice.
 | `POST /runs/:id/void` | administrator | Takes back the equipment's latest run, for a `reason` |
 | `POST /runs/:id/dispute` | administrator | Marks a run of any age as `disputed`, for a `reason` |
 | `POST /equipment`, `POST /equipment/:id/requirements` | administrator | Sets up equipment and its tests |
+| `POST /requirements/:id/spacing` | administrator | Changes `min_days` and `max_days`, for a `reason` |
 | `POST /requirements/:id/retire` | administrator | Ends a requirement, for a `reason` |
 | `GET /people`, `POST /people`, `DELETE /people/:id` | administrator | Manages accounts |
 
@@ -97,6 +102,20 @@ readings is the lower of them, so **take a reading as soon as you've raised the 
 | `GET /windows` | `steps` has each one's `minutes` and `load_kw`. The entry's own `minutes` is their total, and its `load_kw` is the last one's |
 | A history's evidence | `held_from` is the earliest moment, in or after the window, from which the run did them, and its day dates the run. `held_to` is the last reading of the stretch that held the last step. `steps` has each one's required `load_kw`, `held_from` and `held_to` |
 
+## Changing the spacing
+
+The regular window moves at once. It's spaced by the new numbers from the last test that counted, or
+else from `last_done_on`. With neither, it still opens on the day that the requirement was added.
+Runs that are logged afterward go by the new numbers, so **log the runs that are already done
+first**. Earlier verdicts, the periods that were met, the count of weak tests and a heavier test
+that's owed stay as they were. Periods that were already missed stay in the history for good, even if
+the new window covers their days.
+
+A requirement's `spacing_changes` lists its changes, oldest first, each with `old_min_days`,
+`old_max_days`, `min_days`, `max_days`, `reason`, `by` and `at`. A change is refused with 400 if the
+requirement has those numbers already, 409 `already_retired` if it's retired, and 409 `due_in_past`
+if the new due day is before today. The other terms can't be edited.
+
 ## Mistakes
 
 A test or an outage is refused with 400 `reading_gap` if two neighboring readings are more than 24
@@ -105,7 +124,8 @@ catches most mistyped dates, but a wrong hour, or the same wrong date on every r
 noticed. Log an outage with a longer gap in parts, oldest first.
 
 Only an equipment's latest run can be voided, and not if that would take a miss off the record
-(409 `erases_miss`). Dispute such a run instead. That changes no verdict, window, miss or count of
+(409 `erases_miss`), or if it met a regular test whose spacing has changed since (409
+`spacing_changed`). Dispute such a run instead. That changes no verdict, window, miss or count of
 weak tests. In a history, each period that the run met keeps its evidence and is `disputed`. The
 field `disputed` counts those, and `disputed_run_ids` lists the disputed runs that were judged for
 the requirement and aren't voided. An entry of `GET /windows` has `disputed` true if it's a regular
@@ -139,19 +159,29 @@ These are proved of the code that judges one run for one requirement, whenever i
 - Undoing a run puts the window, the weak tests and the heavier test back as they were, except that
   the misses that it made final stay so.
 
+These are proved of the code that changes a requirement's spacing, and the code that voids a run:
+- A change is accepted exactly when the requirement is in force, the numbers are new, and the new due
+  day isn't past. It's added to the end of the list, with the old numbers, the new ones and its reason.
+- The regular window is spaced by the new numbers from the same day as before, and opens on that day
+  if there has been no test. No other term or requirement changes, and nor does any run, verdict,
+  count of weak tests or heavier test. It neither adds a miss nor takes one off the record.
+- A run that had met the regular test before a change can't be voided.
+
 These are proved of the saved data, for every route, including any that's added later:
 - A new run is judged for each requirement in force on its equipment, by that equipment's rating and
   that requirement's terms, and what's saved is that judgment. Each reading has the day that the
   calendar gives for its time, and is at most 24 hours after the one before, so no new run counts
   across a longer gap.
-- What a requirement is waiting for changes only by such a judgment, or by undoing a voided run.
-  So disputing moves no window, and changes no count of weak tests.
-- Equipment, terms, runs, readings and verdicts are never edited or deleted. A run can only be
-  marked as disputed or voided, and a requirement as retired. No mark is removed or reworded.
-- **A missed period stays on record.** Once a later run has counted, nothing removes it. Until then,
-  neither time passing, nor voiding, nor disputing, nor retiring, nor any run that follows it does.
-  Only logging a run that counts, and that has a reading from no later than the period's last day,
-  can. Setting the server's clock back can hide a miss that isn't final.
+- What a requirement is waiting for changes only by such a judgment, by undoing a voided run, or by
+  a change of spacing. So disputing moves no window, and changes no count of weak tests.
+- Equipment, runs, readings and verdicts are never edited or deleted, and nor are terms, except by a
+  change of spacing that's listed. A run can only be marked as disputed or voided, and a requirement
+  as retired. No mark or listed change is removed or reworded.
+- **A missed period stays on record.** Once a later run has counted, or that test's spacing has
+  changed, nothing removes it. Until then, neither time passing, nor voiding, nor disputing, nor
+  retiring, nor any run that follows it does. Only logging a run that counts, and that has a reading
+  from no later than the period's last day, can. Setting the server's clock back can hide a miss that
+  isn't final.
 
 The first three are also checked on every write. The last assumes that this service saved all of
 the data, and all four take the store's word for how its tables work.
@@ -167,16 +197,18 @@ These are proved of what people are shown, up to where it's turned into JSON:
   disputed runs that were judged for the requirement and aren't voided.
 - The list of windows has every test that's owed. If a test follows an entry's days, its steps or
   else its minutes and load, and its gap between readings, and is the next run to be accepted, it
-  counts. If it's over by the day that's due, no miss is added before it.
+  counts. If it's over by the day that's due, no miss is added before it. All of that holds
+  after a change of spacing too.
 - An entry is `disputed` exactly when it's for a regular test, and the last run that met that test
   and isn't voided is disputed. That the window is spaced from that same run is only tested.
 
 These are only checked on every write, which is refused if it breaks one: only an administrator sets
-up, retires, voids or disputes, an inspector changes no records, only the latest run is voided, and
-the quotas.
+up, changes spacing, retires, voids or disputes, an inspector changes no records, only the latest run
+is voided, and the quotas.
 
 The rest is only tested. That includes Montana's dates and midnights, which the proofs above rely on,
 that the history lists each period once and in order, its weak tests, the order and status of the
 windows, `minutes_held`, the reason that's given when a run doesn't count, accepting a fair run and
 refusing overlaps, which terms are accepted, what a refusal says, the results and marks that are
-shown on a run, signing in, and surviving crashes, disk faults and requests at the same time.
+shown on a run, how changes of spacing are shown, that later runs can still be voided,
+signing in, and surviving crashes, disk faults and requests at the same time.
