@@ -315,8 +315,11 @@ fn expect_misses_kept(was: [Period], now: [Period], days: [Day]) {
   expect now.any(period => period.due == gone[0].due and period.outcome is :logged_late)
   expect count_late(now) == count_late(was) + 1
 
-  // No miss goes once a later period has been met.
-  expect was.all(period => period.evidence is none or not gone[0].due.is_before(period.due))
+  // No miss goes once a later period has been met. Due days can't say which are later, since a
+  // shorter spacing may be due before the period that was last met.
+  position = was.find(gone[0]) else panic("it was one of those")
+  expect was[position..].all(period => period.evidence is none)
+  expect was.filter_map(period => period.evidence).all(it => calendar.day_of(it.held_from) <= due)
 }
 
 fn expect_steps_keep_misses(steps: [Step]) {
@@ -366,6 +369,18 @@ test "voiding doesn't bring back periods of the old length, for a late run to re
     :void_latest,
     :wait(13),
     :log(5, :brief, :daily(1)),
+  ])
+}
+
+test "a late run takes off its own miss, though the period before it was due later" {
+  expect_steps_keep_misses([
+    :respace(0, 6),
+    :wait(3),
+    :wait(14),
+    :log(4, :heavy, :one_day),
+    :respace(2, 2),
+    :wait(1),
+    :log(1, :heavy, :one_day),
   ])
 }
 
