@@ -108,8 +108,8 @@ The regular window moves at once. It's spaced by the new numbers from the last t
 else from `last_done_on`. With neither, it still opens on the day that the requirement was added.
 Runs that are logged afterward go by the new numbers, so **log the runs that are already done
 first**. Earlier verdicts, the periods that were met, the count of weak tests and a heavier test
-that's owed stay as they were. Periods that were already missed stay in the history for good, even if
-the new window covers their days.
+that's owed stay as they were. Regular periods that were already missed stay in the history for good,
+even if the new window covers their days.
 
 A requirement's `spacing_changes` lists its changes, oldest first, each with `old_min_days`,
 `old_max_days`, `min_days`, `max_days`, `reason`, `by` and `at`. A change is refused with 400 if the
@@ -136,6 +136,9 @@ test as `last_done_on`.
 
 ## What's proved, and what isn't
 
+The proofs take a run's times and loads as they were typed. A miss is called final once nothing can
+take it off the record.
+
 These are proved of the code that judges one run for one requirement, whenever it gives an answer:
 - A run counts exactly when its readings held the required load for enough unbroken minutes, or did
   every step in order and back to back, in or after the window, and it isn't an outage that the
@@ -143,21 +146,24 @@ These are proved of the code that judges one run for one requirement, whenever i
   NOTES.md says. That steps aren't dated before their window, or outside the run, is checked on
   every call, and the proofs about misses rely on that check.
 - `steps_held` is the most steps that the run did on any day, and a test without steps has none.
-- For a test without steps, the stretch that's found is just the one that the rule from before steps
-  gives. That the rest of its answers are unchanged is only tested.
+- For a test without steps, the evidence is the first unbroken series of readings that carried the
+  load for long enough. That adding steps to this service changed none of such a test's other answers
+  is only tested.
 - A run that doesn't count, such as one that's too soon, leaves the window as it was. One that
   counts sets the next window by the required spacing, and makes the misses before it final.
 - If a run's load comes back on a later day, in or after that next window, it counts again by the
   same rules. A run never leaves a test owing that its later days show to have been done.
 - A run that's logged late takes at most one miss off the regular test's count each time that it
-  counts. It only takes more if it held the load on over deadlines, and then one for each deadline.
+  counts, and one more for each due day that it kept the load on past. There's no such limit for a
+  heavier test.
 - A weak test is counted exactly when it's properly spaced from each one in the count, and no
   heavier test is owed already. A closer one changes nothing, and a good test starts the count
-  again. The one that's too many adds the heavier test, which opens on the day of the latest in the
-  count. No later run clears that, or moves its deadline, without meeting it. That any three
-  properly spaced ones are enough, under a limit of three and logged in order, is only tested.
-- Undoing a run puts the window, the weak tests and the heavier test back as they were, except that
-  the misses that it made final stay so.
+  again. When the count reaches `after_weak_tests`, the heavier test is added, and opens on the day
+  of the latest in the count. No later run clears that, or moves its deadline, without meeting it.
+  That enough properly spaced ones always add it, if they're logged in order, is only tested.
+- Voiding a run puts the window, the weak tests and the heavier test back as they were, except that
+  the misses that it made final stay so. That's only proved if the spacing hasn't changed since the
+  run was logged. If it has, the window keeps the new spacing.
 
 These are proved of the code that changes a requirement's spacing, and the code that voids a run:
 - A change is accepted exactly when the requirement is in force, the numbers are new, and the new due
@@ -172,33 +178,33 @@ These are proved of the saved data, for every route, including any that's added 
   that requirement's terms, and what's saved is that judgment. Each reading has the day that the
   calendar gives for its time, and is at most 24 hours after the one before, so no new run counts
   across a longer gap.
-- What a requirement is waiting for changes only by such a judgment, by undoing a voided run, or by
-  a change of spacing. So disputing moves no window, and changes no count of weak tests.
+- What a requirement is waiting for changes only by such a judgment, by voiding a run, or by a change
+  of spacing. So disputing moves no window, and changes no count of weak tests.
 - Equipment, runs, readings and verdicts are never edited or deleted, and nor are terms, except by a
   change of spacing that's listed. A run can only be marked as disputed or voided, and a requirement
   as retired. No mark or listed change is removed or reworded.
-- **A missed period stays on record.** Once a later run has counted, or that test's spacing has
-  changed, nothing removes it. Until then, neither time passing, nor voiding, nor disputing, nor
-  retiring, nor any run that follows it does. Only logging a run that counts, and that has a reading
-  from no later than the period's last day, can. Setting the server's clock back can hide a miss that
-  isn't final.
+- **A missed period stays on record.** It's final once a run that was done after it has met the same
+  test, regular or heavier. A change of spacing makes the regular test's misses final, but not the
+  heavier test's. Until a miss is final, just one thing can remove it: logging a run that counts, with
+  a reading from on or before the period's last day. So **a backdated run can clear it**, however late
+  that's logged. Setting the server's clock back can hide it too.
 
 The first three are also checked on every write. The last assumes that this service saved all of
 the data, and all four take the store's word for how its tables work.
 
 These are proved of what people are shown, up to where it's turned into JSON:
 - The history shows as missed just the periods that are on record, and `missed` counts those that it
-  shows. A period is only shown as met by a run that counted for it and isn't voided, with that
-  run's evidence. It's `disputed` exactly when that run is, and otherwise `logged_late` exactly when
-  the run was logged after it was due. So a disputed run is never shown as good evidence.
+  shows. A period is only shown as met by a run that counted for it and isn't voided, with the times
+  that it held the load. It's `disputed` exactly when that run is, and otherwise `logged_late` exactly
+  when the run was logged after it was due. So a history never shows a disputed run as good evidence.
 - Evidence and entries of the list of windows have `steps` just if their test does, with each one's
   load and minutes. In evidence they go back to back, and the last ends with the evidence.
 - `disputed` counts the periods that are shown as disputed, and `disputed_run_ids` has just the
   disputed runs that were judged for the requirement and aren't voided.
-- The list of windows has every test that's owed. If a test follows an entry's days, its steps or
-  else its minutes and load, and its gap between readings, and is the next run to be accepted, it
-  counts. If it's over by the day that's due, no miss is added before it. All of that holds
-  after a change of spacing too.
+- The list of windows has every test that's owed. A test counts if it keeps to an entry's days, load,
+  minutes, steps and gap between readings, and it adds no miss if it's over by the due day. That's for
+  **the entry as it stands when the run is logged**, even if its spacing was changed. Another run, a
+  void or a change of spacing can move a window after you've read it.
 - An entry is `disputed` exactly when it's for a regular test, and the last run that met that test
   and isn't voided is disputed. That the window is spaced from that same run is only tested.
 
@@ -206,9 +212,14 @@ These are only checked on every write, which is refused if it breaks one: only a
 up, changes spacing, retires, voids or disputes, an inspector changes no records, only the latest run
 is voided, and the quotas.
 
-The rest is only tested. That includes Montana's dates and midnights, which the proofs above rely on,
-that the history lists each period once and in order, its weak tests, the order and status of the
-windows, `minutes_held`, the reason that's given when a run doesn't count, accepting a fair run and
-refusing overlaps, which terms are accepted, what a refusal says, the results and marks that are
-shown on a run, how changes of spacing are shown, that later runs can still be voided,
-signing in, and surviving crashes, disk faults and requests at the same time.
+The rest isn't proved, and is at most tested. That includes:
+- Montana's dates and midnights, which the proofs above rely on.
+- Reading a request: that what's saved is what was sent, which terms are accepted, accepting a fair
+  run, refusing overlaps, and what a refusal says.
+- That a history shows every period that was met or is pending, each period once and in order, its
+  weak tests, and who logged each run and when.
+- The order and status of the windows, `minutes_held`, the reason that's given when a run doesn't
+  count, the results and marks that are shown on a run, and how changes of spacing are shown.
+- That a run which is logged after a change of spacing can still be voided.
+- Signing in, and who may read the records or manage accounts.
+- Surviving crashes, disk faults and requests at the same time.
