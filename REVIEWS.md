@@ -53,3 +53,50 @@ Unless it says otherwise, the spacing is 20 to 40 days, and day N is N days afte
 10. **An outage can run right through a one-day window and miss it,** on the day that the clocks go
     forward. With readings at 23:30 on 2026-03-07 and 0:30 on 2026-03-09, the window of March 8 is
     `missed` for a test without steps, and met for one with steps.
+
+## 2027-01-07, at bb6216e: no bug found in a second review
+
+I looked where the first review didn't. All but the clock was tried on the built server.
+- **Upgrades.** Data from 80c28c6, d796834, b82a494 and 6d844ea, upgraded both in turn and directly,
+  with 3,460 runs in the end. No answer changed but for the new fields. An old run's dispute reaches
+  its window, and a new spacing stops its void. 6d844ea refuses data that has changes of spacing.
+- **What README.md says isn't proved.** 10,000 verdicts with their reasons and `minutes_held`, and
+  which of 4,000 heavier tests are accepted, agreed with a minute-by-minute model. Terms and readings
+  came back as sent. 10,265 windows were in order, with the days and status that their histories give.
+- **Accounts.** Changing a password, logging out, odd passwords, alike names, restarting with
+  `ADMIN_NAME` set to a worker or a removed administrator, and who a history says logged a run.
+- **Storage.** A limit on file size or memory refuses writes, and keeps the runs that were saved.
+  Twelve copies taken during writes all opened. Of 15 flipped bits, 14 stopped the start and one lost
+  no run. If the data folder is removed or swapped while in use, writes get 503.
+- Readings in the years 0 and 9999, misspelled terms, and a simulated clock set back over a restart.
+
+### For the owner to decide
+
+I saw each of these, and none breaks a written rule. The worst is first. The test is 20 to 40 days and
+30 minutes at 30% of 500 kW, and day N is N days after `last_done_on`.
+
+1. **An outage that's logged late leaves a needless heavier test, and its misses.** Under a limit of
+   two, log weak tests from days 20 and 40, and then a good outage from day 30. It's `met`, so the weak
+   tests weren't in a row, but the heavier test stays owed and is `missed` after day 70. Should a good
+   run from between them take it back?
+2. **A mistyped `last_done_on` leaves false misses for good.** A date 370 days ago, as from a wrong
+   year, gives 9 misses at once. It can't be edited, and the retired requirement's history keeps them.
+   Should it be correctable until a run has been logged?
+3. **A new requirement can't use a run that's already logged.** Log a good test from day 30, and then
+   add the requirement. Days 20 to 40 are `missed`, and logging the run again gets `overlap`. Add all
+   the requirements before entering old runs.
+4. **An impossible load counts.** 10,000 kW on this generator, as from 100.00 without its point, is
+   `met`. Should a reading far over the rating be refused?
+5. **Light tests with too few readings never add the heavier test.** With a gap of 15 minutes allowed,
+   three spaced tests at 100 kW, each with two readings 30 minutes apart, are `load_not_held` and not
+   `weak`. Nothing mentions the gap. The regular period is still missed.
+6. **An outage in parts isn't judged as one,** even if the parts share a reading. Forty minutes is
+   `met`, but its two halves are `too_short`. One from day 20 to day 38 sets the window to days 58 to
+   78, or to days 54 to 74 if it's split on day 34.
+7. **A clock that's set back can hide a miss for good.** On day 45, set it to day 39, and change the
+   spacing to 20 to 60 or retire the requirement. Putting the clock right doesn't bring the miss back.
+8. **Copying a backup over a running server's files damages the data.** The next three runs got 201,
+   and then the server wouldn't restart. Stop it first. README.md says nothing of backups.
+9. **At limits that a small hospital is unlikely to reach:** retired requirements count toward the
+   100. Nothing limits changes of spacing, and 1,000 with the longest reason took 1.6 GB of disk. With
+   `STET_MEMORY=96M` and the store full, logins get 503 until that's raised. With 512M they still work.
