@@ -3,7 +3,7 @@ import time
 import server/scenarios { kill, start }
 import ./hospital {
   Hospital, at, day, heavier_json, load_bank_steps, monthly, monthly_with_load_bank,
-  monthly_with_three_tries, run_json, stepped_results, verdicts, with_server,
+  monthly_with_three_tries, run_json, stepped_results, two_tries, verdicts, with_server,
 }
 
 test "a missed period stays on record however many tests follow it" with scenarios {
@@ -167,8 +167,6 @@ test "weak tests that are too close together are listed, and don't add a heavier
     expect site.periods(id, "heavier_periods") == ["{day(60)} {day(90)} pending"]
   })
 }
-
-const two_tries = monthly_with_three_tries.replace(`weak_tests":3`, `weak_tests":2`)
 
 test "a weak test that's logged late is spaced from the later ones too" with scenarios {
   with_server(() => {

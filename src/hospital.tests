@@ -53,10 +53,10 @@ pub fn Hospital.add_requirement(self, name: Str, terms: Str, last_done_on: Str) 
   "/requirements/{added.text_at("id")}"
 }
 
-// Moves the clock to the evening of this date, and renews the sessions.
-pub fn Hospital.go_to(edit self, date: Str) {
-  evening = time.parse("{date}T22:00:00-07:00") else panic("that's a date")
-  move_clock(evening - Moment.from_ms(checkpoint().at))
+// Moves the clock to this date, in the evening unless a time is given, and renews the sessions.
+pub fn Hospital.go_to(edit self, date: Str, clock: Str = "22:00:00") {
+  moment = time.parse("{date}T{clock}-07:00") else panic("that's a date")
+  move_clock(moment - Moment.from_ms(checkpoint().at))
   @ada = log_in("ada")
   @walt = log_in("walt")
 }
@@ -109,6 +109,8 @@ pub const monthly_with_three_tries = """
   \{"min_days":20,"max_days":40,"minutes":30,"load_percent":30,
   "heavier_test":\{"after_weak_tests":3,"within_days":30,"minutes":90,"load_percent":50}}
   """
+
+pub const two_tries = monthly_with_three_tries.replace(`weak_tests":3`, `weak_tests":2`)
 
 // Has the worker log a run at a steady load, with a reading at each of these times.
 pub fn Hospital.log_at(self, kind: Str, times: [Text], kw: Int) -> Reply {
@@ -170,3 +172,23 @@ pub fn Hospital.log_loads(self, n: Int, loads: [(Str, Kilowatts)]) -> Reply {
 pub fn stepped_results(run: Reply) -> List<Text> {
   lines(run, "results", ["verdict", "steps_held", "minutes_held"])
 }
+
+// Moves to `day(0)`, and adds a requirement that was last done that day.
+pub fn add_monthly(edit site: Hospital, terms: Str = monthly) -> Text {
+  site.go_to(day(0))
+  site.add_requirement("Monthly", terms, day(0))
+}
+
+// Moves to `day(n)`, and logs a test of 30 minutes on it.
+pub fn test_on(edit site: Hospital, n: Int, kw: Int = 200) -> Reply {
+  site.go_to(day(n))
+  site.log("test", day(n), 30, kw)
+}
+
+pub fn window(status: Str, opens: Int, due: Int) -> Text {
+  "Monthly {status} {day(opens)} {day(due)}"
+}
+
+pub fn period(opens: Int, due: Int, outcome: Str) -> Text { "{day(opens)} {day(due)} {outcome}" }
+
+pub fn refusal(reply: Reply) -> Text { "{reply.status()} {reply.text_at("error")}" }

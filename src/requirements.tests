@@ -1,8 +1,8 @@
 import server/scenarios { kill, start }
 import ./hospital {
-  Hospital, day, hire, lines, monthly_with_three_tries, spacing_json, four_hours, heavier_json,
-  load_bank_steps, monthly, monthly_with_load_bank, requirement_json, steps_json, three_year_steps,
-  verdicts, with_server, yearly,
+  Hospital, day, hire, lines, two_tries, spacing_json, four_hours, heavier_json, load_bank_steps,
+  monthly, monthly_with_load_bank, requirement_json, steps_json, three_year_steps, verdicts,
+  with_server, yearly, add_monthly, period, refusal, test_on, window,
 }
 
 test "a requirement with no earlier test may be met from today" with scenarios {
@@ -114,24 +114,6 @@ test "steps are accepted for either test or both, and shown back as they were gi
     }
   })
 }
-
-// Moves to `day(0)`, and adds a requirement that was last done that day.
-fn add_monthly(edit site: Hospital, terms: Str = monthly) -> Text {
-  site.go_to(day(0))
-  site.add_requirement("Monthly", terms, day(0))
-}
-
-// Moves to `day(n)`, and logs a test of 30 minutes on it.
-fn test_on(edit site: Hospital, n: Int, kw: Int = 200) -> scenarios.Reply {
-  site.go_to(day(n))
-  site.log("test", day(n), 30, kw)
-}
-
-fn window(status: Str, opens: Int, due: Int) -> Text { "Monthly {status} {day(opens)} {day(due)}" }
-
-fn period(opens: Int, due: Int, outcome: Str) -> Text { "{day(opens)} {day(due)} {outcome}" }
-
-fn refusal(reply: scenarios.Reply) -> Text { "{reply.status()} {reply.text_at("error")}" }
 
 fn changes(reply: scenarios.Reply, requirement: Str) -> List<Text> {
   fields = ["old_min_days", "old_max_days", "min_days", "max_days", "reason", "by", "at"]
@@ -258,7 +240,7 @@ test "a test on the day of adding is spaced from, unless it was voided" with sce
 test "later weak tests go by the new spacing, and a heavier test keeps its window" with scenarios {
   with_server(() => {
     var site = Hospital()
-    id = add_monthly(edit site, monthly_with_three_tries.replace(`tests":3`, `tests":2`))
+    id = add_monthly(edit site, two_tries)
     expect verdicts(test_on(edit site, 20, kw: 100)) == ["Monthly weak"]
     site.go_to(day(21))
     expect site.respace(id, 10, 60).status() == 200
