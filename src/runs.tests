@@ -1,9 +1,9 @@
 import time
-import server/scenarios
+import server/scenarios { kill, start }
 import ./hospital {
   Hospital, at, day, four_hours, heavier_json, load_bank_steps, monthly, monthly_with_load_bank,
   monthly_with_three_tries, run_json, stepped_results, three_year_steps, verdicts, weekly,
-  with_server,
+  with_server, add_monthly, period, refusal, test_on, two_tries, window,
 }
 
 test "one run is judged for each requirement, and moves only the windows that it met"
@@ -219,6 +219,93 @@ test "voiding never takes a miss off the record" with scenarios {
     expect site.void(run).text_at("error") == "erases_miss"
     expect site.void(run).text_at("message").contains("Dispute")
     expect site.ada.get("{id}/history").int_at("missed") == 2
+  })
+}
+
+test "a test that was dated a day late can be corrected, on just the day that it was logged"
+    with scenarios {
+  voided_on = each(42, 43)
+  with_server(() => {
+    var site = Hospital()
+    id = add_monthly(edit site)
+    site.go_to(day(42), "12:00:00")
+    mistyped = site.log("test", day(41), 30, 200)
+    expect verdicts(mistyped) == ["Monthly met"]
+    kill()
+    start([])
+
+    site.go_to(day(voided_on))
+    expect site.void(mistyped).status() == 200
+    corrected = site.log("test", day(40), 30, 200)
+    history = site.walt.get("{id}/history")
+    expect history.json_at("voided_run_ids") == "[\"{mistyped.text_at("id")}\"]"
+    if voided_on == 42 {
+      expect verdicts(corrected) == ["Monthly met"] and history.int_at("missed") == 0
+      expect site.periods(id) == [period(20, 40, "logged_late"), period(60, 80, "pending")]
+    } else {
+      expect verdicts(corrected) == ["Monthly before_period"] and history.int_at("missed") == 1
+    }
+  })
+}
+
+test "a backdated test that cleared a miss can be voided until midnight in Montana" with scenarios {
+  with_server(() => {
+    var site = Hospital()
+    id = add_monthly(edit site)
+    site.go_to(day(85), "00:00:00")
+    expect site.walt.get("{id}/history").int_at("missed") == 2
+    mistyped = site.log("test", day(25), 30, 200)
+    expect site.walt.get("{id}/history").int_at("missed") == 1
+
+    if each(true, false) {
+      site.go_to(day(85), "23:59:00")
+      expect site.void(mistyped).status() == 200
+      expect site.periods(id)
+        == [period(20, 40, "missed"), period(41, 80, "missed"), period(81, 120, "pending")]
+      expect site.windows() == [window("overdue", 81, 120)]
+    } else {
+      site.go_to(day(86), "00:00:00")
+      expect refusal(site.void(mistyped)) == "409 erases_miss"
+    }
+  })
+}
+
+test "voiding a run at once leaves a miss that an earlier run had made final" with scenarios {
+  with_server(() => {
+    var site = Hospital()
+    id = add_monthly(edit site)
+    first = test_on(edit site, 45)
+    site.go_to(day(46))
+    expect site.void(first).status() == 200
+    expect site.void(site.log("test", day(46), 30, 200)).status() == 200
+    expect verdicts(site.log("test", day(38), 30, 200)) == ["Monthly before_period"]
+    expect site.periods(id) == [period(20, 40, "missed"), period(41, 80, "pending")]
+  })
+}
+
+test "voiding a weak test at once takes back the heavier test that it added, and that one's miss"
+    with scenarios {
+  with_server(() => {
+    var site = Hospital()
+    id = add_monthly(edit site, two_tries)
+    site.go_to(day(75))
+    _ = site.log("test", day(20), 30, 100)
+    second = site.log("test", day(40), 30, 100)
+    expect site.periods(id, "heavier_periods")[0] == period(40, 70, "missed")
+    expect site.walt.get("{id}/history").int_at("missed") == 2
+
+    expect site.void(second).status() == 200
+    expect site.periods(id, "heavier_periods").is_empty()
+    expect site.walt.get("{id}/history").int_at("missed") == 1
+
+    _ = site.log("test", day(50), 30, 100)
+    expect site.periods(id, "heavier_periods") == [period(50, 80, "pending")]
+
+    site.go_to(day(81))
+    _ = site.log("test", day(60), 90, 260)
+    expect site.periods(id)[1] == period(41, 80, "logged_late")
+    expect site.periods(id, "heavier_periods") == [period(50, 80, "logged_late")]
+    expect site.walt.get("{id}/history").int_at("missed") == 1
   })
 }
 
