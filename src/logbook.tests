@@ -384,6 +384,46 @@ test "a late run takes off its own miss, though the period before it was due lat
   ])
 }
 
+// Expects an inspector and the worker to be shown the same, and later runs to be judged alike.
+fn Book.expect_same_record(self, other: Book) {
+  shown = @history()
+  expect shown == History { ..other.history(), voided_run_ids: shown.voided_run_ids }
+  expect windows.owed_tests(@state, @today) == windows.owed_tests(other.state, other.today)
+  expect @state.requirements.get("often") == other.state.requirements.get("often")
+}
+
+test "voiding a run on the day that it was logged leaves all as if it had never been logged" (
+  steps: List<Step>,
+) {
+  // For each of today's runs that may still be voided, its id and a book that never had it.
+  var book = Book(), without = List<(Text, Book)>()
+  for step in steps {
+    match step {
+      :wait(span) => {
+        book.today += span
+        if span > 0 { without.clear() }
+      }
+      :log(days_ago, effort, length) => {
+        before = copy book
+        if book.log(length.days_up_to(book.today - days_ago), :test, effort) {
+          without.push((book.run_ids[book.run_ids.size - 1], before))
+        }
+      }
+      :respace(min_days, more_days) => if book.respace(spacing_of(min_days, more_days)) {
+        counted = book.state.last_to_count("often")
+        without.retain(((_, other)) => other.state.last_to_count("often") == counted)
+        for edit entry in without { expect entry.1.respace(spacing_of(min_days, more_days)) }
+      }
+      :void_latest => if without.pop() is some((id, other)) {
+        expect book.refusal_to_void(id) is none
+        book.expect_same_record(other)
+      } else {
+        book.void_latest()
+      }
+    }
+  }
+}
+
 test "a change of spacing stops the voiding of just the runs up to the last that had counted" {
   var book = Book()
   for (days, effort) in [(2, Effort.light), (0, :enough), (2, :light), (0, :enough)] {
