@@ -14,7 +14,8 @@
 2. A run that did so, in or after its window, does count, even if it was a real outage, unless the
    requirement rules outages out, or the run is refused under rule 8.
 3. A test done too soon never moves the next window.
-4. A missed period stays on record however many tests, or changes of spacing, follow it.
+4. A missed period stays on record however many tests, or changes of spacing, follow it. Voiding a
+   run on the day that it was logged leaves just the misses that there would be without it.
 5. Enough properly spaced weak tests in a row, logged in order, always add the heavier test, and
    closer ones never do. It stays owed until it's done.
 6. What was logged and decided is never lost or rewritten.
@@ -51,7 +52,8 @@
   changed meanwhile, it's judged by the new window, and the misses from before the change stay.
 - A heavier test that was done in time but logged late drops that test's later misses.
 - A run is judged once, as it's logged, for the requirements then in force. Older runs are logged
-  first, and nobody can accept one afterward, even if the newer run is voided.
+  first, and nobody can accept one afterward, unless the newer run is voided on the day that it was
+  logged.
 - A requirement with no `last_done_on` may be met from the day that it's added.
 - A weak test is one in or after its window that carried some load for the required minutes, but not
   the required load. With steps, those minutes are their total. An outage is never weak. A weak test
@@ -73,9 +75,10 @@
   if it overlaps another run of the same equipment that isn't voided. The first of those is the
   reason that's given. The 24 hours are real ones, even when the clocks change.
 - A run that was saved with a longer gap keeps its verdicts.
-- A voided run stays on record, and so do the misses that it made final. A run can't be voided once
-  a period that it began has been missed, or would be without the later runs. An administrator is
-  only told to void those first if this one could then be voided that day.
+- A voided run stays on record. If it's voided on a later day than it was logged, so do the misses
+  that it made final, and it can't be voided once a period that it began has been missed, or would be
+  without the later runs. An administrator is only told to void those first if this one could then be
+  voided that day.
 - A run that met a regular test before its spacing changed can never be voided, so nor can the
   equipment's earlier runs. They all get `spacing_changed`, ahead of `not_latest` or `erases_miss`.
 - A run of any age can be disputed, once, unless it's voided. That changes no verdict, window, miss

@@ -123,21 +123,28 @@ hours apart, whatever the terms say. The message has both times, in UTC, and not
 catches most mistyped dates, but a wrong hour, or the same wrong date on every reading, can't be
 noticed. Log an outage with a longer gap in parts, oldest first.
 
-Only an equipment's latest run can be voided, and not if that would take a miss off the record
-(409 `erases_miss`), or if it met a regular test whose spacing has changed since (409
-`spacing_changed`). Dispute such a run instead. That changes no verdict, window, miss or count of
-weak tests. In a history, each period that the run met keeps its evidence and is `disputed`. The
-field `disputed` counts those, and `disputed_run_ids` lists the disputed runs that were judged for
-the requirement and aren't voided. An entry of `GET /windows` has `disputed` true if it's a regular
-test whose window is spaced from a disputed run.
+**Void a mistaken run on the day that it was logged**, by midnight in Montana. That undoes it in full:
+the windows, periods, weak tests and any heavier test are as if it had never been logged, and it stays
+on record as voided. On a later day, the misses that it made final stay, and it can't be voided if
+that would take a miss off the record (409 `erases_miss`). A run that was saved by a version without
+this rule is always voided as on a later day.
+
+On any day, only an equipment's latest run can be voided (409 `not_latest`), and not if it met a
+regular test whose spacing has changed since (409 `spacing_changed`).
+
+Dispute a run that can't be voided. That changes no verdict, window, miss or count of weak tests. In
+a history, each period that the run met keeps its evidence and is `disputed`. The field `disputed`
+counts those, and `disputed_run_ids` lists the disputed runs that were judged for the requirement and
+aren't voided. An entry of `GET /windows` has `disputed` true if it's a regular test whose window is
+spaced from a disputed run.
 
 To get the true window back, retire the requirement and add it again, with the date of its last real
 test as `last_done_on`.
 
 ## What's proved, and what isn't
 
-The proofs take a run's times and loads as they were typed. A miss is called final once nothing can
-take it off the record.
+The proofs take a run's times and loads as they were typed. A miss is called final once no run that's
+logged can take it off the record.
 
 These are proved of the code that judges one run for one requirement, whenever it gives an answer:
 - A run counts exactly when its readings held the required load for enough unbroken minutes, or did
@@ -161,9 +168,11 @@ These are proved of the code that judges one run for one requirement, whenever i
   again. When the count reaches `after_weak_tests`, the heavier test is added, and opens on the day
   of the latest in the count. No later run clears that, or moves its deadline, without meeting it.
   That enough properly spaced ones always add it, if they're logged in order, is only tested.
-- Voiding a run puts the window, the weak tests and the heavier test back as they were, except that
-  the misses that it made final stay so. That's only proved if the spacing hasn't changed since the
-  run was logged. If it has, the window keeps the new spacing.
+- Voiding a run on the day that it was logged is never refused for a miss. It puts the window, the
+  weak tests, the heavier test and which misses are final back just as they were. If the run didn't
+  count and the spacing has changed since, the window keeps the new spacing.
+- Voiding it on a later day does the same, except that the misses that it made final stay so, and it
+  may be refused. That's only proved if the spacing hasn't changed since the run was logged.
 
 These are proved of the code that changes a requirement's spacing, and the code that voids a run:
 - A change is accepted exactly when the requirement is in force, the numbers are new, and the new due
@@ -188,9 +197,11 @@ These are proved of the saved data, for every route, including any that's added 
   heavier test's. Until a miss is final, just one thing can remove it: logging a run that counts, with
   a reading from on or before the period's last day. So **a backdated run can clear it**, however late
   that's logged. Setting the server's clock back can hide it too.
+- The one exception is voiding a run on the day that it was logged. That leaves just the misses that
+  there would be without the run, and they're final just if they would be.
 
-The first three are also checked on every write. The last assumes that this service saved all of
-the data, and all four take the store's word for how its tables work.
+The first three are also checked on every write. The last two assume that this service saved all of
+the data, and all five take the store's word for how its tables work.
 
 These are proved of what people are shown, up to where it's turned into JSON:
 - The history shows as missed just the periods that are on record, and `missed` counts those that it

@@ -67,11 +67,13 @@ pub fn precedes_respacing(state: State, run_id: Str, run: Run) -> Bool {
   })
 }
 
-// Whether each standing that a voided run had a finding for is what `undo` gives.
+// Whether each standing that a voided run had a finding for is what `take_back` gives.
 pub fn is_undone(before: State, after: State, run_id: Str, run: Run, today: Day) -> Bool {
+  is_same_day = calendar.day_of(run.logged.at) == today
   for (id, was) in before.requirements_of(run.equipment) {
     finding = before.findings.get((id, run_id)) else continue
-    restored = judging.undo(finding, was.standing, was.as_of(today)) else return false
+    restored =
+      judging.take_back(finding, was.standing, was.as_of(today), is_same_day) else return false
     if after.requirements.get(id)?.standing != restored { return false }
   }
 

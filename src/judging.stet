@@ -324,17 +324,38 @@ pub fn respace(standing: Standing, spacing: Spacing, is_first_test: Bool) -> Sta
   }
 }
 
+// How many misses were final in each of a standing's waits.
+pub data Settled { regular: Size, heavier: Size }
+
 // What was decided about one run for one requirement. It has a `heavier` check if that test was
 // already owed. It keeps all that's needed to undo it.
 //
 // A long run's load may break off and come back in a later window. `repeats` has the regular
 // periods that it met in that way, in order.
+//
+// Findings that older versions saved have no `settled_before`, and so can't be undone in full.
 pub data Finding {
   regular: Check,
   repeats: List<Pass> = [],
   heavier: Check?,
   adds_heavier_test: Bool,
   weak_days_before: List<Day>,
+  settled_before: Settled? = none,
+}
+
+// The standing that the run was judged in.
+pub fn Finding.standing_before(self) -> Standing? {
+  settled = try @settled_before
+  Standing {
+    regular: Cycle { ..@regular.cycle, settled: settled.regular },
+    weak_days: @weak_days_before,
+    heavier: @heavier.map(checked => Cycle { ..checked.cycle, settled: settled.heavier }),
+  }
+}
+
+// Whether the run ended or began a wait for that test.
+pub fn Finding.moves(self, which: Test) -> Bool {
+  @check_of(which)?.verdict is some(:met) or (which is :heavier and @adds_heavier_test)
 }
 
 pub fn Finding.check_of(self, which: Test) -> Check? {
@@ -528,6 +549,8 @@ pub fn judge(trial: Trial, terms: Terms, standing: Standing) -> Ruling {
   claim result.finding.adds_heavier_test
     == (standing.heavier is none and result.standing.heavier is not none)
 
+  claim result.finding.standing_before() == standing
+
   var regular =
     check_run(trial, terms.demand(trial.rated_kw), terms.counts_outages, standing.regular)
   var next = copy standing, repeats = List<Pass>()
@@ -560,6 +583,10 @@ pub fn judge(trial: Trial, terms: Terms, standing: Standing) -> Ruling {
     heavier,
     adds_heavier_test,
     weak_days_before: standing.weak_days,
+    settled_before: Settled {
+      regular: standing.regular.settled,
+      heavier: standing.heavier?.settled else 0,
+    },
   }
 
   Ruling { finding, standing: next }
@@ -616,6 +643,40 @@ fn Standing.add_weak_test(edit self, terms: Terms, day: Day) {
   @weak_days.clear()
 }
 
+// Returns the standing once the latest run, whose finding this is, is voided. On the day that it
+// was logged, that's as if it never had been. After that, it's what `undo` gives.
+pub fn take_back(finding: Finding, standing: Standing, today: Day, is_same_day: Bool) -> Standing? {
+  if is_same_day and finding.standing_before() is some(before) {
+    return Standing {
+      regular: if finding.moves(:regular) { before.regular } else { standing.regular },
+      weak_days: before.weak_days,
+      heavier: if finding.moves(:heavier) { before.heavier } else { standing.heavier },
+    }
+  }
+
+  undo(finding, standing, today)
+}
+
+// Voiding a run on its own day is never refused, and leaves just the standing that it found. If it
+// didn't count and the spacing has changed since, the window keeps the new spacing.
+pub proof fn taking_back_at_once_leaves_no_trace(
+  trial: Trial,
+  terms: Terms,
+  before: Standing,
+  respaced: Cycle,
+  today: Day,
+) {
+  claim if judge(trial, terms, before) returns ruling {
+    take_back(ruling.finding, ruling.standing, today, true) == before
+  }
+
+  claim if judge(trial, terms, before) returns ruling {
+    ruling.finding.regular.verdict is :met
+      or take_back(ruling.finding, Standing { ..ruling.standing, regular: respaced }, today, true)
+        == Standing { ..before, regular: respaced }
+  }
+}
+
 // Returns the standing without the latest run, whose finding this is. The misses that it settled
 // stay settled. Returns none if a period that the run began has been missed, since that miss would
 // go with it.
@@ -646,12 +707,12 @@ pub fn undo(finding: Finding, standing: Standing, today: Day) -> Standing? {
   if finding.repeats.any(pass => pass.cycle.settled > 0) { return none }
 
   var restored = Standing { ..standing, weak_days: finding.weak_days_before }
-  if finding.regular.verdict is :met {
+  if finding.moves(:regular) {
     if standing.regular.missed_by(today) > 0 { return none }
     restored.regular = finding.regular.cycle
   }
 
-  if finding.adds_heavier_test or finding.heavier?.verdict is some(:met) {
+  if finding.moves(:heavier) {
     if standing.heavier is some(owed) and owed.missed_by(today) > 0 { return none }
     restored.heavier = finding.heavier?.cycle
   }

@@ -151,7 +151,7 @@ pub fn void(edit state: State, id: Str, withdrawal: Withdrawal) {
     )
   }
 
-  undo_for_each(edit state, id, run.equipment, today)
+  undo_for_each(edit state, id, run, today)
   state.runs.put(id, Run { ..run, voided: withdrawal })
 }
 
@@ -163,7 +163,7 @@ fn can_void_back_to(state: State, id: Str, equipment: Str, today: Day) -> Bool {
     if row.value().voided is not none { continue }
 
     // allow(lost-edit): this is a dry run
-    undo_for_each(edit draft, row.key(), equipment, today) catch error.Error { status: 409, .. } {
+    undo_for_each(edit draft, row.key(), row.value(), today) catch error.Error { status: 409, .. } {
       return false
     }
   }
@@ -171,28 +171,30 @@ fn can_void_back_to(state: State, id: Str, equipment: Str, today: Day) -> Bool {
   true
 }
 
-fn undo_for_each(edit state: State, run_id: Str, equipment: Str, today: Day) {
+fn undo_for_each(edit state: State, run_id: Str, run: Run, today: Day) {
   claim changes_only_requirements(old state, state)
   claim if succeeds {
     every id: Text {
-      if (old state).requirements.row(id) is some(was) and was.equipment == equipment {
-        is_undone(old state, state, id, run_id, today)
+      if (old state).requirements.row(id) is some(was) and was.equipment == run.equipment {
+        is_undone(old state, state, id, run_id, run, today)
       } else {
         is_untouched(old state, state, id, run_id)
       }
     }
   }
 
-  rows = state.requirements_of(equipment)
+  is_same_day = run.was_logged_on(today)
+  rows = state.requirements_of(run.equipment)
   for done, (id, requirement) in rows {
     invariant changes_only_requirements(old state, state)
-    invariant every i in 0..done { is_undone(old state, state, rows[i].0, run_id, today) }
+    invariant every i in 0..done { is_undone(old state, state, rows[i].0, run_id, run, today) }
     invariant every other: Text {
       (any i in 0..done { rows[i].0 == other }) or is_untouched(old state, state, other, run_id)
     }
 
     finding = state.findings.get((id, run_id)) else continue
-    standing = judging.undo(finding, requirement.standing, requirement.as_of(today))
+    as_of = requirement.as_of(today)
+    standing = judging.take_back(finding, requirement.standing, as_of, is_same_day)
       else fail error.conflict(
         "A period that this run began has been missed. Dispute the run instead.",
         code: "erases_miss",
@@ -206,10 +208,11 @@ spec fn changes_only_requirements(before: State, after: State) -> Bool {
   identical(after, State { ..before, requirements: after.requirements })
 }
 
-spec fn is_undone(before: State, after: State, id: Str, run_id: Str, today: Day) -> Bool {
+spec fn is_undone(before: State, after: State, id: Str, run_id: Str, run: Run, today: Day) -> Bool {
   was = before.requirements.row(id) else return false
   finding = before.findings.row((id, run_id)) else return is_untouched(before, after, id, run_id)
-  judging.undo(finding, was.standing, was.as_of(today)) is some(standing)
+  judging.take_back(finding, was.standing, was.as_of(today), run.was_logged_on(today))
+      is some(standing)
     and after.requirements.row(id) == Requirement { ..was, standing }
 }
 

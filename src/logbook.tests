@@ -295,8 +295,12 @@ fn Book.refusal_to_void(edit self, id: Str) -> Text? {
   none
 }
 
+fn Book.latest(self) -> Text? {
+  @run_ids.last_where(run_id => @state.run(run_id).voided is none)
+}
+
 fn Book.void_latest(edit self) {
-  id = @run_ids.last_where(run_id => @state.run(run_id).voided is none) else return
+  id = @latest() else return
   _ = @refusal_to_void(id)
 }
 
@@ -333,7 +337,12 @@ fn expect_steps_keep_misses(steps: [Step]) {
         days = length.days_up_to(book.today - days_ago)
         _ = book.log(days, :test, effort)
       }
-      :void_latest => book.void_latest()
+      :void_latest => {
+        // What a void on the run's own day leaves is tested below, against a book without the run.
+        is_same_day = book.latest() is some(id) and book.state.run(id).was_logged_on(book.today)
+        book.void_latest()
+        if is_same_day { continue }
+      }
       :respace(min_days, more_days) => _ = book.respace(spacing_of(min_days, more_days))
     }
 
@@ -355,7 +364,7 @@ fn expect_steps_keep_misses(steps: [Step]) {
   }
 }
 
-test "a run takes only its own miss off the record, and nothing else takes any" (
+test "a run takes only its own miss off the record, and no wait, spacing or later void takes any" (
   steps: List<Step>,
 ) {
   expect_steps_keep_misses(steps)
@@ -422,6 +431,19 @@ test "voiding a run on the day that it was logged leaves all as if it had never 
       }
     }
   }
+}
+
+test "a run that an older version saved keeps its misses, even if it's voided on its own day" {
+  days_ago = each(0, 7)
+  var book = Book()
+  book.today += 9
+  expect book.log([book.today - days_ago], :test, :enough)
+  _ = book.state.findings.update(("often", book.run_ids[0]), row => { row.settled_before = none })
+
+  missed = misses(book.history().periods)
+  expect book.refusal_to_void(book.run_ids[0]) == if days_ago == 0 { none } else { "erases_miss" }
+  expect book.log([first_day + 3], :test, :enough)
+  expect not missed.is_empty() and misses(book.history().periods) == missed
 }
 
 test "a change of spacing stops the voiding of just the runs up to the last that had counted" {

@@ -49,8 +49,8 @@ pub spec fn Miss.is_on_record(self, state: State, today: Day) -> Bool {
     or any run_id: Text { @is_settled_by(state, run_id) }
 }
 
-// Whether the spacing has changed since, or a later run has counted, even if that one has since
-// been voided.
+// Whether the spacing has changed since, or a later run has counted, even if that one was voided on
+// a later day.
 pub spec fn Miss.is_final(self, state: State) -> Bool {
   (any run_id: Text { @is_settled_by(state, run_id) })
     or @is_kept_by(state.changes_of(@requirement))
@@ -71,9 +71,55 @@ pub spec fn Miss.is_preceded_by_new_run(self, before: State, after: State) -> Bo
   }
 }
 
-// Whether a change keeps it. Once it's final, nothing takes it off the record. Until then, only a
+// Whether a change voids this run on the day that it was logged, and its finding for the
+// requirement says what it found.
+spec fn Miss.has_run_taken_back(
+  self,
+  run_id: Text,
+  before: State,
+  after: State,
+  today: Day,
+) -> Bool {
+  before.runs.row(run_id) is some(run)
+    and run.voided is none
+    and after.runs.row(run_id)?.voided is not none
+    and calendar.day_of(run.logged.at) == today
+    and before.findings.row((@requirement, run_id))?.settled_before is not none
+}
+
+// Whether it's on record, and final, just if it would be without this run. That's by the other runs
+// and the changes of spacing, and by the wait that the run found, or else left alone.
+spec fn Miss.is_as_without(self, run_id: Text, before: State, after: State, today: Day) -> Bool {
+  requirement = before.requirements.row(@requirement) else return false
+  finding = before.findings.row((@requirement, run_id)) else return false
+  found = finding.standing_before() else return false
+  wait = if finding.moves(@test) {
+    found.cycle_of(@test)
+  } else {
+    requirement.standing.cycle_of(@test)
+  }
+
+  is_past = @is_kept_by(before.changes_of(@requirement))
+    or any other: Text { other != run_id and @is_settled_by(before, other) }
+
+  @is_final(after) == (is_past or (wait is some(cycle) and @is_among(cycle, cycle.settled)))
+    and @is_on_record(after, today)
+      == (is_past
+        or (wait is some(going) and @is_among(going, going.missed_by(requirement.as_of(today)))))
+}
+
+// Whether a change keeps it. Voiding a run on the day that it was logged leaves it as it would be
+// without that run. Otherwise, nothing takes it off the record once it's final. Until then, only a
 // run that doesn't follow it can.
 pub spec fn Miss.is_kept(self, before: State, after: State, today: Day) -> Bool {
+  if (any run_id: Text { @has_run_taken_back(run_id, before, after, today) }) {
+    return every run_id: Text {
+      if @has_run_taken_back(run_id, before, after, today) {
+        @is_as_without(run_id, before, after, today)
+      }
+    }
+  }
+
   if @is_final(before) { return @is_final(after) }
   if not @is_on_record(before, today) { return true }
   @is_on_record(after, today) or @is_preceded_by_new_run(before, after)

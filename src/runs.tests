@@ -206,11 +206,13 @@ test "voiding takes back the latest run, which stays on record" with scenarios {
   })
 }
 
-test "voiding never takes a miss off the record" with scenarios {
+test "voiding on a later day never takes a miss off the record" with scenarios {
   with_server(() => {
     var site = Hospital()
     id = site.add_requirement("Monthly", monthly, "2027-01-01")
-    expect site.void(site.log("test", "2027-02-28", 30, 150)).status() == 200
+    late = site.log("test", "2027-02-28", 30, 150)
+    site.go_to("2027-03-02")
+    expect site.void(late).status() == 200
     expect verdicts(site.log("test", "2027-02-01", 30, 150)) == ["Monthly before_period"]
     expect site.periods(id) == ["2027-01-21 2027-02-10 missed", "2027-02-11 2027-03-22 pending"]
 
@@ -312,14 +314,17 @@ test "voiding a weak test at once takes back the heavier test that it added, and
 test "nobody is told to void later runs first, for a run that still couldn't be voided"
     with scenarios {
   with_server(() => {
-    site = Hospital()
+    var site = Hospital()
     _ = site.add_requirement("Weekly", weekly, "2027-02-12")
     mistyped = site.log("test", "2027-02-18", 30, 2000)
     _ = site.log("test", "2027-02-25", 30, 200)
+    expect site.void(mistyped).text_at("error") == "not_latest"
+
+    site.go_to("2027-03-02")
     expect site.void(mistyped).text_at("error") == "erases_miss"
     expect site.void(mistyped).text_at("message").contains("Dispute")
     expect site.dispute(mistyped).status() == 200
-    expect site.windows() == ["Weekly not_yet_open 2027-03-02 2027-03-04"]
+    expect site.windows() == ["Weekly open 2027-03-02 2027-03-04"]
   })
 }
 

@@ -81,6 +81,8 @@ pub data Run {
   disputed: Withdrawal? = none,
 }
 
+pub fn Run.was_logged_on(self, day: Day) -> Bool { calendar.day_of(@logged.at) == day }
+
 // `start` leaves out voided runs, so that a correction can cover the same time.
 pub data RunIndexes { equipment: store.Index<Text>, start: store.Index<(Text, Moment)> }
 
@@ -388,7 +390,8 @@ pub State is saved_state.Stored {
     if not tx.skips_proof {
       proved require if before.is_valid() { after.is_valid() }
 
-      // A missed period stays on record however many tests follow it.
+      // A missed period stays on record however many tests follow it. A run that's voided on the
+      // day that it was logged leaves just the misses that there would be without it.
       proved require every miss: Miss {
         if before.is_valid() { miss.is_kept(before, after, calendar.day_of(tx.now)) }
       }
