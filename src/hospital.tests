@@ -163,10 +163,10 @@ pub fn Hospital.add_load_bank(edit self, today: Int, fields: Str = load_bank_ste
   @add_requirement("Load bank", yearly(fields), day(-300))
 }
 
-// Has the worker log a test on `day(n)`, from pairs of a time, such as "10:00", and a load.
-pub fn Hospital.log_loads(self, n: Int, loads: [(Str, Kilowatts)]) -> Reply {
+// Has the worker log a run on `day(n)`, from pairs of a time, such as "10:00", and a load.
+pub fn Hospital.log_loads(self, n: Int, loads: [(Str, Kilowatts)], kind: Str = "test") -> Reply {
   samples = loads.map(((clock, kw)) => "\{\"at\":\"{at(n, "{clock}:00")}\",\"kw\":{kw}}")
-  @walt.post("{@generator}/runs", "\{\"kind\":\"test\",\"readings\":[{samples.join(",")}]}")
+  @walt.post("{@generator}/runs", "\{\"kind\":\"{kind}\",\"readings\":[{samples.join(",")}]}")
 }
 
 pub fn stepped_results(run: Reply) -> List<Text> {

@@ -174,6 +174,29 @@ test "an outage's readings may be 24 hours apart, and not a second more" with sc
   })
 }
 
+test "a reading over twice the rating is refused, and one of just twice isn't" with scenarios {
+  with_server(() => {
+    var site = Hospital()
+    _ = add_monthly(edit site)
+    site.go_to(day(22))
+    mistyped: List<(Str, Kilowatts)> = [("10:00", 200), ("10:15", 1_000.01), ("10:30", 10_000)]
+    for kind in ["test", "outage"] {
+      refused = site.log_loads(22, mistyped, kind)
+      expect refusal(refused) == "400 load_too_high"
+      expect refused.text_at("message").contains("{day(22)}T17:15:00")
+    }
+
+    expect site.walt.get("{site.generator}/runs").int_at("runs.size") == 0
+    expect verdicts(site.log_loads(22, [("10:00", 1_000), ("10:15", 1_000), ("10:30", 1_000)]))
+      == ["Monthly met"]
+
+    // This reason comes before an overlap, and after a gap.
+    expect refusal(site.log_loads(22, mistyped)) == "400 load_too_high"
+    expect refusal(site.log_at("test", [at(20, "10:00:00"), at(22, "10:30:00")], 10_000))
+      == "400 reading_gap"
+  })
+}
+
 test "a run from the first minutes of year 0 is harmless" with scenarios {
   with_server(() => {
     site = Hospital()
