@@ -309,6 +309,18 @@ pub State is saved_state.Stored {
     kept_closely_read = tx.keeps_rule("a new run has a reading every 24 hours", closely_read)
     proved require kept_closely_read
 
+    // Runs from before this rule may have a higher reading, and keep their verdicts.
+    within_rating = readings.all_changes(before.readings, (id, _, later) => {
+      later is some(saved)
+        and runs.get(id) is some(run)
+        and equipment.get(run.equipment) is some(machine)
+        and saved.items.all(it => it.kw.units <= 2 * machine.rated_kw.units)
+    })
+
+    kept_within_rating =
+      tx.keeps_rule("a new run has no reading over twice the rating", within_rating)
+    proved require kept_within_rating
+
     logged_in_full = runs.all_changes(before.runs, (id, earlier, later) => {
       earlier is not none
         or (later is some(run) and audit.is_logged_in_full(before, after, id, run, tx.now))

@@ -177,6 +177,13 @@ test "a new run has a reading every 24 hours" {
     == "a new run has a reading every 24 hours"
 }
 
+test "a new run has no reading over twice the rating" {
+  var items = readings_at(200).items
+  items[each(0, 1)].kw = 1_000.01
+  expect broken_by(state => state.readings.put("second", Readings { items }))
+    == "a new run has no reading over twice the rating"
+}
+
 test "a run is saved in full" {
   broken = [
     broken_by(state => state.readings.remove("second")),
