@@ -21,11 +21,12 @@
 6. What was logged and decided is never lost or rewritten.
 7. Only an administrator sets requirements, changes their spacing, or voids or disputes a run, and an
    inspector changes no records.
-8. No newly logged run counts across more than 24 hours without a reading.
+8. No newly logged run counts across more than 24 hours without a reading, or has a reading over
+   twice its equipment's rating.
 9. A disputed run is never shown as good evidence, its mark is never lost, and disputing moves no
    window and takes no miss off the record.
-10. A run that follows the steps of an entry in the list of windows, inside its window, counts. That
-    includes a window whose spacing was changed.
+10. A run that follows the steps of an entry in the list of windows, inside its window, counts, unless
+    it's refused under rule 8. That includes a window whose spacing was changed.
 11. Steps change no answer for a test that has none, or for data that was saved before them.
 12. Every change of spacing stays listed. It alters no earlier verdict, no period that was met, no
     count of weak tests and no heavier test that's owed.
@@ -71,10 +72,11 @@
 - A run goes by the spacing in force when it's logged, even if it was done before a change.
 - A change of spacing is refused if the requirement is retired, if it has those numbers already, or
   if the new due day is before today. The first of those is the reason that's given.
-- A run is refused if its readings are out of order, in the future or more than 24 hours apart, or
-  if it overlaps another run of the same equipment that isn't voided. The first of those is the
-  reason that's given. The 24 hours are real ones, even when the clocks change.
-- A run that was saved with a longer gap keeps its verdicts.
+- A run is refused if its readings are out of order, in the future or more than 24 hours apart, if
+  one is over twice the rating, or if it overlaps another run of the same equipment that isn't voided.
+  The first of those is the reason that's given. The 24 hours are real ones, even when the clocks
+  change. A load over the limit of 100,000 kW gets a plain 400 as it's read, ahead of them all.
+- A run that was saved with a longer gap, or a higher reading, keeps its verdicts.
 - A voided run stays on record. If it's voided on a later day than it was logged, so do the misses
   that it made final, and it can't be voided once a period that it began has been missed, or would be
   without the later runs. An administrator is only told to void those first if this one could then be

@@ -123,6 +123,10 @@ hours apart, whatever the terms say. The message has both times, in UTC, and not
 catches most mistyped dates, but a wrong hour, or the same wrong date on every reading, can't be
 noticed. Log an outage with a longer gap in parts, oldest first.
 
+It's refused with 400 `load_too_high` if a reading is over twice the equipment's `rated_kw`. The
+message has the first such reading's time, in UTC, and nothing is saved. **A wrong load that's no
+higher than twice the rating can't be noticed.**
+
 **Void a mistaken run on the day that it was logged**, by midnight in Montana. That undoes it in full:
 the windows, periods, weak tests and any heavier test are as if it had never been logged, and it stays
 on record as voided. On a later day, the misses that it made final stay, and it can't be voided if
@@ -186,7 +190,7 @@ These are proved of the saved data, for every route, including any that's added 
 - A new run is judged for each requirement in force on its equipment, by that equipment's rating and
   that requirement's terms, and what's saved is that judgment. Each reading has the day that the
   calendar gives for its time, and is at most 24 hours after the one before, so no new run counts
-  across a longer gap.
+  across a longer gap. None of its readings is over twice that rating.
 - What a requirement is waiting for changes only by such a judgment, by voiding a run, or by a change
   of spacing. So disputing moves no window, and changes no count of weak tests.
 - Equipment, runs, readings and verdicts are never edited or deleted, and nor are terms, except by a
@@ -215,7 +219,8 @@ These are proved of what people are shown, up to where it's turned into JSON:
 - The list of windows has every test that's owed. A test counts if it keeps to an entry's days, load,
   minutes, steps and gap between readings, and it adds no miss if it's over by the due day. That's for
   **the entry as it stands when the run is logged**, even if its spacing was changed. Another run, a
-  void or a change of spacing can move a window after you've read it.
+  void or a change of spacing can move a window after you've read it. It's also for a run that's
+  accepted, so not for one with a reading over twice the rating.
 - An entry is `disputed` exactly when it's for a regular test, and the last run that met that test
   and isn't voided is disputed. That the window is spaced from that same run is only tested.
 

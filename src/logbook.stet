@@ -41,6 +41,14 @@ pub fn enter(
     )
   }
 
+  // A lost decimal point would otherwise turn a light test into a good one.
+  if readings.items.first_where(it => it.kw > rated_kw * 2) is some(reading) {
+    fail error.bad_request(
+      "the reading at {reading.at} is more than twice the equipment's rating",
+      code: "load_too_high",
+    )
+  }
+
   if overlaps_a_run(state, equipment, started, ended) {
     fail error.conflict("Another run of this equipment covers that time.", code: "overlap")
   }

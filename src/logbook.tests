@@ -265,6 +265,41 @@ test "a run is refused just when two neighboring readings are over 24 hours apar
   }
 }
 
+test "a run is refused just when a reading is over twice the rating, and the first is named" (
+  kind: Kind,
+  rated_kw: load.Rating,
+  loads: List<load.Kilowatts>,
+) {
+  var book = Book()
+  book.state.equipment.put("north", Equipment { name: "North", rated_kw })
+  began = evening_of(first_day).at
+  items = List.filled_by(loads.size + 2, i => {
+    at = began + 1m * i
+    Reading { at, day: calendar.day_of(at), kw: loads.get(i) else 0 }
+  })
+
+  var refusal: Text? = none
+  logged = evening_of(items[items.size - 1].day + 1)
+  enter(
+    edit book.state,
+    "run",
+    "north",
+    kind,
+    "",
+    Readings { items },
+    logged,
+  ) catch error.Error(e) {
+    expect e.status == 400 and e.code == "load_too_high"
+    refusal = "{e}"
+  }
+
+  if items.first_where(it => it.kw.units > 2 * rated_kw.units) is some(first) {
+    expect refusal is some(message) and message.contains("{first.at}")
+  } else {
+    expect refusal is none
+  }
+}
+
 // This is long enough to cover several periods.
 type Span = Int where 0 <= it <= 14
 

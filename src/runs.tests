@@ -339,7 +339,7 @@ test "nobody is told to void later runs first, for a run that still couldn't be 
   with_server(() => {
     var site = Hospital()
     _ = site.add_requirement("Weekly", weekly, "2027-02-12")
-    mistyped = site.log("test", "2027-02-18", 30, 2000)
+    mistyped = site.log("test", "2027-02-18", 30, 1000)
     _ = site.log("test", "2027-02-25", 30, 200)
     expect site.void(mistyped).text_at("error") == "not_latest"
 
