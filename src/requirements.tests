@@ -311,6 +311,44 @@ test "a longer spacing leaves the periods that were missed on record" with scena
   })
 }
 
+test "an overdue test's spacing can't be changed until a test has counted" with scenarios {
+  with_server(() => {
+    var site = Hospital()
+    id = add_monthly(edit site)
+    site.go_to(day(41), "00:00:00")
+    for max_days in [400, 39] {
+      refused = site.respace(id, 20, max_days)
+      expect refusal(refused) == "409 overdue"
+      expect refused.text_at("message").contains("Log a test that counts first")
+    }
+
+    expect site.respace(id, 20, 40).status() == 400
+    expect changes(site.walt.get("{id}/history"), "requirement").is_empty()
+    expect site.windows() == [window("overdue", 41, 80)]
+
+    expect verdicts(test_on(edit site, 41)) == ["Monthly met"]
+    expect site.respace(id, 25, 35).status() == 200
+    expect site.windows() == [window("not_yet_open", 66, 76)]
+    expect site.walt.get("{id}/history").int_at("missed") == 1
+
+    site.go_to(day(77))
+    expect site.ada.post("{id}/retire", `{"reason":"The code has changed."}`).status() == 200
+    expect refusal(site.respace(id, 20, 400)) == "409 already_retired"
+  })
+}
+
+test "the spacing may be changed on the due day, even if the heavier test is overdue"
+    with scenarios {
+  with_server(() => {
+    var site = Hospital()
+    id = add_monthly(edit site, monthly_with_load_bank.replace(`tests":2`, `tests":1`))
+    _ = test_on(edit site, 20, kw: 100)
+    site.go_to(day(40), "23:59:00")
+    expect site.respace(id, 20, 400).status() == 200
+    expect site.windows() == [window("overdue", 31, 40), window("open", 20, 400)]
+  })
+}
+
 test "a change of spacing that's refused saves nothing" with scenarios {
   with_server(() => {
     var site = Hospital()
