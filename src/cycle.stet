@@ -60,6 +60,12 @@ pub fn Cycle.missed_by(self, day: Day) -> Size {
   if day <= @due { @settled } else { max(@settled, (day - @due).ceil_div(@interval)) }
 }
 
+pub fn Cycle.is_overdue(self, today: Day) -> Bool {
+  claim result == (today > @due or @settled > 0)
+
+  @missed_by(today) > 0
+}
+
 // The first day on which a run can still count.
 pub fn Cycle.first_valid_day(self) -> Day {
   claim if @settled == 0 {

@@ -371,6 +371,18 @@ pub State is saved_state.Stored {
       tx.keeps_rule("only a run or a new spacing changes what's owed", moved_by_runs)
     proved require kept_moved_by_runs
 
+    stays_overdue = requirements.all_changes(before.requirements, (id, earlier, later) => {
+      was = earlier else return true
+      now = later else return false
+      today = calendar.day_of(tx.now)
+      not was.standing.regular.is_overdue(today)
+        or now.standing.regular.is_overdue(today)
+        or audit.has_run_for(before, after, id)
+    })
+
+    kept_stays_overdue = tx.keeps_rule("only a run stops a test from being overdue", stays_overdue)
+    proved require kept_stays_overdue
+
     tx.guard_rule(
       "the equipment is within its quota",
       equipment.size() <= max_equipment,

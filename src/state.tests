@@ -369,6 +369,35 @@ test "a change of spacing is just what's listed, and stays listed" {
   expect broken.all(rule => rule == "a change of spacing is just what's listed")
 }
 
+test "only a run stops a test from being overdue" {
+  today = each(40, 41)
+  (spacing, by) = (
+    Spacing { min_days: 20, max_days: 400 },
+    Signature { ..signature, at: calendar.start_of(today) },
+  )
+  wait = monthly.standing.regular
+  broken = broken_rule(sample_state(), :administrator, by.at, state => {
+    state.spacing_changes.put("monthly", [
+      SpacingChange {
+        from: terms.spacing(),
+        to: spacing,
+        reason: "New policy",
+        signature: by,
+        ended: Cycle { ..wait, settled: wait.missed_by(today) },
+        last_counted: none,
+      },
+    ])
+
+    state.requirements.put("monthly", Requirement {
+      ..monthly,
+      terms: terms.with_spacing(spacing),
+      standing: judging.respace(monthly.standing, spacing, false),
+    })
+  })
+
+  expect broken == if today == 40 { none } else { "only a run stops a test from being overdue" }
+}
+
 test "no run is voided across a change of spacing" {
   var before = sample_state()
   log_second(edit before)

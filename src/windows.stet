@@ -107,7 +107,7 @@ spec fn is_offered(state: State, entry: NextWindow, today: Day) -> Bool {
 }
 
 // Whether the entry has the load and minutes of its test, and the days of the period that's
-// pending.
+// pending, and says if it's overdue.
 spec fn describes(
   entry: NextWindow,
   requirement: Requirement,
@@ -128,6 +128,7 @@ spec fn describes(
     and entry.max_reading_gap_minutes == terms.max_reading_gap_minutes
     and entry.opens.day_number() == cycle.opens_after(cycle.missed_by(today))
     and entry.due.day_number() == cycle.due_after(cycle.missed_by(today))
+    and (entry.status is :overdue) == cycle.is_overdue(today)
 }
 
 spec fn lists_steps(listed: List<StepView>?, steps: [Step], rated_kw: Rating) -> Bool {
@@ -246,7 +247,7 @@ fn next_window(
   }
 
   window = cycle.next_window(today)
-  is_overdue = cycle.missed_by(today) > 0
+  is_overdue = cycle.is_overdue(today)
   NextWindow {
     equipment_id: requirement.equipment,
     equipment: equipment.name,
