@@ -1,13 +1,5 @@
 # Notes
 
-## Open question
-- What should changing the spacing do to a test that's overdue? The ticket doesn't say, and just
-  moving the due day would take the miss off the record, against rule 4. So the change is accepted,
-  and the misses stay and become final, as they did when the requirement was retired and added again.
-  On day 45, a change from 20 to 40 days to 20 to 60 leaves days 20 to 40 `missed`, and days 20 to 60
-  `pending` and `open`. A test from day 38 that's only logged afterward meets the new window and
-  leaves the miss, so log such runs first. The other choice is to refuse until a test has counted.
-
 ## Rules that must always hold
 1. A run counts only if it held the required load for enough unbroken minutes. For a test with
    steps, that's every step, in order and without a break.
@@ -29,7 +21,7 @@
     it's refused under rule 8. That includes a window whose spacing was changed.
 11. Steps change no answer for a test that has none, or for data that was saved before them.
 12. Every change of spacing stays listed. It alters no earlier verdict, no period that was met, no
-    count of weak tests and no heavier test that's owed.
+    count of weak tests and no heavier test that's owed. It never stops a test from being overdue.
 
 ## Other rules
 - Spacing is in whole days of Montana's calendar, and both ends of a window are in it. "Every three
@@ -50,7 +42,7 @@
   as is each further `within_days` for a heavier test.
 - A run that was done in time but logged late counts, as `logged_late`, until a later run has
   counted. It replaces the missed periods after its own, with those spaced from it. If the spacing has
-  changed meanwhile, it's judged by the new window, and the misses from before the change stay.
+  changed meanwhile, it's judged by the new window.
 - A heavier test that was done in time but logged late drops that test's later misses.
 - A run is judged once, as it's logged, for the requirements then in force. Older runs are logged
   first, and nobody can accept one afterward, unless the newer run is voided on the day that it was
@@ -70,8 +62,11 @@
 - Ratings, and terms other than the spacing, can't be edited. Retire the requirement and add another,
   with `last_done_on`. A retired one keeps its history, and owes nothing more.
 - A run goes by the spacing in force when it's logged, even if it was done before a change.
-- A change of spacing is refused if the requirement is retired, if it has those numbers already, or
-  if the new due day is before today. The first of those is the reason that's given.
+- A change of spacing is refused if the requirement is retired, if it has those numbers already, if
+  its regular test is overdue, or if the new due day is before today. The first of those is the reason
+  that's given.
+- A change that was saved while its test was overdue keeps its window, and the misses from before it
+  are final, even if that window covers their days.
 - A run is refused if its readings are out of order, in the future or more than 24 hours apart, if
   one is over twice the rating, or if it overlaps another run of the same equipment that isn't voided.
   The first of those is the reason that's given. The 24 hours are real ones, even when the clocks

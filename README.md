@@ -108,13 +108,16 @@ The regular window moves at once. It's spaced by the new numbers from the last t
 else from `last_done_on`. With neither, it still opens on the day that the requirement was added.
 Runs that are logged afterward go by the new numbers, so **log the runs that are already done
 first**. Earlier verdicts, the periods that were met, the count of weak tests and a heavier test
-that's owed stay as they were. Regular periods that were already missed stay in the history for good,
-even if the new window covers their days.
+that's owed stay as they were, and so do the periods that were missed.
+
+While the regular test is `overdue` in the list of windows, its spacing can't be changed. Log a test
+that counts first. An overdue heavier test doesn't stop a change.
 
 A requirement's `spacing_changes` lists its changes, oldest first, each with `old_min_days`,
 `old_max_days`, `min_days`, `max_days`, `reason`, `by` and `at`. A change is refused with 400 if the
-requirement has those numbers already, 409 `already_retired` if it's retired, and 409 `due_in_past`
-if the new due day is before today. The other terms can't be edited.
+requirement has those numbers already, 409 `already_retired` if it's retired, 409 `overdue` if its
+regular test is overdue, and 409 `due_in_past` if the new due day is before today. The other terms
+can't be edited.
 
 ## Mistakes
 
@@ -179,8 +182,9 @@ These are proved of the code that judges one run for one requirement, whenever i
   may be refused. That's only proved if the spacing hasn't changed since the run was logged.
 
 These are proved of the code that changes a requirement's spacing, and the code that voids a run:
-- A change is accepted exactly when the requirement is in force, the numbers are new, and the new due
-  day isn't past. It's added to the end of the list, with the old numbers, the new ones and its reason.
+- A change is accepted exactly when the requirement is in force, the numbers are new, the regular test
+  isn't overdue, and the new due day isn't past. It's added to the end of the list, with the old
+  numbers, the new ones and its reason.
 - The regular window is spaced by the new numbers from the same day as before, and opens on that day
   if there has been no test. No other term or requirement changes, and nor does any run, verdict,
   count of weak tests or heavier test. It neither adds a miss nor takes one off the record.
@@ -192,15 +196,15 @@ These are proved of the saved data, for every route, including any that's added 
   calendar gives for its time, and is at most 24 hours after the one before, so no new run counts
   across a longer gap. None of its readings is over twice that rating.
 - What a requirement is waiting for changes only by such a judgment, by voiding a run, or by a change
-  of spacing. So disputing moves no window, and changes no count of weak tests.
+  of spacing. So disputing moves no window, and changes no count of weak tests. No change of spacing
+  stops a test from being overdue.
 - Equipment, runs, readings and verdicts are never edited or deleted, and nor are terms, except by a
   change of spacing that's listed. A run can only be marked as disputed or voided, and a requirement
   as retired. No mark or listed change is removed or reworded.
 - **A missed period stays on record.** It's final once a run that was done after it has met the same
-  test, regular or heavier. A change of spacing makes the regular test's misses final, but not the
-  heavier test's. Until a miss is final, just one thing can remove it: logging a run that counts, with
-  a reading from on or before the period's last day. So **a backdated run can clear it**, however late
-  that's logged. Setting the server's clock back can hide it too.
+  test, regular or heavier. Until a miss is final, just one thing can remove it: logging a run that
+  counts, with a reading from on or before the period's last day. So **a backdated run can clear it**,
+  however late that's logged. Setting the server's clock back can hide it too.
 - The one exception is voiding a run on the day that it was logged. That leaves just the misses that
   there would be without the run, and they're final just if they would be.
 
@@ -221,6 +225,7 @@ These are proved of what people are shown, up to where it's turned into JSON:
   **the entry as it stands when the run is logged**, even if its spacing was changed. Another run, a
   void or a change of spacing can move a window after you've read it. It's also for a run that's
   accepted, so not for one with a reading over twice the rating.
+- An entry is `overdue` exactly when a period has been missed in the wait for its test.
 - An entry is `disputed` exactly when it's for a regular test, and the last run that met that test
   and isn't voided is disputed. That the window is spaced from that same run is only tested.
 
@@ -234,8 +239,9 @@ The rest isn't proved, and is at most tested. That includes:
   run, refusing overlaps, and what a refusal says.
 - That a history shows every period that was met or is pending, each period once and in order, its
   weak tests, and who logged each run and when.
-- The order and status of the windows, `minutes_held`, the reason that's given when a run doesn't
-  count, the results and marks that are shown on a run, and how changes of spacing are shown.
+- The order of the windows, whether one is `open` or `not_yet_open`, `minutes_held`, the reason that's
+  given when a run doesn't count, the results and marks that are shown on a run, and how changes of
+  spacing are shown.
 - That a run which is logged after a change of spacing can still be voided.
 - Signing in, and who may read the records or manage accounts.
 - Surviving crashes, disk faults and requests at the same time.

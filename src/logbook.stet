@@ -2,7 +2,6 @@
 // The routes are in runs.stet and requirements.stet.
 import error
 import ./calendar { Day }
-import ./cycle { Cycle }
 import ./judging { Kind, Spacing, Standing, Terms, Trial }
 import ./load { Readings }
 import ./misses { Miss }
@@ -263,6 +262,7 @@ pub fn change_spacing(
     == ((old state).requirements.row(id) is some(was)
       and was.retired is none
       and (spacing.min_days != was.terms.min_days or spacing.max_days != was.terms.max_days)
+      and not was.standing.regular.is_overdue(day)
       and was.standing.regular.began + spacing.max_days >= day)
 
   claim if succeeds { is_respaced(old state, state, id, spacing) }
@@ -285,20 +285,15 @@ pub fn change_spacing(
     miss.is_on_record(state, day) == miss.is_on_record(old state, day)
   }
 
-  // The regular test's misses are final from then on.
-  claim if succeeds {
-    every miss: Miss {
-      if miss.requirement == id and miss.test is :regular and miss.is_on_record(old state, day) {
-        miss.is_final(state)
-      }
-    }
-  }
-
   was = error.found(state.requirements.get(id))
   if was.retired is not none { fail error.conflict(code: "already_retired") }
   error.check(spacing != was.terms.spacing(), "the requirement already has that spacing")
 
   today = calendar.day_of(signature.at)
+  if was.standing.regular.is_overdue(today) {
+    fail error.conflict("This test is overdue. Log a test that counts first.", code: "overdue")
+  }
+
   last_counted = state.last_to_count(id)
   is_first_test = was.last_done is none and last_counted is none
   standing = judging.respace(was.standing, spacing, is_first_test)
@@ -306,14 +301,12 @@ pub fn change_spacing(
     fail error.conflict("The test would have been due before today.", code: "due_in_past")
   }
 
-  // The new wait has no misses, so the change keeps those of the old one.
-  ended = Cycle { ..was.standing.regular, settled: was.standing.regular.missed_by(today) }
   change = SpacingChange {
     from: was.terms.spacing(),
     to: spacing,
     reason,
     signature,
-    ended,
+    ended: was.standing.regular,
     last_counted,
   }
 

@@ -134,7 +134,11 @@ fn Wall.run(edit self, kind: Kind, effort: Effort) {
 
 // Returns whether the change is accepted.
 fn Wall.respace(edit self, min_days: Int, max_days: Int) -> Bool {
-  if (min_days, max_days) == @spacing or @last_good_day + max_days < @today { return false }
+  is_overdue = @last_good_day + @spacing.1 < @today
+  if is_overdue or (min_days, max_days) == @spacing or @last_good_day + max_days < @today {
+    return false
+  }
+
   @spacing = (min_days, max_days)
   @window = (@last_good_day + min_days, @last_good_day + max_days)
   true
@@ -479,6 +483,33 @@ test "a run that an older version saved keeps its misses, even if it's voided on
   expect book.refusal_to_void(book.run_ids[0]) == if days_ago == 0 { none } else { "erases_miss" }
   expect book.log([first_day + 3], :test, :enough)
   expect not missed.is_empty() and misses(book.history().periods) == missed
+}
+
+test "a change that an older version made to an overdue test keeps its window and its misses" {
+  var book = Book()
+  expect book.respace(spacing_of(2, 4))
+  book.today += 5
+  _ = book.state.spacing_changes.update("often", changes => {
+    changes[0].signature = evening_of(book.today)
+    changes[0].ended.settled = 1
+  })
+
+  missed = (first_day + 2, first_day + 4, Outcome.missed)
+  unmet = [missed, (first_day + 2, first_day + 6, Outcome.pending)]
+  expect as_days(book.history().periods) == unmet
+
+  // The miss is final, so a run from within it doesn't take it off, and nor does voiding that.
+  expect book.log([first_day + 3], :test, :enough)
+  expect as_days(book.history().periods)
+    == [missed, (first_day + 2, first_day + 6, :met), (first_day + 5, first_day + 9, :pending)]
+
+  book.void_latest()
+  expect as_days(book.history().periods) == unmet
+
+  // The test isn't overdue by its new window, so its spacing may change again.
+  expect book.respace(spacing_of(2, 5))
+  expect as_days(book.history().periods) == [missed, (first_day + 2, first_day + 7, :pending)]
+  expect book.history().missed == 1
 }
 
 test "a change of spacing stops the voiding of just the runs up to the last that had counted" {

@@ -143,14 +143,16 @@ test "whatever fails, a change of spacing is saved whole or not at all, and only
     with scenarios {
   with_server(() => {
     site = Hospital()
-    id = site.add_requirement("Monthly", monthly_with_load_bank, "2027-01-19")
+    id = site.add_requirement("Monthly", monthly_with_load_bank, "2027-01-01")
+    _ = site.log("test", "2027-02-28", 30, 150)
     keyed = Hospital { ..site, ada: site.ada.with_header("idempotency-key", "key") }
     reply = simulate(() => keyed.respace(id, 20, 60))
 
     is_saved = site.ada.get("{id}/history").int_at("requirement.spacing_changes.size") == 1
     expect is_saved or reply.end is not :status(200)
-    pending = if is_saved { "2027-02-08 2027-03-20" } else { "2027-03-01 2027-04-09" }
-    expect site.periods(id) == ["2027-02-08 2027-02-28 missed", "{pending} pending"]
+    due = if is_saved { "2027-04-29" } else { "2027-04-09" }
+    expect site.periods(id)
+      == ["2027-01-21 2027-02-10 missed", "2027-02-11 2027-03-22 met", "2027-03-20 {due} pending"]
 
     expect keyed.respace(id, 20, 60).int_at("spacing_changes.size") == 1
   })
@@ -187,12 +189,12 @@ fn set_up_staff(name: Str) -> Customer {
   (worker, inspector) = (hire(ada, "{name}_w", "worker"), hire(ada, "{name}_i", "inspector"))
   id = ada.post("/equipment", "\{\"name\":\"{name}\",\"rated_kw\":500}").text_at("id")
   site = Hospital { ada, walt: worker, generator: "/equipment/{id}" }
-  monthly = site.add_requirement(name, monthly_with_load_bank, "2027-01-19")
+  _ = site.add_requirement(name, monthly_with_load_bank, "2027-01-19")
   stepped = hospital.load_bank_steps + `,"max_reading_gap_minutes":30,"counts_outages":false`
-  _ = site.add_requirement(name, hospital.yearly(stepped), "2026-04-01")
+  yearly = site.add_requirement(name, hospital.yearly(stepped), "2026-04-01")
   _ = site.log("test", "2027-02-08", 30, 100)
   _ = site.log("test", "2027-02-28", 30, 100)
-  expect site.respace(monthly, 20, 45).status() == 200
+  expect site.respace(yearly, 300, 370).status() == 200
   change =
     json.object().put("old_password", "{name}_s password").put("new_password", "{name} knows")
   expect hire(ada, "{name}_s", "inspector").post("/password", change.finish()).status() == 200

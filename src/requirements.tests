@@ -290,27 +290,6 @@ test "a run may still be voided if it only met a test whose spacing hasn't chang
   })
 }
 
-test "a longer spacing leaves the periods that were missed on record" with scenarios {
-  with_server(() => {
-    var site = Hospital()
-    id = add_monthly(edit site)
-    site.go_to(day(45))
-    expect site.respace(id, 20, 60).status() == 200
-    expect site.windows() == [window("open", 20, 60)]
-    missed = period(20, 40, "missed")
-    expect site.periods(id) == [missed, period(20, 60, "pending")]
-
-    // The miss is final, so a run from within it doesn't take it off, and nor does voiding that.
-    late = site.log("test", day(38), 30, 200)
-    expect site.periods(id) == [missed, period(20, 60, "met"), period(58, 98, "pending")]
-    expect site.void(late).status() == 200
-    kill()
-    start([])
-    expect site.periods(id) == [missed, period(20, 60, "pending")]
-    expect site.walt.get("{id}/history").int_at("missed") == 1
-  })
-}
-
 test "an overdue test's spacing can't be changed until a test has counted" with scenarios {
   with_server(() => {
     var site = Hospital()

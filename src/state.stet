@@ -53,8 +53,8 @@ pub RequirementIndexes is store.Indexes<Text, Requirement> {
   }
 }
 
-// `ended` is the regular test's wait as it stood, with its misses settled. `last_counted` is the
-// run that began that wait, if a run did.
+// `ended` is the regular test's wait as it stood. Older versions changed an overdue test's spacing,
+// and saved that wait with its misses settled. `last_counted` is the run that began it, if one did.
 pub data SpacingChange {
   from: Spacing,
   to: Spacing,

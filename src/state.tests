@@ -318,15 +318,15 @@ fn respace(edit state: State, min_days: cycle.Wait, max_days: cycle.Interval, by
   }
 }
 
-// Returns the first rule that's broken if an overdue test's spacing is changed for the second time,
-// and that's then tampered with.
+// Returns the first rule that's broken if a test's spacing is changed for the second time, and
+// that's then tampered with.
 fn broken_by_respacing(tamper: fn(edit State)) -> Text? {
   var before = sample_state()
   log_second(edit before)
   respace(edit before, 20, 30, logged)
-  overdue = Signature { ..signature, at: calendar.start_of(60) }
-  broken_rule(before, :administrator, overdue.at, state => {
-    respace(edit state, 25, 50, overdue)
+  later = Signature { ..signature, at: calendar.start_of(50) }
+  broken_rule(before, :administrator, later.at, state => {
+    respace(edit state, 25, 50, later)
     tamper(edit state)
   })
 }
@@ -359,7 +359,7 @@ test "a change of spacing is just what's listed, and stays listed" {
     broken_by_list(changes => changes[1].from = changes[0].from),
     broken_by_list(changes => changes[1].to = changes[0].from),
     broken_by_list(changes => changes[1].signature = logged),
-    broken_by_list(changes => changes[1].ended.settled = 0),
+    broken_by_list(changes => changes[1].ended.settled = 1),
     broken_by_list(changes => changes[1].last_counted = none),
     broken_by_standing(standing => standing.regular = cycle.after_test(26, 25, 50)),
     broken_by_standing(standing => standing.weak_days = [45]),

@@ -99,15 +99,24 @@ fn check_steps(api: web.Client, outage: NewRun, verdict: Str) {
   }
 }
 
-// Gives the longest spacing, for the longest reason, to the requirement with the most misses.
+// Gives the longest spacing, for the longest reason, to the requirement with the most misses, once
+// a test has counted for it.
 fn check_spacing(api: web.Client) {
   east = api.post_json<Added>("/equipment", `{"name":"East","rated_kw":500}`)
   added = api.post_json<Added>("/equipment/{east.id}/requirements", neglected_requirement())
+  ended = Clock.now().round_down(1s)
+  good = NewRun {
+    kind: "test",
+    readings: [Sample { at: ended - 30m, kw: 500 }, Sample { at: ended, kw: 500 }],
+  }
+
+  _ = api.post_json<Run>("/equipment/{east.id}/runs", json.encode(good))
   spacing = NewSpacing { min_days: 3_660, max_days: 3_660, reason: "x".repeat(2_000) }
   changed = api.post_json<Requirement>("/requirements/{added.id}/spacing", json.encode(spacing))
   if changed.spacing_changes != [spacing] { panic("the change isn't listed") }
 
-  // Montana's date may be a day behind the one that `last_done_on` was counted back from.
+  // The test's date in Montana may be a day behind the one that `last_done_on` was counted back
+  // from.
   missed = api.get_json<History>("/requirements/{added.id}/history").missed
   if not (3_648 <= missed <= 3_649) { panic("{missed} misses were kept") }
 }
