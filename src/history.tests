@@ -3,7 +3,8 @@ import time
 import server/scenarios { kill, start }
 import ./hospital {
   Hospital, at, day, heavier_json, load_bank_steps, monthly, monthly_with_load_bank,
-  monthly_with_three_tries, run_json, stepped_results, two_tries, verdicts, with_server,
+  monthly_with_three_tries, run_json, stepped_results, two_tries, verdicts, add_monthly, refusal,
+  with_server,
 }
 
 test "a missed period stays on record however many tests follow it" with scenarios {
@@ -88,6 +89,29 @@ test "tests that were all done in time can be logged long afterward, oldest firs
     }
 
     expect site.periods(id).count(period => period.ends_with("logged_late")) == 3
+  })
+}
+
+fn totals(site: Hospital, requirement: Str) -> List<Int> {
+  history = site.walt.get("{requirement}/history")
+  [history.int_at("missed"), history.int_at("logged_late"), history.int_at("disputed")]
+}
+
+test "misses that backdated runs clear are counted as logged late" with scenarios {
+  with_server(() => {
+    var site = Hospital()
+    id = add_monthly(edit site)
+    site.go_to(day(130), "12:00:00")
+    expect totals(site, id) == [3, 0, 0]
+
+    runs = List.filled_by(3, i => site.log("test", day(40 + 40 * i), 30, 200))
+    expect totals(site, id) == [0, 3, 0]
+    expect refusal(site.void(runs[0])) == "409 not_latest"
+    expect site.dispute(runs[0]).status() == 200
+    expect totals(site, id) == [0, 2, 1]
+
+    for run in reverse runs { expect site.void(run).status() == 200 }
+    expect totals(site, id) == [3, 0, 0]
   })
 }
 

@@ -330,7 +330,8 @@ test "voiding a weak test at once takes back the heavier test that it added, and
     _ = site.log("test", day(60), 90, 260)
     expect site.periods(id)[1] == period(41, 80, "logged_late")
     expect site.periods(id, "heavier_periods") == [period(50, 80, "logged_late")]
-    expect site.walt.get("{id}/history").int_at("missed") == 1
+    history = site.walt.get("{id}/history")
+    expect history.int_at("logged_late") == 2 and history.int_at("missed") == 1
   })
 }
 
