@@ -1,4 +1,5 @@
 // Generated sequences of runs, entered in a State and read back as an inspector would.
+import json
 import ./history { History, Outcome, Period }
 import ./judging { HeavierTest, Terms }
 import ./load { Reading }
@@ -605,5 +606,27 @@ test "disputes add their marks, and change nothing else then or later" (deeds: L
       == windows.owed_tests(plain.state, plain.today).map(entry => {
         windows.NextWindow { ..entry, disputed: entry.test is :regular and follows_dispute }
       })
+  }
+}
+
+test "every outcome that should worry an inspector has a total, of both tests' periods" (
+  deeds: List<Deed>,
+) {
+  var book = Book()
+  for deed in deeds {
+    match deed {
+      :wait(days) => book.today += days
+      :log(days_ago, effort) => _ = book.log([book.today - days_ago], :test, effort)
+      :void_latest => book.void_latest()
+      :dispute(runs_back) => book.dispute(runs_back)
+    }
+
+    shown = book.history()
+    sent = json.parse(json.encode(shown))
+    for outcome in Outcome.all {
+      if outcome is :met | :pending | :retired { continue }
+      expect sent.at(outcome.name).int()
+        == (shown.periods + shown.heavier_periods).count(period => period.outcome == outcome)
+    }
   }
 }
