@@ -89,6 +89,9 @@ A verdict is `met`, or else `weak`, `too_soon`, `too_short`, `load_not_held`,
 the period now being waited on. A period is `met`, `logged_late`, `disputed`, `missed`, `pending` or
 `retired`.
 
+A history's fields `missed`, `logged_late` and `disputed` count the regular and heavier periods that
+are shown so. A backdated run can clear a miss, so **read `logged_late` as well as `missed`**.
+
 ## Tests with steps
 
 A run does the steps if, from some moment, it holds at least each step's load for that step's
@@ -218,7 +221,7 @@ These are proved of what people are shown, up to where it's turned into JSON:
   when the run was logged after it was due. So a history never shows a disputed run as good evidence.
 - Evidence and entries of the list of windows have `steps` just if their test does, with each one's
   load and minutes. In evidence they go back to back, and the last ends with the evidence.
-- `disputed` counts the periods that are shown as disputed, and `disputed_run_ids` has just the
+- `logged_late` and `disputed` count the periods that are shown so, and `disputed_run_ids` has just the
   disputed runs that were judged for the requirement and aren't voided.
 - The list of windows has every test that's owed. A test counts if it keeps to an entry's days, load,
   minutes, steps and gap between readings, and it adds no miss if it's over by the due day. That's for

@@ -44,6 +44,7 @@ pub data History is Json {
   rated_kw: Rating,
   requirement: RequirementView,
   missed: Int,
+  logged_late: Int,
   disputed: Int,
   periods: List<Period>,
   weak_tests: List<WeakTest>,
@@ -74,6 +75,12 @@ pub fn of_requirement(state: State, id: Str, today: Day) -> History {
     result.missed
       == result.periods.count(period => period.outcome is :missed)
         + result.heavier_periods.count(period => period.outcome is :missed)
+  }
+
+  claim if succeeds {
+    result.logged_late
+      == result.periods.count(period => period.outcome is :logged_late)
+        + result.heavier_periods.count(period => period.outcome is :logged_late)
   }
 
   claim if succeeds {
@@ -175,6 +182,7 @@ pub fn of_requirement(state: State, id: Str, today: Day) -> History {
     rated_kw: equipment.rated_kw,
     requirement: requirements.view(state, id, requirement),
     missed: count_missed(regular) + count_missed(heavier),
+    logged_late: count_late(regular) + count_late(heavier),
     disputed: count_disputed(regular) + count_disputed(heavier),
     periods: regular,
     weak_tests,
@@ -259,6 +267,8 @@ spec fn is_met_by(period: Period, pass: Pass, demand: Demand, run_id: Str, run: 
 }
 
 fn count_missed(periods: [Period]) -> Int { periods.count(period => period.outcome is :missed) }
+
+fn count_late(periods: [Period]) -> Int { periods.count(period => period.outcome is :logged_late) }
 
 fn count_disputed(periods: [Period]) -> Int { periods.count(period => period.outcome is :disputed) }
 

@@ -595,6 +595,7 @@ test "disputes add their marks, and change nothing else then or later" (deeds: L
       ..unmarked,
       periods: marked(unmarked.periods, shown.disputed_run_ids),
       heavier_periods: marked(unmarked.heavier_periods, shown.disputed_run_ids),
+      logged_late: shown.logged_late,
       disputed: shown.disputed,
       disputed_run_ids: shown.disputed_run_ids,
     }
