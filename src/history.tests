@@ -4,7 +4,7 @@ import server/scenarios { kill, start }
 import ./hospital {
   Hospital, at, day, heavier_json, load_bank_steps, monthly, monthly_with_load_bank,
   monthly_with_three_tries, run_json, stepped_results, two_tries, verdicts, add_monthly, refusal,
-  with_server,
+  period, test_on, window, with_server,
 }
 
 test "a missed period stays on record however many tests follow it" with scenarios {
@@ -46,6 +46,46 @@ test "a run that's logged after its window closed is marked for good" with scena
     _ = site.log("outage", "2027-03-13", 30, 150)
     expect site.periods(id)
       == ["2027-02-21 2027-03-13 logged_late", "2027-04-02 2027-04-22 pending"]
+  })
+}
+
+test "an outage over the due day's midnight is in time on the day that its load ended"
+    with scenarios {
+  (logged_on, is_held_past_midnight, outcome) =
+    each((41, true, "met"), (42, true, "logged_late"), (41, false, "logged_late"))
+  with_server(() => {
+    var site = Hospital()
+    id = add_monthly(edit site)
+    site.go_to(day(logged_on))
+    body = run_json(
+      "outage",
+      if is_held_past_midnight {
+        [(at(40, "23:00:00"), 200), (at(41, "01:00:00"), 200)]
+      } else {
+        [(at(40, "23:00:00"), 200), (at(40, "23:45:00"), 200), (at(41, "01:00:00"), 0)]
+      },
+    )
+
+    outage = site.walt.post("{site.generator}/runs", body)
+    expect site.periods(id)[0] == period(20, 40, outcome)
+    expect totals(site, id) == [0, if outcome == "met" { 0 } else { 1 }, 0]
+    if is_held_past_midnight { expect site.windows() == [window("not_yet_open", 61, 81)] }
+
+    expect site.dispute(outage).status() == 200
+    expect site.periods(id)[0] == period(20, 40, "disputed")
+  })
+}
+
+test "an outage over a heavier test's last midnight is in time on that next day too"
+    with scenarios {
+  (logged_on, outcome) = each((71, "met"), (72, "logged_late"))
+  with_server(() => {
+    var site = Hospital()
+    id = add_monthly(edit site, two_tries)
+    for n in [20, 40] { _ = test_on(edit site, n, kw: 100) }
+    site.go_to(day(logged_on))
+    _ = site.log_at("outage", [at(70, "23:00:00"), at(71, "01:00:00")], 260)
+    expect site.periods(id, "heavier_periods") == [period(40, 70, outcome)]
   })
 }
 
