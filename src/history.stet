@@ -107,6 +107,12 @@ pub fn of_requirement(state: State, id: Str, today: Day) -> History {
       and every period in result.heavier_periods { warns_of_dispute(period, state) }
   }
 
+  // Nobody is called late for a run that they logged on the first day that they could.
+  claim if succeeds {
+    (every period in result.periods { blames_fairly(period, state) })
+      and every period in result.heavier_periods { blames_fairly(period, state) }
+  }
+
   requirement = error.found(state.requirements.get(id))
   equipment = state.equipment_of(requirement)
   demand = requirement.terms.demand(equipment.rated_kw)
@@ -211,6 +217,13 @@ spec fn is_in_dispute(state: State, id: Str, run_id: Text) -> Bool {
 spec fn warns_of_dispute(period: Period, state: State) -> Bool {
   evidence = period.evidence else return true
   state.runs.row(evidence.run_id)?.disputed is none or period.outcome is :disputed
+}
+
+spec fn blames_fairly(period: Period, state: State) -> Bool {
+  if period.outcome is not :logged_late { return true }
+  period.evidence is some(evidence)
+    and state.runs.row(evidence.run_id) is some(run)
+    and calendar.day_of(evidence.held_to) < calendar.day_of(run.logged.at)
 }
 
 spec fn is_unmet(period: Period) -> Bool {
