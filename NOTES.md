@@ -40,9 +40,11 @@
 - One reading under the required load breaks the minutes. They don't add up across it.
 - After a miss, a test may be done on any day. Each further `max_days` without one is another miss,
   as is each further `within_days` for a heavier test.
-- A run that was done in time but logged late counts, as `logged_late`, until a later run has
-  counted. It replaces the missed periods after its own, with those spaced from it. If the spacing has
-  changed meanwhile, it's judged by the new window.
+- A run that was done in time but logged late counts until a later run has counted. It replaces the
+  missed periods after its own, with those spaced from it. If the spacing has changed meanwhile, it's
+  judged by the new window.
+- Each period that a long run met is `logged_late` or not by its own `held_to`. Saved runs are shown
+  by the same rule as new ones.
 - A heavier test that was done in time but logged late drops that test's later misses.
 - A run is judged once, as it's logged, for the requirements then in force. Older runs are logged
   first, and nobody can accept one afterward, unless the newer run is voided on the day that it was

@@ -89,6 +89,10 @@ A verdict is `met`, or else `weak`, `too_soon`, `too_short`, `load_not_held`,
 the period now being waited on. A period is `met`, `logged_late`, `disputed`, `missed`, `pending` or
 `retired`.
 
+A period is `logged_late` if its run was logged on a day after both its due day and the day of its
+evidence's `held_to`. So an outage that holds the load over the due day's midnight is `met` if it's
+logged on the day that the load ended. **Readings after `held_to` give no more time.**
+
 A history's fields `missed`, `logged_late` and `disputed` count the regular and heavier periods that
 are shown so. A backdated run can clear a miss, so **read `logged_late` as well as `missed`**.
 
@@ -218,7 +222,8 @@ These are proved of what people are shown, up to where it's turned into JSON:
 - The history shows as missed just the periods that are on record, and `missed` counts those that it
   shows. A period is only shown as met by a run that counted for it and isn't voided, with the times
   that it held the load. It's `disputed` exactly when that run is, and otherwise `logged_late` exactly
-  when the run was logged after it was due. So a history never shows a disputed run as good evidence.
+  when the run was logged on a day after both its due day and the day of `held_to`. So a history never
+  shows a disputed run as good evidence, and never calls a run late on the day that its load ended.
 - Evidence and entries of the list of windows have `steps` just if their test does, with each one's
   load and minutes. In evidence they go back to back, and the last ends with the evidence.
 - `logged_late` and `disputed` count the periods that are shown so, and `disputed_run_ids` has just the

@@ -17,9 +17,9 @@ pub fn add_routes(edit router: http.Router<Text>) {
   router.read("GET /requirements/:id/history", show)
 }
 
-// `logged_late` is a period that was shown as missed, until a run from within it was logged.
-// `disputed` is one that was met, in time or late, by a run that has since been disputed. `retired`
-// is the one that was pending when the requirement was retired.
+// `logged_late` is a period whose run was logged after both its due day and the day that the load
+// was held to. `disputed` is one that was met, in time or late, by a run that has since been
+// disputed. `retired` is the one that was pending when the requirement was retired.
 pub type Outcome = met | logged_late | disputed | missed | pending | retired
 
 // `load_kw` is what the step required.
@@ -276,7 +276,9 @@ spec fn is_met_by(period: Period, pass: Pass, demand: Demand, run_id: Str, run: 
     and period.outcome is :met | :logged_late | :disputed
     and (period.outcome is :disputed) == (run.disputed is not none)
     and (period.outcome is :logged_late)
-      == (run.disputed is none and calendar.day_of(run.logged.at) > period.due.day_number())
+      == (run.disputed is none
+        and calendar.day_of(run.logged.at) > period.due.day_number()
+        and calendar.day_of(run.logged.at) > calendar.day_of(evidence.held_to))
 }
 
 fn count_missed(periods: [Period]) -> Int { periods.count(period => period.outcome is :missed) }
@@ -311,7 +313,8 @@ fn add_ended(edit periods: List<Period>, pass: Pass, demand: Demand, run_id: Str
   }
 
   Pass { hold, cycle } = pass
-  is_late = calendar.day_of(run.logged.at) > cycle.window(cycle.settled).due
+  logged_on = calendar.day_of(run.logged.at)
+  is_late = logged_on > cycle.window(cycle.settled).due and logged_on > calendar.day_of(hold.to)
   outcome: Outcome = if run.disputed is not none {
     :disputed
   } else if is_late {

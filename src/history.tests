@@ -347,8 +347,7 @@ test "steps are dated by the day that they began, even if it has no reading" wit
       "2027-03-13",
     )
     _ = site.log_at("outage", ["2027-03-13T23:15:00-07:00", "2027-03-15T00:15:00-06:00"], 375)
-    expect site.periods(id)
-      == ["2027-03-14 2027-03-14 logged_late", "2027-03-16 2027-03-16 pending"]
+    expect site.periods(id) == ["2027-03-14 2027-03-14 met", "2027-03-16 2027-03-16 pending"]
   })
 }
 

@@ -346,18 +346,29 @@ fn Book.void_latest(edit self) {
 
 fn misses(periods: [Period]) -> List<Period> { periods.filter(period => period.outcome is :missed) }
 
-fn count_late(periods: [Period]) -> Int { periods.count(period => period.outcome is :logged_late) }
+// Counts the periods that were met by a run that was logged after they were due.
+fn count_made_up(periods: [Period]) -> Int {
+  periods.count(period => {
+    period.evidence is some(it) and calendar.day_of(it.logged.at) > period.due.day_number()
+  })
+}
 
 // Checks one list of periods before and after a run, whose readings were on these days.
 fn expect_misses_kept(was: [Period], now: [Period], days: [Day]) {
   gone = misses(was).filter(period => not now.has(period))
   if gone.is_empty() { return }
 
-  // The first to go had a reading in it, and says that it was logged late.
+  // The first to go had a reading in it. It says that it was logged late, unless the load was held
+  // until the day that it was logged.
   (opens, due) = (gone[0].opens.day_number(), gone[0].due.day_number())
   expect days.any(day => opens <= day <= due)
-  expect now.any(period => period.due == gone[0].due and period.outcome is :logged_late)
-  expect count_late(now) == count_late(was) + 1
+  expect now.any(period => {
+    evidence = period.evidence else return false
+    is_prompt = calendar.day_of(evidence.held_to) == calendar.day_of(evidence.logged.at)
+    period.due == gone[0].due and period.outcome == if is_prompt { :met } else { :logged_late }
+  })
+
+  expect count_made_up(now) == count_made_up(was) + 1
 
   // No miss goes once a later period has been met. Due days can't say which are later, since a
   // shorter spacing may be due before the period that was last met.
@@ -400,7 +411,8 @@ fn expect_steps_keep_misses(steps: [Step]) {
       before.periods.count(period => days[..days.size - 1].has(period.due.day_number()))
     }
 
-    expect lost <= count_late(after.periods) - count_late(before.periods) + run_over or lost <= 0
+    expect lost <= count_made_up(after.periods) - count_made_up(before.periods) + run_over
+      or lost <= 0
   }
 }
 
