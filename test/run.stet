@@ -18,7 +18,7 @@ data Result is Json { verdict: Text }
 data Run is Json { id: Text, results: List<Result>, readings: List<Sample> = [] }
 data Window is Json { status: Text, disputed: Bool }
 data Windows is Json { windows: List<Window> }
-data History is Json { missed: Int, disputed_run_ids: List<Text> }
+data History is Json { missed: Int, logged_late: Int, disputed_run_ids: List<Text> }
 data NewSpacing is Json { min_days: Int, max_days: Int, reason: Text }
 data Requirement is Json { spacing_changes: List<NewSpacing> }
 
@@ -121,6 +121,23 @@ fn check_spacing(api: web.Client) {
   if not (3_648 <= missed <= 3_649) { panic("{missed} misses were kept") }
 }
 
+// Voids the outage at once, for a new generator whose requirements all have the most misses.
+fn check_voiding(api: web.Client, outage: NewRun) {
+  west = api.post_json<Added>("/equipment", `{"name":"West","rated_kw":250}`)
+  added = List.filled_by(most_requirements, _ => {
+    api.post_json<Added>("/equipment/{west.id}/requirements", neglected_requirement())
+  })
+
+  path: Url = "/requirements/{added[0].id}/history"
+  before = api.get_json<History>(path)
+  run = api.post_json<Run>("/equipment/{west.id}/runs", json.encode(outage))
+  if api.get_json<History>(path).logged_late == 0 { panic("no period was logged late") }
+
+  _ = api.post_json<Run>("/runs/{run.id}/void", `{"reason":"It was the other generator."}`)
+  after = api.get_json<History>(path)
+  if after.logged_late != 0 or after.missed < before.missed { panic("the run left a trace") }
+}
+
 fn main() {
   url = settings.url("URL") else panic("URL isn't set")
   var api = web.Client { site: web.site(url) }, server = start()
@@ -157,6 +174,7 @@ fn main() {
   // All but the outage's two weeks were missed. The time of day decides the exact count.
   if not (3_633 <= history.missed <= 3_636) { panic("{history.missed} periods were missed") }
 
+  check_voiding(api, outage)
   check_spacing(api)
   check_steps(api, outage, "met")
 
