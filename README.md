@@ -94,7 +94,9 @@ evidence's `held_to`. So an outage that holds the load over the due day's midnig
 logged on the day that the load ended. **Readings after `held_to` give no more time.**
 
 A history's fields `missed`, `logged_late` and `disputed` count the regular and heavier periods that
-are shown so. A backdated run can clear a miss, so **read `logged_late` as well as `missed`**.
+are shown so. A backdated run can clear a miss, so **read `logged_late` as well as `missed`**. A
+long run whose load is held until the day that it's logged is in neither total, so check the times in
+its evidence.
 
 ## Tests with steps
 
@@ -182,10 +184,10 @@ These are proved of the code that judges one run for one requirement, whenever i
   again. When the count reaches `after_weak_tests`, the heavier test is added, and opens on the day
   of the latest in the count. No later run clears that, or moves its deadline, without meeting it.
   That enough properly spaced ones always add it, if they're logged in order, is only tested.
-- Voiding a run on the day that it was logged is never refused for a miss. It puts the window, the
-  weak tests, the heavier test and which misses are final back just as they were. If the run didn't
-  count and the spacing has changed since, the window keeps the new spacing.
-- Voiding it on a later day does the same, except that the misses that it made final stay so, and it
+- Undoing a run on the day that it was logged always works. It puts the window, the weak tests, the
+  heavier test and which misses are final back just as they were. If the run didn't count and the
+  spacing has changed since, the window keeps the new spacing.
+- Undoing it on a later day does the same, except that the misses that it made final stay so, and it
   may be refused. That's only proved if the spacing hasn't changed since the run was logged.
 
 These are proved of the code that changes a requirement's spacing, and the code that voids a run:
@@ -212,8 +214,9 @@ These are proved of the saved data, for every route, including any that's added 
   test, regular or heavier. Until a miss is final, just one thing can remove it: logging a run that
   counts, with a reading from on or before the period's last day. So **a backdated run can clear it**,
   however late that's logged. Setting the server's clock back can hide it too.
-- The one exception is voiding a run on the day that it was logged. That leaves just the misses that
-  there would be without the run, and they're final just if they would be.
+- The one exception is voiding a run on the day that it was logged, unless an older version saved it.
+  That leaves just the misses that there would be without the run, and they're final just if they
+  would be.
 
 The first three are also checked on every write. The last two assume that this service saved all of
 the data, and all five take the store's word for how its tables work.
@@ -223,7 +226,7 @@ These are proved of what people are shown, up to where it's turned into JSON:
   shows. A period is only shown as met by a run that counted for it and isn't voided, with the times
   that it held the load. It's `disputed` exactly when that run is, and otherwise `logged_late` exactly
   when the run was logged on a day after both its due day and the day of `held_to`. So a history never
-  shows a disputed run as good evidence, and never calls a run late on the day that its load ended.
+  shows a disputed run as good evidence.
 - Evidence and entries of the list of windows have `steps` just if their test does, with each one's
   load and minutes. In evidence they go back to back, and the last ends with the evidence.
 - `logged_late` and `disputed` count the periods that are shown so, and `disputed_run_ids` has just the
@@ -250,6 +253,7 @@ The rest isn't proved, and is at most tested. That includes:
 - The order of the windows, whether one is `open` or `not_yet_open`, `minutes_held`, the reason that's
   given when a run doesn't count, the results and marks that are shown on a run, and how changes of
   spacing are shown.
-- That a run which is logged after a change of spacing can still be voided.
+- That a fair void is accepted, such as one on the run's own day, or of a run that was logged after a
+  change of spacing.
 - Signing in, and who may read the records or manage accounts.
 - Surviving crashes, disk faults and requests at the same time.
