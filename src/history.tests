@@ -2,9 +2,9 @@ import json
 import time
 import server/scenarios { kill, start }
 import ./hospital {
-  Hospital, at, day, heavier_json, load_bank_steps, monthly, monthly_with_load_bank,
-  monthly_with_three_tries, run_json, stepped_results, two_tries, verdicts, add_monthly, refusal,
-  period, test_on, window, with_server,
+  Hospital, at, day, heavier_json, hire, load_bank_steps, monthly, monthly_with_load_bank,
+  monthly_with_three_tries, on_day, period, refusal, stepped_results, two_tries, verdicts, window,
+  with_server,
 }
 
 test "a missed period stays on record however many tests follow it" with scenarios {
@@ -30,7 +30,7 @@ test "a missed period stays on record however many tests follow it" with scenari
       "2027-04-23 2027-05-13 pending",
     ]
 
-    history = hospital.hire(site.ada, "ines", "inspector").get("{id}/history")
+    history = hire(site.ada, "ines", "inspector").get("{id}/history")
     expect history.int_at("missed") == 1
     expect history.text_at("periods.1.evidence.run_id") == run
     expect history.text_at("periods.1.evidence.held_to") == "2027-03-14T17:30:00.000Z"
@@ -55,18 +55,15 @@ test "an outage over the due day's midnight is in time on the day that its load 
     each((41, true, "met"), (42, true, "logged_late"), (41, false, "logged_late"))
   with_server(() => {
     var site = Hospital()
-    id = add_monthly(edit site)
+    id = site.add_monthly()
     site.go_to(day(logged_on))
-    body = run_json(
-      "outage",
-      if is_held_past_midnight {
-        [(at(40, "23:00:00"), 200), (at(41, "01:00:00"), 200)]
-      } else {
-        [(at(40, "23:00:00"), 200), (at(40, "23:45:00"), 200), (at(41, "01:00:00"), 0)]
-      },
-    )
+    readings: List<(Text, Hundredths)> = if is_held_past_midnight {
+      [(at(40, "23:00:00"), 200), (at(41, "01:00:00"), 200)]
+    } else {
+      [(at(40, "23:00:00"), 200), (at(40, "23:45:00"), 200), (at(41, "01:00:00"), 0)]
+    }
 
-    outage = site.walt.post("{site.generator}/runs", body)
+    outage = site.log_readings("outage", readings)
     expect site.periods(id)[0] == period(20, 40, outcome)
     expect totals(site, id) == [0, if outcome == "met" { 0 } else { 1 }, 0]
     if is_held_past_midnight { expect site.windows() == [window("not_yet_open", 61, 81)] }
@@ -81,10 +78,10 @@ test "an outage over a heavier test's last midnight is in time on that next day 
   (logged_on, outcome) = each((71, "met"), (72, "logged_late"))
   with_server(() => {
     var site = Hospital()
-    id = add_monthly(edit site, two_tries)
-    for n in [20, 40] { _ = test_on(edit site, n, kw: 100) }
+    id = site.add_monthly(two_tries)
+    for n in [20, 40] { _ = site.test_on(n, kw: 100) }
     site.go_to(day(logged_on))
-    _ = site.log_at("outage", [at(70, "23:00:00"), at(71, "01:00:00")], 260)
+    _ = site.log_readings("outage", [(at(70, "23:00:00"), 260), (at(71, "01:00:00"), 260)])
     expect site.periods(id, "heavier_periods") == [period(40, 70, outcome)]
   })
 }
@@ -96,9 +93,11 @@ test "a mistyped month doesn't make one test cover the periods that were missed"
     missed = site.periods(id)[..3]
     expect site.ada.get("{id}/history").int_at("missed") == 3
 
-    body =
-      run_json("test", [("2026-11-28T10:00:00-07:00", 150), ("2027-02-28T10:30:00-07:00", 150)])
-    expect site.walt.post("{site.generator}/runs", body).text_at("error") == "reading_gap"
+    run = site.log_readings("test", [
+      ("2026-11-28T10:00:00-07:00", 150),
+      ("2027-02-28T10:30:00-07:00", 150),
+    ])
+    expect run.text_at("error") == "reading_gap"
     expect site.ada.get("{id}/history").int_at("missed") == 3
     expect site.periods(id) == missed + ["2027-02-20 2027-03-31 pending"]
   })
@@ -112,7 +111,10 @@ test "an outage that runs right through the day the clocks go forward is dated b
     site.go_to("2027-03-16")
     daily = `{"min_days":1,"max_days":1,"minutes":30,"load_percent":30}`
     id = site.add_requirement("Daily", daily, "2027-03-12")
-    outage = site.log_at("outage", ["2027-03-13T23:15:00-07:00", "2027-03-15T00:15:00-06:00"], 200)
+    outage = site.log_readings("outage", [
+      ("2027-03-13T23:15:00-07:00", 200),
+      ("2027-03-15T00:15:00-06:00", 200),
+    ])
     expect verdicts(outage) == ["Daily met"]
     expect site.periods(id)
       == ["2027-03-13 2027-03-13 logged_late", "2027-03-16 2027-03-16 pending"]
@@ -140,7 +142,7 @@ fn totals(site: Hospital, requirement: Str) -> List<Int> {
 test "misses that backdated runs clear are counted as logged late" with scenarios {
   with_server(() => {
     var site = Hospital()
-    id = add_monthly(edit site)
+    id = site.add_monthly()
     site.go_to(day(130), "12:00:00")
     expect totals(site, id) == [3, 0, 0]
 
@@ -214,7 +216,7 @@ test "weak tests that are too close together are listed, and don't add a heavier
     site.go_to(day(20))
     id = site.add_requirement("Monthly", monthly_with_three_tries, day(0))
     for hour in ["08", "09", "10"] {
-      run = site.log_at("test", [at(20, "{hour}:00:00"), at(20, "{hour}:30:00")], 100)
+      run = site.log_readings("test", on_day(20, [("{hour}:00", 100), ("{hour}:30", 100)]))
       expect verdicts(run) == ["Monthly weak"]
     }
 
@@ -254,7 +256,7 @@ test "with no minimum spacing, one weak test a day is counted" with scenarios {
     site.go_to(day(3))
     id = site.add_requirement("Monthly", two_tries.replace(`min_days":20`, `min_days":0`), day(0))
     for hour in ["08", "09"] {
-      run = site.log_at("test", [at(3, "{hour}:00:00"), at(3, "{hour}:30:00")], 100)
+      run = site.log_readings("test", on_day(3, [("{hour}:00", 100), ("{hour}:30", 100)]))
       expect verdicts(run) == ["Monthly weak"]
     }
 
@@ -286,13 +288,10 @@ test "a load bank test's evidence has its steps back to back, and outlasts a res
   with_server(() => {
     var site = Hospital()
     id = site.add_load_bank(10)
-    run = site.log_loads(10, [
-      ("10:00", 250),
-      ("10:40", 250),
-      ("10:45", 375),
-      ("11:50", 375),
-      ("11:55", 100),
-    ])
+    readings =
+      on_day(10, [("10:00", 250), ("10:40", 250), ("10:45", 375), ("11:50", 375), ("11:55", 100)])
+
+    run = site.log_readings("test", readings)
     expect stepped_results(run) == ["met 2 110"]
 
     if each(false, true) {
@@ -311,9 +310,12 @@ test "an outage has to do all of the steps after its window opens at midnight" w
   with_server(() => {
     var site = Hospital()
     id = site.add_load_bank(0)
-    body =
-      run_json("outage", [(at(-1, "23:00:00"), 250), (at(0, "00:20:00"), 375), (at(0, ended), 375)])
-    expect stepped_results(site.walt.post("{site.generator}/runs", body)) == [expected]
+    run = site.log_readings("outage", [
+      (at(-1, "23:00:00"), 250),
+      (at(0, "00:20:00"), 375),
+      (at(0, ended), 375),
+    ])
+    expect stepped_results(run) == [expected]
     if expected.starts_with("met") {
       expect_load_bank(site.walt.get("{id}/history"), "periods.0", 0, ["00:00", "00:30", "01:30"])
     }
@@ -324,13 +326,13 @@ test "an outage is dated by when its steps began, and not by its first load" wit
   with_server(() => {
     var site = Hospital()
     id = site.add_load_bank(66)
-    body = run_json("outage", [
+    run = site.log_readings("outage", [
       (at(65, "20:00:00"), 250),
       (at(66, "08:00:00"), 250),
       (at(66, "09:00:00"), 375),
       (at(66, "10:00:00"), 375),
     ])
-    expect stepped_results(site.walt.post("{site.generator}/runs", body)) == ["met 2 840"]
+    expect stepped_results(run) == ["met 2 840"]
     expect_load_bank(site.walt.get("{id}/history"), "periods.1", 66, ["08:30", "09:00", "10:00"])
     expect site.periods(id)
       == ["{day(0)} {day(65)} missed", "{day(66)} {day(430)} met", "{day(366)} {day(431)} pending"]
@@ -346,7 +348,10 @@ test "steps are dated by the day that they began, even if it has no reading" wit
       "\{\"min_days\":1,\"max_days\":1,{load_bank_steps}}",
       "2027-03-13",
     )
-    _ = site.log_at("outage", ["2027-03-13T23:15:00-07:00", "2027-03-15T00:15:00-06:00"], 375)
+    _ = site.log_readings("outage", [
+      ("2027-03-13T23:15:00-07:00", 375),
+      ("2027-03-15T00:15:00-06:00", 375),
+    ])
     expect site.periods(id) == ["2027-03-14 2027-03-14 met", "2027-03-16 2027-03-16 pending"]
   })
 }
@@ -357,9 +362,9 @@ test "a heavier test's evidence has its own steps, and a steady test's has none"
     site.go_to(day(27))
     terms = monthly.replace("}", ",{heavier_json(load_bank_steps)}}")
     id = site.add_requirement("Monthly", terms, day(0))
-    for (n, minutes, kw) in [(25, 30, 100), (26, 90, 250), (27, 90, 375)] {
-      _ = site.log("test", day(n), minutes, kw)
-    }
+    _ = site.log("test", day(25), 30, 100)
+    _ = site.log("test", day(26), 90, 250)
+    _ = site.log("test", day(27), 90, 375)
 
     history = site.walt.get("{id}/history")
     expect_load_bank(history, "heavier_periods.0", 27, ["10:00", "10:30", "11:30"])

@@ -3,7 +3,7 @@
 import json
 import time
 import server/scenarios { Reply, TestClient, anonymous, as_user, checkpoint, move_clock }
-import ./load { Kilowatts }
+import ./load { Hundredths }
 import ./main
 
 pub fn with_server(scene: fn()) {
@@ -61,18 +61,19 @@ pub fn Hospital.go_to(edit self, date: Str, clock: Str = "22:00:00") {
   @walt = log_in("walt")
 }
 
-data Sample is json.Json { at: Text, kw: Int }
+// This is wider than the server's own type, so that a test can send what has to be refused.
+data Sample is json.Json { at: Text, kw: Hundredths }
 
-pub fn run_json(kind: Str, readings: [(Text, Int)]) -> Text {
+// Has the worker log a run, from pairs of a time and a load.
+pub fn Hospital.log_readings(self, kind: Str, readings: [(Text, Hundredths)]) -> Reply {
   samples = readings.map(((at, kw)) => Sample { at, kw })
-  json.object().put("kind", kind).put("readings", samples).finish()
+  @walt.post("{@generator}/runs", json.object().put("kind", kind).put("readings", samples).finish())
 }
 
-// Has the worker log a run at a steady load, which began at 10 a.m. Mountain Standard Time.
-pub fn Hospital.log(self, kind: Str, date: Str, minutes: Int, kw: Int) -> Reply {
+// The same for a run at a steady load, which began at 10 a.m. Mountain Standard Time.
+pub fn Hospital.log(self, kind: Str, date: Str, minutes: Int, kw: Hundredths) -> Reply {
   began = time.parse("{date}T10:00:00-07:00") else panic("that's a date")
-  readings = [(time.format(began), kw), (time.format(began + 1m * minutes), kw)]
-  @walt.post("{@generator}/runs", run_json(kind, readings))
+  @log_readings(kind, [(time.format(began), kw), (time.format(began + 1m * minutes), kw)])
 }
 
 // Sums up a list in a reply, with a line of these fields for each item.
@@ -105,17 +106,17 @@ pub fn day(n: Int) -> Text {
 // A time of day, such as "10:00:00", on `day(n)`.
 pub fn at(n: Int, clock: Str) -> Text { "{day(n)}T{clock}-07:00" }
 
+// Readings on `day(n)`, from pairs of a time, such as "10:00", and a load.
+pub fn on_day(n: Int, loads: [(Str, Hundredths)]) -> List<(Text, Hundredths)> {
+  loads.map(((clock, kw)) => (at(n, "{clock}:00"), kw))
+}
+
 pub const monthly_with_three_tries = """
   \{"min_days":20,"max_days":40,"minutes":30,"load_percent":30,
   "heavier_test":\{"after_weak_tests":3,"within_days":30,"minutes":90,"load_percent":50}}
   """
 
 pub const two_tries = monthly_with_three_tries.replace(`weak_tests":3`, `weak_tests":2`)
-
-// Has the worker log a run at a steady load, with a reading at each of these times.
-pub fn Hospital.log_at(self, kind: Str, times: [Text], kw: Int) -> Reply {
-  @walt.post("{@generator}/runs", run_json(kind, times.map(moment => (moment, kw))))
-}
 
 // Has the administrator dispute a run, given the reply to logging it.
 pub fn Hospital.dispute(self, run: Reply) -> Reply {
@@ -125,6 +126,11 @@ pub fn Hospital.dispute(self, run: Reply) -> Reply {
 // Has the administrator void a run, given the reply to logging it.
 pub fn Hospital.void(self, run: Reply) -> Reply {
   @ada.post("/runs/{run.text_at("id")}/void", `{"reason":"A reading was mistyped."}`)
+}
+
+// Has the administrator retire a requirement, given its path.
+pub fn Hospital.retire(self, requirement: Str) -> Reply {
+  @ada.post("{requirement}/retire", `{"reason":"The code has changed."}`)
 }
 
 pub fn spacing_json(min_days: Int, max_days: Int, reason: Str = "New policy") -> Text {
@@ -163,26 +169,20 @@ pub fn Hospital.add_load_bank(edit self, today: Int, fields: Str = load_bank_ste
   @add_requirement("Load bank", yearly(fields), day(-300))
 }
 
-// Has the worker log a run on `day(n)`, from pairs of a time, such as "10:00", and a load.
-pub fn Hospital.log_loads(self, n: Int, loads: [(Str, Kilowatts)], kind: Str = "test") -> Reply {
-  samples = loads.map(((clock, kw)) => "\{\"at\":\"{at(n, "{clock}:00")}\",\"kw\":{kw}}")
-  @walt.post("{@generator}/runs", "\{\"kind\":\"{kind}\",\"readings\":[{samples.join(",")}]}")
-}
-
 pub fn stepped_results(run: Reply) -> List<Text> {
   lines(run, "results", ["verdict", "steps_held", "minutes_held"])
 }
 
 // Moves to `day(0)`, and adds a requirement that was last done that day.
-pub fn add_monthly(edit site: Hospital, terms: Str = monthly) -> Text {
-  site.go_to(day(0))
-  site.add_requirement("Monthly", terms, day(0))
+pub fn Hospital.add_monthly(edit self, terms: Str = monthly) -> Text {
+  @go_to(day(0))
+  @add_requirement("Monthly", terms, day(0))
 }
 
 // Moves to `day(n)`, and logs a test of 30 minutes on it.
-pub fn test_on(edit site: Hospital, n: Int, kw: Int = 200) -> Reply {
-  site.go_to(day(n))
-  site.log("test", day(n), 30, kw)
+pub fn Hospital.test_on(edit self, n: Int, kw: Hundredths = 200) -> Reply {
+  @go_to(day(n))
+  @log("test", day(n), 30, kw)
 }
 
 pub fn window(status: Str, opens: Int, due: Int) -> Text {

@@ -4,7 +4,9 @@ import tasks
 import server/access_test { Customer }
 import server/request_search
 import server/scenarios { Reply, anonymous, as_user, kill, start }
-import ./hospital { Hospital, add_person, hire, log_in, monthly_with_load_bank, with_server }
+import ./hospital {
+  Hospital, add_person, hire, load_bank_steps, log_in, monthly_with_load_bank, with_server, yearly,
+}
 
 test "an administrator adds and removes people, who can change their passwords" with scenarios {
   with_server(() => {
@@ -78,12 +80,9 @@ test "a void and a new run at the same time leave the windows and the history in
   with_server(() => {
     site = Hospital()
     id = site.add_requirement("Monthly", monthly_with_load_bank, "2027-02-01")
-    first = site.log("test", "2027-02-27", 30, 150).text_at("id")
+    first = site.log("test", "2027-02-27", 30, 150)
     (voided, _) = simulate(only: [], () => {
-      tasks.all(
-        () => site.ada.post("/runs/{first}/void", `{"reason":"It was the other generator."}`),
-        () => site.log("test", "2027-02-28", 30, 150),
-      )
+      tasks.all(() => site.void(first), () => site.log("test", "2027-02-28", 30, 150))
     })
 
     next = if voided.status() == 200 { "2027-03-20 2027-04-09" } else { "2027-03-19 2027-04-08" }
@@ -190,11 +189,11 @@ fn set_up_staff(name: Str) -> Customer {
   id = ada.post("/equipment", "\{\"name\":\"{name}\",\"rated_kw\":500}").text_at("id")
   site = Hospital { ada, walt: worker, generator: "/equipment/{id}" }
   _ = site.add_requirement(name, monthly_with_load_bank, "2027-01-19")
-  stepped = hospital.load_bank_steps + `,"max_reading_gap_minutes":30,"counts_outages":false`
-  yearly = site.add_requirement(name, hospital.yearly(stepped), "2026-04-01")
+  stepped = load_bank_steps + `,"max_reading_gap_minutes":30,"counts_outages":false`
+  load_bank = site.add_requirement(name, yearly(stepped), "2026-04-01")
   _ = site.log("test", "2027-02-08", 30, 100)
   _ = site.log("test", "2027-02-28", 30, 100)
-  expect site.respace(yearly, 300, 370).status() == 200
+  expect site.respace(load_bank, 300, 370).status() == 200
   change =
     json.object().put("old_password", "{name}_s password").put("new_password", "{name} knows")
   expect hire(ada, "{name}_s", "inspector").post("/password", change.finish()).status() == 200

@@ -1,8 +1,8 @@
 import server/scenarios { kill, start }
 import ./hospital {
-  Hospital, day, hire, lines, two_tries, spacing_json, four_hours, heavier_json, load_bank_steps,
-  monthly, monthly_with_load_bank, requirement_json, steps_json, three_year_steps, verdicts,
-  with_server, yearly, add_monthly, period, refusal, test_on, window,
+  Hospital, day, four_hours, heavier_json, hire, lines, load_bank_steps, monthly,
+  monthly_with_load_bank, period, refusal, requirement_json, spacing_json, steps_json,
+  three_year_steps, two_tries, verdicts, weekly, window, with_server, yearly,
 }
 
 test "a requirement with no earlier test may be met from today" with scenarios {
@@ -46,11 +46,10 @@ test "a retired requirement keeps its misses, and gains no more" with scenarios 
   with_server(() => {
     var site = Hospital()
     id = site.add_requirement("Monthly", monthly, "2027-01-01")
-    why = `{"reason":"The code has changed."}`
-    expect site.walt.post("{id}/retire", why).status() == 403
+    expect site.walt.post("{id}/retire", `{"reason":"The code has changed."}`).status() == 403
     expect site.ada.post("{id}/retire", `{"reason":" "}`).status() == 400
-    expect site.ada.post("{id}/retire", why).text_at("retired.by") == "ada"
-    expect site.ada.post("{id}/retire", why).status() == 409
+    expect site.retire(id).text_at("retired.by") == "ada"
+    expect site.retire(id).status() == 409
 
     site.go_to("2028-01-01")
     expect verdicts(site.log("test", "2027-02-01", 30, 150)).is_empty()
@@ -123,7 +122,7 @@ fn changes(reply: scenarios.Reply, requirement: Str) -> List<Text> {
 test "a new spacing moves the window at once, and every change stays listed" with scenarios {
   with_server(() => {
     var site = Hospital()
-    id = add_monthly(edit site)
+    id = site.add_monthly()
     list = "{site.generator}/requirements"
     expect site.walt.get(list).json_at("requirements.0.spacing_changes") == "[]"
     terms = site.walt.get(list).json_at("requirements.0.terms")
@@ -149,7 +148,7 @@ test "a new spacing moves the window at once, and every change stays listed" wit
       start([])
     }
 
-    retired = site.ada.post("{id}/retire", `{"reason":"The code has changed."}`)
+    retired = site.retire(id)
     expect retired.json_at("spacing_changes") == second.json_at("spacing_changes")
   })
 }
@@ -158,8 +157,8 @@ test "a new spacing is from the last test that counted, whose period stays as it
     with scenarios {
   with_server(() => {
     var site = Hospital()
-    id = add_monthly(edit site)
-    expect verdicts(test_on(edit site, 22)) == ["Monthly met"]
+    id = site.add_monthly()
+    expect verdicts(site.test_on(22)) == ["Monthly met"]
     met = site.walt.get("{id}/history").json_at("periods.0")
 
     site.go_to(day(30))
@@ -167,8 +166,8 @@ test "a new spacing is from the last test that counted, whose period stays as it
     expect site.periods(id) == [period(20, 40, "met"), period(50, 53, "pending")]
     expect site.walt.get("{id}/history").json_at("periods.0") == met
 
-    expect verdicts(test_on(edit site, 49)) == ["Monthly too_soon"]
-    expect verdicts(test_on(edit site, 50)) == ["Monthly met"]
+    expect verdicts(site.test_on(49)) == ["Monthly too_soon"]
+    expect verdicts(site.test_on(50)) == ["Monthly met"]
     expect site.windows() == [window("not_yet_open", 78, 81)]
   })
 }
@@ -176,8 +175,8 @@ test "a new spacing is from the last test that counted, whose period stays as it
 test "a run that was too soon stays so, though the new window has its day" with scenarios {
   with_server(() => {
     var site = Hospital()
-    id = add_monthly(edit site)
-    early = test_on(edit site, 15)
+    id = site.add_monthly()
+    early = site.test_on(15)
     expect verdicts(early) == ["Monthly too_soon"]
 
     site.go_to(day(16))
@@ -192,7 +191,7 @@ test "a run that was too soon stays so, though the new window has its day" with 
 test "a new spacing may make a test due today, but no earlier" with scenarios {
   with_server(() => {
     var site = Hospital()
-    id = add_monthly(edit site)
+    id = site.add_monthly()
     site.go_to(day(35))
     expect refusal(site.respace(id, 20, 34)) == "409 due_in_past"
     expect site.windows() == [window("open", 20, 40)]
@@ -218,7 +217,7 @@ test "a first test may still be done from the day that its requirement was added
     site.go_to(day(5))
     expect site.respace(id, 25, 30).status() == 200
     expect site.windows() == [window("open", 0, 30)]
-    expect verdicts(test_on(edit site, 6)) == ["Monthly met"]
+    expect verdicts(site.test_on(6)) == ["Monthly met"]
     expect site.windows() == [window("not_yet_open", 31, 36)]
   })
 }
@@ -240,12 +239,12 @@ test "a test on the day of adding is spaced from, unless it was voided" with sce
 test "later weak tests go by the new spacing, and a heavier test keeps its window" with scenarios {
   with_server(() => {
     var site = Hospital()
-    id = add_monthly(edit site, two_tries)
-    expect verdicts(test_on(edit site, 20, kw: 100)) == ["Monthly weak"]
+    id = site.add_monthly(two_tries)
+    expect verdicts(site.test_on(20, kw: 100)) == ["Monthly weak"]
     site.go_to(day(21))
     expect site.respace(id, 10, 60).status() == 200
 
-    second = test_on(edit site, 30, kw: 100)
+    second = site.test_on(30, kw: 100)
     expect verdicts(second) == ["Monthly weak"]
     expect second.json_at("results.0.adds_heavier_test") == "true"
     expect site.periods(id, "heavier_periods") == [period(30, 60, "pending")]
@@ -259,8 +258,8 @@ test "later weak tests go by the new spacing, and a heavier test keeps its windo
 test "a run that counted before a change can be disputed, but not voided" with scenarios {
   with_server(() => {
     var site = Hospital()
-    id = add_monthly(edit site)
-    before = test_on(edit site, 22)
+    id = site.add_monthly()
+    before = site.test_on(22)
     expect verdicts(before) == ["Monthly met"]
     site.go_to(day(23))
     expect site.respace(id, 20, 30).status() == 200
@@ -269,7 +268,7 @@ test "a run that counted before a change can be disputed, but not voided" with s
     expect site.windows() == [window("not_yet_open", 42, 52)]
     expect site.disputed_windows() == ["Monthly regular true"]
 
-    after = test_on(edit site, 42)
+    after = site.test_on(42)
     expect verdicts(after) == ["Monthly met"]
     expect site.windows() == [window("not_yet_open", 62, 72)]
     expect site.void(after).status() == 200
@@ -280,9 +279,9 @@ test "a run that counted before a change can be disputed, but not voided" with s
 test "a run may still be voided if it only met a test whose spacing hasn't changed" with scenarios {
   with_server(() => {
     var site = Hospital()
-    id = add_monthly(edit site)
-    _ = site.add_requirement("Weekly", hospital.weekly, day(0))
-    run = test_on(edit site, 6)
+    id = site.add_monthly()
+    _ = site.add_requirement("Weekly", weekly, day(0))
+    run = site.test_on(6)
     expect verdicts(run) == ["Monthly too_soon", "Weekly met"]
     expect site.respace(id, 25, 35).status() == 200
     expect site.void(run).status() == 200
@@ -293,7 +292,7 @@ test "a run may still be voided if it only met a test whose spacing hasn't chang
 test "an overdue test's spacing can't be changed until a test has counted" with scenarios {
   with_server(() => {
     var site = Hospital()
-    id = add_monthly(edit site)
+    id = site.add_monthly()
     site.go_to(day(41), "00:00:00")
     for max_days in [400, 39] {
       refused = site.respace(id, 20, max_days)
@@ -305,13 +304,13 @@ test "an overdue test's spacing can't be changed until a test has counted" with 
     expect changes(site.walt.get("{id}/history"), "requirement").is_empty()
     expect site.windows() == [window("overdue", 41, 80)]
 
-    expect verdicts(test_on(edit site, 41)) == ["Monthly met"]
+    expect verdicts(site.test_on(41)) == ["Monthly met"]
     expect site.respace(id, 25, 35).status() == 200
     expect site.windows() == [window("not_yet_open", 66, 76)]
     expect site.walt.get("{id}/history").int_at("missed") == 1
 
     site.go_to(day(77))
-    expect site.ada.post("{id}/retire", `{"reason":"The code has changed."}`).status() == 200
+    expect site.retire(id).status() == 200
     expect refusal(site.respace(id, 20, 400)) == "409 already_retired"
   })
 }
@@ -320,8 +319,8 @@ test "the spacing may be changed on the due day, even if the heavier test is ove
     with scenarios {
   with_server(() => {
     var site = Hospital()
-    id = add_monthly(edit site, monthly_with_load_bank.replace(`tests":2`, `tests":1`))
-    _ = test_on(edit site, 20, kw: 100)
+    id = site.add_monthly(monthly_with_load_bank.replace(`tests":2`, `tests":1`))
+    _ = site.test_on(20, kw: 100)
     site.go_to(day(40), "23:59:00")
     expect site.respace(id, 20, 400).status() == 200
     expect site.windows() == [window("overdue", 31, 40), window("open", 20, 400)]
@@ -331,7 +330,7 @@ test "the spacing may be changed on the due day, even if the heavier test is ove
 test "a change of spacing that's refused saves nothing" with scenarios {
   with_server(() => {
     var site = Hospital()
-    id = add_monthly(edit site)
+    id = site.add_monthly()
     site.go_to(day(10))
     before = site.ada.get("{id}/history").body
     for client in [site.walt, hire(site.ada, "ines", "inspector")] {
@@ -352,7 +351,7 @@ test "a change of spacing that's refused saves nothing" with scenarios {
     }
 
     expect site.ada.get("{id}/history").body == before
-    expect site.ada.post("{id}/retire", `{"reason":"The code has changed."}`).status() == 200
+    expect site.retire(id).status() == 200
     retired = site.ada.get("{id}/history").body
     expect refusal(site.respace(id, 25, 35)) == "409 already_retired"
     expect site.ada.get("{id}/history").body == retired

@@ -1,10 +1,11 @@
 import time
 import server/scenarios { kill, start }
 import ./hospital {
-  Hospital, at, day, four_hours, heavier_json, load_bank_steps, monthly, monthly_with_load_bank,
-  monthly_with_three_tries, run_json, stepped_results, three_year_steps, verdicts, weekly,
-  with_server, add_monthly, period, refusal, test_on, two_tries, window,
+  Hospital, at, day, four_hours, heavier_json, load_bank_steps, log_in, monthly,
+  monthly_with_load_bank, monthly_with_three_tries, on_day, period, refusal, stepped_results,
+  three_year_steps, two_tries, verdicts, weekly, window, with_server,
 }
+import ./load { Hundredths }
 
 test "one run is judged for each requirement, and moves only the windows that it met"
     with scenarios {
@@ -36,7 +37,7 @@ test "one run is judged for each requirement, and moves only the windows that it
 test "a run isn't judged for other equipment, or for a requirement that's added later"
     with scenarios {
   with_server(() => {
-    (north, ada) = (Hospital(), hospital.log_in("ada"))
+    (north, ada) = (Hospital(), log_in("ada"))
     south = ada.post("/equipment", `{"name":"South","rated_kw":100}`).text_at("id")
     other = Hospital { ..north, generator: "/equipment/{south}" }
     _ = other.add_requirement("Monthly", monthly, "2027-02-01")
@@ -52,9 +53,10 @@ test "an outage that lasts into a window counts from midnight, with a reading on
   with_server(() => {
     site = Hospital()
     id = site.add_requirement("Monthly", monthly, "2027-02-01")
-    body =
-      run_json("outage", [("2027-02-20T22:00:00-07:00", 500), ("2027-02-21T04:00:00-07:00", 500)])
-    outage = site.walt.post("{site.generator}/runs", body)
+    outage = site.log_readings("outage", [
+      ("2027-02-20T22:00:00-07:00", 500),
+      ("2027-02-21T04:00:00-07:00", 500),
+    ])
     expect verdicts(outage) == ["Monthly met"]
     expect site.periods(id) == ["2027-02-21 2027-03-13 met", "2027-03-13 2027-04-02 pending"]
     expect site.ada.get("{id}/history").text_at("periods.0.evidence.held_from")
@@ -64,11 +66,11 @@ test "an outage that lasts into a window counts from midnight, with a reading on
 
 // Ten days from 10 a.m. on February 17, with a reading each hour. The load is 200 kW, but for one
 // hour of the first night.
-fn outage_with_a_dip() -> Text {
+fn outage_with_a_dip() -> List<(Text, Hundredths)> {
   began = time.parse("2027-02-17T10:00:00-07:00") else panic("that's a date")
-  run_json("outage", List.filled_by(241, hour => {
+  List.filled_by(241, hour => {
     (time.format(began + 1h * hour), if hour == 16 { 100 } else { 200 })
-  }))
+  })
 }
 
 test "a long outage meets the next window too, if its load dips and comes back" with scenarios {
@@ -76,7 +78,7 @@ test "a long outage meets the next window too, if its load dips and comes back" 
     site = Hospital()
     loaded = `{"min_days":5,"max_days":7,"minutes":30,"load_percent":30}`
     id = site.add_requirement("Weekly", loaded, "2027-02-12")
-    outage = site.walt.post("{site.generator}/runs", outage_with_a_dip())
+    outage = site.log_readings("outage", outage_with_a_dip())
     expect verdicts(outage) == ["Weekly met"]
     expect site.periods(id) == [
       "2027-02-17 2027-02-19 logged_late",
@@ -96,15 +98,14 @@ test "a long outage meets the next window too, if its load dips and comes back" 
   })
 }
 
-fn between(from: Str, to: Str) -> Text {
-  run_json("test", [("2027-02-27T{from}:00Z", 200), ("2027-02-27T{to}:00Z", 200)])
+fn between(from: Str, to: Str) -> List<(Text, Hundredths)> {
+  [("2027-02-27T{from}:00Z", 200), ("2027-02-27T{to}:00Z", 200)]
 }
 
 test "a run that overlaps another is refused, but one that only touches it isn't" with scenarios {
   with_server(() => {
     site = Hospital()
-    path = "{site.generator}/runs"
-    expect site.walt.post(path, between("10:00", "11:00")).status() == 201
+    expect site.log_readings("test", between("10:00", "11:00")).status() == 201
     for (from, to) in [
       ("10:00", "11:00"),
       ("09:00", "10:01"),
@@ -112,35 +113,36 @@ test "a run that overlaps another is refused, but one that only touches it isn't
       ("09:00", "12:00"),
       ("10:10", "10:20"),
     ] {
-      expect site.walt.post(path, between(from, to)).text_at("error") == "overlap"
+      expect site.log_readings("test", between(from, to)).text_at("error") == "overlap"
     }
 
     // A mistyped date is named as such, though it makes the run cover another.
-    mistyped = site.log_at("test", ["2027-02-18T12:00:00Z", "2027-02-27T12:30:00Z"], 200)
+    mistyped =
+      site.log_readings("test", [("2027-02-18T12:00:00Z", 200), ("2027-02-27T12:30:00Z", 200)])
     expect mistyped.text_at("error") == "reading_gap"
 
-    expect site.walt.post(path, between("09:00", "10:00")).status() == 201
-    expect site.walt.post(path, between("11:00", "12:00")).status() == 201
+    expect site.log_readings("test", between("09:00", "10:00")).status() == 201
+    expect site.log_readings("test", between("11:00", "12:00")).status() == 201
   })
 }
 
 test "readings that can't be right are refused" with scenarios {
   with_server(() => {
     site = Hospital()
-    path = "{site.generator}/runs"
-    expect site.walt.post(path, between("11:00", "10:00")).text_at("error") == "out_of_order"
-    expect site.walt.post(path, between("10:00", "10:00")).text_at("error") == "out_of_order"
+    expect site.log_readings("test", between("11:00", "10:00")).text_at("error") == "out_of_order"
+    expect site.log_readings("test", between("10:00", "10:00")).text_at("error") == "out_of_order"
     expect site.log("test", "2027-03-01", 30, 200).text_at("error") == "future_reading"
     expect site.log("test", "9999-12-31", 30, 200).text_at("error") == "future_reading"
     expect site.log("test", "2027-02-27", 30, -1).status() == 400
-    expect site.walt.post(path, run_json("test", [])).status() == 400
-    expect site.walt.post(path, run_json("test", [("2027-02-27T10:00:00Z", 1)])).status() == 400
-    expect site.log_at("test", ["0000-01-01T00:00:00Z", "2027-02-27T10:00:00Z"], 200)
-        .text_at("error")
-      == "reading_gap"
+    expect site.log_readings("test", []).status() == 400
+    expect site.log_readings("test", [("2027-02-27T10:00:00Z", 1)]).status() == 400
+    endless =
+      site.log_readings("test", [("0000-01-01T00:00:00Z", 200), ("2027-02-27T10:00:00Z", 200)])
+    expect endless.text_at("error") == "reading_gap"
 
-    expect site.walt.post("/equipment/none/runs", between("10:00", "11:00")).status() == 404
-    expect site.walt.get(path).int_at("runs.size") == 0
+    elsewhere = Hospital { ..site, generator: "/equipment/none" }
+    expect elsewhere.log_readings("test", between("10:00", "11:00")).status() == 404
+    expect site.walt.get("{site.generator}/runs").int_at("runs.size") == 0
   })
 }
 
@@ -151,7 +153,7 @@ test "a five-minute test with a mistyped date is refused, whatever the terms say
     site.go_to(day(45))
     terms = monthly_with_three_tries.replace(`"min_days"`, "{limit}\"min_days\"")
     id = site.add_requirement("Monthly", terms, day(0))
-    refused = site.log_at("test", [at(35, "10:00:00"), at(44, "10:05:00")], 200)
+    refused = site.log_readings("test", [(at(35, "10:00:00"), 200), (at(44, "10:05:00"), 200)])
     expect refused.status() == 400 and refused.text_at("error") == "reading_gap"
     expect refused.text_at("message").contains("{day(35)}T17:00:00")
     expect refused.text_at("message").contains("{day(44)}T17:05:00")
@@ -165,10 +167,10 @@ test "an outage's readings may be 24 hours apart, and not a second more" with sc
     var site = Hospital()
     site.go_to(day(26))
     _ = site.add_requirement("Monthly", monthly_with_three_tries, day(0))
-    refused = site.log_at("outage", [at(24, "10:00:00"), at(25, "10:00:01")], 200)
+    refused = site.log_readings("outage", [(at(24, "10:00:00"), 200), (at(25, "10:00:01"), 200)])
     expect refused.status() == 400 and refused.text_at("error") == "reading_gap"
 
-    outage = site.log_at("outage", [at(24, "10:00:00"), at(25, "10:00:00")], 200)
+    outage = site.log_readings("outage", [(at(24, "10:00:00"), 200), (at(25, "10:00:00"), 200)])
     expect verdicts(outage) == ["Monthly met"] and outage.int_at("results.0.minutes_held") == 1440
     expect site.windows() == ["Monthly not_yet_open {day(45)} {day(65)}"]
   })
@@ -177,23 +179,24 @@ test "an outage's readings may be 24 hours apart, and not a second more" with sc
 test "a reading over twice the rating is refused, and one of just twice isn't" with scenarios {
   with_server(() => {
     var site = Hospital()
-    _ = add_monthly(edit site)
+    _ = site.add_monthly()
     site.go_to(day(22))
-    mistyped: List<(Str, Kilowatts)> = [("10:00", 200), ("10:15", 1_000.01), ("10:30", 10_000)]
+    mistyped = on_day(22, [("10:00", 200), ("10:15", 1_000.01), ("10:30", 10_000)])
     for kind in ["test", "outage"] {
-      refused = site.log_loads(22, mistyped, kind)
+      refused = site.log_readings(kind, mistyped)
       expect refusal(refused) == "400 load_too_high"
       expect refused.text_at("message").contains("{day(22)}T17:15:00")
     }
 
     expect site.walt.get("{site.generator}/runs").int_at("runs.size") == 0
-    expect verdicts(site.log_loads(22, [("10:00", 1_000), ("10:15", 1_000), ("10:30", 1_000)]))
-      == ["Monthly met"]
+    doubled = on_day(22, [("10:00", 1_000), ("10:15", 1_000), ("10:30", 1_000)])
+    expect verdicts(site.log_readings("test", doubled)) == ["Monthly met"]
 
     // This reason comes before an overlap, and after a gap.
-    expect refusal(site.log_loads(22, mistyped)) == "400 load_too_high"
-    expect refusal(site.log_at("test", [at(20, "10:00:00"), at(22, "10:30:00")], 10_000))
-      == "400 reading_gap"
+    expect refusal(site.log_readings("test", mistyped)) == "400 load_too_high"
+    with_gap =
+      site.log_readings("test", [(at(20, "10:00:00"), 10_000), (at(22, "10:30:00"), 10_000)])
+    expect refusal(with_gap) == "400 reading_gap"
   })
 }
 
@@ -201,8 +204,9 @@ test "a run from the first minutes of year 0 is harmless" with scenarios {
   with_server(() => {
     site = Hospital()
     _ = site.add_requirement("Monthly", monthly, "2027-02-01")
-    ancient = run_json("test", [("0000-01-01T00:00:00Z", 200), ("0000-01-01T00:30:00Z", 200)])
-    expect verdicts(site.walt.post("{site.generator}/runs", ancient)) == ["Monthly before_period"]
+    ancient =
+      site.log_readings("test", [("0000-01-01T00:00:00Z", 200), ("0000-01-01T00:30:00Z", 200)])
+    expect verdicts(ancient) == ["Monthly before_period"]
   })
 }
 
@@ -252,7 +256,7 @@ test "a test that was dated a day late can be corrected, on just the day that it
   voided_on = each(42, 43)
   with_server(() => {
     var site = Hospital()
-    id = add_monthly(edit site)
+    id = site.add_monthly()
     site.go_to(day(42), "12:00:00")
     mistyped = site.log("test", day(41), 30, 200)
     expect verdicts(mistyped) == ["Monthly met"]
@@ -276,7 +280,7 @@ test "a test that was dated a day late can be corrected, on just the day that it
 test "a backdated test that cleared a miss can be voided until midnight in Montana" with scenarios {
   with_server(() => {
     var site = Hospital()
-    id = add_monthly(edit site)
+    id = site.add_monthly()
     site.go_to(day(85), "00:00:00")
     expect site.walt.get("{id}/history").int_at("missed") == 2
     mistyped = site.log("test", day(25), 30, 200)
@@ -298,8 +302,8 @@ test "a backdated test that cleared a miss can be voided until midnight in Monta
 test "voiding a run at once leaves a miss that an earlier run had made final" with scenarios {
   with_server(() => {
     var site = Hospital()
-    id = add_monthly(edit site)
-    first = test_on(edit site, 45)
+    id = site.add_monthly()
+    first = site.test_on(45)
     site.go_to(day(46))
     expect site.void(first).status() == 200
     expect site.void(site.log("test", day(46), 30, 200)).status() == 200
@@ -312,7 +316,7 @@ test "voiding a weak test at once takes back the heavier test that it added, and
     with scenarios {
   with_server(() => {
     var site = Hospital()
-    id = add_monthly(edit site, two_tries)
+    id = site.add_monthly(two_tries)
     site.go_to(day(75))
     _ = site.log("test", day(20), 30, 100)
     second = site.log("test", day(40), 30, 100)
@@ -393,7 +397,7 @@ test "an administrator disputes a run once, and may still void it" with scenario
 
 test "a run that doesn't do every step in order is told how many it did, and moves no window"
     with scenarios {
-  cases: List<(List<(Str, Kilowatts)>, Text)> = [
+  cases: List<(List<(Str, Hundredths)>, Text)> = [
     ([("10:00", 250), ("11:30", 250)], "load_not_held 1 90"),
     ([("10:00", 375), ("11:00", 375)], "too_short 1 60"),
     ([("10:00", 375), ("11:00", 375), ("11:01", 250), ("11:31", 250)], "load_not_held 1 91"),
@@ -409,7 +413,7 @@ test "a run that doesn't do every step in order is told how many it did, and mov
   with_server(() => {
     var site = Hospital()
     _ = site.add_load_bank(10)
-    expect stepped_results(site.log_loads(10, loads)) == [expected]
+    expect stepped_results(site.log_readings("test", on_day(10, loads))) == [expected]
     expect site.windows() == ["Load bank open {day(0)} {day(65)}"]
   })
 }
@@ -420,13 +424,15 @@ test "a gap between two steps breaks the whole sequence" with scenarios {
     id = site.add_load_bank(10, load_bank_steps + `,"max_reading_gap_minutes":30`)
     is_late = each(true, false)
     times = if is_late { ["11:01", "11:31", "12:01"] } else { ["11:00", "11:30", "12:00"] }
-    run = site.log_loads(10, [
+    readings = on_day(10, [
       ("10:00", 250),
       ("10:30", 250),
       (times[0], 375),
       (times[1], 375),
       (times[2], 375),
     ])
+
+    run = site.log_readings("test", readings)
     if is_late {
       expect stepped_results(run) == ["readings_too_far_apart 1 60"]
     } else {

@@ -1,6 +1,6 @@
 import server/scenarios { kill, start }
 import ./hospital {
-  Hospital, at, day, heavier_json, load_bank_steps, monthly, monthly_with_load_bank, verdicts,
+  Hospital, day, heavier_json, load_bank_steps, monthly, monthly_with_load_bank, on_day, verdicts,
   weekly, with_server,
 }
 
@@ -57,23 +57,15 @@ test "a test at just the listed load and minutes counts, on the last listed day"
     for (which, result) in [("regular", 0), ("heavier", 1)] {
       listed = site.walt.get("/windows")
       expect listed.text_at("windows.0.test") == which
-      site.go_to(listed.text_at("windows.0.due"))
+      due = listed.text_at("windows.0.due")
+      site.go_to(due)
       missed = site.walt.get("{id}/history").int_at("missed")
-      run = site.walt.post("{site.generator}/runs", following(listed))
+      kw = json.decode<Hundredths>(listed.json_at("windows.0.load_kw"))
+      run = site.log("test", due, listed.int_at("windows.0.minutes"), kw)
       expect run.text_at("results.{result}.verdict") == "met"
       expect site.walt.get("{id}/history").int_at("missed") == missed
     }
   })
-}
-
-// A test that does just what the first entry of a list asks.
-fn following(listed: scenarios.Reply) -> Text {
-  began = time.parse("{listed.text_at("windows.0.due")}T10:00:00-07:00") else panic("that's a date")
-  ended = began + 1m * listed.int_at("windows.0.minutes")
-  kw = listed.json_at("windows.0.load_kw")
-  """
-    \{"kind":"test","readings":[\{"at":"{began}","kw":{kw}},\{"at":"{ended}","kw":{kw}}]}
-    """
 }
 
 test "a run that's too old to void is disputed, and marks just the window that's spaced from it"
@@ -95,7 +87,7 @@ test "a run that's too old to void is disputed, and marks just the window that's
     }
 
     run_id = mistake.text_at("id")
-    refused = site.ada.post("/runs/{run_id}/void", `{"reason":"It was the other generator."}`)
+    refused = site.void(mistake)
     expect refused.status() == 409 and refused.text_at("error") == "erases_miss"
     expect site.dispute(mistake).status() == 200
 
@@ -128,12 +120,11 @@ test "of two runs that counted on one day, the window follows the last that isn'
     site.go_to(day(3))
     _ = site.add_requirement("Any day", weekly.replace("5", "0"), day(0))
     first = site.log("test", day(3), 10, 0)
-    second = site.log_at("test", [at(3, "14:00:00"), at(3, "14:10:00")], 0)
+    second = site.log_readings("test", on_day(3, [("14:00", 0), ("14:10", 0)]))
     expect verdicts(second) == ["Any day met"] and site.dispute(first).status() == 200
     expect site.disputed_windows() == ["Any day regular false"]
 
-    expect site.ada.post("/runs/{second.text_at("id")}/void", `{"reason":"A slip."}`).status()
-      == 200
+    expect site.void(second).status() == 200
     expect site.disputed_windows() == ["Any day regular true"]
   })
 }
@@ -143,7 +134,8 @@ test "a window stays disputed through misses and weak tests, and a heavier test'
   with_server(() => {
     site = Hospital()
     _ = site.add_requirement("Monthly", monthly_with_load_bank, "2026-11-01")
-    for (date, kw) in [("2026-11-21", 200), ("2027-02-01", 100), ("2027-02-21", 100)] {
+    loads: [(Str, Hundredths)] = [("2026-11-21", 200), ("2027-02-01", 100), ("2027-02-21", 100)]
+    for (date, kw) in loads {
       expect site.dispute(site.log("test", date, 30, kw)).status() == 200
     }
 
@@ -192,7 +184,7 @@ test "a stepped heavier test is owed until a run does its steps, and again if th
     expect verdicts(heavy) == ["Monthly too_soon", "Monthly met"]
     expect site.windows() == owed[1..]
 
-    expect site.ada.post("/runs/{heavy.text_at("id")}/void", `{"reason":"A slip."}`).status() == 200
+    expect site.void(heavy).status() == 200
     expect site.windows() == owed
   })
 }
