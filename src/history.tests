@@ -2,10 +2,9 @@ import json
 import time
 import server/scenarios { kill, start }
 import ./hospital {
-  Hospital, at, day, heavier_json, hire, load_bank_steps, monthly, monthly_with_load_bank,
-  monthly_with_three_tries, on_day, period, refusal, stepped_results, two_tries, verdicts, window,
-  with_server,
+  Hospital, at, day, hire, on_day, period, refusal, stepped_results, verdicts, window, with_server,
 }
+import ./sample_terms { SentTerms, load_bank_steps, monthly }
 
 test "a missed period stays on record however many tests follow it" with scenarios {
   with_server(() => {
@@ -65,7 +64,7 @@ test "an outage over the due day's midnight is in time on the day that its load 
 
     outage = site.log_readings("outage", readings)
     expect site.periods(id)[0] == period(20, 40, outcome)
-    expect totals(site, id) == [0, if outcome == "met" { 0 } else { 1 }, 0]
+    expect site.totals(id) == [0, if outcome == "met" { 0 } else { 1 }, 0]
     if is_held_past_midnight { expect site.windows() == [window("not_yet_open", 61, 81)] }
 
     expect site.dispute(outage).status() == 200
@@ -78,7 +77,7 @@ test "an outage over a heavier test's last midnight is in time on that next day 
   (logged_on, outcome) = each((71, "met"), (72, "logged_late"))
   with_server(() => {
     var site = Hospital()
-    id = site.add_monthly(two_tries)
+    id = site.add_monthly(monthly.with_heavier_test())
     for n in [20, 40] { _ = site.test_on(n, kw: 100) }
     site.go_to(day(logged_on))
     _ = site.log_readings("outage", [(at(70, "23:00:00"), 260), (at(71, "01:00:00"), 260)])
@@ -109,7 +108,7 @@ test "an outage that runs right through the day the clocks go forward is dated b
   with_server(() => {
     var site = Hospital()
     site.go_to("2027-03-16")
-    daily = `{"min_days":1,"max_days":1,"minutes":30,"load_percent":30}`
+    daily = SentTerms { ..monthly, min_days: 1, max_days: 1 }
     id = site.add_requirement("Daily", daily, "2027-03-12")
     outage = site.log_readings("outage", [
       ("2027-03-13T23:15:00-07:00", 200),
@@ -134,33 +133,28 @@ test "tests that were all done in time can be logged long afterward, oldest firs
   })
 }
 
-fn totals(site: Hospital, requirement: Str) -> List<Int> {
-  history = site.walt.get("{requirement}/history")
-  [history.int_at("missed"), history.int_at("logged_late"), history.int_at("disputed")]
-}
-
 test "misses that backdated runs clear are counted as logged late" with scenarios {
   with_server(() => {
     var site = Hospital()
     id = site.add_monthly()
     site.go_to(day(130), "12:00:00")
-    expect totals(site, id) == [3, 0, 0]
+    expect site.totals(id) == [3, 0, 0]
 
     runs = List.filled_by(3, i => site.log("test", day(40 + 40 * i), 30, 200))
-    expect totals(site, id) == [0, 3, 0]
+    expect site.totals(id) == [0, 3, 0]
     expect refusal(site.void(runs[0])) == "409 not_latest"
     expect site.dispute(runs[0]).status() == 200
-    expect totals(site, id) == [0, 2, 1]
+    expect site.totals(id) == [0, 2, 1]
 
     for run in reverse runs { expect site.void(run).status() == 200 }
-    expect totals(site, id) == [3, 0, 0]
+    expect site.totals(id) == [3, 0, 0]
   })
 }
 
 test "the history shows the weak tests, and a heavier test that was missed" with scenarios {
   with_server(() => {
     var site = Hospital()
-    id = site.add_requirement("Monthly", monthly_with_load_bank, "2027-01-19")
+    id = site.add_requirement("Monthly", monthly.with_heavier_test(within_days: 10), "2027-01-19")
     _ = site.log("test", "2027-02-08", 30, 100)
     _ = site.log("test", "2027-02-28", 30, 100)
     _ = site.log("outage", "2027-02-27", 30, 150)
@@ -179,7 +173,7 @@ test "a disputed run keeps its evidence in each period that it met, and none is 
     with scenarios {
   with_server(() => {
     site = Hospital()
-    id = site.add_requirement("Monthly", monthly_with_load_bank, "2026-11-01")
+    id = site.add_requirement("Monthly", monthly.with_heavier_test(within_days: 10), "2026-11-01")
     weak = site.log("test", "2026-11-21", 30, 100)
     _ = site.log("test", "2026-12-11", 30, 100)
     heavy = site.log("test", "2026-12-12", 90, 250)
@@ -214,7 +208,7 @@ test "weak tests that are too close together are listed, and don't add a heavier
   with_server(() => {
     var site = Hospital()
     site.go_to(day(20))
-    id = site.add_requirement("Monthly", monthly_with_three_tries, day(0))
+    id = site.add_requirement("Monthly", monthly.with_heavier_test(after_weak_tests: 3), day(0))
     for hour in ["08", "09", "10"] {
       run = site.log_readings("test", on_day(20, [("{hour}:00", 100), ("{hour}:30", 100)]))
       expect verdicts(run) == ["Monthly weak"]
@@ -238,7 +232,7 @@ test "a weak test that's logged late is spaced from the later ones too" with sce
   with_server(() => {
     var site = Hospital()
     site.go_to(day(50))
-    id = site.add_requirement("Monthly", two_tries, day(0))
+    id = site.add_requirement("Monthly", monthly.with_heavier_test(), day(0))
     for n in [45, 30] {
       expect verdicts(site.log("test", day(n), 30, 100)) == ["Monthly weak"]
     }
@@ -254,7 +248,8 @@ test "with no minimum spacing, one weak test a day is counted" with scenarios {
   with_server(() => {
     var site = Hospital()
     site.go_to(day(3))
-    id = site.add_requirement("Monthly", two_tries.replace(`min_days":20`, `min_days":0`), day(0))
+    terms = SentTerms { ..monthly.with_heavier_test(), min_days: 0 }
+    id = site.add_requirement("Monthly", terms, day(0))
     for hour in ["08", "09"] {
       run = site.log_readings("test", on_day(3, [("{hour}:00", 100), ("{hour}:30", 100)]))
       expect verdicts(run) == ["Monthly weak"]
@@ -343,11 +338,8 @@ test "steps are dated by the day that they began, even if it has no reading" wit
   with_server(() => {
     var site = Hospital()
     site.go_to("2027-03-15")
-    id = site.add_requirement(
-      "Daily",
-      "\{\"min_days\":1,\"max_days\":1,{load_bank_steps}}",
-      "2027-03-13",
-    )
+    daily = SentTerms { min_days: 1, max_days: 1, asks: load_bank_steps }
+    id = site.add_requirement("Daily", daily, "2027-03-13")
     _ = site.log_readings("outage", [
       ("2027-03-13T23:15:00-07:00", 375),
       ("2027-03-15T00:15:00-06:00", 375),
@@ -360,7 +352,7 @@ test "a heavier test's evidence has its own steps, and a steady test's has none"
   with_server(() => {
     var site = Hospital()
     site.go_to(day(27))
-    terms = monthly.replace("}", ",{heavier_json(load_bank_steps)}}")
+    terms = monthly.with_heavier_test(after_weak_tests: 1, asks: load_bank_steps)
     id = site.add_requirement("Monthly", terms, day(0))
     _ = site.log("test", day(25), 30, 100)
     _ = site.log("test", day(26), 90, 250)

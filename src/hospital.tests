@@ -5,6 +5,7 @@ import time
 import server/scenarios { Reply, TestClient, anonymous, as_user, checkpoint, move_clock }
 import ./load { Hundredths }
 import ./main
+import ./sample_terms { SentTerms, monthly, yearly }
 
 pub fn with_server(scene: fn()) {
   scenarios.run(main.main, settings: ["ADMIN_NAME=ada", "ADMIN_PASSWORD=ada password"], scene)
@@ -26,16 +27,18 @@ pub fn hire(ada: TestClient, name: Str, role: Str) -> TestClient {
   log_in(name)
 }
 
-pub const weekly = `{"min_days":5,"max_days":7,"minutes":10,"load_percent":0}`
-pub const monthly = `{"min_days":20,"max_days":40,"minutes":30,"load_percent":30}`
+// The date `n` days after 2027-11-08. Montana's clocks then stay on standard time for four months.
+pub fn day(n: Int) -> Text {
+  zero = time.parse("2027-11-08T12:00:00Z") else panic("that's a time")
+  "{time.date(zero + 24h * n)}"
+}
 
-pub const monthly_with_load_bank = """
-  \{"min_days":20,"max_days":40,"minutes":30,"load_percent":30,
-  "heavier_test":\{"after_weak_tests":2,"within_days":10,"minutes":90,"load_percent":50}}
-  """
+// A time of day, such as "10:00:00", on `day(n)`.
+pub fn at(n: Int, clock: Str) -> Text { "{day(n)}T{clock}-07:00" }
 
-pub fn requirement_json(name: Str, terms: Str, last_done_on: Str) -> Text {
-  "\{\"name\":\"{name}\",\"terms\":{terms},\"last_done_on\":\"{last_done_on}\"}"
+// Readings on `day(n)`, from pairs of a time, such as "10:00", and a load.
+pub fn on_day(n: Int, loads: [(Str, Hundredths)]) -> List<(Text, Hundredths)> {
+  loads.map(((clock, kw)) => (at(n, "{clock}:00"), kw))
 }
 
 // An administrator, a worker, and the path of a 500 kW generator.
@@ -47,18 +50,50 @@ pub fn Hospital.new() -> Hospital {
   Hospital { ada, walt: hire(ada, "walt", "worker"), generator: "/equipment/{id}" }
 }
 
-// Returns the new requirement's path.
-pub fn Hospital.add_requirement(self, name: Str, terms: Str, last_done_on: Str) -> Text {
-  added = @ada.post("{@generator}/requirements", requirement_json(name, terms, last_done_on))
-  "/requirements/{added.text_at("id")}"
-}
-
 // Moves the clock to this date, in the evening unless a time is given, and renews the sessions.
 pub fn Hospital.go_to(edit self, date: Str, clock: Str = "22:00:00") {
   moment = time.parse("{date}T{clock}-07:00") else panic("that's a date")
   move_clock(moment - Moment.from_ms(checkpoint().at))
   @ada = log_in("ada")
   @walt = log_in("walt")
+}
+
+data NewRequirement is json.Json { name: Text, terms: SentTerms, last_done_on: Text? }
+
+pub fn requirement_json(name: Str, terms: SentTerms, last_done_on: Str?) -> Text {
+  json.encode(NewRequirement { name, terms, last_done_on })
+}
+
+// Returns the new requirement's path.
+pub fn Hospital.add_requirement(self, name: Str, terms: SentTerms, last_done_on: Str) -> Text {
+  added = @ada.post("{@generator}/requirements", requirement_json(name, terms, last_done_on))
+  "/requirements/{added.text_at("id")}"
+}
+
+// Moves to `day(0)`, and adds a requirement that was last done that day.
+pub fn Hospital.add_monthly(edit self, terms: SentTerms = monthly) -> Text {
+  @go_to(day(0))
+  @add_requirement("Monthly", terms, day(0))
+}
+
+// Moves to `day(today)`, and adds a yearly load bank test whose window is `day(0)` to `day(65)`.
+pub fn Hospital.add_load_bank(edit self, today: Int, terms: SentTerms = yearly) -> Text {
+  @go_to(day(today))
+  @add_requirement("Load bank", terms, day(-300))
+}
+
+// Has the administrator retire a requirement, given its path.
+pub fn Hospital.retire(self, requirement: Str) -> Reply {
+  @ada.post("{requirement}/retire", `{"reason":"The code has changed."}`)
+}
+
+pub fn spacing_json(min_days: Int, max_days: Int, reason: Str = "New policy") -> Text {
+  json.object().put("min_days", min_days).put("max_days", max_days).put("reason", reason).finish()
+}
+
+// Has the administrator change a requirement's spacing, given its path.
+pub fn Hospital.respace(self, requirement: Str, min_days: Int, max_days: Int) -> Reply {
+  @ada.post("{requirement}/spacing", spacing_json(min_days, max_days))
 }
 
 // This is wider than the server's own type, so that a test can send what has to be refused.
@@ -76,6 +111,22 @@ pub fn Hospital.log(self, kind: Str, date: Str, minutes: Int, kw: Hundredths) ->
   @log_readings(kind, [(time.format(began), kw), (time.format(began + 1m * minutes), kw)])
 }
 
+// Moves to `day(n)`, and logs a test of 30 minutes on it.
+pub fn Hospital.test_on(edit self, n: Int, kw: Hundredths = 200) -> Reply {
+  @go_to(day(n))
+  @log("test", day(n), 30, kw)
+}
+
+// Has the administrator dispute a run, given the reply to logging it.
+pub fn Hospital.dispute(self, run: Reply) -> Reply {
+  @ada.post("/runs/{run.text_at("id")}/dispute", `{"reason":"It was the other generator."}`)
+}
+
+// Has the administrator void a run, given the reply to logging it.
+pub fn Hospital.void(self, run: Reply) -> Reply {
+  @ada.post("/runs/{run.text_at("id")}/void", `{"reason":"A reading was mistyped."}`)
+}
+
 // Sums up a list in a reply, with a line of these fields for each item.
 pub fn lines(reply: Reply, list: Str, fields: [Str]) -> List<Text> {
   List.filled_by(reply.int_at("{list}.size"), i => {
@@ -84,6 +135,10 @@ pub fn lines(reply: Reply, list: Str, fields: [Str]) -> List<Text> {
 }
 
 pub fn verdicts(run: Reply) -> List<Text> { lines(run, "results", ["requirement", "verdict"]) }
+
+pub fn stepped_results(run: Reply) -> List<Text> {
+  lines(run, "results", ["verdict", "steps_held", "minutes_held"])
+}
 
 pub fn Hospital.windows(self) -> List<Text> {
   lines(@walt.get("/windows"), "windows", ["requirement", "status", "opens", "due"])
@@ -97,92 +152,10 @@ pub fn Hospital.periods(self, requirement: Str, list: Str = "periods") -> List<T
   lines(@walt.get("{requirement}/history"), list, ["opens", "due", "outcome"])
 }
 
-// The date `n` days after 2027-11-08. Montana's clocks then stay on standard time for four months.
-pub fn day(n: Int) -> Text {
-  zero = time.parse("2027-11-08T12:00:00Z") else panic("that's a time")
-  "{time.date(zero + 24h * n)}"
-}
-
-// A time of day, such as "10:00:00", on `day(n)`.
-pub fn at(n: Int, clock: Str) -> Text { "{day(n)}T{clock}-07:00" }
-
-// Readings on `day(n)`, from pairs of a time, such as "10:00", and a load.
-pub fn on_day(n: Int, loads: [(Str, Hundredths)]) -> List<(Text, Hundredths)> {
-  loads.map(((clock, kw)) => (at(n, "{clock}:00"), kw))
-}
-
-pub const monthly_with_three_tries = """
-  \{"min_days":20,"max_days":40,"minutes":30,"load_percent":30,
-  "heavier_test":\{"after_weak_tests":3,"within_days":30,"minutes":90,"load_percent":50}}
-  """
-
-pub const two_tries = monthly_with_three_tries.replace(`weak_tests":3`, `weak_tests":2`)
-
-// Has the administrator dispute a run, given the reply to logging it.
-pub fn Hospital.dispute(self, run: Reply) -> Reply {
-  @ada.post("/runs/{run.text_at("id")}/dispute", `{"reason":"It was the other generator."}`)
-}
-
-// Has the administrator void a run, given the reply to logging it.
-pub fn Hospital.void(self, run: Reply) -> Reply {
-  @ada.post("/runs/{run.text_at("id")}/void", `{"reason":"A reading was mistyped."}`)
-}
-
-// Has the administrator retire a requirement, given its path.
-pub fn Hospital.retire(self, requirement: Str) -> Reply {
-  @ada.post("{requirement}/retire", `{"reason":"The code has changed."}`)
-}
-
-pub fn spacing_json(min_days: Int, max_days: Int, reason: Str = "New policy") -> Text {
-  json.object().put("min_days", min_days).put("max_days", max_days).put("reason", reason).finish()
-}
-
-// Has the administrator change a requirement's spacing, given its path.
-pub fn Hospital.respace(self, requirement: Str, min_days: Int, max_days: Int) -> Reply {
-  @ada.post("{requirement}/spacing", spacing_json(min_days, max_days))
-}
-
-// The `steps` field of some terms, from pairs of minutes and a percentage.
-pub fn steps_json(steps: [(Int, Int)]) -> Text {
-  items = steps.map(((minutes, percent)) => {
-    json.object().put("minutes", minutes).put("load_percent", percent).finish()
-  })
-
-  "\"steps\":[{items.join(",")}]"
-}
-
-pub const load_bank_steps = steps_json([(30, 50), (60, 75)])
-pub const three_year_steps = steps_json([(180, 30), (60, 75)])
-pub const four_hours = `"minutes":240,"load_percent":75`
-
-// Terms for a yearly test, with these fields.
-pub fn yearly(fields: Str) -> Text { "\{\"min_days\":300,\"max_days\":365,{fields}}" }
-
-// The `heavier_test` field of some terms, for a test that one weak test adds.
-pub fn heavier_json(fields: Str) -> Text {
-  "\"heavier_test\":\{\"after_weak_tests\":1,\"within_days\":30,{fields}}"
-}
-
-// Moves to `day(today)`, and adds a yearly load bank test whose window is `day(0)` to `day(65)`.
-pub fn Hospital.add_load_bank(edit self, today: Int, fields: Str = load_bank_steps) -> Text {
-  @go_to(day(today))
-  @add_requirement("Load bank", yearly(fields), day(-300))
-}
-
-pub fn stepped_results(run: Reply) -> List<Text> {
-  lines(run, "results", ["verdict", "steps_held", "minutes_held"])
-}
-
-// Moves to `day(0)`, and adds a requirement that was last done that day.
-pub fn Hospital.add_monthly(edit self, terms: Str = monthly) -> Text {
-  @go_to(day(0))
-  @add_requirement("Monthly", terms, day(0))
-}
-
-// Moves to `day(n)`, and logs a test of 30 minutes on it.
-pub fn Hospital.test_on(edit self, n: Int, kw: Hundredths = 200) -> Reply {
-  @go_to(day(n))
-  @log("test", day(n), 30, kw)
+// A history's `missed`, `logged_late` and `disputed`.
+pub fn Hospital.totals(self, requirement: Str) -> List<Int> {
+  history = @walt.get("{requirement}/history")
+  [history.int_at("missed"), history.int_at("logged_late"), history.int_at("disputed")]
 }
 
 pub fn window(status: Str, opens: Int, due: Int) -> Text {

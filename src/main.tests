@@ -4,9 +4,8 @@ import tasks
 import server/access_test { Customer }
 import server/request_search
 import server/scenarios { Reply, anonymous, as_user, kill, start }
-import ./hospital {
-  Hospital, add_person, hire, load_bank_steps, log_in, monthly_with_load_bank, with_server, yearly,
-}
+import ./hospital { Hospital, add_person, hire, log_in, with_server }
+import ./sample_terms { SentTerms, monthly, yearly }
 
 test "an administrator adds and removes people, who can change their passwords" with scenarios {
   with_server(() => {
@@ -65,7 +64,7 @@ test "equipment is checked, saved once for each idempotency key, and survives a 
 test "when the same run is sent twice at once, it's saved and counted once" with scenarios {
   with_server(() => {
     site = Hospital()
-    id = site.add_requirement("Monthly", monthly_with_load_bank, "2027-02-01")
+    id = site.add_requirement("Monthly", monthly.with_heavier_test(within_days: 10), "2027-02-01")
     statuses = simulate(only: [], () => {
       tasks.map_index(2, _ => site.log("test", "2027-02-28", 30, 100).status())
     })
@@ -79,7 +78,7 @@ test "a void and a new run at the same time leave the windows and the history in
     with scenarios {
   with_server(() => {
     site = Hospital()
-    id = site.add_requirement("Monthly", monthly_with_load_bank, "2027-02-01")
+    id = site.add_requirement("Monthly", monthly.with_heavier_test(within_days: 10), "2027-02-01")
     first = site.log("test", "2027-02-27", 30, 150)
     (voided, _) = simulate(only: [], () => {
       tasks.all(() => site.void(first), () => site.log("test", "2027-02-28", 30, 150))
@@ -95,7 +94,7 @@ test "when a run is voided and disputed twice at once, just the marks that got 2
     with scenarios {
   with_server(() => {
     site = Hospital()
-    _ = site.add_requirement("Monthly", monthly_with_load_bank, "2027-02-01")
+    _ = site.add_requirement("Monthly", monthly.with_heavier_test(within_days: 10), "2027-02-01")
     path = "/runs/{site.log("test", "2027-02-27", 30, 150).text_at("id")}"
     actions = ["dispute", "dispute", "void"]
     statuses = simulate(only: [], () => {
@@ -118,7 +117,7 @@ test "when a run is voided and disputed twice at once, just the marks that got 2
 test "changes of spacing and a void at the same time take effect one after another" with scenarios {
   with_server(() => {
     site = Hospital()
-    id = site.add_requirement("Monthly", monthly_with_load_bank, "2027-02-01")
+    id = site.add_requirement("Monthly", monthly.with_heavier_test(within_days: 10), "2027-02-01")
     run = site.log("test", "2027-02-27", 30, 150)
     statuses = simulate(only: [], () => {
       tasks.map_index(
@@ -142,7 +141,7 @@ test "whatever fails, a change of spacing is saved whole or not at all, and only
     with scenarios {
   with_server(() => {
     site = Hospital()
-    id = site.add_requirement("Monthly", monthly_with_load_bank, "2027-01-01")
+    id = site.add_requirement("Monthly", monthly.with_heavier_test(within_days: 10), "2027-01-01")
     _ = site.log("test", "2027-02-28", 30, 150)
     keyed = Hospital { ..site, ada: site.ada.with_header("idempotency-key", "key") }
     reply = simulate(() => keyed.respace(id, 20, 60))
@@ -167,7 +166,7 @@ test "whatever fails, an acknowledged run is kept and a retry doesn't count it t
     with scenarios {
   with_server(() => {
     site = Hospital()
-    id = site.add_requirement("Monthly", monthly_with_load_bank, "2027-01-19")
+    id = site.add_requirement("Monthly", monthly.with_heavier_test(within_days: 10), "2027-01-19")
     replies = simulate(() => tasks.map_index(2, i => log_weak_test(site, i)))
 
     saved = site.ada.get("{id}/history")
@@ -188,9 +187,9 @@ fn set_up_staff(name: Str) -> Customer {
   (worker, inspector) = (hire(ada, "{name}_w", "worker"), hire(ada, "{name}_i", "inspector"))
   id = ada.post("/equipment", "\{\"name\":\"{name}\",\"rated_kw\":500}").text_at("id")
   site = Hospital { ada, walt: worker, generator: "/equipment/{id}" }
-  _ = site.add_requirement(name, monthly_with_load_bank, "2027-01-19")
-  stepped = load_bank_steps + `,"max_reading_gap_minutes":30,"counts_outages":false`
-  load_bank = site.add_requirement(name, yearly(stepped), "2026-04-01")
+  _ = site.add_requirement(name, monthly.with_heavier_test(within_days: 10), "2027-01-19")
+  strict = SentTerms { ..yearly, max_reading_gap_minutes: 30, counts_outages: false }
+  load_bank = site.add_requirement(name, strict, "2026-04-01")
   _ = site.log("test", "2027-02-08", 30, 100)
   _ = site.log("test", "2027-02-28", 30, 100)
   expect site.respace(load_bank, 300, 370).status() == 200

@@ -1,15 +1,19 @@
+import format { Flat }
 import server/scenarios { kill, start }
 import ./hospital {
-  Hospital, day, four_hours, heavier_json, hire, lines, load_bank_steps, monthly,
-  monthly_with_load_bank, period, refusal, requirement_json, spacing_json, steps_json,
-  three_year_steps, two_tries, verdicts, weekly, window, with_server, yearly,
+  Hospital, day, hire, lines, period, refusal, requirement_json, spacing_json, verdicts, window,
+  with_server,
+}
+import ./sample_terms {
+  Asks, Form, SentTerms, four_hours, load_bank_steps, monthly, steady, stepped, three_year_steps,
+  weekly, yearly,
 }
 
 test "a requirement with no earlier test may be met from today" with scenarios {
   with_server(() => {
     site = Hospital()
     path = "{site.generator}/requirements"
-    expect site.ada.post(path, "\{\"name\":\"Monthly\",\"terms\":{monthly}}").status() == 201
+    expect site.ada.post(path, requirement_json("Monthly", monthly, none)).status() == 201
     expect site.walt.get(path).text_at("requirements.0.added.by") == "ada"
     expect site.windows() == ["Monthly open 2027-03-01 2027-04-10"]
   })
@@ -19,16 +23,16 @@ test "a requirement that makes no sense is refused" with scenarios {
   with_server(() => {
     site = Hospital()
     path = "{site.generator}/requirements"
+    instant = SentTerms { ..monthly, asks: steady(minutes: 0, load_percent: 30) }
+    lighter = monthly.with_heavier_test(asks: steady(minutes: 90, load_percent: 29))
+    shorter = monthly.with_heavier_test(asks: steady(minutes: 29, load_percent: 50))
+    unloaded = SentTerms { ..monthly, asks: steady(minutes: 30, load_percent: 0) }
     for body in [
-      requirement_json("Backward", monthly.replace("20", "41"), "2027-03-01"),
-      requirement_json("Instant", monthly.replace(`"minutes":30`, `"minutes":0`), "2027-03-01"),
-      requirement_json("Lighter", monthly_with_load_bank.replace("50", "29"), "2027-03-01"),
-      requirement_json("Shorter", monthly_with_load_bank.replace("90", "29"), "2027-03-01"),
-      requirement_json(
-        "Never weak",
-        monthly_with_load_bank.replace(`percent":30`, `percent":0`),
-        "2027-03-01",
-      ),
+      requirement_json("Backward", SentTerms { ..monthly, min_days: 41 }, "2027-03-01"),
+      requirement_json("Instant", instant, "2027-03-01"),
+      requirement_json("Lighter", lighter, "2027-03-01"),
+      requirement_json("Shorter", shorter, "2027-03-01"),
+      requirement_json("Never weak", unloaded.with_heavier_test(), "2027-03-01"),
       requirement_json("Tomorrow", monthly, "2027-03-02"),
       requirement_json("Mistyped", monthly, "1027-03-01"),
     ] {
@@ -58,37 +62,45 @@ test "a retired requirement keeps its misses, and gains no more" with scenarios 
   })
 }
 
+// Yearly terms that ask for these two tests.
+fn paired(regular: Asks, heavier: Asks, weak_from_percent: Int? = none) -> SentTerms {
+  terms = SentTerms { ..yearly, asks: regular }
+  terms.with_heavier_test(after_weak_tests: 1, weak_from_percent: weak_from_percent, asks: heavier)
+}
+
 test "steps that make no sense are refused, and nothing is saved" with scenarios {
   with_server(() => {
     site = Hospital()
     path = "{site.generator}/requirements"
-    bad_forms: List<Text> = [
-      steps_json([]),
-      steps_json([(30, 50)]),
-      steps_json(List.filled_by(7, i => (30, 50 + i))),
-      steps_json([(30, 50), (60, 50)]),
-      steps_json([(60, 75), (30, 50)]),
-      steps_json([(43_200, 50), (1, 75)]),
-      steps_json([(0, 50), (60, 75)]),
-      steps_json([(30, 50), (60, 201)]),
-      "{load_bank_steps},\"minutes\":90",
-      "{load_bank_steps},\"load_percent\":75",
-      "{load_bank_steps},{four_hours}",
-      `"minutes":90`,
-      `"load_percent":75`,
-      `"steps":null`,
+    steps = load_bank_steps.value.steps
+    bad_forms: List<Asks> = [
+      stepped([]),
+      stepped([(30, 50)]),
+      stepped(List.filled_by(7, i => (30, 50 + i))),
+      stepped([(30, 50), (60, 50)]),
+      stepped([(60, 75), (30, 50)]),
+      stepped([(43_200, 50), (1, 75)]),
+      stepped([(0, 50), (60, 75)]),
+      stepped([(30, 50), (60, 201)]),
+      Flat(Form { steps, minutes: some(90) }),
+      Flat(Form { steps, load_percent: some(75) }),
+      Flat(Form { ..four_hours.value, steps }),
+      Flat(Form { minutes: some(90) }),
+      Flat(Form { load_percent: some(75) }),
+      Flat(Form { steps: some(none) }),
     ]
 
-    bad_heavier_forms = bad_forms.map(form => `"minutes":1,"load_percent":2,` + heavier_json(form))
-    bad_pairs: List<Text> = [
-      `"minutes":240,"load_percent":30,` + heavier_json(load_bank_steps),
-      "{load_bank_steps},{heavier_json(load_bank_steps)}",
-      "{three_year_steps},{heavier_json(`"weak_from_percent":75,` + four_hours)}",
+    slight = steady(minutes: 1, load_percent: 2)
+    bad_regular_tests = bad_forms.map(asks => SentTerms { ..yearly, asks })
+    bad_heavier_tests = bad_forms.map(asks => paired(slight, asks))
+    bad_pairs: List<SentTerms> = [
+      paired(steady(minutes: 240, load_percent: 30), load_bank_steps),
+      paired(load_bank_steps, load_bank_steps),
+      paired(three_year_steps, four_hours, weak_from_percent: 75),
     ]
 
-    for fields in bad_forms + bad_heavier_forms + bad_pairs {
-      expect site.ada.post(path, requirement_json("Bad", yearly(fields), "2027-03-01")).status()
-        == 400
+    for terms in bad_regular_tests + bad_heavier_tests + bad_pairs {
+      expect site.ada.post(path, requirement_json("Bad", terms, "2027-03-01")).status() == 400
     }
 
     expect site.ada.get(path).json_at("requirements") == "[]"
@@ -99,17 +111,17 @@ test "steps are accepted for either test or both, and shown back as they were gi
     with scenarios {
   with_server(() => {
     site = Hospital()
-    pairs: List<(Text, Int, Text)> = [
-      (three_year_steps, 74, four_hours),
-      (`"minutes":30,"load_percent":30`, 1, steps_json([(30, 25), (30, 50), (60, 75)])),
-      (load_bank_steps, 1, steps_json(List.filled_by(6, i => (7_200, 40 * i)))),
+    longest = stepped(List.filled_by(6, i => (7_200, 40 * i)))
+    pairs = [
+      paired(three_year_steps, four_hours, weak_from_percent: 74),
+      paired(monthly.asks, stepped([(30, 25), (30, 50), (60, 75)]), weak_from_percent: 1),
+      paired(load_bank_steps, longest, weak_from_percent: 1),
     ]
 
-    for (regular, weak_from, heavier) in pairs {
-      rule = "\"after_weak_tests\":1,\"weak_from_percent\":{weak_from},\"within_days\":30,{heavier}"
-      terms = yearly("{regular},\"counts_outages\":true,\"heavier_test\":\{{rule}}")
+    for pair in pairs {
+      terms = SentTerms { ..pair, counts_outages: true }
       id = site.add_requirement("Good", terms, "2027-03-01")
-      expect site.walt.get("{id}/history").json_at("requirement.terms") == terms
+      expect site.walt.get("{id}/history").json_at("requirement.terms") == json.encode(terms)
     }
   })
 }
@@ -202,10 +214,9 @@ test "a new spacing may make a test due today, but no earlier" with scenarios {
 }
 
 // Moves to `day(0)`, and adds a requirement with no `last_done_on`.
-fn add_untested(edit site: Hospital, terms: Str) -> Text {
+fn add_untested(edit site: Hospital, terms: SentTerms) -> Text {
   site.go_to(day(0))
-  added =
-    site.ada.post("{site.generator}/requirements", "\{\"name\":\"Monthly\",\"terms\":{terms}}")
+  added = site.ada.post("{site.generator}/requirements", requirement_json("Monthly", terms, none))
   expect added.json_at("spacing_changes") == "[]"
   "/requirements/{added.text_at("id")}"
 }
@@ -227,7 +238,7 @@ test "a test on the day of adding is spaced from, unless it was voided" with sce
   is_voided = each(false, true)
   with_server(() => {
     var site = Hospital()
-    id = add_untested(edit site, monthly.replace("20", "0"))
+    id = add_untested(edit site, SentTerms { ..monthly, min_days: 0 })
     run = site.log("test", day(0), 30, 200)
     if is_voided { expect site.void(run).status() == 200 }
     expect site.respace(id, 25, 30).status() == 200
@@ -239,7 +250,7 @@ test "a test on the day of adding is spaced from, unless it was voided" with sce
 test "later weak tests go by the new spacing, and a heavier test keeps its window" with scenarios {
   with_server(() => {
     var site = Hospital()
-    id = site.add_monthly(two_tries)
+    id = site.add_monthly(monthly.with_heavier_test())
     expect verdicts(site.test_on(20, kw: 100)) == ["Monthly weak"]
     site.go_to(day(21))
     expect site.respace(id, 10, 60).status() == 200
@@ -319,7 +330,7 @@ test "the spacing may be changed on the due day, even if the heavier test is ove
     with scenarios {
   with_server(() => {
     var site = Hospital()
-    id = site.add_monthly(monthly_with_load_bank.replace(`tests":2`, `tests":1`))
+    id = site.add_monthly(monthly.with_heavier_test(after_weak_tests: 1, within_days: 10))
     _ = site.test_on(20, kw: 100)
     site.go_to(day(40), "23:59:00")
     expect site.respace(id, 20, 400).status() == 200

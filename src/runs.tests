@@ -1,11 +1,11 @@
 import time
 import server/scenarios { kill, start }
 import ./hospital {
-  Hospital, at, day, four_hours, heavier_json, load_bank_steps, log_in, monthly,
-  monthly_with_load_bank, monthly_with_three_tries, on_day, period, refusal, stepped_results,
-  three_year_steps, two_tries, verdicts, weekly, window, with_server,
+  Hospital, at, day, log_in, on_day, period, refusal, stepped_results, verdicts, window,
+  with_server,
 }
 import ./load { Hundredths }
+import ./sample_terms { SentTerms, four_hours, monthly, steady, three_yearly, weekly, yearly }
 
 test "one run is judged for each requirement, and moves only the windows that it met"
     with scenarios {
@@ -76,7 +76,7 @@ fn outage_with_a_dip() -> List<(Text, Hundredths)> {
 test "a long outage meets the next window too, if its load dips and comes back" with scenarios {
   with_server(() => {
     site = Hospital()
-    loaded = `{"min_days":5,"max_days":7,"minutes":30,"load_percent":30}`
+    loaded = SentTerms { ..weekly, asks: steady(minutes: 30, load_percent: 30) }
     id = site.add_requirement("Weekly", loaded, "2027-02-12")
     outage = site.log_readings("outage", outage_with_a_dip())
     expect verdicts(outage) == ["Weekly met"]
@@ -147,11 +147,11 @@ test "readings that can't be right are refused" with scenarios {
 }
 
 test "a five-minute test with a mistyped date is refused, whatever the terms say" with scenarios {
-  limit = each("", `"max_reading_gap_minutes":20000,`)
+  max_reading_gap_minutes: Int? = each(none, some(20_000))
   with_server(() => {
     var site = Hospital()
     site.go_to(day(45))
-    terms = monthly_with_three_tries.replace(`"min_days"`, "{limit}\"min_days\"")
+    terms = SentTerms { ..monthly.with_heavier_test(after_weak_tests: 3), max_reading_gap_minutes }
     id = site.add_requirement("Monthly", terms, day(0))
     refused = site.log_readings("test", [(at(35, "10:00:00"), 200), (at(44, "10:05:00"), 200)])
     expect refused.status() == 400 and refused.text_at("error") == "reading_gap"
@@ -166,7 +166,7 @@ test "an outage's readings may be 24 hours apart, and not a second more" with sc
   with_server(() => {
     var site = Hospital()
     site.go_to(day(26))
-    _ = site.add_requirement("Monthly", monthly_with_three_tries, day(0))
+    _ = site.add_requirement("Monthly", monthly.with_heavier_test(after_weak_tests: 3), day(0))
     refused = site.log_readings("outage", [(at(24, "10:00:00"), 200), (at(25, "10:00:01"), 200)])
     expect refused.status() == 400 and refused.text_at("error") == "reading_gap"
 
@@ -213,7 +213,7 @@ test "a run from the first minutes of year 0 is harmless" with scenarios {
 test "voiding takes back the latest run, which stays on record" with scenarios {
   with_server(() => {
     site = Hospital()
-    id = site.add_requirement("Monthly", monthly_with_load_bank, "2027-01-19")
+    id = site.add_requirement("Monthly", monthly.with_heavier_test(within_days: 10), "2027-01-19")
     weak = site.log("test", "2027-02-08", 30, 100)
     before = site.windows()
     mistyped = site.log("test", "2027-02-28", 30, 1000)
@@ -316,7 +316,7 @@ test "voiding a weak test at once takes back the heavier test that it added, and
     with scenarios {
   with_server(() => {
     var site = Hospital()
-    id = site.add_monthly(two_tries)
+    id = site.add_monthly(monthly.with_heavier_test())
     site.go_to(day(75))
     _ = site.log("test", day(20), 30, 100)
     second = site.log("test", day(40), 30, 100)
@@ -360,7 +360,7 @@ test "an administrator disputes a run once, and may still void it" with scenario
   with_server(() => {
     var site = Hospital()
     site.go_to(day(25))
-    id = site.add_requirement("Monthly", monthly_with_three_tries, day(0))
+    id = site.add_requirement("Monthly", monthly.with_heavier_test(after_weak_tests: 3), day(0))
     run = site.log("test", day(25), 30, 200)
     expect verdicts(run) == ["Monthly met"] and not run.contains("disputed")
 
@@ -421,7 +421,7 @@ test "a run that doesn't do every step in order is told how many it did, and mov
 test "a gap between two steps breaks the whole sequence" with scenarios {
   with_server(() => {
     var site = Hospital()
-    id = site.add_load_bank(10, load_bank_steps + `,"max_reading_gap_minutes":30`)
+    id = site.add_load_bank(10, SentTerms { ..yearly, max_reading_gap_minutes: 30 })
     is_late = each(true, false)
     times = if is_late { ["11:01", "11:31", "12:01"] } else { ["11:00", "11:30", "12:00"] }
     readings = on_day(10, [
@@ -448,7 +448,7 @@ test "a stepped test is weak if it held the floor for the steps' total" with sce
   with_server(() => {
     var site = Hospital()
     site.go_to(day(0))
-    terms = "\{\"min_days\":1000,\"max_days\":1095,{three_year_steps},{heavier_json(four_hours)}}"
+    terms = three_yearly.with_heavier_test(after_weak_tests: 1, asks: four_hours)
     id = site.add_requirement("Three-year", terms, day(-1000))
     if each(true, false) {
       expect stepped_results(site.log("test", day(0), 240, 200)) == ["weak 1 240"]

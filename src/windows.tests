@@ -1,8 +1,6 @@
 import server/scenarios { kill, start }
-import ./hospital {
-  Hospital, day, heavier_json, load_bank_steps, monthly, monthly_with_load_bank, on_day, verdicts,
-  weekly, with_server,
-}
+import ./hospital { Hospital, day, on_day, verdicts, with_server }
+import ./sample_terms { SentTerms, load_bank_steps, monthly, steady, three_yearly, weekly }
 
 test "windows open and close with Montana's days, and the most urgent is first" with scenarios {
   with_server(() => {
@@ -26,7 +24,7 @@ test "windows open and close with Montana's days, and the most urgent is first" 
 test "weak tests put a heavier one on the list, until a run meets it" with scenarios {
   with_server(() => {
     var site = Hospital()
-    _ = site.add_requirement("Monthly", monthly_with_load_bank, "2027-01-21")
+    _ = site.add_requirement("Monthly", monthly.with_heavier_test(within_days: 10), "2027-01-21")
     site.go_to("2027-03-02")
     expect site.log("test", "2027-02-10", 30, 100).json_at("results.0.adds_heavier_test") == "false"
     expect site.log("test", "2027-03-02", 30, 100).json_at("results.0.adds_heavier_test") == "true"
@@ -51,7 +49,7 @@ test "a test at just the listed load and minutes counts, on the last listed day"
     var site = Hospital()
     odd = site.ada.post("/equipment", `{"name":"Odd","rated_kw":333.35}`).text_at("id")
     site.generator = "/equipment/{odd}"
-    id = site.add_requirement("Monthly", monthly_with_load_bank, "2027-01-01")
+    id = site.add_requirement("Monthly", monthly.with_heavier_test(within_days: 10), "2027-01-01")
     for date in ["2027-02-08", "2027-02-28"] { _ = site.log("test", date, 30, 100) }
 
     for (which, result) in [("regular", 0), ("heavier", 1)] {
@@ -73,7 +71,7 @@ test "a run that's too old to void is disputed, and marks just the window that's
   with_server(() => {
     var site = Hospital()
     site.go_to(day(6))
-    long = `{"min_days":1000,"max_days":1095,"minutes":240,"load_percent":30}`
+    long = SentTerms { ..three_yearly, asks: steady(minutes: 240, load_percent: 30) }
     ids = [
       site.add_requirement("Weekly", weekly, day(0)),
       site.add_requirement("Three-year", long, day(-1050)),
@@ -118,7 +116,7 @@ test "of two runs that counted on one day, the window follows the last that isn'
   with_server(() => {
     var site = Hospital()
     site.go_to(day(3))
-    _ = site.add_requirement("Any day", weekly.replace("5", "0"), day(0))
+    _ = site.add_requirement("Any day", SentTerms { ..weekly, min_days: 0 }, day(0))
     first = site.log("test", day(3), 10, 0)
     second = site.log_readings("test", on_day(3, [("14:00", 0), ("14:10", 0)]))
     expect verdicts(second) == ["Any day met"] and site.dispute(first).status() == 200
@@ -133,7 +131,7 @@ test "a window stays disputed through misses and weak tests, and a heavier test'
     with scenarios {
   with_server(() => {
     site = Hospital()
-    _ = site.add_requirement("Monthly", monthly_with_load_bank, "2026-11-01")
+    _ = site.add_requirement("Monthly", monthly.with_heavier_test(within_days: 10), "2026-11-01")
     loads: [(Str, Hundredths)] = [("2026-11-21", 200), ("2027-02-01", 100), ("2027-02-21", 100)]
     for (date, kw) in loads {
       expect site.dispute(site.log("test", date, 30, kw)).status() == 200
@@ -166,7 +164,7 @@ test "a stepped heavier test is owed until a run does its steps, and again if th
   with_server(() => {
     var site = Hospital()
     site.go_to(day(25))
-    terms = monthly.replace("}", ",{heavier_json(load_bank_steps)}}")
+    terms = monthly.with_heavier_test(after_weak_tests: 1, asks: load_bank_steps)
     id = site.add_requirement("Monthly", terms, day(0))
     expect verdicts(site.log("test", day(25), 30, 100)) == ["Monthly weak"]
     expect site.periods(id, "heavier_periods") == ["{day(25)} {day(55)} pending"]
