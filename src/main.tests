@@ -4,7 +4,7 @@ import tasks
 import server/access_test { Customer }
 import server/request_search
 import server/scenarios { Reply, anonymous, as_user, kill, start }
-import ./hospital { Hospital, add_person, hire, log_in, with_server }
+import ./hospital { Hospital, add_person, day, hire, log_in, with_server }
 import ./sample_terms { SentTerms, monthly, yearly }
 
 test "an administrator adds and removes people, who can change their passwords" with scenarios {
@@ -23,6 +23,22 @@ test "an administrator adds and removes people, who can change their passwords" 
     expect ada.delete("/people/{id}").status() == 204
     expect walt.get("/equipment").status() == 401
     expect ada.delete("/people/{id}").status() == 404
+  })
+}
+
+test "what a worker logged keeps their name once their account is removed" with scenarios {
+  with_server(() => {
+    var site = Hospital()
+    id = site.add_monthly()
+    site.go_to(day(23))
+    wanda_id = add_person(site.ada, "wanda", "worker")
+    run = Hospital { ..site, walt: log_in("wanda") }.log("test", day(22), 30, 200)
+    expect site.ada.delete("/people/{wanda_id}").status() == 204
+
+    kill()
+    start([])
+    expect site.ada.get("/runs/{run.text_at("id")}").text_at("logged.by") == "wanda"
+    expect site.ada.get("{id}/history").text_at("periods.0.evidence.logged.by") == "wanda"
   })
 }
 

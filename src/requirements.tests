@@ -126,6 +126,25 @@ test "steps are accepted for either test or both, and shown back as they were gi
   })
 }
 
+test "a null is the same as leaving out the steps, or the minutes and load" with scenarios {
+  (form, shown) = each(
+    (Form { ..monthly.asks.value, steps: some(none) }, `"minutes":30,"load_percent":30`),
+    (
+      Form { ..load_bank_steps.value, minutes: some(none), load_percent: some(none) },
+      `"steps":[{"minutes":30,"load_percent":50},{"minutes":60,"load_percent":75}]`,
+    ),
+  )
+
+  terms = SentTerms { ..monthly, asks: Flat(form) }
+  expect json.encode(terms).contains("null")
+  with_server(() => {
+    var site = Hospital()
+    id = site.add_monthly(terms)
+    expect site.walt.get("{id}/history").json_at("requirement.terms")
+      == `{"min_days":20,"max_days":40,` + shown + `,"counts_outages":true}`
+  })
+}
+
 fn changes(reply: scenarios.Reply, requirement: Str) -> List<Text> {
   fields = ["old_min_days", "old_max_days", "min_days", "max_days", "reason", "by", "at"]
   lines(reply, "{requirement}.spacing_changes", fields)
@@ -197,6 +216,18 @@ test "a run that was too soon stays so, though the new window has its day" with 
     expect verdicts(site.walt.get("/runs/{early.text_at("id")}")) == ["Monthly too_soon"]
     expect verdicts(site.log("test", day(16), 30, 200)) == ["Monthly met"]
     expect site.windows() == [window("not_yet_open", 26, 56)]
+  })
+}
+
+test "a run goes by the spacing in force when it's logged, though it was done before the change"
+    with scenarios {
+  with_server(() => {
+    var site = Hospital()
+    id = site.add_monthly()
+    site.go_to(day(23))
+    expect site.respace(id, 28, 30).status() == 200
+    expect verdicts(site.log("test", day(22), 30, 200)) == ["Monthly too_soon"]
+    expect site.windows() == [window("not_yet_open", 28, 30)]
   })
 }
 
@@ -297,6 +328,24 @@ test "a run may still be voided if it only met a test whose spacing hasn't chang
     expect site.respace(id, 25, 35).status() == 200
     expect site.void(run).status() == 200
     expect site.windows() == ["Weekly open {day(5)} {day(7)}", window("not_yet_open", 25, 35)]
+  })
+}
+
+test "a run that met just the heavier test may still be voided after a change" with scenarios {
+  with_server(() => {
+    var site = Hospital()
+    id = site.add_monthly(monthly.with_heavier_test())
+    site.go_to(day(46))
+    for n in [20, 40] { _ = site.log("test", day(n), 30, 100) }
+    _ = site.log("test", day(41), 30, 200)
+    heavy = site.log("test", day(45), 90, 260)
+    expect lines(heavy, "results", ["test", "verdict"]) == ["regular too_soon", "heavier met"]
+
+    expect site.respace(id, 25, 35).status() == 200
+    expect site.void(heavy).status() == 200
+    expect site.windows() == [window("open", 40, 70), window("not_yet_open", 66, 76)]
+    expect lines(site.walt.get("/windows"), "windows", ["test"]) == ["heavier", "regular"]
+    expect site.totals(id) == [1, 0, 0]
   })
 }
 

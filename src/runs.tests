@@ -146,6 +146,25 @@ test "readings that can't be right are refused" with scenarios {
   })
 }
 
+test "a load over the limit is refused first, then readings out of order, and then future ones"
+    with scenarios {
+  with_server(() => {
+    var site = Hospital()
+    _ = site.add_monthly()
+    site.go_to(day(22))
+    (past, future) = (at(21, "10:00:00"), at(25, "10:00:00"))
+    over_limit = site.log_readings("test", [(future, 100_000.01), (past, 200)])
+    expect refusal(over_limit) == "400 bad_request"
+
+    backward = site.log_readings("test", [(future, 100_000), (past, 200)])
+    expect refusal(backward) == "400 out_of_order"
+
+    forward = site.log_readings("test", [(past, 200), (future, 100_000)])
+    expect refusal(forward) == "400 future_reading"
+    expect site.walt.get("{site.generator}/runs").int_at("runs.size") == 0
+  })
+}
+
 test "a five-minute test with a mistyped date is refused, whatever the terms say" with scenarios {
   max_reading_gap_minutes: Int? = each(none, some(20_000))
   with_server(() => {
@@ -173,6 +192,21 @@ test "an outage's readings may be 24 hours apart, and not a second more" with sc
     outage = site.log_readings("outage", [(at(24, "10:00:00"), 200), (at(25, "10:00:00"), 200)])
     expect verdicts(outage) == ["Monthly met"] and outage.int_at("results.0.minutes_held") == 1440
     expect site.windows() == ["Monthly not_yet_open {day(45)} {day(65)}"]
+  })
+}
+
+test "the 24 hours between readings are real ones, on the night that the clocks go back"
+    with scenarios {
+  with_server(() => {
+    site = Hospital()
+    id = site.add_requirement("Monthly", monthly, "2026-10-01")
+    began = "2026-10-31T10:00:00-06:00"
+    refused = site.log_readings("outage", [(began, 200), ("2026-11-01T10:00:00-07:00", 200)])
+    expect refusal(refused) == "400 reading_gap"
+
+    outage = site.log_readings("outage", [(began, 200), ("2026-11-01T09:00:00-07:00", 200)])
+    expect verdicts(outage) == ["Monthly met"] and outage.int_at("results.0.minutes_held") == 1440
+    expect site.periods(id)[1] == "2026-11-21 2026-12-11 missed"  // It's March by now.
   })
 }
 
@@ -339,6 +373,29 @@ test "voiding a weak test at once takes back the heavier test that it added, and
   })
 }
 
+test "voiding a backdated heavier test at once brings back both tests' misses" with scenarios {
+  with_server(() => {
+    var site = Hospital()
+    id = site.add_monthly(monthly.with_heavier_test())
+    site.go_to(day(105))
+    for n in [20, 40] { _ = site.log("test", day(n), 30, 100) }
+    expect site.totals(id) == [4, 0, 0]
+
+    heavy = site.log("test", day(50), 90, 260)
+    expect site.periods(id, "heavier_periods") == [period(40, 70, "logged_late")]
+    expect site.periods(id) == [
+      period(20, 40, "missed"),
+      period(41, 80, "logged_late"),
+      period(70, 90, "missed"),
+      period(91, 130, "pending"),
+    ]
+
+    expect site.totals(id) == [2, 2, 0]
+    expect site.void(heavy).status() == 200
+    expect site.totals(id) == [4, 0, 0]
+  })
+}
+
 test "nobody is told to void later runs first, for a run that still couldn't be voided"
     with scenarios {
   with_server(() => {
@@ -392,6 +449,22 @@ test "an administrator disputes a run once, and may still void it" with scenario
 
     too_late = site.dispute(run)
     expect too_late.status() == 409 and too_late.text_at("error") == "already_voided"
+  })
+}
+
+test "a disputed run can't be logged again until it's voided" with scenarios {
+  with_server(() => {
+    var site = Hospital()
+    id = site.add_monthly()
+    site.go_to(day(23))
+    run = site.log("test", day(22), 30, 200)
+    expect site.dispute(run).status() == 200
+    expect refusal(site.log("test", day(22), 30, 200)) == "409 overlap"
+
+    expect site.void(run).status() == 200
+    expect verdicts(site.log("test", day(22), 30, 200)) == ["Monthly met"]
+    expect site.periods(id) == [period(20, 40, "met"), period(42, 62, "pending")]
+    expect site.totals(id) == [0, 0, 0]
   })
 }
 
