@@ -4,6 +4,7 @@ import ./calendar { Day }
 import ./cycle { Cycle }
 import ./judging { Finding, Trial }
 import ./state { Requirement, Run, State }
+import ./voiding { Timing }
 
 // Whether a new run is saved with its readings and the true time, and has a finding for every
 // requirement in force.
@@ -67,13 +68,12 @@ pub fn precedes_respacing(state: State, run_id: Str, run: Run) -> Bool {
   })
 }
 
-// Whether each standing that a voided run had a finding for is what `take_back` gives.
+// Whether each standing that a voided run had a finding for is what `undo` gives.
 pub fn is_undone(before: State, after: State, run_id: Str, run: Run, today: Day) -> Bool {
-  is_same_day = calendar.day_of(run.logged.at) == today
+  timing: Timing = if calendar.day_of(run.logged.at) == today { :same_day } else { :later_day }
   for (id, was) in before.requirements_of(run.equipment) {
     finding = before.findings.get((id, run_id)) else continue
-    restored =
-      judging.take_back(finding, was.standing, was.as_of(today), is_same_day) else return false
+    restored = voiding.undo(finding, was.standing, was.as_of(today), timing) else return false
     if after.requirements.get(id)?.standing != restored { return false }
   }
 

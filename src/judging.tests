@@ -1,5 +1,6 @@
 import ./cycle { Window }
 import ./load { Kilowatts, Reading }
+import ./voiding
 
 const monthly = Terms { min_days: 20, max_days: 40, minutes: 30, load_percent: 30 }
 
@@ -92,12 +93,12 @@ test "a load that comes back too soon doesn't move the window again" {
 
 test "a period that passes before the load comes back is missed, and undoing can't erase it" {
   in_time = judge(on_and_off([20, 60]), monthly, waiting)
-  expect undo(in_time.finding, in_time.standing, 60) == waiting
+  expect voiding.undo(in_time.finding, in_time.standing, 60, :later_day) == waiting
 
   late = judge(on_and_off([20, 61]), monthly, waiting)
   expect late.finding.repeats.map(pass => pass.cycle.settled) == [1]
   expect late.standing.regular.began == 61
-  expect undo(late.finding, late.standing, 61) is none
+  expect voiding.undo(late.finding, late.standing, 61, :later_day) is none
 }
 
 test "with no minimum spacing, a run meets at most one period a day" {
@@ -189,15 +190,15 @@ test "a run from before the weak tests isn't the heavier test" {
 test "undoing a run puts back what it changed, but for the misses that it made final" {
   owed = after(weak_on([20, 40, 60]))
   late = judge(steady(100, 250, 90), with_load_bank, owed)
-  expect undo(late.finding, late.standing, 100) == Standing {
+  expect voiding.undo(late.finding, late.standing, 100, :later_day) == Standing {
     regular: Cycle { ..owed.regular, settled: 2 },
     heavier: Cycle { began: 60, opens: 60, due: 90, interval: 30, settled: 1 },
   }
 
   counting = after(weak_on([20, 40]))
   third = judge(steady(60, 100), with_load_bank, counting)
-  expect undo(third.finding, third.standing, 90) == counting
-  expect undo(third.finding, third.standing, 91) is none
+  expect voiding.undo(third.finding, third.standing, 90, :later_day) == counting
+  expect voiding.undo(third.finding, third.standing, 91, :later_day) is none
 }
 
 type Few = Int where 0 <= it <= 4

@@ -6,6 +6,7 @@ import ./judging { Kind, Spacing, Standing, Terms, Trial }
 import ./load { Readings }
 import ./misses { Miss }
 import ./state { Note, Reason, Requirement, Run, Signature, SpacingChange, State, Withdrawal }
+import ./voiding
 
 // Saves a run, and what it did for each of its equipment's requirements. That's decided once, here.
 pub fn enter(
@@ -125,7 +126,7 @@ fn overlaps_a_run(state: State, equipment: Str, started: Moment, ended: Moment) 
   earlier.reversed().limit(1).values().any(run => run.ended > started)
 }
 
-// Marks a run as a mistake, and takes back what it did for each requirement. Only the latest one
+// Marks a run as a mistake, and undoes what it did for each requirement. Only the latest one
 // can be voided, since each later run was judged by the windows that it left.
 pub fn void(edit state: State, id: Str, withdrawal: Withdrawal) {
   claim if succeeds and (old state).runs.row(id) is some(run) {
@@ -146,8 +147,7 @@ pub fn void(edit state: State, id: Str, withdrawal: Withdrawal) {
   }
 
   today = calendar.day_of(withdrawal.signature.at)
-  for later in state.runs.all_with_key(it => it.equipment, run.equipment).after(id) {
-    if later.value().voided is not none { continue }
+  if has_later_run(state, id, run.equipment) {
     if can_void_back_to(state, id, run.equipment, today) {
       fail error.conflict("Void the runs that were logged after it first.", code: "not_latest")
     }
@@ -160,6 +160,14 @@ pub fn void(edit state: State, id: Str, withdrawal: Withdrawal) {
 
   undo_for_each(edit state, id, run, today)
   state.runs.put(id, Run { ..run, voided: withdrawal })
+}
+
+// Whether the equipment has a run that was logged after this one, and isn't voided.
+fn has_later_run(state: State, id: Str, equipment: Str) -> Bool {
+  state.runs
+    .all_with_key(it => it.equipment, equipment)
+    .after(id)
+    .any(row => row.value().voided is none)
 }
 
 // Whether this run could be voided today, once those after it were. Voiding can't be taken back, so
@@ -190,7 +198,7 @@ fn undo_for_each(edit state: State, run_id: Str, run: Run, today: Day) {
     }
   }
 
-  is_same_day = run.was_logged_on(today)
+  timing = run.timing_of_void(today)
   rows = state.requirements_of(run.equipment)
   for done, (id, requirement) in rows {
     invariant changes_only_requirements(old state, state)
@@ -201,11 +209,10 @@ fn undo_for_each(edit state: State, run_id: Str, run: Run, today: Day) {
 
     finding = state.findings.get((id, run_id)) else continue
     as_of = requirement.as_of(today)
-    standing = judging.take_back(finding, requirement.standing, as_of, is_same_day)
-      else fail error.conflict(
-        "A period that this run began has been missed. Dispute the run instead.",
-        code: "erases_miss",
-      )
+    standing = voiding.undo(finding, requirement.standing, as_of, timing) else fail error.conflict(
+      "A period that this run began has been missed. Dispute the run instead.",
+      code: "erases_miss",
+    )
 
     state.requirements.put(id, Requirement { ..requirement, standing })
   }
@@ -218,8 +225,7 @@ spec fn changes_only_requirements(before: State, after: State) -> Bool {
 spec fn is_undone(before: State, after: State, id: Str, run_id: Str, run: Run, today: Day) -> Bool {
   was = before.requirements.row(id) else return false
   finding = before.findings.row((id, run_id)) else return is_untouched(before, after, id, run_id)
-  judging.take_back(finding, was.standing, was.as_of(today), run.was_logged_on(today))
-      is some(standing)
+  voiding.undo(finding, was.standing, was.as_of(today), run.timing_of_void(today)) is some(standing)
     and after.requirements.row(id) == Requirement { ..was, standing }
 }
 

@@ -390,7 +390,8 @@ fn expect_steps_keep_misses(steps: [Step]) {
       }
       :void_latest => {
         // What a void on the run's own day leaves is tested below, against a book without the run.
-        is_same_day = book.latest() is some(id) and book.state.run(id).was_logged_on(book.today)
+        is_same_day =
+          book.latest() is some(id) and book.state.run(id).timing_of_void(book.today) is :same_day
         book.void_latest()
         if is_same_day { continue }
       }

@@ -73,7 +73,7 @@ pub spec fn Miss.is_preceded_by_new_run(self, before: State, after: State) -> Bo
 
 // Whether a change voids this run on the day that it was logged, and its finding for the
 // requirement says what it found.
-spec fn Miss.has_run_taken_back(
+spec fn Miss.has_same_day_void(
   self,
   run_id: Text,
   before: State,
@@ -112,9 +112,9 @@ spec fn Miss.is_as_without(self, run_id: Text, before: State, after: State, toda
 // without that run. Otherwise, nothing takes it off the record once it's final. Until then, only a
 // run that doesn't follow it can.
 pub spec fn Miss.is_kept(self, before: State, after: State, today: Day) -> Bool {
-  if (any run_id: Text { @has_run_taken_back(run_id, before, after, today) }) {
+  if (any run_id: Text { @has_same_day_void(run_id, before, after, today) }) {
     return every run_id: Text {
-      if @has_run_taken_back(run_id, before, after, today) {
+      if @has_same_day_void(run_id, before, after, today) {
         @is_as_without(run_id, before, after, today)
       }
     }

@@ -8,6 +8,7 @@ import ./judging { Finding, Kind, Spacing, Standing, Terms }
 import ./load { Rating, Readings }
 import ./misses { Miss }
 import ./roles { Role }
+import ./voiding { Timing }
 
 pub const max_equipment = 200
 pub const max_requirements_each = 100
@@ -81,7 +82,9 @@ pub data Run {
   disputed: Withdrawal? = none,
 }
 
-pub fn Run.was_logged_on(self, day: Day) -> Bool { calendar.day_of(@logged.at) == day }
+pub fn Run.timing_of_void(self, today: Day) -> Timing {
+  if calendar.day_of(@logged.at) == today { :same_day } else { :later_day }
+}
 
 // `start` leaves out voided runs, so that a correction can cover the same time.
 pub data RunIndexes { equipment: store.Index<Text>, start: store.Index<(Text, Moment)> }
