@@ -1,8 +1,9 @@
 // Checks that what a change saves is what was decided. `State.rules` calls these, and they repeat
 // src/logbook.stet's work on purpose, so that a slip in one isn't in the other.
 import ./calendar { Day }
+import ./checking { Trial }
 import ./cycle { Cycle }
-import ./judging { Finding, Trial }
+import ./judging { Finding }
 import ./state { Requirement, Run, State }
 import ./voiding { Timing }
 

@@ -5,13 +5,14 @@ import time
 import server/http { Request }
 import server/verbs { Verbs }
 import ./calendar { Day }
+import ./checking { Hold, Kind, Pass }
 import ./cycle { Cycle }
-import ./judging { Hold, Kind, Pass, Test }
 import ./load { Demand, Hundredths, Rating }
 import ./misses { Miss }
 import ./requirements { RequirementView, SignatureView }
 import ./roles { Reader }
 import ./state { database, Requirement, Run, SpacingChange, State }
+import ./terms { Test }
 
 pub fn add_routes(edit router: http.Router<Text>) {
   router.read("GET /requirements/:id/history", show)

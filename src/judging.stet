@@ -1,291 +1,11 @@
 // Decides what a run did for a requirement, and where that leaves the requirement.
-import json { Json }
 import ./calendar { Day }
-import ./cycle { Cycle, Interval, Wait }
-import ./load { Demand, Minutes, Percent, Rating, Readings, Step, Steps, Stretch }
-import ./voiding
-
-pub type WeakCount = Int where 1 <= it <= 100
-
-pub type RisingSteps = List<Step>
-  where 2 <= it.size <= load.max_steps, "must have 2 to 6 steps",
-    load.rises(it), "must have loads that rise",
-    it.sum(step => step.minutes) <= load.max_minutes, "can't total more than 43,200 minutes"
-
-// A test is given as `steps`, or as `minutes` and `load_percent`. Returns none for any other mix.
-fn steps_in(minutes: Minutes?, load_percent: Percent?, steps: RisingSteps?) -> Steps? {
-  match (minutes, load_percent, steps) {
-    (some(length), some(percent), none) => load.steady(length, percent)
-    (none, none, some(rising)) => rising
-    else => none
-  }
+import ./checking {
+  Check, Hold, Pass, Trial, check_run, counts_steps, find_pass, is_pass, takes_only_its_own_miss,
 }
-
-// The test that's added after `after_weak_tests` properly spaced weak ones in a row. A weak test
-// holds `weak_from_percent` for all of the regular minutes, but doesn't count. That floor keeps a
-// weekly run with no load from being taken for a weak monthly test.
-pub data HeavierTest is Json {
-  after_weak_tests: WeakCount,
-  weak_from_percent: Percent = 1,
-  within_days: Interval,
-  minutes: Minutes? = none,
-  load_percent: Percent? = none,
-  steps: RisingSteps? = none,
-}
-  where steps_in(minutes, load_percent, steps) is not none,
-    "needs either minutes and load_percent, or steps"
-
-// What the administrator requires of a test.
-pub data Terms is Json {
-  min_days: Wait,
-  max_days: Interval,
-  minutes: Minutes? = none,
-  load_percent: Percent? = none,
-  steps: RisingSteps? = none,
-  max_reading_gap_minutes: Minutes? = none,
-  counts_outages: Bool = true,
-  heavier_test: HeavierTest? = none,
-}
-  where min_days <= max_days, "min_days can't be more than max_days",
-    steps_in(minutes, load_percent, steps) is not none,
-    "needs either minutes and load_percent, or steps",
-    (if heavier_test is some(heavier) and steps_in(minutes, load_percent, steps) is some(regular) {
-      heavier.asks_more_than(regular)
-    }), "heavier_test needs more load or more minutes, and no less of either",
-    (if heavier_test is some(heavier) and load_percent is some(percent) {
-      heavier.weak_from_percent < percent
-    }), "weak_from_percent must be less than load_percent",
-    (if heavier_test is some(heavier) and steps is some(rising) {
-      heavier.weak_from_percent < rising[rising.size - 1].load_percent
-    }), "weak_from_percent must be less than the last step's load_percent"
-
-fn HeavierTest.asks_more_than(self, regular: Steps) -> Bool {
-  heavier = @all_steps()
-  load.would_meet(heavier, regular) and not load.would_meet(regular, heavier)
-}
-
-// Whether these are the steps that were given, or else one of the given minutes and load.
-spec fn are_as_given(
-  found: [Step],
-  minutes: Minutes?,
-  percent: Percent?,
-  steps: RisingSteps?,
-) -> Bool {
-  if steps is some(given) { return found == given }
-  found.size == 1 and found[0].minutes == minutes and found[0].load_percent == percent
-}
-
-pub fn HeavierTest.all_steps(self) -> Steps {
-  claim are_as_given(result, @minutes, @load_percent, @steps)
-
-  steps_in(@minutes, @load_percent, @steps) else panic("a test is given in just one form")
-}
-
-pub fn Terms.all_steps(self) -> Steps {
-  claim are_as_given(result, @minutes, @load_percent, @steps)
-
-  steps_in(@minutes, @load_percent, @steps) else panic("a test is given in just one form")
-}
-
-pub fn Terms.demand(self, rated_kw: Rating) -> Demand {
-  Demand { rated_kw, steps: @all_steps(), max_gap_minutes: @max_reading_gap_minutes }
-}
-
-pub fn Terms.heavier_demand(self, rated_kw: Rating) -> Demand {
-  heavier = @heavier_test else panic("a heavier test is only owed under terms that have one")
-  Demand { ..@demand(rated_kw), steps: heavier.all_steps() }
-}
-
-// The only terms that can be changed.
-pub data Spacing { min_days: Wait, max_days: Interval } where min_days <= max_days
-
-pub fn Terms.spacing(self) -> Spacing { Spacing { min_days: @min_days, max_days: @max_days } }
-
-pub fn Terms.with_spacing(self, spacing: Spacing) -> Terms {
-  Terms { ..self, min_days: spacing.min_days, max_days: spacing.max_days }
-}
-
-pub type Kind = test | outage
-pub Kind is Json
-
-// One of the two tests that a requirement can be waiting for.
-pub type Test = regular | heavier
-pub Test is Json
-
-pub data Trial { kind: Kind, rated_kw: Rating, readings: Readings }
-
-pub type Verdict =
-  | met
-  | weak
-  | outage_not_accepted
-  | before_period
-  | too_soon
-  | too_short
-  | readings_too_far_apart
-  | load_not_held
-
-pub Verdict is Json
-
-// When the load that made a run count began and ended. `first_day` dates the run, and the next
-// window is spaced from `last_day`.
-pub data Hold { from: Moment, to: Moment, first_day: Day, last_day: Day }
-
-// How a run did against one test. `cycle` is the wait that it was judged in. If the run ended that
-// wait, the misses before the run are settled in it. Only a test with steps has `steps_held`.
-pub data Check {
-  verdict: Verdict,
-  hold: Hold?,
-  longest_minutes: Int,
-  steps_held: Size? = none,
-  cycle: Cycle,
-} where (verdict is :met) == (hold is not none)
-
-// A period that a run met. `cycle` is the wait that this ended, with the misses before it settled.
-pub data Pass { hold: Hold, cycle: Cycle }
-
-pub fn Check.pass(self) -> Pass? { Pass { hold: try @hold, cycle: @cycle } }
-
-// Whether a hold's times and days are those of the run's earliest stretch that counts, to its end.
-spec fn is_evidence(hold: Hold, trial: Trial, demand: Demand, cycle: Cycle) -> Bool {
-  items = trial.readings.items
-  any stretch: Stretch {
-    load.is_first_in_full(items, demand, cycle.first_valid_day(), stretch)
-      and hold.from == stretch.from
-      and hold.to == items[stretch.last].at
-      and hold.first_day
-        == (if demand.steps.size > 1 {
-          calendar.day_of(hold.from)
-        } else {
-          items[stretch.first].day
-        })
-      and hold.last_day == items[stretch.last].day
-  }
-}
-
-// Whether a check has `steps_held` just if its test has steps, and that's the most that the run
-// did.
-spec fn counts_steps(checked: Check, trial: Trial, demand: Demand) -> Bool {
-  count = checked.steps_held else return demand.steps.size == 1
-  demand.steps.size > 1 and load.is_most_steps(trial.readings.items, demand, load.any_day, count)
-}
-
-pub fn check_run(trial: Trial, demand: Demand, counts_outages: Bool, cycle: Cycle) -> Check {
-  // A run counts exactly when it held the load in or after the window.
-  claim (result.verdict is :met)
-    == ((trial.kind is :test or counts_outages)
-      and load.is_held(trial.readings, demand, cycle.first_valid_day()))
-
-  claim result.verdict is not :weak
-  claim counts_steps(result, trial, demand)
-
-  // It never counts for a day before the window, and makes up for no period that ended before it.
-  claim if result.hold is some(hold) {
-    hold.first_day >= cycle.first_valid_day()
-      and result.cycle == Cycle { ..cycle, settled: cycle.missed_by(hold.first_day) }
-  } else {
-    result.cycle == cycle
-  }
-
-  claim if result.hold is some(hold) { is_evidence(hold, trial, demand, cycle) }
-
-  // An inspector is never shown minutes that the readings don't cover, or in which the load dipped.
-  claim if result.hold is some(hold) {
-    hold.to.micros() - hold.from.micros() >= demand.minutes() * 60_000_000
-      and (any reading in trial.readings.items { reading.at == hold.to })
-      and every i, step in demand.steps {
-        from = hold.from.micros() + demand.turn(i)
-        to = if i == demand.steps.size - 1 {
-          hold.to.micros()
-        } else {
-          from + step.minutes * 60_000_000
-        }
-
-        load.is_covered(trial.readings.items, demand.rated_kw, step.load_percent, from, to)
-      }
-  } by {
-    load.a_held_load_is_covered(trial.readings, demand, cycle.first_valid_day())
-  }
-
-  steps_held = trial.readings.steps_held(demand)
-  unmet = Check {
-    verdict: :outage_not_accepted,
-    hold: none,
-    longest_minutes: trial.readings.longest_hold(demand),
-    steps_held: if demand.has_steps() { steps_held } else { none },
-    cycle,
-  }
-
-  if trial.kind is :outage and not counts_outages { return unmet }
-
-  proof load.any_day_will_do(trial.readings, demand, cycle.first_valid_day())
-  did_every_step = steps_held == demand.steps.size
-  if did_every_step and find_pass(trial, demand, cycle) is some(pass) {
-    Check { ..unmet, verdict: :met, hold: pass.hold, cycle: pass.cycle }
-  } else {
-    Check { ..unmet, verdict: shortfall(trial.readings, demand, did_every_step, cycle) }
-  }
-}
-
-// Returns the first period of this wait in which the run held the load.
-fn find_pass(trial: Trial, demand: Demand, cycle: Cycle) -> Pass? {
-  claim (result is not none) == load.is_held(trial.readings, demand, cycle.first_valid_day())
-  claim if result is some(pass) { is_pass(pass, trial, demand, cycle) }
-  claim if result is some(pass) { takes_only_its_own_miss(pass, cycle) }
-
-  stretch = try trial.readings.find_stretch(demand, cycle.first_valid_day())
-  first = trial.readings.items[stretch.first]
-  last = trial.readings.items[stretch.last]
-  var first_day = first.day
-  if demand.has_steps() {
-    first_day = calendar.day_of(stretch.from)
-
-    // The proofs about misses need this, and the time zone's rules don't promise it.
-    earliest = max(cycle.first_valid_day(), trial.readings.first().day)
-    if not (earliest <= first_day <= first.day) { panic("Montana's date never goes back") }
-  }
-
-  Pass {
-    hold: Hold { from: stretch.from, to: last.at, first_day, last_day: last.day },
-    cycle: Cycle { ..cycle, settled: cycle.missed_by(first_day) },
-  }
-}
-
-// Whether it has the run's evidence for this wait, and makes the misses before that final.
-spec fn is_pass(pass: Pass, trial: Trial, demand: Demand, cycle: Cycle) -> Bool {
-  is_evidence(pass.hold, trial, demand, cycle)
-    and pass.cycle == Cycle { ..cycle, settled: cycle.missed_by(pass.hold.first_day) }
-}
-
-// Whether ending this wait, and spacing the next from the hold, takes at most one miss off the
-// count, whatever day it's logged on. If the load was held over deadlines, it may take one more for
-// each of those.
-spec fn takes_only_its_own_miss(pass: Pass, cycle: Cycle) -> Bool {
-  hold = pass.hold
-  run_over = cycle.missed_by(hold.last_day) - cycle.missed_by(hold.first_day)
-  every logged_on: Day {
-    missed_since = max(0, (logged_on - hold.last_day).ceil_div(cycle.interval) - 1)
-    pass.cycle.settled + missed_since >= cycle.missed_by(logged_on) - 1 - run_over
-  }
-}
-
-// Says why a run didn't count, given whether it did every step on any day.
-fn shortfall(readings: Readings, demand: Demand, did_every_step: Bool, cycle: Cycle) -> Verdict {
-  claim result is not :met and result is not :weak
-
-  (first, last) = (readings.first(), readings.last())
-  valid_from = cycle.first_valid_day()
-  if last.day < cycle.began or (cycle.settled > 0 and last.day < valid_from) {
-    :before_period
-  } else if last.day < valid_from or did_every_step {
-    :too_soon
-  } else if load.minutes_between(first, last) < demand.minutes() {
-    :too_short
-  } else if readings.steps_held(Demand { ..demand, max_gap_minutes: none }) == demand.steps.size {
-    :readings_too_far_apart
-  } else {
-    :load_not_held
-  }
-}
+import ./cycle { Cycle }
+import ./load { Demand, Steps, Stretch }
+import ./terms { HeavierTest, Spacing, Terms, Test }
 
 // What a requirement is waiting for. `weak_days` has the day of each weak test that was counted
 // since the last good one, and `heavier` is the wait for a heavier test, while one is owed.

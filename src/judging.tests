@@ -1,28 +1,9 @@
 import ./cycle { Window }
-import ./load { Kilowatts, Reading }
+import ./load { Kilowatts, Step }
+import ./sample_runs {
+  after, monthly, on_and_off, steady, trial_of, verdict, waiting, weak_on, with_load_bank,
+}
 import ./voiding
-
-const monthly = Terms { min_days: 20, max_days: 40, minutes: 30, load_percent: 30 }
-
-// The last test was on day 0, so the window is days 20 to 40.
-const waiting = first_standing(monthly, 0, 0)
-
-// Makes a run of a 500 kW generator, from pairs of a minute since `day` began and a load.
-fn trial_of(kind: Kind, day: Day, points: [(Int, Kilowatts)]) -> Trial {
-  items = points.map(((minute, kw)) => {
-    Reading { at: calendar.start_of(day) + 1m * minute, day: day + minute / 1440, kw }
-  })
-
-  Trial { kind, rated_kw: 500, readings: Readings { items } }
-}
-
-fn steady(day: Day, kw: Kilowatts, minutes: Int = 30, kind: Kind = :test) -> Trial {
-  trial_of(kind, day, [(600, kw), (600 + minutes, kw)])
-}
-
-fn verdict(trial: Trial, terms: Terms = monthly) -> Verdict {
-  judge(trial, terms, waiting).finding.regular.verdict
-}
 
 test "a test counts on the first and last days of its window, and spaces the next one" {
   day = each(20, 40)
@@ -75,17 +56,6 @@ test "a test that begins before midnight on its last day is in time" {
   expect finding.regular.verdict is :met and finding.regular.cycle.settled == 0
 }
 
-// An outage that holds the load for 30 minutes on each of these days, and has none in between.
-fn on_and_off(days: [Day]) -> Trial {
-  var points = List<(Int, Kilowatts)>()
-  for i, day in days {
-    began = day * 1440 + 600 + i * 60
-    points.append([(began, 200), (began + 30, 200), (began + 31, 0)])
-  }
-
-  trial_of(:outage, 0, points)
-}
-
 test "a load that comes back too soon doesn't move the window again" {
   ruling = judge(on_and_off([20, 39]), monthly, waiting)
   expect ruling.finding.repeats.is_empty() and ruling.standing.regular.began == 20
@@ -115,23 +85,6 @@ test "a long outage is dated by its first reading, and the next window is spaced
 }
 
 expect first_standing(monthly, none, 7).regular.window(0) == Window { opens: 7, due: 47 }
-
-const load_bank = HeavierTest {
-  after_weak_tests: 3,
-  within_days: 30,
-  minutes: 90,
-  load_percent: 50,
-}
-
-const with_load_bank = Terms { ..monthly, heavier_test: load_bank }
-
-fn after(trials: [Trial]) -> Standing {
-  var standing = copy waiting
-  for trial in trials { standing = judge(trial, with_load_bank, standing).standing }
-  standing
-}
-
-fn weak_on(days: [Day]) -> List<Trial> { days.map(day => steady(day, 100)) }
 
 test "a weak test ran its minutes under some load, in or after its window" {
   expect verdict(steady(20, 149.99), with_load_bank) is :weak
@@ -256,44 +209,4 @@ test "a run counts again when its last step comes back, though its first never b
 
   ruling = judge(trial_of(:outage, 20, points), stepped, waiting)
   expect ruling.finding.passes(:regular).map(pass => pass.hold.last_day) == [20, 40]
-}
-
-// Every test of one to three steps, of one or two minutes each, at loads from 10%, 20% and 30%.
-fn small_tests() -> List<Steps> {
-  List.filled_by(26, i => {
-    lengths = [(i + 1) % 3, (i + 1) / 3 % 3, (i + 1) / 9]
-    var steps = List<Step>()
-    for level, minutes in lengths {
-      if minutes > 0 { steps.push(Step { minutes, load_percent: 10 * (level + 1) }) }
-    }
-
-    steps
-  })
-}
-
-// Whether a run that does just these steps is judged to meet the `others`.
-fn just_doing_meets(steps: Steps, others: Steps) -> Bool {
-  var points = List<(Int, Kilowatts)>(), minute = 0
-  for step in steps {
-    points.push((minute, load.required_kw(500, step.load_percent)))
-    minute += step.minutes
-  }
-
-  points.push((minute, points[points.size - 1].1))
-  demand = Demand { rated_kw: 500, steps: others, max_gap_minutes: none }
-  check_run(trial_of(:test, 25, points), demand, true, waiting.regular).verdict is :met
-}
-
-test "a heavier test asks for more just when doing it meets the regular one, and not the reverse" {
-  for steps in small_tests() {
-    heavier = match steps {
-      [only] => HeavierTest { ..load_bank, minutes: only.minutes, load_percent: only.load_percent }
-      else => HeavierTest { after_weak_tests: 1, within_days: 30, steps }
-    }
-
-    for regular in small_tests() {
-      expect heavier.asks_more_than(regular)
-        == (just_doing_meets(steps, regular) and not just_doing_meets(regular, steps))
-    }
-  }
 }

@@ -2,10 +2,12 @@
 // The routes are in runs.stet and requirements.stet.
 import error
 import ./calendar { Day }
-import ./judging { Kind, Spacing, Standing, Terms, Trial }
+import ./checking { Kind, Trial }
+import ./judging { Standing }
 import ./load { Readings }
 import ./misses { Miss }
 import ./state { Note, Reason, Requirement, Run, Signature, SpacingChange, State, Withdrawal }
+import ./terms { Spacing, Terms }
 import ./voiding
 
 // Saves a run, and what it did for each of its equipment's requirements. That's decided once, here.

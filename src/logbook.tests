@@ -1,13 +1,14 @@
 // Generated sequences of runs, entered in a State and read back as an inspector would.
 import json
 import ./history { History, Outcome, Period }
-import ./judging { HeavierTest, Terms }
+import ./judging
 import ./load { Reading }
 import ./state { Equipment }
+import ./terms { HeavierTest, Terms }
 import ./windows
 
 // The intervals are short, so that a few steps reach every case.
-const terms = Terms {
+const short_terms = Terms {
   min_days: 2,
   max_days: 4,
   minutes: 30,
@@ -41,10 +42,10 @@ fn Book.new() -> Book {
   state.requirements.insert("often", Requirement {
     equipment: "north",
     name: "Often",
-    terms,
+    terms: short_terms,
     last_done: first_day,
     added: evening_of(first_day),
-    standing: judging.first_standing(terms, first_day, first_day),
+    standing: judging.first_standing(short_terms, first_day, first_day),
   })
 
   Book { state }
@@ -537,7 +538,7 @@ test "a change of spacing stops the voiding of just the runs up to the last that
   expect book.refusal_to_void(mistaken) is none
 
   // Changing it back, at the same moment, doesn't help.
-  expect book.respace(spacing_of(1, 5)) and book.respace(terms.spacing())
+  expect book.respace(spacing_of(1, 5)) and book.respace(short_terms.spacing())
   expect book.refusal_to_void(mistaken) == "already_voided"
   expect book.refusal_to_void(early) == "spacing_changed"
   expect book.refusal_to_void(good) == "spacing_changed"

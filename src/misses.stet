@@ -1,9 +1,11 @@
 // What it means for a miss to be on record. `State.rules` proves that every change keeps these, and
 // src/history.stet that they're just what an inspector is shown. Nothing here runs.
 import ./calendar { Day }
+import ./checking { Pass, Trial }
 import ./cycle { Cycle }
-import ./judging { Pass, Standing, Terms, Test, Trial }
+import ./judging { Standing }
 import ./state { SpacingChange, State }
+import ./terms { Terms, Test }
 
 // One period of one of a requirement's tests.
 pub data Miss { requirement: Text, test: Test, opens: Day, due: Day }

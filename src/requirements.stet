@@ -6,10 +6,11 @@ import server/http { Created, Reply, Request, Response }
 import server/verbs { Verbs }
 import ./calendar { Day }
 import ./cycle { Interval, Wait }
-import ./judging { Spacing, Terms }
+import ./judging
 import ./logbook
 import ./roles { Administrator, Reader }
 import ./state { database, Name, Reason, Requirement, Signature, SpacingChange, State, Withdrawal }
+import ./terms { Spacing, Terms }
 
 pub fn add_routes(edit router: http.Router<Text>) {
   router.read("GET /equipment/:id/requirements", list)

@@ -4,12 +4,13 @@ import json { Json }
 import server/http { Created, Reply, Request, Response }
 import server/verbs { Verbs }
 import ./calendar
-import ./judging { Kind, Test, Verdict }
+import ./checking { Kind, Verdict }
 import ./load { Kilowatts, Reading, Readings }
 import ./logbook
 import ./requirements { SignatureView, WithdrawalView, Why }
 import ./roles { Administrator, Reader, Worker }
 import ./state { database, Note, Run, Signature, State, Withdrawal }
+import ./terms { Test }
 
 // A reading each minute for two weeks.
 const max_readings = 20_161

@@ -3,11 +3,13 @@ import server/saved_state { Tx }
 import server/store
 import ./audit
 import ./calendar { Day }
+import ./checking { Kind }
 import ./cycle { Cycle }
-import ./judging { Finding, Kind, Spacing, Standing, Terms }
+import ./judging { Finding, Standing }
 import ./load { Rating, Readings }
 import ./misses { Miss }
 import ./roles { Role }
+import ./terms { Spacing, Terms }
 import ./voiding { Timing }
 
 pub const max_equipment = 200

@@ -1,22 +1,23 @@
 // These tests break each rule in `State.rules` on purpose. The routes never do, so nothing else
 // would notice if a rule were weakened or removed.
+import ./checking { Trial }
 import ./cycle { Cycle }
-import ./judging { Trial }
+import ./judging
 import ./load { Kilowatts, Reading }
 import ./logbook
 
 const generator = Equipment { name: "North", rated_kw: 500 }
 const signature = Signature { member: "1", name: "ann", at: Moment.epoch() }
 const withdrawal = Withdrawal { reason: "a mistake", signature }
-const terms = Terms { min_days: 20, max_days: 40, minutes: 30, load_percent: 30 }
+const monthly_terms = Terms { min_days: 20, max_days: 40, minutes: 30, load_percent: 30 }
 
 const monthly = Requirement {
   equipment: "north",
   name: "Monthly",
-  terms,
+  terms: monthly_terms,
   last_done: 0,
   added: signature,
-  standing: judging.first_standing(terms, 0, 0),
+  standing: judging.first_standing(monthly_terms, 0, 0),
 }
 
 const readings = Readings {
@@ -33,7 +34,7 @@ const run = Run {
 }
 
 const trial = Trial { kind: :test, rated_kw: 500, readings }
-const finding = judging.judge(trial, terms, monthly.standing).finding
+const finding = judging.judge(trial, monthly_terms, monthly.standing).finding
 
 fn sample_state() -> State {
   var state = State {}
@@ -104,7 +105,7 @@ test "only an administrator adds a requirement" {
 }
 
 test "a requirement is never removed, and its terms only change by a listed spacing" {
-  easier = Requirement { ..monthly, terms: Terms { ..terms, max_days: 400 } }
+  easier = Requirement { ..monthly, terms: Terms { ..monthly_terms, max_days: 400 } }
   expect not is_allowed(:administrator, state => state.requirements.put("monthly", easier))
   expect not is_allowed(:administrator, state => state.requirements.remove("monthly"))
 
@@ -135,7 +136,7 @@ test "what was logged and decided is never rewritten" {
 
 test "an inspector changes no records" {
   role = each(Role.inspector, Role.worker)
-  moved = Requirement { ..monthly, standing: judging.first_standing(terms, 5, 5) }
+  moved = Requirement { ..monthly, standing: judging.first_standing(monthly_terms, 5, 5) }
   (before, now) = (sample_state(), logged.at)
   broken = [
     broken_rule(before, role, now, state => state.requirements.put("monthly", moved)),
@@ -284,7 +285,7 @@ test "nobody moves a window, drops a heavier test or forgives a miss without a r
 }
 
 test "a run for one requirement doesn't let another's window move, and a new one starts afresh" {
-  standing = judging.first_standing(terms, 5, 5)
+  standing = judging.first_standing(monthly_terms, 5, 5)
   id = each("retired", "new")
   moved = Requirement { ..monthly, standing, retired: sample_state().requirements.get(id)?.retired }
   expect broken_by(state => state.requirements.put(id, moved))
@@ -379,7 +380,7 @@ test "only a run stops a test from being overdue" {
   broken = broken_rule(sample_state(), :administrator, by.at, state => {
     state.spacing_changes.put("monthly", [
       SpacingChange {
-        from: terms.spacing(),
+        from: monthly_terms.spacing(),
         to: spacing,
         reason: "New policy",
         signature: by,
@@ -390,7 +391,7 @@ test "only a run stops a test from being overdue" {
 
     state.requirements.put("monthly", Requirement {
       ..monthly,
-      terms: terms.with_spacing(spacing),
+      terms: monthly_terms.with_spacing(spacing),
       standing: judging.respace(monthly.standing, spacing, false),
     })
   })

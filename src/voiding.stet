@@ -1,8 +1,10 @@
 // What voiding its latest run does to a requirement's standing. That depends on whether it's voided
 // on the day that it was logged, or on a later one.
 import ./calendar { Day }
+import ./checking { Trial }
 import ./cycle { Cycle }
-import ./judging { Finding, Standing, Terms, Test, Trial }
+import ./judging { Finding, Standing }
+import ./terms { Terms, Test }
 
 // When a run is voided, counting from the day that it was logged.
 pub type Timing = same_day | later_day

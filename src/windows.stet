@@ -4,10 +4,12 @@ import time
 import server/http { Request }
 import server/verbs { Verbs }
 import ./calendar { Day }
-import ./judging { Test, Trial }
+import ./checking { Trial }
+import ./judging
 import ./load { Demand, Hundredths, Rating, Reading, Step }
 import ./roles { Reader }
 import ./state { database, Equipment, Requirement, State }
+import ./terms { Test }
 
 pub fn add_routes(edit router: http.Router<Text>) { router.read("GET /windows", list) }
 
