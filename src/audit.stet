@@ -4,6 +4,7 @@ import ./calendar { Day }
 import ./checking { Trial }
 import ./cycle { Cycle }
 import ./judging { Finding }
+import ./standing { Standing }
 import ./state { Requirement, Run, State }
 import ./voiding { Timing }
 
@@ -84,7 +85,7 @@ pub fn is_undone(before: State, after: State, run_id: Str, run: Run, today: Day)
 // Whether a new requirement begins by waiting for its first test.
 pub fn starts_afresh(requirement: Requirement, now: Moment) -> Bool {
   requirement.standing
-    == judging.first_standing(requirement.terms, requirement.last_done, calendar.day_of(now))
+    == Standing.first(requirement.terms, requirement.last_done, calendar.day_of(now))
 }
 
 // Whether the requirement's list of changes has gained one that says truly what was there before,
@@ -103,7 +104,7 @@ pub fn is_respaced(before: State, after: State, id: Str, now: Moment) -> Bool {
     and change.to == requirement.terms.spacing()
     and change.ended == Cycle { ..wait, settled: wait.missed_by(calendar.day_of(now)) }
     and change.last_counted == before.last_to_count(id)
-    and requirement.standing == judging.respace(was.standing, change.to, is_first_test)
+    and requirement.standing == was.standing.respaced(change.to, is_first_test)
 }
 
 // Whether this change logs or voids a run that has a finding for the requirement.

@@ -2,7 +2,8 @@
 import json { Json }
 import ./calendar { Day }
 import ./cycle { Cycle }
-import ./load { Demand, Rating, Readings, Stretch }
+import ./load { Demand, Rating, Readings, Steps, Stretch }
+import ./terms { Terms }
 
 pub type Kind = test | outage
 pub Kind is Json
@@ -39,30 +40,6 @@ pub data Check {
 pub data Pass { hold: Hold, cycle: Cycle }
 
 pub fn Check.pass(self) -> Pass? { Pass { hold: try @hold, cycle: @cycle } }
-
-// Whether a hold's times and days are those of the run's earliest stretch that counts, to its end.
-spec fn is_evidence(hold: Hold, trial: Trial, demand: Demand, cycle: Cycle) -> Bool {
-  items = trial.readings.items
-  any stretch: Stretch {
-    load.is_first_in_full(items, demand, cycle.first_valid_day(), stretch)
-      and hold.from == stretch.from
-      and hold.to == items[stretch.last].at
-      and hold.first_day
-        == (if demand.steps.size > 1 {
-          calendar.day_of(hold.from)
-        } else {
-          items[stretch.first].day
-        })
-      and hold.last_day == items[stretch.last].day
-  }
-}
-
-// Whether a check has `steps_held` just if its test has steps, and that's the most that the run
-// did.
-pub spec fn counts_steps(checked: Check, trial: Trial, demand: Demand) -> Bool {
-  count = checked.steps_held else return demand.steps.size == 1
-  demand.steps.size > 1 and load.is_most_steps(trial.readings.items, demand, load.any_day, count)
-}
 
 pub fn check_run(trial: Trial, demand: Demand, counts_outages: Bool, cycle: Cycle) -> Check {
   // A run counts exactly when it held the load in or after the window.
@@ -145,24 +122,6 @@ pub fn find_pass(trial: Trial, demand: Demand, cycle: Cycle) -> Pass? {
   }
 }
 
-// Whether it has the run's evidence for this wait, and makes the misses before that final.
-pub spec fn is_pass(pass: Pass, trial: Trial, demand: Demand, cycle: Cycle) -> Bool {
-  is_evidence(pass.hold, trial, demand, cycle)
-    and pass.cycle == Cycle { ..cycle, settled: cycle.missed_by(pass.hold.first_day) }
-}
-
-// Whether ending this wait, and spacing the next from the hold, takes at most one miss off the
-// count, whatever day it's logged on. If the load was held over deadlines, it may take one more for
-// each of those.
-pub spec fn takes_only_its_own_miss(pass: Pass, cycle: Cycle) -> Bool {
-  hold = pass.hold
-  run_over = cycle.missed_by(hold.last_day) - cycle.missed_by(hold.first_day)
-  every logged_on: Day {
-    missed_since = max(0, (logged_on - hold.last_day).ceil_div(cycle.interval) - 1)
-    pass.cycle.settled + missed_since >= cycle.missed_by(logged_on) - 1 - run_over
-  }
-}
-
 // Says why a run didn't count, given whether it did every step on any day.
 fn shortfall(readings: Readings, demand: Demand, did_every_step: Bool, cycle: Cycle) -> Verdict {
   claim result is not :met and result is not :weak
@@ -179,5 +138,59 @@ fn shortfall(readings: Readings, demand: Demand, did_every_step: Bool, cycle: Cy
     :readings_too_far_apart
   } else {
     :load_not_held
+  }
+}
+
+// What these terms ask of this run's equipment, for a test with these steps.
+pub spec fn asked(trial: Trial, terms: Terms, steps: Steps) -> Demand {
+  Demand { rated_kw: trial.rated_kw, steps, max_gap_minutes: terms.max_reading_gap_minutes }
+}
+
+// Whether the run is of a kind that may count, and did these steps once the cycle's window had
+// opened.
+pub spec fn shows(trial: Trial, terms: Terms, steps: Steps, cycle: Cycle) -> Bool {
+  (trial.kind is :test or terms.counts_outages)
+    and load.is_held(trial.readings, asked(trial, terms, steps), cycle.first_valid_day())
+}
+
+// Whether a hold's times and days are those of the run's earliest stretch that counts, to its end.
+spec fn is_evidence(hold: Hold, trial: Trial, demand: Demand, cycle: Cycle) -> Bool {
+  items = trial.readings.items
+  any stretch: Stretch {
+    load.is_first_in_full(items, demand, cycle.first_valid_day(), stretch)
+      and hold.from == stretch.from
+      and hold.to == items[stretch.last].at
+      and hold.first_day
+        == (if demand.steps.size > 1 {
+          calendar.day_of(hold.from)
+        } else {
+          items[stretch.first].day
+        })
+      and hold.last_day == items[stretch.last].day
+  }
+}
+
+// Whether a check has `steps_held` just if its test has steps, and that's the most that the run
+// did.
+pub spec fn counts_steps(checked: Check, trial: Trial, demand: Demand) -> Bool {
+  count = checked.steps_held else return demand.steps.size == 1
+  demand.steps.size > 1 and load.is_most_steps(trial.readings.items, demand, load.any_day, count)
+}
+
+// Whether it has the run's evidence for this wait, and makes the misses before that final.
+pub spec fn is_pass(pass: Pass, trial: Trial, demand: Demand, cycle: Cycle) -> Bool {
+  is_evidence(pass.hold, trial, demand, cycle)
+    and pass.cycle == Cycle { ..cycle, settled: cycle.missed_by(pass.hold.first_day) }
+}
+
+// Whether ending this wait, and spacing the next from the hold, takes at most one miss off the
+// count, whatever day it's logged on. If the load was held over deadlines, it may take one more for
+// each of those.
+pub spec fn takes_only_its_own_miss(pass: Pass, cycle: Cycle) -> Bool {
+  hold = pass.hold
+  run_over = cycle.missed_by(hold.last_day) - cycle.missed_by(hold.first_day)
+  every logged_on: Day {
+    missed_since = max(0, (logged_on - hold.last_day).ceil_div(cycle.interval) - 1)
+    pass.cycle.settled + missed_since >= cycle.missed_by(logged_on) - 1 - run_over
   }
 }

@@ -1,49 +1,14 @@
 // Decides what a run did for a requirement, and where that leaves the requirement.
 import ./calendar { Day }
 import ./checking {
-  Check, Hold, Pass, Trial, check_run, counts_steps, find_pass, is_pass, takes_only_its_own_miss,
+  Check, Hold, Pass, Trial, asked, check_run, counts_steps, find_pass, is_pass, shows,
+  takes_only_its_own_miss,
 }
 import ./cycle { Cycle }
-import ./load { Demand, Steps, Stretch }
-import ./terms { HeavierTest, Spacing, Terms, Test }
-
-// What a requirement is waiting for. `weak_days` has the day of each weak test that was counted
-// since the last good one, and `heavier` is the wait for a heavier test, while one is owed.
-pub data Standing { regular: Cycle, weak_days: List<Day> = [], heavier: Cycle? = none }
-
-pub fn Standing.cycle_of(self, which: Test) -> Cycle? {
-  match which {
-    :regular => @regular
-    :heavier => @heavier
-  }
-}
-
-// The test after one on `last_done` is spaced from it. With no earlier test, the first one may be
-// done from today.
-pub fn first_standing(terms: Terms, last_done: Day?, today: Day) -> Standing {
-  claim result.weak_days.size == 0 and result.heavier is none
-  claim if last_done is some(day) {
-    result.regular.is_spaced_from(day, terms.min_days, terms.max_days)
-  } else {
-    result.regular.is_spaced_from(today, 0, terms.max_days)
-  }
-
-  regular = match last_done {
-    some(day) => cycle.after_test(day, terms.min_days, terms.max_days)
-    none => cycle.after_test(today, 0, terms.max_days)
-  }
-
-  Standing { regular }
-}
-
-// Spaces the regular window anew, from the same day. A first test may still be done from that day.
-pub fn respace(standing: Standing, spacing: Spacing, is_first_test: Bool) -> Standing {
-  min_days = if is_first_test { 0 } else { spacing.min_days }
-  Standing {
-    ..standing,
-    regular: cycle.after_test(standing.regular.began, min_days, spacing.max_days),
-  }
-}
+import ./load { Demand }
+import ./standing { Standing }
+import ./terms { Terms, Test }
+import ./weak_tests { are_apart, counts_weak_test, is_weak_on, weak_steps }
 
 // How many misses were final in each of a standing's waits.
 pub data Settled { regular: Size, heavier: Size }
@@ -100,81 +65,6 @@ pub spec fn Finding.has_pass(self, which: Test, pass: Pass) -> Bool {
 }
 
 pub data Ruling { finding: Finding, standing: Standing }
-
-// What these terms ask of this run's equipment, for a test with these steps.
-spec fn asked(trial: Trial, terms: Terms, steps: Steps) -> Demand {
-  Demand { rated_kw: trial.rated_kw, steps, max_gap_minutes: terms.max_reading_gap_minutes }
-}
-
-// Whether the run is of a kind that may count, and did these steps once the cycle's window had
-// opened.
-spec fn shows(trial: Trial, terms: Terms, steps: Steps, cycle: Cycle) -> Bool {
-  (trial.kind is :test or terms.counts_outages)
-    and load.is_held(trial.readings, asked(trial, terms, steps), cycle.first_valid_day())
-}
-
-// Whether a check has the run's evidence and makes the misses before it final, or else has neither.
-spec fn settles(checked: Check, trial: Trial, demand: Demand, cycle: Cycle) -> Bool {
-  pass = checked.pass() else return checked.cycle == cycle
-  is_pass(pass, trial, demand, cycle)
-}
-
-// The day on which a run's load was last held, by its first hold and `count` of its repeats.
-spec fn held_until(first: Hold, repeats: [Pass], count: Int) -> Int {
-  if repeats.get(count - 1) is some(pass) { pass.hold.last_day } else { first.last_day }
-}
-
-// Whether the run met this period on a later day, in the wait that's spaced from `day`.
-spec fn is_repeat(pass: Pass, trial: Trial, terms: Terms, day: Int) -> Bool {
-  wait = Cycle { ..pass.cycle, settled: 0 }
-  wait.is_spaced_from(day, max(terms.min_days, 1), terms.max_days)
-    and is_pass(pass, trial, asked(trial, terms, terms.all_steps()), wait)
-    and takes_only_its_own_miss(pass, wait)
-}
-
-spec fn are_repeats(repeats: [Pass], trial: Trial, terms: Terms, first: Hold) -> Bool {
-  every i, pass in repeats { is_repeat(pass, trial, terms, held_until(first, repeats, i)) }
-}
-
-spec fn weak_steps(terms: Terms, rule: HeavierTest) -> Steps {
-  load.steady(terms.all_steps().sum(step => step.minutes), rule.weak_from_percent)
-}
-
-// Whether the run's first stretch at a weak test's load began on `day`.
-spec fn is_weak_on(day: Day, trial: Trial, terms: Terms, cycle: Cycle) -> Bool {
-  rule = terms.heavier_test else return false
-  light = asked(trial, terms, weak_steps(terms, rule))
-  items = trial.readings.items
-  any stretch: Stretch {
-    load.is_first_in_full(items, light, cycle.first_valid_day(), stretch)
-      and items[stretch.first].day == day
-  }
-}
-
-// Whether weak tests on these two days, in either order, are far enough apart for both to count.
-spec fn are_apart(one: Int, other: Int, terms: Terms) -> Bool {
-  one != other and (one >= other + terms.min_days or other >= one + terms.min_days)
-}
-
-// Whether `after` has counted a weak test on `day`, unless it's too close to one in the count. If
-// it's one too many, the count starts again, and a heavier test opens on the day of the latest.
-spec fn counts_weak_test(before: Standing, after: Standing, terms: Terms, day: Day) -> Bool {
-  rule = terms.heavier_test else return false
-  if (any counted in before.weak_days { not are_apart(counted, day, terms) }) {
-    return after == before
-  }
-
-  if before.weak_days.size + 1 < rule.after_weak_tests {
-    return after.heavier is none and after.weak_days == before.weak_days + [day]
-  }
-
-  added = after.heavier else return false
-  after.weak_days.size == 0
-    and added.is_spaced_from(added.opens, 0, rule.within_days)
-    and (added.opens == day or before.weak_days.has(added.opens))
-    and added.opens >= day
-    and every earlier in before.weak_days { added.opens >= earlier }
-}
 
 pub fn judge(trial: Trial, terms: Terms, standing: Standing) -> Ruling {
   claim (result.finding.regular.verdict is :met)
@@ -282,10 +172,10 @@ pub fn judge(trial: Trial, terms: Terms, standing: Standing) -> Ruling {
 
     // A good test that's logged late doesn't excuse the weak ones that were done after it.
     next.weak_days.retain(day => day > last_day and day >= last_day + terms.min_days)
-  } else if weak_day(trial, terms, standing.regular) is some(day) {
+  } else if weak_tests.find_day(trial, terms, standing.regular) is some(day) {
     regular.verdict = :weak
     if standing.heavier is none {
-      next.add_weak_test(terms, day)
+      weak_tests.count(edit next, terms, day)
       prove counts_weak_test(standing, next, terms, day)  // This saves a long search.
     }
   }
@@ -334,32 +224,25 @@ fn find_repeats(trial: Trial, terms: Terms, first: Hold) -> List<Pass> {
   }
 }
 
-// For a run that didn't count, returns its day if it was a weak test. An outage's load isn't the
-// worker's choice, so it's never one.
-fn weak_day(trial: Trial, terms: Terms, cycle: Cycle) -> Day? {
-  claim (result is not none)
-    == (trial.kind is :test
-      and terms.heavier_test is some(rule)
-      and shows(trial, terms, weak_steps(terms, rule), cycle))
-  claim if result is some(day) { is_weak_on(day, trial, terms, cycle) }
-
-  heavier = try terms.heavier_test
-  if trial.kind is :outage { return none }
-  regular = terms.demand(trial.rated_kw)
-  light = Demand { ..regular, steps: load.steady(regular.minutes(), heavier.weak_from_percent) }
-  stretch = try trial.readings.find_stretch(light, cycle.first_valid_day())
-  trial.readings.items[stretch.first].day
+// Whether a check has the run's evidence and makes the misses before it final, or else has neither.
+spec fn settles(checked: Check, trial: Trial, demand: Demand, cycle: Cycle) -> Bool {
+  pass = checked.pass() else return checked.cycle == cycle
+  is_pass(pass, trial, demand, cycle)
 }
 
-fn Standing.add_weak_test(edit self, terms: Terms, day: Day) {
-  heavier = terms.heavier_test else panic("a test is only weak under terms with a heavier test")
-  spacing = max(terms.min_days, 1)
-  if @weak_days.any(counted => (day - counted).abs() < spacing) { return }
+// The day on which a run's load was last held, by its first hold and `count` of its repeats.
+spec fn held_until(first: Hold, repeats: [Pass], count: Int) -> Int {
+  if repeats.get(count - 1) is some(pass) { pass.hold.last_day } else { first.last_day }
+}
 
-  @weak_days.push(day)
-  if @weak_days.size < heavier.after_weak_tests { return }
+// Whether the run met this period on a later day, in the wait that's spaced from `day`.
+spec fn is_repeat(pass: Pass, trial: Trial, terms: Terms, day: Int) -> Bool {
+  wait = Cycle { ..pass.cycle, settled: 0 }
+  wait.is_spaced_from(day, max(terms.min_days, 1), terms.max_days)
+    and is_pass(pass, trial, asked(trial, terms, terms.all_steps()), wait)
+    and takes_only_its_own_miss(pass, wait)
+}
 
-  latest = @weak_days.max() else panic("a day was just added")
-  @heavier = cycle.after_test(latest, 0, heavier.within_days)
-  @weak_days.clear()
+spec fn are_repeats(repeats: [Pass], trial: Trial, terms: Terms, first: Hold) -> Bool {
+  every i, pass in repeats { is_repeat(pass, trial, terms, held_until(first, repeats, i)) }
 }

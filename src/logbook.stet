@@ -3,9 +3,10 @@
 import error
 import ./calendar { Day }
 import ./checking { Kind, Trial }
-import ./judging { Standing }
+import ./judging
 import ./load { Readings }
 import ./misses { Miss }
+import ./standing { Standing }
 import ./state { Note, Reason, Requirement, Run, Signature, SpacingChange, State, Withdrawal }
 import ./terms { Spacing, Terms }
 import ./voiding
@@ -304,7 +305,7 @@ pub fn change_spacing(
 
   last_counted = state.last_to_count(id)
   is_first_test = was.last_done is none and last_counted is none
-  standing = judging.respace(was.standing, spacing, is_first_test)
+  standing = was.standing.respaced(spacing, is_first_test)
   if standing.regular.due < today {
     fail error.conflict("The test would have been due before today.", code: "due_in_past")
   }

@@ -1,7 +1,6 @@
 // Generated sequences of runs, entered in a State and read back as an inspector would.
 import json
 import ./history { History, Outcome, Period }
-import ./judging
 import ./load { Reading }
 import ./state { Equipment }
 import ./terms { HeavierTest, Terms }
@@ -45,7 +44,7 @@ fn Book.new() -> Book {
     terms: short_terms,
     last_done: first_day,
     added: evening_of(first_day),
-    standing: judging.first_standing(short_terms, first_day, first_day),
+    standing: Standing.first(short_terms, first_day, first_day),
   })
 
   Book { state }

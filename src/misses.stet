@@ -3,7 +3,8 @@
 import ./calendar { Day }
 import ./checking { Pass, Trial }
 import ./cycle { Cycle }
-import ./judging { Standing }
+import ./judging
+import ./standing { Standing }
 import ./state { SpacingChange, State }
 import ./terms { Terms, Test }
 

@@ -6,9 +6,9 @@ import server/http { Created, Reply, Request, Response }
 import server/verbs { Verbs }
 import ./calendar { Day }
 import ./cycle { Interval, Wait }
-import ./judging
 import ./logbook
 import ./roles { Administrator, Reader }
+import ./standing { Standing }
 import ./state { database, Name, Reason, Requirement, Signature, SpacingChange, State, Withdrawal }
 import ./terms { Spacing, Terms }
 
@@ -106,7 +106,7 @@ fn add(caller: Administrator, request: Request, id: Str, new: NewRequirement) ->
       terms: new.terms,
       last_done,
       added: Signature.of(tx),
-      standing: judging.first_standing(new.terms, last_done, today),
+      standing: Standing.first(new.terms, last_done, today),
     }
 
     requirement_id = tx.new_id()

@@ -1,14 +1,21 @@
 // Runs, and the terms that they're judged by, for the tests that need no server.
 import ./calendar { Day }
 import ./checking { Kind, Trial, Verdict }
-import ./judging { Standing, first_standing, judge }
-import ./load { Kilowatts, Reading, Readings }
+import ./judging { judge }
+import ./load { Kilowatts, Reading, Readings, Step }
+import ./standing { Standing }
 import ./terms { HeavierTest, Terms }
 
 pub const monthly = Terms { min_days: 20, max_days: 40, minutes: 30, load_percent: 30 }
 
+pub const stepped = Terms {
+  min_days: 20,
+  max_days: 40,
+  steps: [Step { minutes: 30, load_percent: 50 }, Step { minutes: 60, load_percent: 75 }],
+}
+
 // The last test was on day 0, so the window is days 20 to 40.
-pub const waiting = first_standing(monthly, 0, 0)
+pub const waiting = Standing.first(monthly, 0, 0)
 
 // Makes a run of a 500 kW generator, from pairs of a minute since `day` began and a load.
 pub fn trial_of(kind: Kind, day: Day, points: [(Int, Kilowatts)]) -> Trial {

@@ -5,10 +5,11 @@ import ./audit
 import ./calendar { Day }
 import ./checking { Kind }
 import ./cycle { Cycle }
-import ./judging { Finding, Standing }
+import ./judging { Finding }
 import ./load { Rating, Readings }
 import ./misses { Miss }
 import ./roles { Role }
+import ./standing { Standing }
 import ./terms { Spacing, Terms }
 import ./voiding { Timing }
 

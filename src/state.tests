@@ -17,7 +17,7 @@ const monthly = Requirement {
   terms: monthly_terms,
   last_done: 0,
   added: signature,
-  standing: judging.first_standing(monthly_terms, 0, 0),
+  standing: Standing.first(monthly_terms, 0, 0),
 }
 
 const readings = Readings {
@@ -136,7 +136,7 @@ test "what was logged and decided is never rewritten" {
 
 test "an inspector changes no records" {
   role = each(Role.inspector, Role.worker)
-  moved = Requirement { ..monthly, standing: judging.first_standing(monthly_terms, 5, 5) }
+  moved = Requirement { ..monthly, standing: Standing.first(monthly_terms, 5, 5) }
   (before, now) = (sample_state(), logged.at)
   broken = [
     broken_rule(before, role, now, state => state.requirements.put("monthly", moved)),
@@ -285,7 +285,7 @@ test "nobody moves a window, drops a heavier test or forgives a miss without a r
 }
 
 test "a run for one requirement doesn't let another's window move, and a new one starts afresh" {
-  standing = judging.first_standing(monthly_terms, 5, 5)
+  standing = Standing.first(monthly_terms, 5, 5)
   id = each("retired", "new")
   moved = Requirement { ..monthly, standing, retired: sample_state().requirements.get(id)?.retired }
   expect broken_by(state => state.requirements.put(id, moved))
@@ -392,7 +392,7 @@ test "only a run stops a test from being overdue" {
     state.requirements.put("monthly", Requirement {
       ..monthly,
       terms: monthly_terms.with_spacing(spacing),
-      standing: judging.respace(monthly.standing, spacing, false),
+      standing: monthly.standing.respaced(spacing, false),
     })
   })
 

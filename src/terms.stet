@@ -66,17 +66,6 @@ fn HeavierTest.asks_more_than(self, regular: Steps) -> Bool {
   load.would_meet(heavier, regular) and not load.would_meet(regular, heavier)
 }
 
-// Whether these are the steps that were given, or else one of the given minutes and load.
-spec fn are_as_given(
-  found: [Step],
-  minutes: Minutes?,
-  percent: Percent?,
-  steps: RisingSteps?,
-) -> Bool {
-  if steps is some(given) { return found == given }
-  found.size == 1 and found[0].minutes == minutes and found[0].load_percent == percent
-}
-
 pub fn HeavierTest.all_steps(self) -> Steps {
   claim are_as_given(result, @minutes, @load_percent, @steps)
 
@@ -105,4 +94,15 @@ pub fn Terms.spacing(self) -> Spacing { Spacing { min_days: @min_days, max_days:
 
 pub fn Terms.with_spacing(self, spacing: Spacing) -> Terms {
   Terms { ..self, min_days: spacing.min_days, max_days: spacing.max_days }
+}
+
+// Whether these are the steps that were given, or else one of the given minutes and load.
+spec fn are_as_given(
+  found: [Step],
+  minutes: Minutes?,
+  percent: Percent?,
+  steps: RisingSteps?,
+) -> Bool {
+  if steps is some(given) { return found == given }
+  found.size == 1 and found[0].minutes == minutes and found[0].load_percent == percent
 }

@@ -3,7 +3,8 @@
 import ./calendar { Day }
 import ./checking { Trial }
 import ./cycle { Cycle }
-import ./judging { Finding, Standing }
+import ./judging { Finding }
+import ./standing { Standing }
 import ./terms { Terms, Test }
 
 // When a run is voided, counting from the day that it was logged.
@@ -12,12 +13,12 @@ pub type Timing = same_day | later_day
 // Returns the standing once the latest run, whose finding this is, is voided. Returns none if it's
 // too late for that.
 pub fn undo(finding: Finding, standing: Standing, today: Day, timing: Timing) -> Standing? {
-  match (timing, finding.standing_before()) {
-    (:same_day, some(found)) => undo_on_same_day(finding, standing, found)
-
-    // An older version saved too little to undo the run in full.
-    (:same_day, none) => undo_on_later_day(finding, standing, today)
-    (:later_day, _) => undo_on_later_day(finding, standing, today)
+  // A finding that an older version saved doesn't say what the run found, so it's always undone as
+  // on a later day.
+  if timing is :same_day and finding.standing_before() is some(found) {
+    undo_on_same_day(finding, standing, found)
+  } else {
+    undo_on_later_day(finding, standing, today)
   }
 }
 
@@ -28,26 +29,6 @@ fn undo_on_same_day(finding: Finding, standing: Standing, found: Standing) -> St
     regular: if finding.moves(:regular) { found.regular } else { standing.regular },
     weak_days: found.weak_days,
     heavier: if finding.moves(:heavier) { found.heavier } else { standing.heavier },
-  }
-}
-
-// Voiding a run on its own day is never refused, and leaves just the standing that it found. If it
-// didn't count and the spacing has changed since, the window keeps the new spacing.
-pub proof fn a_same_day_void_leaves_no_trace(
-  trial: Trial,
-  terms: Terms,
-  before: Standing,
-  respaced: Cycle,
-  today: Day,
-) {
-  claim if judging.judge(trial, terms, before) returns ruling {
-    undo(ruling.finding, ruling.standing, today, :same_day) == before
-  }
-
-  claim if judging.judge(trial, terms, before) returns ruling {
-    ruling.finding.regular.verdict is :met
-      or undo(ruling.finding, Standing { ..ruling.standing, regular: respaced }, today, :same_day)
-        == Standing { ..before, regular: respaced }
   }
 }
 
@@ -91,6 +72,26 @@ fn undo_on_later_day(finding: Finding, standing: Standing, today: Day) -> Standi
   }
 
   restored
+}
+
+// Voiding a run on its own day is never refused, and leaves just the standing that it found. If it
+// didn't count and the spacing has changed since, the window keeps the new spacing.
+pub proof fn a_same_day_void_leaves_no_trace(
+  trial: Trial,
+  terms: Terms,
+  before: Standing,
+  respaced: Cycle,
+  today: Day,
+) {
+  claim if judging.judge(trial, terms, before) returns ruling {
+    undo(ruling.finding, ruling.standing, today, :same_day) == before
+  }
+
+  claim if judging.judge(trial, terms, before) returns ruling {
+    ruling.finding.regular.verdict is :met
+      or undo(ruling.finding, Standing { ..ruling.standing, regular: respaced }, today, :same_day)
+        == Standing { ..before, regular: respaced }
+  }
 }
 
 // Voiding a run on a later day puts the window, the weak tests and the heavier test back as they
