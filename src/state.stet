@@ -217,203 +217,86 @@ pub State is saved_state.Stored {
   // This runs after every change, whichever route made it. If a rule is broken, nothing is saved.
   fn rules(before: State, after: State, edit tx: Tx) {
     // A new table won't compile until it's listed here.
-    State { equipment, requirements, runs, readings, findings, spacing_changes } = after
-    is_administrator = tx.role >= Role.administrator.rank
+    State { equipment: _, requirements: _, runs: _, readings: _, findings: _, spacing_changes: _ } =
+      after
 
-    equipment_is_fixed = equipment.all_old_rows(before.equipment, _ => false)
-    kept_equipment_is_fixed =
-      tx.keeps_rule("equipment is never changed or removed", equipment_is_fixed)
-    proved require kept_equipment_is_fixed
+    change = audit.Change { before, after, now: tx.now }
 
-    // Easier terms would otherwise change what the past periods had to show.
-    terms_are_fixed = requirements.all_changes(before.requirements, (_, earlier, later) => {
-      was = earlier else return true
-      later is some(now)
-        and now == Requirement {
-          ..was,
-          terms: was.terms.with_spacing(now.terms.spacing()),
-          standing: now.standing,
-          retired: was.retired else now.retired,
-        }
-    })
+    // Who may do what
+    may_log = tx.role >= Role.worker.rank
+    is_admin = tx.role >= Role.administrator.rank
+    tx.guard_rule("an inspector changes no records", may_log or change.edits_no_records())
+    tx.guard_rule("only an administrator sets up tests", is_admin or change.sets_up_nothing())
+    tx.guard_rule("only an administrator changes the spacing", is_admin or change.keeps_spacing())
+    tx.guard_rule("only an administrator voids a run", is_admin or change.voids_no_run())
+    tx.guard_rule("only an administrator disputes a run", is_admin or change.disputes_no_run())
 
-    kept_terms_are_fixed =
-      tx.keeps_rule("a requirement's other terms are never changed or removed", terms_are_fixed)
-    proved require kept_terms_are_fixed
+    // What never changes
+    same_equipment =
+      tx.keeps_rule("equipment is never changed or removed", change.keeps_equipment())
+    proved require same_equipment
 
-    as_listed = spacing_changes.all_changes(before.spacing_changes, (id, _, _) => {
-      audit.is_respaced(before, after, id, tx.now)
-    })
-      and requirements.all_changes(before.requirements, (id, earlier, later) => {
-        was = earlier else return true
-        later?.terms == was.terms or audit.is_respaced(before, after, id, tx.now)
-      })
+    same_terms = tx.keeps_rule(
+      "a requirement's other terms are never changed or removed",
+      change.keeps_terms(),
+    )
+    proved require same_terms
 
-    kept_as_listed = tx.keeps_rule("a change of spacing is just what's listed", as_listed)
-    proved require kept_as_listed
+    same_evidence =
+      tx.keeps_rule("what was logged and decided is never rewritten", change.keeps_evidence())
+    proved require same_evidence
 
-    respaced_by_administrator =
-      is_administrator or spacing_changes.all_changes(before.spacing_changes, (_, _, _) => false)
+    // Logging a run
+    truly_dated = tx.keeps_rule("a reading has the date of its own time", change.has_true_dates())
+    proved require truly_dated
 
-    tx.guard_rule("only an administrator changes the spacing", respaced_by_administrator)
+    closely_read = tx.keeps_rule("a new run has a reading every 24 hours", change.has_no_long_gap())
+    proved require closely_read
 
-    runs_are_only_marked = runs.all_changes(before.runs, (_, earlier, later) => {
-      was = earlier else return true
-      later is some(now)
-        and was.voided is none
-        and now == Run { ..was, voided: now.voided, disputed: was.disputed else now.disputed }
-    })
+    possible =
+      tx.keeps_rule("a new run has no reading over twice the rating", change.has_possible_loads())
+    proved require possible
 
-    evidence_is_fixed = runs_are_only_marked
-      and readings.all_old_rows(before.readings, _ => false)
-      and findings.all_old_rows(before.findings, _ => false)
+    in_full = tx.keeps_rule("a run is saved in full", change.saves_runs_in_full())
+    proved require in_full
 
-    kept_evidence_is_fixed =
-      tx.keeps_rule("what was logged and decided is never rewritten", evidence_is_fixed)
-    proved require kept_evidence_is_fixed
+    as_judged = tx.keeps_rule("what's saved for a run is what was judged", change.saves_as_judged())
+    proved require as_judged
 
-    voided_by_administrator = is_administrator
-      or runs.all_changes(before.runs, (_, earlier, later) => earlier?.voided == later?.voided)
+    // Voiding a run
+    tx.guard_rule("only the latest run is voided", change.voids_only_the_latest())
+    tx.guard_rule("no run is voided across a change of spacing", change.voids_nothing_respaced())
 
-    tx.guard_rule("only an administrator voids a run", voided_by_administrator)
+    undone = tx.keeps_rule("voiding a run undoes it", change.undoes_voided_runs())
+    proved require undone
 
-    disputed_by_administrator = is_administrator
-      or runs.all_changes(before.runs, (_, earlier, later) => earlier?.disputed == later?.disputed)
+    // What's owed
+    as_listed =
+      tx.keeps_rule("a change of spacing is just what's listed", change.respaces_as_listed())
+    proved require as_listed
 
-    tx.guard_rule("only an administrator disputes a run", disputed_by_administrator)
+    for_cause =
+      tx.keeps_rule("only a run or a new spacing changes what's owed", change.moves_for_cause())
+    proved require for_cause
 
-    inspector_only_reads = tx.role >= Role.worker.rank
-      or (requirements.all_changes(before.requirements, (_, _, _) => false)
-        and runs.all_changes(before.runs, (_, _, _) => false)
-        and readings.all_changes(before.readings, (_, _, _) => false)
-        and findings.all_changes(before.findings, (_, _, _) => false))
+    stays_overdue =
+      tx.keeps_rule("only a run stops a test from being overdue", change.keeps_overdue())
+    proved require stays_overdue
 
-    tx.guard_rule("an inspector changes no records", inspector_only_reads)
-
-    set_up_by_administrator = is_administrator
-      or (equipment.all_changes(before.equipment, (_, _, _) => false)
-        and requirements.all_changes(before.requirements, (_, earlier, later) => {
-          earlier is not none and earlier?.retired == later?.retired
-        }))
-
-    tx.guard_rule("only an administrator sets up tests", set_up_by_administrator)
-
-    truly_dated = readings.all_changes(before.readings, (_, _, later) => {
-      later is some(saved) and saved.items.all(it => it.day == calendar.day_of(it.at))
-    })
-
-    kept_truly_dated = tx.keeps_rule("a reading has the date of its own time", truly_dated)
-    proved require kept_truly_dated
-
-    // A run is judged by the readings that are saved with it, so none counts across a longer gap.
-    // Runs from before this rule may have one, which is why the type of the readings allows it.
-    closely_read = readings.all_changes(before.readings, (_, _, later) => {
-      later is some(saved)
-        and every i in 1..saved.items.size { saved.items[i].at - saved.items[i - 1].at <= 24h }
-    })
-
-    kept_closely_read = tx.keeps_rule("a new run has a reading every 24 hours", closely_read)
-    proved require kept_closely_read
-
-    // Runs from before this rule may have a higher reading, and keep their verdicts.
-    within_rating = readings.all_changes(before.readings, (id, _, later) => {
-      later is some(saved)
-        and runs.get(id) is some(run)
-        and equipment.get(run.equipment) is some(machine)
-        and saved.items.all(it => it.kw.units <= 2 * machine.rated_kw.units)
-    })
-
-    kept_within_rating =
-      tx.keeps_rule("a new run has no reading over twice the rating", within_rating)
-    proved require kept_within_rating
-
-    logged_in_full = runs.all_changes(before.runs, (id, earlier, later) => {
-      earlier is not none
-        or (later is some(run) and audit.is_logged_in_full(before, after, id, run, tx.now))
-    })
-
-    kept_logged_in_full = tx.keeps_rule("a run is saved in full", logged_in_full)
-    proved require kept_logged_in_full
-
-    as_judged = findings.all_changes(before.findings, ((requirement_id, run_id), _, later) => {
-      later is some(finding) and audit.is_as_judged(before, after, requirement_id, run_id, finding)
-    })
-
-    kept_as_judged = tx.keeps_rule("what's saved for a run is what was judged", as_judged)
-    proved require kept_as_judged
-
-    is_latest = runs.all_changes(before.runs, (id, earlier, later) => {
-      run = earlier else return true
-      run.voided == later?.voided or audit.is_latest(before, id, run)
-    })
-
-    tx.guard_rule("only the latest run is voided", is_latest)
-
-    // Undoing it would bring back a window with the old spacing.
-    voided_in_time = runs.all_changes(before.runs, (id, earlier, later) => {
-      run = earlier else return true
-      run.voided == later?.voided or not audit.precedes_respacing(before, id, run)
-    })
-
-    tx.guard_rule("no run is voided across a change of spacing", voided_in_time)
-
-    as_undone = runs.all_changes(before.runs, (id, earlier, later) => {
-      run = earlier else return true
-      run.voided == later?.voided
-        or audit.is_undone(before, after, id, run, calendar.day_of(tx.now))
-    })
-
-    kept_as_undone = tx.keeps_rule("voiding a run undoes it", as_undone)
-    proved require kept_as_undone
-
-    // With the rules above, this leaves no other way to move a window or drop a heavier test.
-    moved_by_runs = requirements.all_changes(before.requirements, (id, earlier, later) => {
-      now = later else return false
-      was = earlier else return audit.starts_afresh(now, tx.now)
-      now.standing == was.standing or now.terms != was.terms or audit.has_run_for(before, after, id)
-    })
-
-    kept_moved_by_runs =
-      tx.keeps_rule("only a run or a new spacing changes what's owed", moved_by_runs)
-    proved require kept_moved_by_runs
-
-    stays_overdue = requirements.all_changes(before.requirements, (id, earlier, later) => {
-      was = earlier else return true
-      now = later else return false
-      today = calendar.day_of(tx.now)
-      not was.standing.regular.is_overdue(today)
-        or now.standing.regular.is_overdue(today)
-        or audit.has_run_for(before, after, id)
-    })
-
-    kept_stays_overdue = tx.keeps_rule("only a run stops a test from being overdue", stays_overdue)
-    proved require kept_stays_overdue
-
+    // Quotas
     tx.guard_rule(
       "the equipment is within its quota",
-      equipment.size() <= max_equipment,
+      after.equipment.size() <= max_equipment,
       message: "There is too much equipment.",
     )
-
     tx.guard_rule(
       "the requirements are within their quota",
-      requirements.all_new_values(
-        before.requirements,
-        row => row.equipment,
-        id => {
-          requirements.count_by(it => it.equipment, id) <= max_requirements_each
-        },
-      ),
+      change.fits_requirement_quota(),
       message: "This equipment has too many requirements.",
     )
-
     tx.guard_rule(
       "the runs are within their quota",
-      runs.all_new_values(
-        before.runs,
-        row => row.equipment,
-        id => { runs.count_by(it => it.equipment, id) <= max_runs_each },
-      ),
+      change.fits_run_quota(),
       message: "This equipment has too many runs.",
     )
 
