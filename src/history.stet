@@ -9,8 +9,9 @@ import ./checking { Hold, Kind, Pass }
 import ./cycle { Cycle }
 import ./load { Demand, Hundredths, Rating }
 import ./misses { Miss }
-import ./requirements { RequirementView, SignatureView }
+import ./requirements { RequirementView }
 import ./roles { Reader }
+import ./signatures { SignatureView, signature_view }
 import ./state { database, Requirement, Run, SpacingChange, State }
 import ./terms { Test }
 
@@ -330,7 +331,7 @@ fn add_ended(edit periods: List<Period>, pass: Pass, demand: Demand, run_id: Str
     held_from: hold.from,
     held_to: hold.to,
     steps: held_steps(hold, demand),
-    logged: requirements.signature_view(run.logged),
+    logged: signature_view(run.logged),
   }
 
   add_missed(edit periods, cycle, cycle.settled)

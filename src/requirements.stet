@@ -8,6 +8,7 @@ import ./calendar { Day }
 import ./cycle { Interval, Wait }
 import ./logbook
 import ./roles { Administrator, Reader }
+import ./signatures { SignatureView, Why, WithdrawalView, signature_view, withdrawal_view }
 import ./standing { Standing }
 import ./state { database, Name, Reason, Requirement, Signature, SpacingChange, State, Withdrawal }
 import ./terms { Spacing, Terms }
@@ -17,19 +18,6 @@ pub fn add_routes(edit router: http.Router<Text>) {
   router.write("POST /equipment/:id/requirements", add)
   router.write("POST /requirements/:id/spacing", change_spacing)
   router.write("POST /requirements/:id/retire", retire)
-}
-
-pub data SignatureView is Json { by: Text, at: Moment }
-
-pub fn signature_view(signature: Signature) -> SignatureView {
-  SignatureView { by: signature.name, at: signature.at }
-}
-
-pub data WithdrawalView is Json { reason: Text, by: Text, at: Moment }
-
-pub fn withdrawal_view(withdrawal: Withdrawal) -> WithdrawalView {
-  Withdrawal { reason, signature } = withdrawal
-  WithdrawalView { reason, by: signature.name, at: signature.at }
 }
 
 pub data SpacingChangeView is Json {
@@ -126,8 +114,6 @@ fn change_spacing(caller: Administrator, request: Request, id: Str, new: NewSpac
     http.json_of(200, view(state, id, requirement))
   })
 }
-
-pub data Why is Json { reason: Reason }
 
 // The other terms can't be edited. To change them, retire the requirement and add another.
 fn retire(caller: Administrator, request: Request, id: Str, why: Why) -> Response {

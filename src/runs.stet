@@ -7,8 +7,8 @@ import ./calendar
 import ./checking { Kind, Verdict }
 import ./load { Kilowatts, Reading, Readings }
 import ./logbook
-import ./requirements { SignatureView, WithdrawalView, Why }
 import ./roles { Administrator, Reader, Worker }
+import ./signatures { SignatureView, Why, WithdrawalView, signature_view, withdrawal_view }
 import ./state { database, Note, Run, Signature, State, Withdrawal }
 import ./terms { Test }
 
@@ -79,9 +79,9 @@ fn view(state: State, id: Str, run: Run) -> RunView {
     note: run.note,
     started: run.started,
     ended: run.ended,
-    logged: requirements.signature_view(run.logged),
-    voided: run.voided.map(requirements.withdrawal_view),
-    disputed: run.disputed.map(requirements.withdrawal_view),
+    logged: signature_view(run.logged),
+    voided: run.voided.map(withdrawal_view),
+    disputed: run.disputed.map(withdrawal_view),
     results,
   }
 }
