@@ -117,7 +117,7 @@ pub fn of_requirement(state: State, id: Str, today: Day) -> History {
 
   requirement = error.found(state.requirements.get(id))
   equipment = state.equipment_of(requirement)
-  demand = requirement.terms.demand(equipment.rated_kw)
+  demand = requirement.terms.demand(:regular, equipment.rated_kw)
   var regular = List<Period>(), heavier = List<Period>(), weak_tests = List<WeakTest>()
   var voided_run_ids = List<Text>(), disputed_run_ids = List<Text>()
   changes = state.changes_of(id)
@@ -165,7 +165,7 @@ pub fn of_requirement(state: State, id: Str, today: Day) -> History {
     add_kept(edit regular, changes[from..changes_done])
     add_passes(edit regular, regular_passes, demand, run_id, run)
     if not heavier_passes.is_empty() {
-      heavier_demand = requirement.terms.heavier_demand(equipment.rated_kw)
+      heavier_demand = requirement.terms.demand(:heavier, equipment.rated_kw)
       add_passes(edit heavier, heavier_passes, heavier_demand, run_id, run)
     }
 

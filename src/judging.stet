@@ -163,7 +163,7 @@ pub fn judge(trial: Trial, terms: Terms, standing: Standing) -> Ruling {
   claim result.finding.standing_before() == standing
 
   var regular =
-    check_run(trial, terms.demand(trial.rated_kw), terms.counts_outages, standing.regular)
+    check_run(trial, terms.demand(:regular, trial.rated_kw), terms.counts_outages, standing.regular)
   var next = copy standing, repeats = List<Pass>()
   if regular.hold is some(hold) {
     repeats = find_repeats(trial, terms, hold)
@@ -182,7 +182,8 @@ pub fn judge(trial: Trial, terms: Terms, standing: Standing) -> Ruling {
 
   var heavier: Check? = none
   if standing.heavier is some(owed) {
-    checked = check_run(trial, terms.heavier_demand(trial.rated_kw), terms.counts_outages, owed)
+    demand = terms.demand(:heavier, trial.rated_kw)
+    checked = check_run(trial, demand, terms.counts_outages, owed)
     if checked.verdict is :met { next.heavier = none }
     heavier = checked
   }
@@ -218,7 +219,7 @@ fn find_repeats(trial: Trial, terms: Terms, first: Hold) -> List<Pass> {
     invariant last_day == held_until(first, repeats, repeats.size)
 
     wait = cycle.after_test(last_day, max(terms.min_days, 1), terms.max_days)
-    pass = find_pass(trial, terms.demand(trial.rated_kw), wait) else return repeats
+    pass = find_pass(trial, terms.demand(:regular, trial.rated_kw), wait) else return repeats
     last_day = pass.hold.last_day
     repeats.push(pass)
   }

@@ -78,13 +78,15 @@ pub fn Terms.all_steps(self) -> Steps {
   steps_in(@minutes, @load_percent, @steps) else panic("a test is given in just one form")
 }
 
-pub fn Terms.demand(self, rated_kw: Rating) -> Demand {
-  Demand { rated_kw, steps: @all_steps(), max_gap_minutes: @max_reading_gap_minutes }
-}
+// What a run of equipment with this rating has to show, to meet that test.
+pub fn Terms.demand(self, which: Test, rated_kw: Rating) -> Demand {
+  steps = match (which, @heavier_test) {
+    (:regular, _) => @all_steps()
+    (:heavier, some(heavier)) => heavier.all_steps()
+    (:heavier, none) => panic("a heavier test is only owed under terms that have one")
+  }
 
-pub fn Terms.heavier_demand(self, rated_kw: Rating) -> Demand {
-  heavier = @heavier_test else panic("a heavier test is only owed under terms that have one")
-  Demand { ..@demand(rated_kw), steps: heavier.all_steps() }
+  Demand { rated_kw, steps, max_gap_minutes: @max_reading_gap_minutes }
 }
 
 // The only terms that can be changed.

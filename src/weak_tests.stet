@@ -17,7 +17,7 @@ pub fn find_day(trial: Trial, terms: Terms, cycle: Cycle) -> Day? {
 
   heavier = try terms.heavier_test
   if trial.kind is :outage { return none }
-  regular = terms.demand(trial.rated_kw)
+  regular = terms.demand(:regular, trial.rated_kw)
   light = Demand { ..regular, steps: load.steady(regular.minutes(), heavier.weak_from_percent) }
   stretch = try trial.readings.find_stretch(light, cycle.first_valid_day())
   trial.readings.items[stretch.first].day

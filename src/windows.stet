@@ -202,11 +202,7 @@ pub proof fn following_an_entry_counts(
   }
 
   if requirement.standing.cycle_of(entry.test) is some(cycle) {
-    demand = match entry.test {
-      :regular => requirement.terms.demand(equipment.rated_kw)
-      :heavier => requirement.terms.heavier_demand(equipment.rated_kw)
-    }
-
+    demand = requirement.terms.demand(entry.test, equipment.rated_kw)
     if cycle.first_valid_day() returns from_day {
       prove entry.opens.day_number() >= from_day
       load.steps_are_in_order(demand)
@@ -243,11 +239,7 @@ fn next_window(
   }
 
   cycle = try requirement.standing.cycle_of(which)
-  demand = match which {
-    :regular => requirement.terms.demand(equipment.rated_kw)
-    :heavier => requirement.terms.heavier_demand(equipment.rated_kw)
-  }
-
+  demand = requirement.terms.demand(which, equipment.rated_kw)
   window = cycle.next_window(today)
   is_overdue = cycle.is_overdue(today)
   NextWindow {
