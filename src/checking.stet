@@ -60,6 +60,12 @@ pub fn check_run(trial: Trial, demand: Demand, counts_outages: Bool, cycle: Cycl
 
   claim if result.hold is some(hold) { is_evidence(hold, trial, demand, cycle) }
 
+  // It's dated within its own readings.
+  claim if result.hold is some(hold) {
+    (any reading in trial.readings.items { reading.day <= hold.first_day })
+      and any reading in trial.readings.items { reading.day >= hold.first_day }
+  }
+
   // An inspector is never shown minutes that the readings don't cover, or in which the load dipped.
   claim if result.hold is some(hold) {
     hold.to.micros() - hold.from.micros() >= demand.minutes() * 60_000_000

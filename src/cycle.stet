@@ -15,8 +15,7 @@ pub data Window { opens: Day, due: Day }
 // that's open throughout.
 //
 // Misses follow from the date, so nothing has to run at midnight. `settled` is how many of them a
-// later run or a change of spacing has made final, so that no run can be entered for those periods
-// any more.
+// later run has made final, so that no run can be entered for those periods any more.
 pub data Cycle { began: Day, opens: Day, due: Day, interval: Interval, settled: Size = 0 }
   where began <= opens <= due
 

@@ -7,13 +7,14 @@ import server/verbs { Verbs }
 import ./calendar { Day }
 import ./checking { Hold, Kind, Pass }
 import ./cycle { Cycle }
+import ./judging { Finding }
 import ./load { Demand, Hundredths, Rating }
 import ./misses { Miss }
 import ./requirements { RequirementView }
 import ./roles { Reader }
 import ./signatures { SignatureView, signature_view }
 import ./state { database, Requirement, Run, SpacingChange, State }
-import ./terms { Test }
+import ./terms { Terms, Test }
 
 pub fn add_routes(edit router: http.Router<Text>) {
   router.read("GET /requirements/:id/history", show)
@@ -117,87 +118,257 @@ pub fn of_requirement(state: State, id: Str, today: Day) -> History {
 
   requirement = error.found(state.requirements.get(id))
   equipment = state.equipment_of(requirement)
-  demand = requirement.terms.demand(:regular, equipment.rated_kw)
-  var regular = List<Period>(), heavier = List<Period>(), weak_tests = List<WeakTest>()
-  var voided_run_ids = List<Text>(), disputed_run_ids = List<Text>()
-  changes = state.changes_of(id)
-  var changes_done = 0
+  var regular = Timeline(:regular, requirement.terms, equipment.rated_kw)
+  var heavier = Timeline(:heavier, requirement.terms, equipment.rated_kw)
+  var listed = ListedRuns {}
+
+  // These share one walk, since reading the rows is much of a long history's time.
   for row in state.findings.all().under(id) {
     invariant every miss: Miss {
       if miss.requirement == id {
-        shows(if miss.test is :regular { regular } else { heavier }, miss)
-          == (miss.is_kept_by(changes[..changes_done]) or any run_id: Text {
+        shows(if miss.test is :regular { regular.periods } else { heavier.periods }, miss)
+          == any run_id: Text {
             not _rest.rows_left().has((id, run_id)) and miss.is_settled_by(state, run_id)
-          })
+          }
       }
     }
 
     invariant every run_id: Text {
-      disputed_run_ids.has(run_id)
+      listed.disputed_ids.has(run_id)
         == (not _rest.rows_left().has((id, run_id)) and is_in_dispute(state, id, run_id))
     }
 
-    invariant every period in regular { is_backed(period, state, id, :regular) }
-    invariant every period in heavier { is_backed(period, state, id, :heavier) }
+    invariant every period in regular.periods { is_backed(period, state, id, :regular) }
+    invariant every period in heavier.periods { is_backed(period, state, id, :heavier) }
 
     (run_id, finding) = (row.key().1, row.value())
     run = state.run(run_id)
-    if run.voided is not none {
-      voided_run_ids.push(run_id)
-      continue
-    }
-
-    if run.disputed is not none { disputed_run_ids.push(run_id) }
-    (regular_passes, heavier_passes) = (finding.passes(:regular), finding.passes(:heavier))
-    prove every miss: Miss {
-      if miss.requirement == id {
-        miss.is_settled_in(if miss.test is :regular { regular_passes } else { heavier_passes })
-          == miss.is_settled_by(state, run_id)
-      }
-    }
-
-    // A change's misses go after the last run that had counted before it.
-    from = changes_done
-    while changes.get(changes_done) is some(change) and not change.follows(run_id) {
-      changes_done += 1
-    }
-
-    add_kept(edit regular, changes[from..changes_done])
-    add_passes(edit regular, regular_passes, demand, run_id, run)
-    if not heavier_passes.is_empty() {
-      heavier_demand = requirement.terms.demand(:heavier, equipment.rated_kw)
-      add_passes(edit heavier, heavier_passes, heavier_demand, run_id, run)
-    }
-
-    if finding.regular.verdict is :weak {
-      weak_tests.push(WeakTest {
-        run_id,
-        started: run.started,
-        adds_heavier_test: finding.adds_heavier_test,
-      })
-    }
+    regular.add_run(run_id, run, finding)
+    heavier.add_run(run_id, run, finding)
+    listed.add_run(run_id, run, finding)
   }
 
-  add_kept(edit regular, changes[changes_done..])
-  add_current(edit regular, requirement, requirement.standing.regular, today)
-  if requirement.standing.heavier is some(owed) {
-    add_current(edit heavier, requirement, owed, today)
-  }
+  insert_legacy_misses(edit regular.periods, state.changes_of(id))
+  regular.add_current(requirement, today)
+  heavier.add_current(requirement, today)
 
   History {
     as_of: calendar.date_of(today),
     equipment: equipment.name,
     rated_kw: equipment.rated_kw,
     requirement: requirements.view(state, id, requirement),
-    missed: count_missed(regular) + count_missed(heavier),
-    logged_late: count_late(regular) + count_late(heavier),
-    disputed: count_disputed(regular) + count_disputed(heavier),
-    periods: regular,
-    weak_tests,
-    heavier_periods: heavier,
-    voided_run_ids,
-    disputed_run_ids,
+    missed: regular.count(:missed) + heavier.count(:missed),
+    logged_late: regular.count(:logged_late) + heavier.count(:logged_late),
+    disputed: regular.count(:disputed) + heavier.count(:disputed),
+    periods: regular.periods,
+    weak_tests: listed.weak_tests,
+    heavier_periods: heavier.periods,
+    voided_run_ids: listed.voided_ids,
+    disputed_run_ids: listed.disputed_ids,
   }
+}
+
+// The runs that a history lists apart from its periods.
+type ListedRuns {
+  weak_tests: List<WeakTest> = [],
+  voided_ids: List<Text> = [],
+  disputed_ids: List<Text> = [],
+}
+
+fn ListedRuns.add_run(edit self, run_id: Str, run: Run, finding: Finding) {
+  if run.voided is not none { return @voided_ids.push(run_id) }
+  if run.disputed is not none { @disputed_ids.push(run_id) }
+  if finding.regular.verdict is :weak {
+    @weak_tests.push(WeakTest {
+      run_id,
+      started: run.started,
+      adds_heavier_test: finding.adds_heavier_test,
+    })
+  }
+}
+
+// The periods of one of a requirement's tests, oldest first. If the terms have no such test, it has
+// no `demand`, and stays empty.
+type Timeline { test: Test, demand: Demand?, periods: List<Period> = [] }
+
+fn Timeline.new(which: Test, terms: Terms, rated_kw: Rating) -> Timeline {
+  Timeline { test: which, demand: terms.find_demand(which, rated_kw) }
+}
+
+fn Timeline.count(self, outcome: Outcome) -> Int {
+  @periods.count(period => period.outcome == outcome)
+}
+
+fn Timeline.add_run(edit self, run_id: Str, run: Run, finding: Finding) {
+  claim every miss: Miss {
+    if miss.test == @test {
+      shows(@periods, miss)
+        == (shows(old @periods, miss)
+          or (run.voided is none and miss.is_settled_by_finding(finding)))
+    }
+  }
+
+  claim every period in @periods {
+    (old @periods).has(period)
+      or is_unmet(period)
+      or (run.voided is none and @demand is some(demand) and any pass: Pass {
+        finding.has_pass(@test, pass) and is_met_by(period, pass, demand, run_id, run)
+      })
+  }
+
+  if run.voided is not none { return }
+  passes = finding.passes(@test)
+  prove every miss: Miss {
+    if miss.test == @test {
+      miss.is_settled_in(passes) == miss.is_settled_by_finding(finding)
+    }
+  }
+
+  if passes.is_empty() { return }
+  demand = @demand else panic("a run only meets a test that the terms have")
+  add_passes(edit @periods, passes, demand, run_id, run)
+}
+
+// Adds the periods of the wait that's going on, if this test is owed.
+fn Timeline.add_current(edit self, requirement: Requirement, today: Day) {
+  claim every miss: Miss {
+    shows(@periods, miss)
+      == (shows(old @periods, miss)
+        or (requirement.standing.cycle_of(@test) is some(cycle)
+          and miss.is_among(cycle, cycle.missed_by(requirement.as_of(today)))))
+  }
+
+  claim every period in @periods { (old @periods).has(period) or is_unmet(period) }
+
+  cycle = requirement.standing.cycle_of(@test) else return
+  missed = cycle.missed_by(requirement.as_of(today))
+  outcome: Outcome = if requirement.retired is none { :pending } else { :retired }
+  add_missed(edit @periods, cycle, missed)
+  @periods.push(period_of(cycle, missed, outcome, none))
+}
+
+// Adds the periods of each wait that the run ended.
+fn add_passes(edit periods: List<Period>, passes: [Pass], demand: Demand, run_id: Str, run: Run) {
+  claim every miss: Miss {
+    shows(periods, miss) == (shows(old periods, miss) or miss.is_settled_in(passes))
+  }
+
+  claim every period in periods {
+    (old periods).has(period)
+      or is_unmet(period)
+      or any pass in passes { is_met_by(period, pass, demand, run_id, run) }
+  }
+
+  for pass in passes { add_ended(edit periods, pass, demand, run_id, run) }
+}
+
+fn add_ended(edit periods: List<Period>, pass: Pass, demand: Demand, run_id: Str, run: Run) {
+  claim every miss: Miss {
+    shows(periods, miss)
+      == (shows(old periods, miss) or miss.is_among(pass.cycle, pass.cycle.settled))
+  }
+
+  claim every period in periods {
+    (old periods).has(period) or is_unmet(period) or is_met_by(period, pass, demand, run_id, run)
+  }
+
+  Pass { hold, cycle } = pass
+  logged_on = calendar.day_of(run.logged.at)
+  is_late = logged_on > cycle.window(cycle.settled).due and logged_on > calendar.day_of(hold.to)
+  outcome: Outcome = if run.disputed is not none {
+    :disputed
+  } else if is_late {
+    :logged_late
+  } else {
+    :met
+  }
+
+  evidence = Evidence {
+    run_id,
+    kind: run.kind,
+    held_from: hold.from,
+    held_to: hold.to,
+    steps: held_steps(hold, demand),
+    logged: signature_view(run.logged),
+  }
+
+  add_missed(edit periods, cycle, cycle.settled)
+  periods.push(period_of(cycle, cycle.settled, outcome, evidence))
+}
+
+fn held_steps(hold: Hold, demand: Demand) -> List<HeldStep>? {
+  claim shows_steps(result, hold, demand)
+
+  proof load.steps_are_in_order(demand)
+  if not demand.has_steps() { return none }
+  List.filled_by(demand.steps.size, i => {
+    is_last = i == demand.steps.size - 1
+    HeldStep {
+      load_kw: load.required_kw(demand.rated_kw, demand.steps[i].load_percent),
+      held_from: hold.from + 1us * demand.offset(i),
+      held_to: if is_last { hold.to } else { hold.from + 1us * demand.offset(i + 1) },
+    }
+  })
+}
+
+fn add_missed(edit periods: List<Period>, cycle: Cycle, count: Size) {
+  claim every miss: Miss {
+    shows(periods, miss) == (shows(old periods, miss) or miss.is_among(cycle, count))
+  }
+
+  claim every period in periods { (old periods).has(period) or is_unmet(period) }
+
+  for index in 0..count {
+    invariant every miss: Miss {
+      shows(periods, miss) == (shows(old periods, miss) or miss.is_among(cycle, index))
+    }
+
+    periods.push(period_of(cycle, index, :missed, none))
+  }
+}
+
+fn period_of(cycle: Cycle, index: Size, outcome: Outcome, take evidence: Evidence?) -> Period {
+  claim result.opens.day_number() == cycle.opens_after(index)
+  claim result.due.day_number() == cycle.due_after(index)
+
+  window = cycle.window(index)
+  Period {
+    opens: calendar.date_of(window.opens),
+    due: calendar.date_of(window.due),
+    outcome,
+    evidence,
+  }
+}
+
+// This is only for old data. Older versions let an overdue test's spacing be changed, and saved its
+// misses with the change. Those go after the periods of the runs that had counted before it.
+fn insert_legacy_misses(edit periods: List<Period>, changes: [SpacingChange]) {
+  claim every miss: Miss {
+    if miss.test is :regular {
+      shows(periods, miss) == (shows(old periods, miss) or miss.is_in_legacy_change(changes))
+    }
+  }
+
+  claim every period in periods { (old periods).has(period) or is_unmet(period) }
+
+  for change in reverse changes {
+    if change.ended.settled == 0 { continue }
+    last_met =
+      periods.find_last_where(it => it.evidence is some(met) and change.follows(met.run_id))
+    insert_missed(edit periods, last_met.map(at => at + 1) else 0, change.ended)
+  }
+}
+
+fn insert_missed(edit periods: List<Period>, at: Size, cycle: Cycle) {
+  claim every miss: Miss {
+    shows(periods, miss) == (shows(old periods, miss) or miss.is_among(cycle, cycle.settled))
+  }
+
+  claim every period in periods { (old periods).has(period) or is_unmet(period) }
+
+  later = periods.split_off(at)
+  add_missed(edit periods, cycle, cycle.settled)
+  periods.append(later)
 }
 
 spec fn shows(periods: [Period], miss: Miss) -> Bool {
@@ -281,131 +452,4 @@ spec fn is_met_by(period: Period, pass: Pass, demand: Demand, run_id: Str, run: 
       == (run.disputed is none
         and calendar.day_of(run.logged.at) > period.due.day_number()
         and calendar.day_of(run.logged.at) > calendar.day_of(evidence.held_to))
-}
-
-fn count_missed(periods: [Period]) -> Int { periods.count(period => period.outcome is :missed) }
-
-fn count_late(periods: [Period]) -> Int { periods.count(period => period.outcome is :logged_late) }
-
-fn count_disputed(periods: [Period]) -> Int { periods.count(period => period.outcome is :disputed) }
-
-// Adds the periods of each wait that the run ended.
-fn add_passes(edit periods: List<Period>, passes: [Pass], demand: Demand, run_id: Str, run: Run) {
-  claim every miss: Miss {
-    shows(periods, miss) == (shows(old periods, miss) or miss.is_settled_in(passes))
-  }
-
-  claim every period in periods {
-    (old periods).has(period)
-      or is_unmet(period)
-      or any pass in passes { is_met_by(period, pass, demand, run_id, run) }
-  }
-
-  for pass in passes { add_ended(edit periods, pass, demand, run_id, run) }
-}
-
-fn add_ended(edit periods: List<Period>, pass: Pass, demand: Demand, run_id: Str, run: Run) {
-  claim every miss: Miss {
-    shows(periods, miss)
-      == (shows(old periods, miss) or miss.is_among(pass.cycle, pass.cycle.settled))
-  }
-
-  claim every period in periods {
-    (old periods).has(period) or is_unmet(period) or is_met_by(period, pass, demand, run_id, run)
-  }
-
-  Pass { hold, cycle } = pass
-  logged_on = calendar.day_of(run.logged.at)
-  is_late = logged_on > cycle.window(cycle.settled).due and logged_on > calendar.day_of(hold.to)
-  outcome: Outcome = if run.disputed is not none {
-    :disputed
-  } else if is_late {
-    :logged_late
-  } else {
-    :met
-  }
-
-  evidence = Evidence {
-    run_id,
-    kind: run.kind,
-    held_from: hold.from,
-    held_to: hold.to,
-    steps: held_steps(hold, demand),
-    logged: signature_view(run.logged),
-  }
-
-  add_missed(edit periods, cycle, cycle.settled)
-  periods.push(period_of(cycle, cycle.settled, outcome, evidence))
-}
-
-fn held_steps(hold: Hold, demand: Demand) -> List<HeldStep>? {
-  claim shows_steps(result, hold, demand)
-
-  proof load.steps_are_in_order(demand)
-  if not demand.has_steps() { return none }
-  List.filled_by(demand.steps.size, i => {
-    is_last = i == demand.steps.size - 1
-    HeldStep {
-      load_kw: load.required_kw(demand.rated_kw, demand.steps[i].load_percent),
-      held_from: hold.from + 1us * demand.offset(i),
-      held_to: if is_last { hold.to } else { hold.from + 1us * demand.offset(i + 1) },
-    }
-  })
-}
-
-// Adds the misses of each wait that these changes of spacing ended.
-fn add_kept(edit periods: List<Period>, changes: [SpacingChange]) {
-  claim every miss: Miss {
-    if miss.test is :regular {
-      shows(periods, miss) == (shows(old periods, miss) or miss.is_kept_by(changes))
-    }
-  }
-
-  claim every period in periods { (old periods).has(period) or is_unmet(period) }
-
-  for change in changes { add_missed(edit periods, change.ended, change.ended.settled) }
-}
-
-fn add_current(edit periods: List<Period>, requirement: Requirement, cycle: Cycle, today: Day) {
-  claim every miss: Miss {
-    shows(periods, miss)
-      == (shows(old periods, miss)
-        or miss.is_among(cycle, cycle.missed_by(requirement.as_of(today))))
-  }
-
-  claim every period in periods { (old periods).has(period) or is_unmet(period) }
-
-  missed = cycle.missed_by(requirement.as_of(today))
-  outcome: Outcome = if requirement.retired is none { :pending } else { :retired }
-  add_missed(edit periods, cycle, missed)
-  periods.push(period_of(cycle, missed, outcome, none))
-}
-
-fn add_missed(edit periods: List<Period>, cycle: Cycle, count: Size) {
-  claim every miss: Miss {
-    shows(periods, miss) == (shows(old periods, miss) or miss.is_among(cycle, count))
-  }
-
-  claim every period in periods { (old periods).has(period) or is_unmet(period) }
-
-  for index in 0..count {
-    invariant every miss: Miss {
-      shows(periods, miss) == (shows(old periods, miss) or miss.is_among(cycle, index))
-    }
-
-    periods.push(period_of(cycle, index, :missed, none))
-  }
-}
-
-fn period_of(cycle: Cycle, index: Size, outcome: Outcome, take evidence: Evidence?) -> Period {
-  claim result.opens.day_number() == cycle.opens_after(index)
-  claim result.due.day_number() == cycle.due_after(index)
-
-  window = cycle.window(index)
-  Period {
-    opens: calendar.date_of(window.opens),
-    due: calendar.date_of(window.due),
-    outcome,
-    evidence,
-  }
 }

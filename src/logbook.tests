@@ -499,14 +499,23 @@ test "a run that an older version saved keeps its misses, even if it's voided on
   expect not missed.is_empty() and misses(book.history().periods) == missed
 }
 
+// Changes an overdue test's spacing today, and saves its misses with the change.
+fn Book.respace_as_older_version(edit self, spacing: Spacing) {
+  wait = @state.requirements.get("often")?.standing.regular else panic("it's never removed")
+  expect wait.is_overdue(@today)
+  change_spacing(edit @state, "often", spacing, "New policy", evening_of(wait.began))
+  today = @today
+  _ = @state.spacing_changes.update("often", changes => {
+    edit change = changes[changes.size - 1]
+    change.signature = evening_of(today)
+    change.ended.settled = wait.missed_by(today)
+  })
+}
+
 test "a change that an older version made to an overdue test keeps its window and its misses" {
   var book = Book()
-  expect book.respace(spacing_of(2, 4))
   book.today += 5
-  _ = book.state.spacing_changes.update("often", changes => {
-    changes[0].signature = evening_of(book.today)
-    changes[0].ended.settled = 1
-  })
+  book.respace_as_older_version(spacing_of(2, 4))
 
   missed = (first_day + 2, first_day + 4, Outcome.missed)
   unmet = [missed, (first_day + 2, first_day + 6, Outcome.pending)]
@@ -524,6 +533,28 @@ test "a change that an older version made to an overdue test keeps its window an
   expect book.respace(spacing_of(2, 5))
   expect as_days(book.history().periods) == [missed, (first_day + 2, first_day + 7, :pending)]
   expect book.history().missed == 1
+}
+
+test "the misses of an older version's changes stay in order, among the periods that were met" {
+  var book = Book()
+  book.today += 2
+  expect book.log([book.today], :test, :enough)
+  book.today += 5
+  book.respace_as_older_version(Spacing { min_days: 2, max_days: 5 })
+  book.today += 1
+  book.respace_as_older_version(Spacing { min_days: 2, max_days: 6 })
+  book.today += 1
+  expect book.log([book.today], :test, :enough)
+
+  shown = as_days(book.history().periods)
+  expect shown.map(((opens, due, outcome)) => (opens - first_day, due - first_day, outcome)) == [
+    (2, 4, :met),
+    (4, 6, :missed),
+    (4, 7, :missed),
+    (4, 8, :missed),
+    (9, 14, :met),
+    (11, 15, :pending),
+  ]
 }
 
 test "a change of spacing stops the voiding of just the runs up to the last that had counted" {

@@ -3,7 +3,7 @@
 import ./calendar { Day }
 import ./checking { Pass, Trial }
 import ./cycle { Cycle }
-import ./judging
+import ./judging { Finding }
 import ./standing { Standing }
 import ./state { SpacingChange, State }
 import ./terms { Terms, Test }
@@ -23,7 +23,12 @@ pub spec fn Miss.is_settled_by(self, state: State, run_id: Text) -> Bool {
   state.runs.row(run_id) is some(run)
     and run.voided is none
     and state.findings.row((@requirement, run_id)) is some(finding)
-    and finding.check_of(@test) is some(checked)
+    and @is_settled_by_finding(finding)
+}
+
+// Whether it was missed in a wait that this finding's run ended.
+pub spec fn Miss.is_settled_by_finding(self, finding: Finding) -> Bool {
+  finding.check_of(@test) is some(checked)
     and checked.verdict is :met
     and (@is_among(checked.cycle, checked.cycle.settled)
       or (@test is :regular and @is_settled_in(finding.repeats)))
@@ -34,8 +39,9 @@ pub spec fn Miss.is_settled_in(self, passes: [Pass]) -> Bool {
   any pass in passes { @is_among(pass.cycle, pass.cycle.settled) }
 }
 
-// Whether it was missed in a wait that one of these changes of spacing ended.
-pub spec fn Miss.is_kept_by(self, changes: [SpacingChange]) -> Bool {
+// Whether it was missed in a wait that one of these changes of spacing ended. That's only so in old
+// data, from the versions that let an overdue test's spacing be changed.
+pub spec fn Miss.is_in_legacy_change(self, changes: [SpacingChange]) -> Bool {
   @test is :regular and any change in changes { @is_among(change.ended, change.ended.settled) }
 }
 
@@ -48,15 +54,15 @@ pub spec fn Miss.is_overdue(self, state: State, today: Day) -> Bool {
 
 pub spec fn Miss.is_on_record(self, state: State, today: Day) -> Bool {
   @is_overdue(state, today)
-    or @is_kept_by(state.changes_of(@requirement))
+    or @is_in_legacy_change(state.changes_of(@requirement))
     or any run_id: Text { @is_settled_by(state, run_id) }
 }
 
-// Whether the spacing has changed since, or a later run has counted, even if that one was voided on
-// a later day.
+// Whether a later run has counted, even if that one was voided on a later day. In old data, a miss
+// that was saved with a change of spacing is final too.
 pub spec fn Miss.is_final(self, state: State) -> Bool {
   (any run_id: Text { @is_settled_by(state, run_id) })
-    or @is_kept_by(state.changes_of(@requirement))
+    or @is_in_legacy_change(state.changes_of(@requirement))
     or (state.requirements.row(@requirement) is some(requirement)
       and requirement.standing.cycle_of(@test) is some(cycle)
       and @is_among(cycle, cycle.settled))
@@ -91,7 +97,7 @@ spec fn Miss.has_same_day_void(
 }
 
 // Whether it's on record, and final, just if it would be without this run. That's by the other runs
-// and the changes of spacing, and by the wait that the run found, or else left alone.
+// and any old data, and by the wait that the run found, or else left alone.
 spec fn Miss.is_as_without(self, run_id: Text, before: State, after: State, today: Day) -> Bool {
   requirement = before.requirements.row(@requirement) else return false
   finding = before.findings.row((@requirement, run_id)) else return false
@@ -102,7 +108,7 @@ spec fn Miss.is_as_without(self, run_id: Text, before: State, after: State, toda
     requirement.standing.cycle_of(@test)
   }
 
-  is_past = @is_kept_by(before.changes_of(@requirement))
+  is_past = @is_in_legacy_change(before.changes_of(@requirement))
     or any other: Text { other != run_id and @is_settled_by(before, other) }
 
   @is_final(after) == (is_past or (wait is some(cycle) and @is_among(cycle, cycle.settled)))

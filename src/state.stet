@@ -57,8 +57,9 @@ pub RequirementIndexes is store.Indexes<Text, Requirement> {
   }
 }
 
-// `ended` is the regular test's wait as it stood. Older versions changed an overdue test's spacing,
-// and saved that wait with its misses settled. `last_counted` is the run that began it, if one did.
+// `ended` is the regular test's wait as it stood, and `last_counted` is the run that began it, if
+// one did. `ended` only has settled misses in old data, from the versions that let an overdue
+// test's spacing be changed.
 pub data SpacingChange {
   from: Spacing,
   to: Spacing,

@@ -78,15 +78,20 @@ pub fn Terms.all_steps(self) -> Steps {
   steps_in(@minutes, @load_percent, @steps) else panic("a test is given in just one form")
 }
 
-// What a run of equipment with this rating has to show, to meet that test.
-pub fn Terms.demand(self, which: Test, rated_kw: Rating) -> Demand {
-  steps = match (which, @heavier_test) {
-    (:regular, _) => @all_steps()
-    (:heavier, some(heavier)) => heavier.all_steps()
-    (:heavier, none) => panic("a heavier test is only owed under terms that have one")
+// What a run of equipment with this rating has to show, to meet that test. Returns none if these
+// terms have no such test.
+pub fn Terms.find_demand(self, which: Test, rated_kw: Rating) -> Demand? {
+  steps = match which {
+    :regular => @all_steps()
+    :heavier => (try @heavier_test).all_steps()
   }
 
   Demand { rated_kw, steps, max_gap_minutes: @max_reading_gap_minutes }
+}
+
+// The same for a test that's owed.
+pub fn Terms.demand(self, which: Test, rated_kw: Rating) -> Demand {
+  @find_demand(which, rated_kw) else panic("a heavier test is only owed under terms that have one")
 }
 
 // The only terms that can be changed.
