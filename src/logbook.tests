@@ -83,7 +83,80 @@ fn Book.log(edit self, days: [Day], kind: Kind, effort: Effort) -> Bool {
 
 fn skips_a_day(days: [Day]) -> Bool { days[days.size - 1] - days[0] >= days.size }
 
+// Returns whether the change is accepted.
+fn Book.respace(edit self, spacing: Spacing) -> Bool {
+  by = evening_of(@today)
+  change_spacing(edit @state, "often", spacing, "New policy", by) catch error.Error { .. } {
+    return false
+  }
+
+  true
+}
+
+fn spacing_of(min_days: FewDays, more_days: FewDays) -> Spacing {
+  Spacing { min_days, max_days: max(min_days + more_days, 1) }
+}
+
+// Tries to void a run today, and returns the code that it's refused with.
+fn Book.refusal_to_void(edit self, id: Str) -> Text? {
+  var draft = copy @state
+  withdrawal = Withdrawal { reason: "a mistake", signature: evening_of(@today) }
+  void(edit draft, id, withdrawal) catch error.Error { status: 409, code, .. } { return code }
+  @state = draft
+  none
+}
+
+fn Book.latest(self) -> Text? {
+  @run_ids.last_where(run_id => @state.run(run_id).voided is none)
+}
+
+fn Book.recent_run(self, runs_back: Int) -> Text? { @run_ids.get(@run_ids.size - 1 - runs_back) }
+
+// Returns whether the dispute is accepted.
+fn Book.dispute(edit self, id: Str) -> Bool {
+  withdrawal = Withdrawal { reason: "a mistake", signature: evening_of(@today) }
+  dispute(edit @state, id, withdrawal) catch error.Error { status: 409, .. } { return false }
+  true
+}
+
 fn Book.history(self) -> History { history.of_requirement(@state, "often", @today) }
+
+// This is long enough to cover several periods.
+type Span = Int where 0 <= it <= 14
+
+// A run that's read only at its `ends` is what a mistyped date looks like.
+type Length = one_day | ends(Span) | daily(Span)
+
+// The days on which a run has readings.
+fn Length.days_up_to(self, last: Day) -> List<Day> {
+  match self {
+    :one_day => [last]
+    :ends(span) => [last - span - 1, last]
+    :daily(span) => List.filled_by(span + 1, i => last - span + i)
+  }
+}
+
+// What can happen to a book. `dispute` counts back from the latest run.
+type Event =
+  | wait(Span)
+  | log(days_ago: Span, effort: Effort, length: Length)
+  | void_latest
+  | respace(min_days: FewDays, more_days: FewDays)
+  | dispute(runs_back: FewDays)
+
+// Returns whether it happened, and wasn't refused.
+fn Book.apply(edit self, event: Event) -> Bool {
+  match event {
+    :wait(span) => {
+      @today += span
+      true
+    }
+    :log(days_ago, effort, length) => @log(length.days_up_to(@today - days_ago), :test, effort)
+    :void_latest => @latest() is some(id) and @refusal_to_void(id) is none
+    :respace(min_days, more_days) => @respace(spacing_of(min_days, more_days))
+    :dispute(runs_back) => @recent_run(runs_back) is some(id) and @dispute(id)
+  }
+}
 
 // A worker with a wall calendar, who looks at it each morning. It calls none of the real code.
 type Wall {
@@ -157,54 +230,42 @@ fn with_pending(past: [(Int, Int, Outcome)], window: (Int, Int)?) -> List<(Int, 
   periods
 }
 
-test "the history agrees with a wall calendar" (steps: List<(FewDays, Kind, Effort)>) {
+// The wall's worker logs each run on the one day that it's done, and never voids or disputes one.
+fn expect_agrees_with_wall(events: [(Event, Kind)]) {
   var book = Book(), wall = Wall {}
-  for (days, kind, effort) in steps {
-    book.today += days
-    for _ in 0..days { wall.next_morning() }
-    if book.log([book.today], kind, effort) { wall.run(kind, effort) }
-
-    shown = book.history()
-    expect as_days(shown.periods) == with_pending(wall.past, wall.window)
-    expect as_days(shown.heavier_periods) == with_pending(wall.heavier_past, wall.heavier_window)
-  }
-}
-
-// Returns whether the change is accepted.
-fn Book.respace(edit self, spacing: Spacing) -> Bool {
-  by = evening_of(@today)
-  change_spacing(edit @state, "often", spacing, "New policy", by) catch error.Error { .. } {
-    return false
-  }
-
-  true
-}
-
-fn spacing_of(min_days: FewDays, more_days: FewDays) -> Spacing {
-  Spacing { min_days, max_days: max(min_days + more_days, 1) }
-}
-
-type Event = wait(FewDays) | run(Kind, Effort) | respace(min_days: FewDays, more_days: FewDays)
-
-test "the history agrees with a wall calendar, however the spacing changes" (events: List<Event>) {
-  var book = Book(), wall = Wall {}
-  for event in events {
+  for (event, kind) in events {
     match event {
-      :wait(days) => {
-        book.today += days
-        for _ in 0..days { wall.next_morning() }
+      :wait(span) => {
+        book.today += span
+        for _ in 0..span { wall.next_morning() }
       }
-      :run(kind, effort) => if book.log([book.today], kind, effort) { wall.run(kind, effort) }
+      :log(_, effort, _) => if book.log([book.today], kind, effort) { wall.run(kind, effort) }
       :respace(min_days, more_days) => {
         spacing = spacing_of(min_days, more_days)
         expect book.respace(spacing) == wall.respace(spacing.min_days, spacing.max_days)
       }
+      :void_latest | :dispute(_) => continue
     }
 
     shown = book.history()
     expect as_days(shown.periods) == with_pending(wall.past, wall.window)
     expect as_days(shown.heavier_periods) == with_pending(wall.heavier_past, wall.heavier_window)
   }
+}
+
+test "the history agrees with a wall calendar" (runs: List<(FewDays, Kind, Effort)>) {
+  var events = List<(Event, Kind)>()
+  for (days, kind, effort) in runs {
+    events.append([(:wait(days), kind), (:log(0, effort, :one_day), kind)])
+  }
+
+  expect_agrees_with_wall(events)
+}
+
+test "the history agrees with a wall calendar, however the spacing changes" (
+  events: List<(Event, Kind)>,
+) {
+  expect_agrees_with_wall(events)
 }
 
 // One effort at noon or 1 p.m., with no load just after it.
@@ -305,45 +366,6 @@ test "a run is refused just when a reading is over twice the rating, and the fir
   }
 }
 
-// This is long enough to cover several periods.
-type Span = Int where 0 <= it <= 14
-
-// A run that's read only at its `ends` is what a mistyped date looks like.
-type Length = one_day | ends(Span) | daily(Span)
-
-// The days on which a run has readings.
-fn Length.days_up_to(self, last: Day) -> List<Day> {
-  match self {
-    :one_day => [last]
-    :ends(span) => [last - span - 1, last]
-    :daily(span) => List.filled_by(span + 1, i => last - span + i)
-  }
-}
-
-type Step =
-  | wait(Span)
-  | log(days_ago: Span, effort: Effort, length: Length)
-  | void_latest
-  | respace(min_days: FewDays, more_days: FewDays)
-
-// Tries to void a run today, and returns the code that it's refused with.
-fn Book.refusal_to_void(edit self, id: Str) -> Text? {
-  var draft = copy @state
-  withdrawal = Withdrawal { reason: "a mistake", signature: evening_of(@today) }
-  void(edit draft, id, withdrawal) catch error.Error { status: 409, code, .. } { return code }
-  @state = draft
-  none
-}
-
-fn Book.latest(self) -> Text? {
-  @run_ids.last_where(run_id => @state.run(run_id).voided is none)
-}
-
-fn Book.void_latest(edit self) {
-  id = @latest() else return
-  _ = @refusal_to_void(id)
-}
-
 fn misses(periods: [Period]) -> List<Period> { periods.filter(period => period.outcome is :missed) }
 
 // Counts the periods that were met by a run that was logged after they were due.
@@ -377,27 +399,18 @@ fn expect_misses_kept(was: [Period], now: [Period], days: [Day]) {
   expect was.filter_map(period => period.evidence).all(it => calendar.day_of(it.held_from) <= due)
 }
 
-fn expect_steps_keep_misses(steps: [Step]) {
+fn expect_events_keep_misses(events: [Event]) {
   var book = Book()
-  for step in steps {
+  for event in events {
     before = book.history()
-    var days = List<Day>()
-    match step {
-      :wait(span) => book.today += span
-      :log(days_ago, effort, length) => {
-        days = length.days_up_to(book.today - days_ago)
-        _ = book.log(days, :test, effort)
-      }
-      :void_latest => {
-        // What a void on the run's own day leaves is tested below, against a book without the run.
-        is_same_day =
-          book.latest() is some(id) and book.state.run(id).timing_of_void(book.today) is :same_day
-        book.void_latest()
-        if is_same_day { continue }
-      }
-      :respace(min_days, more_days) => _ = book.respace(spacing_of(min_days, more_days))
-    }
+    timing = book.latest().map(id => book.state.run(id).timing_of_void(book.today))
+    _ = book.apply(event)
 
+    // What a void on the run's own day leaves is tested below, against a book without the run.
+    if event is :void_latest and timing is some(:same_day) { continue }
+
+    var days = List<Day>()
+    if event is :log(days_ago, _, length) { days = length.days_up_to(book.today - days_ago) }
     after = book.history()
     if not days.is_empty() and skips_a_day(days) { expect after == before }
     expect_misses_kept(before.periods, after.periods, days)
@@ -418,13 +431,13 @@ fn expect_steps_keep_misses(steps: [Step]) {
 }
 
 test "a run takes only its own miss off the record, and no wait, spacing or later void takes any" (
-  steps: List<Step>,
+  events: List<Event>,
 ) {
-  expect_steps_keep_misses(steps)
+  expect_events_keep_misses(events)
 }
 
 test "voiding doesn't bring back periods of the old length, for a late run to replace" {
-  expect_steps_keep_misses([
+  expect_events_keep_misses([
     :wait(12),
     :log(0, :enough, :one_day),
     :respace(0, 5),
@@ -435,7 +448,7 @@ test "voiding doesn't bring back periods of the old length, for a late run to re
 }
 
 test "a late run takes off its own miss, though the period before it was due later" {
-  expect_steps_keep_misses([
+  expect_events_keep_misses([
     :respace(0, 6),
     :wait(3),
     :wait(14),
@@ -455,32 +468,30 @@ fn Book.expect_same_record(self, other: Book) {
 }
 
 test "voiding a run on the day that it was logged leaves all as if it had never been logged" (
-  steps: List<Step>,
+  events: List<Event>,
 ) {
-  // For each of today's runs that may still be voided, its id and a book that never had it.
-  var book = Book(), without = List<(Text, Book)>()
-  for step in steps {
-    match step {
-      :wait(span) => {
-        book.today += span
-        if span > 0 { without.clear() }
+  // For each of today's runs that may still be voided, a book that never had it.
+  var book = Book(), without = List<Book>()
+  for event in events {
+    before = copy book
+    happened = book.apply(event)
+    match event {
+      :wait(span) => if span > 0 { without.clear() }
+      :log(_, _, _) => if happened { without.push(before) }
+      :respace(_, _) => if happened {
+        counted = book.state.last_to_count("often")
+        without.retain(other => other.state.last_to_count("often") == counted)
+        for edit other in without { expect other.apply(event) }
       }
-      :log(days_ago, effort, length) => {
-        before = copy book
-        if book.log(length.days_up_to(book.today - days_ago), :test, effort) {
-          without.push((book.run_ids[book.run_ids.size - 1], before))
+      :dispute(runs_back) => if happened {
+        id = book.recent_run(runs_back) else panic("it was just disputed")
+        for edit other in without {
+          if other.run_ids.has(id) { expect other.dispute(id) }
         }
       }
-      :respace(min_days, more_days) => if book.respace(spacing_of(min_days, more_days)) {
-        counted = book.state.last_to_count("often")
-        without.retain(((_, other)) => other.state.last_to_count("often") == counted)
-        for edit entry in without { expect entry.1.respace(spacing_of(min_days, more_days)) }
-      }
-      :void_latest => if without.pop() is some((id, other)) {
-        expect book.refusal_to_void(id) is none
+      :void_latest => if without.pop() is some(other) {
+        expect happened
         book.expect_same_record(other)
-      } else {
-        book.void_latest()
       }
     }
   }
@@ -526,7 +537,7 @@ test "a change that an older version made to an overdue test keeps its window an
   expect as_days(book.history().periods)
     == [missed, (first_day + 2, first_day + 6, :met), (first_day + 5, first_day + 9, :pending)]
 
-  book.void_latest()
+  _ = book.apply(:void_latest)
   expect as_days(book.history().periods) == unmet
 
   // The test isn't overdue by its new window, so its spacing may change again.
@@ -582,7 +593,7 @@ test "voiding later runs first is advised just when that would work" (
   var book = Book()
   for (days, effort, is_voided) in steps {
     _ = book.log([book.today], :test, effort)
-    if is_voided { book.void_latest() }
+    if is_voided { _ = book.apply(:void_latest) }
     book.today += days
   }
 
@@ -597,15 +608,6 @@ test "voiding later runs first is advised just when that would work" (
   }
 }
 
-// `dispute` counts back from the latest run.
-type Deed = wait(FewDays) | log(days_ago: FewDays, effort: Effort) | void_latest | dispute(FewDays)
-
-fn Book.dispute(edit self, runs_back: Int) {
-  id = @run_ids.get(@run_ids.size - 1 - runs_back) else return
-  withdrawal = Withdrawal { reason: "a mistake", signature: evening_of(@today) }
-  dispute(edit @state, id, withdrawal) catch error.Error { status: 409, .. } {}
-}
-
 // The periods as they should be shown once these runs are disputed.
 fn marked(periods: [Period], run_ids: [Text]) -> List<Period> {
   periods.map(period => {
@@ -614,25 +616,12 @@ fn marked(periods: [Period], run_ids: [Text]) -> List<Period> {
   })
 }
 
-test "disputes add their marks, and change nothing else then or later" (deeds: List<Deed>) {
+test "disputes add their marks, and change nothing else then or later" (events: List<Event>) {
   // `plain` has the same runs, and nobody disputes them.
   var book = Book(), plain = Book()
-  for deed in deeds {
-    match deed {
-      :wait(days) => {
-        book.today += days
-        plain.today += days
-      }
-      :log(days_ago, effort) => {
-        _ = book.log([book.today - days_ago], :test, effort)
-        _ = plain.log([plain.today - days_ago], :test, effort)
-      }
-      :void_latest => {
-        book.void_latest()
-        plain.void_latest()
-      }
-      :dispute(runs_back) => book.dispute(runs_back)
-    }
+  for event in events {
+    happened = book.apply(event)
+    if event is not :dispute(_) { expect plain.apply(event) == happened }
 
     (shown, unmarked) = (book.history(), plain.history())
     expect shown == History {
@@ -655,17 +644,11 @@ test "disputes add their marks, and change nothing else then or later" (deeds: L
 }
 
 test "every outcome that should worry an inspector has a total, of both tests' periods" (
-  deeds: List<Deed>,
+  events: List<Event>,
 ) {
   var book = Book()
-  for deed in deeds {
-    match deed {
-      :wait(days) => book.today += days
-      :log(days_ago, effort) => _ = book.log([book.today - days_ago], :test, effort)
-      :void_latest => book.void_latest()
-      :dispute(runs_back) => book.dispute(runs_back)
-    }
-
+  for event in events {
+    _ = book.apply(event)
     shown = book.history()
     sent = json.parse(json.encode(shown))
     for outcome in Outcome.all {
