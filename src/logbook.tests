@@ -110,10 +110,9 @@ fn Book.latest(self) -> Text? {
   @run_ids.last_where(run_id => @state.run(run_id).voided is none)
 }
 
-fn Book.recent_run(self, runs_back: Int) -> Text? { @run_ids.get(@run_ids.size - 1 - runs_back) }
-
 // Returns whether the dispute is accepted.
-fn Book.dispute(edit self, id: Str) -> Bool {
+fn Book.dispute(edit self, runs_back: Int) -> Bool {
+  id = @run_ids.get(@run_ids.size - 1 - runs_back) else return false
   withdrawal = Withdrawal { reason: "a mistake", signature: evening_of(@today) }
   dispute(edit @state, id, withdrawal) catch error.Error { status: 409, .. } { return false }
   true
@@ -144,6 +143,9 @@ type Event =
   | respace(min_days: FewDays, more_days: FewDays)
   | dispute(runs_back: FewDays)
 
+// A dispute moves nothing, so the tests that aren't about disputes spend no draws on them.
+type MovingEvent = Event where it is not :dispute(_)
+
 // Returns whether it happened, and wasn't refused.
 fn Book.apply(edit self, event: Event) -> Bool {
   match event {
@@ -154,7 +156,7 @@ fn Book.apply(edit self, event: Event) -> Bool {
     :log(days_ago, effort, length) => @log(length.days_up_to(@today - days_ago), :test, effort)
     :void_latest => @latest() is some(id) and @refusal_to_void(id) is none
     :respace(min_days, more_days) => @respace(spacing_of(min_days, more_days))
-    :dispute(runs_back) => @recent_run(runs_back) is some(id) and @dispute(id)
+    :dispute(runs_back) => @dispute(runs_back)
   }
 }
 
@@ -230,8 +232,10 @@ fn with_pending(past: [(Int, Int, Outcome)], window: (Int, Int)?) -> List<(Int, 
   periods
 }
 
-// The wall's worker logs each run on the one day that it's done, and never voids or disputes one.
-fn expect_agrees_with_wall(events: [(Event, Kind)]) {
+type WallEvent = Event where it is :wait(0..=6) | :log(_, _, _) | :respace(_, _)
+
+// The wall's worker logs each run on the one day that it's done, as the kind that it's paired with.
+fn expect_agrees_with_wall(events: [(WallEvent, Kind)]) {
   var book = Book(), wall = Wall {}
   for (event, kind) in events {
     match event {
@@ -244,7 +248,7 @@ fn expect_agrees_with_wall(events: [(Event, Kind)]) {
         spacing = spacing_of(min_days, more_days)
         expect book.respace(spacing) == wall.respace(spacing.min_days, spacing.max_days)
       }
-      :void_latest | :dispute(_) => continue
+      :void_latest | :dispute(_) => panic("a wall calendar has no such event")
     }
 
     shown = book.history()
@@ -254,7 +258,7 @@ fn expect_agrees_with_wall(events: [(Event, Kind)]) {
 }
 
 test "the history agrees with a wall calendar" (runs: List<(FewDays, Kind, Effort)>) {
-  var events = List<(Event, Kind)>()
+  var events = List<(WallEvent, Kind)>()
   for (days, kind, effort) in runs {
     events.append([(:wait(days), kind), (:log(0, effort, :one_day), kind)])
   }
@@ -263,7 +267,7 @@ test "the history agrees with a wall calendar" (runs: List<(FewDays, Kind, Effor
 }
 
 test "the history agrees with a wall calendar, however the spacing changes" (
-  events: List<(Event, Kind)>,
+  events: List<(WallEvent, Kind)>,
 ) {
   expect_agrees_with_wall(events)
 }
@@ -431,7 +435,7 @@ fn expect_events_keep_misses(events: [Event]) {
 }
 
 test "a run takes only its own miss off the record, and no wait, spacing or later void takes any" (
-  events: List<Event>,
+  events: List<MovingEvent>,
 ) {
   expect_events_keep_misses(events)
 }
@@ -468,7 +472,7 @@ fn Book.expect_same_record(self, other: Book) {
 }
 
 test "voiding a run on the day that it was logged leaves all as if it had never been logged" (
-  events: List<Event>,
+  events: List<MovingEvent>,
 ) {
   // For each of today's runs that may still be voided, a book that never had it.
   var book = Book(), without = List<Book>()
@@ -483,16 +487,11 @@ test "voiding a run on the day that it was logged leaves all as if it had never 
         without.retain(other => other.state.last_to_count("often") == counted)
         for edit other in without { expect other.apply(event) }
       }
-      :dispute(runs_back) => if happened {
-        id = book.recent_run(runs_back) else panic("it was just disputed")
-        for edit other in without {
-          if other.run_ids.has(id) { expect other.dispute(id) }
-        }
-      }
       :void_latest => if without.pop() is some(other) {
         expect happened
         book.expect_same_record(other)
       }
+      :dispute(_) => panic("this test draws no disputes")
     }
   }
 }
