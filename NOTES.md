@@ -25,8 +25,6 @@
 These are the ones that neither SPEC.md nor README.md gives.
 
 ### Requirements
-- Spacing is in whole days of Montana's calendar, and both ends of a window are in it. "Every three
-  years" is entered as 1,095 days.
 - Whether a heavier test asks for more goes by its percentages, and not by the rounded kilowatts.
 - In terms, a null `minutes`, `load_percent` or `steps` is the same as leaving it out.
 - A retired requirement keeps its history, and owes nothing more.
@@ -39,9 +37,6 @@ These are the ones that neither SPEC.md nor README.md gives.
   of these is given: a plain 400 for a load over 100,000 kW, `out_of_order`, `future_reading`,
   `reading_gap`, `load_too_high`, `overlap`.
 - The 24 hours that two readings may be apart are real ones, even when the clocks change.
-- A run is judged once, as it's logged, for the requirements then in force. Older runs are logged
-  first, and nobody can accept one afterward, unless the newer run is voided on the day that it was
-  logged.
 - One reading under the required load breaks the minutes. They don't add up across it.
 - A run that lasts into a window counts by its minutes inside it, which begin at midnight if the
   readings on both sides of it held the load.
@@ -53,10 +48,10 @@ These are the ones that neither SPEC.md nor README.md gives.
   it met is `logged_late` or not by its own `held_to`.
 
 ### Misses
-- After a miss, a test may be done on any day. Each further `max_days` without one is another miss,
-  as is each further `within_days` for a heavier test.
-- A run that was done in time but logged late counts until a later run has counted. It replaces the
-  regular test's missed periods after its own, with those spaced from it, and drops a heavier test's.
+- After a miss, each further `max_days` without a test is another miss, as is each further
+  `within_days` for a heavier test.
+- A backdated run that clears a miss replaces the regular test's later missed periods with those
+  spaced from it, and drops a heavier test's.
 
 ### Weak tests
 - A weak test is in or after its window, and is never an outage. It doesn't keep its period from
@@ -83,8 +78,8 @@ These are the ones that neither SPEC.md nor README.md gives.
   are final, even if that window covers their days.
 
 ### Limits
-- There may be 200 pieces of equipment, each with 100 requirements and 20,000 runs, and 20,161
-  readings in a run. Spacing, and the age of `last_done_on`, may be up to 3,660 days. A requirement
-  may ask for up to 200% and 30 days of running. Loads have two decimal places, up to 100,000 kW.
+- There may be 200 pieces of equipment, each with 20,000 runs, and 20,161 readings in a run. Spacing,
+  and the age of `last_done_on`, may be up to 3,660 days. A requirement may ask for up to 200% and 30
+  days of running. Loads have two decimal places, up to 100,000 kW.
 - A run that takes over a second to judge, such as years of daily tests sent as one run for a hundred
   requirements, is refused, and can be logged in parts.

@@ -1,18 +1,38 @@
 # Generator Test Windows
 
-An HTTP service that keeps a small hospital's generator tests within their minimum and maximum
-spacing. An administrator enters the requirements, and the worker logs each run's load readings,
-including real outages. The service decides which requirements each run met, and adds a heavier test
-after too many weak ones. The worker gets the next windows, and inspectors get the history. NOTES.md
-has the rules.
+This HTTP service keeps a small hospital's generator tests within their minimum and maximum spacing.
+An administrator enters what each test requires, and the maintenance worker logs each run's load
+readings, including those of real power outages. The service decides which requirements each run met.
+The worker can see when each test is next due, and inspectors can see the evidence for the past ones.
+
+## The words that it uses
+
+- A **requirement** is a test that one piece of equipment has to repeat, such as 30 minutes at 30% of
+  its rating, every 20 to 40 days. Those numbers are its **terms**, and that's its **regular test**.
+- A **run** is a test or an outage, with its readings. It **counts** for a test if it held the load
+  for enough unbroken minutes, and wasn't too soon. Its **verdict** says whether it did, or why not.
+- A **window** is the days on which the next test should be done, from the one that it opens through
+  the one that it's due. It's spaced from the last run that counted, in whole days of Montana's
+  calendar. "Every three years" is entered as 1,095 days.
+- A **period** is one window in a requirement's history, with what became of it. It's **met** if a run
+  counted in it, and **missed** if its due day passed without one. After a miss, the next period opens
+  at once.
+- A **weak test** ran for long enough, but under too little load. The terms may say that several in a
+  row add a **heavier test**, such as 90 minutes at 50%. That's owed as well as the regular one, with
+  its own window and periods, until a run meets it.
 
 ## Running it
+
+Build the service and start it:
 
     stet build
     ADMIN_NAME=ada ADMIN_PASSWORD='a long password' tmp/main
 
-That adds the first administrator, listens on 127.0.0.1:8080 (`HOST`, `PORT`) and saves to data/
-(`DATA`). This session, in bash with GNU date, sets up a monthly test and logs an outage that meets it:
+That adds the first administrator, listens on 127.0.0.1:8080 and saves to data/. Set `HOST`, `PORT` or
+`DATA` to change those.
+
+The server keeps running, so **open a second terminal** for the rest. It needs bash, curl 7.82 or
+later, Python 3 and GNU date. First log in, and add a worker, a generator and its monthly test:
 
     field() { python3 -c "import json, sys; print(json.load(sys.stdin)['$1'])"; }
     token=$(curl -s 127.0.0.1:8080/login --json '{"name": "ada", "password": "a long password"}' | field token)
@@ -26,32 +46,54 @@ That adds the first administrator, listens on 127.0.0.1:8080 (`HOST`, `PORT`) an
         "heavier_test": {"after_weak_tests": 3, "within_days": 30, "minutes": 90, "load_percent": 50}}
     }' | field id)
 
+Then log an outage that has just ended:
+
     api /equipment/$north/runs '{"kind": "outage", "note": "Ice storm", "readings": [
       {"at": "'$(date -Iseconds -d '60 minutes ago')'", "kw": 210},
       {"at": "'$(date -Iseconds -d '40 minutes ago')'", "kw": 185.5},
       {"at": "'$(date -Iseconds -d '20 minutes ago')'", "kw": 190}]}'
+
+It held the required 150 kW for 40 minutes, inside the window, so its verdict is `met`. The replies on
+this page are shortened, and your dates will differ.
+
+```json
+{"kind": "outage", "results": [
+  {"requirement": "Monthly", "test": "regular", "verdict": "met", "minutes_held": 40}]}
+```
+
+Ask when the next test is due:
+
     api /windows
+
+Its window is 20 to 40 days after the outage:
+
+```json
+{"today": "2027-01-07", "windows": [
+  {"requirement": "Monthly", "test": "regular", "status": "not_yet_open",
+   "opens": "2027-01-27", "due": "2027-02-16", "minutes": 30, "load_kw": 150.00}]}
+```
+
+An inspector reads the history, which has the period that the outage met and the one that's pending:
+
     api /requirements/$monthly/history
 
-A load bank test has `steps`. This one is 50% for 30 minutes and then 75% for 60, without a break:
+## Before you rely on it
 
-    load_bank=$(api /equipment/$north/requirements '{
-      "name": "Load bank", "last_done_on": "'$(date -I -d '310 days ago')'",
-      "terms": {"min_days": 300, "max_days": 365,
-        "steps": [{"minutes": 30, "load_percent": 50}, {"minutes": 60, "load_percent": 75}]}
-    }' | field id)
+- **Stop the server before you restore a backup.** Copying one over the files of a running server
+  damages the data.
+- **Add all of the requirements before you enter old runs, and enter those oldest first.** A run is
+  judged just once, as it's logged, for the requirements then in force. Once a run has counted for a
+  test, one from an earlier day can't.
+- **Set `max_reading_gap_minutes`.** Without it, two readings that are nearly a day apart count as
+  unbroken running.
+- **Check `last_done_on` and the spacing before you send them.** A mistyped `last_done_on` can leave
+  misses on record for good. A mistyped spacing can't be put back once the old due day has passed,
+  until a test counts.
+- **Disputing the run that met a heavier test doesn't make that test owed again.** The history shows
+  the dispute, but the worker's list of windows has no entry for it.
+- **Retired requirements count toward the limit** of 100 for each piece of equipment.
 
-    api /windows
-    api /equipment/$north/runs '{"kind": "test", "readings": [
-      {"at": "'$(date -Iseconds -d '200 minutes ago')'", "kw": 250},
-      {"at": "'$(date -Iseconds -d '160 minutes ago')'", "kw": 250},
-      {"at": "'$(date -Iseconds -d '155 minutes ago')'", "kw": 375},
-      {"at": "'$(date -Iseconds -d '90 minutes ago')'", "kw": 375}]}'
-    api /requirements/$load_bank/history
-
-When the policy changes, give a requirement its new spacing:
-
-    api /requirements/$monthly/spacing '{"min_days": 25, "max_days": 35, "reason": "New policy"}'
+NOTES.md has the rules that must always hold, the other limits and the finer points.
 
 ## Routes
 
@@ -75,6 +117,9 @@ may. A write that repeats an `Idempotency-Key` header isn't done twice.
 | `POST /requirements/:id/retire` | administrator | Ends a requirement, for a `reason` |
 | `GET /people`, `POST /people`, `DELETE /people/:id` | administrator | Manages accounts |
 
+A new requirement has a `name` and `terms`. Its optional `last_done_on` is the date of the last test
+from before this service kept the record. Without that, it may be met from the day that it's added.
+
 | A requirement's `terms` | Meaning |
 |-|-|
 | `min_days`, `max_days` | The window opens and is due this many days after the last test that counted |
@@ -82,7 +127,13 @@ may. A write that repeats an `Idempotency-Key` header isn't done twice.
 | `steps` | In place of `minutes` and `load_percent`, a list of 2 to 6 steps that each have both. Each load is higher than the one before, and the minutes total at most 43,200 |
 | `max_reading_gap_minutes` | Optional. Readings that are further apart break the running time. It can't lift the limit of 24 hours, below |
 | `counts_outages` | Whether a real outage may count. It's true unless you set it |
-| `heavier_test` | Optional. After `after_weak_tests` weak tests in a row, a run of its `minutes` and `load_percent`, or of its `steps`, is due in `within_days`. It has to ask for more: doing just that would meet the regular test, and not the other way round. A weak test doesn't count, but holds `weak_from_percent` (1 unless you set it, and under the highest regular load) for all of the regular minutes. It adds to the count only if its day is at least `min_days`, and at least one day, from that of each weak test in the count |
+| `heavier_test` | Optional. After `after_weak_tests` weak tests in a row, a run of its `minutes` and `load_percent`, or of its `steps`, is due in `within_days` |
+
+A heavier test has to ask for more: doing just that would meet the regular test, and not the other way
+round. A weak test doesn't count, but holds the heavier test's `weak_from_percent` for all of the
+regular minutes. That's 1 unless you set it, and has to be under the highest regular load. A weak test
+adds to the count only if its day is at least `min_days`, and at least one day, from that of each weak
+test in the count, whether earlier or later.
 
 A verdict is `met`, or else `weak`, `too_soon`, `too_short`, `load_not_held`,
 `readings_too_far_apart`, `outage_not_accepted`, or `before_period` for a run that's dated before
@@ -100,6 +151,21 @@ its evidence.
 
 ## Tests with steps
 
+A load bank test has `steps`. This one, for a second generator, is 50% for 30 minutes and then 75% for
+60, without a break. The run's verdict is `met`, and its `steps_held` is 2.
+
+    south=$(api /equipment '{"name": "South generator", "rated_kw": 500}' | field id)
+    api /equipment/$south/requirements '{
+      "name": "Load bank", "last_done_on": "'$(date -I -d '310 days ago')'",
+      "terms": {"min_days": 300, "max_days": 365,
+        "steps": [{"minutes": 30, "load_percent": 50}, {"minutes": 60, "load_percent": 75}]}}'
+
+    api /equipment/$south/runs '{"kind": "test", "readings": [
+      {"at": "'$(date -Iseconds -d '200 minutes ago')'", "kw": 250},
+      {"at": "'$(date -Iseconds -d '160 minutes ago')'", "kw": 250},
+      {"at": "'$(date -Iseconds -d '155 minutes ago')'", "kw": 375},
+      {"at": "'$(date -Iseconds -d '90 minutes ago')'", "kw": 375}]}'
+
 A run does the steps if, from some moment, it holds at least each step's load for that step's
 minutes, in order and back to back. A higher load serves for a lower step. The load between two
 readings is the lower of them, so **take a reading as soon as you've raised the load**. A gap over
@@ -112,6 +178,10 @@ readings is the lower of them, so **take a reading as soon as you've raised the 
 | A history's evidence | `held_from` is the earliest moment, in or after the window, from which the run did them, and its day dates the run. `held_to` is the last reading of the stretch that held the last step. `steps` has each one's required `load_kw`, `held_from` and `held_to` |
 
 ## Changing the spacing
+
+When the policy changes, give a requirement its new spacing:
+
+    api /requirements/$monthly/spacing '{"min_days": 25, "max_days": 35, "reason": "New policy"}'
 
 The regular window moves at once. It's spaced by the new numbers from the last test that counted, or
 else from `last_done_on`. With neither, it still opens on the day that the requirement was added.
@@ -126,7 +196,8 @@ A requirement's `spacing_changes` lists its changes, oldest first, each with `ol
 `old_max_days`, `min_days`, `max_days`, `reason`, `by` and `at`. A change is refused with 400 if the
 requirement has those numbers already, 409 `already_retired` if it's retired, 409 `overdue` if its
 regular test is overdue, and 409 `due_in_past` if the new due day is before today. The other terms
-can't be edited.
+can't be edited, and nor can a rating. To change them, retire the requirement and add another, with
+`last_done_on`. A new rating needs a new piece of equipment too.
 
 ## Mistakes
 
@@ -159,8 +230,25 @@ test as `last_done_on`.
 
 ## What's proved, and what isn't
 
+SPEC.md makes three promises. Each is proved for all inputs, and not just tried on examples.
+
+1. **A run counts only if it held the required load for enough unbroken minutes.** That goes by the
+   readings that were typed, so a false reading can still make a run count.
+2. **A test done too soon never moves the next window.** Nor does any other run that doesn't count.
+3. **A missed period stays on record however many tests follow it.** Until a later run has counted, a
+   run that's dated in or before that period can still clear it, however late it's logged, and setting
+   the server's clock back can hide it. Voiding a run on the day that it was logged leaves just the
+   misses that there would be without it.
+
+Those proofs rely on Montana's calendar and on how requests are read, which are only tested, as are
+signing in and surviving a crash. `stet prove --thorough` checks the proofs, and
+`stet test --thorough --scripts` runs the tests. The rest of this section says just where each proof
+stops.
+
 The proofs take a run's times and loads as they were typed. A miss is called final once no run that's
 logged can take it off the record.
+
+### Judging a run
 
 These are proved of the code that judges one run for one requirement, whenever it gives an answer:
 - A run counts exactly when its readings held the required load for enough unbroken minutes, or did
@@ -190,6 +278,8 @@ These are proved of the code that judges one run for one requirement, whenever i
 - Undoing it on a later day does the same, except that the misses that it made final stay so, and it
   may be refused. That's only proved if the spacing hasn't changed since the run was logged.
 
+### Changes of spacing
+
 These are proved of the code that changes a requirement's spacing, and the code that voids a run:
 - A change is accepted exactly when the requirement is in force, the numbers are new, the regular test
   isn't overdue, and the new due day isn't past. It's added to the end of the list, with the old
@@ -198,6 +288,8 @@ These are proved of the code that changes a requirement's spacing, and the code 
   if there has been no test. No other term or requirement changes, and nor does any run, verdict,
   count of weak tests or heavier test. It neither adds a miss nor takes one off the record.
 - A run that had met the regular test before a change can't be voided.
+
+### The saved data
 
 These are proved of the saved data, for every route, including any that's added later:
 - A new run is judged for each requirement in force on its equipment, by that equipment's rating and
@@ -221,6 +313,8 @@ These are proved of the saved data, for every route, including any that's added 
 The first three are also checked on every write. The last two assume that this service saved all of
 the data, and all five take the store's word for how its tables work.
 
+### What people are shown
+
 These are proved of what people are shown, up to where it's turned into JSON:
 - The history shows as missed just the periods that are on record, and `missed` counts those that it
   shows. A period is only shown as met by a run that counted for it and isn't voided, with the times
@@ -239,6 +333,8 @@ These are proved of what people are shown, up to where it's turned into JSON:
 - An entry is `overdue` exactly when a period has been missed in the wait for its test.
 - An entry is `disputed` exactly when it's for a regular test, and the last run that met that test
   and isn't voided is disputed. That the window is spaced from that same run is only tested.
+
+### Only checked or tested
 
 These are only checked on every write, which is refused if it breaks one: only an administrator sets
 up, changes spacing, retires, voids or disputes, an inspector changes no records, only the latest run
