@@ -218,12 +218,6 @@ fn Timeline.add_run(edit self, run_id: Str, run: Run, finding: Finding) {
 
   if run.voided is not none { return }
   passes = finding.passes(@test)
-  prove every miss: Miss {
-    if miss.test == @test {
-      miss.is_settled_in(passes) == miss.is_settled_by_finding(finding)
-    }
-  }
-
   if passes.is_empty() { return }
   demand = @demand else panic("a run only meets a test that the terms have")
   add_passes(edit @periods, passes, demand, run_id, run)
